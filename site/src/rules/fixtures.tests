@@ -1,0 +1,20 @@
+// Short ways to write the values that tests need.
+import time { Date, TimeOfDay }
+import ./visits { Language, Visit }
+import ./week { Minute, minute_of }
+
+pub fn day(text: Str) -> Date { Date.parse(text) else panic("that isn't a date") }
+
+pub fn at(text: Str) -> Minute {
+  minute_of(TimeOfDay.parse(text) else panic("that isn't a time"))
+}
+
+// `when` is a date and a time, such as "2027-01-04 09:30".
+pub fn asked(
+  when: Str,
+  language: Language,
+  second: Language? = none,
+  was_helped: Bool = false,
+) -> Visit {
+  Visit { date: day(when[..10]), minute: at(when[11..]), language, second, was_helped }
+}
