@@ -1,7 +1,8 @@
 // Short ways to write the values that tests need.
 import time { Date, TimeOfDay }
+import ./roster { Person, Shift }
 import ./visits { Language, Visit }
-import ./week { Minute, minute_of }
+import ./week { Minute, Weekday, minute_of }
 
 pub fn day(text: Str) -> Date { Date.parse(text) else panic("that isn't a date") }
 
@@ -17,4 +18,14 @@ pub fn asked(
   was_helped: Bool = false,
 ) -> Visit {
   Visit { date: day(when[..10]), minute: at(when[11..]), language, second, was_helped }
+}
+
+// Each shift is a day, and the whole hours at which it begins and ends.
+pub fn teller(name: Str, languages: List<Language>, shifts: [(Weekday, Int, Int)]) -> Person {
+  var person = Person { id: name, name, languages, week: [none; 7] }
+  for (weekday, from, to) in shifts {
+    person.week[Int(weekday)] = Shift { from: from * 60, to: to * 60 }
+  }
+
+  person
 }

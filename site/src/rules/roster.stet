@@ -1,0 +1,60 @@
+// The weekly roster, and which visits it covers.
+import json { Json }
+import ./visits { Language, Visit }
+import ./week { Minute, Weekday }
+
+// A shift includes the minute `from` but not the minute `to`. A pinned one is never swapped.
+pub data Shift { from: Minute, to: Minute, is_pinned: Bool = false } where from < to
+
+pub fn Shift.minutes(self) -> Int { @to - @from }
+
+// `week` has one place for each day from Monday, so nobody can be on two shifts at once.
+pub data Person { key id: Text, name: Text, languages: List<Language>, week: [Shift?; 7] }
+
+pub Person is Json
+
+pub fn Person.shift_on(self, day: Weekday) -> Shift? { @week[Int(day)] }
+
+pub fn Person.is_on(self, day: Weekday, minute: Minute) -> Bool {
+  @shift_on(day) is some(shift) and shift.from <= minute < shift.to
+}
+
+pub fn Person.speaks(self, language: Str) -> Bool { @languages.any(spoken => spoken == language) }
+
+pub fn Person.can_help(self, visit: Visit) -> Bool {
+  claim result == (@speaks(visit.language) or (visit.second is some(second) and @speaks(second)))
+
+  @languages.any(spoken => visit.accepts(spoken))
+}
+
+pub fn Person.weekly_minutes(self) -> Int { @week.sum(shift => shift?.minutes() else 0) }
+
+// A visit is covered if someone who speaks either of its languages is on shift at its time.
+pub fn is_covered(visit: Visit, staff: [Person]) -> Bool {
+  staff.any(person => person.can_help(visit) and person.is_on(visit.weekday(), visit.minute))
+}
+
+pub fn count_covered(visits: [Visit], staff: [Person]) -> Int {
+  // A second speaker, or a second language, never makes one visit into two.
+  claim 0 <= result <= visits.size
+
+  visits.count(visit => is_covered(visit, staff))
+}
+
+pub data NextShift { name: Text, day: Weekday, days_ahead: Int, from: Minute }
+
+// The next shift to begin for anyone who speaks the language, up to a week from now.
+pub fn next_speaker(staff: [Person], language: Str, today: Weekday, now: Minute) -> NextShift? {
+  var coming = List<NextShift>()
+  for days_ahead in 0..=7 {
+    day = Weekday.all[(Int(today) + days_ahead) % 7]
+    for person in staff {
+      shift = person.shift_on(day) else continue
+      if person.speaks(language) and (days_ahead > 0 or shift.from > now) {
+        coming.push(NextShift { name: person.name, day, days_ahead, from: shift.from })
+      }
+    }
+  }
+
+  coming.min_by(next => (next.days_ahead, next.from))
+}
