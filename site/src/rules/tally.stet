@@ -1,0 +1,66 @@
+// The visits of a stretch of weeks, and the days on which somebody was counting.
+import time { Date }
+import ./visits { Visit }
+import ./week { Weekday, weekday_of }
+
+// Both ends are included.
+pub data Period { first: Date, last: Date }
+
+pub fn Period.has(self, date: Date) -> Bool { @first <= date <= @last }
+
+// `days` are the days on which the tally was kept, in order. Every average divides by these.
+pub type Tally { pub readonly days: List<Date>, pub readonly visits: List<Visit> }
+  claim every visit in @visits { @days.has(visit.date) }
+  claim every date in @days { @days.count(other => other == date) == 1 }
+  claim every i in 1..@days.size { @days[i - 1].day_number() <= @days[i].day_number() }
+
+// A day was kept if it has an entry, or if staff marked it as one on which nobody asked.
+pub fn Tally.new(period: Period, visits: [Visit], quiet_days: [Date]) -> Tally {
+  claim result.visits == visits.filter(visit => period.has(visit.date))
+  claim every date: Date {
+    result.days.has(date)
+      == (period.has(date) and (quiet_days.has(date) or visits.any(visit => visit.date == date)))
+  }
+
+  recent = visits.filter(visit => period.has(visit.date))
+  dates = recent.map(visit => visit.date) + quiet_days.filter(date => period.has(date))
+  Tally { days: without_repeats(dates).sorted_by(date => date.day_number()), visits: recent }
+}
+
+pub fn without_repeats(dates: [Date]) -> List<Date> {
+  claim every date: Date { result.count(other => other == date) == Int(dates.has(date)) }
+
+  var found = List<Date>()
+  for date in dates {
+    if not found.has(date) { found.push(date) }
+  }
+
+  found
+}
+
+pub fn Tally.days_on(self, weekday: Weekday) -> List<Date> {
+  @days.filter(date => weekday_of(date) == weekday)
+}
+
+// An average is kept as a fraction, and is only rounded to be shown.
+pub data Average { visits: Size, days: Size } where days > 0
+
+pub fn Average.per_day(self) -> F64 { F64(@visits) / F64(@days) }
+
+// The average of the chosen visits over the chosen days. It's none, and not zero, if none of those
+// days was kept.
+pub fn Tally.average(
+  self,
+  is_day: pure fn(Date) -> Bool,
+  is_visit: pure fn(Visit) -> Bool,
+) -> Average? {
+  claim (result is none) == not @days.any(is_day)
+  claim if result is some(average) {
+    average.days == @days.count(is_day)
+      and average.visits == @visits.count(visit => is_day(visit.date) and is_visit(visit))
+  }
+
+  days = @days.count(is_day)
+  if days == 0 { return none }
+  Average { visits: @visits.count(visit => is_day(visit.date) and is_visit(visit)), days }
+}
