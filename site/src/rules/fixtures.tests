@@ -1,6 +1,7 @@
 // Short ways to write the values that tests need.
 import time { Date, TimeOfDay }
 import ./roster { Person, Shift }
+import ./tally { Period, Tally }
 import ./visits { Language, Visit }
 import ./week { Minute, Weekday, minute_of }
 
@@ -28,4 +29,8 @@ pub fn teller(name: Str, languages: List<Language>, shifts: [(Weekday, Int, Int)
   }
 
   person
+}
+
+pub fn tally_of(visits: [Visit], quiet: [Str] = []) -> Tally {
+  Tally(Period { first: day("2027-01-01"), last: day("2027-12-31") }, visits, quiet.map(day))
 }

@@ -1,0 +1,36 @@
+import ./fixtures { asked, at, day, tally_of, teller }
+import ./week { days_after }
+
+// January 5, 2027 is a Tuesday.
+fn on_tuesdays(weeks: [Int]) -> List<Visit> {
+  weeks.map(number => asked("{days_after(day("2027-01-05"), number * 7)} 1{number}:30", "Tamil"))
+}
+
+test "a need is regular on three days, and not on two" {
+  expect regular_weekdays("Tamil", tally_of(on_tuesdays([0, 1, 2]))) == [:tuesday]
+  expect regular_weekdays("Tamil", tally_of(on_tuesdays([0, 0, 0, 1, 1]))).is_empty()
+}
+
+test "quiet Tuesdays count against a need, and Tuesdays that nobody kept don't" {
+  visits = on_tuesdays([0, 1, 9])
+  quiet = ["2027-01-19", "2027-01-26", "2027-02-02", "2027-02-09"]
+  expect regular_weekdays("Tamil", tally_of(visits)) == [:tuesday]
+  expect regular_weekdays("Tamil", tally_of(visits, quiet: quiet[..3])) == [:tuesday]
+  expect regular_weekdays("Tamil", tally_of(visits, quiet: quiet)).is_empty()
+}
+
+test "a gap is made of the uncovered visits alone" {
+  kept = tally_of(on_tuesdays([0, 2, 3, 3, 4]))
+  expect recurring_gaps(kept, [teller("Ravi", ["Tamil"], [(:tuesday, 9, 12)])]) == [
+    Gap {
+      language: "Tamil",
+      weekday: :tuesday,
+      visits: 4,
+      recurrence: Recurrence { seen: 3, kept: 4 },
+      earliest: at("12:30"),
+      latest: at("14:30"),
+    },
+  ]
+  expect recurring_gaps(kept, [teller("Ravi", ["Tamil"], [(:tuesday, 9, 13)])]).is_empty()
+  expect recurring_gaps(tally_of([]), []).is_empty()
+}
