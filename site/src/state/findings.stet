@@ -1,0 +1,22 @@
+// What the recent weeks show. Every screen looks at the same weeks.
+import ../rules/recurrence { recurring_gaps }
+import ../rules/replay { helpful_swaps }
+import ../rules/tally { Period, Tally }
+import ../rules/week { days_after }
+import ./book
+import ./wall_clock
+
+pub const week_choices = [4, 8, 12]
+
+pub var weeks = 8
+
+pub live period = Period {
+  first: days_after(wall_clock.today, 1 - @weeks * 7),
+  last: wall_clock.today,
+}
+
+pub live recent = Tally(@period, book.entries.values(), book.setup.quiet_days)
+pub live gaps = recurring_gaps(@recent, book.staff)
+pub live replays = helpful_swaps(book.staff, @recent.visits)
+
+pub fn look_back(count: Int) { @weeks = count }

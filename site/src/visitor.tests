@@ -1,0 +1,46 @@
+// A small branch for the page tests, whose figures can be worked out by hand. A test begins on
+// Monday, March 1, 2027, at 9 am.
+import json
+import test_tabs { BrowserTab, open_tab }
+import ./rules/branch { Branch }
+import ./rules/fixtures { asked, day, teller }
+
+const small_branch = Branch {
+  ..Branch(),
+  staff: [
+    teller("Mei", ["Cantonese", "Mandarin"], [(:monday, 9, 17), (:tuesday, 13, 17)]),
+    teller("Ravi", ["Tamil"], [(:tuesday, 9, 13), (:friday, 9, 15)]),
+  ],
+  quiet_days: [day("2027-02-09")],
+}
+
+// Eight weeks hold all but the first of these. That's 10 visits, 3 of them covered, on 6 kept days
+// with the quiet Tuesday.
+const small_visits = [
+  asked("2026-12-15 14:00", "Tamil"),
+  asked("2027-02-02 14:00", "Tamil"),
+  asked("2027-02-02 10:00", "Urdu", second: "Tamil", was_helped: true),
+  asked("2027-02-16 14:10", "Tamil"),
+  asked("2027-02-16 15:45", "Tamil", was_helped: true),
+  asked("2027-02-22 11:00", "Cantonese", second: "Mandarin", was_helped: true),
+  asked("2027-02-23 14:20", "Tamil"),
+  asked("2027-02-23 14:29", "Cantonese"),
+  asked("2027-02-26 10:00", "Mandarin"),
+  asked("2027-02-26 10:30", "Mandarin"),
+  asked("2027-02-26 17:30", "Arabic"),
+]
+
+pub fn open_small_branch(screen: Str) -> BrowserTab {
+  tab = open_tab("/")
+  tab.store(:unsent, "branch", json.encode(small_branch))
+  for i, visit in small_visits { tab.store_file("visits/{i}", json.encode(visit).bytes) }
+  tab.visit("/?screen={screen}")
+  tab
+}
+
+pub fn open_empty_branch(screen: Str) -> BrowserTab {
+  tab = open_tab("/")
+  tab.click("Start your own tally")
+  tab.visit("/?screen={screen}")
+  tab
+}
