@@ -16,10 +16,12 @@
 
 :root:has(:modal) { overflow: hidden }
 body { background: var(--paper) }
+h1, h2, h3, p { margin-block: 0 }
+h1, h2, h3 { font-family: var(--font-heading) }
 h1 { font-size: clamp(1.7rem, 4vw, 2.3rem); line-height: 1.15; letter-spacing: -0.01em }
-h2 { font-size: 1.35rem }
+h2 { font-size: 1.45rem }
 h3 { font-size: 1.2rem }
-hgroup > p { max-width: 46rem }
+hgroup > p { margin-top: 0.3rem; max-width: 46rem }
 
 .screen { display: grid; grid-template-columns: minmax(0, 1fr); gap: 1.25rem }
 .heading { display: flex; flex-wrap: wrap; gap: 0.75rem 2rem; align-items: end; justify-content: space-between }

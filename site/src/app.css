@@ -12,6 +12,7 @@ footer { padding-block: 1rem 2rem; font-size: 0.875rem }
 .top-bar :global([role=tab][aria-selected=true]) { box-shadow: inset 0 -3px #ff8f66; color: #fff }
 
 .example { display: flex; flex-wrap: wrap; gap: 0.4rem 1rem; align-items: center; justify-content: space-between; padding-block: 0.45rem; background: light-dark(#f6e6b8, #3a3217); font-size: 0.9rem }
+.example button { background: var(--bar); color: #fff }
 
 @media (max-width: 52rem) {
   .top-bar :global([role=tablist]) { width: 100%; justify-content: space-between }

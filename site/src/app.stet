@@ -1,6 +1,7 @@
 import router
 import site
 import widgets/tabs
+import widgets/tooltips
 import ./screens/overview { Overview }
 import ./state/book
 
@@ -44,6 +45,7 @@ view Page() {
       <button class="link" on.click={book.open_example()}>"See the example branch"</button>
     }
   </footer>
+  <tooltips.Tooltips/>
 }
 
 view CurrentScreen() {

@@ -1,19 +1,138 @@
 // The recent requests, laid over the weekly roster.
+import ../parts/day_chart { DayChart, Legend }
 import ../parts/heading { PeriodHeading }
-import ../rules/roster { count_covered }
+import ../rules/chart { Scale }
+import ../rules/roster { count_covered, is_covered }
+import ../rules/visits { Visit, count_by_language }
+import ../rules/week { Weekday, weekday_of }
+import ../rules/wording { span_text }
 import ../state/book
 import ../state/findings
+
+var wanted: Text? = none
+
+live counts = count_by_language(findings.recent.visits)
+
+// The language that the week is narrowed to. It lapses if its visits leave the period.
+live chosen: Text? = if @wanted is some(language) and @counts.has(language) {
+  language
+} else {
+  none
+}
+
+fn is_shown(visit: Visit, only: Text?) -> Bool { only is none or only == visit.language }
 
 pub view Overview() {
   live total = findings.recent.visits.size
   live covered = count_covered(findings.recent.visits, book.staff)
+  live days = findings.recent.days.size.with_noun("tallied day", "tallied days")
 
   <PeriodHeading title="Who asked, and who was on">
-    "{@total.with_noun("visit", "visits")} on {findings.recent.days.size.with_noun("tallied day", "tallied days")}. "
+    "{@total.with_noun("visit", "visits")} on {@days}. "
     "The roster covers {@covered.with_commas()} and leaves "
     <strong class.is-uncovered={@covered < @total}>
       "{(@total - @covered).with_commas()} uncovered"
     </strong>
     "."
   </PeriodHeading>
+  <div class="heading" id="week">
+    <h2>"{findings.weeks} weeks, laid over the roster"</h2>
+    <Legend outcomes={[:covered, :uncovered]}/>
+  </div>
+  if @total > 0 { <LanguageFilter/> }
+  <Days/>
+  if not findings.gaps.is_empty() { <Gaps/> }
+  if @total > 0 { <Footnote/> }
+}
+
+view LanguageFilter() {
+  live busiest_first = @counts
+    .map((language, count) => (language, count))
+    .sorted_by(((language, count)) => (-count, language))
+
+  <div class="filter" role="group" aria-label="Language to show">
+    <button aria-pressed={@chosen is none} on.click={@wanted = none}>"All"</button>
+    for (language, count) in @busiest_first key language {
+      <button aria-pressed={@chosen == language} on.click={@wanted = language}>
+        "{language} "<small>{count}</small>
+      </button>
+    }
+  </div>
+}
+
+view Days() {
+  live scale = Scale(findings.recent.visits, book.staff)
+  live shown = findings.recent.visits.filter(visit => is_shown(visit, @chosen))
+  live speakers = book.staff.filter(person => @chosen is some(language) and person.speaks(language))
+
+  <div class="days">
+    for day in Weekday.all {
+      only = @chosen
+      average =
+        findings.recent.average(date => weekday_of(date) == day, visit => is_shown(visit, only))
+      is_closed = average is none and book.staff.all(person => person.shift_on(day) is none)
+      if day == :sunday and is_closed { continue }
+      <DayChart
+        day={day}
+        visits={@shown}
+        before={book.staff}
+        after={book.staff}
+        scale={@scale}
+        note={
+          if average is some(it) {
+            "{it.per_day().to_fixed(1)} a day over {it.days.with_noun("day", "days")}"
+          } else {
+            "no tally kept"
+          }
+        }
+        marked={@speakers.map(person => person.id)}
+      />
+    }
+  </div>
+}
+
+view Gaps() {
+  <h2>"Gaps that keep coming back"</h2>
+  <ul class="gaps">
+    for gap in findings.gaps key (gap.language, gap.weekday) {
+      <li class="panel">
+        <strong class="is-uncovered">{gap.visits}</strong>
+        <div>
+          <button
+            class="link"
+            on.click={
+              @wanted = gap.language
+              Window.scroll_to("week")
+            }
+          >
+            "{gap.language} on {gap.weekday.label}s"
+          </button>
+          <p>
+            "Uncovered on {gap.recurrence.seen} of {gap.recurrence.kept} tallied {gap.weekday.label}s"
+          </p>
+          <p class="muted">
+            {span_text(gap.earliest, gap.latest)}
+            if not book.staff.any(person => person.speaks(gap.language)) {
+              ". Nobody on staff speaks it."
+            }
+          </p>
+        </div>
+      </li>
+    }
+  </ul>
+}
+
+// Where the roster and the entries disagree, there's something that no swap explains.
+view Footnote() {
+  live missed =
+    findings.recent.visits.count(visit => is_covered(visit, book.staff) and not visit.was_helped)
+  live managed =
+    findings.recent.visits.count(visit => not is_covered(visit, book.staff) and visit.was_helped)
+
+  <p class="footnote">
+    "A visit is covered if today's roster has someone on at that time who speaks either of its languages. "
+    "By the entries themselves, {@missed.with_noun("covered visit", "covered visits")} got no help, "
+    "and {@managed.with_noun("uncovered visit", "uncovered visits")} got help anyway. "
+    "Days when nobody kept the tally are left out of the averages."
+  </p>
 }

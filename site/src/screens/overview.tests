@@ -1,5 +1,5 @@
 import test_tabs { css }
-import ../visitor { open_small_branch }
+import ../visitor { open_empty_branch, open_small_branch }
 
 with test_tabs
 
@@ -14,4 +14,57 @@ test "the summary counts the chosen weeks" {
   // February 2 is the first of the last 28 days.
   tab.click("4 weeks")
   expect tab.has_text(css("hgroup p"), "10 visits on 6 tallied days.")
+}
+
+test "each weekday's average is over the days on which it was kept" {
+  tab = open_small_branch("week")
+  expect tab.texts(css("figcaption span")) == [
+    "1.0 a day over 1 day",
+    "1.5 a day over 4 days",
+    "no tally kept",
+    "no tally kept",
+    "3.0 a day over 1 day",
+    "no tally kept",
+  ]
+  expect tab.texts(css("figcaption strong")) == ["4 uncovered", "3 uncovered"]
+  expect tab.has_text(
+    css(".footnote"),
+    "1 covered visit got no help, and 1 uncovered visit got help",
+  )
+}
+
+test "each visit is one mark, above the shifts that are on at its time" {
+  tab = open_small_branch("week")
+  expect (tab.count(css(".pile .covered")), tab.count(css(".pile .uncovered"))) == (3, 7)
+  expect tab.texts(css("[data-day=tuesday] li")) == ["Ravi Tamil", "Mei Cantonese, Mandarin"]
+  at_two = css("[data-day=tuesday] .pile:nth-child(2)")
+  expect tab.name_of(at_two) == "2 pm–2:30 pm: 3 Tamil, 1 Cantonese (1 covered, 3 uncovered)"
+
+  // The drawing runs from 9 am to 6 pm, and Mei is on from 1 pm to 5 pm.
+  whole = tab.bounding_box(css("[data-day=tuesday] .piles"))
+  bar = tab.bounding_box(css("[data-day=tuesday] li:last-child"))
+  hour = whole.width / 9.0
+  expect (tab.bounding_box(at_two).x - whole.x - 5.0 * hour).abs() < 1.0
+  expect (bar.x - whole.x - 4.0 * hour).abs() < 1.0 and (bar.width - 4.0 * hour).abs() < 1.0
+}
+
+test "a gap is listed only if it recurs, and narrows the week to its language" {
+  tab = open_small_branch("week")
+  expect tab.texts(css(".gaps li"))
+    == ["4 Tamil on Tuesdays Uncovered on 3 of 4 tallied Tuesdays 2 pm–3:45 pm"]
+  tab.click("Tamil on Tuesdays")
+  expect tab.count(css(".pile .dot")) == 4
+  expect tab.texts(css(".marked")) == ["Ravi Tamil", "Ravi Tamil"]
+  expect tab.texts(css("figcaption span"))[..2] == ["0.0 a day over 1 day", "1.0 a day over 4 days"]
+  tab.click("All")
+  expect tab.count(css(".pile .dot")) == 10
+}
+
+test "the languages' counts add up to the visits" {
+  expect open_small_branch("week").texts(css(".filter button"))
+    == ["All", "Tamil 4", "Cantonese 2", "Mandarin 2", "Arabic 1", "Urdu 1"]
+}
+
+test "an empty tally has no averages" {
+  expect open_empty_branch("week").texts(css("figcaption span")) == List.filled(6, "no tally kept")
 }

@@ -1,0 +1,15 @@
+// How times and changes are written on the page.
+
+// As in "9 am" or "2:30 pm". A chart's last hour may end at minute 1440.
+pub fn clock_text(minute: Int) -> Text {
+  hour = (minute / 60 + 11) % 12 + 1
+  half = if minute % 1440 < 720 { "am" } else { "pm" }
+  if minute % 60 == 0 { "{hour} {half}" } else { "{hour}:{(minute % 60).zero_pad(2)} {half}" }
+}
+
+pub fn span_text(from: Int, to: Int) -> Text {
+  if from == to { clock_text(from) } else { "{clock_text(from)}–{clock_text(to)}" }
+}
+
+expect [0, 545, 720, 1439, 1440].map(clock_text)
+  == ["12 am", "9:05 am", "12 pm", "11:59 pm", "12 am"]
