@@ -1,7 +1,9 @@
 import router
 import site
 import widgets/tabs
+import widgets/toasts
 import widgets/tooltips
+import ./screens/counter { Counter }
 import ./screens/overview { Overview }
 import ./state/book
 
@@ -9,10 +11,12 @@ const config = site.Config { base: "./" }
 
 table Screen | label: Str {
   week       | "Week"
+  counter    | "Counter"
 }
 
 // The screen is in the query and not the path, so the page works in any folder of any host.
-live screen = Screen.from_name(router.query("screen") else "") else Screen.week
+live screen = Screen.from_name(router.query("screen") else "") else @usual_screen
+live usual_screen: Screen = if book.is_example { :week } else { :counter }
 
 view Page() {
   <title>"{@screen.label} · Languages at the Counter"</title>
@@ -36,7 +40,11 @@ view Page() {
           "Some of what this browser saved couldn't be read, and is left out."
         </p>
       }
-      if book.is_loading { <p class="muted">"Opening the tally…"</p> } else { <CurrentScreen/> }
+      if book.is_loading {
+        <p class="muted">"Opening the tally…"</p>
+      } else {
+        <CurrentScreen key={book.is_example}/>
+      }
     </tabs.Panel>
   </main>
   <footer class="muted">
@@ -45,12 +53,14 @@ view Page() {
       <button class="link" on.click={book.open_example()}>"See the example branch"</button>
     }
   </footer>
+  <toasts.ToastList/>
   <tooltips.Tooltips/>
 }
 
 view CurrentScreen() {
   match @screen {
     :week => <Overview/>
+    :counter => <Counter/>
   }
 }
 

@@ -1,6 +1,7 @@
 // All that's known about a branch, apart from its visits.
 import json { Json }
 import time { Date }
+import unicode
 import ./roster { Person }
 import ./visits { Language, Visit }
 
@@ -18,6 +19,30 @@ pub Branch is Json
 pub fn Branch.new() -> Branch {
   Branch { languages: toronto_languages, staff: [], quiet_days: [] }
 }
+
+pub fn Branch.add_language(edit self, language: Language) {
+  if not @languages.has(language) { @languages.push(language) }
+}
+
+pub fn Branch.set_quiet(edit self, date: Date, is_quiet: Bool) {
+  claim every day: Date {
+    @quiet_days.has(day) == if day == date { is_quiet } else { (old @quiet_days).has(day) }
+  }
+
+  @quiet_days.retain(other => other != date)
+  if is_quiet { @quiet_days.push(date) }
+}
+
+// A known spelling wins, so that "tamil" doesn't become a second language beside "Tamil".
+pub fn read_language(typed: Str, known: [Language]) -> Language? {
+  wanted = unicode.name_key(typed)
+  if known.first_where(it => unicode.name_key(it) == wanted) is some(found) { return found }
+  Language.of(unicode.trim(typed))
+}
+
+expect read_language(" tAMIL ", toronto_languages) == "Tamil"
+expect read_language(" Somali ", toronto_languages) == "Somali"
+expect read_language("  ", toronto_languages) is none
 
 // A branch with its visits, each under an id of its own.
 pub data Book { branch: Branch, visits: Map<Text, Visit> }

@@ -20,6 +20,10 @@ pub fn Visit.weekday(self) -> Weekday { weekday_of(@date) }
 
 pub fn Visit.accepts(self, language: Str) -> Bool { @language == language or @second == language }
 
+pub fn Visit.languages(self) -> List<Language> {
+  if @second is some(second) { [@language, second] } else { [@language] }
+}
+
 // Counts each visit under the language that was asked for first.
 pub fn count_by_language(visits: [Visit]) -> Map<Text, Int> {
   claim every language: Text {

@@ -1,9 +1,12 @@
 // The branch and the visits that the page shows. They're either the user's own, which are saved in
 // the browser, or the example's, which never are.
+import page
 import storage
-import ../rules/branch { Book, Branch }
+import time { Date }
+import widgets/toasts
+import ../rules/branch { Book, Branch, read_language }
 import ../rules/example { example_book }
-import ../rules/visits { Visit }
+import ../rules/visits { Language, Visit }
 import ./wall_clock
 
 live saved_branch = storage.slot("branch", Branch(), area: :unsent)
@@ -32,10 +35,73 @@ pub live entries: Map<Text, Visit> = if @sample is some(shown) {
 
 pub live staff = @setup.staff
 
-pub fn open_example() { @sample = example_book(wall_clock.today, wall_clock.minute) }
+// An Undo is withdrawn on the way in and out, or it would be applied to the wrong branch.
+pub fn open_example() {
+  offer_undo.stop()
+  @sample = example_book(wall_clock.today, wall_clock.minute)
+}
 
 pub fn open_own() {
+  offer_undo.stop()
+
   // Once a branch has been saved, it's what the page opens with.
   if not @has_own { @saved_branch.set(Branch()) }
   @sample = none
 }
+
+fn change_branch(make_change: pure fn(edit Branch)) {
+  if edit @sample is some(shown) {
+    make_change(edit shown.branch)
+  } else {
+    @saved_branch.change(make_change)
+  }
+}
+
+fn put_visit(id: Str, visit: Visit) {
+  if edit @sample is some(shown) { shown.visits[id] = visit } else { @saved_visits.set(id, visit) }
+}
+
+fn drop_visit(id: Str) {
+  if edit @sample is some(shown) {
+    _ = shown.visits.swap_remove(id)
+  } else {
+    @saved_visits.remove(id)
+  }
+}
+
+// How to take a change back.
+type Undo = drop_visit(Text) | put_visit(Text, Visit)
+
+// Only the latest change is on offer.
+action offer_undo(message: Text, undo: Undo) {
+  restart if running
+
+  if not await toasts.show_with_button(message, "Undo") { return }
+  match undo {
+    :drop_visit(id) => drop_visit(id)
+    :put_visit(id, visit) => put_visit(id, visit)
+  }
+}
+
+pub fn record(visit: Visit) {
+  id = page.uuid()
+  put_visit(id, visit)
+  offer_undo("Counted one visit for {visit.language}.", :drop_visit(id))
+}
+
+pub fn remove_entry(id: Str) {
+  visit = copy (@entries.get(id) else return)
+  drop_visit(id)
+  offer_undo("Removed one visit for {visit.language}.", :put_visit(id, visit))
+}
+
+pub fn set_quiet(date: Date, is_quiet: Bool) { change_branch(it => it.set_quiet(date, is_quiet)) }
+
+// A language that has left the counter keeps its spelling, in case it comes back.
+live known_languages: List<Language> = @setup.languages
+  + @staff.flat_map(person => person.languages)
+  + @entries.values().flat_map(visit => visit.languages())
+
+pub fn language_named(typed: Str) -> Language? { read_language(typed, @known_languages) }
+
+pub fn add_language(language: Language) { change_branch(it => it.add_language(language)) }

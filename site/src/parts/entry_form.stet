@@ -1,0 +1,129 @@
+// The rest of an entry, once its language is picked: a second language, the time and the outcome.
+import icons { Icon }
+import time { Date, TimeOfDay }
+import ../rules/roster { next_speaker }
+import ../rules/visits { Language, Visit }
+import ../rules/week { Minute, minute_of, weekday_of }
+import ../rules/wording { clock_text }
+import ../state/book
+import ../state/wall_clock
+
+table BadTime | message: Str {
+  missing     | "Give the date and the time of the visit."
+  in_future   | "That time hasn't come yet."
+}
+
+pub view EntryForm(language: Language?, on.recorded) {
+  var second = ""
+  var is_earlier = false
+  var date: Date? = none
+  var clock: TimeOfDay? = none
+  var problem: BadTime? = none
+
+  task drop_repeated_language {
+    restart on language
+
+    if language == @second { @second = "" }
+  }
+
+  fn chosen_time() -> (Date, Minute) {
+    wall_clock.refresh()
+    now = (wall_clock.today, wall_clock.minute)
+    if not @is_earlier { return now }
+    chosen = (@date else fail BadTime.missing, minute_of(@clock else fail BadTime.missing))
+    if chosen > now { fail BadTime.in_future }
+    chosen
+  }
+
+  fn record(was_helped: Bool) {
+    first = language else return
+    (day, minute) = chosen_time() catch e {
+      @problem = e
+      return
+    }
+
+    book.record(Visit {
+      date: day,
+      minute,
+      language: first,
+      second: Language.of(@second),
+      was_helped,
+    })
+
+    // The date stays, for copying in a paper sheet. The time goes, so it can't be used by accident.
+    (@second, @clock, @problem) = ("", none, none)
+    on.recorded()
+  }
+
+  <section id="entry" class="panel stack" aria-label="New entry">
+    if language is some(first) {
+      <h2>
+        {first} if not @second.is_empty() { " or {@second}" }
+      </h2>
+      if not @is_earlier {
+        <WhoCanHelp language={first}/>
+        if not @second.is_empty() { <WhoCanHelp language={@second}/> }
+      }
+    } else {
+      <h2 class="muted">"Pick a language to begin"</h2>
+    }
+    <label>
+      "Second language"
+      <select value={edit @second}>
+        <option value="">"None"</option>
+        for other in book.setup.languages.sorted() if language != other {
+          <option value={other}>{other}</option>
+        }
+      </select>
+    </label>
+    <label>
+      <input
+        type="checkbox"
+        role="switch"
+        checked={edit @is_earlier}
+        on.change={(@date, @problem) = (wall_clock.today, none)}
+      />
+      "It happened earlier"
+    </label>
+    if @is_earlier {
+      <div class="pair">
+        <label>"Date" <input type="date" value={edit @date}/></label>
+        <label>"Time" <input type="time" value={edit @clock}/></label>
+      </div>
+    }
+    if @problem is some(found) { <p class="alert danger" role="alert">{found.message}</p> }
+    <div class="pair">
+      <button class="primary" disabled={language is none} on.click={record(true)}>
+        <Icon name={icons.check}/>"Someone helped"
+      </button>
+      <button class="unhelped" disabled={language is none} on.click={record(false)}>
+        <Icon name={icons.x}/>"Nobody could"
+      </button>
+    </div>
+    if not @is_earlier {
+      <p class="footnote">"It's entered at the time now, {clock_text(wall_clock.minute)}."</p>
+    }
+  </section>
+}
+
+// What to tell the customer: whom to see, or when to come back.
+view WhoCanHelp(language: Str) {
+  live today = weekday_of(wall_clock.today)
+  live on_now = book.staff.filter(it => it.speaks(language) and it.is_on(@today, wall_clock.minute))
+
+  <p class="advice" class.found={not @on_now.is_empty()} role="status">
+    if not @on_now.is_empty() {
+      "On now for {language}: {@on_now.map(person => person.name).join(", ")}."
+    } else if next_speaker(book.staff, language, @today, wall_clock.minute) is some(next) {
+      day = match next.days_ahead {
+        0 => "today"
+        1 => "tomorrow"
+        7 => "next {next.day.label}"
+        else => "on {next.day.label}"
+      }
+      "Nobody on now speaks {language}. {next.name} is in {day} at {clock_text(next.from)}."
+    } else {
+      "Nobody on the roster speaks {language}."
+    }
+  </p>
+}

@@ -1,0 +1,126 @@
+import test_tabs { css, open_blank_tab, open_tab, wait }
+import ../visitor { open_empty_branch, open_small_branch }
+
+with test_tabs
+
+const entries = css(".today li")
+
+test "an entry with two languages is one visit, and is still there after a reload" {
+  tab = open_empty_branch("counter")
+  tab.click("Urdu")
+  tab.type("Second language", "Punjabi")
+  tab.click("Someone helped")
+  expect tab.value("Second language") == ""
+  wait(5m)
+  tab.click("Urdu")
+  tab.click("Nobody could")
+  tab.reload()
+  expect tab.texts(entries) == ["9:05 am Urdu Not helped", "9 am Urdu or Punjabi Helped"]
+  expect tab.texts(css("#tiles span")) == ["2"] and tab.count(css("#tiles span line")) == 2
+}
+
+test "a double click makes one entry, and Undo takes it back" {
+  tab = open_empty_branch("counter")
+  expect tab.is_disabled("Someone helped")
+  tab.click("Tamil")
+  tab.double_click("Someone helped")
+  expect tab.count(entries) == 1
+  tab.click("Undo")
+  expect tab.count(entries) == 0
+}
+
+test "a language can't be its own second" {
+  tab = open_empty_branch("counter")
+  tab.type("Second language", "Tamil")
+  tab.click("Tamil")
+  tab.click("Nobody could")
+  expect tab.texts(entries) == ["9 am Tamil Not helped"]
+}
+
+test "a removed entry can be put back" {
+  tab = open_empty_branch("counter")
+  tab.click("Tamil")
+  tab.click("Nobody could")
+  tab.click("Remove Tamil at 9 am")
+  expect tab.count(entries) == 0
+  tab.click("Undo")
+  expect tab.texts(entries) == ["9 am Tamil Not helped"]
+}
+
+test "an earlier visit needs a time, which has to have passed" {
+  tab = open_empty_branch("counter")
+  tab.click("Farsi")
+  tab.click("It happened earlier")
+  tab.click("Nobody could")
+  expect tab.is_visible("Give the date and the time of the visit.")
+  tab.type("Time", "14:10")
+  tab.click("Nobody could")
+  expect tab.is_visible("That time hasn't come yet.")
+  tab.type("Date", "2027-02-28")
+  tab.click("Nobody could")
+  expect tab.value("Time") == "" and tab.count(entries) == 0
+  tab.click("Week")
+  expect tab.name_of(css("[data-day=sunday] .pile")) == "2 pm–2:30 pm: 1 Farsi (1 uncovered)"
+}
+
+test "the counter says who can help, or when to come back" {
+  tab = open_small_branch("counter")
+  tab.click("Tamil")
+  tab.type("Second language", "Mandarin")
+  expect tab.texts(css(".advice"))
+    == ["Nobody on now speaks Tamil. Ravi is in tomorrow at 9 am.", "On now for Mandarin: Mei."]
+  tab.click("Arabic")
+  expect tab.is_visible("Nobody on the roster speaks Arabic.")
+}
+
+test "a new language gets a button, and a known one isn't added twice" {
+  tab = open_empty_branch("counter")
+  for typed in ["Somali", " somali"] {
+    tab.click("Another language")
+    tab.type("Language", typed)
+    tab.click("Add")
+    expect tab.texts(css("#entry h2")) == ["Somali"] and tab.count(css("#tiles b")) == 13
+  }
+}
+
+test "a day on which nobody asked counts as a zero once it's marked" {
+  tab = open_small_branch("counter")
+  tab.click("We kept the tally today, and nobody asked")
+  tab.click("Week")
+  expect tab.texts(css("figcaption span"))[0] == "0.5 a day over 2 days"
+}
+
+test "entries go by the device's clock, and a new day starts afresh" {
+  tab = open_blank_tab()
+  tab.set_time_zone("Pacific/Honolulu")
+  tab.visit("/")
+  tab.click("Start your own tally")
+  tab.click("Tamil")
+  tab.click("Someone helped")
+  expect tab.has_text(css("hgroup"), "Sunday, February 28")
+    and tab.texts(entries) == ["11 pm Tamil Helped"]
+  wait(61m)
+  expect tab.has_text(css("hgroup"), "Monday, March 1") and tab.count(entries) == 0
+}
+
+test "two tabs can make entries at the same time" {
+  first = open_empty_branch("counter")
+  second = open_tab("/")
+  first.click("Tamil")
+  second.click("Urdu")
+  first.click("Someone helped")
+  second.click("Someone helped")
+  expect first.count(entries) == 2 and second.count(entries) == 2
+  first.click("Undo")
+  expect second.texts(entries) == ["9 am Urdu Helped"]
+}
+
+test "an Undo from the example can't reach one's own tally" {
+  tab = open_tab("/?screen=counter")
+  tab.click("Arabic")
+  tab.click("Nobody could")
+  tab.click("Remove Arabic at 9 am")
+  expect tab.is_visible("Undo")
+  tab.click("Start your own tally")
+  expect not tab.is_visible("Undo") and tab.count(entries) == 0
+}
