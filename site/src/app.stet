@@ -5,6 +5,7 @@ import widgets/toasts
 import widgets/tooltips
 import ./screens/counter { Counter }
 import ./screens/overview { Overview }
+import ./screens/staff { Staff }
 import ./state/book
 
 const config = site.Config { base: "./" }
@@ -12,6 +13,7 @@ const config = site.Config { base: "./" }
 table Screen | label: Str {
   week       | "Week"
   counter    | "Counter"
+  roster     | "Roster"
 }
 
 // The screen is in the query and not the path, so the page works in any folder of any host.
@@ -61,6 +63,7 @@ view CurrentScreen() {
   match @screen {
     :week => <Overview/>
     :counter => <Counter/>
+    :roster => <Staff/>
   }
 }
 

@@ -24,6 +24,26 @@ pub fn Branch.add_language(edit self, language: Language) {
   if not @languages.has(language) { @languages.push(language) }
 }
 
+// A language that's new to the person gets a button at the counter too.
+pub fn Branch.save_person(edit self, person: Person) {
+  place = @staff.find_where(other => other.id == person.id)
+  for language in person.languages {
+    if not (place is some(i) and @staff[i].speaks(language)) { @add_language(language) }
+  }
+
+  if place is some(i) { @staff[i] = person } else { @staff.push(person) }
+}
+
+// Returns false if the staff are no longer `before`, as when another tab has changed them.
+pub fn Branch.replace_staff(edit self, before: [Person], after: [Person]) -> Bool {
+  claim result == (old @staff == before)
+  claim if result { @staff == after } else { identical(self, old self) }
+
+  if @staff != before { return false }
+  @staff = after
+  true
+}
+
 pub fn Branch.set_quiet(edit self, date: Date, is_quiet: Bool) {
   claim every day: Date {
     @quiet_days.has(day) == if day == date { is_quiet } else { (old @quiet_days).has(day) }

@@ -11,5 +11,12 @@ pub fn span_text(from: Int, to: Int) -> Text {
   if from == to { clock_text(from) } else { "{clock_text(from)}–{clock_text(to)}" }
 }
 
+pub fn hours_text(minutes: Int) -> Text {
+  if minutes % 60 == 0 { return "{minutes / 60} h" }
+  if minutes < 60 { "{minutes} min" } else { "{minutes / 60} h {minutes % 60} min" }
+}
+
+expect [0, 45, 120, 450].map(hours_text) == ["0 h", "45 min", "2 h", "7 h 30 min"]
+
 expect [0, 545, 720, 1439, 1440].map(clock_text)
   == ["12 am", "9:05 am", "12 pm", "11:59 pm", "12 am"]

@@ -6,6 +6,7 @@ import time { Date }
 import widgets/toasts
 import ../rules/branch { Book, Branch, read_language }
 import ../rules/example { example_book }
+import ../rules/roster { Person }
 import ../rules/visits { Language, Visit }
 import ./wall_clock
 
@@ -49,7 +50,7 @@ pub fn open_own() {
   @sample = none
 }
 
-fn change_branch(make_change: pure fn(edit Branch)) {
+fn change_branch<R: Owned>(make_change: pure fn(edit Branch) -> R) -> R {
   if edit @sample is some(shown) {
     make_change(edit shown.branch)
   } else {
@@ -70,7 +71,7 @@ fn drop_visit(id: Str) {
 }
 
 // How to take a change back.
-type Undo = drop_visit(Text) | put_visit(Text, Visit)
+type Undo = drop_visit(Text) | put_visit(Text, Visit) | replace_staff(List<Person>, List<Person>)
 
 // Only the latest change is on offer.
 action offer_undo(message: Text, undo: Undo) {
@@ -80,6 +81,7 @@ action offer_undo(message: Text, undo: Undo) {
   match undo {
     :drop_visit(id) => drop_visit(id)
     :put_visit(id, visit) => put_visit(id, visit)
+    :replace_staff(before, after) => _ = replace_staff(before, after)
   }
 }
 
@@ -105,3 +107,25 @@ live known_languages: List<Language> = @setup.languages
 pub fn language_named(typed: Str) -> Language? { read_language(typed, @known_languages) }
 
 pub fn add_language(language: Language) { change_branch(it => it.add_language(language)) }
+
+pub fn set_languages(languages: [Language]) { change_branch(it => it.languages = languages) }
+
+pub fn save_person(person: Person) { change_branch(it => it.save_person(person)) }
+
+pub fn remove_person(person: Person) {
+  change_staff(@staff.filter(other => other.id != person.id), "Took {person.name} off the roster.")
+}
+
+fn change_staff(after: List<Person>, message: Str) {
+  before = copy @staff
+  if replace_staff(before, after) { offer_undo(message, :replace_staff(after, before)) }
+}
+
+fn replace_staff(before: [Person], after: [Person]) -> Bool {
+  was_replaced = change_branch(it => it.replace_staff(before, after))
+  if not was_replaced {
+    toasts.show("The roster has changed since then, so it was left as it is.", kind: :warning)
+  }
+
+  was_replaced
+}

@@ -1,0 +1,34 @@
+import text_search
+import widgets/combobox { MultiSelect, Option }
+import ../rules/visits { Language }
+import ../state/book
+
+// Several languages, picked from those at the counter or typed in.
+pub view LanguageField(id: HtmlName, label: Str, chosen: [Language], on.change: List<Language>) {
+  var typed = ""
+  live offered = book.setup.languages.sorted().filter(it => text_search.contains(it, @typed))
+
+  <div class="stack" style.gap="0.4rem">
+    <label for={id}>{label}</label>
+    <MultiSelect
+      id={id}
+      allows_custom={true}
+      chosen={chosen.map(option_for)}
+      options={@offered.map(option_for)}
+      on.search={@typed = value}
+      on.change={on.change(languages_in(value))}
+    />
+  </div>
+}
+
+fn option_for(language: Language) -> Option { Option { value: language, label: language } }
+
+fn languages_in(options: [Option]) -> List<Language> {
+  var languages = List<Language>()
+  for option in options {
+    language = book.language_named(option.value) else continue
+    if not languages.has(language) { languages.push(language) }
+  }
+
+  languages
+}

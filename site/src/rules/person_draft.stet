@@ -1,0 +1,58 @@
+// A person as the roster's form holds them, which may be half filled.
+import time { TimeOfDay }
+import unicode
+import ./roster { Person, Shift }
+import ./visits { Language }
+import ./week { Weekday, minute_of, time_of }
+
+const usual_shift = Shift { from: 9 * 60, to: 17 * 60 }
+
+pub data DayDraft { is_working: Bool, from: TimeOfDay?, to: TimeOfDay?, is_pinned: Bool }
+pub data PersonDraft { id: Text, name: Text, languages: List<Language>, days: List<DayDraft> }
+pub data Mistake { message: Text }
+
+pub fn PersonDraft.new(person: Person) -> PersonDraft {
+  days = person.week.map(found => {
+    shift = found else usual_shift
+    DayDraft {
+      is_working: found is not none,
+      from: time_of(shift.from),
+      to: time_of(shift.to),
+      is_pinned: shift.is_pinned,
+    }
+  })
+
+  PersonDraft { id: person.id, name: person.name, languages: person.languages, days }
+}
+
+// Names have to differ, since a suggested swap has no other way to say whom it means.
+pub fn PersonDraft.to_person(self, staff: [Person]) -> Person {
+  name = unicode.trim(@name)
+  if name.is_empty() { fail Mistake { message: "Give a name or initials." } }
+  if staff.any(
+    other => other.id != @id and unicode.name_key(other.name) == unicode.name_key(name)
+  ) {
+    fail Mistake { message: "Someone else has that name. Add an initial to tell them apart." }
+  }
+
+  var person = Person { id: @id, name, languages: @languages, week: [none; 7] }
+  for day in Weekday.all { person.week[Int(day)] = @days[Int(day)].to_shift(day) }
+
+  person
+}
+
+fn DayDraft.to_shift(self, day: Weekday) -> Shift? {
+  if not @is_working { return none }
+  (some(from), some(to)) = (@from.map(minute_of), @to.map(minute_of))
+    else fail Mistake { message: "{day.label}'s shift needs a start and an end." }
+  if from >= to {
+    fail Mistake { message: "{day.label}'s shift has to end after it starts." }
+  }
+
+  Shift { from, to, is_pinned: @is_pinned }
+}
+
+test "opening the form and saving it changes nothing" (anyone: Person) {
+  person = Person { ..anyone, name: "Mei" }
+  expect PersonDraft(person).to_person([person]) == person
+}

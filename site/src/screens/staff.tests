@@ -1,0 +1,82 @@
+import test_tabs { css, open_tab }
+import ../visitor { open_empty_branch, open_small_branch }
+
+with test_tabs
+
+const names = css(".who button")
+
+test "a new person's shifts are saved, and cover the visits in their language" {
+  tab = open_small_branch("roster")
+  tab.click("Add a person")
+  tab.type("Name", " Amal ")
+  tab.type("Languages they can help in", "arabic")
+  tab.press("enter")
+  tab.click("Friday")
+  tab.type("Friday end", "17:45")
+  tab.click("Save")
+  tab.reload()
+  expect tab.texts(css("tbody tr"))[0]
+    == "Amal Arabic off off off off 9 am–5:45 pm off off 8 h 45 min"
+  tab.click("Week")
+  expect tab.has_text(css("hgroup"), "covers 4 and leaves 6 uncovered")
+}
+
+test "a form with a mistake says what it is, and Cancel leaves no trace" {
+  tab = open_small_branch("roster")
+  tab.click("Add a person")
+  tab.click("Save")
+  expect tab.is_visible("Give a name or initials.")
+  tab.type("Name", "MEI")
+  tab.click("Save")
+  expect tab.has_text(css("dialog .alert"), "Someone else has that name.")
+  tab.type("Name", "Mei L")
+  tab.click("Monday")
+  tab.type("Monday end", "09:00")
+  tab.click("Save")
+  expect tab.is_visible("Monday's shift has to end after it starts.")
+  tab.type("Monday end", "")
+  tab.click("Save")
+  expect tab.is_visible("Monday's shift needs a start and an end.")
+  tab.click("Cancel")
+  expect tab.texts(names) == ["Mei", "Ravi"]
+  tab.click("Add a person")
+  expect tab.value("Name") == ""
+}
+
+test "a person can be renamed, removed and put back" {
+  tab = open_small_branch("roster")
+  tab.click("Edit Mei")
+  tab.type("Name", "May")
+  tab.click("Save")
+  tab.click("Edit May")
+  tab.click("Remove")
+  expect tab.texts(names) == ["Ravi"]
+  tab.click("Undo")
+  expect tab.texts(names) == ["May", "Ravi"]
+}
+
+test "Undo doesn't erase what another tab has done since" {
+  first = open_small_branch("roster")
+  second = open_tab("/?screen=roster")
+  second.click("Edit Ravi")
+  first.click("Edit Mei")
+  first.click("Remove")
+  second.type("Name", "Ravi S")
+  second.click("Save")
+  first.click("Undo")
+  expect first.is_visible("The roster has changed since then, so it was left as it is.")
+  expect first.texts(names) == ["Ravi S"]
+}
+
+test "a language that leaves the counter keeps its entries" {
+  tab = open_small_branch("roster")
+  tab.click(css(".chip:nth-child(10) .chip-remove"))
+  tab.click("Counter")
+  expect tab.count(css("#tiles b")) == 11 and not tab.is_visible("Tamil")
+  tab.click("Week")
+  expect tab.is_visible("Tamil on Tuesdays")
+}
+
+test "an empty roster says what to do" {
+  expect open_empty_branch("roster").has_text(css("main"), "Nobody yet.")
+}
