@@ -1,11 +1,13 @@
 import router
 import site
+import widgets/dialog
 import widgets/tabs
 import widgets/toasts
 import widgets/tooltips
 import ./screens/counter { Counter }
 import ./screens/overview { Overview }
 import ./screens/staff { Staff }
+import ./screens/suggestions { Suggestions }
 import ./state/book
 
 const config = site.Config { base: "./" }
@@ -13,6 +15,7 @@ const config = site.Config { base: "./" }
 table Screen | label: Str {
   week       | "Week"
   counter    | "Counter"
+  swaps      | "Swaps"
   roster     | "Roster"
 }
 
@@ -55,6 +58,7 @@ view Page() {
       <button class="link" on.click={book.open_example()}>"See the example branch"</button>
     }
   </footer>
+  <dialog.ConfirmDialog/>
   <toasts.ToastList/>
   <tooltips.Tooltips/>
 }
@@ -63,6 +67,7 @@ view CurrentScreen() {
   match @screen {
     :week => <Overview/>
     :counter => <Counter/>
+    :swaps => <Suggestions/>
     :roster => <Staff/>
   }
 }

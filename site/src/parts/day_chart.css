@@ -30,8 +30,3 @@ figcaption strong { margin-left: auto }
 .legend { display: flex; flex-wrap: wrap; gap: 0.2rem 0.9rem; margin: 0; padding: 0; color: var(--muted-foreground); font-size: 0.85rem }
 .legend li { display: flex; gap: 0.3rem; align-items: center; margin: 0 }
 .legend .dot { width: 0.9rem }
-
-@media (prefers-reduced-motion: no-preference) {
-  .shifts li { transition: margin-left 0.45s, width 0.45s }
-  .dot { transition: background-color 0.45s, rotate 0.45s }
-}

@@ -1,9 +1,9 @@
 // Where things go on the drawing of a day, which piles up one dot for each visit in each half hour.
 import ./replay { Outcome, outcome_of }
 import ./roster { Person }
-import ./visits { Visit, count_by_language }
+import ./visits { Visit }
 import ./week { Weekday }
-import ./wording { span_text }
+import ./wording { languages_text, span_text }
 
 pub const pile_minutes = 30
 
@@ -65,8 +65,7 @@ pub fn piles_of(visits: [Visit], before: [Person], after: [Person]) -> List<Pile
 }
 
 fn describe(from: Int, visits: [Visit], dots: [Outcome]) -> Text {
-  languages = count_by_language(visits).map((language, count) => "{count} {language}")
   outcomes =
     Outcome.all.filter(it => dots.has(it)).map(it => "{dots.count(dot => dot == it)} {it.name}")
-  "{span_text(from, from + pile_minutes)}: {languages.join(", ")} ({outcomes.join(", ")})"
+  "{span_text(from, from + pile_minutes)}: {languages_text(visits)} ({outcomes.join(", ")})"
 }

@@ -5,6 +5,14 @@ import ./week { Weekday }
 // `first` and `second` are places in the staff list. Each gives up their shift on the day named.
 pub data Swap { first: Size, first_day: Weekday, second: Size, second_day: Weekday }
 
+pub fn Swap.days(self) -> List<Weekday> {
+  Weekday.all.filter(day => day == @first_day or day == @second_day)
+}
+
+pub fn Swap.names(self, staff: [Person]) -> Text {
+  "{staff[@first].name} and {staff[@second].name}"
+}
+
 // Both shifts have to exist and be free to move, and nobody takes a second shift on one day.
 pub fn is_allowed(swap: Swap, staff: [Person]) -> Bool {
   if not swap.first < swap.second < staff.size { return false }

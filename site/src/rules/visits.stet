@@ -38,3 +38,9 @@ pub fn count_by_language(visits: [Visit]) -> Map<Text, Int> {
 
   counts
 }
+
+pub fn busiest_languages(visits: [Visit]) -> List<(Text, Int)> {
+  count_by_language(visits)
+    .map((language, count) => (language, count))
+    .sorted_by(((language, count)) => (-count, language))
+}

@@ -1,4 +1,5 @@
-// How times and changes are written on the page.
+// How times and counts are written on the page.
+import ./visits { Visit, busiest_languages }
 
 // As in "9 am" or "2:30 pm". A chart's last hour may end at minute 1440.
 pub fn clock_text(minute: Int) -> Text {
@@ -14,6 +15,16 @@ pub fn span_text(from: Int, to: Int) -> Text {
 pub fn hours_text(minutes: Int) -> Text {
   if minutes % 60 == 0 { return "{minutes / 60} h" }
   if minutes < 60 { "{minutes} min" } else { "{minutes / 60} h {minutes % 60} min" }
+}
+
+pub fn hours_change_text(minutes: Int) -> Text {
+  if minutes == 0 { return "Same weekly hours" }
+  "{hours_text(minutes.abs())} {if minutes > 0 { "more" } else { "less" }} a week"
+}
+
+// As in "3 Tamil, 1 Urdu".
+pub fn languages_text(visits: [Visit]) -> Text {
+  busiest_languages(visits).map(((language, count)) => "{count} {language}").join(", ")
 }
 
 expect [0, 45, 120, 450].map(hours_text) == ["0 h", "45 min", "2 h", "7 h 30 min"]

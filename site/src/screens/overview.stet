@@ -3,7 +3,7 @@ import ../parts/day_chart { DayChart, Legend }
 import ../parts/heading { PeriodHeading }
 import ../rules/chart { Scale }
 import ../rules/roster { count_covered, is_covered }
-import ../rules/visits { Visit, count_by_language }
+import ../rules/visits { Visit, busiest_languages, count_by_language }
 import ../rules/week { Weekday, weekday_of }
 import ../rules/wording { span_text }
 import ../state/book
@@ -46,13 +46,9 @@ pub view Overview() {
 }
 
 view LanguageFilter() {
-  live busiest_first = @counts
-    .map((language, count) => (language, count))
-    .sorted_by(((language, count)) => (-count, language))
-
   <div class="filter" role="group" aria-label="Language to show">
     <button aria-pressed={@chosen is none} on.click={@wanted = none}>"All"</button>
-    for (language, count) in @busiest_first key language {
+    for (language, count) in busiest_languages(findings.recent.visits) key language {
       <button aria-pressed={@chosen == language} on.click={@wanted = language}>
         "{language} "<small>{count}</small>
       </button>

@@ -113,11 +113,11 @@ pub fn set_languages(languages: [Language]) { change_branch(it => it.languages =
 pub fn save_person(person: Person) { change_branch(it => it.save_person(person)) }
 
 pub fn remove_person(person: Person) {
-  change_staff(@staff.filter(other => other.id != person.id), "Took {person.name} off the roster.")
+  others = @staff.filter(other => other.id != person.id)
+  change_staff(copy @staff, others, "Took {person.name} off the roster.")
 }
 
-fn change_staff(after: List<Person>, message: Str) {
-  before = copy @staff
+pub fn change_staff(before: [Person], after: [Person], message: Str) {
   if replace_staff(before, after) { offer_undo(message, :replace_staff(after, before)) }
 }
 

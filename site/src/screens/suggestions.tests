@@ -1,0 +1,77 @@
+// The small branch allows two swaps. Exchanging Tuesday's shifts gains the four Tamil afternoons,
+// and loses an Urdu or Tamil morning and a Cantonese afternoon. Exchanging Mei's Monday for Ravi's
+// Friday gains two Mandarin visits, and loses a Cantonese one.
+import test_tabs { css, open_tab }
+import ../visitor { open_empty_branch, open_small_branch }
+
+with test_tabs
+
+const choices = css(".choices li")
+const tuesdays = "+2 Mei and Ravi Tue · gains 4, loses 2"
+const across_days = "+1 Mei and Ravi Mon and Fri · gains 2, loses 1"
+
+test "the best swap comes first, with its losses subtracted and drawn" {
+  tab = open_small_branch("swaps")
+  expect tab.texts(choices) == [tuesdays, across_days]
+  expect tab.texts(css(".sum dd"))
+    == ["4", "4 Tamil", "− 2", "1 Cantonese, 1 Urdu", "= 2", "From 3 to 5 covered, of 10"]
+  expect (tab.count(css(".pile .gained")), tab.count(css(".pile .lost"))) == (4, 2)
+  expect tab.texts(css("figcaption strong")) == ["4 uncovered", "2 uncovered"]
+  expect tab.texts(css(".shifts b")) == ["Ravi", "Mei", "Mei", "Ravi"]
+  expect tab.is_visible("Of the 4 newly covered, 3 went without help at the time.")
+  tab.click("12 weeks")
+  expect tab.texts(choices)[0] == "+3 Mei and Ravi Tue · gains 5, loses 2"
+}
+
+test "a swap says how it changes each person's hours, and those that do can be hidden" {
+  tab = open_small_branch("swaps")
+  tab.click(css(".choices li:last-child button"))
+  expect tab.texts(css(".moves li")) == [
+    "Mei works Friday 9 am–3 pm instead of Monday 9 am–5 pm. 2 h less a week.",
+    "Ravi works Monday 9 am–5 pm instead of Friday 9 am–3 pm. 2 h more a week.",
+  ]
+  expect tab.texts(css("figure h3")) == ["Monday", "Monday", "Friday", "Friday"]
+  tab.click("Keep everyone's weekly hours")
+  expect tab.texts(choices) == [tuesdays] and tab.texts(css("figure h3")) == ["Tuesday", "Tuesday"]
+}
+
+test "a swap that's put in the roster covers what it promised, and can be undone" {
+  tab = open_small_branch("swaps")
+  tab.click("Put it in the roster")
+  tab.click("Cancel")
+  expect tab.texts(choices) == [tuesdays, across_days]
+  tab.click("Put it in the roster")
+  tab.click("Swap their shifts")
+  expect tab.texts(choices) == [across_days]
+  tab.click("Week")
+  expect tab.has_text(css("hgroup"), "covers 5 and leaves 5 uncovered")
+  tab.click("Undo")
+  expect tab.has_text(css("hgroup"), "covers 3 and leaves 7 uncovered")
+}
+
+test "a pinned shift is left alone" {
+  tab = open_small_branch("roster")
+  tab.click("Edit Ravi")
+  tab.click("Pin Tuesday")
+  tab.click("Save")
+  tab.click("Swaps")
+  expect tab.texts(choices) == [across_days]
+  tab.click("Put it in the roster")
+  tab.click("Swap their shifts")
+  expect tab.is_visible("No swap that's allowed would cover more visits than it leaves uncovered.")
+}
+
+test "a swap isn't made if another tab changes the roster while the question is open" {
+  first = open_small_branch("swaps")
+  first.click("Put it in the roster")
+  second = open_tab("/?screen=roster")
+  second.click("Edit Mei")
+  second.click("Remove")
+  first.click("Swap their shifts")
+  expect first.is_visible("The roster has changed since then, so it was left as it is.")
+  expect second.texts(css(".who button")) == ["Ravi"]
+}
+
+test "with no roster, the screen says what's missing" {
+  expect open_empty_branch("swaps").has_text(css(".empty"), "A swap takes two.")
+}
