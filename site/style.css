@@ -7,6 +7,7 @@
   --font-size: 15px;
   --font-sans: -apple-system, "Segoe UI", Roboto, "Helvetica Neue", Arial, sans-serif;
   --font-heading: "Iowan Old Style", Charter, Georgia, "Times New Roman", serif;
+  --background: var(--card);
   --paper: light-dark(#f7f3ea, #121615);
   --bar: #123f41;
   --covered: light-dark(#5b9d9a, #4d8f8c);
@@ -25,7 +26,7 @@ hgroup > p { margin-top: 0.3rem; max-width: 54rem }
 
 .screen { display: grid; grid-template-columns: minmax(0, 1fr); gap: 1.25rem }
 .heading { display: flex; flex-wrap: wrap; gap: 0.75rem 2rem; align-items: end; justify-content: space-between }
-.panel { --background: var(--card); min-width: 0; padding: 1.1rem 1.25rem; border: 1px solid var(--border); border-radius: 14px; background: var(--card) }
+.panel { min-width: 0; padding: 1.1rem 1.25rem; border: 1px solid var(--border); border-radius: 14px; background: var(--card) }
 .footnote { max-width: 52rem; color: var(--muted-foreground); font-size: 0.875rem }
 .is-uncovered { color: var(--uncovered) }
 .is-gained { color: var(--gained) }

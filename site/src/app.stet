@@ -5,6 +5,7 @@ import widgets/tabs
 import widgets/toasts
 import widgets/tooltips
 import ./screens/counter { Counter }
+import ./screens/languages { Languages }
 import ./screens/overview { Overview }
 import ./screens/staff { Staff }
 import ./screens/suggestions { Suggestions }
@@ -15,6 +16,7 @@ const config = site.Config { base: "./" }
 table Screen | label: Str {
   week       | "Week"
   counter    | "Counter"
+  languages  | "Languages"
   swaps      | "Swaps"
   roster     | "Roster"
 }
@@ -67,6 +69,7 @@ view CurrentScreen() {
   match @screen {
     :week => <Overview/>
     :counter => <Counter/>
+    :languages => <Languages/>
     :swaps => <Suggestions/>
     :roster => <Staff/>
   }

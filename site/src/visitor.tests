@@ -4,6 +4,7 @@ import json
 import test_tabs { BrowserTab, open_tab }
 import ./rules/branch { Branch }
 import ./rules/fixtures { asked, day, teller }
+import ./rules/visits { Visit }
 
 const small_branch = Branch {
   ..Branch(),
@@ -30,10 +31,10 @@ const small_visits = [
   asked("2027-02-26 17:30", "Arabic"),
 ]
 
-pub fn open_small_branch(screen: Str) -> BrowserTab {
+pub fn open_small_branch(screen: Str, visits: [Visit] = small_visits) -> BrowserTab {
   tab = open_tab("/")
   tab.store(:unsent, "branch", json.encode(small_branch))
-  for i, visit in small_visits { tab.store_file("visits/{i}", json.encode(visit).bytes) }
+  for i, visit in visits { tab.store_file("visits/{i}", json.encode(visit).bytes) }
   tab.visit("/?screen={screen}")
   tab
 }
@@ -43,4 +44,16 @@ pub fn open_empty_branch(screen: Str) -> BrowserTab {
   tab.click("Start your own tally")
   tab.visit("/?screen={screen}")
   tab
+}
+
+// Two working weeks. Each day has one Farsi visit and then four, and three Italian and then none.
+pub fn changing_visits() -> List<Visit> {
+  var made = List<Visit>()
+  for date in 15..=19 {
+    made += List.filled(1, asked("2027-02-{date} 10:00", "Farsi"))
+    made += List.filled(3, asked("2027-02-{date} 10:00", "Italian"))
+    made += List.filled(4, asked("2027-02-{date + 7} 10:00", "Farsi"))
+  }
+
+  made
 }

@@ -1,12 +1,21 @@
 // The visits of a stretch of weeks, and the days on which somebody was counting.
 import time { Date }
 import ./visits { Visit }
-import ./week { Weekday, weekday_of }
+import ./week { Weekday, days_after, weekday_of }
 
 // Both ends are included.
 pub data Period { first: Date, last: Date }
 
 pub fn Period.has(self, date: Date) -> Bool { @first <= date <= @last }
+
+// The period's whole runs of seven days, from its first day on.
+pub fn Period.weeks(self) -> List<Period> {
+  count = max(0, time.days_between(@first, @last) + 1) / 7
+  List.filled_by(count, i => Period {
+    first: days_after(@first, i * 7),
+    last: days_after(@first, i * 7 + 6),
+  })
+}
 
 // `days` are the days on which the tally was kept, in order. Every average divides by these.
 pub type Tally { pub readonly days: List<Date>, pub readonly visits: List<Visit> }

@@ -1,4 +1,6 @@
 // How times and counts are written on the page.
+import ./tally { Average }
+import ./trend { Trend }
 import ./visits { Visit, busiest_languages }
 
 // As in "9 am" or "2:30 pm". A chart's last hour may end at minute 1440.
@@ -25,6 +27,19 @@ pub fn hours_change_text(minutes: Int) -> Text {
 // As in "3 Tamil, 1 Urdu".
 pub fn languages_text(visits: [Visit]) -> Text {
   busiest_languages(visits).map(((language, count)) => "{count} {language}").join(", ")
+}
+
+pub fn average_text(average: Average?) -> Text {
+  found = average else return "no tally kept"
+  "{found.per_day().to_fixed(1)} a day over {found.days.with_noun("day", "days")}"
+}
+
+pub fn trend_text(trend: Trend) -> Text {
+  require trend.days > 0
+
+  earlier = Average { visits: trend.earlier, days: trend.days }
+  later = Average { visits: trend.later, days: trend.days }
+  "From {earlier.per_day().to_fixed(1)} to {later.per_day().to_fixed(1)} a day"
 }
 
 expect [0, 45, 120, 450].map(hours_text) == ["0 h", "45 min", "2 h", "7 h 30 min"]

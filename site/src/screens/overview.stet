@@ -5,7 +5,7 @@ import ../rules/chart { Scale }
 import ../rules/roster { count_covered, is_covered }
 import ../rules/visits { Visit, busiest_languages, count_by_language }
 import ../rules/week { Weekday, weekday_of }
-import ../rules/wording { span_text }
+import ../rules/wording { average_text, span_text }
 import ../state/book
 import ../state/findings
 
@@ -74,13 +74,7 @@ view Days() {
         before={book.staff}
         after={book.staff}
         scale={@scale}
-        note={
-          if average is some(it) {
-            "{it.per_day().to_fixed(1)} a day over {it.days.with_noun("day", "days")}"
-          } else {
-            "no tally kept"
-          }
-        }
+        note={average_text(average)}
         marked={@speakers.map(person => person.id)}
       />
     }

@@ -1,4 +1,5 @@
 // What the recent weeks show. Every screen looks at the same weeks.
+import ../rules/needs { needs_of }
 import ../rules/recurrence { recurring_gaps }
 import ../rules/replay { helpful_swaps }
 import ../rules/tally { Period, Tally }
@@ -16,6 +17,7 @@ pub live period = Period {
 }
 
 pub live recent = Tally(@period, book.entries.values(), book.setup.quiet_days)
+pub live all_needs = needs_of(@recent, @period, book.staff)
 pub live gaps = recurring_gaps(@recent, book.staff)
 pub live replays = helpful_swaps(book.staff, @recent.visits)
 

@@ -1,0 +1,47 @@
+import test_tabs { BrowserTab, css }
+import ../visitor { changing_visits, open_empty_branch, open_small_branch }
+
+with test_tabs
+
+fn column(tab: BrowserTab, field: Str) -> List<Text> { tab.texts(css("[data-figure={field}]")) }
+
+test "each language's figures are over the six kept days" {
+  tab = open_small_branch("languages")
+  expect column(tab, "language") == [
+    "Tamil Ravi",
+    "Cantonese Mei",
+    "Mandarin Mei",
+    "Arabic Nobody on staff",
+    "Urdu Nobody on staff",
+  ]
+  expect column(tab, "visits") == ["4 second for 1", "2", "2 second for 1", "1", "1"]
+  expect column(tab, "per_day") == ["0.67", "0.33", "0.33", "0.17", "0.17"]
+  expect column(tab, "uncovered") == ["4", "0", "2", "1", "0"]
+  expect column(tab, "trend") == List.filled(5, "Too early to tell")
+  expect tab.texts(css(".regular .on")) == ["Tu"]
+}
+
+test "a week that nobody kept has no bar, and a quiet week has one of no height" {
+  tab = open_small_branch("languages")
+  bars = [4, 5, 6, 7, 8].map(n => tab.name_of(css("tr:first-child .bars span:nth-child({n})")))
+  expect bars == [
+    "Week to Feb 1: no tally kept",
+    "Week to Feb 8: 1.0 a day over 1 day",
+    "Week to Feb 15: 0.0 a day over 1 day",
+    "Week to Feb 22: 1.0 a day over 2 days",
+    "Week to Mar 1: 0.5 a day over 2 days",
+  ]
+  heights = tab.bounding_boxes(css("tr:first-child .bars i")).map(box => box.height)
+  expect heights.map(height => (height / heights[0]).to_fixed(1)) == ["1.0", "0.0", "1.0", "0.5"]
+}
+
+test "a growing need and an easing one say how much they've changed" {
+  tab = open_small_branch("languages", visits: changing_visits())
+
+  // The quiet February 9 takes the place of February 16 as the earlier Tuesday.
+  expect column(tab, "trend") == ["Growing From 0.8 to 4.0 a day", "Easing From 2.4 to 0.0 a day"]
+}
+
+test "with no entries, the table says so" {
+  expect open_empty_branch("languages").is_visible("There are no entries in these weeks.")
+}
