@@ -1,4 +1,3 @@
-import router
 import site
 import widgets/dialog
 import widgets/tabs
@@ -10,31 +9,20 @@ import ./screens/overview { Overview }
 import ./screens/staff { Staff }
 import ./screens/suggestions { Suggestions }
 import ./state/book
+import ./state/navigation { Screen }
 
 const config = site.Config { base: "./" }
 
-table Screen | label: Str {
-  week       | "Week"
-  counter    | "Counter"
-  languages  | "Languages"
-  swaps      | "Swaps"
-  roster     | "Roster"
-}
-
-// The screen is in the query and not the path, so the page works in any folder of any host.
-live screen = Screen.from_name(router.query("screen") else "") else @usual_screen
-live usual_screen: Screen = if book.is_example { :week } else { :counter }
-
 view Page() {
-  <title>"{@screen.label} · Languages at the Counter"</title>
+  <title>"{navigation.current.label} · Languages at the Counter"</title>
   <header class="top-bar">
     <p class="name"><img src="icon.svg" alt=""/>"Languages at the Counter"</p>
     <tabs.Tabs
       id="screens"
       aria-label="Screens"
       items={Screen.all}
-      selected={@screen}
-      on.select={router.push("?screen={value.name}")}
+      selected={navigation.current}
+      on.select={navigation.go_to(value)}
     >
       view label(item) { {item.label} }
     </tabs.Tabs>
@@ -66,7 +54,7 @@ view Page() {
 }
 
 view CurrentScreen() {
-  match @screen {
+  match navigation.current {
     :week => <Overview/>
     :counter => <Counter/>
     :languages => <Languages/>

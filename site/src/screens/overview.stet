@@ -1,6 +1,7 @@
 // The recent requests, laid over the weekly roster.
 import ../parts/day_chart { DayChart, Legend }
 import ../parts/heading { PeriodHeading }
+import ../parts/headlines { Headlines }
 import ../rules/chart { Scale }
 import ../rules/roster { count_covered, is_covered }
 import ../rules/visits { Visit, busiest_languages, count_by_language }
@@ -35,6 +36,7 @@ pub view Overview() {
     </strong>
     "."
   </PeriodHeading>
+  <Headlines/>
   <div class="heading" id="week">
     <h2>"{findings.weeks} weeks, laid over the roster"</h2>
     <Legend outcomes={[:covered, :uncovered]}/>
@@ -82,7 +84,7 @@ view Days() {
 }
 
 view Gaps() {
-  <h2>"Gaps that keep coming back"</h2>
+  <h2 id="gaps">"Gaps that keep coming back"</h2>
   <ul class="gaps">
     for gap in findings.gaps key (gap.language, gap.weekday) {
       <li class="panel">

@@ -1,0 +1,33 @@
+import test_tabs { css }
+import ../visitor { changing_visits, open_empty_branch, open_small_branch }
+
+with test_tabs
+
+const lines = css(".headlines b, .headlines span")
+
+test "the headlines give the largest gap and the best swap, which leads to its replay" {
+  tab = open_small_branch("week")
+  expect tab.texts(lines) == [
+    "Tamil on Tuesdays",
+    "4 visits found no speaker on the roster.",
+    "Nothing clear",
+    "No rise stands out from chance so far.",
+    "Mei and Ravi",
+    "2 more visits covered: it gains 4 and loses 2.",
+  ]
+  tab.click(css(".best"))
+  expect tab.is_visible("If Mei and Ravi had swapped")
+  tab.back()
+  expect tab.is_visible("Who asked, and who was on")
+}
+
+test "only a growing language is named as one" {
+  tab = open_small_branch("week", visits: changing_visits())
+  expect tab.texts(css(".headlines b")) == ["None so far", "Farsi", "None would help"]
+  expect tab.is_visible("From 0.8 to 4.0 a day for Farsi.")
+}
+
+test "a new branch is told what to do first" {
+  expect open_empty_branch("week").texts(css(".headlines b"))
+    == ["Fill in the roster", "Make an entry"]
+}
