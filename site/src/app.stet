@@ -6,6 +6,7 @@ import widgets/tooltips
 import ./screens/counter { Counter }
 import ./screens/languages { Languages }
 import ./screens/overview { Overview }
+import ./screens/records { Records }
 import ./screens/staff { Staff }
 import ./screens/suggestions { Suggestions }
 import ./state/book
@@ -60,6 +61,7 @@ view CurrentScreen() {
     :languages => <Languages/>
     :swaps => <Suggestions/>
     :roster => <Staff/>
+    :records => <Records/>
   }
 }
 

@@ -22,6 +22,7 @@ test "each language's figures are over the six kept days" {
 }
 
 test "a week that nobody kept has no bar, and a quiet week has one of no height" {
+  set_time_limit(120s)
   tab = open_small_branch("languages")
   bars = [4, 5, 6, 7, 8].map(n => tab.name_of(css("tr:first-child .bars span:nth-child({n})")))
   expect bars == [

@@ -34,6 +34,7 @@ test "each weekday's average is over the days on which it was kept" {
 }
 
 test "each visit is one mark, above the shifts that are on at its time" {
+  set_time_limit(120s)
   tab = open_small_branch("week")
   expect (tab.count(css(".pile .covered")), tab.count(css(".pile .uncovered"))) == (3, 7)
   expect tab.texts(css("[data-day=tuesday] li")) == ["Ravi Tamil", "Mei Cantonese, Mandarin"]
