@@ -66,3 +66,5 @@ expect read_language("  ", toronto_languages) is none
 
 // A branch with its visits, each under an id of its own.
 pub data Book { branch: Branch, visits: Map<Text, Visit> }
+
+pub Book is Json { is_saved = true }

@@ -6,6 +6,7 @@ import time { Date }
 import extra/data_table { DataTable }
 import ../parts/heading { PeriodHeading }
 import ../parts/kept_days { KeptDays }
+import ../parts/safekeeping { Safekeeping }
 import ../rules/wording { clock_text }
 import ../state/book
 
@@ -18,7 +19,7 @@ pub view Records() {
     "The days that count in the averages, and every entry that has been made."
   </PeriodHeading>
   <div class="records">
-    <div class="stack"><KeptDays/></div>
+    <div class="stack"><KeptDays/><Safekeeping/></div>
     <Entries/>
   </div>
 }

@@ -4,6 +4,7 @@ import page
 import storage
 import time { Date }
 import widgets/toasts
+import ../rules/backup { new_entries, take_in }
 import ../rules/branch { Book, Branch, read_language }
 import ../rules/example { example_book }
 import ../rules/roster { Person }
@@ -128,4 +129,18 @@ fn replace_staff(before: [Person], after: [Person]) -> Bool {
   }
 
   was_replaced
+}
+
+// Returns how many of the backup's entries were new.
+pub fn add_backup(found: Book) -> Int {
+  added = new_entries(@entries, found.visits)
+  for id, visit in added { put_visit(id, visit) }
+  change_branch(it => take_in(edit it, found.branch))
+  added.size
+}
+
+pub fn erase_own() {
+  offer_undo.stop()
+  for id in @saved_visits.all.keys() + @saved_visits.unreadable { @saved_visits.remove(id) }
+  @saved_branch.set(Branch())
 }

@@ -1,0 +1,74 @@
+// Backups, the spreadsheet, and erasing the tally.
+import browser
+import json
+import uploads
+import widgets/dialog
+import ../rules/backup { spreadsheet_of }
+import ../rules/branch { Book }
+import ../state/book
+import ../state/wall_clock
+
+pub view Safekeeping() {
+  <section class="panel stack">
+    <h2>"Keep it safe"</h2>
+    <p class="footnote">
+      "A tally lives only in its browser. A backup can restore it, or bring in another counter's "
+      "entries. Its roster is used only if there's none here."
+      if book.is_example { " The made-up branch can't be backed up." }
+    </p>
+    <div class="stack" style.gap="0.5rem">
+      <button on.click={download(spreadsheet_of(book.entries.values()), "csv")}>
+        "Download a spreadsheet"
+      </button>
+      if not book.is_example { <Backups/> }
+    </div>
+  </section>
+}
+
+view Backups() {
+  var notice = ""
+
+  action open_backup(file: File) {
+    queue if running
+
+    if await Files.read_text(file) is some(text) and json.try_decode<Book>(text) is some(found) {
+      total = found.visits.size.with_noun("entry", "entries")
+      @notice = "Added {book.add_backup(found)} of its {total}. Any others were already here."
+    } else {
+      @notice = "That file isn't a backup from this page, so nothing was changed."
+    }
+  }
+
+  <button
+    on.click={download(json.encode(Book { branch: book.setup, visits: book.entries }), "json")}
+  >
+    "Download a backup"
+  </button>
+  <uploads.FileButton
+    accept=".json"
+    multiple={false}
+    on.files={for file in value { open_backup(file) }}
+  >
+    "Add from a backup"
+  </uploads.FileButton>
+  <button
+    class="ghost is-uncovered"
+    on.click={
+      @notice = ""
+      await erase()
+    }
+  >
+    "Erase everything"
+  </button>
+  <p role="status">{@notice}</p>
+}
+
+fn download(text: Text, extension: Str) {
+  Files.download(File([text], "languages-{wall_clock.today}.{extension}"))
+}
+
+fn erase() {
+  detail = "Every entry and the whole roster will go. This can't be undone."
+  is_sure = await dialog.confirm("Erase the tally?", detail, accept: "Erase", is_destructive: true)
+  if is_sure { book.erase_own() }
+}

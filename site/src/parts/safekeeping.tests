@@ -1,0 +1,60 @@
+import test_tabs { BrowserTab, css, open_tab }
+import ../visitor { open_small_branch }
+
+with test_tabs
+
+fn add_backup(tab: BrowserTab, contents: [u8]) {
+  tab.add_file("backup.json", "application/json", contents)
+  tab.type(css("input[type=file]"), "backup.json")
+}
+
+test "a backup restores a tally that was erased, and adding it again changes nothing" {
+  tab = open_small_branch("records")
+  tab.click("Download a backup")
+  tab.click("Erase everything")
+  tab.click("Cancel")
+  expect tab.is_visible("6 days tallied")
+  tab.click("Erase everything")
+  tab.click("Erase")
+  expect tab.is_visible("0 days tallied") and tab.is_visible("There are no entries yet.")
+  for added in [11, 0] {
+    add_backup(tab, tab.downloads()[0].body)
+    expect tab.is_visible("Added {added} of its 11 entries. Any others were already here.")
+  }
+
+  tab.visit("/?screen=week")
+  expect tab.has_text(css("hgroup"), "10 visits on 6 tallied days. The roster covers 3 and")
+}
+
+test "another counter's entries are added, and its roster doesn't replace this one" {
+  other = open_tab("/", browser: "second counter")
+  other.click("Start your own tally")
+  other.click("Cantonese")
+  other.click("Someone helped")
+  other.click("Roster")
+  other.click("Add a person")
+  other.type("Name", "Sam")
+  other.click("Save")
+  other.click("Records")
+  other.click("Download a backup")
+
+  tab = open_small_branch("records")
+  add_backup(tab, other.downloads()[0].body)
+  expect tab.count(css("tbody tr")) == 12
+  tab.click("Roster")
+  expect tab.texts(css(".who button")) == ["Mei", "Ravi"]
+}
+
+test "a file that isn't a backup changes nothing" {
+  tab = open_small_branch("records")
+  add_backup(tab, each("", "\{}", "[1, 2]").bytes)
+  expect tab.is_visible("That file isn't a backup from this page, so nothing was changed.")
+  expect tab.count(css("tbody tr")) == 11
+}
+
+test "the spreadsheet has one row for each visit, oldest first" {
+  tab = open_small_branch("records")
+  tab.click("Download a spreadsheet")
+  text = tab.downloads()[0].text().replace(`"`, "")
+  expect text.lines().size == 12 and text.lines()[2] == "2027-02-02,10:00:00,Urdu,Tamil,yes"
+}

@@ -1,0 +1,40 @@
+// Taking a tally out of the browser, and bringing one back in.
+import csv
+import ./branch { Branch }
+import ./visits { Visit }
+import ./week { time_of }
+
+// The entries in a backup that aren't here yet.
+pub fn new_entries(own: Map<Text, Visit>, incoming: Map<Text, Visit>) -> Map<Text, Visit> {
+  // Opening a backup twice never counts a visit twice, or replaces one.
+  claim every id: Text { result.get(id) == if own.has(id) { none } else { incoming.get(id) } }
+
+  var found = Map<Text, Visit>()
+  for id, visit in incoming {
+    if not own.has(id) { found[id] = visit }
+  }
+
+  found
+}
+
+// Two rosters can't be combined, so the other's is taken only if there's none here.
+pub fn take_in(edit own: Branch, other: Branch) {
+  for language in other.languages { own.add_language(language) }
+  for date in other.quiet_days { own.set_quiet(date, true) }
+  if own.staff.is_empty() {
+    for person in other.staff { own.save_person(person) }
+  }
+}
+
+pub fn spreadsheet_of(visits: [Visit]) -> Text {
+  var writer = csv.Writer.for_people(',')
+  writer.write_row(["Date", "Time", "Language", "Second language", "Helped"])
+  for visit in visits.sorted_by(it => (it.date.day_number(), it.minute)) {
+    second: Text = if visit.second is some(language) { language } else { "" }
+    helped: Text = if visit.was_helped { "yes" } else { "no" }
+    writer.write_row(["{visit.date}", "{time_of(visit.minute)}", visit.language, second, helped])
+  }
+
+  // Excel needs this mark to read the file as UTF-8.
+  "\u{feff}{writer.take_text()}"
+}
