@@ -1,4 +1,10 @@
+import json
+import random
 import test_tabs { css, open_tab }
+import ./rules/branch { Book, Branch }
+import ./rules/fixtures { asked, day, teller }
+import ./rules/week { Weekday, days_after }
+import ./visitor { open_empty_branch }
 
 with test_tabs
 
@@ -23,4 +29,30 @@ test "a saved branch that can't be read is reported, and not hidden behind the e
   tab.store(:unsent, "branch", "nonsense")
   tab.reload()
   expect tab.has_text(css(".alert"), "couldn't be read")
+}
+
+// Twenty people with five shifts each, and sixty visits a day for eight weeks.
+fn large_book() -> Book {
+  var large = Book { branch: Branch(), visits: Map() }, rng = random.new(1)
+  spoken = Branch().languages
+  for i in 0..20 {
+    shifts = List.filled_by(5, n => (Weekday.all[(i + n) % 7], 9 + i % 4, 14 + i % 4))
+    large.branch.staff.push(teller("Teller {i}", [spoken[i % 12]], shifts))
+  }
+
+  for i in 0..56 * 60 {
+    when = "{days_after(day("2027-01-05"), i / 60)} {10 + rng.below(7)}:15"
+    large.visits["{i}"] = asked(when, spoken[rng.below(12)])
+  }
+
+  large
+}
+
+test "a large branch is drawn in full, and gets a swap" {
+  set_time_limit(120s)
+  tab = open_empty_branch("records")
+  tab.add_file("large.json", "application/json", json.encode(large_book()).bytes)
+  tab.type(css("input[type=file]"), "large.json")
+  tab.click("Week")
+  expect tab.count(css(".pile .dot")) == 3360 and tab.count(css(".best")) == 1
 }

@@ -11,8 +11,11 @@ pub view KeptDays() {
     <div class="calendar">
       <small></small>
       for day in Weekday.all { <small>{day.short}</small> }
-      for date in findings.period.first.monday().through(findings.period.last) key date.day_number() {
-        if date == date.monday() { <small class="start">{locale.date(date, :month_and_day)}</small> }
+      for date in findings.period.first.monday().through(findings.period.last)
+          key date.day_number() {
+        if date == date.monday() {
+          <small class="start">{locale.date(date, :month_and_day)}</small>
+        }
         if findings.period.has(date) { <Day date={date}/> } else { <span></span> }
       }
     </div>
@@ -27,13 +30,18 @@ view Day(date: Date) {
   live is_quiet = book.setup.quiet_days.has(date)
 
   name = locale.date(date, :month_and_day)
+
   if @count > 0 {
     tip = "{name}: {@count.with_noun("visit", "visits")}"
     <span class="day kept" role="img" aria-label={tip} data-tip={tip}>{@count}</span>
   } else {
-    <button class="day plain" aria-label="Count {name} as a zero" aria-pressed={@is_quiet}
+    <button
+      class="day plain"
+      aria-label="Count {name} as a zero"
+      aria-pressed={@is_quiet}
       data-tip="{name}: {if @is_quiet { "nobody asked" } else { "no tally kept" }}"
-      on.click={book.set_quiet(date, not @is_quiet)}>
+      on.click={book.set_quiet(date, not @is_quiet)}
+    >
       if @is_quiet { "0" }
     </button>
   }

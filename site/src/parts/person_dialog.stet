@@ -34,6 +34,7 @@ pub view PersonDialog(person: Person, on.close) {
       />
       <div>
         for day in Weekday.all {
+          // allow(old-index): The days of the week never move.
           <DayFields day={day} shift={edit @draft.days[Int(day)]}/>
         }
       </div>

@@ -7,7 +7,9 @@ import ./week { time_of }
 // The entries in a backup that aren't here yet.
 pub fn new_entries(own: Map<Text, Visit>, incoming: Map<Text, Visit>) -> Map<Text, Visit> {
   // Opening a backup twice never counts a visit twice, or replaces one.
-  claim every id: Text { result.get(id) == if own.has(id) { none } else { incoming.get(id) } }
+  claim every id: Text {
+    result.get(id) == if own.has(id) { none } else { incoming.get(id) }
+  }
 
   var found = Map<Text, Visit>()
   for id, visit in incoming {

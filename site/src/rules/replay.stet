@@ -42,6 +42,7 @@ pub fn replay(swap: Swap, staff: [Person], visits: [Visit]) -> Replay {
   after = swapped(staff, swap)
   var gained = 0, lost = 0
   for visit in visits {
+    if not may_affect(swap, staff, visit) { continue }
     match outcome_of(visit, staff, after) {
       :gained => gained += 1
       :lost => lost += 1
@@ -50,6 +51,15 @@ pub fn replay(swap: Swap, staff: [Person], visits: [Visit]) -> Replay {
   }
 
   Replay { swap, gained, lost }
+}
+
+// Most visits have nothing to do with a swap, and skipping them keeps a large branch quick.
+fn may_affect(swap: Swap, staff: [Person], visit: Visit) -> Bool {
+  proved require is_allowed(swap, staff)
+  claim result or is_covered(visit, swapped(staff, swap)) == is_covered(visit, staff)
+
+  (staff[swap.first].can_help(visit) or staff[swap.second].can_help(visit))
+    and (visit.weekday() == swap.first_day or visit.weekday() == swap.second_day)
 }
 
 // The swaps that would have helped, best first. Of two that tie, the one that uncovers fewer leads.

@@ -31,11 +31,18 @@ pub fn swapped(staff: [Person], swap: Swap) -> List<Person> {
   require is_allowed(swap, staff)
   claim result.size == staff.size
 
-  // Each takes over the other's shift, and everybody else stays as they were.
+  // Each takes over the other's shift, and nothing else changes.
   claim result[swap.first].shift_on(swap.second_day) == staff[swap.second].shift_on(swap.second_day)
   claim result[swap.second].shift_on(swap.first_day) == staff[swap.first].shift_on(swap.first_day)
   claim every i in 0..staff.size { i == swap.first or i == swap.second or result[i] == staff[i] }
   claim every i in 0..staff.size { result[i] == Person { ..staff[i], week: result[i].week } }
+  claim every i in 0..staff.size {
+    every day: Weekday {
+      day == swap.first_day
+        or day == swap.second_day
+        or result[i].shift_on(day) == staff[i].shift_on(day)
+    }
+  }
 
   // The counter is never left shorter of staff, or given more.
   claim every day: Weekday {

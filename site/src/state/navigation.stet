@@ -9,7 +9,7 @@ pub table Screen | label: Str {
   languages      | "Languages"
   swaps          | "Swaps"
   roster         | "Roster"
-  records | "Records"
+  records        | "Records"
 }
 
 live usual: Screen = if book.is_example { :week } else { :counter }
