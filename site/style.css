@@ -8,7 +8,7 @@
   --font-sans: -apple-system, "Segoe UI", Roboto, "Helvetica Neue", Arial, sans-serif;
   --font-heading: "Iowan Old Style", Charter, Georgia, "Times New Roman", serif;
   --background: var(--card);
-  --paper: light-dark(#f7f3ea, #121615);
+  --paper: light-dark(#f7f3ea, #12100e);
   --bar: #123f41;
   --covered: light-dark(#5b9d9a, #4d8f8c);
   --uncovered: light-dark(#c93f16, #ff8f66);
@@ -16,7 +16,7 @@
 }
 
 :root:has(:modal) { overflow: hidden }
-body { background: var(--paper) }
+html, body { background: var(--paper) }
 h1, h2, h3, p { margin-block: 0 }
 h1, h2, h3 { font-family: var(--font-heading) }
 h1 { font-size: clamp(1.7rem, 4vw, 2.3rem); line-height: 1.15; letter-spacing: -0.01em }

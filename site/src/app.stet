@@ -68,7 +68,8 @@ view CurrentScreen() {
 view ExampleNotice() {
   <aside class="example">
     <p>
-      <strong>"This is a made-up branch."</strong>" Try anything: what you change here isn't saved."
+      <strong>"This is a made-up branch."</strong>
+      " Its staff tally the languages that customers ask for. Try anything: nothing here is saved."
     </p>
     <button class="small" on.click={book.open_own()}>
       if book.has_own { "Back to your own tally" } else { "Start your own tally" }

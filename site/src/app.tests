@@ -1,10 +1,10 @@
 import json
 import random
-import test_tabs { css, open_tab }
+import test_tabs { css, open_tab, role }
 import ./rules/branch { Book, Branch }
 import ./rules/fixtures { asked, day, teller }
 import ./rules/week { Weekday, days_after }
-import ./visitor { open_empty_branch }
+import ./visitor { open_empty_branch, open_small_branch }
 
 with test_tabs
 
@@ -55,4 +55,20 @@ test "a large branch is drawn in full, and gets a swap" {
   tab.type(css("input[type=file]"), "large.json")
   tab.click("Week")
   expect tab.count(css(".pile .dot")) == 3360 and tab.count(css(".best")) == 1
+}
+
+test "every screen fits a small phone" {
+  set_time_limit(120s)
+  tab = open_tab("/")
+  tab.resize(360, 740)
+  for screen in Screen.all {
+    tab.click(role(:tab, screen.label))
+    expect not tab.overflows_horizontally(css("html"))
+    expect not tab.overflows_horizontally(css("[role=tablist]"))
+  }
+}
+
+test "clicking and typing at random breaks nothing" {
+  set_time_limit(5m)
+  for screen in Screen.all { open_small_branch(screen.name).run_random_steps(30) }
 }

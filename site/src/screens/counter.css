@@ -16,6 +16,9 @@
 
 @media (max-width: 52rem) {
   .counter { grid-template: none / minmax(0, 1fr) }
+
+  /* The buttons have to stay clear of the last entry's Undo. */
+  .counter :global(#entry) { scroll-margin-bottom: 5rem }
   #tiles { grid-template-columns: repeat(auto-fill, minmax(6.6rem, 1fr)); gap: 0.45rem }
   #tiles button { min-height: 4rem; padding: 0.5rem 0.6rem }
   #tiles b { font-size: 1.05rem }
