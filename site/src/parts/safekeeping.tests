@@ -45,6 +45,18 @@ test "another counter's entries are added, and its roster doesn't replace this o
   expect tab.texts(css(".who button")) == ["Mei", "Ravi"]
 }
 
+test "a backup's languages take this counter's spelling" {
+  tab = open_small_branch("records")
+  tab.click("Download a backup")
+  tab.click("Erase everything")
+  tab.click("Erase")
+  add_backup(tab, tab.downloads()[0].text().replace("Tamil", "TAMIL").bytes)
+  for screen in ["Records", "Counter", "Roster"] {
+    tab.click(screen)
+    expect tab.has_text(css("main"), "Tamil") and not tab.screen().contains("TAMIL")
+  }
+}
+
 test "a file that isn't a backup changes nothing" {
   tab = open_small_branch("records")
   add_backup(tab, each("", "\{}", "[1, 2]").bytes)

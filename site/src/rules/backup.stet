@@ -1,8 +1,28 @@
 // Taking a tally out of the browser, and bringing one back in.
 import csv
-import ./branch { Branch }
-import ./visits { Visit }
+import ./branch { Book, Branch, read_language }
+import ./visits { Language, Visit }
 import ./week { time_of }
+
+// Another counter may have typed "somali" where this one has "Somali".
+pub fn respelled(take found: Book, known: [Language]) -> Book {
+  found.branch.languages = found.branch.languages.map(it => spelling_of(it, known))
+  for edit person in found.branch.staff {
+    person.languages = person.languages.map(it => spelling_of(it, known))
+  }
+
+  for _, edit visit in found.visits {
+    language = spelling_of(visit.language, known)
+    second = visit.second.map(it => spelling_of(it, known))
+    visit = Visit { ..visit, language, second: if second == language { none } else { second } }
+  }
+
+  found
+}
+
+fn spelling_of(language: Language, known: [Language]) -> Language {
+  if known.has(language) { language } else { read_language(language, known) else language }
+}
 
 // The entries in a backup that aren't here yet.
 pub fn new_entries(own: Map<Text, Visit>, incoming: Map<Text, Visit>) -> Map<Text, Visit> {

@@ -53,6 +53,15 @@ pub fn Branch.set_quiet(edit self, date: Date, is_quiet: Bool) {
   if is_quiet { @quiet_days.push(date) }
 }
 
+pub fn languages_in_use(branch: Branch, visits: [Visit]) -> List<Language> {
+  var found = branch.languages
+  for language in branch.staff.flat_map(it => it.languages) + visits.flat_map(it => it.languages()) {
+    if not found.has(language) { found.push(language) }
+  }
+
+  found
+}
+
 // A known spelling wins, so that "tamil" doesn't become a second language beside "Tamil".
 pub fn read_language(typed: Str, known: [Language]) -> Language? {
   wanted = unicode.name_key(typed)

@@ -4,8 +4,8 @@ import page
 import storage
 import time { Date }
 import widgets/toasts
-import ../rules/backup { new_entries, take_in }
-import ../rules/branch { Book, Branch, read_language }
+import ../rules/backup { new_entries, respelled, take_in }
+import ../rules/branch { Book, Branch, languages_in_use, read_language }
 import ../rules/example { example_book }
 import ../rules/roster { Person }
 import ../rules/visits { Language, Visit }
@@ -101,9 +101,7 @@ pub fn remove_entry(id: Str) {
 pub fn set_quiet(date: Date, is_quiet: Bool) { change_branch(it => it.set_quiet(date, is_quiet)) }
 
 // A language that has left the counter keeps its spelling, in case it comes back.
-live known_languages: List<Language> = @setup.languages
-  + @staff.flat_map(person => person.languages)
-  + @entries.values().flat_map(visit => visit.languages())
+live known_languages = languages_in_use(@setup, @entries.values())
 
 pub fn language_named(typed: Str) -> Language? { read_language(typed, @known_languages) }
 
@@ -132,7 +130,8 @@ fn replace_staff(before: [Person], after: [Person]) -> Bool {
 }
 
 // Returns how many of the backup's entries were new.
-pub fn add_backup(found: Book) -> Int {
+pub fn add_backup(opened: Book) -> Int {
+  found = respelled(opened, @known_languages)
   added = new_entries(@entries, found.visits)
   for id, visit in added { put_visit(id, visit) }
   change_branch(it => take_in(edit it, found.branch))
