@@ -58,6 +58,7 @@ test "an earlier visit needs a time, which has to have passed" {
   expect tab.is_visible("That time hasn't come yet.")
   tab.type("Date", "2027-02-28")
   tab.click("Nobody could")
+  expect tab.is_visible("Counted one visit for Farsi on Feb 28, 2027.")
   expect tab.value("Time") == "" and tab.count(entries) == 0
   tab.click("Week")
   expect tab.name_of(css("[data-day=sunday] .pile")) == "2 pm–2:30 pm: 1 Farsi (1 uncovered)"

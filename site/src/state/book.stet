@@ -1,5 +1,6 @@
 // The branch and the visits that the page shows. They're either the user's own, which are saved in
 // the browser, or the example's, which never are.
+import locale
 import page
 import storage
 import time { Date }
@@ -89,7 +90,10 @@ action offer_undo(message: Text, undo: Undo) {
 pub fn record(visit: Visit) {
   id = page.uuid()
   put_visit(id, visit)
-  offer_undo("Counted one visit for {visit.language}.", :drop_visit(id))
+
+  // A mistyped date would otherwise go unnoticed, since the counter lists only today's entries.
+  day: Text = if visit.date == wall_clock.today { "today" } else { "on {locale.date(visit.date)}" }
+  offer_undo("Counted one visit for {visit.language} {day}.", :drop_visit(id))
 }
 
 pub fn remove_entry(id: Str) {
