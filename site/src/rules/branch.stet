@@ -55,7 +55,8 @@ pub fn Branch.set_quiet(edit self, date: Date, is_quiet: Bool) {
 
 pub fn languages_in_use(branch: Branch, visits: [Visit]) -> List<Language> {
   var found = branch.languages
-  for language in branch.staff.flat_map(it => it.languages) + visits.flat_map(it => it.languages()) {
+  for language in branch.staff.flat_map(it => it.languages)
+      + visits.flat_map(it => it.languages()) {
     if not found.has(language) { found.push(language) }
   }
 

@@ -31,6 +31,13 @@ pub fn Person.weekly_minutes(self) -> Int { @week.sum(shift => shift?.minutes() 
 
 // A visit is covered if someone who speaks either of its languages is on shift at its time.
 pub fn is_covered(visit: Visit, staff: [Person]) -> Bool {
+  // The claims about swaps all rest on this function, so it's spelled out without its helpers.
+  claim result == any person in staff {
+    person.week[visit.date.weekday() - 1] is some(shift)
+      and shift.from <= visit.minute < shift.to
+      and any spoken in person.languages { spoken == visit.language or visit.second == spoken }
+  }
+
   staff.any(person => person.can_help(visit) and person.is_on(visit.weekday(), visit.minute))
 }
 

@@ -36,7 +36,7 @@ pub fn Tally.new(period: Period, visits: [Visit], quiet_days: [Date]) -> Tally {
   Tally { days: without_repeats(dates).sorted_by(date => date.day_number()), visits: recent }
 }
 
-pub fn without_repeats(dates: [Date]) -> List<Date> {
+fn without_repeats(dates: [Date]) -> List<Date> {
   claim every date: Date { result.count(other => other == date) == Int(dates.has(date)) }
 
   var found = List<Date>()
@@ -49,6 +49,21 @@ pub fn without_repeats(dates: [Date]) -> List<Date> {
 
 pub fn Tally.days_on(self, weekday: Weekday) -> List<Date> {
   @days.filter(date => weekday_of(date) == weekday)
+}
+
+// Looking back over more days, none of which was kept, adds no day to divide by.
+pub proof fn unkept_days_dont_count(
+  narrow: Period,
+  wide: Period,
+  visits: [Visit],
+  quiet_days: [Date],
+) {
+  require every visit in visits { wide.has(visit.date) == narrow.has(visit.date) }
+  require every date in quiet_days { wide.has(date) == narrow.has(date) }
+  claim is_permutation(Tally(wide, visits, quiet_days).days, Tally(narrow, visits, quiet_days).days)
+
+  prove visits.filter(it => wide.has(it.date)) == visits.filter(it => narrow.has(it.date))
+  prove quiet_days.filter(date => wide.has(date)) == quiet_days.filter(date => narrow.has(date))
 }
 
 // An average is kept as a fraction, and is only rounded to be shown.
