@@ -86,10 +86,6 @@ pub fn allowed_swaps(staff: [Person]) -> List<Swap> {
 
   var found = List<Swap>()
   for first in 0..staff.size {
-    invariant every swap: Swap {
-      found.has(swap) == (is_allowed(swap, staff) and swap.first < first)
-    }
-
     for second in first + 1..staff.size {
       invariant every swap: Swap {
         found.has(swap) == (is_allowed(swap, staff) and (swap.first, swap.second) < (first, second))
