@@ -18,8 +18,8 @@
   .panel :global(:is(th, td):nth-child(5)) { padding-left: 3.5rem }
 }
 
-/* On a tablet, the trend would otherwise scroll out of sight. */
-@media (40rem < width < 64rem) {
+/* On a tablet, the trend would otherwise scroll out of sight. Below 48rem the rows are cards. */
+@media (48rem < width < 64rem) {
   .panel :global(:is(th, td)) { padding-inline: 0.4rem }
   .regular { width: 10rem }
   .bars { width: 5.5rem }
