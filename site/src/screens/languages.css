@@ -1,6 +1,6 @@
 .cell { display: grid; gap: 0.1rem }
 .cell b { font: 600 1.1rem var(--font-heading) }
-.cell small { white-space: normal }
+.cell small, .cell .muted { white-space: normal }
 .cell .badge { justify-self: start }
 
 .regular { display: flex; gap: 2px; width: 12.5rem; max-width: 44vw }
