@@ -68,7 +68,39 @@ test "every screen fits a small phone" {
   }
 }
 
-test "clicking and typing at random breaks nothing" {
+// Each screen has a test of its own, so that they can run side by side.
+fn wander_from(screen: Screen) { open_small_branch(screen.name).run_random_steps(30) }
+
+// A new screen needs a test below.
+expect Screen.all.size == 6
+
+test "random steps from the Week screen break nothing" {
   set_time_limit(5m)
-  for screen in Screen.all { open_small_branch(screen.name).run_random_steps(30) }
+  wander_from(:week)
+}
+
+test "random steps from the Counter screen break nothing" {
+  set_time_limit(5m)
+  wander_from(:counter)
+}
+
+test "random steps from the Languages screen break nothing" {
+  set_time_limit(5m)
+  wander_from(:languages)
+}
+
+test "random steps from the Swaps screen break nothing" {
+  set_time_limit(5m)
+  wander_from(:swaps)
+}
+
+test "random steps from the Roster screen break nothing, there or in a tab that shows the swaps" {
+  set_time_limit(5m)
+  _ = open_small_branch("swaps")
+  wander_from(:roster)
+}
+
+test "random steps from the Records screen break nothing" {
+  set_time_limit(5m)
+  wander_from(:records)
 }
