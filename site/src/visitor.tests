@@ -4,6 +4,7 @@ import json
 import test_tabs { BrowserTab, open_tab }
 import ./rules/branch { Branch }
 import ./rules/fixtures { asked, day, teller }
+import ./rules/roster { Person }
 import ./rules/visits { Visit }
 
 const small_branch = Branch {
@@ -31,9 +32,9 @@ const small_visits = [
   asked("2027-02-26 17:30", "Arabic"),
 ]
 
-pub fn open_small_branch(screen: Str, visits: [Visit] = small_visits) -> BrowserTab {
+pub fn open_small_branch(screen: Str, visits: [Visit] = small_visits, staff: [Person] = small_branch.staff) -> BrowserTab {
   tab = open_tab("/")
-  tab.store(:unsent, "branch", json.encode(small_branch))
+  tab.store(:unsent, "branch", json.encode(Branch { ..small_branch, staff }))
   for i, visit in visits { tab.store_file("visits/{i}", json.encode(visit).bytes) }
   tab.visit("/?screen={screen}")
   tab

@@ -78,6 +78,9 @@ pub fn helpful_swaps(staff: [Person], visits: [Visit]) -> List<Replay> {
   }
 
   claim every i in 1..result.size { result[i - 1].benefit() >= result[i].benefit() }
+  claim every i in 1..result.size {
+    if result[i - 1].benefit() == result[i].benefit() { result[i - 1].lost <= result[i].lost }
+  }
 
   allowed_swaps(staff)
     .map(swap => replay(swap, staff, visits))

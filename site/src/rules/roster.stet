@@ -27,7 +27,11 @@ pub fn Person.can_help(self, visit: Visit) -> Bool {
   @languages.any(spoken => visit.accepts(spoken))
 }
 
-pub fn Person.weekly_minutes(self) -> Int { @week.sum(shift => shift?.minutes() else 0) }
+pub fn Person.weekly_minutes(self) -> Int {
+  claim result == @week.sum(day => if day is some(shift) { shift.to - shift.from } else { 0 })
+
+  @week.sum(shift => shift?.minutes() else 0)
+}
 
 // A visit is covered if someone who speaks either of its languages is on shift at its time.
 pub fn is_covered(visit: Visit, staff: [Person]) -> Bool {

@@ -15,6 +15,13 @@ pub fn Swap.names(self, staff: [Person]) -> Text {
 
 // Both shifts have to exist and be free to move, and nobody takes a second shift on one day.
 pub fn is_allowed(swap: Swap, staff: [Person]) -> Bool {
+  // The claims about suggestions all rest on this function, so it's spelled out for each person.
+  claim result == (
+    swap.first < swap.second < staff.size
+      and can_trade(staff[swap.first], swap.first_day, swap.second_day)
+      and can_trade(staff[swap.second], swap.second_day, swap.first_day)
+  )
+
   if not swap.first < swap.second < staff.size { return false }
   first = staff[swap.first]
   second = staff[swap.second]
@@ -24,6 +31,12 @@ pub fn is_allowed(swap: Swap, staff: [Person]) -> Bool {
 
   swap.first_day == swap.second_day
     or (first.shift_on(swap.second_day) is none and second.shift_on(swap.first_day) is none)
+}
+
+spec fn can_trade(person: Person, gives: Weekday, takes: Weekday) -> Bool {
+  person.week[Int(gives)] is some(shift)
+    and not shift.is_pinned
+    and (takes == gives or person.week[Int(takes)] is none)
 }
 
 // The staff as they would be after the swap.
@@ -42,6 +55,12 @@ pub fn swapped(staff: [Person], swap: Swap) -> List<Person> {
         or day == swap.second_day
         or result[i].shift_on(day) == staff[i].shift_on(day)
     }
+  }
+
+  // Nobody ends up with an extra day's work: across two days, each is off on the one they gave up.
+  claim if swap.first_day != swap.second_day {
+    result[swap.first].shift_on(swap.first_day) is none
+      and result[swap.second].shift_on(swap.second_day) is none
   }
 
   // The counter is never left shorter of staff, or given more.
@@ -77,8 +96,17 @@ spec fn on_duty(staff: [Person], swap: Swap, day: Weekday, minute: Int) -> Int {
 }
 
 // How much longer the first person's week becomes. The second's becomes shorter by as much.
-pub fn minutes_moved(staff: [Person], swap: Swap) -> Int {
+fn minutes_moved(staff: [Person], swap: Swap) -> Int {
   swapped(staff, swap)[swap.first].weekly_minutes() - staff[swap.first].weekly_minutes()
+}
+
+pub fn keeps_weekly_hours(swap: Swap, staff: [Person]) -> Bool {
+  require is_allowed(swap, staff)
+  claim result == every i in 0..staff.size {
+    swapped(staff, swap)[i].weekly_minutes() == staff[i].weekly_minutes()
+  }
+
+  minutes_moved(staff, swap) == 0
 }
 
 pub fn allowed_swaps(staff: [Person]) -> List<Swap> {

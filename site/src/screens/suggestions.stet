@@ -3,7 +3,7 @@ import ../parts/heading { PeriodHeading }
 import ../parts/swap_detail { SwapDetail }
 import ../rules/replay { Replay }
 import ../rules/roster { count_covered }
-import ../rules/swaps { Swap, minutes_moved }
+import ../rules/swaps { Swap, keeps_weekly_hours }
 import ../state/book
 import ../state/findings
 
@@ -15,7 +15,7 @@ pub view Suggestions() {
   var limit = batch_size
 
   live matching =
-    findings.replays.filter(it => not @keeps_hours or minutes_moved(book.staff, it.swap) == 0)
+    findings.replays.filter(it => not @keeps_hours or keeps_weekly_hours(it.swap, book.staff))
   live chosen: Replay? = @matching.get(@matching.find_where(it => @wanted == it.swap) else 0)
 
   task return_to_best {

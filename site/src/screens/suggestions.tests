@@ -2,6 +2,7 @@
 // and loses an Urdu or Tamil morning and a Cantonese afternoon. Exchanging Mei's Monday for Ravi's
 // Friday gains two Mandarin visits, and loses a Cantonese one.
 import test_tabs { css, open_tab }
+import ../rules/fixtures { teller }
 import ../visitor { open_empty_branch, open_small_branch }
 
 with test_tabs
@@ -33,6 +34,18 @@ test "a swap says how it changes each person's hours, and those that do can be h
   expect tab.texts(css("figure h3")) == ["Monday", "Monday", "Friday", "Friday"]
   tab.click("Keep everyone's weekly hours")
   expect tab.texts(choices) == [tuesdays] and tab.texts(css("figure h3")) == ["Tuesday", "Tuesday"]
+}
+
+test "a swap that changes hours is hidden, whichever of the two would work longer" {
+  (mei_ends, is_kept) = each((14, false), (15, true), (16, false))
+  tab = open_small_branch("swaps", staff: [
+    teller("Mei", ["Mandarin"], [(:monday, 9, mei_ends)]),
+    teller("Ravi", [], [(:friday, 9, 15)]),
+  ])
+  expect tab.texts(choices) == [across_days]
+  tab.click("Keep everyone's weekly hours")
+  expect tab.count(choices) == Int(is_kept)
+  expect tab.is_visible("Every swap that helps would change someone's weekly hours.") != is_kept
 }
 
 test "a swap that's put in the roster covers what it promised, and can be undone" {
