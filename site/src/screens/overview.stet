@@ -3,7 +3,7 @@ import ../parts/day_chart { DayChart, Legend }
 import ../parts/heading { PeriodHeading }
 import ../parts/headlines { Headlines }
 import ../rules/chart { Scale }
-import ../rules/roster { count_covered, is_covered }
+import ../rules/roster { count_covered, surprises_in }
 import ../rules/visits { Visit, busiest_languages, count_by_language }
 import ../rules/week { Weekday, weekday_of }
 import ../rules/wording { average_text, span_text }
@@ -114,17 +114,15 @@ view Gaps() {
   </ul>
 }
 
-// Where the roster and the entries disagree, there's something that no swap explains.
 view Footnote() {
-  live missed =
-    findings.recent.visits.count(visit => is_covered(visit, book.staff) and not visit.was_helped)
-  live managed =
-    findings.recent.visits.count(visit => not is_covered(visit, book.staff) and visit.was_helped)
+  live surprises = surprises_in(findings.recent.visits, book.staff)
+
+  missed = @surprises.covered_but_not_helped.with_noun("covered visit", "covered visits")
+  managed = @surprises.uncovered_but_helped.with_noun("uncovered visit", "uncovered visits")
 
   <p class="footnote">
     "A visit is covered if today's roster has someone on at that time who speaks either of its languages. "
-    "By the entries themselves, {@missed.with_noun("covered visit", "covered visits")} got no help, "
-    "and {@managed.with_noun("uncovered visit", "uncovered visits")} got help anyway. "
+    "By the entries themselves, {missed} got no help, and {managed} got help anyway. "
     "Days when nobody kept the tally are left out of the averages."
   </p>
 }

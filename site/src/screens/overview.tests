@@ -1,4 +1,5 @@
 import test_tabs { css }
+import ../rules/fixtures { asked }
 import ../visitor { open_empty_branch, open_small_branch }
 
 with test_tabs
@@ -30,6 +31,18 @@ test "each weekday's average is over the days on which it was kept" {
   expect tab.has_text(
     css(".footnote"),
     "1 covered visit got no help, and 1 uncovered visit got help",
+  )
+}
+
+test "the footnote tells covered visits that got no help from uncovered ones that did" {
+  // On a Monday, Mandarin is covered and Tamil isn't.
+  visits = List.filled(1, asked("2027-02-22 10:00", "Mandarin", was_helped: true))
+    + List.filled(2, asked("2027-02-22 10:00", "Mandarin"))
+    + List.filled(3, asked("2027-02-22 10:00", "Tamil", was_helped: true))
+    + List.filled(4, asked("2027-02-22 10:00", "Tamil"))
+  expect open_small_branch("week", visits: visits).has_text(
+    css(".footnote"),
+    "themselves, 2 covered visits got no help, and 3 uncovered visits got help anyway.",
   )
 }
 
