@@ -6,10 +6,27 @@ import ./week { Weekday, days_after, weekday_of }
 // Both ends are included.
 pub data Period { first: Date, last: Date }
 
-pub fn Period.has(self, date: Date) -> Bool { @first <= date <= @last }
+pub fn Period.has(self, date: Date) -> Bool {
+  // The claims about kept days all rest on this function, so it's spelled out in numbers.
+  claim result == (@first.day_number() <= date.day_number() <= @last.day_number())
+
+  @first <= date <= @last
+}
+
+pub fn recent_weeks(count: Int, today: Date) -> Period {
+  claim result.last == today and time.days_between(result.first, today) == count * 7 - 1
+  claim every date: Date { result.has(date) == (0 <= time.days_between(date, today) < count * 7) }
+
+  Period { first: days_after(today, 1 - count * 7), last: today }
+}
 
 // The period's whole runs of seven days, from its first day on.
 pub fn Period.weeks(self) -> List<Period> {
+  claim result.size == max(0, @last.day_number() - @first.day_number() + 1) / 7
+  claim every i, part in result {
+    every date: Date { part.has(date) == (i * 7 <= time.days_between(@first, date) < i * 7 + 7) }
+  }
+
   count = max(0, time.days_between(@first, @last) + 1) / 7
   List.filled_by(count, i => Period {
     first: days_after(@first, i * 7),
@@ -48,6 +65,8 @@ fn without_repeats(dates: [Date]) -> List<Date> {
 }
 
 pub fn Tally.days_on(self, weekday: Weekday) -> List<Date> {
+  claim result == @days.filter(date => date.weekday() == Int(weekday) + 1)
+
   @days.filter(date => weekday_of(date) == weekday)
 }
 

@@ -17,6 +17,8 @@ pub type Minute = Int where 0 <= it < 1440
 pub fn weekday_of(date: Date) -> Weekday { Weekday.all[date.weekday() - 1] }
 
 pub fn days_after(date: Date, days: Int) -> Date {
+  claim result.day_number() == date.day_number() + days
+
   date.plus_days(days) else panic("the date is beyond the calendar")
 }
 

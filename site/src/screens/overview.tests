@@ -17,6 +17,17 @@ test "the summary counts the chosen weeks" {
   expect tab.has_text(css("hgroup p"), "10 visits on 6 tallied days.")
 }
 
+test "four weeks are today and the 27 days before it" {
+  tab = open_small_branch("week", visits: [
+    asked("2027-02-01 23:59", "Arabic"),
+    asked("2027-02-02 00:00", "Farsi"),
+    asked("2027-03-01 09:00", "Tamil"),
+    asked("2027-03-02 00:00", "Urdu"),
+  ])
+  tab.click("4 weeks")
+  expect tab.texts(css(".filter button")) == ["All", "Farsi 1", "Tamil 1"]
+}
+
 test "each weekday's average is over the days on which it was kept" {
   tab = open_small_branch("week")
   expect tab.texts(css("figcaption span")) == [

@@ -2,8 +2,7 @@
 import ../rules/needs { needs_of }
 import ../rules/recurrence { recurring_gaps }
 import ../rules/replay { helpful_swaps }
-import ../rules/tally { Period, Tally }
-import ../rules/week { days_after }
+import ../rules/tally { Tally, recent_weeks }
 import ./book
 import ./wall_clock
 
@@ -11,11 +10,7 @@ pub const week_choices = [4, 8, 12]
 
 pub var weeks = 8
 
-pub live period = Period {
-  first: days_after(wall_clock.today, 1 - @weeks * 7),
-  last: wall_clock.today,
-}
-
+pub live period = recent_weeks(@weeks, wall_clock.today)
 pub live recent = Tally(@period, book.entries.values(), book.setup.quiet_days)
 pub live all_needs = needs_of(@recent, @period, book.staff)
 pub live gaps = recurring_gaps(@recent, book.staff)
