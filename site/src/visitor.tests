@@ -32,7 +32,11 @@ const small_visits = [
   asked("2027-02-26 17:30", "Arabic"),
 ]
 
-pub fn open_small_branch(screen: Str, visits: [Visit] = small_visits, staff: [Person] = small_branch.staff) -> BrowserTab {
+pub fn open_small_branch(
+  screen: Str,
+  visits: [Visit] = small_visits,
+  staff: [Person] = small_branch.staff,
+) -> BrowserTab {
   tab = open_tab("/")
   tab.store(:unsent, "branch", json.encode(Branch { ..small_branch, staff }))
   for i, visit in visits { tab.store_file("visits/{i}", json.encode(visit).bytes) }

@@ -16,11 +16,10 @@ pub fn Swap.names(self, staff: [Person]) -> Text {
 // Both shifts have to exist and be free to move, and nobody takes a second shift on one day.
 pub fn is_allowed(swap: Swap, staff: [Person]) -> Bool {
   // The claims about suggestions all rest on this function, so it's spelled out for each person.
-  claim result == (
-    swap.first < swap.second < staff.size
+  claim result
+    == (swap.first < swap.second < staff.size
       and can_trade(staff[swap.first], swap.first_day, swap.second_day)
-      and can_trade(staff[swap.second], swap.second_day, swap.first_day)
-  )
+      and can_trade(staff[swap.second], swap.second_day, swap.first_day))
 
   if not swap.first < swap.second < staff.size { return false }
   first = staff[swap.first]

@@ -15,7 +15,9 @@ pub fn Period.has(self, date: Date) -> Bool {
 
 pub fn recent_weeks(count: Int, today: Date) -> Period {
   claim result.last == today and time.days_between(result.first, today) == count * 7 - 1
-  claim every date: Date { result.has(date) == (0 <= time.days_between(date, today) < count * 7) }
+  claim every date: Date {
+    result.has(date) == (0 <= time.days_between(date, today) < count * 7)
+  }
 
   Period { first: days_after(today, 1 - count * 7), last: today }
 }
@@ -24,7 +26,9 @@ pub fn recent_weeks(count: Int, today: Date) -> Period {
 pub fn Period.weeks(self) -> List<Period> {
   claim result.size == max(0, @last.day_number() - @first.day_number() + 1) / 7
   claim every i, part in result {
-    every date: Date { part.has(date) == (i * 7 <= time.days_between(@first, date) < i * 7 + 7) }
+    every date: Date {
+      part.has(date) == (i * 7 <= time.days_between(@first, date) < i * 7 + 7)
+    }
   }
 
   count = max(0, time.days_between(@first, @last) + 1) / 7

@@ -13,6 +13,9 @@ expect Trend { earlier: 6, later: 19, days: 5 }.direction() == :growing
 expect Trend { earlier: 19, later: 6, days: 5 }.direction() == :easing
 expect Trend { earlier: 6, later: 19, days: 4 }.direction() == :unknown
 expect Trend { earlier: 0, later: 4, days: 20 }.direction() == :steady
+expect Trend { earlier: 0, later: 5, days: 20 }.direction() == :growing
+expect Trend { earlier: 4, later: 0, days: 20 }.direction() == :steady
+expect Trend { earlier: 5, later: 0, days: 20 }.direction() == :easing
 expect Trend { earlier: 100, later: 120, days: 20 }.direction() == :steady
 
 test "of three weeks, the first is compared with the last" {
