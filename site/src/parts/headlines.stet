@@ -1,6 +1,7 @@
 // The three things most worth knowing, each of which leads to its evidence.
 import icons { Icon }
 import locale
+import ../rules/needs { fastest_growing }
 import ../rules/wording { trend_text }
 import ../state/book
 import ../state/findings
@@ -57,7 +58,7 @@ view WorstGap() {
 }
 
 view Growing() {
-  growing = findings.all_needs.filter(need => need.trend.direction() == :growing)
+  growing = findings.all_needs.filter(need => need.is_growing())
   title = if growing.is_empty() {
     "Nothing clear"
   } else {
@@ -65,7 +66,7 @@ view Growing() {
   }
 
   <Headline topic="Growing" title={title} on.click={go_to(:languages)}>
-    if growing.max_by(need => need.trend.later - need.trend.earlier) is some(fastest) {
+    if fastest_growing(findings.all_needs) is some(fastest) {
       "{trend_text(fastest.trend)} for {fastest.language}."
     } else {
       "No rise stands out from chance so far."

@@ -1,4 +1,5 @@
 import test_tabs { css }
+import ../rules/fixtures { asked }
 import ../visitor { changing_visits, open_empty_branch, open_small_branch }
 
 with test_tabs
@@ -25,6 +26,18 @@ test "only a growing language is named as one" {
   tab = open_small_branch("week", visits: changing_visits())
   expect tab.texts(css(".headlines b")) == ["None so far", "Farsi", "None would help"]
   expect tab.is_visible("From 0.8 to 4.0 a day for Farsi.")
+}
+
+test "of several growing languages, the figures are for the one that rose most" {
+  // From the busiest down, Urdu rises by 20, Farsi by 16, Tamil by 21 and Arabic by 5.
+  visits = changing_visits()
+    + List.filled(30, asked("2027-02-15 10:00", "Urdu"))
+    + List.filled(50, asked("2027-02-22 10:00", "Urdu"))
+    + List.filled(21, asked("2027-02-22 10:00", "Tamil"))
+    + List.filled(5, asked("2027-02-22 10:00", "Arabic"))
+  tab = open_small_branch("week", visits: visits)
+  expect tab.texts(lines)[2..4]
+    == ["Urdu, Farsi, Tamil, and Arabic", "From 0.0 to 4.2 a day for Tamil."]
 }
 
 test "a new branch is told what to do first" {

@@ -1,6 +1,6 @@
 // All that the recent weeks say about each language.
 import ./recurrence { regular_weekdays }
-import ./roster { Person, count_covered }
+import ./roster { Person, count_covered, is_covered }
 import ./tally { Average, Period, Tally }
 import ./trend { Trend, trend_of }
 import ./visits { busiest_languages }
@@ -20,18 +20,60 @@ pub data Need {
 }
 
 pub fn needs_of(tally: Tally, period: Period, staff: [Person]) -> List<Need> {
+  claim every need in result { is_true_to(need, tally, period, staff) }
+
+  // Every visit is in one row, and no visit is in two.
+  claim every visit in tally.visits { result.any(need => need.language == visit.language) }
+  claim result.sum(need => need.visits) == tally.visits.size
+
   busiest_languages(tally.visits).map(((language, count)) => Need {
     language,
     visits: count,
     as_second: tally.visits.count(visit => visit.second == language),
     uncovered: count - count_covered(tally.visits.filter(it => it.language == language), staff),
-    average: average_in(period, language, tally) else panic("a visit's day is always kept"),
+    average: Average { visits: count, days: tally.days.size },
     weekly: period.weeks().map(part => average_in(part, language, tally)),
     regular_days: regular_weekdays(language, tally),
     trend: trend_of(language, tally),
   })
 }
 
+spec fn is_true_to(need: Need, tally: Tally, period: Period, staff: [Person]) -> Bool {
+  own = tally.visits.filter(visit => visit.language == need.language)
+  need.visits == own.size
+    and need.as_second == tally.visits.count(visit => visit.second == need.language)
+    and need.uncovered == own.count(visit => not is_covered(visit, staff))
+    and (need.average.visits, need.average.days) == (own.size, tally.days.size)
+    and need.regular_days == regular_weekdays(need.language, tally)
+    and need.trend == trend_of(need.language, tally)
+    and need.weekly.size == period.weeks().size
+    and every i, part in period.weeks() {
+      is_average_in(need.weekly[i], part, need.language, tally)
+    }
+}
+
 fn average_in(period: Period, language: Str, tally: Tally) -> Average? {
+  claim is_average_in(result, period, language, tally)
+
   tally.average(date => period.has(date), visit => visit.language == language)
+}
+
+spec fn is_average_in(found: Average?, period: Period, language: Str, tally: Tally) -> Bool {
+  kept = tally.days.count(date => period.has(date))
+  asked = tally.visits.count(visit => period.has(visit.date) and visit.language == language)
+  if found is some(average) { average.visits == asked and average.days == kept } else { kept == 0 }
+}
+
+pub fn Need.is_growing(self) -> Bool { @trend.direction() == :growing }
+
+pub fn fastest_growing(all: [Need]) -> Need? {
+  claim (result is none) == every need in all { need.trend.direction() != :growing }
+  claim if result is some(fastest) {
+    all.has(fastest) and fastest.trend.direction() == :growing and every other in all {
+      other.trend.direction() != :growing
+        or other.trend.later - other.trend.earlier <= fastest.trend.later - fastest.trend.earlier
+    }
+  }
+
+  all.filter(need => need.is_growing()).max_by(need => need.trend.later - need.trend.earlier)
 }

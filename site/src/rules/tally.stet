@@ -111,3 +111,18 @@ pub fn Tally.average(
   if days == 0 { return none }
   Average { visits: @visits.count(visit => is_day(visit.date) and is_visit(visit)), days }
 }
+
+// A weekday's average for one language, or with none, for them all.
+pub fn Tally.average_on(self, weekday: Weekday, only: Text?) -> Average? {
+  spec kept = @days.count(date => date.weekday() == Int(weekday) + 1)
+  spec asked = @visits.count(
+    it => it.date.weekday() == Int(weekday) + 1 and (only is none or only == it.language)
+  )
+  claim if result is some(average) {
+    average.visits == asked and average.days == kept
+  } else {
+    kept == 0
+  }
+
+  @average(date => weekday_of(date) == weekday, visit => visit.counts_under(only))
+}

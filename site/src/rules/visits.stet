@@ -20,6 +20,9 @@ pub fn Visit.weekday(self) -> Weekday { weekday_of(@date) }
 
 pub fn Visit.accepts(self, language: Str) -> Bool { @language == language or @second == language }
 
+// Every visit counts if no language is given.
+pub fn Visit.counts_under(self, only: Text?) -> Bool { only is none or only == @language }
+
 pub fn Visit.languages(self) -> List<Language> {
   if @second is some(second) { [@language, second] } else { [@language] }
 }
@@ -32,6 +35,8 @@ pub fn count_by_language(visits: [Visit]) -> Map<Text, Int> {
 
   // Nobody is counted twice for accepting two languages, and nobody is dropped.
   claim result.values().sum() == visits.size
+  claim every _, count in result { count > 0 }
+  claim every visit in visits { result.has(visit.language) }
 
   var counts = Map<Text, Int>()
   for visit in visits { counts.get_or_insert(visit.language, 0) += 1 }
@@ -40,6 +45,11 @@ pub fn count_by_language(visits: [Visit]) -> Map<Text, Int> {
 }
 
 pub fn busiest_languages(visits: [Visit]) -> List<(Text, Int)> {
+  claim every row in result { 0 < row.1 == visits.count(visit => visit.language == row.0) }
+  claim every visit in visits { result.any(row => row.0 == visit.language) }
+  claim result.sum(row => row.1) == visits.size
+  claim every i in 1..result.size { result[i - 1].1 >= result[i].1 }
+
   count_by_language(visits)
     .map((language, count) => (language, count))
     .sorted_by(((language, count)) => (-count, language))

@@ -4,8 +4,8 @@ import ../parts/heading { PeriodHeading }
 import ../parts/headlines { Headlines }
 import ../rules/chart { Scale }
 import ../rules/roster { count_covered, surprises_in }
-import ../rules/visits { Visit, busiest_languages, count_by_language }
-import ../rules/week { Weekday, weekday_of }
+import ../rules/visits { busiest_languages, count_by_language }
+import ../rules/week { Weekday }
 import ../rules/wording { average_text, span_text }
 import ../state/book
 import ../state/findings
@@ -20,8 +20,6 @@ live chosen: Text? = if @wanted is some(language) and @counts.has(language) {
 } else {
   none
 }
-
-fn is_shown(visit: Visit, only: Text?) -> Bool { only is none or only == visit.language }
 
 pub view Overview() {
   live total = findings.recent.visits.size
@@ -60,14 +58,12 @@ view LanguageFilter() {
 
 view Days() {
   live scale = Scale(findings.recent.visits, book.staff)
-  live shown = findings.recent.visits.filter(visit => is_shown(visit, @chosen))
+  live shown = findings.recent.visits.filter(visit => visit.counts_under(@chosen))
   live speakers = book.staff.filter(person => @chosen is some(language) and person.speaks(language))
 
   <div class="days">
     for day in Weekday.all {
-      only = @chosen
-      average =
-        findings.recent.average(date => weekday_of(date) == day, visit => is_shown(visit, only))
+      average = findings.recent.average_on(day, @chosen)
       is_closed = average is none and book.staff.all(person => person.shift_on(day) is none)
       if day == :sunday and is_closed { continue }
       <DayChart
