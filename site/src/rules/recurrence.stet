@@ -12,11 +12,33 @@ pub fn Recurrence.is_regular(self) -> Bool { @seen >= 3 and @seen * 2 >= @kept }
 
 // It's days that are counted, so a crowd on one afternoon isn't a pattern.
 fn recurrence_of(visits: [Visit], weekday: Weekday, tally: Tally) -> Recurrence {
+  claim result.kept == days_kept(weekday, tally)
+    and result.seen == days_seen(visits, weekday, tally)
+  claim result.is_regular() == recurs(visits, weekday, tally)
+
   days = tally.days_on(weekday)
   Recurrence { seen: days.count(date => visits.any(visit => visit.date == date)), kept: days.size }
 }
 
+spec fn days_kept(weekday: Weekday, tally: Tally) -> Int {
+  tally.days.count(date => date.weekday() == Int(weekday) + 1)
+}
+
+spec fn days_seen(visits: [Visit], weekday: Weekday, tally: Tally) -> Int {
+  tally.days.count(date => date.weekday() == Int(weekday) + 1 and visits.any(it => it.date == date))
+}
+
+spec fn recurs(visits: [Visit], weekday: Weekday, tally: Tally) -> Bool {
+  seen = days_seen(visits, weekday, tally)
+  seen >= 3 and seen >= days_kept(weekday, tally) - seen
+}
+
 pub fn regular_weekdays(language: Str, tally: Tally) -> List<Weekday> {
+  claim every weekday: Weekday {
+    result.has(weekday)
+      == recurs(tally.visits.filter(it => it.language == language), weekday, tally)
+  }
+
   visits = tally.visits.filter(visit => visit.language == language)
   Weekday.all.filter(weekday => recurrence_of(visits, weekday, tally).is_regular())
 }
@@ -33,19 +55,63 @@ pub data Gap {
 
 // The gap with the most visits comes first.
 pub fn recurring_gaps(tally: Tally, staff: [Person]) -> List<Gap> {
+  spec missed = tally.visits.filter(visit => not is_covered(visit, staff))
+  claim every gap in result { gap_in(missed, gap.language, gap.weekday, tally) == gap }
+  claim every visit in missed {
+    lists_any_gap(result, missed, visit.language, visit.weekday(), tally)
+  }
+
+  claim every i in 1..result.size { result[i - 1].visits >= result[i].visits }
+
   uncovered = tally.visits.filter(visit => not is_covered(visit, staff))
+  counts = count_by_language(uncovered)
   var gaps = List<Gap>()
-  for language, _ in count_by_language(uncovered) {
-    for weekday in Weekday.all {
-      missed = uncovered.filter(visit => visit.language == language and visit.weekday() == weekday)
-      recurrence = recurrence_of(missed, weekday, tally)
-      minutes = missed.map(visit => visit.minute)
-      if recurrence.is_regular()
-          and (minutes.min(), minutes.max()) is (some(earliest), some(latest)) {
-        gaps.push(Gap { language, weekday, visits: missed.size, recurrence, earliest, latest })
+  for language, _ in counts {
+    invariant every visit in missed {
+      _rest.has(visit.language)
+        or lists_any_gap(gaps, missed, visit.language, visit.weekday(), tally)
+    }
+
+    spec before = gaps
+    for done, weekday in Weekday.all {
+      invariant every gap in before { gaps.has(gap) }
+      invariant every day: Weekday {
+        Int(day) >= done or lists_any_gap(gaps, missed, language, day, tally)
       }
+
+      if gap_in(uncovered, language, weekday, tally) is some(gap) { gaps.push(gap) }
     }
   }
 
   gaps.sorted_by(gap => (-gap.visits, Int(gap.weekday), gap.language))
+}
+
+spec fn lists_any_gap(
+  gaps: [Gap],
+  missed: [Visit],
+  language: Str,
+  day: Weekday,
+  tally: Tally,
+) -> Bool {
+  if gap_in(missed, language, day, tally) is some(gap) { gaps.has(gap) } else { true }
+}
+
+fn gap_in(uncovered: [Visit], language: Str, weekday: Weekday, tally: Tally) -> Gap? {
+  spec own = uncovered.filter(it => it.language == language and it.weekday() == weekday)
+  claim (result is not none) == recurs(own, weekday, tally)
+  claim if result is some(gap) {
+    gap.language == language
+      and gap.weekday == weekday
+      and gap.visits == own.size
+      and gap.recurrence.seen == days_seen(own, weekday, tally)
+      and gap.recurrence.kept == days_kept(weekday, tally)
+      and every visit in own { gap.earliest <= visit.minute <= gap.latest }
+  }
+
+  missed = uncovered.filter(visit => visit.language == language and visit.weekday() == weekday)
+  recurrence = recurrence_of(missed, weekday, tally)
+  if not recurrence.is_regular() { return none }
+  minutes = missed.map(visit => visit.minute)
+  (earliest, latest) = (try minutes.min(), try minutes.max())
+  Gap { language, weekday, visits: missed.size, recurrence, earliest, latest }
 }

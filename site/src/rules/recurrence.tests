@@ -34,3 +34,11 @@ test "a gap is made of the uncovered visits alone" {
   expect recurring_gaps(kept, [teller("Ravi", ["Tamil"], [(:tuesday, 9, 13)])]).is_empty()
   expect recurring_gaps(tally_of([]), []).is_empty()
 }
+
+test "the largest gap comes first, and each language and weekday has its own" {
+  urdu = on_tuesdays([0, 0, 1, 2]).map(visit => Visit { ..visit, language: "Urdu" })
+  mondays = on_tuesdays([0, 1, 2]).map(it => Visit { ..it, date: days_after(it.date, -1) })
+  gaps = recurring_gaps(tally_of(on_tuesdays([0, 1, 2]) + urdu + mondays), [])
+  expect gaps.map(gap => "{gap.visits} {gap.language} {gap.weekday.short}")
+    == ["4 Urdu Tue", "3 Tamil Mon", "3 Tamil Tue"]
+}
