@@ -13,13 +13,16 @@ pub view PersonDialog(person: Person, on.close) {
   live title: Text = if @is_new { "A new person" } else { "{person.name}'s week" }
 
   fn save() {
-    edited = @draft.to_person(book.staff) catch mistake {
+    edited = @draft.to_person() catch mistake {
       @problem = mistake.message
       return
     }
 
-    book.save_person(edited)
-    on.close()
+    if book.save_person(edited) {
+      on.close()
+    } else {
+      @problem = "Someone else has that name. Add an initial to tell them apart."
+    }
   }
 
   <dialog.AlertDialog class="person" aria-label={@title} on.close={on.close()}>

@@ -32,8 +32,7 @@ view Backups() {
     queue if running
 
     if await Files.read_text(file) is some(text) and json.try_decode<Book>(text) is some(found) {
-      total = found.visits.size.with_noun("entry", "entries")
-      @notice = "Added {book.add_backup(found)} of its {total}. Any others were already here."
+      @notice = book.add_backup(found).text()
     } else {
       @notice = "That file isn't a backup from this page, so nothing was changed."
     }

@@ -1,11 +1,22 @@
+import json
 import test_tabs { BrowserTab, css, open_tab }
-import ../visitor { open_small_branch }
+import ../rules/branch { Branch }
+import ../rules/fixtures { teller }
+import ../rules/visits { Visit }
+import ../visitor { open_empty_branch, open_small_branch }
 
 with test_tabs
 
 fn add_backup(tab: BrowserTab, contents: [u8]) {
   tab.add_file("backup.json", "application/json", contents)
   tab.type(css("input[type=file]"), "backup.json")
+}
+
+fn add_book(tab: BrowserTab, branch: Branch, visits: [Visit]) {
+  var made = Book { branch, visits: Map() }
+  for i, visit in visits { made.visits["theirs-{i}"] = visit }
+
+  add_backup(tab, json.encode(made).bytes)
 }
 
 test "a backup restores a tally that was erased, and adding it again changes nothing" {
@@ -55,6 +66,15 @@ test "a backup's languages take this counter's spelling" {
     tab.click(screen)
     expect tab.has_text(css("main"), "Tamil") and not tab.screen().contains("TAMIL")
   }
+}
+
+test "a backup can't bring in two people with one name" {
+  tab = open_empty_branch("records")
+  staff = ["Mei", "mei", "Ravi"].map(name => teller(name, [], []))
+  add_book(tab, Branch { ..Branch(), staff }, [])
+  expect tab.has_text(css("main"), "Left off the roster, as repeated or unnamed: “mei”.")
+  tab.click("Roster")
+  expect tab.texts(css(".who button")) == ["Mei", "Ravi"]
 }
 
 test "a file that isn't a backup changes nothing" {

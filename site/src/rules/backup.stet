@@ -1,6 +1,7 @@
 // Taking a tally out of the browser, and bringing one back in.
 import csv
-import ./branch { Book, Branch, read_language }
+import unicode
+import ./branch { Book, Branch, are_distinct, read_language }
 import ./visits { Language, Visit }
 import ./week { time_of }
 
@@ -39,13 +40,42 @@ pub fn new_entries(own: Map<Text, Visit>, incoming: Map<Text, Visit>) -> Map<Tex
   found
 }
 
-// Two rosters can't be combined, so the other's is taken only if there's none here.
-pub fn take_in(edit own: Branch, other: Branch) {
+// Two rosters can't be combined, so the other's is taken only if there's none here. Returns the
+// names of any who were then left off it.
+pub fn take_in(edit own: Branch, other: Branch) -> List<Text> {
+  claim if are_distinct(old own.staff) { are_distinct(own.staff) }
+  claim if (old own.staff).is_empty() {
+    every person in other.staff { own.staff.has(person) or result.has(person.name) }
+  } else {
+    own.staff == old own.staff
+  }
+
   for language in other.languages { own.add_language(language) }
   for date in other.quiet_days { own.set_quiet(date, true) }
-  if own.staff.is_empty() {
-    for person in other.staff { own.save_person(person) }
+  if not own.staff.is_empty() { return [] }
+
+  var left_off = List<Text>()
+  for person in other.staff {
+    is_new = not own.staff.any(it => it.id == person.id)
+    is_named = not unicode.trim(person.name).is_empty()
+    if not (is_new and is_named and own.save_person(person)) { left_off.push(person.name) }
   }
+
+  left_off
+}
+
+// What came of adding a backup that had `total` entries.
+pub data Receipt { total: Size, added: Size, left_off: List<Text> }
+
+pub fn Receipt.text(self) -> Text {
+  var text = "Added {@added} of its {@total.with_noun("entry", "entries")}."
+  text += " Any others were already here."
+  if not @left_off.is_empty() {
+    names = @left_off.map(name => "“{name}”").join(", ")
+    text += " Left off the roster, as repeated or unnamed: {names}."
+  }
+
+  text
 }
 
 pub fn spreadsheet_of(visits: [Visit]) -> Text {

@@ -3,6 +3,7 @@ import json { Json }
 import time { Date }
 import unicode
 import ./roster { Person }
+import ./spelling { is_same_name }
 import ./visits { Language, Visit }
 
 const toronto_languages: List<Language> = [
@@ -24,14 +25,40 @@ pub fn Branch.add_language(edit self, language: Language) {
   if not @languages.has(language) { @languages.push(language) }
 }
 
-// A language that's new to the person gets a button at the counter too.
-pub fn Branch.save_person(edit self, person: Person) {
+// Names have to differ, since a suggested swap has no other way to say whom it means. This isn't a
+// claim on Branch, since a roster that an older page saved with a repeat would become unreadable.
+pub spec fn are_distinct(staff: [Person]) -> Bool {
+  every i, one in staff {
+    every j, other in staff {
+      i == j or (one.id != other.id and not is_same_name(one.name, other.name))
+    }
+  }
+}
+
+// Returns false if someone else has the name. A language that's new to the person gets a button at
+// the counter too.
+pub fn Branch.save_person(edit self, person: Person) -> Bool {
+  claim result == every other in old @staff {
+    other.id == person.id or not is_same_name(other.name, person.name)
+  }
+
+  claim if result { @staff.has(person) } else { identical(self, old self) }
+  claim every other in old @staff { other.id == person.id or @staff.has(other) }
+  claim every other in @staff { other == person or (old @staff).has(other) }
+  claim if are_distinct(old @staff) { are_distinct(@staff) }
+  claim @quiet_days == old @quiet_days
+
+  if @staff.any(other => other.id != person.id and is_same_name(other.name, person.name)) {
+    return false
+  }
+
   place = @staff.find_where(other => other.id == person.id)
   for language in person.languages {
     if not (place is some(i) and @staff[i].speaks(language)) { @add_language(language) }
   }
 
   if place is some(i) { @staff[i] = person } else { @staff.push(person) }
+  true
 }
 
 // Returns false if the staff are no longer `before`, as when another tab has changed them.

@@ -25,15 +25,9 @@ pub fn PersonDraft.new(person: Person) -> PersonDraft {
   PersonDraft { id: person.id, name: person.name, languages: person.languages, days }
 }
 
-// Names have to differ, since a suggested swap has no other way to say whom it means.
-pub fn PersonDraft.to_person(self, staff: [Person]) -> Person {
+pub fn PersonDraft.to_person(self) -> Person {
   name = unicode.trim(@name)
   if name.is_empty() { fail Mistake { message: "Give a name or initials." } }
-  if staff.any(
-    other => other.id != @id and unicode.name_key(other.name) == unicode.name_key(name)
-  ) {
-    fail Mistake { message: "Someone else has that name. Add an initial to tell them apart." }
-  }
 
   var person = Person { id: @id, name, languages: @languages, week: [none; 7] }
   for day in Weekday.all { person.week[Int(day)] = @days[Int(day)].to_shift(day) }
@@ -54,5 +48,5 @@ fn DayDraft.to_shift(self, day: Weekday) -> Shift? {
 
 test "opening the form and saving it changes nothing" (anyone: Person) {
   person = Person { ..anyone, name: "Mei" }
-  expect PersonDraft(person).to_person([person]) == person
+  expect PersonDraft(person).to_person() == person
 }

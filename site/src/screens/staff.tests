@@ -1,4 +1,7 @@
+import json
 import test_tabs { css, open_tab }
+import ../rules/branch { Branch }
+import ../rules/fixtures { teller }
 import ../visitor { open_empty_branch, open_small_branch }
 
 with test_tabs
@@ -41,6 +44,18 @@ test "a form with a mistake says what it is, and Cancel leaves no trace" {
   expect tab.texts(names) == ["Mei", "Ravi"]
   tab.click("Add a person")
   expect tab.value("Name") == ""
+}
+
+test "a name is refused even if another tab took it too recently for this one to have heard" {
+  tab = open_empty_branch("roster")
+  tab.click("Add a person")
+  tab.type("Name", "mei")
+  theirs = Branch { ..Branch(), staff: [teller("Mei", [], [])] }
+  tab.store(:unsent, "branch", json.encode(theirs), is_heard: false)
+  tab.click("Save")
+  expect tab.has_text(css("dialog"), "Someone else has that name.")
+  tab.reload()
+  expect tab.texts(names) == ["Mei"]
 }
 
 test "a person can be renamed, removed and put back" {

@@ -5,7 +5,7 @@ import page
 import storage
 import time { Date }
 import widgets/toasts
-import ../rules/backup { new_entries, respelled, take_in }
+import ../rules/backup { Receipt, new_entries, respelled, take_in }
 import ../rules/branch { Book, Branch, languages_in_use, read_language }
 import ../rules/example { example_book }
 import ../rules/roster { Person }
@@ -113,7 +113,7 @@ pub fn add_language(language: Language) { change_branch(it => it.add_language(la
 
 pub fn set_languages(languages: [Language]) { change_branch(it => it.languages = languages) }
 
-pub fn save_person(person: Person) { change_branch(it => it.save_person(person)) }
+pub fn save_person(person: Person) -> Bool { change_branch(it => it.save_person(person)) }
 
 pub fn remove_person(person: Person) {
   others = @staff.filter(other => other.id != person.id)
@@ -133,13 +133,12 @@ fn replace_staff(before: [Person], after: [Person]) -> Bool {
   was_replaced
 }
 
-// Returns how many of the backup's entries were new.
-pub fn add_backup(opened: Book) -> Int {
+pub fn add_backup(opened: Book) -> Receipt {
   found = respelled(opened, @known_languages)
   added = new_entries(@entries, found.visits)
   for id, visit in added { put_visit(id, visit) }
-  change_branch(it => take_in(edit it, found.branch))
-  added.size
+  left_off = change_branch(it => take_in(edit it, found.branch))
+  Receipt { total: found.visits.size, added: added.size, left_off }
 }
 
 pub fn erase_own() {
