@@ -1,7 +1,7 @@
 import json
 import test_tabs { BrowserTab, css, open_tab }
 import ../rules/branch { Branch }
-import ../rules/fixtures { teller }
+import ../rules/fixtures { asked, teller }
 import ../rules/visits { Visit }
 import ../visitor { open_empty_branch, open_small_branch }
 
@@ -66,6 +66,20 @@ test "a backup's languages take this counter's spelling" {
     tab.click(screen)
     expect tab.has_text(css("main"), "Tamil") and not tab.screen().contains("TAMIL")
   }
+}
+
+test "a backup that spells a new language in several ways brings in one language" {
+  tab = open_empty_branch("records")
+  staff = [teller("Amina", ["SOMALI", "somali"], [(:monday, 9, 17)])]
+  add_book(tab, Branch { ..Branch(), languages: ["Somali", " somali"], staff }, [
+    asked("2027-02-22 10:00", "somali"),
+    asked("2027-02-22 11:00", "Somali", second: "SOMALI"),
+  ])
+  tab.click("Week")
+  expect tab.texts(css(".filter button")) == ["All", "Somali 2"]
+  expect tab.texts(css(".shifts li")) == ["Amina Somali"] and tab.count(css(".pile .covered")) == 2
+  tab.click("Counter")
+  expect tab.count(css("#tiles b")) == 13
 }
 
 test "a backup can't bring in two people with one name" {

@@ -1,28 +1,23 @@
 // Taking a tally out of the browser, and bringing one back in.
 import csv
 import unicode
-import ./branch { Book, Branch, are_distinct, read_language }
+import ./branch { Book, Branch, are_distinct, languages_in_use }
+import ./roster { Person }
+import ./spelling { Speller }
 import ./visits { Language, Visit }
 import ./week { time_of }
 
-// Another counter may have typed "somali" where this one has "Somali".
-pub fn respelled(take found: Book, known: [Language]) -> Book {
-  found.branch.languages = found.branch.languages.map(it => spelling_of(it, known))
-  for edit person in found.branch.staff {
-    person.languages = person.languages.map(it => spelling_of(it, known))
+// Another counter may have typed "somali" where this one has "Somali", or may have both.
+pub fn respelled(found: Book, known: [Language]) -> Book {
+  speller = Speller { known, incoming: languages_in_use(found.branch, found.visits.values()) }
+  staff = found.branch.staff.map(it => Person { ..it, languages: speller.languages(it.languages) })
+  var visits = Map<Text, Visit>()
+  for id, visit in found.visits { visits[id] = speller.visit(visit) }
+
+  Book {
+    branch: Branch { ..found.branch, languages: speller.languages(found.branch.languages), staff },
+    visits,
   }
-
-  for _, edit visit in found.visits {
-    language = spelling_of(visit.language, known)
-    second = visit.second.map(it => spelling_of(it, known))
-    visit = Visit { ..visit, language, second: if second == language { none } else { second } }
-  }
-
-  found
-}
-
-fn spelling_of(language: Language, known: [Language]) -> Language {
-  if known.has(language) { language } else { read_language(language, known) else language }
 }
 
 // The entries in a backup that aren't here yet.

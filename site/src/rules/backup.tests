@@ -1,5 +1,4 @@
-import ./fixtures { teller }
-import ./roster { Person }
+import ./fixtures { asked, teller }
 
 const mei = teller("Mei", ["Cantonese"], [(:monday, 9, 13)])
 const ravi = teller("Ravi", ["Tamil"], [(:monday, 13, 17)])
@@ -9,4 +8,26 @@ test "a backup's roster comes in without anyone who repeats a name or an id, or 
   var own = Branch()
   left_off = take_in(edit own, Branch { ..Branch(), staff: [mei, odd, ravi] })
   expect own.staff == [mei, ravi] and left_off == [odd.name]
+}
+
+test "wherever a backup spells a language differently, it has one spelling once it's in" {
+  spellings: List<Language> = ["Somali", "somali", " SOMALI "]
+  (button, spoken, first, second) = (each(0..4), each(0..4), each(0..3), each(0..3))
+  known: List<Language> = if each(false, true) { ["Tamil", "SoMaLi"] } else { ["Tamil"] }
+
+  // The fourth choice leaves the language off the buttons, or off the roster.
+  staff = [teller("Amina", spellings[spoken..], [])]
+  var found = Book {
+    branch: Branch { ..Branch(), languages: spellings[button..], staff },
+    visits: Map(),
+  }
+
+  found.visits["a"] = asked("2027-01-04 10:00", spellings[first])
+  found.visits["b"] = asked("2027-01-04 11:00", "tamil", second: spellings[second])
+
+  after = respelled(found, known)
+  somali = after.visits["a"].language
+  expect languages_in_use(after.branch, after.visits.values()) == [somali, "Tamil"]
+  expect somali.lower_ascii() == "somali" and (known.size == 1 or somali == "SoMaLi")
+  expect after.visits["b"] == asked("2027-01-04 11:00", "Tamil", second: somali)
 }

@@ -1,7 +1,6 @@
 // All that's known about a branch, apart from its visits.
 import json { Json }
 import time { Date }
-import unicode
 import ./roster { Person }
 import ./spelling { is_same_name }
 import ./visits { Language, Visit }
@@ -81,6 +80,15 @@ pub fn Branch.set_quiet(edit self, date: Date, is_quiet: Bool) {
 }
 
 pub fn languages_in_use(branch: Branch, visits: [Visit]) -> List<Language> {
+  claim every language in branch.languages { result.has(language) }
+  claim every person in branch.staff {
+    every language in person.languages { result.has(language) }
+  }
+
+  claim every visit in visits {
+    every language in visit.languages() { result.has(language) }
+  }
+
   var found = branch.languages
   for language in branch.staff.flat_map(it => it.languages)
       + visits.flat_map(it => it.languages()) {
@@ -89,17 +97,6 @@ pub fn languages_in_use(branch: Branch, visits: [Visit]) -> List<Language> {
 
   found
 }
-
-// A known spelling wins, so that "tamil" doesn't become a second language beside "Tamil".
-pub fn read_language(typed: Str, known: [Language]) -> Language? {
-  wanted = unicode.name_key(typed)
-  if known.first_where(it => unicode.name_key(it) == wanted) is some(found) { return found }
-  Language.of(unicode.trim(typed))
-}
-
-expect read_language(" tAMIL ", toronto_languages) == "Tamil"
-expect read_language(" Somali ", toronto_languages) == "Somali"
-expect read_language("  ", toronto_languages) is none
 
 // A branch with its visits, each under an id of its own.
 pub data Book { branch: Branch, visits: Map<Text, Visit> }

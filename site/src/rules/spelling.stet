@@ -1,5 +1,6 @@
 // When two names, of people or of languages, are one name.
 import unicode
+import ./visits { Language, Visit }
 
 pub fn is_same_name(first: Str, second: Str) -> Bool {
   unicode.name_key(first) == unicode.name_key(second)
@@ -7,3 +8,70 @@ pub fn is_same_name(first: Str, second: Str) -> Bool {
 
 expect is_same_name("Inês", " INE\u{302}S ")
 expect not is_same_name("Inês", "Ines") and not is_same_name("Mei", "Mei L")
+
+// A known spelling wins, so that "tamil" doesn't become a second language beside "Tamil".
+pub fn read_language(typed: Str, known: [Language]) -> Language? {
+  claim if known.any(it => is_same_name(it, typed)) {
+    result is some(found) and known.has(found) and is_same_name(found, typed)
+  }
+
+  if known.first_where(it => is_same_name(it, typed)) is some(found) { return found }
+  Language.of(unicode.trim(typed))
+}
+
+expect read_language(" tAMIL ", ["Urdu", "Tamil"]) == "Tamil"
+expect read_language(" Somali ", ["Urdu", "Tamil"]) == "Somali"
+expect read_language("  ", ["Urdu", "Tamil"]) is none
+
+// Gives each of the `incoming` languages one spelling: a known one, or else the first that came in.
+pub data Speller { known: List<Language>, incoming: List<Language> }
+
+pub fn Speller.language(self, given: Language) -> Language {
+  if @known.has(given) { return given }
+  first = @incoming.first_where(it => is_same_name(it, given)) else given
+  read_language(first, @known) else first
+}
+
+pub proof fn known_spellings_win(speller: Speller, given: Language) {
+  require speller.known.any(it => is_same_name(it, given))
+  claim speller.known.has(speller.language(given)) and is_same_name(speller.language(given), given)
+}
+
+// Two spellings of a language never come out as two, unless both were known already.
+pub proof fn spellings_agree(speller: Speller, one: Language, other: Language) {
+  require speller.incoming.has(one) and is_same_name(one, other)
+  require every first in speller.known {
+    every second in speller.known { first == second or not is_same_name(first, second) }
+  }
+
+  claim speller.language(one) == speller.language(other)
+}
+
+pub fn Speller.languages(self, given: [Language]) -> List<Language> {
+  claim every wanted: Language {
+    result.count(it => it == wanted) == Int(given.any(it => @language(it) == wanted))
+  }
+
+  var found = List<Language>()
+  for spoken in given {
+    language = @language(spoken)
+    if not found.has(language) { found.push(language) }
+  }
+
+  found
+}
+
+pub fn Speller.visit(self, given: Visit) -> Visit {
+  claim (result.date, result.minute, result.was_helped)
+    == (given.date, given.minute, given.was_helped)
+  claim result.language == @language(given.language)
+  claim if given.second is some(other) {
+    result.accepts(@language(other))
+  } else {
+    result.second is none
+  }
+
+  language = @language(given.language)
+  second = given.second.map(it => @language(it))
+  Visit { ..given, language, second: if second == language { none } else { second } }
+}

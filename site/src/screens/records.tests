@@ -1,4 +1,6 @@
+import json
 import test_tabs { css }
+import ../rules/fixtures { asked }
 import ../visitor { open_small_branch }
 
 with test_tabs
@@ -22,4 +24,13 @@ test "every entry is listed, newest first, and a day whose last entry goes isn't
   expect rows[5] == "Feb 22, 2027 11 am Cantonese Mandarin Helped"
   tab.click("Remove Cantonese on Feb 22 at 11 am")
   expect tab.count(css("tbody tr")) == 10 and tab.is_visible("5 days tallied")
+}
+
+test "an entry that's put back takes the spelling that its language has by then" {
+  tab = open_small_branch("records", visits: [asked("2027-02-22 10:00", "somali")])
+  tab.click("Remove somali on Feb 22 at 10 am")
+  tab.store_file("visits/theirs", json.encode(asked("2027-02-22 11:00", "Somali")).bytes)
+  tab.click("Undo")
+  tab.click("Week")
+  expect tab.texts(css(".filter button")) == ["All", "Somali 2"]
 }

@@ -92,6 +92,33 @@ test "a language that leaves the counter keeps its entries" {
   expect tab.is_visible("Tamil on Tuesdays")
 }
 
+test "a new language that's typed twice in one form is one language" {
+  tab = open_empty_branch("roster")
+  tab.click("Add a person")
+  tab.type("Name", "Amina")
+  for typed in ["Yorùbá", "yorùbá", "Yoru\u{300}ba\u{301}"] {
+    tab.type("Languages they can help in", typed)
+    tab.press("enter")
+  }
+
+  tab.click("Save")
+  expect tab.texts(css(".who small")) == ["Yorùbá"]
+}
+
+test "a person's language takes the spelling that another tab gave it while the form was open" {
+  tab = open_empty_branch("roster")
+  tab.click("Add a person")
+  tab.type("Name", "Amina")
+  tab.type("Languages they can help in", "somali")
+  tab.press("enter")
+  other = open_tab("/?screen=counter")
+  other.click("Another language")
+  other.type("Language", "Somali")
+  other.click("Add")
+  tab.click("Save")
+  expect tab.texts(css(".who small")) == ["Somali"] and other.count(css("#tiles b")) == 13
+}
+
 test "an empty roster says what to do" {
   expect open_empty_branch("roster").has_text(css("main"), "Nobody yet.")
 }

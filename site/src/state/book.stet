@@ -6,9 +6,10 @@ import storage
 import time { Date }
 import widgets/toasts
 import ../rules/backup { Receipt, new_entries, respelled, take_in }
-import ../rules/branch { Book, Branch, languages_in_use, read_language }
+import ../rules/branch { Book, Branch, languages_in_use }
 import ../rules/example { example_book }
 import ../rules/roster { Person }
+import ../rules/spelling { Speller, read_language }
 import ../rules/visits { Language, Visit }
 import ./wall_clock
 
@@ -82,7 +83,7 @@ action offer_undo(message: Text, undo: Undo) {
   if not await toasts.show_with_button(message, "Undo") { return }
   match undo {
     :drop_visit(id) => drop_visit(id)
-    :put_visit(id, visit) => put_visit(id, visit)
+    :put_visit(id, visit) => put_visit(id, speller_for(visit.languages()).visit(visit))
     :replace_staff(before, after) => _ = replace_staff(before, after)
   }
 }
@@ -109,11 +110,18 @@ live known_languages = languages_in_use(@setup, @entries.values())
 
 pub fn language_named(typed: Str) -> Language? { read_language(typed, @known_languages) }
 
+// Another tab may have brought in a language since a form was opened, or an entry was removed.
+fn speller_for(incoming: [Language]) -> Speller { Speller { known: @known_languages, incoming } }
+
 pub fn add_language(language: Language) { change_branch(it => it.add_language(language)) }
 
 pub fn set_languages(languages: [Language]) { change_branch(it => it.languages = languages) }
 
-pub fn save_person(person: Person) -> Bool { change_branch(it => it.save_person(person)) }
+// Returns false if someone else has the name.
+pub fn save_person(person: Person) -> Bool {
+  languages = speller_for(person.languages).languages(person.languages)
+  change_branch(it => it.save_person(Person { ..person, languages }))
+}
 
 pub fn remove_person(person: Person) {
   others = @staff.filter(other => other.id != person.id)
