@@ -41,7 +41,9 @@ fn large_book() -> Book {
   }
 
   for i in 0..56 * 60 {
-    when = "{days_after(day("2027-01-05"), i / 60)} {10 + rng.below(7)}:15"
+    // The last day is today, and it's only 9 am.
+    hour = if i / 60 == 55 { 8 } else { 10 + rng.below(7) }
+    when = "{days_after(day("2027-01-05"), i / 60)} {hour.zero_pad(2)}:15"
     large.visits["{i}"] = asked(when, spoken[rng.below(12)])
   }
 

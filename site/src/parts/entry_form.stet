@@ -3,7 +3,7 @@ import icons { Icon }
 import time { Date, TimeOfDay }
 import ../rules/roster { next_speaker }
 import ../rules/visits { Language, Visit }
-import ../rules/week { Minute, minute_of, weekday_of }
+import ../rules/week { Minute, has_come, minute_of, weekday_of }
 import ../rules/wording { clock_text }
 import ../state/book
 import ../state/wall_clock
@@ -28,11 +28,11 @@ pub view EntryForm(language: Language?, on.recorded) {
 
   fn chosen_time() -> (Date, Minute) {
     wall_clock.refresh()
-    now = (wall_clock.today, wall_clock.minute)
-    if not @is_earlier { return now }
-    chosen = (@date else fail BadTime.missing, minute_of(@clock else fail BadTime.missing))
-    if chosen > now { fail BadTime.in_future }
-    chosen
+    (today, now) = (wall_clock.today, wall_clock.minute)
+    if not @is_earlier { return (today, now) }
+    (day, minute) = (@date else fail BadTime.missing, minute_of(@clock else fail BadTime.missing))
+    if not has_come(day, minute, today, now) { fail BadTime.in_future }
+    (day, minute)
   }
 
   fn record(was_helped: Bool) {

@@ -1,7 +1,7 @@
 import json
-import test_tabs { BrowserTab, css, open_tab }
+import test_tabs { BrowserTab, css, open_tab, wait }
 import ../rules/branch { Branch }
-import ../rules/fixtures { asked, teller }
+import ../rules/fixtures { asked, day, teller }
 import ../rules/visits { Visit }
 import ../visitor { open_empty_branch, open_small_branch }
 
@@ -89,6 +89,24 @@ test "a backup can't bring in two people with one name" {
   expect tab.has_text(css("main"), "Left off the roster, as repeated or unnamed: “mei”.")
   tab.click("Roster")
   expect tab.texts(css(".who button")) == ["Mei", "Ravi"]
+}
+
+test "a backup's entry is left out until its time has come" {
+  tab = open_empty_branch("records")
+  times = [
+    "2027-02-28 23:00", "2027-03-01 09:00", "2027-03-01 09:01", "2027-03-02 08:00",
+    "9999-12-31 08:00",
+  ]
+  visits = times.map(when => asked(when, "Tamil"))
+  add_book(tab, Branch(), visits)
+  expect tab.is_visible(
+    "Added 2 of its 5 entries. Left out 3 whose time hasn't come yet. Any others were already here."
+  )
+  expect tab.count(css("tbody tr")) == 2
+  wait(1m)
+  add_book(tab, Branch(), visits)
+  expect tab.has_text(css("main"), "Added 1 of its 5 entries. Left out 2 whose")
+  expect tab.texts(css("tbody tr"))[0] == "Mar 1, 2027 9:01 am Tamil Not helped"
 }
 
 test "a file that isn't a backup changes nothing" {

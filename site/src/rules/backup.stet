@@ -1,11 +1,12 @@
 // Taking a tally out of the browser, and bringing one back in.
 import csv
+import time { Date }
 import unicode
 import ./branch { Book, Branch, are_distinct, languages_in_use }
 import ./roster { Person }
 import ./spelling { Speller }
 import ./visits { Language, Visit }
-import ./week { time_of }
+import ./week { Minute, has_come, time_of }
 
 // Another counter may have typed "somali" where this one has "Somali", or may have both.
 pub fn respelled(found: Book, known: [Language]) -> Book {
@@ -20,16 +21,28 @@ pub fn respelled(found: Book, known: [Language]) -> Book {
   }
 }
 
-// The entries in a backup that aren't here yet.
-pub fn new_entries(own: Map<Text, Visit>, incoming: Map<Text, Visit>) -> Map<Text, Visit> {
+// The entries in a backup that aren't here yet, apart from any whose time hasn't come.
+pub fn new_entries(
+  own: Map<Text, Visit>,
+  incoming: Map<Text, Visit>,
+  today: Date,
+  now: Minute,
+) -> Map<Text, Visit> {
   // Opening a backup twice never counts a visit twice, or replaces one.
   claim every id: Text {
-    result.get(id) == if own.has(id) { none } else { incoming.get(id) }
+    result.get(id)
+      == if not own.has(id)
+          and incoming.get(id) is some(visit)
+          and has_come(visit.date, visit.minute, today, now) {
+            incoming.get(id)
+          } else {
+            none
+          }
   }
 
   var found = Map<Text, Visit>()
   for id, visit in incoming {
-    if not own.has(id) { found[id] = visit }
+    if not own.has(id) and has_come(visit.date, visit.minute, today, now) { found[id] = visit }
   }
 
   found
@@ -37,7 +50,15 @@ pub fn new_entries(own: Map<Text, Visit>, incoming: Map<Text, Visit>) -> Map<Tex
 
 // Two rosters can't be combined, so the other's is taken only if there's none here. Returns the
 // names of any who were then left off it.
-pub fn take_in(edit own: Branch, other: Branch) -> List<Text> {
+pub fn take_in(edit own: Branch, other: Branch, today: Date) -> List<Text> {
+  // A day that was marked ahead of time would later count as a zero, though nobody had kept it.
+  claim every date: Date {
+    own.quiet_days.has(date)
+      == ((old own.quiet_days).has(date) or (other.quiet_days.has(date) and date <= today))
+  }
+
+  claim every language in old own.languages { own.languages.has(language) }
+  claim every language in other.languages { own.languages.has(language) }
   claim if are_distinct(old own.staff) { are_distinct(own.staff) }
   claim if (old own.staff).is_empty() {
     every person in other.staff { own.staff.has(person) or result.has(person.name) }
@@ -46,7 +67,10 @@ pub fn take_in(edit own: Branch, other: Branch) -> List<Text> {
   }
 
   for language in other.languages { own.add_language(language) }
-  for date in other.quiet_days { own.set_quiet(date, true) }
+  for date in other.quiet_days {
+    if date <= today { own.set_quiet(date, true) }
+  }
+
   if not own.staff.is_empty() { return [] }
 
   var left_off = List<Text>()
@@ -60,10 +84,11 @@ pub fn take_in(edit own: Branch, other: Branch) -> List<Text> {
 }
 
 // What came of adding a backup that had `total` entries.
-pub data Receipt { total: Size, added: Size, left_off: List<Text> }
+pub data Receipt { total: Size, added: Size, too_early: Size, left_off: List<Text> }
 
 pub fn Receipt.text(self) -> Text {
   var text = "Added {@added} of its {@total.with_noun("entry", "entries")}."
+  if @too_early > 0 { text += " Left out {@too_early} whose time hasn't come yet." }
   text += " Any others were already here."
   if not @left_off.is_empty() {
     names = @left_off.map(name => "“{name}”").join(", ")

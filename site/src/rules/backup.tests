@@ -1,12 +1,13 @@
-import ./fixtures { asked, teller }
+import ./fixtures { asked, day, teller }
 
+const today = day("2027-03-01")
 const mei = teller("Mei", ["Cantonese"], [(:monday, 9, 13)])
 const ravi = teller("Ravi", ["Tamil"], [(:monday, 13, 17)])
 
 test "a backup's roster comes in without anyone who repeats a name or an id, or has no name" {
   odd = each(teller(" MEI", [], []), Person { ..mei, name: "Sam" }, teller(" ", [], []))
   var own = Branch()
-  left_off = take_in(edit own, Branch { ..Branch(), staff: [mei, odd, ravi] })
+  left_off = take_in(edit own, Branch { ..Branch(), staff: [mei, odd, ravi] }, today)
   expect own.staff == [mei, ravi] and left_off == [odd.name]
 }
 
@@ -30,4 +31,10 @@ test "wherever a backup spells a language differently, it has one spelling once 
   expect languages_in_use(after.branch, after.visits.values()) == [somali, "Tamil"]
   expect somali.lower_ascii() == "somali" and (known.size == 1 or somali == "SoMaLi")
   expect after.visits["b"] == asked("2027-01-04 11:00", "Tamil", second: somali)
+}
+
+test "a backup can't mark a day as kept before it has come" {
+  var own = Branch()
+  _ = take_in(edit own, Branch { ..Branch(), quiet_days: [day("2027-03-02"), today] }, today)
+  expect own.quiet_days == [today]
 }

@@ -22,6 +22,12 @@ pub fn days_after(date: Date, days: Int) -> Date {
   date.plus_days(days) else panic("the date is beyond the calendar")
 }
 
+pub fn has_come(date: Date, minute: Minute, today: Date, now: Minute) -> Bool {
+  claim result == (time.days_between(date, today) * 1440 + now >= minute)
+
+  (date, minute) <= (today, now)
+}
+
 pub fn minute_of(clock: TimeOfDay) -> Minute { clock.hour * 60 + clock.minute }
 
 pub fn time_of(minute: Minute) -> TimeOfDay {

@@ -142,11 +142,14 @@ fn replace_staff(before: [Person], after: [Person]) -> Bool {
 }
 
 pub fn add_backup(opened: Book) -> Receipt {
+  wall_clock.refresh()
+  (today, now) = (wall_clock.today, wall_clock.minute)
   found = respelled(opened, @known_languages)
-  added = new_entries(@entries, found.visits)
+  missing = found.visits.count((id, _) => not @entries.has(id))
+  added = new_entries(@entries, found.visits, today, now)
   for id, visit in added { put_visit(id, visit) }
-  left_off = change_branch(it => take_in(edit it, found.branch))
-  Receipt { total: found.visits.size, added: added.size, left_off }
+  left_off = change_branch(it => take_in(edit it, found.branch, today))
+  Receipt { total: found.visits.size, added: added.size, too_early: missing - added.size, left_off }
 }
 
 pub fn erase_own() {
