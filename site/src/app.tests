@@ -24,6 +24,29 @@ test "a first visit shows the example, and none of it gets into one's own tally"
   expect tab.texts(css("hgroup p")) == [nothing_yet]
 }
 
+test "no change to the example reaches one's own tally, and it can't be backed up" {
+  set_time_limit(120s)
+  tab = open_small_branch("records")
+  tab.click("Download a backup")
+  tab.click("See the example branch")
+  for hidden in ["Download a backup", "Add from a backup", "Erase everything"] {
+    expect not tab.is_visible(hidden)
+  }
+
+  tab.click("Count Feb 28 as a zero")
+  tab.click(css("tbody tr:first-child button"))
+  for step in ["Counter", "Tamil", "Nobody could", "Another language"] { tab.click(step) }
+  tab.type("Language", "Somali")
+  for step in ["Add", "Swaps", "Put it in the roster", "Swap their shifts"] { tab.click(step) }
+  for step in ["Roster", "Edit Mei", "Remove", "Edit Joy", "Monday", "Save"] { tab.click(step) }
+  tab.click(css(".chip:first-child .chip-remove"))
+
+  tab.visit("/?screen=records")
+  tab.click("Download a backup")
+  backups = tab.downloads().map(file => json.decode<Book>(file.text()))
+  expect backups[1] == backups[0]
+}
+
 test "a saved branch that can't be read is reported, and not hidden behind the example" {
   tab = open_tab("/")
   tab.store(:unsent, "branch", "nonsense")

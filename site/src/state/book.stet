@@ -141,14 +141,19 @@ fn replace_staff(before: [Person], after: [Person]) -> Bool {
   was_replaced
 }
 
+// A backup goes into the user's own tally, even if they opened the example while it was being read.
 pub fn add_backup(opened: Book) -> Receipt {
+  // These two change whichever is showing.
+  claim never uses put_visit
+  claim never uses change_branch
+
   wall_clock.refresh()
   (today, now) = (wall_clock.today, wall_clock.minute)
-  found = respelled(opened, @known_languages)
-  missing = found.visits.count((id, _) => not @entries.has(id))
-  added = new_entries(@entries, found.visits, today, now)
-  for id, visit in added { put_visit(id, visit) }
-  left_off = change_branch(it => take_in(edit it, found.branch, today))
+  found = respelled(opened, languages_in_use(@saved_branch.value, @saved_visits.all.values()))
+  missing = found.visits.count((id, _) => not @saved_visits.all.has(id))
+  added = new_entries(@saved_visits.all, found.visits, today, now)
+  for id, visit in added { @saved_visits.set(id, visit) }
+  left_off = @saved_branch.change(it => take_in(edit it, found.branch, today))
   Receipt { total: found.visits.size, added: added.size, too_early: missing - added.size, left_off }
 }
 
