@@ -14,6 +14,8 @@ import ./state/navigation { Screen }
 
 const config = site.Config { base: "./" }
 
+claim before book.erase_own() { dialog.confirm returned true }
+
 view Page() {
   <title>"{navigation.current.label} · Languages at the Counter"</title>
   <header class="top-bar">
