@@ -22,6 +22,15 @@ test "the headlines give the largest gap and the best swap, which leads to its r
   expect tab.is_visible("Who asked, and who was on")
 }
 
+test "of several gaps, the headline is the largest" {
+  visits = ["02", "16", "23"].flat_map(
+    date => ["Tamil", "Urdu", "Urdu"].map(language => asked("2027-02-{date} 14:00", language))
+  )
+  tab = open_small_branch("week", visits: visits)
+  expect tab.texts(lines)[..2] == ["Urdu on Tuesdays", "6 visits found no speaker on the roster."]
+  expect tab.texts(css(".gaps .muted")) == ["2 pm. Nobody on staff speaks it.", "2 pm"]
+}
+
 test "only a growing language is named as one" {
   tab = open_small_branch("week", visits: changing_visits())
   expect tab.texts(css(".headlines b")) == ["None so far", "Farsi", "None would help"]

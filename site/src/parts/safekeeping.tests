@@ -109,6 +109,25 @@ test "a backup's entry is left out until its time has come" {
   expect tab.texts(css("tbody tr"))[0] == "Mar 1, 2027 9:01 am Tamil Not helped"
 }
 
+test "a customer's name in a backup is never saved" {
+  tab = open_empty_branch("records")
+  var made = Book { branch: Branch(), visits: Map() }
+  made.visits["a"] = asked("2027-02-22 10:00", "Tamil")
+  add_backup(tab, json.encode(made).replace(`"minute"`, `"name":"Mrs Rao","minute"`).bytes)
+  expect tab.stored_file("visits/a")?.text() == json.encode(made.visits["a"])
+}
+
+test "an entry that can't be read is reported, and is erased with the rest" {
+  tab = open_small_branch("records")
+  tab.store_file("visits/torn", "nonsense".bytes)
+  tab.reload()
+  expect tab.has_text(css("main"), "couldn't be read") and tab.count(css("tbody tr")) == 11
+  tab.click("Erase everything")
+  tab.click("Erase")
+  expect tab.stored_file("visits/torn") is none
+    and not tab.has_text(css("main"), "couldn't be read")
+}
+
 test "a file that isn't a backup changes nothing" {
   tab = open_small_branch("records")
   add_backup(tab, each("", "\{}", "[1, 2]").bytes)

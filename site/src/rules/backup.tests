@@ -38,3 +38,8 @@ test "a backup can't mark a day as kept before it has come" {
   _ = take_in(edit own, Branch { ..Branch(), quiet_days: [day("2027-03-02"), today] }, today)
   expect own.quiet_days == [today]
 }
+
+test "a spreadsheet is marked as UTF-8, and a language in it is never a formula" {
+  expect spreadsheet_of([asked("2027-02-22 10:00", "=1+1")]).replace(`"`, "")
+    == "\u{feff}Date,Time,Language,Second language,Helped\r\n2027-02-22,10:00:00,'=1+1,,no\r\n"
+}

@@ -1,4 +1,5 @@
 import test_tabs { css, open_blank_tab, open_tab, wait }
+import ../rules/fixtures { teller }
 import ../visitor { open_empty_branch, open_small_branch }
 
 with test_tabs
@@ -27,6 +28,12 @@ test "a double click makes one entry, and Undo takes it back" {
   expect tab.count(entries) == 1
   tab.click("Undo")
   expect tab.count(entries) == 0
+}
+
+test "Undo takes back the latest entry, and no other" {
+  tab = open_empty_branch("counter")
+  for step in ["Tamil", "Someone helped", "Urdu", "Nobody could", "Undo"] { tab.click(step) }
+  expect tab.texts(entries) == ["9 am Tamil Helped"] and not tab.is_visible("Undo")
 }
 
 test "a language can't be its own second" {
@@ -72,6 +79,22 @@ test "the counter says who can help, or when to come back" {
     == ["Nobody on now speaks Tamil. Ravi is in tomorrow at 9 am.", "On now for Mandarin: Mei."]
   tab.click("Arabic")
   expect tab.is_visible("Nobody on the roster speaks Arabic.")
+}
+
+test "the counter names the day to come back, and never someone whose shift has ended" {
+  tab = open_small_branch("counter", staff: [
+    teller("Amal", ["Arabic"], [(:monday, 13, 17)]),
+    teller("Darius", ["Farsi"], [(:thursday, 10, 17)]),
+    teller("Marco", ["Italian"], [(:monday, 7, 9)]),
+  ])
+  for (language, advice) in [
+    ("Arabic", "Amal is in today at 1 pm"),
+    ("Farsi", "Darius is in on Thursday at 10 am"),
+    ("Italian", "Marco is in next Monday at 7 am"),
+  ] {
+    tab.click(language)
+    expect tab.texts(css(".advice")) == ["Nobody on now speaks {language}. {advice}."]
+  }
 }
 
 test "a new language gets a button, and a known one isn't added twice" {

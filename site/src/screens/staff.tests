@@ -86,6 +86,10 @@ test "Undo doesn't erase what another tab has done since" {
 test "a language that leaves the counter keeps its entries" {
   tab = open_small_branch("roster")
   tab.click(css(".chip:nth-child(10) .chip-remove"))
+
+  // Saving someone who already spoke it doesn't bring it back.
+  tab.click("Edit Ravi")
+  tab.click("Save")
   tab.click("Counter")
   expect tab.count(css("#tiles b")) == 11 and not tab.is_visible("Tamil")
   tab.click("Week")
@@ -103,6 +107,8 @@ test "a new language that's typed twice in one form is one language" {
 
   tab.click("Save")
   expect tab.texts(css(".who small")) == ["Yorùbá"]
+  tab.click("Counter")
+  expect tab.texts(css("#tiles b"))[12..] == ["Yorùbá"]
 }
 
 test "a person's language takes the spelling that another tab gave it while the form was open" {

@@ -2,7 +2,7 @@
 // and loses an Urdu or Tamil morning and a Cantonese afternoon. Exchanging Mei's Monday for Ravi's
 // Friday gains two Mandarin visits, and loses a Cantonese one.
 import test_tabs { css, open_tab }
-import ../rules/fixtures { teller }
+import ../rules/fixtures { asked, teller }
 import ../visitor { open_empty_branch, open_small_branch }
 
 with test_tabs
@@ -87,4 +87,25 @@ test "a swap isn't made if another tab changes the roster while the question is 
 
 test "with no roster, the screen says what's missing" {
   expect open_empty_branch("swaps").has_text(css(".empty"), "A swap takes two.")
+}
+
+test "with nothing to improve, the screen says why" {
+  (count, reason) = each(
+    (0, "There are no visits to replay in these weeks."),
+    (1, "The roster already covers every visit in these weeks."),
+  )
+  visits = List.filled(count, asked("2027-02-22 10:00", "Mandarin"))
+  expect open_small_branch("swaps", visits: visits).texts(css(".empty")) == [reason]
+}
+
+test "every helpful swap can be reached, six at a time" {
+  others = List.filled_by(7, i => teller("Teller {i}", [], [(:friday, 9, 15)]))
+  tab = open_small_branch(
+    "swaps",
+    staff: others + [teller("Mei", ["Mandarin"], [(:sunday, 9, 15)])],
+  )
+  expect tab.count(choices) == 6
+  tab.click("Show more of the 7")
+  expect tab.texts(css(".choices li b")) == others.map(it => "{it.name} and Mei")
+  expect not tab.is_visible("Show more of the 7")
 }
