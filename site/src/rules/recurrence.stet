@@ -72,9 +72,7 @@ pub fn recurring_gaps(tally: Tally, staff: [Person]) -> List<Gap> {
         or lists_any_gap(gaps, missed, visit.language, visit.weekday(), tally)
     }
 
-    spec before = gaps
     for done, weekday in Weekday.all {
-      invariant every gap in before { gaps.has(gap) }
       invariant every day: Weekday {
         Int(day) >= done or lists_any_gap(gaps, missed, language, day, tally)
       }

@@ -19,7 +19,10 @@ proof fn place_gives_counts(days: [Date], at: Int) {
   claim days.count(other => other < days[at]) == at
   claim days.count(other => other > days[at]) == days.size - 1 - at
 
+  // The earlier dates are those on its left.
   count_join(days[..at], days[at..], other => other < days[at])
+
+  // The later ones are on its right.
   count_join(days[..at + 1], days[at + 1..], other => other > days[at])
 }
 
@@ -32,7 +35,6 @@ proof fn place_gives_lateness(tally: Tally, weekday: Weekday, at: Int) {
 
   kept_days_rise(tally, weekday)
   place_gives_counts(days, at)
-  prove days[at].weekday() == Int(weekday) + 1
   prove tally.days.filter(other => other.weekday() == days[at].weekday()) == days
 }
 
@@ -46,7 +48,6 @@ proof fn halves_go_by_lateness(tally: Tally, weekday: Weekday, date: Date) {
   claim days[days.size - half..].has(date)
     == (date.weekday() == Int(weekday) + 1 and lateness(date, tally) > 0)
 
-  prove days.has(date) == (date.weekday() == Int(weekday) + 1)
   prove every at in 0..days.size { lateness(days[at], tally) == 2 * at + 1 - days.size } by {
     place_gives_lateness(tally, weekday, at)
   }
@@ -81,8 +82,6 @@ proof fn each_is_counted_once(tally: Tally, some_days: [Date]) {
     each_is_counted_once(tally, rest)
     prove not rest.has(last)
     prove every date: Date { some_days.has(date) == (rest.has(date) or date == last) }
-    prove count_among(tally.days, some_days)
-      == count_among(tally.days, rest) + tally.days.count(other => other == last)
   }
 }
 
