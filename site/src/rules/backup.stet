@@ -10,6 +10,9 @@ import ./week { Minute, has_come, time_of }
 
 // Another counter may have typed "somali" where this one has "Somali", or may have both.
 pub fn respelled(found: Book, known: [Language]) -> Book {
+  claim every id: Text { result.visits.has(id) == found.visits.has(id) }
+  claim result.branch.quiet_days == found.branch.quiet_days
+
   speller = Speller { known, incoming: languages_in_use(found.branch, found.visits.values()) }
   staff = found.branch.staff.map(it => Person { ..it, languages: speller.languages(it.languages) })
   var visits = Map<Text, Visit>()
@@ -66,6 +69,9 @@ pub fn take_in(edit own: Branch, other: Branch, today: Date) -> List<Text> {
     own.staff == old own.staff
   }
 
+  // Nobody is left off a roster that the form would have allowed.
+  claim if is_sound(other.staff) { result.is_empty() }
+
   for language in other.languages { own.add_language(language) }
   for date in other.quiet_days {
     if date <= today { own.set_quiet(date, true) }
@@ -74,13 +80,19 @@ pub fn take_in(edit own: Branch, other: Branch, today: Date) -> List<Text> {
   if not own.staff.is_empty() { return [] }
 
   var left_off = List<Text>()
-  for person in other.staff {
+  for done, person in other.staff {
+    invariant every saved in own.staff { other.staff[..done].has(saved) }
+
     is_new = not own.staff.any(it => it.id == person.id)
     is_named = not unicode.trim(person.name).is_empty()
     if not (is_new and is_named and own.save_person(person)) { left_off.push(person.name) }
   }
 
   left_off
+}
+
+spec fn is_sound(staff: [Person]) -> Bool {
+  are_distinct(staff) and every person in staff { not unicode.trim(person.name).is_empty() }
 }
 
 // What came of adding a backup that had `total` entries.

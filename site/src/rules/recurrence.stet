@@ -104,6 +104,8 @@ fn gap_in(uncovered: [Visit], language: Str, weekday: Weekday, tally: Tally) -> 
       and gap.recurrence.seen == days_seen(own, weekday, tally)
       and gap.recurrence.kept == days_kept(weekday, tally)
       and every visit in own { gap.earliest <= visit.minute <= gap.latest }
+      and own.any(visit => visit.minute == gap.earliest)
+      and own.any(visit => visit.minute == gap.latest)
   }
 
   missed = uncovered.filter(visit => visit.language == language and visit.weekday() == weekday)
