@@ -15,6 +15,8 @@ It's a web page with no server, written in Stet. Stet's pages are experimental, 
 - **How do we know that a day was kept?** It has an entry, or staff marked it as one on which nobody asked. A day that was kept for only an hour counts in full, and so does today, from its first entry.
 - **Should past rosters be remembered?** They aren't. Past visits are replayed against today's roster, with no breaks, holidays or sick days.
 - **Can anyone swap with anyone?** Yes, since there are no roles. Pin the shifts of someone who can't.
+- **Should a backup that breaks a rule be refused whole?** It isn't. The rest is added, and the page says which people, and how many entries, it left out.
+- **Should a tally that already has a repeat be mended?** It isn't. Two people with one name stay until one is renamed, and two spellings of a language stay two.
 
 ## Using it
 
@@ -50,31 +52,64 @@ The rules are in site/src/rules, which has no vars or views. The state is in sit
 - A need or a gap is regular on a weekday if it came up on at least three of them, and on at least half of those that were kept.
 - A trend compares the earlier and later halves of each weekday's kept days, and needs five days in each half. The difference in visits has to be more than twice the square root of their sum.
 - The recent weeks end today, by the device's clock. An entry can't be made for a time that hasn't come.
-- A language that's typed in takes the spelling of a known one that differs only in case. Two staff can't share a name.
+- Two names are the same if they differ only in case, in the spaces around them, or in how an accent was typed. Two staff can't share one.
+- A language that's typed in, put back by Undo or added from a backup takes the spelling of a known one with the same name. A new one keeps the first spelling that came in.
 - Undo is offered for the latest entry, removal or swap. A swap, or an Undo of the roster, is refused if the roster has changed since.
 - If two tabs edit one person, the later save wins.
 - A backup only adds: entries that aren't here, even ones that were removed, and its languages and marked days. Its roster is used only if there's none here.
+- A backup's entries and marked days are left out if their time hasn't come, and adding it again later brings them in. Anyone on its roster who has no name, or repeats an earlier person's name or id, is left off.
 
 ### Proved
 
-**A customer who accepts two languages counts as one visit** (visits.stet, roster.stet).
-- Each visit is counted under its first language, and those counts add up to the number of visits.
-- A visit is covered exactly when someone on shift at its time speaks either language. No more visits are covered than were made.
+These are about the functions in site/src/rules, for any input on which they return. That a screen passes them the right values, and shows their answers, is only tested.
+
+**A customer who accepts two languages counts as one visit** (visits.stet, roster.stet, needs.stet).
+- Each visit is counted under its first language. Those counts add up to the number of visits, and so do the rows for the Languages screen.
+- A visit is covered exactly when someone on shift at its time speaks either language. The number covered counts each such visit once.
+- The counts of covered visits that got no help, and of uncovered ones that did, are exact.
 
 **A swap's benefit subtracts the visits that it would leave uncovered** (replay.stet, swaps.stet).
 - The benefit equals the visits that the whole roster covers after the swap, less those that it covered before.
-- The suggestions are just the allowed swaps whose benefit is above zero, best first. Which swaps are allowed is only tested.
-- Each of the two people takes over the other's shift. No other person or day changes, the number on duty stays the same at every minute, and no pinned shift moves.
+- A swap is allowed exactly when two people each give up a shift that isn't pinned, and neither gets a second on one day.
+- The suggestions are just the allowed swaps whose benefit is above zero: best first, and then those that lose fewest.
+- Each of the two gives up their shift and takes over the other's. No other person or day changes, the number on duty stays the same at every minute, and no pinned shift moves.
+- A swap passes the test for "Keep everyone's weekly hours" exactly when nobody's change.
 
-**Days when nobody kept the tally are left out of the averages** (tally.stet).
-- A day in the period is kept exactly when it has an entry, or was marked as one on which nobody asked.
-- The average for a weekday, a week or a language divides by kept days alone, each once. With no kept day there's no average, and not a zero. Picking out that weekday, week or language is only tested, and so are the two averages in a trend.
+**Days when nobody kept the tally are left out of the averages** (tally.stet, needs.stet, trend.stet).
+- The recent weeks are exactly seven days for each week, ending today.
+- A day in them is kept exactly when it has an entry, or was marked as one on which nobody asked.
+- The average for a weekday, a language or a language's week is just its visits, over just its kept days. With no kept day there's no average, and not a zero. Turning that fraction into a rounded figure is only tested.
+- A trend's two averages are over the earlier and the later half of each weekday's kept days, which are equal in number.
+
+**What's regular, and what's growing** (recurrence.stet, trend.stet, needs.stet).
+- A need is regular, growing or easing exactly when the rules above say so.
+- A rise of fewer than five visits is never growing. With five days in each half, a rise from none to five or more always is.
+- The fastest growing need is the growing one that rose by the most visits.
+- Every gap that recurs is listed, and no other, with the largest first. Its visits, days and times are exact.
+
+**The roster and backups** (branch.stet, backup.stet, spelling.stet).
+- Saving a person is refused exactly when someone else has their name. Neither that nor a backup puts a repeated name on a roster that had none. Which names are the same is left to Stet's library, and is only tested here.
+- A swap or an Undo replaces the roster exactly when it's still as it was.
+- A backup adds just the entries that aren't here and whose time has come, and just the marked days up to today. It never changes a roster that's here, names anyone it leaves off, and leaves nobody off a roster that keeps the rules.
+- A known spelling of a language wins. Two spellings of one language come out as one, if no language here had two already. That every language in a backup or a form gets this treatment is only tested.
+
+**The tally is only erased after a yes in a dialog** (app.stet). This one covers every handler, and rests on Stet's experimental model of a page.
+
+### Checked by the compiler
+
+- The page's code makes no request and has no links. Only its frame, which has the icon, may load a file, and only state/book.stet may use the browser's storage (package.stet). That doesn't cover the style sheets or index.html.
+- Adding a backup never calls the two functions that add to the made-up branch.
+
+### Checked as it runs
+
+- Whatever is read from the browser or a backup has real dates and times, shifts that end after they start, and no language that's its own second. Otherwise it's left out, and the page says so.
 
 ### Only tested
 
-- Which needs are regular or growing, which gaps recur, and which dates the last few weeks take in.
 - Everything on the screen. Page tests read back the figures, lists and drawings of a small branch, and compare them with answers worked out by hand.
-- Saving, Undo, backups, the spreadsheet, and two tabs working at once.
+- That no change to the made-up branch reaches a real tally, and that a saved entry has no name, even if a backup gave it one.
+- When a speaker is next in, and that the counter refuses a time that hasn't come.
+- Saving, Undo, reading and writing backups, the spreadsheet, and two tabs working at once.
 
 ## Stet's parts
 
