@@ -15,7 +15,7 @@ It's a web page with no server, written in Stet. Stet's pages are experimental, 
 - **How do we know that a day was kept?** It has an entry, or staff marked it as one on which nobody asked. A day that was kept for only an hour counts in full, and so does today, from its first entry.
 - **Should past rosters be remembered?** They aren't. Past visits are replayed against today's roster, with no breaks, holidays or sick days.
 - **Can anyone swap with anyone?** Yes, since there are no roles. Pin the shifts of someone who can't.
-- **Should a backup that breaks a rule be refused whole?** It isn't. The rest is added, and the page says which people, and how many entries, it left out.
+- **Should a backup with a repeated name or a future entry be refused whole?** It isn't. The rest is added, and the page says which people, and how many entries, it left out.
 - **Should a tally that already has a repeat be mended?** It isn't. Two people with one name stay until one is renamed, and two spellings of a language stay two.
 
 ## Using it
@@ -73,7 +73,7 @@ These are about the functions in site/src/rules, for any input on which they ret
 - A swap is allowed exactly when two people each give up a shift that isn't pinned, and neither gets a second on one day.
 - The suggestions are just the allowed swaps whose benefit is above zero: best first, and then those that lose fewest.
 - Each of the two gives up their shift and takes over the other's. No other person or day changes, the number on duty stays the same at every minute, and no pinned shift moves.
-- A swap passes the test for "Keep everyone's weekly hours" exactly when nobody's change.
+- A swap passes the test for "Keep everyone's weekly hours" exactly when nobody's hours change.
 
 **Days when nobody kept the tally are left out of the averages** (tally.stet, needs.stet, trend.stet).
 - The recent weeks are exactly seven days for each week, ending today.
@@ -102,7 +102,7 @@ These are about the functions in site/src/rules, for any input on which they ret
 
 ### Checked as it runs
 
-- Whatever is read from the browser or a backup has real dates and times, shifts that end after they start, and no language that's its own second. Otherwise it's left out, and the page says so.
+- Whatever is read from the browser or a backup has real dates and times, shifts that end after they start, and no language that's its own second. Otherwise that saved entry, saved branch or whole backup is left out, and the page says so.
 
 ### Only tested
 
