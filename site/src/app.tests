@@ -54,6 +54,14 @@ test "a saved branch that can't be read is reported, and not hidden behind the e
   expect tab.has_text(css(".alert"), "couldn't be read")
 }
 
+test "leaving the example never saves over a branch, even one that's unheard of or unreadable" {
+  saved: Text = each(json.encode(Branch { ..Branch(), staff: [teller("Mei", [], [])] }), "nonsense")
+  tab = open_tab("/?screen=roster")
+  tab.store(:unsent, "branch", saved, is_heard: saved == "nonsense")
+  tab.click(css(".example button"))
+  expect tab.stored(:unsent, "branch") == saved
+}
+
 // Twenty people with five shifts each, and sixty visits a day for eight weeks.
 fn large_book() -> Book {
   var large = Book { branch: Branch(), visits: Map() }, rng = random.new(1)

@@ -96,6 +96,15 @@ test "a language that leaves the counter keeps its entries" {
   expect tab.is_visible("Tamil on Tuesdays")
 }
 
+test "taking one language off the counter leaves one that another tab has just added" {
+  tab = open_empty_branch("roster")
+  theirs = Branch { ..Branch(), languages: ["Arabic", "Somali"] }
+  tab.store(:unsent, "branch", json.encode(theirs), is_heard: false)
+  tab.click(css(".chip:first-child .chip-remove"))
+  tab.click("Counter")
+  expect tab.texts(css("#tiles b")) == ["Somali"]
+}
+
 test "a new language that's typed twice in one form is one language" {
   tab = open_empty_branch("roster")
   tab.click("Add a person")
