@@ -4,7 +4,7 @@ import test_tabs { css, open_tab, role }
 import ./rules/branch { Book, Branch }
 import ./rules/fixtures { asked, day, teller }
 import ./rules/week { Weekday, days_after }
-import ./visitor { open_empty_branch, open_small_branch }
+import ./visitor { open_empty_branch, open_small_branch, saved_branch }
 
 with test_tabs
 
@@ -60,6 +60,30 @@ test "leaving the example never saves over a branch, even one that's unheard of 
   tab.store(:unsent, "branch", saved, is_heard: saved == "nonsense")
   tab.click(css(".example button"))
   expect tab.stored(:unsent, "branch") == saved
+}
+
+test "no change to the branch loses what another tab saved too recently to be heard of" {
+  set_time_limit(120s)
+  (screen, steps): (Str, List<Text>) = each(
+    ("counter", ["We kept the tally today, and nobody asked"]),
+    ("records", ["Count Feb 19 as a zero"]),
+    ("records", ["See the example branch", "Back to your own tally"]),
+    ("roster", [css(".chip:first-child .chip-remove")]),
+    ("roster", ["Edit Mei", "Friday", "Save"]),
+    ("roster", ["Edit Mei", "Remove"]),
+    ("swaps", ["Put it in the roster", "Swap their shifts"]),
+  )
+  tab = open_small_branch(screen)
+  var theirs = saved_branch(tab)
+  theirs.languages.push("Somali")
+  theirs.staff.push(teller("Amina", [], []))
+  theirs.quiet_days.push(day("2027-02-10"))
+  tab.store(:unsent, "branch", json.encode(theirs), is_heard: false)
+  for step in steps { tab.click(step) }
+
+  after = saved_branch(tab)
+  expect after.languages.has("Somali") and after.quiet_days.has(day("2027-02-10"))
+  expect after.staff.has(teller("Amina", [], []))
 }
 
 // Twenty people with five shifts each, and sixty visits a day for eight weeks.

@@ -51,6 +51,10 @@ pub fn open_empty_branch(screen: Str) -> BrowserTab {
   tab
 }
 
+pub fn saved_branch(tab: BrowserTab) -> Branch {
+  json.try_decode<Branch>(tab.stored(:unsent, "branch") else "") else panic("no branch is saved")
+}
+
 // Two working weeks. Each day has one Farsi visit and then four, and three Italian and then none.
 pub fn changing_visits() -> List<Visit> {
   var made = List<Visit>()
