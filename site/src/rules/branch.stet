@@ -24,6 +24,25 @@ pub fn Branch.add_language(edit self, language: Language) {
   if not @languages.has(language) { @languages.push(language) }
 }
 
+// Adds and removes just what was changed from the `shown` list, which may be out of date.
+pub fn Branch.choose_languages(edit self, shown: [Language], chosen: [Language]) {
+  claim every language: Language {
+    @languages.has(language)
+      == if shown.has(language) == chosen.has(language) {
+        (old @languages).has(language)
+      } else {
+        chosen.has(language)
+      }
+  }
+
+  claim identical(self, Branch { ..old self, languages: @languages })
+
+  @languages.retain(language => chosen.has(language) or not shown.has(language))
+  for language in chosen {
+    if not shown.has(language) { @add_language(language) }
+  }
+}
+
 // Names have to differ, since a suggested swap has no other way to say whom it means. This isn't a
 // claim on Branch, since a roster that an older page saved with a repeat would become unreadable.
 pub spec fn are_distinct(staff: [Person]) -> Bool {

@@ -16,14 +16,11 @@ import ./wall_clock
 live saved_branch = storage.slot("branch", Branch(), area: :unsent)
 live saved_visits = storage.records<Visit>("visits")
 
-var sample: Book? = if @saved_branch.found is none and not @saved_branch.is_unreadable {
-  example_book(wall_clock.today, wall_clock.minute)
-} else {
-  none
-}
+pub live has_own = @saved_branch.found is not none or @saved_branch.is_unreadable
+
+var sample: Book? = if @has_own { none } else { example_book(wall_clock.today, wall_clock.minute) }
 
 pub live is_example = @sample is not none
-pub live has_own = @saved_branch.found is not none
 pub live is_loading = not @is_example and @saved_visits.is_loading
 
 pub live is_damaged =
@@ -48,8 +45,9 @@ pub fn open_example() {
 pub fn open_own() {
   offer_undo.stop()
 
-  // Once a branch has been saved, it's what the page opens with.
-  if not @has_own { @saved_branch.set(Branch()) }
+  // Once a branch has been saved, it's what the page opens with. Another tab may just have saved
+  // one, which `set` would wipe.
+  if not @has_own { @saved_branch.change(_ => {}) }
   @sample = none
 }
 
@@ -115,7 +113,10 @@ fn speller_for(incoming: [Language]) -> Speller { Speller { known: @known_langua
 
 pub fn add_language(language: Language) { change_branch(it => it.add_language(language)) }
 
-pub fn set_languages(languages: [Language]) { change_branch(it => it.languages = languages) }
+pub fn choose_languages(chosen: [Language]) {
+  shown = copy @setup.languages
+  change_branch(it => it.choose_languages(shown, chosen))
+}
 
 // Returns false if someone else has the name.
 pub fn save_person(person: Person) -> Bool {
