@@ -85,6 +85,25 @@ test "a swap isn't made if another tab changes the roster while the question is 
   expect second.texts(css(".who button")) == ["Ravi"]
 }
 
+test "saving a form that was open during a swap, or its Undo, doesn't leave half of the swap" {
+  first = open_small_branch("swaps")
+  second = open_tab("/?screen=roster")
+  is_undone = each(false, true)
+  if not is_undone { second.click("Edit Mei") }
+  first.click("Put it in the roster")
+  first.click("Swap their shifts")
+  if is_undone {
+    second.click("Edit Mei")
+    first.click("Undo")
+  }
+
+  second.type("Name", "May")
+  second.click("Save")
+  tuesday = second.texts(css("tbody tr > :nth-child(3)"))
+  expect tuesday == if is_undone { ["1 pm–5 pm", "9 am–1 pm"] } else { ["9 am–1 pm", "1 pm–5 pm"] }
+  expect second.texts(css(".who button")) == ["May", "Ravi"]
+}
+
 test "with no roster, the screen says what's missing" {
   expect open_empty_branch("swaps").has_text(css(".empty"), "A swap takes two.")
 }
