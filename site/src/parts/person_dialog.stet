@@ -18,7 +18,7 @@ pub view PersonDialog(person: Person, on.close) {
       return
     }
 
-    if book.save_person(edited) {
+    if book.save_person(person, edited) {
       on.close()
     } else {
       @problem = "Someone else has that name. Add an initial to tell them apart."

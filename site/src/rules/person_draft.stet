@@ -46,6 +46,28 @@ fn DayDraft.to_shift(self, day: Weekday) -> Shift? {
   Shift { from, to, is_pinned: @is_pinned }
 }
 
+// What to save for a form that was `opened` on a person, who may since have been changed to
+// `saved`, as by a swap or an Undo.
+pub fn with_edits(saved: Person, opened: Person, edited: Person) -> Person {
+  // A form changes nothing that wasn't touched in it.
+  claim if edited.name == opened.name { result.name == saved.name }
+  claim if edited.languages == opened.languages { result.languages == saved.languages }
+  claim every i in 0..7 {
+    edited.week[i] != opened.week[i] or result.week[i] == saved.week[i]
+  }
+
+  // It loses nothing that was.
+  claim edited.name == opened.name or result.name == edited.name
+  claim edited.languages == opened.languages or result.languages == edited.languages
+  claim every i in 0..7 {
+    edited.week[i] == opened.week[i] or result.week[i] == edited.week[i]
+  }
+
+  claim result.id == edited.id
+
+  edited
+}
+
 test "opening the form and saving it changes nothing" (anyone: Person) {
   person = Person { ..anyone, name: "Mei" }
   expect PersonDraft(person).to_person() == person

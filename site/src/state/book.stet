@@ -8,6 +8,7 @@ import widgets/toasts
 import ../rules/backup { Receipt, new_entries, respelled, take_in }
 import ../rules/branch { Book, Branch, languages_in_use }
 import ../rules/example { example_book }
+import ../rules/person_draft { with_edits }
 import ../rules/roster { Person }
 import ../rules/spelling { Speller, read_language }
 import ../rules/visits { Language, Visit }
@@ -47,7 +48,10 @@ pub fn open_own() {
 
   // Once a branch has been saved, it's what the page opens with. Another tab may just have saved
   // one, which `set` would wipe.
-  if not @has_own { @saved_branch.change(_ => {}) }
+  if not @has_own {
+    @saved_branch.change(_ => {})
+  }
+
   @sample = none
 }
 
@@ -118,10 +122,13 @@ pub fn choose_languages(chosen: [Language]) {
   change_branch(it => it.choose_languages(shown, chosen))
 }
 
-// Returns false if someone else has the name.
-pub fn save_person(person: Person) -> Bool {
-  languages = speller_for(person.languages).languages(person.languages)
-  change_branch(it => it.save_person(Person { ..person, languages }))
+// Saves a form that was `opened` on a person. Returns false if someone else has the name.
+pub fn save_person(opened: Person, typed: Person) -> Bool {
+  edited = Person { ..typed, languages: speller_for(typed.languages).languages(typed.languages) }
+  change_branch(it => {
+    saved = it.staff.first_where(person => person.id == opened.id) else opened
+    it.save_person(with_edits(saved, opened, edited))
+  })
 }
 
 pub fn remove_person(person: Person) {
