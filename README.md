@@ -55,7 +55,7 @@ The rules are in site/src/rules, which has no vars or views. The state is in sit
 - Two names are the same if they differ only in case, in the spaces around them, or in how an accent was typed. Two staff can't share one.
 - A language that's typed in, put back by Undo or added from a backup takes the spelling of a known one with the same name. A new one keeps the first spelling that came in.
 - Undo is offered for the latest entry, removal or swap. A swap, or an Undo of the roster, is refused if the roster has changed since.
-- If two tabs edit one person, the later save wins.
+- A person's form saves just what was changed in it: the name, the languages or a day. If two tabs change the same one, the later save wins.
 - A backup only adds: entries that aren't here, even ones that were removed, and its languages and marked days. Its roster is used only if there's none here.
 - A backup's entries and marked days are left out if their time hasn't come, and adding it again later brings them in. Anyone on its roster who has no name, or repeats an earlier person's name or id, is left off.
 

@@ -65,7 +65,14 @@ pub fn with_edits(saved: Person, opened: Person, edited: Person) -> Person {
 
   claim result.id == edited.id
 
-  edited
+  var person = edited
+  if edited.name == opened.name { person.name = saved.name }
+  if edited.languages == opened.languages { person.languages = saved.languages }
+  for i in 0..7 {
+    if edited.week[i] == opened.week[i] { person.week[i] = saved.week[i] }
+  }
+
+  person
 }
 
 test "opening the form and saving it changes nothing" (anyone: Person) {
