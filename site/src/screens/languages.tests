@@ -1,4 +1,6 @@
 import test_tabs { BrowserTab, css }
+import ../rules/fixtures { asked }
+import ../rules/visits { Visit }
 import ../visitor { changing_visits, open_empty_branch, open_small_branch }
 
 with test_tabs
@@ -41,6 +43,22 @@ test "a growing need and an easing one say how much they've changed" {
 
   // The quiet February 9 takes the place of February 16 as the earlier Tuesday.
   expect column(tab, "trend") == ["Growing From 0.8 to 4.0 a day", "Easing From 2.4 to 0.0 a day"]
+}
+
+test "this morning's first entry doesn't make a steady afternoon need look as if it's easing" {
+  var visits = List<Visit>()
+  for date in 2..=28 {
+    when = "2027-02-{date.zero_pad(2)} 14:00"
+    visits += if date % 7 == 1 {
+      List.filled(15, asked(when, "Tamil"))
+    } else {
+      [asked(when, "Urdu")]
+    }
+  }
+
+  tab = open_small_branch("languages", visits: visits + [asked("2027-03-01 09:00", "Urdu")])
+  tab.click("4 weeks")
+  expect column(tab, "trend")[0] == "No clear change From 1.2 to 1.2 a day"
 }
 
 test "with no entries, the table says so" {
