@@ -50,7 +50,7 @@ The rules are in site/src/rules, which has no vars or views. The state is in sit
 - A swap across two days needs each person to be off on the other's day. It may change their weekly hours, and says so.
 - Of two swaps with the same benefit, the one that loses fewer visits comes first.
 - A need or a gap is regular on a weekday if it came up on at least three of them, and on at least half of those that were kept.
-- A trend compares the earlier and later halves of each weekday's kept days, and needs five days in each half. The difference in visits has to be more than twice the square root of their sum.
+- A trend compares the earlier and later halves of each weekday's kept days before today, and needs five days in each half. The difference in visits has to be more than twice the square root of their sum.
 - The recent weeks end today, by the device's clock. An entry can't be made for a time that hasn't come.
 - Two names are the same if they differ only in case, in the spaces around them, or in how an accent was typed. Two staff can't share one.
 - A language that's typed in, put back by Undo or added from a backup takes the spelling of a known one with the same name. A new one keeps the first spelling that came in.
@@ -79,7 +79,7 @@ These are about the functions in site/src/rules, for any input on which they ret
 - The recent weeks are exactly seven days for each week, ending today.
 - A day in them is kept exactly when it has an entry, or was marked as one on which nobody asked.
 - The average for a weekday, a language or a language's week is just its visits, over just its kept days. With no kept day there's no average, and not a zero. Turning that fraction into a rounded figure is only tested.
-- A trend's two averages are over the earlier and the later half of each weekday's kept days, which are equal in number.
+- A trend's two averages are over the earlier and the later half of each weekday's kept days before today, which are equal in number.
 
 **What's regular, and what's growing** (recurrence.stet, trend.stet, needs.stet).
 - A need is regular, growing or easing exactly when the rules above say so.

@@ -1,16 +1,17 @@
 import ./fixtures { at, day }
+import ./needs { needs_of }
 import ./recurrence { recurring_gaps }
 import ./replay { helpful_swaps }
 import ./tally { Period, Tally }
-import ./trend { trend_of }
 
 test "on any day, the example has a gap, a growing need, a swap with a cost and days not kept" {
   today = days_after(day("2027-01-04"), each(0..7))
   visits = example_book(today, at("11:00")).visits.values()
-  recent = Tally(Period { first: days_after(today, -55), last: today }, visits, [])
+  period = Period { first: days_after(today, -55), last: today }
+  recent = Tally(period, visits, [])
   expect visits.all(visit => (visit.date, visit.minute) <= (today, at("11:00")))
   expect recurring_gaps(recent, staff)[0].language == "Tamil"
-  expect trend_of("Ukrainian", recent).direction() == :growing
+  expect needs_of(recent, period, staff).any(it => it.language == "Ukrainian" and it.is_growing())
   expect helpful_swaps(staff, recent.visits)[0].lost > 0
   expect recent.days.size < 46
 }

@@ -26,6 +26,8 @@ pub fn needs_of(tally: Tally, period: Period, staff: [Person]) -> List<Need> {
   claim every visit in tally.visits { result.any(need => need.language == visit.language) }
   claim result.sum(need => need.visits) == tally.visits.size
 
+  // The period's last day is today, whose visits may be still to come.
+  finished = tally.before(period.last)
   busiest_languages(tally.visits).map(((language, count)) => Need {
     language,
     visits: count,
@@ -34,7 +36,7 @@ pub fn needs_of(tally: Tally, period: Period, staff: [Person]) -> List<Need> {
     average: Average { visits: count, days: tally.days.size },
     weekly: period.weeks().map(part => average_in(part, language, tally)),
     regular_days: regular_weekdays(language, tally),
-    trend: trend_of(language, tally),
+    trend: trend_of(language, finished),
   })
 }
 
@@ -45,7 +47,7 @@ spec fn is_true_to(need: Need, tally: Tally, period: Period, staff: [Person]) ->
     and need.uncovered == own.count(visit => not is_covered(visit, staff))
     and (need.average.visits, need.average.days) == (own.size, tally.days.size)
     and need.regular_days == regular_weekdays(need.language, tally)
-    and need.trend == trend_of(need.language, tally)
+    and need.trend == trend_of(need.language, tally.before(period.last))
     and need.weekly.size == period.weeks().size
     and every i, part in period.weeks() {
       is_average_in(need.weekly[i], part, need.language, tally)

@@ -68,6 +68,13 @@ fn without_repeats(dates: [Date]) -> List<Date> {
   found
 }
 
+pub fn Tally.before(self, end: Date) -> Tally {
+  claim result.visits == @visits.filter(visit => visit.date < end)
+  claim result.days == @days.filter(date => date < end)
+
+  Tally { days: @days.filter(date => date < end), visits: @visits.filter(it => it.date < end) }
+}
+
 pub fn Tally.days_on(self, weekday: Weekday) -> List<Date> {
   claim result == @days.filter(date => date.weekday() == Int(weekday) + 1)
 

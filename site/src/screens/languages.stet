@@ -54,7 +54,7 @@ pub view Languages() {
     "It's "
     <b>"growing"</b>
     " if the later half of the tallied days had more visits than the earlier half, by more than chance usually gives. "
-    "Both halves have the same weekdays."
+    "Both halves have the same weekdays, and neither has today."
   </p>
 }
 
