@@ -3,7 +3,7 @@ import test_tabs { BrowserTab, css, open_tab, wait }
 import ../rules/branch { Branch }
 import ../rules/fixtures { asked, day, teller }
 import ../rules/visits { Visit }
-import ../visitor { open_empty_branch, open_small_branch }
+import ../visitor { open_empty_branch, open_small_branch, saved_branch }
 
 with test_tabs
 
@@ -126,6 +126,14 @@ test "an entry that can't be read is reported, and is erased with the rest" {
   tab.click("Erase")
   expect tab.stored_file("visits/torn") is none
     and not tab.has_text(css("main"), "couldn't be read")
+}
+
+test "a roster that can't be read is erased with the rest" {
+  tab = open_small_branch("records")
+  tab.store(:unsent, "branch", json.encode(saved_branch(tab)).replace("540", "9999"))
+  tab.click("Erase everything")
+  tab.click("Erase")
+  expect tab.stored(:unsent, "branch.unread") is none
 }
 
 test "a file that isn't a backup changes nothing" {
