@@ -136,6 +136,23 @@ test "a roster that can't be read is erased with the rest" {
   expect tab.stored(:unsent, "branch.unread") is none
 }
 
+test "after an erase, the browser holds an empty branch and nothing else, whatever it held before" {
+  set_time_limit(120s)
+  tab = open_small_branch("records")
+
+  // The branch may be sound, damaged, cut short, or from a later page that has more fields.
+  (from, to) = each(("", ""), ("540", "9999"), ("]}", ""), (`"name"`, `"role":"teller","name"`))
+  if not from.is_empty() {
+    tab.store(:unsent, "branch", json.encode(saved_branch(tab)).replace(from, to))
+  }
+
+  if each(false, true) { tab.click("Count Feb 19 as a zero") }
+  tab.click("Erase everything")
+  tab.click("Erase")
+  expect tab.stored_keys(:unsent) == ["branch"] and saved_branch(tab) == Branch()
+  expect tab.stored_keys(:local).is_empty() and tab.stored_file("visits/0") is none
+}
+
 test "a file that isn't a backup changes nothing" {
   tab = open_small_branch("records")
   add_backup(tab, each("", "\{}", "[1, 2]").bytes)
