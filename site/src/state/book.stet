@@ -169,4 +169,9 @@ pub fn erase_own() {
   offer_undo.stop()
   for id in @saved_visits.all.keys() + @saved_visits.unreadable { @saved_visits.remove(id) }
   @saved_branch.set(Branch())
+
+  // The slot keeps a copy of any branch that it couldn't wholly read, as "branch.unread" or the like.
+  for key in Storage.keys(:unsent) {
+    if key.starts_with("branch.") { _ = Storage.set(:unsent, key, none) }
+  }
 }
