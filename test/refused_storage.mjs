@@ -1,0 +1,71 @@
+#!/usr/bin/env node
+// When the browser refuses to read the saved entries, the page has to say so, and not just show an
+// empty tally. A page test can't make it refuse, so this opens the built site in Chromium.
+import { spawn } from "node:child_process";
+import { once } from "node:events";
+import { existsSync, mkdtempSync, readFileSync, rmSync } from "node:fs";
+import { createServer } from "node:http";
+import { tmpdir } from "node:os";
+import { extname, join } from "node:path";
+
+const refusals = {
+  "the database won't open": "IDBFactory.prototype.open = refuse",
+};
+
+// This runs before the page. It leaves the example, and reports what the counter then shows.
+const visitor = (refusal) => `
+  const refuse = () => { throw new DOMException("refused", "UnknownError") };
+  ${refusal};
+  const timer = setInterval(() => {
+    const leave = document.querySelector(".example button");
+    if (leave) return leave.click();
+    if (!document.querySelector("#tiles")) return;
+    clearInterval(timer);
+    fetch("/seen", { method: "POST", body: document.querySelector("main").innerText });
+  }, 100);`;
+
+const types = { ".html": "text/html", ".js": "text/javascript", ".css": "text/css" };
+
+async function screenWith(refusal) {
+  const seen = Promise.withResolvers();
+  const server = createServer(async (request, response) => {
+    const path = request.url === "/" ? "/index.html" : request.url.split("?")[0];
+    const file = join(process.env.SITE, path);
+    response.setHeader("content-type", types[extname(path)] ?? "text/plain");
+    if (path === "/seen") seen.resolve((await request.toArray()).join(""));
+    if (path === "/visitor.js") return response.end(visitor(refusal));
+    if (!existsSync(file)) return response.writeHead(404).end();
+    const text = readFileSync(file, "utf8");
+    const first = `<head><script src="/visitor.js"></script>`;
+    response.end(path === "/index.html" ? text.replace("<head>", first) : text);
+  });
+
+  await once(server.listen(0, "127.0.0.1"), "listening");
+  const profile = mkdtempSync(join(tmpdir(), "counter-"));
+  const browser = spawn(
+    process.env.CHROME_PATH ?? process.env.CHROME ?? "chromium",
+    [
+      "--headless",
+      "--no-sandbox",
+      `--user-data-dir=${profile}`,
+      `http://127.0.0.1:${server.address().port}/`,
+    ],
+    { stdio: "ignore" },
+  );
+
+  const timer = setTimeout(seen.resolve, 120_000, "nothing within two minutes");
+  const screen = await seen.promise;
+  clearTimeout(timer);
+  browser.kill();
+  await once(browser, "exit");
+  server.close().closeAllConnections();
+  rmSync(profile, { recursive: true, force: true, maxRetries: 10 });
+  return screen;
+}
+
+for (const [name, refusal] of Object.entries(refusals)) {
+  const screen = await screenWith(refusal);
+  if (screen.includes("couldn't be read")) continue;
+  console.error(`When ${name}, there's no warning. The page shows: ${screen.split("\n")[0]}`);
+  process.exitCode = 1;
+}
