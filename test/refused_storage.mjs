@@ -10,6 +10,8 @@ import { extname, join } from "node:path";
 
 const refusals = {
   "the database won't open": "IDBFactory.prototype.open = refuse",
+  "the page may not use a database": `Object.defineProperty(window, "indexedDB", { get: refuse })`,
+  "the database opens, but can't be read": "IDBDatabase.prototype.transaction = refuse",
 };
 
 // This runs before the page. It leaves the example, and reports what the counter then shows.
@@ -50,13 +52,15 @@ async function screenWith(refusal) {
       `--user-data-dir=${profile}`,
       `http://127.0.0.1:${server.address().port}/`,
     ],
-    { stdio: "ignore" },
+    { stdio: "ignore", detached: true },
   );
 
   const timer = setTimeout(seen.resolve, 120_000, "nothing within two minutes");
   const screen = await seen.promise;
   clearTimeout(timer);
-  browser.kill();
+
+  // The whole group has to stop, or Chromium's helpers go on writing to the profile.
+  process.kill(-browser.pid, "SIGKILL");
   await once(browser, "exit");
   server.close().closeAllConnections();
   rmSync(profile, { recursive: true, force: true, maxRetries: 10 });
