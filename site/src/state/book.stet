@@ -24,8 +24,10 @@ var sample: Book? = if @has_own { none } else { example_book(wall_clock.today, w
 pub live is_example = @sample is not none
 pub live is_loading = not @is_example and @saved_visits.is_loading
 
-pub live is_damaged =
-  not @is_example and (@saved_branch.is_unreadable or not @saved_visits.unreadable.is_empty())
+pub live is_damaged = not @is_example
+  and (@saved_branch.is_unreadable
+    or @saved_visits.is_unavailable
+    or not @saved_visits.unreadable.is_empty())
 
 pub live setup: Branch = if @sample is some(shown) { shown.branch } else { @saved_branch.value }
 
@@ -170,7 +172,7 @@ pub fn erase_own() {
   for id in @saved_visits.all.keys() + @saved_visits.unreadable { @saved_visits.remove(id) }
   @saved_branch.set(Branch())
 
-  // The slot keeps a copy of any branch that it couldn't wholly read, as "branch.unread" or the like.
+  // The slot keeps a copy of any branch that it couldn't wholly read, as in "branch.unread".
   for key in Storage.keys(:unsent) {
     if key.starts_with("branch.") { _ = Storage.set(:unsent, key, none) }
   }
