@@ -134,6 +134,14 @@ test "a person's language takes the spelling that another tab gave it while the 
   expect tab.texts(css(".who small")) == ["Somali"] and other.count(css("#tiles b")) == 13
 }
 
+test "a person who's put back takes the spelling that their language has by then" {
+  tab = open_small_branch("roster", staff: [teller("Amina", ["somali"], [(:monday, 9, 17)])])
+  for step in ["Edit Amina", "Remove", "Counter", "Another language"] { tab.click(step) }
+  tab.type("Language", "Somali")
+  for step in ["Add", "Undo"] { tab.click(step) }
+  expect tab.texts(css(".advice")) == ["On now for Somali: Amina."]
+}
+
 test "an empty roster says what to do" {
   expect open_empty_branch("roster").has_text(css("main"), "Nobody yet.")
 }
