@@ -1,7 +1,7 @@
 import json
 import random
 import test_tabs { css, open_tab, role }
-import ./rules/branch { Book, Branch }
+import ./rules/branch { Book, Branch, languages_in_use }
 import ./rules/fixtures { asked, day, teller }
 import ./rules/week { Weekday, days_after }
 import ./visitor { open_empty_branch, open_small_branch, saved_branch }
@@ -84,6 +84,36 @@ test "no change to the branch loses what another tab saved too recently to be he
   after = saved_branch(tab)
   expect after.languages.has("Somali") and after.quiet_days.has(day("2027-02-10"))
   expect after.staff.has(teller("Amina", [], []))
+}
+
+test "a language that a form or an Undo was holding takes the spelling that's known by then" {
+  set_time_limit(120s)
+  tab = open_small_branch("counter", visits: [asked("2027-03-01 08:00", "tamil")], staff: [
+    teller("Ravi", ["tamil"], []),
+  ])
+  tab.store(:unsent, "branch", json.encode(Branch {
+    ..saved_branch(tab),
+    languages: ["tamil", "Urdu"],
+  }))
+
+  (first_steps, second, last_step): (List<Text>, Str, Str) = each(
+    (["tamil"], "", "Nobody could"),
+    (["Urdu"], "tamil", "Nobody could"),
+    (["Remove tamil at 8 am"], "", "Undo"),
+    (["Roster", "Edit Ravi", "Remove"], "", "Undo"),
+    (["Roster", "Edit Ravi"], "", "Save"),
+  )
+  for step in first_steps { tab.click(step) }
+  if not second.is_empty() { tab.type("Second language", second) }
+
+  // Another tab clears the tally, and starts again with a capital.
+  tab.store_file("visits/0", none)
+  tab.store(:unsent, "branch", json.encode(Branch()))
+  for step in [last_step, "Records", "Download a backup"] { tab.click(step) }
+
+  saved = json.decode<Book>(tab.downloads()[0].text())
+  expect saved.visits.size + saved.branch.staff.size == 1
+  expect languages_in_use(saved.branch, saved.visits.values()) == Branch().languages
 }
 
 // Twenty people with five shifts each, and sixty visits a day for eight weeks.
