@@ -14,7 +14,7 @@ pub fn respelled(found: Book, known: [Language]) -> Book {
   claim result.branch.quiet_days == found.branch.quiet_days
 
   speller = Speller { known, incoming: languages_in_use(found.branch, found.visits.values()) }
-  staff = found.branch.staff.map(it => Person { ..it, languages: speller.languages(it.languages) })
+  staff = found.branch.staff.map(it => speller.person(it))
   var visits = Map<Text, Visit>()
   for id, visit in found.visits { visits[id] = speller.visit(visit) }
 

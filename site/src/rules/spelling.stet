@@ -1,5 +1,6 @@
 // When two names, of people or of languages, are one name.
 import unicode
+import ./roster { Person }
 import ./visits { Language, Visit }
 
 pub fn is_same_name(first: Str, second: Str) -> Bool {
@@ -59,6 +60,10 @@ pub fn Speller.languages(self, given: [Language]) -> List<Language> {
   }
 
   found
+}
+
+pub fn Speller.person(self, given: Person) -> Person {
+  Person { ..given, languages: @languages(given.languages) }
 }
 
 pub fn Speller.visit(self, given: Visit) -> Visit {

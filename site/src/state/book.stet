@@ -65,7 +65,8 @@ fn change_branch<R: Owned>(make_change: pure fn(edit Branch) -> R) -> R {
   }
 }
 
-fn put_visit(id: Str, visit: Visit) {
+fn put_visit(id: Str, given: Visit) {
+  visit = speller_for(given.languages()).visit(given)
   if edit @sample is some(shown) { shown.visits[id] = visit } else { @saved_visits.set(id, visit) }
 }
 
@@ -87,8 +88,11 @@ action offer_undo(message: Text, undo: Undo) {
   if not await toasts.show_with_button(message, "Undo") { return }
   match undo {
     :drop_visit(id) => drop_visit(id)
-    :put_visit(id, visit) => put_visit(id, speller_for(visit.languages()).visit(visit))
-    :replace_staff(before, after) => _ = replace_staff(before, after)
+    :put_visit(id, visit) => put_visit(id, visit)
+    :replace_staff(before, after) => {
+      speller = speller_for(after.flat_map(person => person.languages))
+      _ = replace_staff(before, after.map(person => speller.person(person)))
+    }
   }
 }
 
@@ -114,7 +118,7 @@ live known_languages = languages_in_use(@setup, @entries.values())
 
 pub fn language_named(typed: Str) -> Language? { read_language(typed, @known_languages) }
 
-// Another tab may have brought in a language since a form was opened, or an entry was removed.
+// Another tab may have brought in a language since a form was opened, or something was removed.
 fn speller_for(incoming: [Language]) -> Speller { Speller { known: @known_languages, incoming } }
 
 pub fn add_language(language: Language) { change_branch(it => it.add_language(language)) }
@@ -126,7 +130,7 @@ pub fn choose_languages(chosen: [Language]) {
 
 // Saves a form that was `opened` on a person. Returns false if someone else has the name.
 pub fn save_person(opened: Person, typed: Person) -> Bool {
-  edited = Person { ..typed, languages: speller_for(typed.languages).languages(typed.languages) }
+  edited = speller_for(typed.languages).person(typed)
   change_branch(it => {
     saved = it.staff.first_where(person => person.id == opened.id) else opened
     it.save_person(with_edits(saved, opened, edited))
