@@ -107,6 +107,16 @@ test "a new language gets a button, and a known one isn't added twice" {
   }
 }
 
+test "a doubled space doesn't make a second language that looks just like the first" {
+  tab = open_small_branch("counter", staff: [
+    teller("Rose", ["Haitian Creole"], [(:monday, 9, 17)]),
+  ])
+  tab.click("Another language")
+  tab.type("Language", "Haitian  Creole")
+  tab.click("Add")
+  expect tab.texts(css(".advice")) == ["On now for Haitian Creole: Rose."]
+}
+
 test "a day on which nobody asked counts as a zero once it's marked" {
   tab = open_small_branch("counter")
   tab.click("We kept the tally today, and nobody asked")
