@@ -52,7 +52,7 @@ The rules are in site/src/rules, which has no vars or views. The state is in sit
 - A need or a gap is regular on a weekday if it came up on at least three of them, and on at least half of those that were kept.
 - A trend compares the earlier and later halves of each weekday's kept days before today, and needs five days in each half. The difference in visits has to be more than twice the square root of their sum.
 - The recent weeks end today, by the device's clock. An entry can't be made for a time that hasn't come.
-- Two names are the same if they differ only in case, in the spaces around them, or in how an accent was typed. Two staff can't share one.
+- Two names are the same if they differ only in case, in extra spaces, or in how an accent was typed. Two staff can't share one.
 - A language that's typed in, put back by Undo or added from a backup takes the spelling of a known one with the same name. A new one keeps the first spelling that came in.
 - Undo is offered for the latest entry, removal or swap. A swap, or an Undo of the roster, is refused if the roster has changed since.
 - A person's form saves just what was changed in it: the name, the languages or a day. If two tabs change the same one, the later save wins.
@@ -88,7 +88,7 @@ These are about the functions in site/src/rules, for any input on which they ret
 - Every gap that recurs is listed, and no other, with the largest first. Its visits, days and times are exact.
 
 **The roster and backups** (branch.stet, backup.stet, spelling.stet).
-- Saving a person is refused exactly when someone else has their name. Neither that nor a backup puts a repeated name on a roster that had none. Which names are the same is left to Stet's library, and is only tested here.
+- Saving a person is refused exactly when someone else has their name. Neither that nor a backup puts a repeated name on a roster that had none. Which names are the same is only tested.
 - A swap or an Undo replaces the roster exactly when it's still as it was.
 - A backup adds just the entries that aren't here and whose time has come, and just the marked days up to today. It never changes a roster that's here, names anyone it leaves off, and leaves nobody off a roster that keeps the rules.
 - A known spelling of a language wins. Two spellings of one language come out as one, if no language here had two already. That every language in a backup or a form gets this treatment is only tested.

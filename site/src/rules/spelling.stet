@@ -3,9 +3,10 @@ import unicode
 import ./roster { Person }
 import ./visits { Language, Visit }
 
-pub fn is_same_name(first: Str, second: Str) -> Bool {
-  unicode.name_key(first) == unicode.name_key(second)
-}
+pub fn is_same_name(first: Str, second: Str) -> Bool { key_of(first) == key_of(second) }
+
+// A page draws any run of spaces as one.
+fn key_of(name: Str) -> Text { unicode.name_key(unicode.words(name).join(" ")) }
 
 expect is_same_name("Inês", " INE\u{302}S ")
 expect not is_same_name("Inês", "Ines") and not is_same_name("Mei", "Mei L")
