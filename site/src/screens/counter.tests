@@ -97,6 +97,12 @@ test "the counter names the day to come back, and never someone whose shift has 
   }
 }
 
+test "a speaker who has no shifts is still on the roster" {
+  tab = open_small_branch("counter", staff: [teller("Amal", ["Arabic"], [])])
+  tab.click("Arabic")
+  expect tab.texts(css(".advice")) == ["On the roster for Arabic, but with no shifts: Amal."]
+}
+
 test "a new language gets a button, and a known one isn't added twice" {
   tab = open_empty_branch("counter")
   for typed in ["Somali", " somali"] {
