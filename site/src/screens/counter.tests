@@ -1,5 +1,6 @@
 import test_tabs { css, open_blank_tab, open_tab, wait }
 import ../rules/fixtures { teller }
+import ../rules/week { Weekday }
 import ../visitor { open_empty_branch, open_small_branch }
 
 with test_tabs
@@ -101,6 +102,18 @@ test "a speaker who has no shifts is still on the roster" {
   tab = open_small_branch("counter", staff: [teller("Amal", ["Arabic"], [])])
   tab.click("Arabic")
   expect tab.texts(css(".advice")) == ["On the roster for Arabic, but with no shifts: Amal."]
+}
+
+test "the counter names a speaker exactly when there is one, whatever their shifts" {
+  speaks = each(true, false)
+  shifts: List<(Weekday, Int, Int)> =
+    each([(:monday, 9, 17)], [(:monday, 7, 9)], [(:sunday, 9, 17)], [])
+  tab = open_small_branch("counter", staff: [
+    teller("Amal", if speaks { ["Arabic"] } else { [] }, shifts),
+  ])
+  tab.click("Arabic")
+  expect tab.has_text(css(".advice"), "Amal") == speaks
+  expect tab.is_visible("Nobody on the roster speaks Arabic.") != speaks
 }
 
 test "a new language gets a button, and a known one isn't added twice" {
