@@ -109,7 +109,8 @@ pub view EntryForm(language: Language?, on.recorded) {
 // What to tell the customer: whom to see, or when to come back.
 view WhoCanHelp(language: Str) {
   live today = weekday_of(wall_clock.today)
-  live on_now = book.staff.filter(it => it.speaks(language) and it.is_on(@today, wall_clock.minute))
+  live speakers = book.staff.filter(person => person.speaks(language))
+  live on_now = @speakers.filter(person => person.is_on(@today, wall_clock.minute))
 
   <p class="advice" class.found={not @on_now.is_empty()} role="status">
     if not @on_now.is_empty() {
@@ -122,6 +123,9 @@ view WhoCanHelp(language: Str) {
         else => "on {next.day.label}"
       }
       "Nobody on now speaks {language}. {next.name} is in {day} at {clock_text(next.from)}."
+    } else if not @speakers.is_empty() {
+      names = @speakers.map(person => person.name).join(", ")
+      "On the roster for {language}, but with no shifts: {names}."
     } else {
       "Nobody on the roster speaks {language}."
     }
