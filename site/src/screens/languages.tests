@@ -1,4 +1,4 @@
-import test_tabs { BrowserTab, css }
+import test_tabs { BrowserTab, css, wait }
 import ../rules/fixtures { asked }
 import ../rules/visits { Visit }
 import ../visitor { changing_visits, open_empty_branch, open_small_branch }
@@ -36,6 +36,14 @@ test "a week that nobody kept has no bar, and a quiet week has one of no height"
   ]
   heights = tab.bounding_boxes(css("tr:first-child .bars i")).map(box => box.height)
   expect heights.map(height => (height / heights[0]).to_fixed(1)) == ["1.0", "0.0", "1.0", "0.5"]
+}
+
+test "the weekly figures can be read with a keyboard" {
+  tab = open_small_branch("languages", visits: [asked("2027-02-22 10:00", "Tamil")])
+  tab.focus("Uncovered")
+  tab.press("tab")
+  wait(1s)
+  expect tab.has_text(css("body"), "Week to Feb 22: 1.0 a day over 1 day")
 }
 
 test "a growing need and an easing one say how much they've changed" {
