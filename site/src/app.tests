@@ -155,6 +155,16 @@ test "every screen fits a small phone" {
   }
 }
 
+test "no tooltip is the only way to something, unless the keyboard can reach it" {
+  set_time_limit(120s)
+
+  // The Week screen's filter gives a pile's languages, the roster has the shifts, a kept day shows
+  // its count in a calendar, and a person's form has their pins.
+  said_elsewhere = ".pile, .shifts li, .day.kept, .shift [role=img]"
+  tab = open_small_branch(each(Screen.all).name)
+  expect tab.count(css("[data-tip]:not(button, [tabindex='0'], {said_elsewhere})")) == 0
+}
+
 // Each screen has a test of its own, so that they can run side by side.
 fn wander_from(screen: Screen) { open_small_branch(screen.name).run_random_steps(30) }
 
