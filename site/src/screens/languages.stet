@@ -3,6 +3,7 @@ import fields
 import icons { Icon }
 import locale
 import extra/data_table
+import widgets/tooltips
 import ../parts/heading { PeriodHeading }
 import ../rules/tally { Average }
 import ../rules/trend { Trend }
@@ -79,7 +80,7 @@ view Cell(row: Row, field: Text) {
       "per_day" => "{need.average.per_day().to_fixed(2)}"
       "uncovered" => <span class.is-uncovered={need.uncovered > 0}>{need.uncovered}</span>
       "regular" => <RegularDays days={need.regular_days}/>
-      "weekly" => <WeeklyBars weekly={need.weekly}/>
+      "weekly" => <WeeklyBars language={need.language} weekly={need.weekly}/>
       else => <TrendNote trend={need.trend}/>
     }
   </div>
@@ -94,20 +95,28 @@ view RegularDays(days: [Weekday]) {
 }
 
 // Each language has its own scale, but a rare one isn't stretched to look busy.
-view WeeklyBars(weekly: [Average?]) {
+view WeeklyBars(language: Str, weekly: [Average?]) {
   top = max(1.0, weekly.map(average => average?.per_day() else 0.0).max() else 0.0)
+  parts = findings.period.weeks()
+  lines = List.filled_by(
+    weekly.size,
+    i => "Week to {locale.date(parts[i].last, :month_and_day)}: {average_text(weekly[i])}",
+  )
 
-  <div class="bars">
-    for i, part in findings.period.weeks() key i {
-      average = weekly.get(i) else continue
-      tip = "Week to {locale.date(part.last, :month_and_day)}: {average_text(average)}"
-      <span role="img" aria-label={tip} data-tip={tip} class.unkept={average is none}>
-        if average is some(found) {
-          <i style.height="{(found.per_day() / top * 100.0).round()}%"></i>
+  <tooltips.HoverCard>
+    view label() {
+      <span class="bars" role="group" aria-label="{language}, week by week" tabindex="0">
+        for i, average in weekly key i {
+          <span role="img" aria-label={lines[i]} class.unkept={average is none}>
+            if average is some(found) {
+              <i style.height="{(found.per_day() / top * 100.0).round()}%"></i>
+            }
+          </span>
         }
       </span>
     }
-  </div>
+    for i, line in lines key i { <div>{line}</div> }
+  </tooltips.HoverCard>
 }
 
 view TrendNote(trend: Trend) {
