@@ -13,6 +13,17 @@ pub fn respelled(found: Book, known: [Language]) -> Book {
   claim every id: Text { result.visits.has(id) == found.visits.has(id) }
   claim result.branch.quiet_days == found.branch.quiet_days
 
+  // Nothing but a spelling changes, so no visit moves, and nobody loses a shift.
+  claim every id, visit in found.visits {
+    result.visits.get(id) is some(kept)
+      and (kept.date, kept.minute, kept.was_helped) == (visit.date, visit.minute, visit.was_helped)
+  }
+
+  claim result.branch.staff.size == found.branch.staff.size
+  claim every i, person in result.branch.staff {
+    person == Person { ..found.branch.staff[i], languages: person.languages }
+  }
+
   speller = Speller { known, incoming: languages_in_use(found.branch, found.visits.values()) }
   staff = found.branch.staff.map(it => speller.person(it))
   var visits = Map<Text, Visit>()
@@ -68,6 +79,9 @@ pub fn take_in(edit own: Branch, other: Branch, today: Date) -> List<Text> {
   } else {
     own.staff == old own.staff
   }
+
+  // Nobody is made up.
+  claim every person in own.staff { (old own.staff).has(person) or other.staff.has(person) }
 
   // Nobody is left off a roster that the form would have allowed.
   claim if is_sound(other.staff) { result.is_empty() }

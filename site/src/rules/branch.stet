@@ -65,6 +65,7 @@ pub fn Branch.save_person(edit self, person: Person) -> Bool {
   claim every other in @staff { other == person or (old @staff).has(other) }
   claim if are_distinct(old @staff) { are_distinct(@staff) }
   claim @quiet_days == old @quiet_days
+  claim every language in old @languages { @languages.has(language) }
 
   if @staff.any(other => other.id != person.id and is_same_name(other.name, person.name)) {
     return false
@@ -83,6 +84,7 @@ pub fn Branch.save_person(edit self, person: Person) -> Bool {
 pub fn Branch.replace_staff(edit self, before: [Person], after: [Person]) -> Bool {
   claim result == (old @staff == before)
   claim if result { @staff == after } else { identical(self, old self) }
+  claim identical(self, Branch { ..old self, staff: @staff })
 
   if @staff != before { return false }
   @staff = after
@@ -93,6 +95,8 @@ pub fn Branch.set_quiet(edit self, date: Date, is_quiet: Bool) {
   claim every day: Date {
     @quiet_days.has(day) == if day == date { is_quiet } else { (old @quiet_days).has(day) }
   }
+
+  claim identical(self, Branch { ..old self, quiet_days: @quiet_days })
 
   @quiet_days.retain(other => other != date)
   if is_quiet { @quiet_days.push(date) }

@@ -70,6 +70,11 @@ pub fn helpful_swaps(staff: [Person], visits: [Visit]) -> List<Replay> {
       and 0 < found.benefit() == extra_covered(found.swap, staff, visits)
   }
 
+  // Its losses are those of its replay, and aren't hidden in a smaller gain.
+  claim every found in result {
+    is_allowed(found.swap, staff) and found == replay(found.swap, staff, visits)
+  }
+
   // No swap that helps is missed, so the first is the best that there is.
   claim every swap: Swap {
     if is_allowed(swap, staff) and extra_covered(swap, staff, visits) > 0 {

@@ -17,6 +17,10 @@ pub fn read_language(typed: Str, known: [Language]) -> Language? {
     result is some(found) and known.has(found) and is_same_name(found, typed)
   }
 
+  claim if not known.any(it => is_same_name(it, typed)) {
+    result == Language.of(unicode.trim(typed))
+  }
+
   if known.first_where(it => is_same_name(it, typed)) is some(found) { return found }
   Language.of(unicode.trim(typed))
 }
@@ -29,6 +33,12 @@ expect read_language("  ", ["Urdu", "Tamil"]) is none
 pub data Speller { known: List<Language>, incoming: List<Language> }
 
 pub fn Speller.language(self, given: Language) -> Language {
+  // One language never turns into another: it's a spelling of the same name, perhaps trimmed.
+  claim result == given
+    or result == unicode.trim(given)
+    or is_same_name(result, given)
+    or @incoming.any(it => is_same_name(it, given) and result == unicode.trim(it))
+
   if @known.has(given) { return given }
   first = @incoming.first_where(it => is_same_name(it, given)) else given
   read_language(first, @known) else first
