@@ -1,3 +1,4 @@
+import json
 import ./fixtures { asked, day, teller }
 
 const today = day("2027-03-01")
@@ -42,4 +43,18 @@ test "a backup can't mark a day as kept before it has come" {
 test "a spreadsheet is marked as UTF-8, and a language in it is never a formula" {
   expect spreadsheet_of([asked("2027-02-22 10:00", "=1+1")]).replace(`"`, "")
     == "\u{feff}Date,Time,Language,Second language,Helped\r\n2027-02-22,10:00:00,'=1+1,,no\r\n"
+}
+
+test "a backup as the page has always written it comes in whole" {
+  text = `{"branch":{"languages":["Tamil","Yorùbá"],"staff":[{"id":"7","name":"Inês",`
+    + `"languages":["Yorùbá"],"week":[{"from":540,"to":780,"is_pinned":true},`
+    + `null,null,null,null,null,null]}],"quiet_days":["2027-02-09"]},"visits":{"a":`
+    + `{"date":"2027-02-22","minute":600,"language":"Tamil","second":"Yorùbá","was_helped":true}}}`
+  found = respelled(json.decode<Book>(text), [])
+  var own = Branch { languages: [], staff: [], quiet_days: [] }
+  left_off = take_in(edit own, found.branch, today)
+  added = new_entries(Map(), found.visits, today, 0)
+
+  expect left_off.is_empty() and json.encode(Book { branch: own, visits: added }) == text
+  expect added["a"] == asked("2027-02-22 10:00", "Tamil", second: "Yorùbá", was_helped: true)
 }
