@@ -5,18 +5,23 @@ A bank branch's tally of the languages that customers ask for. It lays the reque
 It's a web page with no server, written in Stet. Stet's pages are experimental, and this one has only been tried in Chromium.
 
     stet run --watch    # serves the page, and prints its address
-    stet test           # needs Node 22.15 or later, and Chromium
+    stet test --scripts # needs Node 22.15 or later, and Chromium
     stet prove
     stet release        # writes the site to site/dist
 
 ## Open questions
 
 - **Should a swap be judged against the roster, or against whether someone helped?** It's judged against the roster, so that both sides of the comparison are measured alike. The recorded outcome is shown beside it: how many of the newly covered went without help.
-- **How do we know that a day was kept?** It has an entry, or staff marked it as one on which nobody asked. A day that was kept for only an hour counts in full, and so does today, from its first entry.
-- **Should past rosters be remembered?** They aren't. Past visits are replayed against today's roster, with no breaks, holidays or sick days.
+- **Should a day that was only partly kept count in the averages?** It counts in full, from its first entry, and so does today, except in a trend. So a gap that came up on three of six Mondays drops off the list on the seventh Monday's morning, until it comes up again. The page could ask when each day's tally began and ended, or leave today out of everything.
+- **Should a second language count towards a regular need or a gap?** Only the first does. Two Tuesdays of "Urdu or Punjabi" and two of "Punjabi or Urdu", all uncovered, show no recurring gap, and a language that only ever comes second has no row. Swaps do use both. A visit could count towards each language's gaps, and still be one visit in the totals.
+- **Should past rosters be remembered?** They aren't. Past visits are replayed against today's roster, with no breaks, holidays or sick days. So a swap rewrites the past: after the example's best one, "covered visits that got no help" goes from 14 to 33.
 - **Can anyone swap with anyone?** Yes, since there are no roles. Pin the shifts of someone who can't.
-- **Should a backup with a repeated name or a future entry be refused whole?** It isn't. The rest is added, and the page says which people, and how many entries, it left out.
-- **Should a tally that already has a repeat be mended?** It isn't. Two people with one name stay until one is renamed, and two spellings of a language stay two.
+- **Should a backup bring back an entry that was removed?** It does, so a visit that was removed and entered again then counts twice. The page could remember what was removed, but a backup would then no longer undo a removal.
+- **Should a backup be able to replace the roster?** It can't, until everyone here has been removed, and the page's receipt doesn't say that it passed over the backup's roster.
+- **Should a backup with a repeated name or a future entry be refused whole?** It isn't. The rest is added, and the page says which people, and how many entries, it left out. One that was edited by hand can also bring in a language whose name is blank.
+- **Should there be a way to rename or merge languages?** There's none. Two spellings that a tally already has stay two, and "somali" can't become "Somali" while anything uses it. Two people with one name stay until one is renamed.
+- **Should a saved roster that can't be read stop further changes?** It doesn't. The page warns and shows an empty one, and the next change to the roster, the buttons or the marked days replaces it and ends the warning. A backup can restore it, if it's added before anyone is put on the new roster.
+- **Should the example's spreadsheet be marked as made up?** It has the same name and form as a real one.
 
 ## Using it
 
@@ -45,6 +50,7 @@ The rules are in site/src/rules, which has no vars or views. The state is in sit
 
 ### Other rules
 
+- A day was kept if it has an entry, or staff marked it as one on which nobody asked.
 - A person has at most one shift a day, which ends before midnight. It covers its first minute, and not the one at which it ends.
 - One speaker covers any number of visits at once.
 - A swap across two days needs each person to be off on the other's day. It may change their weekly hours, and says so.
@@ -61,7 +67,7 @@ The rules are in site/src/rules, which has no vars or views. The state is in sit
 
 ### Proved
 
-These are about the functions in site/src/rules, for any input on which they return. That a screen passes them the right values, and shows their answers, is only tested.
+These are about the functions in site/src/rules, for any input on which they return. That a screen passes them the right values, and shows their answers, is only tested. So is that no swap or gap is listed twice.
 
 **A customer who accepts two languages counts as one visit** (visits.stet, roster.stet, needs.stet).
 - Each visit is counted under its first language. Those counts add up to the number of visits, and so do the rows for the Languages screen.
@@ -71,7 +77,7 @@ These are about the functions in site/src/rules, for any input on which they ret
 **A swap's benefit subtracts the visits that it would leave uncovered** (replay.stet, swaps.stet).
 - The benefit equals the visits that the whole roster covers after the swap, less those that it covered before.
 - A swap is allowed exactly when two people each give up a shift that isn't pinned, and neither gets a second on one day.
-- The suggestions are just the allowed swaps whose benefit is above zero: best first, and then those that lose fewest.
+- The suggestions are just the allowed swaps whose benefit is above zero, each with its exact gains and losses: best first, and then those that lose fewest.
 - Each of the two gives up their shift and takes over the other's. No other person or day changes, the number on duty stays the same at every minute, and no pinned shift moves.
 - A swap passes the test for "Keep everyone's weekly hours" exactly when nobody's hours change.
 
@@ -89,11 +95,12 @@ These are about the functions in site/src/rules, for any input on which they ret
 
 **The roster and backups** (branch.stet, backup.stet, spelling.stet).
 - Saving a person is refused exactly when someone else has their name. Neither that nor a backup puts a repeated name on a roster that had none. Which names are the same is only tested.
+- A person's form changes what was touched in it, and nothing else about them.
 - A swap or an Undo replaces the roster exactly when it's still as it was.
-- A backup adds just the entries that aren't here and whose time has come, and just the marked days up to today. It never changes a roster that's here, names anyone it leaves off, and leaves nobody off a roster that keeps the rules.
-- A known spelling of a language wins. Two spellings of one language come out as one, if no language here had two already. That every language in a backup or a form gets this treatment is only tested.
+- A backup adds just the entries that aren't here and whose time has come, and just the marked days up to today. It never changes a roster that's here, makes nobody up, names anyone it leaves off, and leaves nobody off a roster that keeps the rules.
+- A known spelling of a language wins. Two spellings of one language come out as one, if no language here had two already. Respelling a backup changes no visit's time or outcome, and nobody's shifts. That every language in a backup, a form or an Undo gets this treatment is only tested.
 
-**The tally is only erased after a yes in a dialog** (app.stet). This one covers every handler, and rests on Stet's experimental model of a page.
+**"Erase everything" only runs after a yes in a dialog** (app.stet). This one covers every handler, and rests on Stet's experimental model of a page. That nothing else wipes the roster, and that an erase leaves nothing behind, are only tested.
 
 ### Checked by the compiler
 
@@ -109,11 +116,12 @@ These are about the functions in site/src/rules, for any input on which they ret
 - Everything on the screen. Page tests read back the figures, lists and drawings of a small branch, and compare them with answers worked out by hand.
 - That no change to the made-up branch reaches a real tally, and that a saved entry has no name, even if a backup gave it one.
 - When a speaker is next in, and that the counter refuses a time that hasn't come.
+- That the page warns when the browser refuses to read the entries (test/refused_storage.mjs).
 - Saving, Undo, reading and writing backups, the spreadsheet, and two tabs working at once.
 
 ## Stet's parts
 
-It uses the look, tabs, dialog, toasts, tooltips, MultiSelect, data_table, uploads and icons. These might have fitted, and were left:
+It uses the look, tabs, dialog, toasts, tooltips, hover cards, MultiSelect, data_table, uploads and icons. These might have fitted, and were left:
 
 - **Combobox and menus,** for the second language. A dozen plain choices suit the browser's own select, above all on a phone.
 - **extra/undo** restores a whole document, which would erase another tab's entries. Undo here reverses one change.
