@@ -70,9 +70,10 @@ fn without_repeats(dates: [Date]) -> List<Date> {
 
 pub fn Tally.before(self, end: Date) -> Tally {
   claim result.visits == @visits.filter(visit => visit.date < end)
-  claim result.days == @days.filter(date => date < end)
+  claim every date: Date { result.days.has(date) == (@days.has(date) and date < end) }
 
-  Tally { days: @days.filter(date => date < end), visits: @visits.filter(it => it.date < end) }
+  days = without_repeats(@days.filter(date => date < end)).sorted_by(date => date.day_number())
+  Tally { days, visits: @visits.filter(visit => visit.date < end) }
 }
 
 pub fn Tally.days_on(self, weekday: Weekday) -> List<Date> {
