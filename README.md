@@ -11,15 +11,8 @@ It's a web page with no server, written in Stet. Stet's pages are experimental, 
 
 ## Open questions
 
-- **Should a swap be judged against the roster, or against whether someone helped?** It's judged against the roster, so that both sides of the comparison are measured alike. The recorded outcome is shown beside it: how many of the newly covered went without help.
-- **Should a day that was only partly kept count in the averages?** It counts in full, from its first entry, and so does today, except in a trend. So a gap that came up on three of six Mondays drops off the list on the seventh Monday's morning, until it comes up again. The page could ask when each day's tally began and ended, or leave today out of everything.
 - **Should a second language count towards a regular need or a gap?** Only the first does. Two Tuesdays of "Urdu or Punjabi" and two of "Punjabi or Urdu", all uncovered, show no recurring gap, and a language that only ever comes second has no row. Swaps do use both. A visit could count towards each language's gaps, and still be one visit in the totals.
-- **Should past rosters be remembered?** They aren't. Past visits are replayed against today's roster, with no breaks, holidays or sick days. So a swap rewrites the past: after the example's best one, "covered visits that got no help" goes from 14 to 33.
-- **Can anyone swap with anyone?** Yes, since there are no roles. Pin the shifts of someone who can't.
 - **Should a backup bring back an entry that was removed?** It does, so a visit that was removed and entered again then counts twice. The page could remember what was removed, but a backup would then no longer undo a removal.
-- **Should a backup be able to replace the roster?** It can't, until everyone here has been removed, and the page's receipt doesn't say that it passed over the backup's roster.
-- **Should a backup with a repeated name or a future entry be refused whole?** It isn't. The rest is added, and the page says which people, and how many entries, it left out. One that was edited by hand can also bring in a language whose name is blank.
-- **Should there be a way to rename or merge languages?** There's none. Two spellings that a tally already has stay two, and "somali" can't become "Somali" while anything uses it. Two people with one name stay until one is renamed.
 - **Should a saved roster that can't be read stop further changes?** It doesn't. The page warns and shows an empty one, and the next change to the roster, the buttons or the marked days replaces it and ends the warning. A backup can restore it, if it's added before anyone is put on the new roster.
 - **Should the example's spreadsheet be marked as made up?** It has the same name and form as a real one.
 
@@ -50,9 +43,10 @@ The rules are in site/src/rules, which has no vars or views. The state is in sit
 
 ### Other rules
 
-- A day was kept if it has an entry, or staff marked it as one on which nobody asked.
+- A day was kept if it has an entry, or staff marked it as one on which nobody asked. A past day that was only partly kept counts in full.
 - A person has at most one shift a day, which ends before midnight. It covers its first minute, and not the one at which it ends.
 - One speaker covers any number of visits at once.
+- A swap is judged against the roster, and not against whether someone helped, so that both sides are measured alike. The page also says how many of the newly covered went without help.
 - A swap across two days needs each person to be off on the other's day. It may change their weekly hours, and says so.
 - Of two swaps with the same benefit, the one that loses fewer visits comes first.
 - A need or a gap is regular on a weekday if it came up on at least three of them, and on at least half of those that were kept.
@@ -62,8 +56,15 @@ The rules are in site/src/rules, which has no vars or views. The state is in sit
 - A language that's typed in, put back by Undo or added from a backup takes the spelling of a known one with the same name. A new one keeps the first spelling that came in.
 - Undo is offered for the latest entry, removal or swap. A swap, or an Undo of the roster, is refused if the roster has changed since.
 - A person's form saves just what was changed in it: the name, the languages or a day. If two tabs change the same one, the later save wins.
-- A backup only adds: entries that aren't here, even ones that were removed, and its languages and marked days. Its roster is used only if there's none here.
-- A backup's entries and marked days are left out if their time hasn't come, and adding it again later brings them in. Anyone on its roster who has no name, or repeats an earlier person's name or id, is left off.
+- A backup only adds: entries that aren't here, even ones that were removed, and its languages and marked days. It never replaces a roster, so its own is used only if there's nobody on the one here.
+- A backup isn't refused whole for a repeat or a future entry. Its entries and marked days are left out if their time hasn't come, and adding it again later brings them in. Anyone on its roster who has no name, or repeats an earlier person's name or id, is left off.
+
+### Limits
+
+- There are no past rosters. Past visits are replayed against today's, with no breaks, holidays or sick days, so a swap also changes which of them count as covered.
+- There are no roles, so anyone can swap with anyone. Pin the shifts of someone who can't.
+- A language can't be renamed or merged. "somali" can't become "Somali" while anything uses it.
+- Repeats that are already in a tally stay: two spellings of a language stay two, and two people share a name until one is renamed.
 
 ### Proved
 
