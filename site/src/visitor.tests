@@ -66,3 +66,10 @@ pub fn changing_visits() -> List<Visit> {
 
   made
 }
+
+// Mei and Ravi with just these entries, and no day marked as quiet.
+pub fn open_with_only(visits: [Visit], screen: Str) -> BrowserTab {
+  tab = open_small_branch(screen, visits: visits)
+  tab.store(:unsent, "branch", json.encode(Branch { ..small_branch, quiet_days: [] }))
+  tab
+}
