@@ -1,5 +1,8 @@
 import ./fixtures { asked, at, day, tally_of, teller }
+import ./tally { recent_weeks }
 import ./week { days_after }
+
+const today = day("2027-03-01")
 
 // January 5, 2027 is a Tuesday.
 fn on_tuesdays(weeks: [Int]) -> List<Visit> {
@@ -41,4 +44,30 @@ test "the largest gap comes first, and each language and weekday has its own" {
   gaps = recurring_gaps(tally_of(on_tuesdays([0, 1, 2]) + urdu + mondays), [])
   expect gaps.map(gap => "{gap.visits} {gap.language} {gap.weekday.short}")
     == ["4 Urdu Tue", "3 Tamil Mon", "3 Tamil Tue"]
+}
+
+// Ravi covers Tamil on Monday mornings.
+const mornings = [teller("Ravi", ["Tamil"], [(:monday, 9, 12)])]
+
+test "no entry for today takes away a regular need or a gap, whichever Mondays came before" {
+  // Each of the seven Mondays before today had Tamil, had something else, or wasn't kept.
+  (with_tamil, kept) = (each(0..=7), each(0..=7))
+  earlier = List.filled_by(
+    kept,
+    i => asked(
+      "{days_after(today, -7 - i * 7)} 14:00",
+      if i < with_tamil { "Tamil" } else { "Urdu" },
+    ),
+  )
+  entry = asked("{today} {each("09:00", "14:00")}", each("Tamil", "Urdu", "Farsi"))
+  before = Tally(recent_weeks(8, today), earlier, [])
+  after = Tally(recent_weeks(8, today), earlier + [entry], [])
+
+  for language in ["Tamil", "Urdu"] {
+    expect regular_weekdays(language, before).all(it => regular_weekdays(language, after).has(it))
+  }
+
+  for gap in recurring_gaps(before, mornings) {
+    expect recurring_gaps(after, mornings).any(it => it.language == gap.language)
+  }
 }
