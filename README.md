@@ -38,6 +38,7 @@ The rules are in site/src/rules, which has no vars or views. The state is in sit
 - A customer who accepts two languages counts as one visit.
 - A swap's benefit subtracts the visits that it would leave uncovered.
 - Days when nobody kept the tally are left out of the averages.
+- An entry for today never makes a need stop being regular, or a gap stop recurring.
 - An entry has no name or note, and nothing is sent anywhere.
 - The made-up branch is never saved, and never mixes with a real tally.
 
@@ -49,7 +50,7 @@ The rules are in site/src/rules, which has no vars or views. The state is in sit
 - A swap is judged against the roster, and not against whether someone helped, so that both sides are measured alike. The page also says how many of the newly covered went without help.
 - A swap across two days needs each person to be off on the other's day. It may change their weekly hours, and says so.
 - Of two swaps with the same benefit, the one that loses fewer visits comes first.
-- A need or a gap is regular on a weekday if it came up on at least three of them, and on at least half of those that were kept.
+- A need or a gap is regular on a weekday if it came up on at least three of them, and on at least half of those that were kept. Today counts towards a need or a gap only once that has come up today. It counts in the averages and the swaps from its first entry.
 - A trend compares the earlier and later halves of each weekday's kept days before today, and needs five days in each half. The difference in visits has to be more than twice the square root of their sum.
 - The recent weeks end today, by the device's clock. An entry can't be made for a time that hasn't come.
 - Two names are the same if they differ only in case, in extra spaces, or in how an accent was typed. Two staff can't share one.

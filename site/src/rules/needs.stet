@@ -35,7 +35,7 @@ pub fn needs_of(tally: Tally, period: Period, staff: [Person]) -> List<Need> {
     uncovered: count - count_covered(tally.visits.filter(it => it.language == language), staff),
     average: Average { visits: count, days: tally.days.size },
     weekly: period.weeks().map(part => average_in(part, language, tally)),
-    regular_days: regular_weekdays(language, tally),
+    regular_days: regular_weekdays(language, tally, period.last),
     trend: trend_of(language, finished),
   })
 }
@@ -46,7 +46,7 @@ spec fn is_true_to(need: Need, tally: Tally, period: Period, staff: [Person]) ->
     and need.as_second == tally.visits.count(visit => visit.second == need.language)
     and need.uncovered == own.count(visit => not is_covered(visit, staff))
     and (need.average.visits, need.average.days) == (own.size, tally.days.size)
-    and need.regular_days == regular_weekdays(need.language, tally)
+    and need.regular_days == regular_weekdays(need.language, tally, period.last)
     and need.trend == trend_of(need.language, tally.before(period.last))
     and need.weekly.size == period.weeks().size
     and every i, part in period.weeks() {

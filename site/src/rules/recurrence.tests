@@ -10,21 +10,21 @@ fn on_tuesdays(weeks: [Int]) -> List<Visit> {
 }
 
 test "a need is regular on three days, and not on two" {
-  expect regular_weekdays("Tamil", tally_of(on_tuesdays([0, 1, 2]))) == [:tuesday]
-  expect regular_weekdays("Tamil", tally_of(on_tuesdays([0, 0, 0, 1, 1]))).is_empty()
+  expect regular_weekdays("Tamil", tally_of(on_tuesdays([0, 1, 2])), today) == [:tuesday]
+  expect regular_weekdays("Tamil", tally_of(on_tuesdays([0, 0, 0, 1, 1])), today).is_empty()
 }
 
 test "quiet Tuesdays count against a need, and Tuesdays that nobody kept don't" {
   visits = on_tuesdays([0, 1, 9])
   quiet = ["2027-01-19", "2027-01-26", "2027-02-02", "2027-02-09"]
-  expect regular_weekdays("Tamil", tally_of(visits)) == [:tuesday]
-  expect regular_weekdays("Tamil", tally_of(visits, quiet: quiet[..3])) == [:tuesday]
-  expect regular_weekdays("Tamil", tally_of(visits, quiet: quiet)).is_empty()
+  expect regular_weekdays("Tamil", tally_of(visits), today) == [:tuesday]
+  expect regular_weekdays("Tamil", tally_of(visits, quiet: quiet[..3]), today) == [:tuesday]
+  expect regular_weekdays("Tamil", tally_of(visits, quiet: quiet), today).is_empty()
 }
 
 test "a gap is made of the uncovered visits alone" {
   kept = tally_of(on_tuesdays([0, 2, 3, 3, 4]))
-  expect recurring_gaps(kept, [teller("Ravi", ["Tamil"], [(:tuesday, 9, 12)])]) == [
+  expect recurring_gaps(kept, [teller("Ravi", ["Tamil"], [(:tuesday, 9, 12)])], today) == [
     Gap {
       language: "Tamil",
       weekday: :tuesday,
@@ -34,14 +34,14 @@ test "a gap is made of the uncovered visits alone" {
       latest: at("14:30"),
     },
   ]
-  expect recurring_gaps(kept, [teller("Ravi", ["Tamil"], [(:tuesday, 9, 13)])]).is_empty()
-  expect recurring_gaps(tally_of([]), []).is_empty()
+  expect recurring_gaps(kept, [teller("Ravi", ["Tamil"], [(:tuesday, 9, 13)])], today).is_empty()
+  expect recurring_gaps(tally_of([]), [], today).is_empty()
 }
 
 test "the largest gap comes first, and each language and weekday has its own" {
   urdu = on_tuesdays([0, 0, 1, 2]).map(visit => Visit { ..visit, language: "Urdu" })
   mondays = on_tuesdays([0, 1, 2]).map(it => Visit { ..it, date: days_after(it.date, -1) })
-  gaps = recurring_gaps(tally_of(on_tuesdays([0, 1, 2]) + urdu + mondays), [])
+  gaps = recurring_gaps(tally_of(on_tuesdays([0, 1, 2]) + urdu + mondays), [], today)
   expect gaps.map(gap => "{gap.visits} {gap.language} {gap.weekday.short}")
     == ["4 Urdu Tue", "3 Tamil Mon", "3 Tamil Tue"]
 }
@@ -64,10 +64,26 @@ test "no entry for today takes away a regular need or a gap, whichever Mondays c
   after = Tally(recent_weeks(8, today), earlier + [entry], [])
 
   for language in ["Tamil", "Urdu"] {
-    expect regular_weekdays(language, before).all(it => regular_weekdays(language, after).has(it))
+    expect regular_weekdays(language, before, today)
+      .all(it => regular_weekdays(language, after, today).has(it))
   }
 
-  for gap in recurring_gaps(before, mornings) {
-    expect recurring_gaps(after, mornings).any(it => it.language == gap.language)
+  for gap in recurring_gaps(before, mornings, today) {
+    expect recurring_gaps(after, mornings, today).any(it => it.language == gap.language)
   }
+}
+
+test "today counts for a need once it's asked for, and for a gap once it goes uncovered" {
+  earlier = ["08", "15", "22"].map(date => asked("2027-02-{date} 14:00", "Tamil"))
+  (entries, kept): (List<Visit>, Int) = each(
+    ([], 3),
+    ([asked("{today} 14:00", "Urdu")], 3),
+    ([asked("{today} 09:00", "Tamil")], 3),
+    ([asked("{today} 14:00", "Tamil")], 4),
+  )
+  tally = tally_of(earlier + entries, quiet: ["2027-03-01"])
+  expect recurring_gaps(tally, mornings, today)[0].recurrence == Recurrence { seen: kept, kept }
+
+  third = tally_of(earlier[1..] + [asked("{today} 09:00", "Tamil")])
+  expect regular_weekdays("Tamil", third, today) == [:monday]
 }
