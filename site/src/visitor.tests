@@ -73,3 +73,11 @@ pub fn open_with_only(visits: [Visit], screen: Str) -> BrowserTab {
   tab.store(:unsent, "branch", json.encode(Branch { ..small_branch, quiet_days: [] }))
   tab
 }
+
+// Four Tuesdays on which one speaker of either language would have served everyone.
+pub const either_order = [
+  asked("2027-02-02 10:00", "Urdu", second: "Punjabi"),
+  asked("2027-02-09 10:00", "Urdu", second: "Punjabi"),
+  asked("2027-02-16 10:00", "Punjabi", second: "Urdu"),
+  asked("2027-02-23 10:00", "Punjabi", second: "Urdu"),
+]

@@ -1,6 +1,6 @@
 import test_tabs { css }
 import ../rules/fixtures { asked }
-import ../visitor { open_empty_branch, open_small_branch, open_with_only }
+import ../visitor { either_order, open_empty_branch, open_small_branch, open_with_only }
 
 with test_tabs
 
@@ -109,4 +109,19 @@ test "this morning's first entry doesn't take a gap or a regular need off the li
   for step in ["Counter", "Tamil", "Nobody could", "Week"] { tab.click(step) }
   expect tab.texts(css(".gaps li"))
     == ["4 Tamil on Mondays Uncovered on 4 of 7 tallied Mondays 9 am–2 pm"]
+}
+
+test "two languages that are named in either order make one gap" {
+  tab = open_with_only(either_order, "week")
+  expect tab.texts(css(".gaps li")) == [
+    "4 Punjabi or Urdu on Tuesdays Uncovered on 4 of 4 tallied Tuesdays 10 am. Nobody on staff speaks them.",
+  ]
+  expect tab.texts(css(".headlines .gap b")) == ["Punjabi or Urdu on Tuesdays"]
+  expect tab.has_text(css("hgroup p"), "4 visits on 4 tallied days.")
+  tab.click("Punjabi or Urdu on Tuesdays")
+  expect tab.count(css(".pile .dot")) == 4
+
+  tab.click("Languages")
+  expect tab.texts(css("[data-figure=visits]")) == ["2 second for 2", "2 second for 2"]
+  expect tab.texts(css(".regular .on")) == ["Tu", "Tu"]
 }
