@@ -1,5 +1,6 @@
 import ./fixtures { asked, at, day, tally_of, teller }
 import ./tally { recent_weeks }
+import ./visits { Language }
 import ./week { days_after }
 
 const today = day("2027-03-01")
@@ -86,4 +87,30 @@ test "today counts for a need once it's asked for, and for a gap once it goes un
 
   third = tally_of(earlier[1..] + [asked("{today} 09:00", "Tamil")])
   expect regular_weekdays("Tamil", third, today) == [:monday]
+}
+
+// With so few languages and days, drawn visits often recur, and often share a gap.
+const spoken: List<Language> = ["Punjabi", "Tamil", "Urdu"]
+
+type Choice = Int where 0 <= it < 3
+type WeeksAgo = Int where 0 <= it < 7
+
+// Each is on a Monday or a Sunday, and has no second language if it drew its first one twice.
+data Drawn { weeks_ago: WeeksAgo, is_sunday: Bool, is_late: Bool, first: Choice, second: Choice }
+
+fn Drawn.visit(self) -> Visit {
+  date = days_after(today, -7 * @weeks_ago - Int(@is_sunday))
+  second: Language? = if @second == @first { none } else { spoken[@second] }
+  asked("{date} {if @is_late { "14:00" } else { "09:00" }}", spoken[@first], second: second)
+}
+
+test "the order in which customers name their languages changes no gap or regular weekday" (
+  drawn: [Drawn; 16],
+) {
+  as_named = tally_of(drawn.map(it => it.visit()))
+  turned = tally_of(drawn.map(it => Drawn { ..it, first: it.second, second: it.first }.visit()))
+  expect recurring_gaps(turned, mornings, today) == recurring_gaps(as_named, mornings, today)
+  for language in spoken {
+    expect regular_weekdays(language, turned, today) == regular_weekdays(language, as_named, today)
+  }
 }
