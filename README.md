@@ -11,7 +11,6 @@ It's a web page with no server, written in Stet. Stet's pages are experimental, 
 
 ## Open questions
 
-- **Should a second language count towards a regular need or a gap?** Only the first does. Two Tuesdays of "Urdu or Punjabi" and two of "Punjabi or Urdu", all uncovered, show no recurring gap, and a language that only ever comes second has no row. Swaps do use both. A visit could count towards each language's gaps, and still be one visit in the totals.
 - **Should a backup bring back an entry that was removed?** It does, so a visit that was removed and entered again then counts twice. The page could remember what was removed, but a backup would then no longer undo a removal.
 - **Should a saved roster that can't be read stop further changes?** It doesn't. The page warns and shows an empty one, and the next change to the roster, the buttons or the marked days replaces it and ends the warning. A backup can restore it, if it's added before anyone is put on the new roster.
 - **Should the example's spreadsheet be marked as made up?** It has the same name and form as a real one.
@@ -35,7 +34,7 @@ The rules are in site/src/rules, which has no vars or views. The state is in sit
 
 ### Rules that must always hold
 
-- A customer who accepts two languages counts as one visit.
+- A customer who accepts two languages is one visit in every total, and in any one gap.
 - A swap's benefit subtracts the visits that it would leave uncovered.
 - Days when nobody kept the tally are left out of the averages.
 - An entry for today never makes a need stop being regular, or a gap stop recurring.
@@ -51,6 +50,9 @@ The rules are in site/src/rules, which has no vars or views. The state is in sit
 - A swap across two days needs each person to be off on the other's day. It may change their weekly hours, and says so.
 - Of two swaps with the same benefit, the one that loses fewer visits comes first.
 - A need or a gap is regular on a weekday if it came up on at least three of them, and on at least half of those that were kept. Today counts towards a need or a gap only once that has come up today. It counts in the averages and the swaps from its first entry.
+- A visit counts towards the regular weekdays and the gaps of each language that it accepts.
+- Two gaps with exactly the same visits are listed as one, with their languages in alphabetical order. It says that nobody on staff speaks them only if nobody speaks either. A gap that shares visits with other listed gaps says how many.
+- Choosing a gap narrows the week to the visits that asked for its languages first, and the rest of the gap's own. Each day's average is then of the marks shown.
 - A trend compares the earlier and later halves of each weekday's kept days before today, and needs five days in each half. The difference in visits has to be more than twice the square root of their sum.
 - The recent weeks end today, by the device's clock. An entry can't be made for a time that hasn't come.
 - Two names are the same if they differ only in case, in extra spaces, or in how an accent was typed. Two staff can't share one.

@@ -45,7 +45,7 @@ view WorstGap() {
     <Headline
       class="gap"
       topic="Largest recurring gap"
-      title="{gap.language} on {gap.weekday.label}s"
+      title={gap.title()}
       on.click={Window.scroll_to("gaps")}
     >
       "{gap.visits} visits found no speaker on the roster."

@@ -10,7 +10,7 @@ test "on any day, the example has a gap, a growing need, a swap with a cost and 
   period = Period { first: days_after(today, -55), last: today }
   recent = Tally(period, visits, [])
   expect visits.all(visit => (visit.date, visit.minute) <= (today, at("11:00")))
-  expect recurring_gaps(recent, staff, today)[0].language == "Tamil"
+  expect recurring_gaps(recent, staff, today)[0].languages == ["Tamil"]
   expect needs_of(recent, period, staff).any(it => it.language == "Ukrainian" and it.is_growing())
   expect helpful_swaps(staff, recent.visits)[0].lost > 0
   expect recent.days.size < 46

@@ -1,8 +1,9 @@
 // Which needs, and which gaps in coverage, come back on the same weekday.
 import time { Date }
 import ./roster { Person, is_covered }
+import ./spelling { in_alphabetical_order }
 import ./tally { Tally }
-import ./visits { Visit, count_by_language }
+import ./visits { Language, Visit, languages_accepted }
 import ./week { Minute, Weekday }
 
 // Something was seen on `seen` of the `kept` Mondays, say, when the tally was kept.
@@ -42,86 +43,119 @@ spec fn recurs(visits: [Visit], weekday: Weekday, tally: Tally, today: Date) -> 
 pub fn regular_weekdays(language: Str, tally: Tally, today: Date) -> List<Weekday> {
   claim every weekday: Weekday {
     result.has(weekday)
-      == recurs(tally.visits.filter(it => it.language == language), weekday, tally, today)
+      == recurs(tally.visits.filter(it => it.accepts(language)), weekday, tally, today)
   }
 
-  visits = tally.visits.filter(visit => visit.language == language)
+  visits = tally.visits.filter(visit => visit.accepts(language))
   Weekday.all.filter(weekday => recurrence_of(visits, weekday, tally, today).is_regular())
 }
 
-// A weekday on which requests for a language regularly find nobody on the roster.
+// A weekday on which visits that accept a language regularly find nobody on the roster. It has two
+// languages if just the same visits accept both. `shared` of its visits are in another gap too.
 pub data Gap {
-  language: Text,
+  languages: List<Language>,
   weekday: Weekday,
   visits: Size,
+  shared: Size,
   recurrence: Recurrence,
   earliest: Minute,
   latest: Minute,
 } where recurrence.is_regular()
 
+pub fn Gap.title(self) -> Text { "{@languages.join(" or ")} on {@weekday.label}s" }
+
 // The gap with the most visits comes first.
 pub fn recurring_gaps(tally: Tally, staff: [Person], today: Date) -> List<Gap> {
   spec missed = tally.visits.filter(visit => not is_covered(visit, staff))
   claim every gap in result {
-    gap_in(missed, gap.language, gap.weekday, tally, today) == gap
+    is_true_to(gap, falling_on(gap.weekday, missed), tally, today)
   }
 
-  claim every visit in missed {
-    lists_any_gap(result, missed, visit.language, visit.weekday(), tally, today)
+  claim every weekday: Weekday {
+    lists_every_gap(result, falling_on(weekday, missed), weekday, tally, today)
   }
 
   claim every i in 1..result.size { result[i - 1].visits >= result[i].visits }
 
   uncovered = tally.visits.filter(visit => not is_covered(visit, staff))
-  counts = count_by_language(uncovered)
-  var gaps = List<Gap>()
-  for language, _ in counts {
-    invariant every visit in missed {
-      _rest.has(visit.language)
-        or lists_any_gap(gaps, missed, visit.language, visit.weekday(), tally, today)
-    }
-
-    for done, weekday in Weekday.all {
-      invariant every day: Weekday {
-        Int(day) >= done or lists_any_gap(gaps, missed, language, day, tally, today)
-      }
-
-      if gap_in(uncovered, language, weekday, tally, today) is some(gap) { gaps.push(gap) }
-    }
-  }
-
-  gaps.sorted_by(gap => (-gap.visits, Int(gap.weekday), gap.language))
+  Weekday.all
+    .flat_map(weekday => gaps_on(weekday, falling_on(weekday, uncovered), tally, today))
+    .sorted_by(gap => (-gap.visits, Int(gap.weekday), gap.languages))
 }
 
-spec fn lists_any_gap(
+fn falling_on(weekday: Weekday, visits: [Visit]) -> List<Visit> {
+  claim result == visits.filter(visit => visit.date.weekday() == Int(weekday) + 1)
+
+  visits.filter(visit => visit.weekday() == weekday)
+}
+
+// From here on, `missed` are one weekday's uncovered visits.
+fn gaps_on(weekday: Weekday, missed: [Visit], tally: Tally, today: Date) -> List<Gap> {
+  claim every gap in result {
+    gap.weekday == weekday and is_true_to(gap, missed, tally, today)
+  }
+
+  claim lists_every_gap(result, missed, weekday, tally, today)
+
+  recurring = languages_accepted(missed).filter(language => {
+    recurrence_of(missed.filter(it => it.accepts(language)), weekday, tally, today).is_regular()
+  })
+
+  var gaps = List<Gap>()
+  for language in recurring {
+    if gaps.any(gap => gap.languages.has(language)) { continue }
+    own = missed.filter(visit => visit.accepts(language))
+    alike = recurring.filter(other => missed.all(it => it.accepts(other) == it.accepts(language)))
+    minutes = own.map(visit => visit.minute)
+    gaps.push(Gap {
+      languages: in_alphabetical_order(alike),
+      weekday,
+      visits: own.size,
+      shared: own.count(visit => recurring.any(it => visit.accepts(it) and not alike.has(it))),
+      recurrence: recurrence_of(own, weekday, tally, today),
+      earliest: minutes.min() else panic("a gap that recurs has visits"),
+      latest: minutes.max() else panic("a gap that recurs has visits"),
+    })
+  }
+
+  gaps
+}
+
+spec fn has_gap(language: Str, missed: [Visit], day: Weekday, tally: Tally, today: Date) -> Bool {
+  recurs(missed.filter(visit => visit.accepts(language)), day, tally, today)
+}
+
+spec fn lists_every_gap(
   gaps: [Gap],
   missed: [Visit],
-  language: Str,
   day: Weekday,
   tally: Tally,
   today: Date,
 ) -> Bool {
-  if gap_in(missed, language, day, tally, today) is some(gap) { gaps.has(gap) } else { true }
+  every language: Language {
+    not has_gap(language, missed, day, tally, today)
+      or gaps.any(gap => gap.weekday == day and gap.languages.has(language))
+  }
 }
 
-fn gap_in(uncovered: [Visit], language: Str, weekday: Weekday, tally: Tally, today: Date) -> Gap? {
-  spec own = uncovered.filter(it => it.language == language and it.weekday() == weekday)
-  claim (result is not none) == recurs(own, weekday, tally, today)
-  claim if result is some(gap) {
-    gap.language == language
-      and gap.weekday == weekday
+spec fn is_true_to(gap: Gap, missed: [Visit], tally: Tally, today: Date) -> Bool {
+  any language in gap.languages {
+    own = missed.filter(visit => visit.accepts(language))
+    recurs(own, gap.weekday, tally, today)
       and gap.visits == own.size
-      and gap.recurrence.seen == days_seen(own, weekday, tally)
-      and gap.recurrence.kept == days_kept(own, weekday, tally, today)
+      and gap.recurrence.seen == days_seen(own, gap.weekday, tally)
+      and gap.recurrence.kept == days_kept(own, gap.weekday, tally, today)
       and every visit in own { gap.earliest <= visit.minute <= gap.latest }
       and own.any(visit => visit.minute == gap.earliest)
       and own.any(visit => visit.minute == gap.latest)
+      and every other: Language {
+        gap.languages.has(other) == missed.all(it => it.accepts(other) == it.accepts(language))
+      }
+      and gap.shared == own.count(
+        visit => visit.languages().any(
+          other => not gap.languages.has(other)
+            and has_gap(other, missed, gap.weekday, tally, today)
+        )
+      )
   }
-
-  missed = uncovered.filter(visit => visit.language == language and visit.weekday() == weekday)
-  recurrence = recurrence_of(missed, weekday, tally, today)
-  if not recurrence.is_regular() { return none }
-  minutes = missed.map(visit => visit.minute)
-  (earliest, latest) = (try minutes.min(), try minutes.max())
-  Gap { language, weekday, visits: missed.size, recurrence, earliest, latest }
 }

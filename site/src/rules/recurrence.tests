@@ -27,9 +27,10 @@ test "a gap is made of the uncovered visits alone" {
   kept = tally_of(on_tuesdays([0, 2, 3, 3, 4]))
   expect recurring_gaps(kept, [teller("Ravi", ["Tamil"], [(:tuesday, 9, 12)])], today) == [
     Gap {
-      language: "Tamil",
+      languages: ["Tamil"],
       weekday: :tuesday,
       visits: 4,
+      shared: 0,
       recurrence: Recurrence { seen: 3, kept: 4 },
       earliest: at("12:30"),
       latest: at("14:30"),
@@ -43,7 +44,7 @@ test "the largest gap comes first, and each language and weekday has its own" {
   urdu = on_tuesdays([0, 0, 1, 2]).map(visit => Visit { ..visit, language: "Urdu" })
   mondays = on_tuesdays([0, 1, 2]).map(it => Visit { ..it, date: days_after(it.date, -1) })
   gaps = recurring_gaps(tally_of(on_tuesdays([0, 1, 2]) + urdu + mondays), [], today)
-  expect gaps.map(gap => "{gap.visits} {gap.language} {gap.weekday.short}")
+  expect gaps.map(gap => "{gap.visits} {gap.languages.join(" or ")} {gap.weekday.short}")
     == ["4 Urdu Tue", "3 Tamil Mon", "3 Tamil Tue"]
 }
 
@@ -70,7 +71,7 @@ test "no entry for today takes away a regular need or a gap, whichever Mondays c
   }
 
   for gap in recurring_gaps(before, mornings, today) {
-    expect recurring_gaps(after, mornings, today).any(it => it.language == gap.language)
+    expect recurring_gaps(after, mornings, today).any(it => it.languages == gap.languages)
   }
 }
 
@@ -113,4 +114,49 @@ test "the order in which customers name their languages changes no gap or regula
   for language in spoken {
     expect regular_weekdays(language, turned, today) == regular_weekdays(language, as_named, today)
   }
+}
+
+// The ticket's rules, worked slowly. A gap's visits are known by their places in `drawn`.
+fn plain_gaps(drawn: [Drawn]) -> List<Text> {
+  var found = List<(List<Language>, Bool, List<Int>, Int, Int)>()
+  for is_sunday in [false, true] {
+    for choice, language in spoken {
+      places = List.filled_by(drawn.size, i => i).filter(i => {
+        accepted: List<Int> = [drawn[i].first, drawn[i].second]
+        is_met = not is_sunday and not drawn[i].is_late and accepted.has(1)
+        drawn[i].is_sunday == is_sunday and accepted.has(choice) and not is_met
+      })
+
+      seen = Set.of(places.map(i => drawn[i].weeks_ago))
+      past = drawn.filter(it => it.is_sunday == is_sunday and (is_sunday or it.weeks_ago > 0))
+      kept = Set.of(past.map(it => it.weeks_ago)).size + Int(not is_sunday and seen.has(0))
+      if seen.size < 3 or seen.size * 2 < kept { continue }
+      if found.find_where(it => it.2 == places) is some(twin) {
+        found[twin].0.push(language)
+      } else {
+        found.push(([language], is_sunday, places, seen.size, kept))
+      }
+    }
+  }
+
+  found.map(((names, is_sunday, places, seen, kept)) => {
+    shared = places.count(place => found.count(it => it.2.has(place)) > 1)
+    weekday = if is_sunday { "Sundays" } else { "Mondays" }
+    "{names.join(" or ")} on {weekday}: {places.size}, {shared} shared, {seen} of {kept}"
+  })
+}
+
+test "the gaps agree with a plain model" (drawn: [Drawn; 16], are_paired: Bool) {
+  // Two gaps seldom have just the same visits by chance.
+  chosen = drawn.map(it => if are_paired and it.first != 1 {
+    Drawn { ..it, second: 2 - it.first }
+  } else {
+    it
+  })
+
+  gaps = recurring_gaps(tally_of(chosen.map(it => it.visit())), mornings, today)
+  lines = gaps.map(
+    it => "{it.title()}: {it.visits}, {it.shared} shared, {it.recurrence.seen} of {it.recurrence.kept}"
+  )
+  expect lines.sorted() == plain_gaps(chosen).sorted()
 }

@@ -1,4 +1,5 @@
 // When two names, of people or of languages, are one name.
+import text_search
 import unicode
 import ./roster { Person }
 import ./visits { Language, Visit }
@@ -10,6 +11,15 @@ fn key_of(name: Str) -> Text { unicode.name_key(unicode.words(name).join(" ")) }
 
 expect is_same_name("Inês", " INE\u{302}S ")
 expect not is_same_name("Inês", "Ines") and not is_same_name("Mei", "Mei L")
+
+pub fn in_alphabetical_order(languages: [Language]) -> List<Language> {
+  claim is_permutation(result, languages)
+
+  languages.sorted_by(language => (text_search.fold(language), language))
+}
+
+expect in_alphabetical_order(["Urdu", "somali", "Farsi", "Éwé"])
+  == ["Éwé", "Farsi", "somali", "Urdu"]
 
 // A known spelling wins, so that "tamil" doesn't become a second language beside "Tamil".
 pub fn read_language(typed: Str, known: [Language]) -> Language? {

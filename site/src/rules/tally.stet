@@ -1,5 +1,7 @@
 // The visits of a stretch of weeks, and the days on which somebody was counting.
 import time { Date }
+import ./focus { Focus, is_shown }
+import ./roster { Person }
 import ./visits { Visit }
 import ./week { Weekday, days_after, weekday_of }
 
@@ -120,11 +122,11 @@ pub fn Tally.average(
   Average { visits: @visits.count(visit => is_day(visit.date) and is_visit(visit)), days }
 }
 
-// A weekday's average for one language, or with none, for them all.
-pub fn Tally.average_on(self, weekday: Weekday, only: Text?) -> Average? {
+// A weekday's average of the visits that the week shows.
+pub fn Tally.average_on(self, weekday: Weekday, only: Focus?, staff: [Person]) -> Average? {
   spec kept = @days.count(date => date.weekday() == Int(weekday) + 1)
   spec asked = @visits.count(
-    it => it.date.weekday() == Int(weekday) + 1 and (only is none or only == it.language)
+    it => it.date.weekday() == Int(weekday) + 1 and is_shown(it, only, staff)
   )
   claim if result is some(average) {
     average.visits == asked and average.days == kept
@@ -132,5 +134,5 @@ pub fn Tally.average_on(self, weekday: Weekday, only: Text?) -> Average? {
     kept == 0
   }
 
-  @average(date => weekday_of(date) == weekday, visit => visit.counts_under(only))
+  @average(date => weekday_of(date) == weekday, visit => is_shown(visit, only, staff))
 }

@@ -20,11 +20,23 @@ pub fn Visit.weekday(self) -> Weekday { weekday_of(@date) }
 
 pub fn Visit.accepts(self, language: Str) -> Bool { @language == language or @second == language }
 
-// Every visit counts if no language is given.
-pub fn Visit.counts_under(self, only: Text?) -> Bool { only is none or only == @language }
-
 pub fn Visit.languages(self) -> List<Language> {
   if @second is some(second) { [@language, second] } else { [@language] }
+}
+
+// Each language that any of the visits accepts, once.
+pub fn languages_accepted(visits: [Visit]) -> List<Language> {
+  claim every language: Language {
+    result.count(it => it == language) == Int(visits.any(visit => visit.accepts(language)))
+  }
+
+  var found = List<Language>()
+  for visit in visits {
+    if not found.has(visit.language) { found.push(visit.language) }
+    if visit.second is some(second) and not found.has(second) { found.push(second) }
+  }
+
+  found
 }
 
 // Counts each visit under the language that was asked for first.

@@ -3,20 +3,20 @@ import ../parts/day_chart { DayChart, Legend }
 import ../parts/heading { PeriodHeading }
 import ../parts/headlines { Headlines }
 import ../rules/chart { Scale }
+import ../rules/focus { Focus, is_shown }
 import ../rules/roster { count_covered, surprises_in }
-import ../rules/visits { busiest_languages, count_by_language }
+import ../rules/visits { busiest_languages }
 import ../rules/week { Weekday }
 import ../rules/wording { average_text, span_text }
 import ../state/book
 import ../state/findings
 
-var wanted: Text? = none
+var wanted: Focus? = none
 
-live counts = count_by_language(findings.recent.visits)
-
-// The language that the week is narrowed to. It lapses if its visits leave the period.
-live chosen: Text? = if @wanted is some(language) and @counts.has(language) {
-  language
+// What the week is narrowed to. It lapses if its visits leave the period.
+live chosen: Focus? = if @wanted is some(focus)
+    and findings.recent.visits.any(visit => is_shown(visit, focus, book.staff)) {
+  focus
 } else {
   none
 }
@@ -49,21 +49,40 @@ view LanguageFilter() {
   <div class="filter" role="group" aria-label="Language to show">
     <button aria-pressed={@chosen is none} on.click={@wanted = none}>"All"</button>
     for (language, count) in busiest_languages(findings.recent.visits) key language {
-      <button aria-pressed={@chosen == language} on.click={@wanted = language}>
+      <button
+        aria-pressed={@chosen is some(focus) and focus.languages.has(language)}
+        on.click={@wanted = Focus { languages: [language] }}
+      >
         "{language} "<small>{count}</small>
       </button>
     }
   </div>
+  if @chosen is some(focus) { <SecondChoices focus={focus}/> }
+}
+
+// The filter's counts go by the first language, so a gap may show more marks than they add up to.
+view SecondChoices(focus: Focus) {
+  live count = findings.recent.visits.count(
+    visit => is_shown(visit, focus, book.staff) and not focus.languages.has(visit.language)
+  )
+
+  if @count > 0 and focus.gap_day is some(day) {
+    <p class="footnote" role="status">
+      "Also showing {@count.with_noun("uncovered visit", "uncovered visits")} on {day.label}s with {focus.languages.join(" or ")} as the second language."
+    </p>
+  }
 }
 
 view Days() {
   live scale = Scale(findings.recent.visits, book.staff)
-  live shown = findings.recent.visits.filter(visit => visit.counts_under(@chosen))
-  live speakers = book.staff.filter(person => @chosen is some(language) and person.speaks(language))
+  live shown = findings.recent.visits.filter(visit => is_shown(visit, @chosen, book.staff))
+  live speakers = book.staff.filter(
+    person => @chosen is some(focus) and focus.languages.any(it => person.speaks(it))
+  )
 
   <div class="days">
     for day in Weekday.all {
-      average = findings.recent.average_on(day, @chosen)
+      average = findings.recent.average_on(day, @chosen, book.staff)
       is_closed = average is none and book.staff.all(person => person.shift_on(day) is none)
       if day == :sunday and is_closed { continue }
       <DayChart
@@ -82,28 +101,33 @@ view Days() {
 view Gaps() {
   <h2 id="gaps">"Gaps that keep coming back"</h2>
   <ul class="gaps">
-    for gap in findings.gaps key (gap.language, gap.weekday) {
+    for gap in findings.gaps key (gap.languages, gap.weekday) {
       <li class="panel">
         <strong class="is-uncovered">{gap.visits}</strong>
         <div>
           <button
             class="link"
             on.click={
-              @wanted = gap.language
+              @wanted = Focus { languages: gap.languages, gap_day: gap.weekday }
               Window.scroll_to("week")
             }
           >
-            "{gap.language} on {gap.weekday.label}s"
+            {gap.title()}
           </button>
           <p>
             "Uncovered on {gap.recurrence.seen} of {gap.recurrence.kept} tallied {gap.weekday.label}s"
           </p>
           <p class="muted">
             {span_text(gap.earliest, gap.latest)}
-            if not book.staff.any(person => person.speaks(gap.language)) {
-              ". Nobody on staff speaks it."
+            if not book.staff.any(person => gap.languages.any(it => person.speaks(it))) {
+              ". Nobody on staff speaks {if gap.languages.size == 1 { "it" } else { "them" }}."
             }
           </p>
+          if gap.shared > 0 {
+            <p class="muted">
+              "{gap.shared} of its visits {if gap.shared == 1 { "is" } else { "are" }} shared with another gap."
+            </p>
+          }
         </div>
       </li>
     }

@@ -125,3 +125,46 @@ test "two languages that are named in either order make one gap" {
   expect tab.texts(css("[data-figure=visits]")) == ["2 second for 2", "2 second for 2"]
   expect tab.texts(css(".regular .on")) == ["Tu", "Tu"]
 }
+
+test "gaps that share visits say how many, and each shows all of its own" {
+  tab = open_with_only(either_order + [asked("2027-02-23 11:00", "Urdu")], "week")
+  expect tab.texts(css(".gaps strong, .gaps button"))
+    == ["5", "Urdu on Tuesdays", "4", "Punjabi on Tuesdays"]
+  expect tab.count(css(".gaps p", text: "4 of its visits are shared with another gap.")) == 2
+  expect tab.texts(css("hgroup p"))
+    == ["5 visits on 4 tallied days. The roster covers 0 and leaves 5 uncovered."]
+
+  tab.click("Punjabi on Tuesdays")
+  expect tab.count(css(".pile .dot")) == 4
+  expect tab.texts(css("[data-day=tuesday] figcaption span")) == ["1.0 a day over 4 days"]
+  expect tab.is_visible(
+    "Also showing 2 uncovered visits on Tuesdays with Punjabi as the second language."
+  )
+
+  // The filter's own buttons still go by the first language.
+  tab.click(css(".filter button[aria-pressed=true]"))
+  expect tab.count(css(".pile .dot")) == 2 and not tab.has_text(css("main"), "Also showing")
+}
+
+test "a speaker of the second language closes a gap while they're on, and is on staff when not" {
+  at = each("10:00", "14:00")
+  visits = ["09", "16", "23"].map(date => asked("2027-02-{date} {at}", "Urdu", second: "Tamil"))
+  expect open_with_only(visits, "week").texts(css(".gaps li"))
+    == if at == "10:00" {
+      []
+    } else {
+      ["3 Tamil or Urdu on Tuesdays Uncovered on 3 of 3 tallied Tuesdays 2 pm"]
+    }
+}
+
+test "a gap whose language only ever comes second can be chosen" {
+  visits = [("09", "Urdu"), ("16", "Farsi"), ("23", "Arabic")].map(
+    ((date, first)) => asked("2027-02-{date} 14:00", first, second: "Tamil")
+  )
+  tab = open_with_only(visits + [asked("2027-02-23 14:00", "Urdu")], "week")
+  expect tab.texts(css(".gaps li"))
+    == ["3 Tamil on Tuesdays Uncovered on 3 of 3 tallied Tuesdays 2 pm"]
+  tab.click("Tamil on Tuesdays")
+  expect tab.count(css(".pile .dot")) == 3
+    and tab.texts(css(".marked")) == ["Ravi Tamil", "Ravi Tamil"]
+}
