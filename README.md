@@ -51,6 +51,7 @@ The rules are in site/src/rules, which has no vars or views. The state is in sit
 - Of two swaps with the same benefit, the one that loses fewer visits comes first.
 - A need or a gap is regular on a weekday if it came up on at least three of them, and on at least half of those that were kept. Today counts towards a need or a gap only once that has come up today. It counts in the averages and the swaps from its first entry.
 - A visit counts towards the regular weekdays and the gaps of each language that it accepts.
+- On Languages, the visits, averages, uncovered counts and trends go under the first language. One that only comes second has a row with 0 visits.
 - Two gaps with exactly the same visits are listed as one, with their languages in alphabetical order. It says that nobody on staff speaks them only if nobody speaks either. A gap that shares visits with other listed gaps says how many.
 - Choosing a gap narrows the week to the visits that asked for its languages first, and the rest of the gap's own. Each day's average is then of the marks shown.
 - A trend compares the earlier and later halves of each weekday's kept days before today, and needs five days in each half. The difference in visits has to be more than twice the square root of their sum.

@@ -3,7 +3,7 @@ import ./recurrence { regular_weekdays }
 import ./roster { Person, count_covered, is_covered }
 import ./tally { Average, Period, Tally }
 import ./trend { Trend, trend_of }
-import ./visits { busiest_languages }
+import ./visits { busiest_languages, languages_accepted }
 import ./week { Weekday }
 
 // `visits` asked for the language first, and `as_second` would also have accepted it. `weekly` has
@@ -22,13 +22,23 @@ pub data Need {
 pub fn needs_of(tally: Tally, period: Period, staff: [Person]) -> List<Need> {
   claim every need in result { is_true_to(need, tally, period, staff) }
 
-  // Every visit is in one row, and no visit is in two.
+  // Every visit is counted in one row, and no visit in two.
   claim every visit in tally.visits { result.any(need => need.language == visit.language) }
   claim result.sum(need => need.visits) == tally.visits.size
 
+  // A language that only comes second has a row too.
+  claim every visit in tally.visits {
+    visit.second is none or result.any(need => visit.second == need.language)
+  }
+
+  asked_first = busiest_languages(tally.visits)
+  only_second = languages_accepted(tally.visits)
+    .filter(language => not asked_first.any(row => row.0 == language))
+    .map(language => (Text(language), 0))
+
   // The period's last day is today, whose visits may be still to come.
   finished = tally.before(period.last)
-  busiest_languages(tally.visits).map(((language, count)) => Need {
+  (asked_first + only_second).map(((language, count)) => Need {
     language,
     visits: count,
     as_second: tally.visits.count(visit => visit.second == language),

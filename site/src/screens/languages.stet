@@ -52,7 +52,7 @@ pub view Languages() {
     "A need is "
     <b>"regular"</b>
     " on a weekday if it came up on three or more of them, and on at least half of those that were tallied. "
-    "Today counts only once the need has come up. "
+    "For that, a visit counts towards both of its languages, and today counts only once the need has come up. "
     "It's "
     <b>"growing"</b>
     " if the later half of the tallied days had more visits than the earlier half, by more than chance usually gives. "
