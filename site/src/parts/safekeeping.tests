@@ -3,7 +3,9 @@ import test_tabs { BrowserTab, css, open_tab, wait }
 import ../rules/branch { Branch }
 import ../rules/fixtures { asked, day, teller }
 import ../rules/visits { Visit }
-import ../visitor { open_empty_branch, open_small_branch, saved_branch }
+import ../visitor {
+  either_order, open_empty_branch, open_small_branch, open_with_only, saved_branch,
+}
 
 with test_tabs
 
@@ -165,4 +167,29 @@ test "the spreadsheet has one row for each visit, oldest first" {
   tab.click("Download a spreadsheet")
   text = tab.downloads()[0].text().replace(`"`, "")
   expect text.lines().size == 12 and text.lines()[2] == "2027-02-02,10:00:00,Urdu,Tamil,yes"
+}
+
+test "a backup leaves out an entry that was corrected, until everything is erased" {
+  set_time_limit(120s)
+  tab = open_with_only(either_order, "records")
+  for step in ["Download a backup", "Remove Urdu on Feb 2 at 10 am", "Counter", "Urdu"] {
+    tab.click(step)
+  }
+
+  tab.type("Second language", "Punjabi")
+  tab.click("It happened earlier")
+  tab.type("Date", "2027-02-02")
+  tab.type("Time", "10:30")
+  for step in ["Nobody could", "Records"] { tab.click(step) }
+  tab.reload()
+
+  add_backup(tab, tab.downloads()[0].body)
+  expect tab.count(css("tbody tr")) == 4
+  expect tab.has_text(css("main"), "Added 0 of its 4 entries. Left out 1 as removed here.")
+
+  for step in ["Erase everything", "Erase"] { tab.click(step) }
+  add_backup(tab, tab.downloads()[0].body)
+  expect tab.is_visible("Added 4 of its 4 entries. Any others were already here.")
+  tab.click("Roster")
+  expect tab.texts(css(".who button")) == ["Mei", "Ravi"]
 }
