@@ -193,3 +193,29 @@ test "a backup leaves out an entry that was corrected, until everything is erase
   tab.click("Roster")
   expect tab.texts(css(".who button")) == ["Mei", "Ravi"]
 }
+
+test "however an entry went, and in whichever tab, a backup restores it only after an erase" {
+  set_time_limit(5m)
+  tab = open_empty_branch("counter")
+  other = open_tab("/?screen=records")
+  for step in ["Tamil", "Nobody could"] { tab.click(step) }
+  other.click("Download a backup")
+
+  remove: Text = "Remove Tamil at 9 am"
+  (steps, is_kept): (List<Text>, Bool) = each(
+    (["Undo"], false),
+    ([remove], false),
+    (["Records", "Remove Tamil on Mar 1 at 9 am"], false),
+    ([remove, "Undo"], true),
+    ([remove, "Undo", remove], false),
+  )
+  for step in steps { tab.click(step) }
+  is_erased = each(false, true)
+  if is_erased {
+    for step in ["Erase everything", "Erase"] { other.click(step) }
+  }
+
+  add_backup(other, other.downloads()[0].body)
+  expect other.is_visible("Remove Tamil on Mar 1 at 9 am") == (is_kept or is_erased)
+  expect other.has_text(css("main"), "as removed here") == not (is_kept or is_erased)
+}
