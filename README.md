@@ -11,7 +11,6 @@ It's a web page with no server, written in Stet. Stet's pages are experimental, 
 
 ## Open questions
 
-- **Should a backup bring back an entry that was removed?** It does, so a visit that was removed and entered again then counts twice. The page could remember what was removed, but a backup would then no longer undo a removal.
 - **Should a saved roster that can't be read stop further changes?** It doesn't. The page warns and shows an empty one, and the next change to the roster, the buttons or the marked days replaces it and ends the warning. A backup can restore it, if it's added before anyone is put on the new roster.
 - **Should the example's spreadsheet be marked as made up?** It has the same name and form as a real one.
 
@@ -38,6 +37,7 @@ The rules are in site/src/rules, which has no vars or views. The state is in sit
 - A swap's benefit subtracts the visits that it would leave uncovered.
 - Days when nobody kept the tally are left out of the averages.
 - An entry for today never makes a need stop being regular, or a gap stop recurring.
+- A backup never brings back an entry that was removed here since the last erase.
 - An entry has no name or note, and nothing is sent anywhere.
 - The made-up branch is never saved, and never mixes with a real tally.
 
@@ -60,11 +60,14 @@ The rules are in site/src/rules, which has no vars or views. The state is in sit
 - A language that's typed in, put back by Undo or added from a backup takes the spelling of a known one with the same name. A new one keeps the first spelling that came in.
 - Undo is offered for the latest entry, removal or swap. A swap, or an Undo of the roster, is refused if the roster has changed since.
 - A person's form saves just what was changed in it: the name, the languages or a day. If two tabs change the same one, the later save wins.
-- A backup only adds: entries that aren't here, even ones that were removed, and its languages and marked days. It never replaces a roster, so its own is used only if there's nobody on the one here.
+- A backup only adds: entries that aren't here, and its languages and marked days. It never replaces a roster, so its own is used only if there's nobody on the one here.
+- A backup leaves out any entry that was removed or undone in this browser, and its receipt says how many. Undo of a removal still puts the entry back. "Erase everything" forgets the removals, so a backup then restores all that it holds. If the browser refuses to read the removals, no backup is added.
 - A backup isn't refused whole for a repeat or a future entry. Its entries and marked days are left out if their time hasn't come, and adding it again later brings them in. Anyone on its roster who has no name, or repeats an earlier person's name or id, is left off.
 
 ### Limits
 
+- Removals don't travel in a backup. An entry that has reached another counter has to be removed there too.
+- Nothing is known of removals that were made before the page began to remember them, so a backup can still bring those entries back.
 - There are no past rosters. Past visits are replayed against today's, with no breaks, holidays or sick days, so a swap also changes which of them count as covered.
 - There are no roles, so anyone can swap with anyone. Pin the shifts of someone who can't.
 - A language can't be renamed or merged. "somali" can't become "Somali" while anything uses it.

@@ -1,6 +1,7 @@
 #!/usr/bin/env node
 // When the browser refuses to read the saved entries, the page has to say so, and not just show an
-// empty tally. A page test can't make it refuse, so this opens the built site in Chromium.
+// empty tally. Nor may it add a backup, since it can't tell what was removed. A page test can't make
+// it refuse, so this opens the built site in Chromium.
 import { spawn } from "node:child_process";
 import { once } from "node:events";
 import { existsSync, mkdtempSync, readFileSync, rmSync } from "node:fs";
@@ -14,14 +15,26 @@ const refusals = {
   "the database opens, but can't be read": "IDBDatabase.prototype.transaction = refuse",
 };
 
-// This runs before the page. It leaves the example, and reports what the counter then shows.
+const backup = {
+  branch: { languages: [], staff: [], quiet_days: [] },
+  visits: { a: { date: "2020-01-06", minute: 600, language: "Tamil", was_helped: true } },
+};
+
+// This runs before the page. It leaves the example, adds a backup, and reports what then shows.
 const visitor = (refusal) => `
   const refuse = () => { throw new DOMException("refused", "UnknownError") };
   ${refusal};
   const timer = setInterval(() => {
     const leave = document.querySelector(".example button");
     if (leave) return leave.click();
-    if (!document.querySelector("#tiles")) return;
+    const field = document.querySelector("input[type=file]");
+    if (!field) return;
+    if (!document.querySelector(".records .stack > p[role=status]").innerText) {
+      const chosen = new DataTransfer();
+      chosen.items.add(new File([${JSON.stringify(JSON.stringify(backup))}], "backup.json"));
+      field.files = chosen.files;
+      return field.dispatchEvent(new Event("change", { bubbles: true }));
+    }
     clearInterval(timer);
     fetch("/seen", { method: "POST", body: document.querySelector("main").innerText });
   }, 100);`;
@@ -31,7 +44,7 @@ const types = { ".html": "text/html", ".js": "text/javascript", ".css": "text/cs
 async function screenWith(refusal) {
   const seen = Promise.withResolvers();
   const server = createServer(async (request, response) => {
-    const path = request.url === "/" ? "/index.html" : request.url.split("?")[0];
+    const path = request.url.split("?")[0].replace(/^\/$/, "/index.html");
     const file = join(process.env.SITE, path);
     response.setHeader("content-type", types[extname(path)] ?? "text/plain");
     if (path === "/seen") seen.resolve((await request.toArray()).join(""));
@@ -50,7 +63,7 @@ async function screenWith(refusal) {
       "--headless",
       "--no-sandbox",
       `--user-data-dir=${profile}`,
-      `http://127.0.0.1:${server.address().port}/`,
+      `http://127.0.0.1:${server.address().port}/?screen=records`,
     ],
     { stdio: "ignore", detached: true },
   );
@@ -69,7 +82,9 @@ async function screenWith(refusal) {
 
 for (const [name, refusal] of Object.entries(refusals)) {
   const screen = await screenWith(refusal);
-  if (screen.includes("couldn't be read")) continue;
-  console.error(`When ${name}, there's no warning. The page shows: ${screen.split("\n")[0]}`);
-  process.exitCode = 1;
+  for (const wanted of ["couldn't be read", "nothing was added", "There are no entries yet."]) {
+    if (screen.includes(wanted)) continue;
+    console.error(`When ${name}, the page doesn't say "${wanted}". It shows: ${screen}`);
+    process.exitCode = 1;
+  }
 }

@@ -31,7 +31,10 @@ view Backups() {
   action open_backup(file: File) {
     queue if running
 
-    if await Files.read_text(file) is some(text) and json.try_decode<Book>(text) is some(found) {
+    if not book.can_add_backup {
+      @notice = "This browser wouldn't say which entries were removed, so nothing was added. Reload the page, and try again."
+    } else if await Files.read_text(file) is some(text)
+        and json.try_decode<Book>(text) is some(found) {
       @notice = book.add_backup(found).text()
     } else {
       @notice = "That file isn't a backup from this page, so nothing was changed."

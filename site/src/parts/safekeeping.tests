@@ -219,3 +219,35 @@ test "however an entry went, and in whichever tab, a backup restores it only aft
   expect other.is_visible("Remove Tamil on Mar 1 at 9 am") == (is_kept or is_erased)
   expect other.has_text(css("main"), "as removed here") == not (is_kept or is_erased)
 }
+
+test "a removal on a full disk either fails whole, or keeps the entry out of a backup" {
+  set_time_limit(120s)
+  tab = open_with_only(either_order, "records")
+  tab.click("Download a backup")
+  backup = tab.downloads()[0].body
+  tab.set_storage_full(true)
+  tab.click("Remove Urdu on Feb 2 at 10 am")
+  wait(1s)
+  tab.close()
+
+  later = open_tab("/?screen=records")
+  later.set_storage_full(false)
+  add_backup(later, backup)
+  expect later.has_text(css("main"), "Added 0 of its 4 entries.")
+}
+
+test "a removal keeps nothing of the entry, and doesn't travel in a backup" {
+  set_time_limit(120s)
+  tab = open_with_only(either_order, "records")
+  for step in ["Download a backup", "Remove Urdu on Feb 2 at 10 am", "Download a backup"] {
+    tab.click(step)
+  }
+
+  expect tab.stored_file("visits/0") is none and tab.stored_file("removed/0")?.text() == "true"
+  expect json.decode<Book>(tab.downloads()[1].text()).visits.keys().sorted() == ["1", "2", "3"]
+
+  other = open_tab("/?screen=records", browser: "second counter")
+  other.click("Start your own tally")
+  for backup in tab.downloads().reversed() { add_backup(other, backup.body) }
+  expect other.count(css("tbody tr")) == 4
+}

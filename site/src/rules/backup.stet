@@ -35,9 +35,11 @@ pub fn respelled(found: Book, known: [Language]) -> Book {
   }
 }
 
-// The entries in a backup that aren't here yet, apart from any whose time hasn't come.
+// The entries in a backup that aren't here yet, apart from any that were removed here, or whose
+// time hasn't come.
 pub fn new_entries(
   own: Map<Text, Visit>,
+  removed: Set<Text>,
   incoming: Map<Text, Visit>,
   today: Date,
   now: Minute,
@@ -46,6 +48,7 @@ pub fn new_entries(
   claim every id: Text {
     result.get(id)
       == if not own.has(id)
+          and not removed.has(id)
           and incoming.get(id) is some(visit)
           and has_come(visit.date, visit.minute, today, now) {
             incoming.get(id)
@@ -54,9 +57,13 @@ pub fn new_entries(
           }
   }
 
+  // A visit that was corrected never counts twice.
+  claim every id in removed { not result.has(id) }
+
   var found = Map<Text, Visit>()
   for id, visit in incoming {
-    if not own.has(id) and has_come(visit.date, visit.minute, today, now) { found[id] = visit }
+    if own.has(id) or removed.has(id) { continue }
+    if has_come(visit.date, visit.minute, today, now) { found[id] = visit }
   }
 
   found
@@ -110,10 +117,11 @@ spec fn is_sound(staff: [Person]) -> Bool {
 }
 
 // What came of adding a backup that had `total` entries.
-pub data Receipt { total: Size, added: Size, too_early: Size, left_off: List<Text> }
+pub data Receipt { total: Size, added: Size, removed: Size, too_early: Size, left_off: List<Text> }
 
 pub fn Receipt.text(self) -> Text {
   var text = "Added {@added} of its {@total.with_noun("entry", "entries")}."
+  if @removed > 0 { text += " Left out {@removed} as removed here." }
   if @too_early > 0 { text += " Left out {@too_early} whose time hasn't come yet." }
   text += " Any others were already here."
   if not @left_off.is_empty() {

@@ -53,7 +53,7 @@ test "a backup as the page has always written it comes in whole" {
   found = respelled(json.decode<Book>(text), [])
   var own = Branch { languages: [], staff: [], quiet_days: [] }
   left_off = take_in(edit own, found.branch, today)
-  added = new_entries(Map(), found.visits, today, 0)
+  added = new_entries(Map(), Set(), found.visits, today, 0)
 
   expect left_off.is_empty() and json.encode(Book { branch: own, visits: added }) == text
   expect added["a"] == asked("2027-02-22 10:00", "Tamil", second: "Yorùbá", was_helped: true)

@@ -17,25 +17,27 @@ import ./wall_clock
 live saved_branch = storage.slot("branch", Branch(), area: :unsent)
 live saved_visits = storage.records<Visit>("visits")
 
+// The ids of the entries that were removed or undone since the last erase. Only the keys matter.
+live saved_removals = storage.records<Bool>("removed")
+live removed_ids = Set.of(@saved_removals.all.keys() + @saved_removals.unreadable)
+live own_entries = @saved_visits.all.filter((id, _) => not @removed_ids.has(id))
+
 pub live has_own = @saved_branch.found is not none or @saved_branch.is_unreadable
 
 var sample: Book? = if @has_own { none } else { example_book(wall_clock.today, wall_clock.minute) }
 
 pub live is_example = @sample is not none
-pub live is_loading = not @is_example and @saved_visits.is_loading
+pub live is_loading = not @is_example and (@saved_visits.is_loading or @saved_removals.is_loading)
 
 pub live is_damaged = not @is_example
   and (@saved_branch.is_unreadable
     or @saved_visits.is_unavailable
+    or @saved_removals.is_unavailable
     or not @saved_visits.unreadable.is_empty())
 
 pub live setup: Branch = if @sample is some(shown) { shown.branch } else { @saved_branch.value }
 
-pub live entries: Map<Text, Visit> = if @sample is some(shown) {
-  shown.visits
-} else {
-  @saved_visits.all
-}
+pub live entries: Map<Text, Visit> = if @sample is some(shown) { shown.visits } else { @own_entries }
 
 pub live staff = @setup.staff
 
@@ -67,15 +69,29 @@ fn change_branch<R: Owned>(make_change: pure fn(edit Branch) -> R) -> R {
 
 fn put_visit(id: Str, given: Visit) {
   visit = speller_for(given.languages()).visit(given)
-  if edit @sample is some(shown) { shown.visits[id] = visit } else { @saved_visits.set(id, visit) }
+  if edit @sample is some(shown) {
+    shown.visits[id] = visit
+  } else {
+    @saved_visits.set(id, visit)
+    if @removed_ids.has(id) { @saved_removals.remove(id) }
+  }
 }
 
 fn drop_visit(id: Str) {
   if edit @sample is some(shown) {
     _ = shown.visits.swap_remove(id)
   } else {
-    @saved_visits.remove(id)
+    remove_own_entry(id)
   }
+}
+
+// The removal is saved first, or a full disk could take the entry and forget that it was removed.
+action remove_own_entry(id: Text) {
+  overlap if running
+
+  @saved_removals.set(id, true)
+  await until @saved_removals.is_saved
+  if @removed_ids.has(id) { @saved_visits.remove(id) }
 }
 
 // How to take a change back.
@@ -155,6 +171,9 @@ fn replace_staff(before: [Person], after: [Person]) -> Bool {
   was_replaced
 }
 
+// A backup could bring back a removed entry, if the browser won't say which those are.
+pub live can_add_backup = not @saved_removals.is_unavailable
+
 // A backup goes into the user's own tally, even if they opened the example while it was being read.
 pub fn add_backup(opened: Book) -> Receipt {
   // These two change whichever is showing.
@@ -163,17 +182,19 @@ pub fn add_backup(opened: Book) -> Receipt {
 
   wall_clock.refresh()
   (today, now) = (wall_clock.today, wall_clock.minute)
-  found = respelled(opened, languages_in_use(@saved_branch.value, @saved_visits.all.values()))
-  missing = found.visits.count((id, _) => not @saved_visits.all.has(id))
-  added = new_entries(@saved_visits.all, found.visits, today, now)
+  found = respelled(opened, languages_in_use(@saved_branch.value, @own_entries.values()))
+  missing = found.visits.count((id, _) => not @own_entries.has(id))
+  removed = found.visits.count((id, _) => @removed_ids.has(id))
+  added = new_entries(@own_entries, @removed_ids, found.visits, today, now)
   for id, visit in added { @saved_visits.set(id, visit) }
   left_off = @saved_branch.change(it => take_in(edit it, found.branch, today))
-  Receipt { total: found.visits.size, added: added.size, too_early: missing - added.size, left_off }
+  Receipt { total: found.visits.size, added: added.size, removed, too_early: missing - removed - added.size, left_off }
 }
 
 pub fn erase_own() {
   offer_undo.stop()
   for id in @saved_visits.all.keys() + @saved_visits.unreadable { @saved_visits.remove(id) }
+  for id in copy @removed_ids { @saved_removals.remove(id) }
   @saved_branch.set(Branch())
 
   // The slot keeps a copy of any branch that it couldn't wholly read, as in "branch.unread".
