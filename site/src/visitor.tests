@@ -1,7 +1,7 @@
 // A small branch for the page tests, whose figures can be worked out by hand. A test begins on
 // Monday, March 1, 2027, at 9 am.
 import json
-import test_tabs { BrowserTab, open_tab }
+import test_tabs { BrowserTab, css, open_tab }
 import ./rules/branch { Branch }
 import ./rules/fixtures { asked, day, teller }
 import ./rules/roster { Person }
@@ -49,6 +49,11 @@ pub fn open_empty_branch(screen: Str) -> BrowserTab {
   tab.click("Start your own tally")
   tab.visit("/?screen={screen}")
   tab
+}
+
+pub fn add_backup(tab: BrowserTab, contents: [u8]) {
+  tab.add_file("backup.json", "application/json", contents)
+  tab.type(css("input[type=file]"), "backup.json")
 }
 
 pub fn saved_branch(tab: BrowserTab) -> Branch {

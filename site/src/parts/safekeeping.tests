@@ -4,15 +4,10 @@ import ../rules/branch { Branch }
 import ../rules/fixtures { asked, day, teller }
 import ../rules/visits { Visit }
 import ../visitor {
-  either_order, open_empty_branch, open_small_branch, open_with_only, saved_branch,
+  add_backup, either_order, open_empty_branch, open_small_branch, open_with_only, saved_branch,
 }
 
 with test_tabs
-
-fn add_backup(tab: BrowserTab, contents: [u8]) {
-  tab.add_file("backup.json", "application/json", contents)
-  tab.type(css("input[type=file]"), "backup.json")
-}
 
 fn add_book(tab: BrowserTab, branch: Branch, visits: [Visit]) {
   var made = Book { branch, visits: Map() }

@@ -37,7 +37,11 @@ pub live is_damaged = not @is_example
 
 pub live setup: Branch = if @sample is some(shown) { shown.branch } else { @saved_branch.value }
 
-pub live entries: Map<Text, Visit> = if @sample is some(shown) { shown.visits } else { @own_entries }
+pub live entries: Map<Text, Visit> = if @sample is some(shown) {
+  shown.visits
+} else {
+  @own_entries
+}
 
 pub live staff = @setup.staff
 
@@ -78,11 +82,7 @@ fn put_visit(id: Str, given: Visit) {
 }
 
 fn drop_visit(id: Str) {
-  if edit @sample is some(shown) {
-    _ = shown.visits.swap_remove(id)
-  } else {
-    remove_own_entry(id)
-  }
+  if edit @sample is some(shown) { _ = shown.visits.swap_remove(id) } else { remove_own_entry(id) }
 }
 
 // The removal is saved first, or a full disk could take the entry and forget that it was removed.
@@ -188,7 +188,13 @@ pub fn add_backup(opened: Book) -> Receipt {
   added = new_entries(@own_entries, @removed_ids, found.visits, today, now)
   for id, visit in added { @saved_visits.set(id, visit) }
   left_off = @saved_branch.change(it => take_in(edit it, found.branch, today))
-  Receipt { total: found.visits.size, added: added.size, removed, too_early: missing - removed - added.size, left_off }
+  Receipt {
+    total: found.visits.size,
+    added: added.size,
+    removed,
+    too_early: missing - removed - added.size,
+    left_off,
+  }
 }
 
 pub fn erase_own() {
