@@ -1,6 +1,7 @@
 import json
-import test_tabs { css }
-import ../visitor { open_with_only, saved_branch }
+import test_tabs { BrowserTab, css, open_tab }
+import ../rules/fixtures { asked }
+import ../visitor { open_small_branch, open_with_only, saved_branch }
 
 with test_tabs
 
@@ -13,6 +14,7 @@ test "a roster that can't be read is replaced only after a yes, and entries need
   tab.click("Download a backup")
   damaged = json.encode(saved_branch(tab)).replace("540", "9999")
   tab.store(:unsent, "branch", damaged)
+  tab.reload()
   for step in ["Counter", "Tamil", "Nobody could", "Remove Tamil at 9 am", "Undo"] {
     tab.click(step)
   }
@@ -30,4 +32,87 @@ test "a roster that can't be read is replaced only after a yes, and entries need
   visitor.add_backup(tab, tab.downloads()[0].body)
   for step in ["Replace it", "Roster"] { tab.click(step) }
   expect tab.texts(css(".who button")) == ["Mei", "Ravi"] and not tab.is_visible(warning)
+}
+
+type Change =
+  | quiet_today
+  | quiet_day
+  | new_button
+  | drop_button
+  | new_person
+  | removal
+  | undo_removal
+  | swap
+  | backup
+
+// Takes a change up to its last step, which it returns.
+fn prepare(tab: BrowserTab, change: Change) -> Text {
+  match change {
+    :quiet_today => {
+      tab.click("Counter")
+      "We kept the tally today, and nobody asked"
+    }
+    :quiet_day => "Count Feb 19 as a zero"
+    :new_button => {
+      for step in ["Counter", "Another language"] { tab.click(step) }
+      tab.type("Language", "Somali")
+      "Add"
+    }
+    :drop_button => {
+      tab.click("Roster")
+      css(".chip:first-child .chip-remove")
+    }
+    :new_person => {
+      for step in ["Roster", "Add a person"] { tab.click(step) }
+      tab.type("Name", "Sam")
+      "Save"
+    }
+    :removal => {
+      for step in ["Roster", "Edit Mei"] { tab.click(step) }
+      "Remove"
+    }
+    :undo_removal => {
+      for step in ["Roster", "Edit Mei", "Remove"] { tab.click(step) }
+      "Undo"
+    }
+    :swap => {
+      for step in ["Swaps", "Put it in the roster"] { tab.click(step) }
+      "Swap their shifts"
+    }
+    :backup => ""
+  }
+}
+
+test "every change to a damaged roster asks, even if it's unheard of, and Cancel changes nothing" {
+  set_time_limit(5m)
+  (change, is_heard, answer) = (each(Change.all), each(true, false), each("Cancel", "Replace it"))
+  tab = open_small_branch("records")
+  var theirs = Book { branch: saved_branch(tab), visits: Map() }
+  theirs.visits["theirs"] = asked("2027-02-22 10:00", "Tamil")
+  last_step = prepare(tab, change)
+  tab.store(:unsent, "branch", "nonsense", is_heard: is_heard)
+  if change == :backup {
+    visitor.add_backup(tab, json.encode(theirs).bytes)
+  } else {
+    tab.click(last_step)
+  }
+
+  expect tab.stored(:unsent, "branch") == "nonsense" and tab.is_visible(question)
+
+  tab.click(css("dialog[role=alertdialog]:not(.person) button", text: answer))
+  is_kept = answer == "Cancel"
+  expect (tab.stored(:unsent, "branch") == "nonsense") == is_kept
+  expect tab.has_text(css("main"), warning) == is_kept
+  expect (tab.stored_file("visits/theirs") is not none) == (change == :backup and not is_kept)
+  if change == :quiet_today { expect tab.is_checked(last_step) != is_kept }
+  if change == :drop_button {
+    expect tab.count(css(".chip")) == if is_kept { 12 } else { 11 }
+  }
+}
+
+test "leaving the example never saves over a damaged roster that it hasn't heard of" {
+  tab = open_tab("/")
+  tab.store(:unsent, "branch", "nonsense", is_heard: false)
+  tab.click("Start your own tally")
+  expect tab.stored(:unsent, "branch") == "nonsense" and tab.is_visible(warning)
 }
