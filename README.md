@@ -11,7 +11,6 @@ It's a web page with no server, written in Stet. Stet's pages are experimental, 
 
 ## Open questions
 
-- **Should a saved roster that can't be read stop further changes?** It doesn't. The page warns and shows an empty one, and the next change to the roster, the buttons or the marked days replaces it and ends the warning. A backup can restore it, if it's added before anyone is put on the new roster.
 - **Should the example's spreadsheet be marked as made up?** It has the same name and form as a real one.
 
 ## Using it
@@ -60,6 +59,7 @@ The rules are in site/src/rules, which has no vars or views. The state is in sit
 - A language that's typed in, put back by Undo or added from a backup takes the spelling of a known one with the same name. A new one keeps the first spelling that came in.
 - Undo is offered for the latest entry, removal or swap. A swap, or an Undo of the roster, is refused if the roster has changed since.
 - A person's form saves just what was changed in it: the name, the languages or a day. If two tabs change the same one, the later save wins.
+- If the saved roster can't be read, the page warns. A change that would replace it, including adding a backup, first says what will be lost and asks. Cancel changes nothing. Entries can still be made and removed with no question.
 - A backup only adds: entries that aren't here, and its languages and marked days. It never replaces a roster, so its own is used only if there's nobody on the one here.
 - A backup leaves out any entry that was removed or undone in this browser, and its receipt says how many. Undo of a removal still puts the entry back. "Erase everything" forgets the removals, so a backup then restores all that it holds. If the browser refuses to read the removals, no backup is added.
 - A backup isn't refused whole for a repeat or a future entry. Its entries and marked days are left out if their time hasn't come, and adding it again later brings them in. Anyone on its roster who has no name, or repeats an earlier person's name or id, is left off.

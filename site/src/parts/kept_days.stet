@@ -40,7 +40,7 @@ view Day(date: Date) {
       aria-label="Count {name} as a zero"
       aria-pressed={@is_quiet}
       data-tip="{name}: {if @is_quiet { "nobody asked" } else { "no tally kept" }}"
-      on.click={book.set_quiet(date, not @is_quiet)}
+      on.click={await book.set_quiet(date, not @is_quiet)}
     >
       if @is_quiet { "0" }
     </button>

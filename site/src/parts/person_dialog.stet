@@ -18,15 +18,16 @@ pub view PersonDialog(person: Person, on.close) {
       return
     }
 
-    if book.save_person(person, edited) {
-      on.close()
+    was_saved = (await book.save_person(person, edited)) else return
+    if was_saved {
+      await on.close()
     } else {
       @problem = "Someone else has that name. Add an initial to tell them apart."
     }
   }
 
   <dialog.AlertDialog class="person" aria-label={@title} on.close={on.close()}>
-    <form on.submit={save()}>
+    <form on.submit={await save()}>
       <h2>{@title}</h2>
       <label>"Name" <input maxlength="30" autocomplete="off" value={edit @draft.name}/></label>
       <LanguageField
@@ -49,8 +50,8 @@ pub view PersonDialog(person: Person, on.close) {
             type="button"
             class="ghost remove"
             on.click={
-              book.remove_person(person)
-              on.close()
+              await book.remove_person(person)
+              await on.close()
             }
           >
             "Remove"

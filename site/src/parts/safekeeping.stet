@@ -25,32 +25,41 @@ pub view Safekeeping() {
   </section>
 }
 
-view Backups() {
-  var notice = ""
+var chosen_files: List<File> = []
+var notice = ""
 
-  action open_backup(file: File) {
-    queue if running
-
-    if not book.can_add_backup {
-      @notice = "This browser wouldn't say which entries were removed, so nothing was added. Reload the page, and try again."
-    } else if await Files.read_text(file) is some(text)
-        and json.try_decode<Book>(text) is some(found) {
-      @notice = book.add_backup(found).text()
-    } else {
-      @notice = "That file isn't a backup from this page, so nothing was changed."
-    }
+// This isn't an action of the file button, which replaces its field as soon as a file is chosen.
+// A question that was asked from there would be withdrawn.
+task open_backups {
+  loop {
+    await until not @chosen_files.is_empty()
+    file = @chosen_files.remove(0)
+    @notice = await open_backup(file)
   }
+}
+
+// Returns what to tell the user.
+fn open_backup(file: File) -> Text {
+  if not book.can_add_backup {
+    return "This browser wouldn't say which entries were removed, so nothing was added. Reload the page, and try again."
+  }
+
+  text = await Files.read_text(file)
+  found = json.try_decode<Book>(text else "")
+    else return "That file isn't a backup from this page, so nothing was changed."
+  receipt = await book.add_backup(found)
+  receipt?.text() else "The backup wasn't added, so nothing was changed."
+}
+
+view Backups() {
+  task forget_old_notice { @notice = "" }
 
   <button
     on.click={download(json.encode(Book { branch: book.setup, visits: book.entries }), "json")}
   >
     "Download a backup"
   </button>
-  <uploads.FileButton
-    accept=".json"
-    multiple={false}
-    on.files={for file in value { open_backup(file) }}
-  >
+  <uploads.FileButton accept=".json" multiple={false} on.files={@chosen_files += value}>
     "Add from a backup"
   </uploads.FileButton>
   <button

@@ -143,7 +143,11 @@ test "after an erase, the browser holds an empty branch and nothing else, whatev
     tab.store(:unsent, "branch", json.encode(saved_branch(tab)).replace(from, to))
   }
 
-  if each(false, true) { tab.click("Count Feb 19 as a zero") }
+  if each(false, true) {
+    tab.click("Count Feb 19 as a zero")
+    if from is "540" | "]}" { tab.click("Replace it") }
+  }
+
   tab.click("Erase everything")
   tab.click("Erase")
   expect tab.stored_keys(:unsent) == ["branch"] and saved_branch(tab) == Branch()

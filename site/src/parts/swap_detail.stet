@@ -69,7 +69,7 @@ fn adopt(swap: Swap) {
     detail: detail,
     accept: "Swap their shifts",
   ) {
-    book.change_staff(before, swapped(before, swap), "{swap.names(before)} have swapped.")
+    await book.change_staff(before, swapped(before, swap), "{swap.names(before)} have swapped.")
   }
 }
 

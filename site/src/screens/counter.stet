@@ -70,13 +70,13 @@ view NewLanguage(on.add: Language, on.close) {
 
   fn add() {
     added = copy (@language else return)
-    book.add_language(added)
-    on.add(added)
-    on.close()
+    if not await book.add_language(added) { return }
+    await on.add(added)
+    await on.close()
   }
 
   <dialog.Dialog aria-label="Add a language" on.close={on.close()}>
-    <form on.submit={add()}>
+    <form on.submit={await add()}>
       <h2>"Add a language"</h2>
       <label>"Language" <input maxlength="40" autofocus value={edit @typed}/></label>
       <footer>
@@ -104,7 +104,7 @@ view Today() {
         <input
           type="checkbox"
           checked={@is_quiet}
-          on.change={book.set_quiet(wall_clock.today, checked)}
+          on.change={await book.set_quiet(wall_clock.today, checked)}
         />
         "We kept the tally today, and nobody asked"
       </label>

@@ -64,7 +64,7 @@ pub view Staff() {
       id="offered"
       label="Languages that customers ask for"
       chosen={book.setup.languages}
-      on.change={book.choose_languages(value)}
+      on.change={await book.choose_languages(value)}
     />
     <p class="footnote">"Taking a language off the counter keeps its past entries."</p>
   </section>

@@ -1,9 +1,11 @@
 // The branch and the visits that the page shows. They're either the user's own, which are saved in
 // the browser, or the example's, which never are.
+import json
 import locale
 import page
 import storage
 import time { Date }
+import widgets/dialog
 import widgets/toasts
 import ../rules/backup { Receipt, new_entries, respelled, take_in }
 import ../rules/branch { Book, Branch, languages_in_use }
@@ -63,12 +65,38 @@ pub fn open_own() {
   @sample = none
 }
 
-fn change_branch<R: Owned>(make_change: pure fn(edit Branch) -> R) -> R {
-  if edit @sample is some(shown) {
-    make_change(edit shown.branch)
-  } else {
-    @saved_branch.change(make_change)
-  }
+// Returns none if the user was asked, and canceled.
+fn change_branch<R: Owned>(make_change: pure fn(edit Branch) -> R) -> R? {
+  if edit @sample is some(shown) { return make_change(edit shown.branch) }
+  if not await may_save_branch() { return none }
+  save_branch(make_change)
+}
+
+// Saving replaces a branch that can't be read, so that takes a yes.
+fn may_save_branch() -> Bool {
+  // A tab that was frozen may not have heard of the damage.
+  @saved_branch.read_again()
+  if not @saved_branch.is_unreadable { return true }
+  await dialog.confirm(
+    "Replace the roster that can't be read?",
+    "This change saves the roster as this page has it. Any other staff, shifts, language buttons and quiet days in the saved one will be lost. The entries stay.",
+    accept: "Replace it",
+    is_destructive: true,
+  )
+}
+
+// Ask `may_save_branch` first.
+fn save_branch<R: Owned>(make_change: pure fn(edit Branch) -> R) -> R {
+  answer = @saved_branch.change(make_change)
+  replace_if_unreadable()
+  answer
+}
+
+// The slot skips a save that doesn't alter the value it has, even if what's saved can't be read.
+fn replace_if_unreadable() {
+  if not @saved_branch.is_unreadable { return }
+  _ = Storage.set(:unsent, "branch", json.encode(@saved_branch.value))
+  @saved_branch.read_again()
 }
 
 fn put_visit(id: Str, given: Visit) {
@@ -107,7 +135,7 @@ action offer_undo(message: Text, undo: Undo) {
     :put_visit(id, visit) => put_visit(id, visit)
     :replace_staff(before, after) => {
       speller = speller_for(after.flat_map(person => person.languages))
-      _ = replace_staff(before, after.map(person => speller.person(person)))
+      _ = await replace_staff(before, after.map(person => speller.person(person)))
     }
   }
 }
@@ -127,7 +155,9 @@ pub fn remove_entry(id: Str) {
   offer_undo("Removed one visit for {visit.language}.", :put_visit(id, visit))
 }
 
-pub fn set_quiet(date: Date, is_quiet: Bool) { change_branch(it => it.set_quiet(date, is_quiet)) }
+pub fn set_quiet(date: Date, is_quiet: Bool) {
+  _ = await change_branch(it => it.set_quiet(date, is_quiet))
+}
 
 // A language that has left the counter keeps its spelling, in case it comes back.
 live known_languages = languages_in_use(@setup, @entries.values())
@@ -137,17 +167,21 @@ pub fn language_named(typed: Str) -> Language? { read_language(typed, @known_lan
 // Another tab may have brought in a language since a form was opened, or something was removed.
 fn speller_for(incoming: [Language]) -> Speller { Speller { known: @known_languages, incoming } }
 
-pub fn add_language(language: Language) { change_branch(it => it.add_language(language)) }
+// Returns false if the user canceled.
+pub fn add_language(language: Language) -> Bool {
+  (await change_branch(it => it.add_language(language))) is not none
+}
 
 pub fn choose_languages(chosen: [Language]) {
   shown = copy @setup.languages
-  change_branch(it => it.choose_languages(shown, chosen))
+  _ = await change_branch(it => it.choose_languages(shown, chosen))
 }
 
-// Saves a form that was `opened` on a person. Returns false if someone else has the name.
-pub fn save_person(opened: Person, typed: Person) -> Bool {
+// Saves a form that was `opened` on a person. Returns false if someone else has the name, and none
+// if the user canceled.
+pub fn save_person(opened: Person, typed: Person) -> Bool? {
   edited = speller_for(typed.languages).person(typed)
-  change_branch(it => {
+  await change_branch(it => {
     saved = it.staff.first_where(person => person.id == opened.id) else opened
     it.save_person(with_edits(saved, opened, edited))
   })
@@ -155,15 +189,15 @@ pub fn save_person(opened: Person, typed: Person) -> Bool {
 
 pub fn remove_person(person: Person) {
   others = @staff.filter(other => other.id != person.id)
-  change_staff(copy @staff, others, "Took {person.name} off the roster.")
+  await change_staff(copy @staff, others, "Took {person.name} off the roster.")
 }
 
 pub fn change_staff(before: [Person], after: [Person], message: Str) {
-  if replace_staff(before, after) { offer_undo(message, :replace_staff(after, before)) }
+  if await replace_staff(before, after) { offer_undo(message, :replace_staff(after, before)) }
 }
 
 fn replace_staff(before: [Person], after: [Person]) -> Bool {
-  was_replaced = change_branch(it => it.replace_staff(before, after))
+  was_replaced = (await change_branch(it => it.replace_staff(before, after))) else return false
   if not was_replaced {
     toasts.show("The roster has changed since then, so it was left as it is.", kind: :warning)
   }
@@ -175,11 +209,13 @@ fn replace_staff(before: [Person], after: [Person]) -> Bool {
 pub live can_add_backup = not @saved_removals.is_unavailable
 
 // A backup goes into the user's own tally, even if they opened the example while it was being read.
-pub fn add_backup(opened: Book) -> Receipt {
+// Returns none if they canceled.
+pub fn add_backup(opened: Book) -> Receipt? {
   // These two change whichever is showing.
   claim never uses put_visit
   claim never uses change_branch
 
+  if not await may_save_branch() { return none }
   wall_clock.refresh()
   (today, now) = (wall_clock.today, wall_clock.minute)
   found = respelled(opened, languages_in_use(@saved_branch.value, @own_entries.values()))
@@ -187,7 +223,7 @@ pub fn add_backup(opened: Book) -> Receipt {
   removed = found.visits.count((id, _) => @removed_ids.has(id))
   added = new_entries(@own_entries, @removed_ids, found.visits, today, now)
   for id, visit in added { @saved_visits.set(id, visit) }
-  left_off = @saved_branch.change(it => take_in(edit it, found.branch, today))
+  left_off = save_branch(it => take_in(edit it, found.branch, today))
   Receipt {
     total: found.visits.size,
     added: added.size,

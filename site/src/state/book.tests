@@ -116,3 +116,14 @@ test "leaving the example never saves over a damaged roster that it hasn't heard
   tab.click("Start your own tally")
   expect tab.stored(:unsent, "branch") == "nonsense" and tab.is_visible(warning)
 }
+
+test "a yes doesn't wipe a roster that another tab mended while the question was open" {
+  tab = open_small_branch("records")
+  mended = saved_branch(tab)
+  tab.store(:unsent, "branch", "nonsense")
+  tab.reload()
+  tab.click("Count Feb 19 as a zero")
+  tab.store(:unsent, "branch", json.encode(mended), is_heard: each(true, false))
+  tab.click("Replace it")
+  expect saved_branch(tab).staff == mended.staff and saved_branch(tab).quiet_days.size == 2
+}
