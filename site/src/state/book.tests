@@ -127,3 +127,11 @@ test "a yes doesn't wipe a roster that another tab mended while the question was
   tab.click("Replace it")
   expect saved_branch(tab).staff == mended.staff and saved_branch(tab).quiet_days.size == 2
 }
+
+test "an erase clears a roster that was already damaged when the page opened" {
+  tab = open_small_branch("records")
+  tab.store(:unsent, "branch", "nonsense")
+  tab.reload()
+  for step in ["Erase everything", "Erase"] { tab.click(step) }
+  expect tab.stored(:unsent, "branch") == json.encode(Branch()) and not tab.is_visible(warning)
+}
