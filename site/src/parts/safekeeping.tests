@@ -143,6 +143,7 @@ test "after an erase, the browser holds an empty branch and nothing else, whatev
     tab.store(:unsent, "branch", json.encode(saved_branch(tab)).replace(from, to))
   }
 
+  if each(false, true) { tab.reload() }
   if each(false, true) {
     tab.click("Count Feb 19 as a zero")
     if from is "540" | "]}" { tab.click("Replace it") }
