@@ -238,6 +238,7 @@ pub fn erase_own() {
   for id in @saved_visits.all.keys() + @saved_visits.unreadable { @saved_visits.remove(id) }
   for id in copy @removed_ids { @saved_removals.remove(id) }
   @saved_branch.set(Branch())
+  replace_if_unreadable()
 
   // The slot keeps a copy of any branch that it couldn't wholly read, as in "branch.unread".
   for key in Storage.keys(:unsent) {
