@@ -251,3 +251,17 @@ test "a removal keeps nothing of the entry, and doesn't travel in a backup" {
   for backup in tab.downloads().reversed() { add_backup(other, backup.body) }
   expect other.count(css("tbody tr")) == 4
 }
+
+test "a language that's only spaces is left out of a backup, and the rest is added" {
+  tab = open_empty_branch("records")
+  add_book(tab, Branch { ..Branch(), languages: ["  "] }, [
+    asked("2027-02-22 10:00", "  "),
+    asked("2027-02-22 11:00", "Tamil", second: "  "),
+  ])
+  expect tab.texts(css("tbody tr")) == ["Feb 22, 2027 11 am Tamil Not helped"]
+  expect tab.is_visible(
+    "Added 1 of its 2 entries. Left out 1 for having no language. Any others were already here."
+  )
+  tab.click("Counter")
+  expect tab.texts(css("#tiles b")) == Branch().languages
+}
