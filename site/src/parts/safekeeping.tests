@@ -2,7 +2,8 @@ import json
 import test_tabs { BrowserTab, css, open_tab, wait }
 import ../rules/branch { Branch }
 import ../rules/fixtures { asked, day, teller }
-import ../rules/visits { Visit }
+import ../rules/roster { Person }
+import ../rules/visits { Language, Visit }
 import ../visitor {
   add_backup, either_order, open_empty_branch, open_small_branch, open_with_only, saved_branch,
 }
@@ -264,4 +265,27 @@ test "a language that's only spaces is left out of a backup, and the rest is add
   )
   tab.click("Counter")
   expect tab.texts(css("#tiles b")) == Branch().languages
+}
+
+test "no kind of space comes in as a language, wherever a backup has it, and nothing else is lost" {
+  set_time_limit(120s)
+  blank: Language = each(" ", "\t\n", "\u{a0}", "\u{3000} \u{feff}")
+  amina = teller("Amina", ["Somali"], [(:monday, 9, 17)])
+  sound = asked("2027-02-22 11:00", "Somali")
+  var buttons = copy amina.languages, spoken = copy amina.languages, visits = List.filled(1, sound)
+  match each(0..4) {
+    0 => buttons.insert(0, blank)
+    1 => spoken.insert(0, blank)
+    2 => visits[0].second = blank
+    else => visits.push(asked("2027-02-22 10:00", blank, second: "Hindi"))
+  }
+
+  tab = open_empty_branch("records")
+  staff = [Person { ..amina, languages: spoken }]
+  add_book(tab, Branch { languages: buttons, staff, quiet_days: [] }, visits)
+  tab.click("Download a backup")
+  saved = json.decode<Book>(tab.downloads()[0].text())
+  expect saved.branch
+    == Branch { languages: Branch().languages + amina.languages, staff: [amina], quiet_days: [] }
+  expect saved.visits.values() == [sound]
 }
