@@ -4,9 +4,49 @@ import time { Date }
 import unicode
 import ./branch { Book, Branch, are_distinct, languages_in_use }
 import ./roster { Person }
-import ./spelling { Speller }
+import ./spelling { Speller, is_blank }
 import ./visits { Language, Visit }
 import ./week { Minute, has_come, time_of }
+
+// A backup that was edited by hand may have a language that's only spaces. An entry that has one
+// first is left out.
+pub fn without_blanks(found: Book) -> Book {
+  claim every id: Text {
+    result.visits.get(id)
+      == if found.visits.get(id) is some(visit) and not is_blank(visit.language) {
+        if visit.second is some(second) and is_blank(second) {
+          some(Visit { ..visit, second: none })
+        } else {
+          some(visit)
+        }
+      } else {
+        none
+      }
+  }
+
+  claim result.branch.languages == found.branch.languages.filter(it => not is_blank(it))
+  claim result.branch.quiet_days == found.branch.quiet_days
+  claim result.branch.staff.size == found.branch.staff.size
+  claim every i, person in found.branch.staff {
+    result.branch.staff[i]
+      == Person { ..person, languages: person.languages.filter(it => not is_blank(it)) }
+  }
+
+  languages = found.branch.languages.filter(it => not is_blank(it))
+  staff = found.branch.staff.map(person => Person {
+    ..person,
+    languages: person.languages.filter(it => not is_blank(it)),
+  })
+
+  var visits = Map<Text, Visit>()
+  for id, visit in found.visits {
+    if is_blank(visit.language) { continue }
+    has_blank = visit.second is some(second) and is_blank(second)
+    visits[id] = if has_blank { Visit { ..visit, second: none } } else { visit }
+  }
+
+  Book { branch: Branch { ..found.branch, languages, staff }, visits }
+}
 
 // Another counter may have typed "somali" where this one has "Somali", or may have both.
 pub fn respelled(found: Book, known: [Language]) -> Book {
@@ -105,8 +145,9 @@ pub fn take_in(edit own: Branch, other: Branch, today: Date) -> List<Text> {
     invariant every saved in own.staff { other.staff[..done].has(saved) }
 
     is_new = not own.staff.any(it => it.id == person.id)
-    is_named = not unicode.trim(person.name).is_empty()
-    if not (is_new and is_named and own.save_person(person)) { left_off.push(person.name) }
+    if not (is_new and not is_blank(person.name) and own.save_person(person)) {
+      left_off.push(person.name)
+    }
   }
 
   left_off
@@ -117,11 +158,19 @@ spec fn is_sound(staff: [Person]) -> Bool {
 }
 
 // What came of adding a backup that had `total` entries.
-pub data Receipt { total: Size, added: Size, removed: Size, too_early: Size, left_off: List<Text> }
+pub data Receipt {
+  total: Size,
+  added: Size,
+  removed: Size,
+  blank: Size,
+  too_early: Size,
+  left_off: List<Text>,
+}
 
 pub fn Receipt.text(self) -> Text {
   var text = "Added {@added} of its {@total.with_noun("entry", "entries")}."
   if @removed > 0 { text += " Left out {@removed} as removed here." }
+  if @blank > 0 { text += " Left out {@blank} for having no language." }
   if @too_early > 0 { text += " Left out {@too_early} whose time hasn't come yet." }
   text += " Any others were already here."
   if not @left_off.is_empty() {

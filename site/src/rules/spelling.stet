@@ -12,6 +12,8 @@ fn key_of(name: Str) -> Text { unicode.name_key(unicode.words(name).join(" ")) }
 expect is_same_name("Inês", " INE\u{302}S ")
 expect not is_same_name("Inês", "Ines") and not is_same_name("Mei", "Mei L")
 
+pub fn is_blank(name: Str) -> Bool { unicode.trim(name).is_empty() }
+
 pub fn in_alphabetical_order(languages: [Language]) -> List<Language> {
   claim is_permutation(result, languages)
 

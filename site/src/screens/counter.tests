@@ -1,5 +1,5 @@
 import test_tabs { css, open_blank_tab, open_tab, wait }
-import ../rules/fixtures { teller }
+import ../rules/fixtures { asked, teller }
 import ../rules/week { Weekday }
 import ../visitor { open_empty_branch, open_small_branch }
 
@@ -176,4 +176,11 @@ test "an Undo from the example can't reach one's own tally" {
   expect tab.is_visible("Undo")
   tab.click("Start your own tally")
   expect not tab.is_visible("Undo") and tab.count(entries) == 0
+}
+
+test "a blank language that's already in a tally still opens, and can't be given a button" {
+  tab = open_small_branch("counter", visits: [asked("2027-03-01 08:00", "  ")])
+  expect tab.count(entries) == 1
+  tab.click("Another language")
+  expect tab.is_disabled("Add")
 }

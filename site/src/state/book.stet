@@ -7,12 +7,12 @@ import storage
 import time { Date }
 import widgets/dialog
 import widgets/toasts
-import ../rules/backup { Receipt, new_entries, respelled, take_in }
+import ../rules/backup { Receipt, new_entries, respelled, take_in, without_blanks }
 import ../rules/branch { Book, Branch, languages_in_use }
 import ../rules/example { example_book }
 import ../rules/person_draft { with_edits }
 import ../rules/roster { Person }
-import ../rules/spelling { Speller, read_language }
+import ../rules/spelling { Speller, is_blank, read_language }
 import ../rules/visits { Language, Visit }
 import ./wall_clock
 
@@ -162,7 +162,8 @@ pub fn set_quiet(date: Date, is_quiet: Bool) {
 // A language that has left the counter keeps its spelling, in case it comes back.
 live known_languages = languages_in_use(@setup, @entries.values())
 
-pub fn language_named(typed: Str) -> Language? { read_language(typed, @known_languages) }
+// An empty field never names a language, even in a tally that already has a blank one.
+pub fn language_named(typed: Str) -> Language? { if is_blank(typed) { none } else { read_language(typed, @known_languages) } }
 
 // Another tab may have brought in a language since a form was opened, or something was removed.
 fn speller_for(incoming: [Language]) -> Speller { Speller { known: @known_languages, incoming } }
@@ -218,16 +219,17 @@ pub fn add_backup(opened: Book) -> Receipt? {
   if not await may_save_branch() { return none }
   wall_clock.refresh()
   (today, now) = (wall_clock.today, wall_clock.minute)
-  found = respelled(opened, languages_in_use(@saved_branch.value, @own_entries.values()))
+  found = respelled(without_blanks(opened), languages_in_use(@saved_branch.value, @own_entries.values()))
   missing = found.visits.count((id, _) => not @own_entries.has(id))
   removed = found.visits.count((id, _) => @removed_ids.has(id))
   added = new_entries(@own_entries, @removed_ids, found.visits, today, now)
   for id, visit in added { @saved_visits.set(id, visit) }
   left_off = save_branch(it => take_in(edit it, found.branch, today))
   Receipt {
-    total: found.visits.size,
+    total: opened.visits.size,
     added: added.size,
     removed,
+    blank: opened.visits.size - found.visits.size,
     too_early: missing - removed - added.size,
     left_off,
   }
