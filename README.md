@@ -60,7 +60,7 @@ The rules are in site/src/rules, which has no vars or views. The state is in sit
 - Undo is offered for the latest entry, removal or swap. A swap, or an Undo of the roster, is refused if the roster has changed since.
 - A person's form saves just what was changed in it: the name, the languages or a day. If two tabs change the same one, the later save wins.
 - If the saved roster can't be read, the page warns. A change that would replace it, including adding a backup, first says what will be lost and asks. Cancel changes nothing. Entries can still be made and removed with no question.
-- A backup only adds: entries that aren't here, and its languages and marked days. It never replaces a roster, so its own is used only if there's nobody on the one here.
+- A backup only adds: entries that aren't here, and its languages and marked days. It never replaces a roster, so its own is used only if there's nobody on the one here. The receipt says when a backup has staff and its roster wasn't used.
 - A backup leaves out any entry that was removed or undone in this browser, and its receipt says how many. Undo of a removal still puts the entry back. "Erase everything" forgets the removals, so a backup then restores all that it holds. If the browser refuses to read the removals, no backup is added.
 - A language that's only spaces is dropped from a backup's buttons, staff and second languages. An entry that has it first is left out, and the receipt says how many.
 - A backup isn't refused whole for a repeat or a future entry. Its entries and marked days are left out if their time hasn't come, and adding it again later brings them in. Anyone on its roster who has no name, or repeats an earlier person's name or id, is left off.

@@ -26,9 +26,9 @@ test "a backup restores a tally that was erased, and adding it again changes not
   tab.click("Erase everything")
   tab.click("Erase")
   expect tab.is_visible("0 days tallied") and tab.is_visible("There are no entries yet.")
-  for added in [11, 0] {
+  for (added, roster) in [(11, ""), (0, " Its roster wasn't used, since there's one here.")] {
     add_backup(tab, tab.downloads()[0].body)
-    expect tab.is_visible("Added {added} of its 11 entries. Any others were already here.")
+    expect tab.is_visible("Added {added} of its 11 entries. Any others were already here.{roster}")
   }
 
   tab.visit("/?screen=week")
@@ -187,6 +187,7 @@ test "a backup leaves out an entry that was corrected, until everything is erase
   add_backup(tab, tab.downloads()[0].body)
   expect tab.count(css("tbody tr")) == 4
   expect tab.has_text(css("main"), "Added 0 of its 4 entries. Left out 1 as removed here.")
+  expect tab.has_text(css("main"), "Its roster wasn't used")
 
   for step in ["Erase everything", "Erase"] { tab.click(step) }
   add_backup(tab, tab.downloads()[0].body)
@@ -288,4 +289,10 @@ test "no kind of space comes in as a language, wherever a backup has it, and not
   expect saved.branch
     == Branch { languages: Branch().languages + amina.languages, staff: [amina], quiet_days: [] }
   expect saved.visits.values() == [sound]
+}
+
+test "the receipt doesn't mention the roster of a backup that has no staff" {
+  tab = open_small_branch("records")
+  add_book(tab, Branch(), [asked("2027-02-22 10:00", "Tamil")])
+  expect tab.is_visible("Added 1 of its 1 entry. Any others were already here.")
 }

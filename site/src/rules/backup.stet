@@ -165,6 +165,7 @@ pub data Receipt {
   blank: Size,
   too_early: Size,
   left_off: List<Text>,
+  is_roster_unused: Bool,
 }
 
 pub fn Receipt.text(self) -> Text {
@@ -173,6 +174,7 @@ pub fn Receipt.text(self) -> Text {
   if @blank > 0 { text += " Left out {@blank} for having no language." }
   if @too_early > 0 { text += " Left out {@too_early} whose time hasn't come yet." }
   text += " Any others were already here."
+  if @is_roster_unused { text += " Its roster wasn't used, since there's one here." }
   if not @left_off.is_empty() {
     names = @left_off.map(name => "“{name}”").join(", ")
     text += " Left off the roster, as repeated or unnamed: {names}."

@@ -224,6 +224,7 @@ pub fn add_backup(opened: Book) -> Receipt? {
   removed = found.visits.count((id, _) => @removed_ids.has(id))
   added = new_entries(@own_entries, @removed_ids, found.visits, today, now)
   for id, visit in added { @saved_visits.set(id, visit) }
+  is_roster_unused = not found.branch.staff.is_empty() and not @saved_branch.value.staff.is_empty()
   left_off = save_branch(it => take_in(edit it, found.branch, today))
   Receipt {
     total: opened.visits.size,
@@ -232,6 +233,7 @@ pub fn add_backup(opened: Book) -> Receipt? {
     blank: opened.visits.size - found.visits.size,
     too_early: missing - removed - added.size,
     left_off,
+    is_roster_unused,
   }
 }
 
