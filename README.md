@@ -9,10 +9,6 @@ It's a web page with no server, written in Stet. Stet's pages are experimental, 
     stet prove
     stet release        # writes the site to site/dist
 
-## Open questions
-
-- **Should the example's spreadsheet be marked as made up?** It has the same name and form as a real one.
-
 ## Using it
 
 The page opens on a made-up branch, where nothing is saved. Choose **Start your own tally**, and then:
@@ -64,6 +60,7 @@ The rules are in site/src/rules, which has no vars or views. The state is in sit
 - A backup leaves out any entry that was removed or undone in this browser, and its receipt says how many. Undo of a removal still puts the entry back. "Erase everything" forgets the removals, so a backup then restores all that it holds. If the browser refuses to read the removals, no backup is added.
 - A language that's only spaces is dropped from a backup's buttons, staff and second languages. An entry that has it first is left out, and the receipt says how many.
 - A backup isn't refused whole for a repeat or a future entry. Its entries and marked days are left out if their time hasn't come, and adding it again later brings them in. Anyone on its roster who has no name, or repeats an earlier person's name or id, is left off.
+- The name of the made-up branch's spreadsheet begins with "made-up-".
 
 ### Limits
 

@@ -75,7 +75,8 @@ view Backups() {
 }
 
 fn download(text: Text, extension: Str) {
-  Files.download(File([text], "languages-{wall_clock.today}.{extension}"))
+  prefix = if book.is_example { "made-up-" } else { "" }
+  Files.download(File([text], "{prefix}languages-{wall_clock.today}.{extension}"))
 }
 
 fn erase() {

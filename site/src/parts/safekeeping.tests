@@ -296,3 +296,14 @@ test "the receipt doesn't mention the roster of a backup that has no staff" {
   add_book(tab, Branch(), [asked("2027-02-22 10:00", "Tamil")])
   expect tab.is_visible("Added 1 of its 1 entry. Any others were already here.")
 }
+
+test "the made-up branch's spreadsheet is named as made up, and a real one isn't" {
+  set_time_limit(120s)
+  tab = open_small_branch("records")
+  for step in ["Download a spreadsheet", "See the example branch", "Download a spreadsheet"] {
+    tab.click(step)
+  }
+
+  expect tab.downloads().map(file => file.name)
+    == ["languages-2027-03-01.csv", "made-up-languages-2027-03-01.csv"]
+}
