@@ -15,7 +15,7 @@ import ./state/navigation { Screen }
 const config = site.Config { base: "./" }
 
 claim before book.erase_own() { dialog.confirm returned true }
-claim before book.save_branch(_) { last book.may_save_branch returned true }
+claim before book.save_branch(_) { book.may_save_branch returned true }
 
 view Page() {
   <title>"{navigation.current.label} · Languages at the Counter"</title>

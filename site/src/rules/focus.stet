@@ -9,14 +9,20 @@ pub data Focus { languages: List<Text>, gap_day: Weekday? = none }
 
 // Every visit is shown if there's no focus.
 pub fn is_shown(visit: Visit, only: Focus?, staff: [Person]) -> Bool {
-  claim result == if only is some(focus) {
-    focus.languages.has(visit.language)
-      or (focus.gap_day == visit.weekday() and not is_covered(visit, staff) and visit.second is some(second) and focus.languages.has(second))
-  } else {
-    true
-  }
+  claim result
+    == if only is some(focus) {
+      focus.languages.has(visit.language)
+        or (focus.gap_day == visit.weekday()
+          and not is_covered(visit, staff)
+          and visit.second is some(second)
+          and focus.languages.has(second))
+    } else {
+      true
+    }
 
   focus = only else return true
   if focus.languages.has(visit.language) { return true }
-  focus.gap_day == visit.weekday() and focus.languages.any(it => visit.accepts(it)) and not is_covered(visit, staff)
+  focus.gap_day == visit.weekday()
+    and focus.languages.any(it => visit.accepts(it))
+    and not is_covered(visit, staff)
 }

@@ -3,7 +3,7 @@ import ./recurrence { regular_weekdays }
 import ./roster { Person, count_covered, is_covered }
 import ./tally { Average, Period, Tally }
 import ./trend { Trend, trend_of }
-import ./visits { busiest_languages, languages_accepted }
+import ./visits { Visit, busiest_languages, languages_accepted }
 import ./week { Weekday }
 
 // `visits` asked for the language first, and `as_second` would also have accepted it. `weekly` has
@@ -31,14 +31,9 @@ pub fn needs_of(tally: Tally, period: Period, staff: [Person]) -> List<Need> {
     visit.second is none or result.any(need => visit.second == need.language)
   }
 
-  asked_first = busiest_languages(tally.visits)
-  only_second = languages_accepted(tally.visits)
-    .filter(language => not asked_first.any(row => row.0 == language))
-    .map(language => (Text(language), 0))
-
   // The period's last day is today, whose visits may be still to come.
   finished = tally.before(period.last)
-  (asked_first + only_second).map(((language, count)) => Need {
+  rows_for(tally.visits).map(((language, count)) => Need {
     language,
     visits: count,
     as_second: tally.visits.count(visit => visit.second == language),
@@ -48,6 +43,31 @@ pub fn needs_of(tally: Tally, period: Period, staff: [Person]) -> List<Need> {
     regular_days: regular_weekdays(language, tally, period.last),
     trend: trend_of(language, finished),
   })
+}
+
+// Each language that's accepted, with the number of visits that asked for it first.
+fn rows_for(visits: [Visit]) -> List<(Text, Int)> {
+  claim every row in result { row.1 == visits.count(visit => visit.language == row.0) }
+  claim every visit in visits { result.any(row => row.0 == visit.language) }
+  claim every visit in visits {
+    visit.second is none or result.any(row => visit.second == row.0)
+  }
+
+  claim result.sum(row => row.1) == visits.size
+
+  var rows = busiest_languages(visits)
+  accepted = languages_accepted(visits)
+  for done, language in accepted {
+    invariant every other in accepted[..done] { rows.any(row => row.0 == other) }
+
+    if not rows.any(row => row.0 == language) { rows.push((language, 0)) }
+  }
+
+  prove every visit in visits {
+    if visit.second is some(second) { accepted.has(second) }
+  }
+
+  rows
 }
 
 spec fn is_true_to(need: Need, tally: Tally, period: Period, staff: [Person]) -> Bool {

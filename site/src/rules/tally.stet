@@ -125,9 +125,8 @@ pub fn Tally.average(
 // A weekday's average of the visits that the week shows.
 pub fn Tally.average_on(self, weekday: Weekday, only: Focus?, staff: [Person]) -> Average? {
   spec kept = @days.count(date => date.weekday() == Int(weekday) + 1)
-  spec asked = @visits.count(
-    it => it.date.weekday() == Int(weekday) + 1 and is_shown(it, only, staff)
-  )
+  spec asked =
+    @visits.count(it => it.date.weekday() == Int(weekday) + 1 and is_shown(it, only, staff))
   claim if result is some(average) {
     average.visits == asked and average.days == kept
   } else {

@@ -30,6 +30,10 @@ pub fn languages_accepted(visits: [Visit]) -> List<Language> {
     result.count(it => it == language) == Int(visits.any(visit => visit.accepts(language)))
   }
 
+  claim every language: Language {
+    result.has(language) == visits.any(visit => visit.accepts(language))
+  }
+
   var found = List<Language>()
   for visit in visits {
     if not found.has(visit.language) { found.push(visit.language) }

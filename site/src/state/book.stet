@@ -163,7 +163,9 @@ pub fn set_quiet(date: Date, is_quiet: Bool) {
 live known_languages = languages_in_use(@setup, @entries.values())
 
 // An empty field never names a language, even in a tally that already has a blank one.
-pub fn language_named(typed: Str) -> Language? { if is_blank(typed) { none } else { read_language(typed, @known_languages) } }
+pub fn language_named(typed: Str) -> Language? {
+  if is_blank(typed) { none } else { read_language(typed, @known_languages) }
+}
 
 // Another tab may have brought in a language since a form was opened, or something was removed.
 fn speller_for(incoming: [Language]) -> Speller { Speller { known: @known_languages, incoming } }
@@ -219,7 +221,8 @@ pub fn add_backup(opened: Book) -> Receipt? {
   if not await may_save_branch() { return none }
   wall_clock.refresh()
   (today, now) = (wall_clock.today, wall_clock.minute)
-  found = respelled(without_blanks(opened), languages_in_use(@saved_branch.value, @own_entries.values()))
+  found =
+    respelled(without_blanks(opened), languages_in_use(@saved_branch.value, @own_entries.values()))
   missing = found.visits.count((id, _) => not @own_entries.has(id))
   removed = found.visits.count((id, _) => @removed_ids.has(id))
   added = new_entries(@own_entries, @removed_ids, found.visits, today, now)
