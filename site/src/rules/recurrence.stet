@@ -113,10 +113,6 @@ fn gaps_on(weekday: Weekday, missed: [Visit], tally: Tally, today: Date) -> List
   recurring = languages_with_gaps(weekday, missed, tally, today)
   var gaps = List<Gap>()
   for done, language in recurring {
-    invariant every gap in gaps {
-      gap.weekday == weekday and is_true_to(gap, missed, tally, today)
-    }
-
     invariant every other in recurring[..done] { gaps.any(gap => gap.languages.has(other)) }
 
     if not gaps.any(gap => gap.languages.has(language)) {
@@ -259,10 +255,6 @@ pub proof fn today_takes_nothing_away(
       .any(gap => gap.weekday == day and gap.languages.has(language)) {
     recurring_gaps(after, staff, today)
       .any(gap => gap.weekday == day and gap.languages.has(language))
-  }
-
-  prove every date: Date {
-    after.days.has(date) == (before.days.has(date) or date == today)
   }
 
   spec uncovered = before.visits.filter(it => not is_covered(it, staff))

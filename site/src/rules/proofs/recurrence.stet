@@ -3,11 +3,6 @@ part of recurrence
 
 proof fn gaps_have_visits(language: Str, missed: [Visit], day: Weekday, tally: Tally, today: Date) {
   claim not has_gap(language, missed, day, tally, today) or missed.any(it => it.accepts(language))
-
-  if not missed.any(it => it.accepts(language)) {
-    prove missed.filter(it => it.accepts(language)).is_empty()
-    prove days_seen(missed.filter(it => it.accepts(language)), day, tally) == 0
-  }
 }
 
 proof fn alike_recur_alike(
@@ -30,11 +25,6 @@ proof fn alike_recur_alike(
 proof fn a_weekday_gains_only_today(day: Weekday, earlier: [Visit], later: [Visit], today: Date) {
   require gains_only_today(earlier, later, today)
   claim gains_only_today(falling_on(day, earlier), falling_on(day, later), today)
-
-  prove every visit: Visit {
-    falling_on(day, earlier).has(visit)
-      == (earlier.has(visit) and visit.date.weekday() == Int(day) + 1)
-  }
 
   prove every visit: Visit {
     falling_on(day, later).has(visit) == (later.has(visit) and visit.date.weekday() == Int(day) + 1)
@@ -111,8 +101,6 @@ proof fn today_counts_once(own: [Visit], day: Weekday, tally: Tally, today: Date
     == tally.days.count(
       date => date != today and date.weekday() == Int(day) + 1 and own.any(it => it.date == date)
     ) + extra
-
-  prove tally.days.count(date => date == today) == Int(tally.days.has(today))
 }
 
 proof fn same_days_count_alike(one: Tally, other: Tally, is_chosen: fn(Date) -> Bool) {
