@@ -73,10 +73,10 @@ The rules are in site/src/rules, which has no vars or views. The state is in sit
 
 ### Proved
 
-These are about the functions in site/src/rules, for any input on which they return. That a screen passes them the right values, and shows their answers, is only tested. So is that no swap or gap is listed twice.
+These are about the functions in site/src/rules, for any input on which they return. That a screen passes them the right values, and shows their answers, is only tested. So is that no swap, gap or language's row is listed twice.
 
 **A customer who accepts two languages counts as one visit** (visits.stet, roster.stet, needs.stet).
-- Each visit is counted under its first language. Those counts add up to the number of visits, and so do the rows for the Languages screen.
+- Each visit is counted under its first language. Those counts add up to the number of visits, and so do the rows for the Languages screen, which has one for every second language too.
 - A visit is covered exactly when someone on shift at its time speaks either language. The number covered counts each such visit once.
 - The counts of covered visits that got no help, and of uncovered ones that did, are exact.
 
@@ -90,23 +90,27 @@ These are about the functions in site/src/rules, for any input on which they ret
 **Days when nobody kept the tally are left out of the averages** (tally.stet, needs.stet, trend.stet).
 - The recent weeks are exactly seven days for each week, ending today.
 - A day in them is kept exactly when it has an entry, or was marked as one on which nobody asked.
-- The average for a weekday, a language or a language's week is just its visits, over just its kept days. With no kept day there's no average, and not a zero. Turning that fraction into a rounded figure is only tested.
+- The average for a weekday's marks, a language or a language's week is just its visits, over just its kept days. With no kept day there's no average, and not a zero. Turning that fraction into a rounded figure is only tested.
 - A trend's two averages are over the earlier and the later half of each weekday's kept days before today, which are equal in number.
 
 **What's regular, and what's growing** (recurrence.stet, trend.stet, needs.stet).
 - A need is regular, growing or easing exactly when the rules above say so.
 - A rise of fewer than five visits is never growing. With five days in each half, a rise from none to five or more always is.
 - The fastest growing need is the growing one that rose by the most visits.
-- Every gap that recurs is listed, and no other, with the largest first. Its visits, days and times are exact.
+- Every gap that recurs is listed, and no other, with the largest first. Its visits, days and times are exact, and count a visit once if it accepts the language first or second.
+- A gap names just the languages that have exactly its visits, and its count of shared visits is exact. Their alphabetical order, and that choosing a gap shows all its visits, are only tested.
+- Adding entries for today to a tally never makes a need stop being regular, or a language stop having a gap on a weekday.
 
 **The roster and backups** (branch.stet, backup.stet, spelling.stet).
 - Saving a person is refused exactly when someone else has their name. Neither that nor a backup puts a repeated name on a roster that had none. Which names are the same is only tested.
 - A person's form changes what was touched in it, and nothing else about them.
 - A swap or an Undo replaces the roster exactly when it's still as it was.
-- A backup adds just the entries that aren't here and whose time has come, and just the marked days up to today. It never changes a roster that's here, makes nobody up, names anyone it leaves off, and leaves nobody off a roster that keeps the rules.
+- A backup's blank languages are dropped, with the entries that have one first, and nothing else in it changes. Which names are blank is only tested.
+- Of the rest, a backup adds just the entries that aren't here, aren't among the removed ones and whose time has come. That every removal is remembered is only tested.
+- A backup adds just the marked days up to today. It never changes a roster that's here, makes nobody up, names anyone it leaves off, and leaves nobody off a roster that keeps the rules.
 - A known spelling of a language wins. Two spellings of one language come out as one, if no language here had two already. Respelling a backup changes no visit's time or outcome, and nobody's shifts. That every language in a backup, a form or an Undo gets this treatment is only tested.
 
-**"Erase everything" only runs after a yes in a dialog** (app.stet). This one covers every handler, and rests on Stet's experimental model of a page. That nothing else wipes the roster, and that an erase leaves nothing behind, are only tested.
+**"Erase everything" only runs after a yes in a dialog** (app.stet). This one covers every handler, and rests on Stet's experimental model of a page. That nothing else wipes the roster, and that an erase leaves nothing behind, are only tested. So is that a roster that can't be read is replaced only after a yes: the claim beside it says just that the function that saves a change comes after the one that asks.
 
 ### Checked by the compiler
 
@@ -115,15 +119,15 @@ These are about the functions in site/src/rules, for any input on which they ret
 
 ### Checked as it runs
 
-- Whatever is read from the browser or a backup has real dates and times, shifts that end after they start, and no language that's its own second. Otherwise that saved entry, saved branch or whole backup is left out, and the page says so.
+- Whatever is read from the browser or a backup has real dates and times, shifts that end after they start, and no language that's its own second. Otherwise that saved entry, saved branch or whole backup is left out, and the page says so. That goes for a language with no characters at all, too.
 
 ### Only tested
 
 - Everything on the screen. Page tests read back the figures, lists and drawings of a small branch, and compare them with answers worked out by hand.
 - That no change to the made-up branch reaches a real tally, and that a saved entry has no name, even if a backup gave it one.
 - When a speaker is next in, and that the counter refuses a time that hasn't come.
-- That the page warns when the browser refuses to read the entries (test/refused_storage.mjs).
-- Saving, Undo, reading and writing backups, the spreadsheet, and two tabs working at once.
+- That the page warns, and adds no backup, when the browser refuses to read the entries (test/refused_storage.mjs).
+- Saving, Undo, reading and writing backups, their receipts, the spreadsheet, and two tabs working at once.
 
 ## Stet's parts
 
