@@ -14,10 +14,11 @@ It's a web page with no server, written in Stet. Stet's pages are experimental, 
 The page opens on a made-up branch, where nothing is saved. Choose **Start your own tally**, and then:
 
 - **Counter.** For each customer, pick the language, any second one, and whether someone could help. The page says who speaks it now, or when they're next in.
-- **Roster.** Give each person's languages and usual shifts, and pin those that can't move.
+- **Roster.** Give each person's languages and usual shifts, and pin those that can't move. A change to the shifts takes a starting day.
 - **Week.** See the last 4, 8 or 12 weeks over the roster, one mark for each visit, and the gaps that recur.
 - **Languages.** See which are regular, and which are growing.
-- **Swaps.** See what each helpful swap gains and loses, and put one in the roster.
+- **Swaps.** See what each helpful swap gains and loses, and put one in the roster from the day that's agreed.
+- **Changes.** See every change to the roster, and whether it did what was expected.
 - **Records.** Remove a wrong entry, mark a day on which nobody asked, and download a backup or a spreadsheet.
 
 The tally is kept only in the browser, so download a backup now and then. With 20 staff and 3,400 visits, working out the swaps takes a second or two.
@@ -31,6 +32,9 @@ The rules are in site/src/rules, which has no vars or views. The state is in sit
 - A customer who accepts two languages is one visit in every total, and in any one gap.
 - A swap's benefit subtracts the visits that it would leave uncovered.
 - Days when nobody kept the tally are left out of the averages.
+- A dated change never alters whether a visit before its starting day was covered as worked.
+- A change's benefit subtracts the visits that it left uncovered, and no visit counts twice in the changes' results.
+- Days when nobody kept the tally are left out of a change's weekly figures.
 - An entry for today never makes a need stop being regular, or a gap stop recurring.
 - A backup never brings back an entry that was removed here since the last erase.
 - An entry has no name or note, and nothing is sent anywhere.
@@ -51,22 +55,44 @@ The rules are in site/src/rules, which has no vars or views. The state is in sit
 - Choosing a gap narrows the week to the visits that asked for its languages first, and the rest of the gap's own. Each day's average is then of the marks shown.
 - A trend compares the earlier and later halves of each weekday's kept days before today, and needs five days in each half. The difference in visits has to be more than twice the square root of their sum.
 - The recent weeks end today, by the device's clock. An entry can't be made for a time that hasn't come.
-- Two names are the same if they differ only in case, in extra spaces, or in how an accent was typed. Two staff can't share one.
+- Two names are the same if they differ only in case, in extra spaces, or in how an accent was typed. Two people who are on the same roster, past or latest, can't share one. A newcomer may have the name of someone who has left.
 - A language that's typed in, put back by Undo or added from a backup takes the spelling of a known one with the same name. A new one keeps the first spelling that came in.
-- Undo is offered for the latest entry, removal or swap. A swap, or an Undo of the roster, is refused if the roster has changed since.
-- A person's form saves just what was changed in it: the name, the languages or a day. If two tabs change the same one, the later save wins.
+- Undo is offered for the latest entry, removal or swap. A swap, the deletion of a change, or an Undo of the roster is refused if any roster has changed since.
+- A person's form saves just what was changed in it: the name, the languages, a day or just its pin. If two tabs change the same one, the later save wins.
 - If the saved roster can't be read, the page warns. A change that would replace it, including adding a backup, first says what will be lost and asks. Cancel changes nothing. Entries can still be made and removed with no question.
-- A backup only adds: entries that aren't here, and its languages and marked days. It never replaces a roster, so its own is used only if there's nobody on the one here. The receipt says when a backup has staff and its roster wasn't used.
+- A backup only adds: entries that aren't here, and its languages and marked days. It never replaces a roster, so its own, with its history, is used only if nobody is on any roster here. The receipt says when a backup has staff and its roster wasn't used.
 - A backup leaves out any entry that was removed or undone in this browser, and its receipt says how many. Undo of a removal still puts the entry back. "Erase everything" forgets the removals, so a backup then restores all that it holds. If the browser refuses to read the removals, no backup is added.
 - A language that's only spaces is dropped from a backup's buttons, staff and second languages. An entry that has it first is left out, and the receipt says how many.
-- A backup isn't refused whole for a repeat or a future entry. Its entries and marked days are left out if their time hasn't come, and adding it again later brings them in. Anyone on its roster who has no name, or repeats an earlier person's name or id, is left off.
+- A backup isn't refused whole for a repeat or a future entry. Its entries and marked days are left out if their time hasn't come, and adding it again later brings them in. Anyone on one of its rosters who has no name, or repeats an earlier person's name or id, is left off that roster. If its rosters disagree on a person's name or languages, the newest wins.
 - The name of the made-up branch's spreadsheet begins with "made-up-".
+
+### Dated changes
+
+- Putting in a swap, altering someone's shifts, and adding or removing a person each take a starting day, past or future. The form starts on tomorrow, or on the latest change's day if that's later. A day before the latest change's is refused.
+- Until there's a dated change, a person's form also offers "From the beginning", and starts on that.
+- Changes that start on one day become one, which goes if it leaves every shift as it was. So adding or removing someone who has no shifts is never listed as a change.
+- Names and languages aren't dated, and hold in every roster that the person is on. A pin isn't a change. A form that alters only these is saved whatever day it gives. Someone who leaves stays on the rosters that they worked.
+- Undo takes its change out of the history. If that had joined an earlier one on the same day, the earlier one stays.
+- The latest change can be deleted, after a question. That puts back the shifts that it altered. Names, languages and the pins of other shifts stay, and so does a newcomer with no shifts, unless someone who comes back has their name.
+- Roster, Swaps, Languages, the gaps and the week's marks go by the latest roster, and say so if it hasn't started yet.
+- A visit was covered "as worked" if the roster of its own day covers it. Week's counts of covered visits that got no help and of uncovered ones that did are as worked, and so is the spreadsheet's "Covered" column. Once there's a change, Week also gives its totals as worked.
+- The counter says who's on, or next in, by each day's own roster. It gives the date of a shift that's more than a week away.
+- Older tallies and backups open as one roster with no changes. "Erase everything" erases the history. The made-up branch has one past change, which is helping.
+
+### Whether a change worked
+
+- Changes lists every change, newest first, with each shift that it alters, before and after. The choice of 4, 8 or 12 weeks doesn't affect it.
+- A change is judged on each weekday whose shifts it alters, from its starting day through today, or up to the day before a later change alters that weekday. Those visits are replayed against the rosters just before and just after it.
+- Its benefit a week is each of those weekdays' benefit over its kept days, added up, and then rounded to one decimal place, with a half going away from zero. There's no figure if one of the weekdays has no kept day. Today counts as it does in the averages.
+- What was expected is the same figure, for the same two rosters, over the 56 days before it starts. It's worked out afresh, so for a change that hasn't started it moves as entries come in.
+- It's "Not started" before its day, and "Too early to tell" until each of its weekdays has three kept days. Then it's "Helping", "Hurting" or "No difference", by the sign of the whole benefit, and not of the weekly figure.
 
 ### Limits
 
 - Removals don't travel in a backup. An entry that has reached another counter has to be removed there too.
 - Nothing is known of removals that were made before the page began to remember them, so a backup can still bring those entries back.
-- There are no past rosters. Past visits are replayed against today's, with no breaks, holidays or sick days, so a swap also changes which of them count as covered.
+- A roster is a usual week, with no breaks, holidays or sick days, even "as worked".
+- Only the latest roster can be edited. To correct an earlier one, or the name of someone who has left, delete the changes since.
 - There are no roles, so anyone can swap with anyone. Pin the shifts of someone who can't.
 - A language can't be renamed or merged. "somali" can't become "Somali" while anything uses it.
 - Repeats that are already in a tally stay: two spellings of a language stay two, and two people share a name until one is renamed.
