@@ -1,6 +1,7 @@
 // All that's known about a branch, apart from its visits.
 import json { Json }
 import time { Date }
+import ./history { Changes, History }
 import ./roster { Person }
 import ./spelling { is_same_name }
 import ./visits { Language, Visit }
@@ -11,14 +12,21 @@ const toronto_languages: List<Language> = [
 ]
 
 // `languages` are those that have a button at the counter. On `quiet_days` the tally was kept,
-// whether or not anybody asked.
-pub data Branch { languages: List<Language>, staff: List<Person>, quiet_days: List<Date> }
+// whether or not anybody asked. `staff` is the latest roster, and `changes` has the earlier ones.
+pub data Branch {
+  languages: List<Language>,
+  staff: List<Person>,
+  quiet_days: List<Date>,
+  changes: Changes = [],
+}
 
-pub Branch is Json
+pub Branch is Json { omits_defaults = true }
 
 pub fn Branch.new() -> Branch {
   Branch { languages: toronto_languages, staff: [], quiet_days: [] }
 }
+
+pub fn Branch.history(self) -> History { History { staff: @staff, changes: @changes } }
 
 pub fn Branch.add_language(edit self, language: Language) {
   if not @languages.has(language) { @languages.push(language) }

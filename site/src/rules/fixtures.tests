@@ -1,5 +1,6 @@
 // Short ways to write the values that tests need.
 import time { Date, TimeOfDay }
+import ./history { History }
 import ./roster { Person, Shift }
 import ./tally { Period, Tally }
 import ./visits { Language, Visit }
@@ -29,6 +30,14 @@ pub fn teller(name: Str, languages: List<Language>, shifts: [(Weekday, Int, Int)
   }
 
   person
+}
+
+// Each change is its starting day, and the roster from then on.
+pub fn history_of(first: [Person], changes: [(Str, List<Person>)]) -> History {
+  var made = History { staff: first }
+  for (start, after) in changes { made.change(day(start), after) }
+
+  made
 }
 
 pub fn tally_of(visits: [Visit], quiet: [Str] = []) -> Tally {

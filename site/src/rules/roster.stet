@@ -15,6 +15,11 @@ pub Person is Json
 
 pub fn Person.shift_on(self, day: Weekday) -> Shift? { @week[Int(day)] }
 
+// A shift without its pin.
+pub fn Person.hours_on(self, day: Weekday) -> (Minute, Minute)? {
+  @shift_on(day).map(shift => (shift.from, shift.to))
+}
+
 pub fn Person.is_on(self, day: Weekday, minute: Minute) -> Bool {
   @shift_on(day) is some(shift) and shift.from <= minute < shift.to
 }

@@ -1,0 +1,91 @@
+// Every roster that the branch has had or has agreed, and which of them counts on a given day.
+import json { Json }
+import time { Date }
+import ./roster { Person, is_covered }
+import ./visits { Visit }
+import ./week { Weekday, days_after }
+
+// `before` is the roster up to the day before `start`.
+pub data Change { key start: Date, before: List<Person> }
+
+pub Change is Json
+
+// Oldest first, and at most one on any day.
+pub type Changes = List<Change> where are_in_order(it)
+
+fn are_in_order(changes: [Change]) -> Bool {
+  claim result == every i in 1..changes.size { changes[i - 1].start < changes[i].start }
+
+  for i in 1..changes.size {
+    if changes[i - 1].start >= changes[i].start { return false }
+  }
+
+  true
+}
+
+// `staff` is the latest roster, which may not have started yet.
+pub data History { staff: List<Person>, changes: Changes = [] }
+
+// The rosters are numbered from 0, so the change at `index` ends this one and starts the next.
+pub fn History.roster(self, index: Int) -> [Person] {
+  require 0 <= index <= @changes.size
+
+  if index < @changes.size { @changes[index].before } else { @staff }
+}
+
+pub fn History.roster_on(self, date: Date) -> [Person] {
+  @roster(@changes.find_where(change => date < change.start) else @changes.size)
+}
+
+// Whether the visit was covered "as worked", by the roster of its own day.
+pub fn History.covered(self, visit: Visit) -> Bool { is_covered(visit, @roster_on(visit.date)) }
+
+pub fn History.latest_start(self) -> Date? { @changes.last()?.start }
+
+// The day that a form offers for a new change.
+pub fn History.usual_start(self, today: Date) -> Date {
+  tomorrow = days_after(today, 1)
+  if @latest_start() is some(latest) and latest > tomorrow { latest } else { tomorrow }
+}
+
+// A start of none is "from the beginning".
+pub fn History.may_start(self, start: Date?) -> Bool {
+  latest = @latest_start() else return true
+  start is some(day) and day >= latest
+}
+
+// Makes `after` the roster from `start` on.
+pub fn History.change(edit self, start: Date?, after: [Person]) {
+  require @may_start(start)
+
+  if start is some(day) {
+    var changes: List<Change> = @changes
+    if @latest_start() != day { changes.push(Change { start: day, before: @staff }) }
+    if altered_days(changes[changes.size - 1].before, after).is_empty() { _ = changes.pop() }
+    @changes = changes
+  }
+
+  @staff = after
+}
+
+// The weekdays on which anyone's shift differs between the two rosters, apart from its pin.
+pub fn altered_days(before: [Person], after: [Person]) -> List<Weekday> {
+  Weekday.all.filter(day => alters(before, after, day))
+}
+
+pub fn alters(before: [Person], after: [Person], day: Weekday) -> Bool {
+  not (are_all_on(before, after, day) and are_all_on(after, before, day))
+}
+
+// A person's languages are the same on every roster. Comparing them too means that dropping a
+// change can't alter the past, even in a tally that was edited by hand.
+fn are_all_on(staff: [Person], other: [Person], day: Weekday) -> Bool {
+  staff.all(
+    person => person.shift_on(day) is none
+      or other.any(
+        it => it.id == person.id
+          and it.languages == person.languages
+          and it.hours_on(day) == person.hours_on(day)
+      )
+  )
+}
