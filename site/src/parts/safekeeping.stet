@@ -13,7 +13,7 @@ pub view Safekeeping() {
     <h2>"Keep it safe"</h2>
     <p class="footnote">
       "A tally lives only in its browser. A backup can restore it, or bring in another counter's "
-      "entries. Its roster is used only if there's none here."
+      "entries. Its roster and its changes are used only if nobody is on any roster here."
       if book.is_example { " The made-up branch can't be backed up." }
     </p>
     <div class="stack" style.gap="0.5rem">
@@ -80,7 +80,7 @@ fn download(text: Text, extension: Str) {
 }
 
 fn erase() {
-  detail = "Every entry and the whole roster will go. This can't be undone."
+  detail = "Every entry, the whole roster and all its changes will go. This can't be undone."
   is_sure = await dialog.confirm("Erase the tally?", detail, accept: "Erase", is_destructive: true)
   if is_sure { book.erase_own() }
 }

@@ -1,7 +1,7 @@
 import json
 import test_tabs { BrowserTab, css, open_tab, wait }
 import ../rules/branch { Branch }
-import ../rules/fixtures { asked, day, teller }
+import ../rules/fixtures { asked, branch_with, day, history_of, teller }
 import ../rules/roster { Person }
 import ../rules/visits { Language, Visit }
 import ../visitor {
@@ -306,4 +306,21 @@ test "the made-up branch's spreadsheet is named as made up, and a real one isn't
 
   expect tab.downloads().map(file => file.name)
     == ["languages-2027-03-01.csv", "made-up-languages-2027-03-01.csv"]
+}
+
+test "a backup restores a history in which everyone has left, and never replaces one" {
+  set_time_limit(120s)
+  all_gone = branch_with(history_of([teller("Mei", [], [(:monday, 9, 17)])], [("2027-02-01", [])]))
+  tab = open_empty_branch("records")
+  add_book(tab, all_gone, [])
+  for step in ["Download a backup", "Erase everything", "Erase"] { tab.click(step) }
+  expect saved_branch(tab) == Branch()
+
+  for roster in ["", " Its roster wasn't used, since there's one here."] {
+    add_backup(tab, tab.downloads()[0].body)
+    expect tab.is_visible("Added 0 of its 0 entries. Any others were already here.{roster}")
+  }
+
+  add_book(tab, Branch { ..Branch(), staff: [teller("Sam", [], [])] }, [])
+  expect saved_branch(tab) == all_gone
 }

@@ -3,8 +3,9 @@ import csv
 import time { Date }
 import unicode
 import ./branch { Book, Branch, are_distinct, languages_in_use }
+import ./history { Change, History, altered_days }
 import ./roster { Person }
-import ./spelling { Speller, is_blank }
+import ./spelling { Speller, is_blank, is_same_name }
 import ./visits { Language, Visit }
 import ./week { Minute, has_come, time_of }
 
@@ -33,7 +34,7 @@ pub fn without_blanks(found: Book) -> Book {
   }
 
   languages = found.branch.languages.filter(it => not is_blank(it))
-  staff = found.branch.staff.map(person => Person {
+  History { staff, changes } = found.branch.history().map_people(person => Person {
     ..person,
     languages: person.languages.filter(it => not is_blank(it)),
   })
@@ -45,7 +46,7 @@ pub fn without_blanks(found: Book) -> Book {
     visits[id] = if has_blank { Visit { ..visit, second: none } } else { visit }
   }
 
-  Book { branch: Branch { ..found.branch, languages, staff }, visits }
+  Book { branch: Branch { ..found.branch, languages, staff, changes }, visits }
 }
 
 // Another counter may have typed "somali" where this one has "Somali", or may have both.
@@ -65,14 +66,12 @@ pub fn respelled(found: Book, known: [Language]) -> Book {
   }
 
   speller = Speller { known, incoming: languages_in_use(found.branch, found.visits.values()) }
-  staff = found.branch.staff.map(it => speller.person(it))
+  languages = speller.languages(found.branch.languages)
+  History { staff, changes } = found.branch.history().map_people(it => speller.person(it))
   var visits = Map<Text, Visit>()
   for id, visit in found.visits { visits[id] = speller.visit(visit) }
 
-  Book {
-    branch: Branch { ..found.branch, languages: speller.languages(found.branch.languages), staff },
-    visits,
-  }
+  Book { branch: Branch { ..found.branch, languages, staff, changes }, visits }
 }
 
 // The entries in a backup that aren't here yet, apart from any that were removed here, or whose
@@ -109,8 +108,8 @@ pub fn new_entries(
   found
 }
 
-// Two rosters can't be combined, so the other's is taken only if there's none here. Returns the
-// names of any who were then left off it.
+// Two histories can't be combined, so the other's is taken only if nobody is on any roster here.
+// Returns the names of any who were then left off one of its rosters.
 pub fn take_in(edit own: Branch, other: Branch, today: Date) -> List<Text> {
   // A day that was marked ahead of time would later count as a zero, though nobody had kept it.
   claim every date: Date {
@@ -121,40 +120,69 @@ pub fn take_in(edit own: Branch, other: Branch, today: Date) -> List<Text> {
   claim every language in old own.languages { own.languages.has(language) }
   claim every language in other.languages { own.languages.has(language) }
   claim if are_distinct(old own.staff) { are_distinct(own.staff) }
-  claim if (old own.staff).is_empty() {
+  claim if (old own).history().everyone().is_empty() {
     every person in other.staff { own.staff.has(person) or result.has(person.name) }
   } else {
-    own.staff == old own.staff
+    own.history() == (old own).history()
   }
 
   // Nobody is made up.
   claim every person in own.staff { (old own.staff).has(person) or other.staff.has(person) }
 
   // Nobody is left off a roster that the form would have allowed.
-  claim if is_sound(other.staff) { result.is_empty() }
+  claim if is_sound(other.history()) { result.is_empty() }
 
   for language in other.languages { own.add_language(language) }
   for date in other.quiet_days {
     if date <= today { own.set_quiet(date, true) }
   }
 
-  if not own.staff.is_empty() { return [] }
+  if not own.history().everyone().is_empty() { return [] }
 
   var left_off = List<Text>()
-  for done, person in other.staff {
-    invariant every saved in own.staff { other.staff[..done].has(saved) }
+  History { staff, changes } = mended(other.history(), edit left_off)
+  for language in staff.flat_map(person => person.languages) { own.add_language(language) }
 
-    is_new = not own.staff.any(it => it.id == person.id)
-    if not (is_new and not is_blank(person.name) and own.save_person(person)) {
-      left_off.push(person.name)
-    }
-  }
-
+  (own.staff, own.changes) = (staff, changes)
   left_off
 }
 
-spec fn is_sound(staff: [Person]) -> Bool {
-  are_distinct(staff) and every person in staff { not unicode.trim(person.name).is_empty() }
+// A backup that was edited by hand may describe one person in two ways, and then the newest wins.
+// It may also have a change that alters nothing.
+fn mended(found: History, edit left_off: List<Text>) -> History {
+  staff = sound_part(found.staff, edit left_off)
+  var newest = Map.of(staff, person => (person.id, person)), changes = List<Change>()
+  for change in reverse found.changes {
+    described = change.before.map(it => it.described_as(newest.get_or_insert(it.id, it)))
+    var names = List<Text>()
+    before = sound_part(described, edit names)
+    left_off += names.filter(name => not left_off.has(name))
+    if not altered_days(before, changes.first()?.before else staff).is_empty() {
+      changes.insert(0, Change { ..change, before })
+    }
+  }
+
+  History { staff, changes }
+}
+
+// Leaves off anyone who has no name, or repeats an earlier person's name or id.
+fn sound_part(staff: [Person], edit left_off: List<Text>) -> List<Person> {
+  var kept = List<Person>()
+  for person in staff {
+    is_repeat = kept.any(it => it.id == person.id or is_same_name(it.name, person.name))
+    if is_repeat or is_blank(person.name) { left_off.push(person.name) } else { kept.push(person) }
+  }
+
+  kept
+}
+
+spec fn is_sound(found: History) -> Bool {
+  are_distinct(found.staff)
+    and (every change in found.changes { are_distinct(change.before) })
+    and every person in found.everyone() {
+      not unicode.trim(person.name).is_empty()
+        and every other in found.everyone() { other.id != person.id or other.name == person.name }
+    }
 }
 
 // What came of adding a backup that had `total` entries.

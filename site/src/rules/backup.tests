@@ -1,5 +1,5 @@
 import json
-import ./fixtures { asked, day, teller }
+import ./fixtures { asked, branch_with, day, history_of, teller }
 
 const today = day("2027-03-01")
 const mei = teller("Mei", ["Cantonese"], [(:monday, 9, 13)])
@@ -57,4 +57,42 @@ test "a backup as the page has always written it comes in whole" {
 
   expect left_off.is_empty() and json.encode(Book { branch: own, visits: added }) == text
   expect added["a"] == asked("2027-02-22 10:00", "Tamil", second: "Yorùbá", was_helped: true)
+}
+
+const ravi_leaves = history_of([mei, ravi], [("2027-02-01", [mei])])
+
+test "a backup's history comes in whole, unless somebody is on a past roster here" {
+  var own = Branch()
+  expect take_in(edit own, branch_with(ravi_leaves), today).is_empty()
+  expect own.history() == ravi_leaves
+
+  all_gone = history_of([mei], [("2027-01-04", [])])
+  own = branch_with(all_gone)
+  _ = take_in(edit own, branch_with(ravi_leaves), today)
+  expect own.history() == all_gone
+}
+
+test "a backup's past rosters lose their blank languages, and take the known spellings" {
+  leaver = Person { ..ravi, languages: [" ", "TAMIL"] }
+  branch = branch_with(history_of([mei, leaver], [("2027-02-01", [mei])]))
+  found = respelled(without_blanks(Book { branch, visits: Map() }), ["Tamil"])
+  expect found.branch.history() == ravi_leaves
+}
+
+test "a history that was edited by hand comes in as one that the forms could have made" {
+  old_mei = Person { ..mei, name: "May", languages: [] }
+  twin = teller("RAVI", [], [(:friday, 9, 13)])
+  var own = Branch()
+  left_off = take_in(
+    edit own,
+    branch_with(History {
+      staff: [mei],
+      changes: [
+        Change { start: day("2027-01-04"), before: [mei, ravi, twin] },
+        Change { start: day("2027-02-01"), before: [old_mei, ravi, twin] },
+      ],
+    }),
+    today,
+  )
+  expect own.history() == ravi_leaves and left_off == ["RAVI"]
 }

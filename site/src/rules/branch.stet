@@ -112,7 +112,7 @@ pub fn Branch.set_quiet(edit self, date: Date, is_quiet: Bool) {
 
 pub fn languages_in_use(branch: Branch, visits: [Visit]) -> List<Language> {
   claim every language in branch.languages { result.has(language) }
-  claim every person in branch.staff {
+  claim every person in branch.history().everyone() {
     every language in person.languages { result.has(language) }
   }
 
@@ -121,7 +121,7 @@ pub fn languages_in_use(branch: Branch, visits: [Visit]) -> List<Language> {
   }
 
   var found = branch.languages
-  for language in branch.staff.flat_map(it => it.languages)
+  for language in branch.history().everyone().flat_map(it => it.languages)
       + visits.flat_map(it => it.languages()) {
     if not found.has(language) { found.push(language) }
   }

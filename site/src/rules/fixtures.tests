@@ -1,5 +1,6 @@
 // Short ways to write the values that tests need.
 import time { Date, TimeOfDay }
+import ./branch { Branch }
 import ./history { History }
 import ./roster { Person, Shift }
 import ./tally { Period, Tally }
@@ -38,6 +39,10 @@ pub fn history_of(first: [Person], changes: [(Str, List<Person>)]) -> History {
   for (start, after) in changes { made.change(day(start), after) }
 
   made
+}
+
+pub fn branch_with(rosters: History) -> Branch {
+  Branch { ..Branch(), staff: rosters.staff, changes: rosters.changes }
 }
 
 pub fn tally_of(visits: [Visit], quiet: [Str] = []) -> Tally {

@@ -40,6 +40,14 @@ pub fn History.roster_on(self, date: Date) -> [Person] {
 // Whether the visit was covered "as worked", by the roster of its own day.
 pub fn History.covered(self, visit: Visit) -> Bool { is_covered(visit, @roster_on(visit.date)) }
 
+// A person is here once for each roster that they're on.
+pub fn History.everyone(self) -> List<Person> { @changes.flat_map(it => it.before) + @staff }
+
+pub fn History.map_people(self, revise: pure fn(Person) -> Person) -> History {
+  changes = @changes.map(it => Change { ..it, before: it.before.map(revise) })
+  History { staff: @staff.map(revise), changes }
+}
+
 pub fn History.latest_start(self) -> Date? { @changes.last()?.start }
 
 // The day that a form offers for a new change.

@@ -13,6 +13,11 @@ pub data Person { key id: Text, name: Text, languages: List<Language>, week: [Sh
 
 pub Person is Json
 
+// The same shifts, under the other's name and languages.
+pub fn Person.described_as(self, other: Person) -> Person {
+  Person { ..self, name: other.name, languages: other.languages }
+}
+
 pub fn Person.shift_on(self, day: Weekday) -> Shift? { @week[Int(day)] }
 
 // A shift without its pin.

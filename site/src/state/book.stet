@@ -79,7 +79,7 @@ fn may_save_branch() -> Bool {
   if not @saved_branch.is_unreadable { return true }
   await dialog.confirm(
     "Replace the roster that can't be read?",
-    "This change saves the roster as this page has it. Any other staff, shifts, language buttons and quiet days in the saved one will be lost. The entries stay.",
+    "This change saves the roster as this page has it. Any other staff, shifts, past rosters, language buttons and quiet days in the saved one will be lost. The entries stay.",
     accept: "Replace it",
     is_destructive: true,
   )
@@ -227,7 +227,8 @@ pub fn add_backup(opened: Book) -> Receipt? {
   removed = found.visits.count((id, _) => @removed_ids.has(id))
   added = new_entries(@own_entries, @removed_ids, found.visits, today, now)
   for id, visit in added { @saved_visits.set(id, visit) }
-  is_roster_unused = not found.branch.staff.is_empty() and not @saved_branch.value.staff.is_empty()
+  is_roster_unused = not found.branch.history().everyone().is_empty()
+    and not @saved_branch.value.history().everyone().is_empty()
   left_off = save_branch(it => take_in(edit it, found.branch, today))
   Receipt {
     total: opened.visits.size,
