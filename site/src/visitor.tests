@@ -3,7 +3,7 @@
 import json
 import test_tabs { BrowserTab, css, open_tab }
 import ./rules/branch { Branch }
-import ./rules/fixtures { asked, day, teller }
+import ./rules/fixtures { asked, branch_with, day, history_of, teller }
 import ./rules/roster { Person }
 import ./rules/visits { Visit }
 
@@ -86,3 +86,26 @@ pub const either_order = [
   asked("2027-02-16 10:00", "Punjabi", second: "Urdu"),
   asked("2027-02-23 10:00", "Punjabi", second: "Urdu"),
 ]
+
+// Exchanging Mei's and Ravi's Tuesdays gains the six afternoons, and loses the morning.
+pub const tuesday_visits = [
+  asked("2027-01-05 14:00", "Tamil"),
+  asked("2027-01-12 14:00", "Tamil"),
+  asked("2027-01-19 14:00", "Tamil"),
+  asked("2027-02-02 14:00", "Tamil", was_helped: true),
+  asked("2027-02-16 14:00", "Urdu", second: "Tamil", was_helped: true),
+  asked("2027-02-16 15:00", "Tamil"),
+  asked("2027-02-23 10:00", "Tamil"),
+]
+
+// Those entries, with that swap already in the roster.
+pub fn open_swapped_from(start: Str, screen: Str) -> BrowserTab {
+  after: List<Person> = [
+    teller("Mei", ["Cantonese", "Mandarin"], [(:monday, 9, 17), (:tuesday, 9, 13)]),
+    teller("Ravi", ["Tamil"], [(:tuesday, 13, 17), (:friday, 9, 15)]),
+  ]
+  tab = open_small_branch(screen, visits: tuesday_visits)
+  branch = branch_with(history_of(small_branch.staff, [(start, after)]))
+  tab.store(:unsent, "branch", json.encode(branch))
+  tab
+}

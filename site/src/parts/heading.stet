@@ -1,4 +1,7 @@
+import locale
+import ../state/book
 import ../state/findings
+import ../state/wall_clock
 
 // The top of a screen whose figures depend on how many weeks are looked at.
 pub view PeriodHeading(title: Str, children: view()) {
@@ -12,4 +15,13 @@ pub view PeriodHeading(title: Str, children: view()) {
       }
     </div>
   </header>
+}
+
+// For whatever goes by the latest roster. `subject` begins the sentence, as in "These swaps go".
+pub view NotStarted(subject: Str) {
+  if book.rosters.latest_start() is some(start) and start > wall_clock.today {
+    <p class="alert not-started">
+      "{subject} by the latest roster, which hasn't started yet. It starts on {locale.date(start)}."
+    </p>
+  }
 }

@@ -17,7 +17,7 @@ pub view Safekeeping() {
       if book.is_example { " The made-up branch can't be backed up." }
     </p>
     <div class="stack" style.gap="0.5rem">
-      <button on.click={download(spreadsheet_of(book.entries.values()), "csv")}>
+      <button on.click={download(spreadsheet_of(book.entries.values(), book.rosters), "csv")}>
         "Download a spreadsheet"
       </button>
       if not book.is_example { <Backups/> }

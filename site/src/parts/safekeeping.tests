@@ -5,7 +5,8 @@ import ../rules/fixtures { asked, branch_with, day, history_of, teller }
 import ../rules/roster { Person }
 import ../rules/visits { Language, Visit }
 import ../visitor {
-  add_backup, either_order, open_empty_branch, open_small_branch, open_with_only, saved_branch,
+  add_backup, either_order, open_empty_branch, open_small_branch, open_swapped_from, open_with_only,
+  saved_branch,
 }
 
 with test_tabs
@@ -167,7 +168,7 @@ test "the spreadsheet has one row for each visit, oldest first" {
   tab = open_small_branch("records")
   tab.click("Download a spreadsheet")
   text = tab.downloads()[0].text().replace(`"`, "")
-  expect text.lines().size == 12 and text.lines()[2] == "2027-02-02,10:00:00,Urdu,Tamil,yes"
+  expect text.lines().size == 12 and text.lines()[2] == "2027-02-02,10:00:00,Urdu,Tamil,yes,yes"
 }
 
 test "a backup leaves out an entry that was corrected, until everything is erased" {
@@ -323,4 +324,15 @@ test "a backup restores a history in which everyone has left, and never replaces
 
   add_book(tab, Branch { ..Branch(), staff: [teller("Sam", [], [])] }, [])
   expect saved_branch(tab) == all_gone
+}
+
+test "the spreadsheet's last column says whether each visit was covered as worked" {
+  tab = open_swapped_from("2027-02-01", "records")
+  tab.click("Download a spreadsheet")
+  lines = tab.downloads()[0]
+    .text()
+    .replace(`"`, "")
+    .lines()
+    .map(line => Text(line.cut_last(',').1 else ""))
+  expect lines == ["Covered", "no", "no", "no", "yes", "yes", "yes", "no"]
 }

@@ -41,8 +41,8 @@ test "a backup can't mark a day as kept before it has come" {
 }
 
 test "a spreadsheet is marked as UTF-8, and a language in it is never a formula" {
-  expect spreadsheet_of([asked("2027-02-22 10:00", "=1+1")]).replace(`"`, "")
-    == "\u{feff}Date,Time,Language,Second language,Helped\r\n2027-02-22,10:00:00,'=1+1,,no\r\n"
+  expect spreadsheet_of([asked("2027-02-22 10:00", "=1+1")], History { staff: [] }).replace(`"`, "")
+    == "\u{feff}Date,Time,Language,Second language,Helped,Covered\r\n2027-02-22,10:00:00,'=1+1,,no,no\r\n"
 }
 
 test "a backup as the page has always written it comes in whole" {

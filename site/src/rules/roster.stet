@@ -64,20 +64,6 @@ pub fn count_covered(visits: [Visit], staff: [Person]) -> Int {
   visits.count(visit => is_covered(visit, staff))
 }
 
-// The visits on which the roster and the entry disagree. No swap explains these.
-pub data Surprises { covered_but_not_helped: Size, uncovered_but_helped: Size }
-
-pub fn surprises_in(visits: [Visit], staff: [Person]) -> Surprises {
-  spec as_planned = visits.count(visit => is_covered(visit, staff) and visit.was_helped)
-  claim result.covered_but_not_helped == count_covered(visits, staff) - as_planned
-  claim result.uncovered_but_helped == visits.count(visit => visit.was_helped) - as_planned
-
-  Surprises {
-    covered_but_not_helped: visits.count(it => is_covered(it, staff) and not it.was_helped),
-    uncovered_but_helped: visits.count(it => not is_covered(it, staff) and it.was_helped),
-  }
-}
-
 pub data NextShift { name: Text, day: Weekday, days_ahead: Int, from: Minute }
 
 // The next shift to begin for anyone who speaks the language, up to a week from now.

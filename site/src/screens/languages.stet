@@ -4,7 +4,7 @@ import icons { Icon }
 import locale
 import extra/data_table
 import widgets/tooltips
-import ../parts/heading { PeriodHeading }
+import ../parts/heading { NotStarted, PeriodHeading }
 import ../rules/tally { Average }
 import ../rules/trend { Trend }
 import ../rules/week { Weekday }
@@ -39,6 +39,7 @@ pub view Languages() {
   <PeriodHeading title="What's regular, and what's growing">
     "Each visit counts once, under the language that was asked for first."
   </PeriodHeading>
+  <NotStarted subject="The speakers and the uncovered visits go"/>
   <div class="panel">
     <data_table.Table
       table={@table}

@@ -1,10 +1,11 @@
 // The recent requests, laid over the weekly roster.
 import ../parts/day_chart { DayChart, Legend }
-import ../parts/heading { PeriodHeading }
+import ../parts/heading { NotStarted, PeriodHeading }
 import ../parts/headlines { Headlines }
+import ../rules/as_worked { count_as_worked, surprises_in }
 import ../rules/chart { Scale }
 import ../rules/focus { Focus, is_shown }
-import ../rules/roster { count_covered, surprises_in }
+import ../rules/roster { count_covered }
 import ../rules/visits { busiest_languages }
 import ../rules/week { Weekday }
 import ../rules/wording { average_text, span_text }
@@ -24,16 +25,22 @@ live chosen: Focus? = if @wanted is some(focus)
 pub view Overview() {
   live total = findings.recent.visits.size
   live covered = count_covered(findings.recent.visits, book.staff)
+  live as_worked = count_as_worked(findings.recent.visits, book.rosters)
+  live has_changes = not book.rosters.changes.is_empty()
   live days = findings.recent.days.size.with_noun("tallied day", "tallied days")
 
   <PeriodHeading title="Who asked, and who was on">
     "{@total.with_noun("visit", "visits")} on {@days}. "
-    "The roster covers {@covered.with_commas()} and leaves "
+    "The {if @has_changes { "latest roster" } else { "roster" }} covers {@covered.with_commas()} and leaves "
     <strong class.is-uncovered={@covered < @total}>
       "{(@total - @covered).with_commas()} uncovered"
     </strong>
     "."
+    if @has_changes {
+      " As worked: {@as_worked.with_commas()} covered and {(@total - @as_worked).with_commas()} uncovered."
+    }
   </PeriodHeading>
+  <NotStarted subject="The marks, the gaps and the best swap go"/>
   <Headlines/>
   <div class="heading" id="week">
     <h2>"{findings.weeks} weeks, laid over the roster"</h2>
@@ -100,6 +107,7 @@ view Days() {
 
 view Gaps() {
   <h2 id="gaps">"Gaps that keep coming back"</h2>
+  <NotStarted subject="These gaps go"/>
   <ul class="gaps">
     for gap in findings.gaps key (gap.languages, gap.weekday) {
       <li class="panel">
@@ -135,14 +143,15 @@ view Gaps() {
 }
 
 view Footnote() {
-  live surprises = surprises_in(findings.recent.visits, book.staff)
+  live surprises = surprises_in(findings.recent.visits, book.rosters)
 
   missed = @surprises.covered_but_not_helped.with_noun("covered visit", "covered visits")
   managed = @surprises.uncovered_but_helped.with_noun("uncovered visit", "uncovered visits")
 
   <p class="footnote">
-    "A visit is covered if today's roster has someone on at that time who speaks either of its languages. "
-    "By the entries themselves, {missed} got no help, and {managed} got help anyway. "
+    "A visit is covered if the latest roster has someone on at that time who speaks either of its languages. "
+    "It was covered as worked if the roster of its own day does. "
+    "As worked, and by the entries themselves, {missed} got no help, and {managed} got help anyway. "
     "Days when nobody kept the tally are left out of the averages."
   </p>
 }

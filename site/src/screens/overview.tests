@@ -1,6 +1,8 @@
 import test_tabs { css }
 import ../rules/fixtures { asked }
-import ../visitor { either_order, open_empty_branch, open_small_branch, open_with_only }
+import ../visitor {
+  either_order, open_empty_branch, open_small_branch, open_swapped_from, open_with_only,
+}
 
 with test_tabs
 
@@ -167,4 +169,25 @@ test "a gap whose language only ever comes second can be chosen" {
   tab.click("Tamil on Tuesdays")
   expect tab.count(css(".pile .dot")) == 3
     and tab.texts(css(".marked")) == ["Ravi Tamil", "Ravi Tamil"]
+}
+
+test "after a change, the marks go by the latest roster, and the footnote is as worked" {
+  tab = open_swapped_from("2027-02-01", "week")
+  expect tab.texts(css("hgroup p")) == [
+    "7 visits on 6 tallied days. The latest roster covers 6 and leaves 1 uncovered. As worked: 3 covered and 4 uncovered.",
+  ]
+  expect (tab.count(css(".pile .covered")), tab.count(css(".pile .uncovered"))) == (6, 1)
+  expect tab.has_text(css(".footnote"), ", 1 covered visit got no help, and 0 uncovered visits got")
+}
+
+test "each screen that goes by the latest roster says so, until the day that it starts" {
+  set_time_limit(120s)
+  start = each("2027-03-01", "2027-03-02")
+  tab = open_swapped_from(start, "week")
+  for screen in ["Week", "Languages", "Swaps", "Roster"] {
+    tab.click(screen)
+    expect tab.has_text(css("main"), "which hasn't started yet. It starts on Mar 2, 2027.")
+      == (start == "2027-03-02")
+    expect tab.count(css(".not-started")) == Int(start == "2027-03-02")
+  }
 }

@@ -3,6 +3,7 @@ import fields
 import icons { Icon }
 import page
 import extra/data_table
+import ../parts/heading { NotStarted }
 import ../parts/language_field { LanguageField }
 import ../parts/person_dialog { PersonDialog }
 import ../rules/roster { Person, Shift }
@@ -34,6 +35,7 @@ pub view Staff() {
       <Icon name={icons.plus}/>"Add a person"
     </button>
   </header>
+  <NotStarted subject="These shifts go"/>
   <div class="panel">
     <data_table.Table
       table={@table}

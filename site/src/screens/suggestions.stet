@@ -1,5 +1,5 @@
 // The swaps that would have helped, and a replay of the one that's chosen.
-import ../parts/heading { PeriodHeading }
+import ../parts/heading { NotStarted, PeriodHeading }
 import ../parts/swap_detail { SwapDetail }
 import ../rules/replay { Replay }
 import ../rules/roster { count_covered }
@@ -28,6 +28,7 @@ pub view Suggestions() {
     "The last {findings.weeks} weeks, replayed with each pair of shifts exchanged. "
     "Each swap is tried alone, so their benefits don't add up."
   </PeriodHeading>
+  <NotStarted subject="These swaps go"/>
   if findings.replays.is_empty() {
     <NoSwaps/>
     return

@@ -45,7 +45,9 @@ pub live entries: Map<Text, Visit> = if @sample is some(shown) {
   @own_entries
 }
 
+// `staff` is the latest of the `rosters`.
 pub live staff = @setup.staff
+pub live rosters = @setup.history()
 
 // An Undo is withdrawn on the way in and out, or it would be applied to the wrong branch.
 pub fn open_example() {
