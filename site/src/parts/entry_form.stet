@@ -1,7 +1,8 @@
 // The rest of an entry, once its language is picked: a second language, the time and the outcome.
 import icons { Icon }
+import locale
 import time { Date, TimeOfDay }
-import ../rules/roster { next_speaker }
+import ../rules/as_worked { next_speaker }
 import ../rules/visits { Language, Visit }
 import ../rules/week { Minute, has_come, minute_of, weekday_of }
 import ../rules/wording { clock_text }
@@ -109,23 +110,28 @@ pub view EntryForm(language: Language?, on.recorded) {
 // What to tell the customer: whom to see, or when to come back.
 view WhoCanHelp(language: Str) {
   live today = weekday_of(wall_clock.today)
-  live speakers = book.staff.filter(person => person.speaks(language))
+  live speakers = book.rosters.roster_on(wall_clock.today).filter(person => person.speaks(language))
+  live staying = book.staff.filter(person => person.speaks(language))
   live on_now = @speakers.filter(person => person.is_on(@today, wall_clock.minute))
 
   <p class="advice" class.found={not @on_now.is_empty()} role="status">
     if not @on_now.is_empty() {
       "On now for {language}: {@on_now.map(person => person.name).join(", ")}."
-    } else if next_speaker(book.staff, language, @today, wall_clock.minute) is some(next) {
-      day = match next.days_ahead {
+    } else if next_speaker(book.rosters, language, wall_clock.today, wall_clock.minute) is some(next) {
+      day = match time.days_between(wall_clock.today, next.date) {
         0 => "today"
         1 => "tomorrow"
-        7 => "next {next.day.label}"
-        else => "on {next.day.label}"
+        2..=6 => "on {weekday_of(next.date).label}"
+        7 => "next {@today.label}"
+        else => "on {locale.date(next.date, :full)}"
       }
       "Nobody on now speaks {language}. {next.name} is in {day} at {clock_text(next.from)}."
+    } else if not @staying.is_empty() {
+      names = @staying.map(person => person.name).join(", ")
+      "On the roster for {language}, but with no shifts: {names}."
     } else if not @speakers.is_empty() {
       names = @speakers.map(person => person.name).join(", ")
-      "On the roster for {language}, but with no shifts: {names}."
+      "On the roster for {language}, but leaving before their next shift: {names}."
     } else {
       "Nobody on the roster speaks {language}."
     }

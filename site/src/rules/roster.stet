@@ -63,21 +63,3 @@ pub fn count_covered(visits: [Visit], staff: [Person]) -> Int {
 
   visits.count(visit => is_covered(visit, staff))
 }
-
-pub data NextShift { name: Text, day: Weekday, days_ahead: Int, from: Minute }
-
-// The next shift to begin for anyone who speaks the language, up to a week from now.
-pub fn next_speaker(staff: [Person], language: Str, today: Weekday, now: Minute) -> NextShift? {
-  var coming = List<NextShift>()
-  for days_ahead in 0..=7 {
-    day = Weekday.all[(Int(today) + days_ahead) % 7]
-    for person in staff {
-      shift = person.shift_on(day) else continue
-      if person.speaks(language) and (days_ahead > 0 or shift.from > now) {
-        coming.push(NextShift { name: person.name, day, days_ahead, from: shift.from })
-      }
-    }
-  }
-
-  coming.min_by(next => (next.days_ahead, next.from))
-}

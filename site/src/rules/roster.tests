@@ -1,5 +1,5 @@
 // January 4, 2027 is a Monday.
-import ./fixtures { asked, at, teller }
+import ./fixtures { asked, teller }
 
 const tellers = [
   teller("Mei", ["Cantonese", "Mandarin"], [(:monday, 9, 13), (:thursday, 12, 17)]),
@@ -21,13 +21,4 @@ test "a visit needs a speaker on its own weekday" {
 test "either language will do, and both together still cover one visit" {
   expect is_covered(asked("2027-01-04 15:00", "Cantonese", second: "Mandarin"), tellers)
   expect count_covered([asked("2027-01-04 12:00", "Cantonese", second: "Mandarin")], tellers) == 1
-}
-
-test "the next speaker may be in today, later in the week or next week" {
-  expect next_speaker(tellers, "Mandarin", :monday, at("10:00"))
-    == NextShift { name: "Jun", day: :monday, days_ahead: 0, from: at("11:00") }
-  expect next_speaker(tellers, "Cantonese", :monday, at("14:00"))?.day == :thursday
-  expect next_speaker(tellers, "Mandarin", :friday, at("14:00"))?.name == "Mei"
-  expect next_speaker(tellers[1..], "Mandarin", :monday, at("18:00"))?.days_ahead == 7
-  expect next_speaker(tellers, "Tamil", :monday, at("10:00")) is none
 }

@@ -1,5 +1,6 @@
+import json
 import test_tabs { css, open_blank_tab, open_tab, wait }
-import ../rules/fixtures { asked, teller }
+import ../rules/fixtures { asked, branch_with, history_of, teller }
 import ../rules/week { Weekday }
 import ../visitor { open_empty_branch, open_small_branch }
 
@@ -183,4 +184,28 @@ test "a blank language that's already in a tally still opens, and can't be given
   expect tab.count(entries) == 1
   tab.click("Another language")
   expect tab.is_disabled("Add")
+}
+
+test "the counter goes by each day's own roster" {
+  set_time_limit(120s)
+  tab = open_small_branch("counter")
+  rosters = history_of(
+    [
+      teller("Mei", ["Mandarin"], [(:monday, 9, 17)]),
+      teller("Ravi", ["Tamil"], [(:tuesday, 9, 13)]),
+    ],
+    [
+      ("2027-03-02", [teller("Amal", ["Arabic"], [(:monday, 9, 17)])]),
+      ("2027-03-08", [teller("Amal", ["Arabic"], [(:tuesday, 10, 17)])]),
+    ],
+  )
+  tab.store(:unsent, "branch", json.encode(branch_with(rosters)))
+  for (language, advice) in [
+    ("Mandarin", "On now for Mandarin: Mei."),
+    ("Tamil", "On the roster for Tamil, but leaving before their next shift: Ravi."),
+    ("Arabic", "Nobody on now speaks Arabic. Amal is in on Tuesday, March 9, 2027 at 10 am."),
+  ] {
+    tab.click(language)
+    expect tab.texts(css(".advice")) == [advice]
+  }
 }
