@@ -109,3 +109,10 @@ pub fn open_swapped_from(start: Str, screen: Str) -> BrowserTab {
   tab.store(:unsent, "branch", json.encode(branch))
   tab
 }
+
+// Puts in the swap that's showing on the Swaps screen.
+pub fn swap_from(tab: BrowserTab, start: Str) {
+  for step in ["Swaps", "Put it in the roster"] { tab.click(step) }
+  tab.type("Starting day", start)
+  tab.click("Swap their shifts")
+}

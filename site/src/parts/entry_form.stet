@@ -117,7 +117,8 @@ view WhoCanHelp(language: Str) {
   <p class="advice" class.found={not @on_now.is_empty()} role="status">
     if not @on_now.is_empty() {
       "On now for {language}: {@on_now.map(person => person.name).join(", ")}."
-    } else if next_speaker(book.rosters, language, wall_clock.today, wall_clock.minute) is some(next) {
+    } else if next_speaker(book.rosters, language, wall_clock.today, wall_clock.minute)
+        is some(next) {
       day = match time.days_between(wall_clock.today, next.date) {
         0 => "today"
         1 => "tomorrow"

@@ -1,5 +1,4 @@
 // One swap: who moves, what it gains and loses, and its days drawn before and after.
-import widgets/dialog
 import ../rules/chart { Scale }
 import ../rules/replay { Replay, outcome_of }
 import ../rules/roster { Person, count_covered }
@@ -11,7 +10,7 @@ import ../state/book
 import ../state/findings
 import ./day_chart { DayChart, Legend }
 
-pub view SwapDetail(found: Replay) {
+pub view SwapDetail(found: Replay, on.adopt) {
   live visits = findings.recent.visits
   live after = swapped(book.staff, found.swap)
   live gained = @visits.filter(visit => outcome_of(visit, book.staff, @after) == :gained)
@@ -22,7 +21,7 @@ pub view SwapDetail(found: Replay) {
   <article class="panel stack">
     <header class="heading">
       <h2 id="swap-title">"If {swap.names(book.staff)} had swapped"</h2>
-      <button class="primary" on.click={await adopt(swap)}>"Put it in the roster"</button>
+      <button class="primary" on.click={on.adopt()}>"Put it in the roster"</button>
     </header>
     <ul class="moves">
       <Move
@@ -58,19 +57,6 @@ pub view SwapDetail(found: Replay) {
       "Of the {found.gained} newly covered, {@gained.count(visit => not visit.was_helped)} went without help at the time."
     </p>
   </article>
-}
-
-// The question also keeps a double click from taking the next best swap too.
-fn adopt(swap: Swap) {
-  before = copy book.staff
-  detail = "The weekly roster will change, and the other swaps will be worked out again."
-  if await dialog.confirm(
-    "Have {swap.names(before)} agreed?",
-    detail: detail,
-    accept: "Swap their shifts",
-  ) {
-    await book.change_staff(before, swapped(before, swap), "{swap.names(before)} have swapped.")
-  }
 }
 
 view Move(before: Person, after: Person, gives: Weekday, takes: Weekday) {

@@ -88,14 +88,14 @@ pub fn Branch.save_person(edit self, person: Person) -> Bool {
   true
 }
 
-// Returns false if the staff are no longer `before`, as when another tab has changed them.
-pub fn Branch.replace_staff(edit self, before: [Person], after: [Person]) -> Bool {
-  claim result == (old @staff == before)
-  claim if result { @staff == after } else { identical(self, old self) }
-  claim identical(self, Branch { ..old self, staff: @staff })
+// Returns false if the rosters are no longer `before`, as when another tab has changed them.
+pub fn Branch.replace_history(edit self, before: History, after: History) -> Bool {
+  claim result == ((old self).history() == before)
+  claim if result { @history() == after } else { identical(self, old self) }
+  claim identical(self, Branch { ..old self, staff: @staff, changes: @changes })
 
-  if @staff != before { return false }
-  @staff = after
+  if @history() != before { return false }
+  (@staff, @changes) = (after.staff, after.changes)
   true
 }
 

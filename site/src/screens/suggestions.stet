@@ -1,6 +1,7 @@
 // The swaps that would have helped, and a replay of the one that's chosen.
 import ../parts/heading { NotStarted, PeriodHeading }
 import ../parts/swap_detail { SwapDetail }
+import ../parts/swap_dialog { Proposal, SwapDialog }
 import ../rules/replay { Replay }
 import ../rules/roster { count_covered }
 import ../rules/swaps { Swap, keeps_weekly_hours }
@@ -13,6 +14,7 @@ pub view Suggestions() {
   var wanted: Swap? = none
   var keeps_hours = false
   var limit = batch_size
+  var proposed: Proposal? = none
 
   live matching =
     findings.replays.filter(it => not @keeps_hours or keeps_weekly_hours(it.swap, book.staff))
@@ -29,6 +31,9 @@ pub view Suggestions() {
     "Each swap is tried alone, so their benefits don't add up."
   </PeriodHeading>
   <NotStarted subject="These swaps go"/>
+  if @proposed is some(proposal) {
+    <SwapDialog proposal={proposal} on.close={@proposed = none}/>
+  }
   if findings.replays.is_empty() {
     <NoSwaps/>
     return
@@ -60,7 +65,10 @@ pub view Suggestions() {
       }
     </div>
     if @chosen is some(found) {
-      <SwapDetail found={found}/>
+      <SwapDetail
+        found={found}
+        on.adopt={@proposed = Proposal { swap: found.swap, rosters: book.rosters }}
+      />
     } else {
       <p class="panel empty">"Every swap that helps would change someone's weekly hours."</p>
     }

@@ -2,8 +2,10 @@
 // and loses an Urdu or Tamil morning and a Cantonese afternoon. Exchanging Mei's Monday for Ravi's
 // Friday gains two Mandarin visits, and loses a Cantonese one.
 import test_tabs { css, open_tab }
-import ../rules/fixtures { asked, teller }
-import ../visitor { open_empty_branch, open_small_branch }
+import ../rules/fixtures { asked, day, teller }
+import ../visitor {
+  open_empty_branch, open_small_branch, open_with_only, saved_branch, swap_from, tuesday_visits,
+}
 
 with test_tabs
 
@@ -127,4 +129,58 @@ test "every helpful swap can be reached, six at a time" {
   tab.click("Show more of the 7")
   expect tab.texts(css(".choices li b")) == others.map(it => "{it.name} and Mei")
   expect not tab.is_visible("Show more of the 7")
+}
+
+test "a swap that's agreed for next week leaves the past, and this week, as they were" {
+  set_time_limit(120s)
+  tab = open_with_only(tuesday_visits, "swaps")
+  expect tab.texts(choices) == ["+5 Mei and Ravi Tue · gains 6, loses 1"]
+  swap_from(tab, "2027-03-08")
+  expect tab.count(choices) == 0
+  expect tab.is_visible(
+    "These swaps go by the latest roster, which hasn't started yet. It starts on Mar 8, 2027."
+  )
+  tab.click("Week")
+  expect tab.has_text(css("hgroup"), "As worked: 1 covered and 6 uncovered.")
+  for step in ["Counter", "Tamil"] { tab.click(step) }
+  expect tab.is_visible("Nobody on now speaks Tamil. Ravi is in tomorrow at 9 am.")
+
+  tab.click("Undo")
+  expect saved_branch(tab).changes.is_empty()
+  for step in ["Swaps", "Put it in the roster"] { tab.click(step) }
+  expect tab.value("Starting day") == "2027-03-02"
+  for step in ["Swap their shifts", "Counter", "Tamil"] { tab.click(step) }
+  expect tab.is_visible("Nobody on now speaks Tamil. Ravi is in tomorrow at 1 pm.")
+}
+
+test "a second swap can't start before the first, joins it on the same day, and is undone alone" {
+  set_time_limit(120s)
+  tab = open_small_branch("swaps")
+  swap_from(tab, "2027-03-08")
+  first = saved_branch(tab)
+  tab.click("Put it in the roster")
+  expect tab.value("Starting day") == "2027-03-08"
+  for (typed, problem) in [
+    ("", "Give a starting day."),
+    ("2027-03-07", "This can't start before the latest change, whose starting day is Mar 8, 2027."),
+  ] {
+    tab.type("Starting day", typed)
+    tab.click("Swap their shifts")
+    expect tab.is_visible(problem) and saved_branch(tab) == first
+  }
+
+  tab.type("Starting day", "2027-03-08")
+  tab.click("Swap their shifts")
+  expect saved_branch(tab).staff != first.staff and saved_branch(tab).changes == first.changes
+  expect first.changes.map(it => it.start) == [day("2027-03-08")]
+  tab.click("Undo")
+  expect saved_branch(tab) == first
+}
+
+test "the made-up branch's best swap doesn't rewrite which covered visits got no help" {
+  set_time_limit(120s)
+  tab = open_tab("/")
+  footnote = tab.texts(css(".footnote"))
+  for step in ["Swaps", "Put it in the roster", "Swap their shifts", "Week"] { tab.click(step) }
+  expect tab.is_visible("Undo") and tab.texts(css(".footnote")) == footnote
 }

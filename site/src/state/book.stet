@@ -10,6 +10,7 @@ import widgets/toasts
 import ../rules/backup { Receipt, new_entries, respelled, take_in, without_blanks }
 import ../rules/branch { Book, Branch, languages_in_use }
 import ../rules/example { example_book }
+import ../rules/history { History }
 import ../rules/person_draft { with_edits }
 import ../rules/roster { Person }
 import ../rules/spelling { Speller, is_blank, read_language }
@@ -125,7 +126,7 @@ action remove_own_entry(id: Text) {
 }
 
 // How to take a change back.
-type Undo = drop_visit(Text) | put_visit(Text, Visit) | replace_staff(List<Person>, List<Person>)
+type Undo = drop_visit(Text) | put_visit(Text, Visit) | replace_rosters(History, History)
 
 // Only the latest change is on offer.
 action offer_undo(message: Text, undo: Undo) {
@@ -135,9 +136,9 @@ action offer_undo(message: Text, undo: Undo) {
   match undo {
     :drop_visit(id) => drop_visit(id)
     :put_visit(id, visit) => put_visit(id, visit)
-    :replace_staff(before, after) => {
-      speller = speller_for(after.flat_map(person => person.languages))
-      _ = await replace_staff(before, after.map(person => speller.person(person)))
+    :replace_rosters(before, after) => {
+      speller = speller_for(after.everyone().flat_map(person => person.languages))
+      _ = await replace_rosters(before, after.map_people(person => speller.person(person)))
     }
   }
 }
@@ -194,15 +195,27 @@ pub fn save_person(opened: Person, typed: Person) -> Bool? {
 
 pub fn remove_person(person: Person) {
   others = @staff.filter(other => other.id != person.id)
-  await change_staff(copy @staff, others, "Took {person.name} off the roster.")
+  await change_staff(
+    copy @rosters,
+    @rosters.latest_start(),
+    others,
+    "Took {person.name} off the roster.",
+  )
 }
 
-pub fn change_staff(before: [Person], after: [Person], message: Str) {
-  if await replace_staff(before, after) { offer_undo(message, :replace_staff(after, before)) }
+// Makes `after` the roster from `start` on, if the rosters are still as they were `before`.
+pub fn change_staff(before: History, start: Date?, after: [Person], message: Str) {
+  require before.may_start(start)
+
+  var changed = before
+  changed.change(start, after)
+  if await replace_rosters(before, changed) {
+    offer_undo(message, :replace_rosters(changed, before))
+  }
 }
 
-fn replace_staff(before: [Person], after: [Person]) -> Bool {
-  was_replaced = (await change_branch(it => it.replace_staff(before, after))) else return false
+fn replace_rosters(before: History, after: History) -> Bool {
+  was_replaced = (await change_branch(it => it.replace_history(before, after))) else return false
   if not was_replaced {
     toasts.show("The roster has changed since then, so it was left as it is.", kind: :warning)
   }

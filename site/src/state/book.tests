@@ -99,7 +99,7 @@ test "every change to a damaged roster asks, even if it's unheard of, and Cancel
 
   expect tab.stored(:unsent, "branch") == "nonsense" and tab.is_visible(question)
 
-  tab.click(css("dialog[role=alertdialog]:not(.person) button", text: answer))
+  tab.click(css("dialog.confirm button", text: answer))
   is_kept = answer == "Cancel"
   expect (tab.stored(:unsent, "branch") == "nonsense") == is_kept
   expect tab.has_text(css("main"), warning) == is_kept
