@@ -1,29 +1,56 @@
 // The form for one person's name, languages and shifts.
+import time { Date }
 import widgets/dialog
-import ../rules/person_draft { DayDraft, PersonDraft }
+import ../rules/person_draft { DayDraft, Mistake, PersonDraft }
 import ../rules/roster { Person }
 import ../rules/week { Weekday }
 import ../state/book
+import ../state/wall_clock
 import ./language_field { LanguageField }
+import ./start_field { StartField, no_start, too_early_text }
 
 pub view PersonDialog(person: Person, on.close) {
   var draft = PersonDraft(person)
   var problem: Text? = none
+  var wants_date = not book.rosters.changes.is_empty()
+  var start: Date? = book.rosters.usual_start(wall_clock.today)
+  live is_dated = @wants_date or not book.rosters.changes.is_empty()
   live is_new = not book.staff.any(other => other.id == person.id)
   live title: Text = if @is_new { "A new person" } else { "{person.name}'s week" }
 
+  // This is none for "From the beginning".
+  fn chosen_start() -> Date? {
+    if not @is_dated { return none }
+    some(@start else fail Mistake { message: no_start })
+  }
+
   fn save() {
-    edited = @draft.to_person() catch mistake {
+    (edited, from) = (@draft.to_person(), chosen_start()) catch mistake {
       @problem = mistake.message
       return
     }
 
-    was_saved = (await book.save_person(person, edited)) else return
-    if was_saved {
-      await on.close()
-    } else {
-      @problem = "Someone else has that name. Add an initial to tell them apart."
+    outcome = (await book.save_person(person, edited, from)) else return
+    match outcome {
+      :saved => await on.close()
+      :name_taken => @problem = "Someone else has that name. Add an initial to tell them apart."
+      :too_early(latest) => @problem = too_early_text(latest)
     }
+  }
+
+  fn remove() {
+    from = chosen_start() catch mistake {
+      @problem = mistake.message
+      return
+    }
+
+    if book.rosters.latest_start() is some(latest) and not book.rosters.may_start(from) {
+      @problem = too_early_text(latest)
+      return
+    }
+
+    await book.remove_person(person, from)
+    await on.close()
   }
 
   <dialog.AlertDialog class="person" aria-label={@title} on.close={on.close()}>
@@ -43,19 +70,32 @@ pub view PersonDialog(person: Person, on.close) {
         }
       </div>
       <p class="footnote">"Pin a shift that can't move, and no swap will touch it."</p>
+      <fieldset class="when">
+        <legend>
+          {if @is_new { "When they join" } else { "When new shifts begin, or they leave" }}
+        </legend>
+        if book.rosters.changes.is_empty() {
+          <label>
+            <input
+              type="radio"
+              name="when"
+              checked={not @wants_date}
+              on.change={@wants_date = false}
+            />
+            "From the beginning"
+          </label>
+          <label>
+            <input type="radio" name="when" checked={@wants_date} on.change={@wants_date = true}/>
+            "From a day"
+          </label>
+        }
+        if @is_dated { <StartField start={edit @start}/> }
+        <p class="footnote">"Names, languages and pins aren't dated."</p>
+      </fieldset>
       if @problem is some(message) { <p class="alert danger" role="alert">{message}</p> }
       <footer>
         if not @is_new {
-          <button
-            type="button"
-            class="ghost remove"
-            on.click={
-              await book.remove_person(person)
-              await on.close()
-            }
-          >
-            "Remove"
-          </button>
+          <button type="button" class="ghost remove" on.click={await remove()}>"Remove"</button>
         }
         <button type="button" on.click={on.close()}>"Cancel"</button>
         <button class="primary">"Save"</button>

@@ -61,31 +61,44 @@ pub spec fn are_distinct(staff: [Person]) -> Bool {
   }
 }
 
-// Returns false if someone else has the name. A language that's new to the person gets a button at
-// the counter too.
-pub fn Branch.save_person(edit self, person: Person) -> Bool {
-  claim result == every other in old @staff {
-    other.id == person.id or not is_same_name(other.name, person.name)
+// `too_early` has the latest change's day.
+pub type Saving = saved | name_taken | too_early(Date)
+
+// The person's name and languages go on every roster that they're on. Their shifts count from
+// `start`, or from the beginning. A language that's new to them gets a button at the counter too.
+pub fn Branch.save_person(edit self, person: Person, start: Date?) -> Saving {
+  claim (result != :name_taken) == every other in (old self).history().colleagues_of(person.id) {
+    not is_same_name(other.name, person.name)
   }
 
-  claim if result { @staff.has(person) } else { identical(self, old self) }
+  claim if result == :saved { @staff.has(person) } else { identical(self, old self) }
   claim every other in old @staff { other.id == person.id or @staff.has(other) }
   claim every other in @staff { other == person or (old @staff).has(other) }
   claim if are_distinct(old @staff) { are_distinct(@staff) }
   claim @quiet_days == old @quiet_days
   claim every language in old @languages { @languages.has(language) }
 
-  if @staff.any(other => other.id != person.id and is_same_name(other.name, person.name)) {
-    return false
+  if @history().colleagues_of(person.id).any(other => is_same_name(other.name, person.name)) {
+    return :name_taken
   }
 
   place = @staff.find_where(other => other.id == person.id)
+  is_dated = not (place is some(i) and @staff[i].works_like(person))
+  if is_dated and not @history().may_start(start) and @history().latest_start() is some(latest) {
+    return :too_early(latest)
+  }
+
   for language in person.languages {
     if not (place is some(i) and @staff[i].speaks(language)) { @add_language(language) }
   }
 
-  if place is some(i) { @staff[i] = person } else { @staff.push(person) }
-  true
+  var rosters =
+    @history().map_people(it => if it.id == person.id { it.described_as(person) } else { it })
+  var after = copy rosters.staff
+  if place is some(i) { after[i] = person } else { after.push(person) }
+  if is_dated { rosters.change(start, after) } else { rosters.staff = after }
+  (@staff, @changes) = (rosters.staff, rosters.changes)
+  :saved
 }
 
 // Returns false if the rosters are no longer `before`, as when another tab has changed them.

@@ -43,6 +43,12 @@ pub fn History.covered(self, visit: Visit) -> Bool { is_covered(visit, @roster_o
 // A person is here once for each roster that they're on.
 pub fn History.everyone(self) -> List<Person> { @changes.flat_map(it => it.before) + @staff }
 
+// The others on the latest roster, and on any past one that the person is on.
+pub fn History.colleagues_of(self, id: Str) -> List<Person> {
+  shared = @changes.filter(change => change.before.any(person => person.id == id))
+  (shared.flat_map(change => change.before) + @staff).filter(person => person.id != id)
+}
+
 pub fn History.map_people(self, revise: pure fn(Person) -> Person) -> History {
   changes = @changes.map(it => Change { ..it, before: it.before.map(revise) })
   History { staff: @staff.map(revise), changes }

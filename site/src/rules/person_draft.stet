@@ -60,7 +60,13 @@ pub fn with_edits(saved: Person, opened: Person, edited: Person) -> Person {
   claim edited.name == opened.name or result.name == edited.name
   claim edited.languages == opened.languages or result.languages == edited.languages
   claim every i in 0..7 {
-    edited.week[i] == opened.week[i] or result.week[i] == edited.week[i]
+    edited.week[i] == opened.week[i]
+      or result.week[i]
+        == if new_pin(opened.week[i], edited.week[i]) is some(is_pinned) {
+          saved.week[i].map(shift => Shift { ..shift, is_pinned })
+        } else {
+          edited.week[i]
+        }
   }
 
   claim result.id == edited.id
@@ -70,9 +76,19 @@ pub fn with_edits(saved: Person, opened: Person, edited: Person) -> Person {
   if edited.languages == opened.languages { person.languages = saved.languages }
   for i in 0..7 {
     if edited.week[i] == opened.week[i] { person.week[i] = saved.week[i] }
+    if new_pin(opened.week[i], edited.week[i]) is some(is_pinned) {
+      person.week[i] = saved.week[i].map(shift => Shift { ..shift, is_pinned })
+    }
   }
 
   person
+}
+
+// The shift's pin, if that's all that was touched. A pin isn't a change, so it mustn't bring back
+// hours that have since been swapped.
+fn new_pin(opened: Shift?, edited: Shift?) -> Bool? {
+  (some(was), some(now)) = (opened, edited) else return none
+  if now == Shift { ..was, is_pinned: not was.is_pinned } { now.is_pinned } else { none }
 }
 
 test "opening the form and saving it changes nothing" (anyone: Person) {

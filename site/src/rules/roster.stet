@@ -25,6 +25,10 @@ pub fn Person.hours_on(self, day: Weekday) -> (Minute, Minute)? {
   @shift_on(day).map(shift => (shift.from, shift.to))
 }
 
+pub fn Person.works_like(self, other: Person) -> Bool {
+  Weekday.all.all(day => @hours_on(day) == other.hours_on(day))
+}
+
 pub fn Person.is_on(self, day: Weekday, minute: Minute) -> Bool {
   @shift_on(day) is some(shift) and shift.from <= minute < shift.to
 }

@@ -1,8 +1,8 @@
 import json
 import test_tabs { css, open_tab }
 import ../rules/branch { Branch }
-import ../rules/fixtures { teller }
-import ../visitor { open_empty_branch, open_small_branch }
+import ../rules/fixtures { day, teller }
+import ../visitor { open_empty_branch, open_small_branch, open_swapped_from, saved_branch }
 
 with test_tabs
 
@@ -144,4 +144,95 @@ test "a person who's put back takes the spelling that their language has by then
 
 test "an empty roster says what to do" {
   expect open_empty_branch("roster").has_text(css("main"), "Nobody yet.")
+}
+
+const too_early = "This can't start before the latest change, whose starting day is Feb 1, 2027."
+
+test "a form starts on the beginning until there's a dated change, and then no longer offers it" {
+  set_time_limit(120s)
+  tab = open_small_branch("roster")
+  tab.click("Edit Mei")
+  expect tab.is_checked("From the beginning")
+  for step in ["Friday", "Save"] { tab.click(step) }
+  expect saved_branch(tab).changes.is_empty()
+
+  for step in ["Edit Mei", "Friday", "From a day"] { tab.click(step) }
+  expect tab.value("Starting day") == "2027-03-02"
+  tab.type("Starting day", "")
+  tab.click("Save")
+  expect tab.is_visible("Give a starting day.")
+  tab.type("Starting day", "2027-03-10")
+  for step in ["Save", "Add a person"] { tab.click(step) }
+  expect not tab.is_visible("From the beginning") and tab.value("Starting day") == "2027-03-10"
+}
+
+test "a newcomer covers nothing as worked before they join, and a leaver nothing after they go" {
+  set_time_limit(120s)
+  tab = open_small_branch("roster")
+  for step in ["Add a person", "Tuesday", "From a day"] { tab.click(step) }
+  tab.type("Name", "Kavitha")
+  tab.type("Languages they can help in", "tamil")
+  tab.press("enter")
+  tab.type("Starting day", "2027-02-16")
+  for step in ["Save", "Week"] { tab.click(step) }
+  expect tab.has_text(css("hgroup"), "covers 7 and leaves 3 uncovered. As worked: 6 covered and 4")
+
+  for step in ["Roster", "Edit Kavitha"] { tab.click(step) }
+  tab.type("Starting day", "2027-02-17")
+  for step in ["Remove", "Week"] { tab.click(step) }
+  expect tab.has_text(css("hgroup"), "covers 3 and leaves 7 uncovered. As worked: 5 covered and 5")
+  tab.click("Undo")
+  expect saved_branch(tab).changes.map(it => it.start) == [day("2027-02-16")]
+}
+
+test "a day before the latest change's is refused for shifts or a removal, but not for a name or a pin" {
+  set_time_limit(120s)
+  tab = open_swapped_from("2027-02-01", "roster")
+  before = saved_branch(tab)
+  tab.click("Edit Mei")
+  tab.type("Starting day", "2027-01-31")
+  for step in each(["Friday", "Save", "Friday"][..], ["Remove"][..]) { tab.click(step) }
+  expect tab.is_visible(too_early) and saved_branch(tab) == before
+
+  tab.type("Name", "May")
+  for step in ["Pin Monday", "Save"] { tab.click(step) }
+  expect tab.texts(names) == ["May", "Ravi"] and tab.count(css("[aria-label=pinned]")) == 1
+  expect saved_branch(tab).changes.map(it => it.before[0].name) == ["May"]
+}
+
+test "a form that says From the beginning can't undo a change that another tab has just dated" {
+  set_time_limit(120s)
+  theirs = saved_branch(open_swapped_from("2027-02-01", "week"))
+  tab = open_small_branch("roster")
+  for step in ["Edit Mei", "Friday"] { tab.click(step) }
+  tab.store(:unsent, "branch", json.encode(theirs), is_heard: false)
+  (step, refusal) = each(
+    ("Save", too_early),
+    ("Remove", "The roster has changed since then, so it was left as it is."),
+  )
+  tab.click(step)
+  expect tab.is_visible(refusal) and saved_branch(tab) == theirs
+}
+
+test "a pin from a form that was open during a swap doesn't bring the old hours back" {
+  set_time_limit(120s)
+  tab = open_small_branch("roster")
+  for step in ["Edit Mei", "Pin Tuesday"] { tab.click(step) }
+  var expected = saved_branch(open_swapped_from("2027-02-01", "week"))
+  tab.click("Save")
+  expected.staff[0].week[1] = Shift { from: 540, to: 780, is_pinned: true }
+  expect saved_branch(tab) == expected
+}
+
+test "a leaver's name is free for a newcomer, but not for someone who worked with them" {
+  set_time_limit(120s)
+  tab = open_swapped_from("2027-02-01", "roster")
+  for step in ["Edit Ravi", "Remove", "Edit Mei"] { tab.click(step) }
+  tab.type("Name", "ravi")
+  tab.click("Save")
+  expect tab.has_text(css("dialog .alert"), "Someone else has that name.")
+  for step in ["Cancel", "Add a person"] { tab.click(step) }
+  tab.type("Name", "Ravi")
+  tab.click("Save")
+  expect tab.texts(names) == ["Mei", "Ravi"]
 }

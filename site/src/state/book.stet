@@ -8,7 +8,7 @@ import time { Date }
 import widgets/dialog
 import widgets/toasts
 import ../rules/backup { Receipt, new_entries, respelled, take_in, without_blanks }
-import ../rules/branch { Book, Branch, languages_in_use }
+import ../rules/branch { Book, Branch, Saving, languages_in_use }
 import ../rules/example { example_book }
 import ../rules/history { History }
 import ../rules/person_draft { with_edits }
@@ -183,24 +183,19 @@ pub fn choose_languages(chosen: [Language]) {
   _ = await change_branch(it => it.choose_languages(shown, chosen))
 }
 
-// Saves a form that was `opened` on a person. Returns false if someone else has the name, and none
-// if the user canceled.
-pub fn save_person(opened: Person, typed: Person) -> Bool? {
+// Saves a form that was `opened` on a person. Returns none if the user canceled.
+pub fn save_person(opened: Person, typed: Person, start: Date?) -> Saving? {
   edited = speller_for(typed.languages).person(typed)
   await change_branch(it => {
-    saved = it.staff.first_where(person => person.id == opened.id) else opened
-    it.save_person(with_edits(saved, opened, edited))
+    saved = it.history().everyone().last_where(person => person.id == opened.id) else opened
+    it.save_person(with_edits(saved, opened, edited), start)
   })
 }
 
-pub fn remove_person(person: Person) {
+pub fn remove_person(person: Person, start: Date?) {
   others = @staff.filter(other => other.id != person.id)
-  await change_staff(
-    copy @rosters,
-    @rosters.latest_start(),
-    others,
-    "Took {person.name} off the roster.",
-  )
+  when: Text = if start is some(day) { " from {locale.date(day)}" } else { "" }
+  await change_staff(copy @rosters, start, others, "Took {person.name} off the roster{when}.")
 }
 
 // Makes `after` the roster from `start` on, if the rosters are still as they were `before`.
