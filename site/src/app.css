@@ -16,7 +16,7 @@ footer { padding-block: 1rem 2rem; font-size: 0.875rem }
 
 @media (max-width: 52rem) {
   .top-bar :global([role=tablist]) { width: 100%; justify-content: space-between }
-  .top-bar :global([role=tab]) { flex: auto; justify-content: center; height: 2.75rem; padding-inline: 0.15rem; font-size: min(0.95rem, 3.5vw) }
+  .top-bar :global([role=tab]) { flex: auto; justify-content: center; height: 2.75rem; padding-inline: 0.15rem; font-size: min(0.95rem, 3.1vw) }
 }
 
 @media print {

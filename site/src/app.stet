@@ -3,6 +3,7 @@ import widgets/dialog
 import widgets/tabs
 import widgets/toasts
 import widgets/tooltips
+import ./screens/changes { Changes }
 import ./screens/counter { Counter }
 import ./screens/languages { Languages }
 import ./screens/overview { Overview }
@@ -63,6 +64,7 @@ view CurrentScreen() {
     :counter => <Counter/>
     :languages => <Languages/>
     :swaps => <Suggestions/>
+    :changes => <Changes/>
     :roster => <Staff/>
     :records => <Records/>
   }

@@ -4,7 +4,7 @@ import test_tabs { css, open_tab, role }
 import ./rules/branch { Book, Branch, languages_in_use }
 import ./rules/fixtures { asked, day, teller }
 import ./rules/week { Weekday, days_after }
-import ./visitor { open_empty_branch, open_small_branch, saved_branch }
+import ./visitor { open_empty_branch, open_small_branch, open_swapped_from, saved_branch }
 
 with test_tabs
 
@@ -169,7 +169,7 @@ test "no tooltip is the only way to something, unless the keyboard can reach it"
 fn wander_from(screen: Screen) { open_small_branch(screen.name).run_random_steps(30) }
 
 // A new screen needs a test below.
-expect Screen.all.size == 6
+expect Screen.all.size == 7
 
 test "random steps from the Week screen break nothing" {
   set_time_limit(5m)
@@ -189,6 +189,12 @@ test "random steps from the Languages screen break nothing" {
 test "random steps from the Swaps screen break nothing" {
   set_time_limit(5m)
   wander_from(:swaps)
+}
+
+test "random steps from the Changes screen break nothing, there or in a tab that stays on it" {
+  set_time_limit(5m)
+  _ = open_swapped_from("2027-02-01", "changes")
+  open_tab("/?screen=changes").run_random_steps(30)
 }
 
 test "random steps from the Roster screen break nothing, there or in a tab that shows the swaps" {

@@ -69,7 +69,9 @@ pub view PersonDialog(person: Person, on.close) {
           <DayFields day={day} shift={edit @draft.days[Int(day)]}/>
         }
       </div>
-      <p class="footnote">"Pin a shift that can't move, and no swap will touch it."</p>
+      <p class="footnote">
+        "Pin a shift that can't move, and no swap will touch it. Names, languages and pins aren't dated."
+      </p>
       <fieldset class="when">
         <legend>
           {if @is_new { "When they join" } else { "When new shifts begin, or they leave" }}
@@ -90,7 +92,6 @@ pub view PersonDialog(person: Person, on.close) {
           </label>
         }
         if @is_dated { <StartField start={edit @start}/> }
-        <p class="footnote">"Names, languages and pins aren't dated."</p>
       </fieldset>
       if @problem is some(message) { <p class="alert danger" role="alert">{message}</p> }
       <footer>

@@ -23,8 +23,14 @@ pub table Verdict | label: Str {
 // One weekday's visits, on `kept` days, replayed against two rosters. `helped` is of those gained.
 pub data Score { key day: Weekday, kept: Size, gained: Size, lost: Size, helped: Size }
 
-// `actual` and `expected` each have a score for every weekday that the change at `index` alters.
-pub data Result { index: Size, key start: Date, actual: List<Score>, expected: List<Score> }
+// `actual` and `expected` each have a score for every weekday that the change alters.
+pub data Result {
+  key start: Date,
+  before: List<Person>,
+  after: List<Person>,
+  actual: List<Score>,
+  expected: List<Score>,
+}
 
 pub fn Result.gained(self) -> Int { @actual.sum(score => score.gained) }
 
@@ -73,8 +79,9 @@ fn result_of(rosters: History, index: Size, tally: Tally) -> Result {
   days = altered_days(before, after)
   first = start.day_number()
   Result {
-    index,
     start,
+    before,
+    after,
     actual: days.map(
       day => score_of(
         Stretch { day, first, end: end_of(rosters, index, day) },

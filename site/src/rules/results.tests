@@ -59,7 +59,14 @@ test "the weekly figure is rounded once, with a half going away from zero" {
 }
 
 test "the verdict goes by the whole benefit, even if the weekly figure has the other sign" {
-  found = Result { index: 0, start: today, actual: [score(30, 4, 0), score(3, 0, 3)], expected: [] }
+  found = Result {
+    start: today,
+    before: [],
+    after: [],
+    actual: [score(30, 4, 0), score(3, 0, 3)],
+    expected: [],
+  }
+
   expect found.verdict(today) == :helping and weekly_tenths(found.actual) == -9
 }
 

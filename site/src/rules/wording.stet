@@ -42,6 +42,23 @@ pub fn trend_text(trend: Trend) -> Text {
   "From {earlier.per_day().to_fixed(1)} to {later.per_day().to_fixed(1)} a day"
 }
 
+pub fn signed_text(count: Int) -> Text {
+  "{if count < 0 { "−" } else { "" }}{count.abs().with_commas()}"
+}
+
+pub fn tenths_text(tenths: Int) -> Text {
+  "{if tenths < 0 { "−" } else { "" }}{tenths.abs() / 10}.{tenths.abs() % 10}"
+}
+
+// Both are in tenths, so this agrees with the two figures as they're shown.
+pub fn comparison_text(actual: Int, expected: Int) -> Text {
+  if actual == expected { return "Just as expected." }
+  side = if actual > expected { "better" } else { "worse" }
+  "{tenths_text((actual - expected).abs())} a week {side} than expected."
+}
+
+expect [-10, -3, 0, 7, 125].map(tenths_text) == ["−1.0", "−0.3", "0.0", "0.7", "12.5"]
+
 expect [0, 45, 120, 450].map(hours_text) == ["0 h", "45 min", "2 h", "7 h 30 min"]
 
 expect [0, 545, 720, 1439, 1440].map(clock_text)

@@ -1,7 +1,8 @@
-// What the recent weeks show. Every screen looks at the same weeks.
+// What the recent weeks show. Every screen but Changes looks at the same weeks.
 import ../rules/needs { needs_of }
 import ../rules/recurrence { recurring_gaps }
 import ../rules/replay { helpful_swaps }
+import ../rules/results { results_of }
 import ../rules/tally { Tally, recent_weeks }
 import ./book
 import ./wall_clock
@@ -15,5 +16,8 @@ pub live recent = Tally(@period, book.entries.values(), book.setup.quiet_days)
 pub live all_needs = needs_of(@recent, @period, book.staff)
 pub live gaps = recurring_gaps(@recent, book.staff, wall_clock.today)
 pub live replays = helpful_swaps(book.staff, @recent.visits)
+
+pub live change_results =
+  results_of(book.rosters, book.entries.values(), book.setup.quiet_days, wall_clock.today)
 
 pub fn look_back(count: Int) { @weeks = count }

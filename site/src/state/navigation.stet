@@ -8,6 +8,7 @@ pub table Screen | label: Str {
   counter        | "Counter"
   languages      | "Languages"
   swaps          | "Swaps"
+  changes        | "Changes"
   roster         | "Roster"
   records        | "Records"
 }

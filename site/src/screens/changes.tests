@@ -1,0 +1,128 @@
+// Today is Monday, March 1, 2027. Mei works Monday 9 to 5 and Tuesday 1 to 5, and Ravi, who speaks
+// Tamil, works Tuesday 9 to 1 and Friday 9 to 3.
+import test_tabs { BrowserTab, css }
+import ../rules/fixtures { asked }
+import ../visitor { add_backup, open_swapped_from, open_with_only, swap_from, tuesday_visits }
+
+with test_tabs
+
+// For each change: its day, its verdict, the result and what was expected, and then the visits
+// gained, the visits lost and the benefit.
+fn summaries(tab: BrowserTab) -> List<Text> {
+  tab.click("Changes")
+  List.filled_by(tab.count(css(".change")), i => {
+    parts = ".change:nth-of-type({i + 1}) :is(h2, .badge, .figure, .figures dd)"
+    tab.texts(css(parts)).join(" | ")
+  })
+}
+
+const first_swap = "From February 1, 2027 | Helping | 0.7 | 1.0 | 3 | 1 | 2"
+const moved = css(".moved tbody tr")
+
+fn open_after_swap() -> BrowserTab {
+  tab = open_with_only(tuesday_visits, "swaps")
+  swap_from(tab, "2027-02-01")
+  tab
+}
+
+fn set_hours(tab: BrowserTab, name: Str, day: Str, from: Str, to: Str, start: Str) {
+  for step in ["Roster", "Edit {name}"] { tab.click(step) }
+  tab.type("{day} start", from)
+  tab.type("{day} end", to)
+  if tab.is_visible("From a day") { tab.click("From a day") }
+  tab.type("Starting day", start)
+  tab.click("Save")
+}
+
+test "a swap from a past day is judged on its kept days, whichever weeks are chosen" {
+  set_time_limit(120s)
+  tab = open_after_swap()
+  tab.click("Week")
+  expect tab.has_text(css("hgroup"), "covers 6 and leaves 1 uncovered. As worked: 3 covered and 4")
+  expect tab.has_text(css(".footnote"), ", 1 covered visit got no help")
+  tab.click("4 weeks")
+  expect summaries(tab) == [first_swap]
+  expect tab.texts(moved) == ["Mei Tue 1 pm–5 pm Tue 9 am–1 pm", "Ravi Tue 9 am–1 pm Tue 1 pm–5 pm"]
+  expect tab.is_visible("Of the 3 gained, 2 got help. Tallied: 3 Tuesdays.")
+  expect tab.is_visible("0.3 a week worse than expected.")
+
+  for step in ["Records", "Count Feb 9 as a zero"] { tab.click(step) }
+  expect summaries(tab) == ["From February 1, 2027 | Helping | 0.5 | 1.0 | 3 | 1 | 2"]
+}
+
+test "a later change on another weekday is listed first, and leaves the swap's figures alone" {
+  set_time_limit(120s)
+  tab = open_after_swap()
+  set_hours(tab, "Ravi", "Friday", "09:00", "17:00", "2027-02-08")
+  expect summaries(tab)
+    == ["From February 8, 2027 | Too early to tell | No figure | No figure | 0 | 0 | 0", first_swap]
+  expect tab.texts(moved)[0] == "Ravi Fri 9 am–3 pm Fri 9 am–5 pm" and tab.count(moved) == 3
+}
+
+test "a change that hasn't started has only what's expected, and Undo takes it off the list" {
+  set_time_limit(120s)
+  tab = open_with_only(tuesday_visits, "swaps")
+  swap_from(tab, "2027-03-08")
+  expect summaries(tab) == ["From March 8, 2027 | Not started | No figure | 0.8"]
+  tab.click("Undo")
+  expect summaries(tab).is_empty() and tab.has_text(css(".empty"), "There are no changes yet.")
+}
+
+test "a new name and language hold on both sides of a change" {
+  set_time_limit(120s)
+  tab = open_after_swap()
+  for step in ["Roster", "Edit Mei"] { tab.click(step) }
+  tab.type("Name", "Mei L.")
+  tab.type("Languages they can help in", "tamil")
+  tab.press("enter")
+  for step in ["Save", "Week"] { tab.click(step) }
+  expect tab.has_text(css("hgroup"), "As worked: 7 covered and 0 uncovered.")
+  expect summaries(tab) == ["From February 1, 2027 | No difference | 0.0 | 0.0 | 0 | 0 | 0"]
+  expect tab.texts(css(".moved b")) == ["Mei L.", "Ravi"] and tab.is_visible("Just as expected.")
+}
+
+test "an erase takes the changes, and a backup brings them back with the same figures" {
+  set_time_limit(120s)
+  tab = open_after_swap()
+  for step in ["Records", "Download a backup", "Erase everything", "Erase"] { tab.click(step) }
+  expect summaries(tab).is_empty()
+  tab.click("Records")
+  add_backup(tab, tab.downloads()[0].body)
+  expect summaries(tab) == [first_swap]
+}
+
+test "two people's forms make one change, which can hurt, and goes when both are put back" {
+  set_time_limit(120s)
+  tab = open_with_only(["09", "16", "23"].map(it => asked("2027-02-{it} 10:00", "Tamil")), "roster")
+  set_hours(tab, "Mei", "Tuesday", "09:00", "13:00", "2027-02-01")
+  set_hours(tab, "Ravi", "Tuesday", "13:00", "17:00", "2027-02-01")
+  expect summaries(tab) == ["From February 1, 2027 | Hurting | −1.0 | No figure | 0 | 3 | −3"]
+  set_hours(tab, "Mei", "Tuesday", "13:00", "17:00", "2027-02-01")
+  set_hours(tab, "Ravi", "Tuesday", "09:00", "13:00", "2027-02-01")
+  expect summaries(tab).is_empty()
+}
+
+test "a swap across two days divides each by its own kept days, and needs three of both" {
+  set_time_limit(120s)
+  visits = ["01", "08", "15", "22", "05"].map(it => asked("2027-02-{it} 10:00", "Tamil"))
+  tab = open_with_only(visits, "records")
+  tab.click("Count Feb 12 as a zero")
+  swap_from(tab, "2027-02-01")
+  expect summaries(tab)
+    == ["From February 1, 2027 | Too early to tell | 0.5 | No figure | 4 | 1 | 3"]
+  expect tab.texts(moved) == ["Mei Mon 9 am–5 pm Fri 9 am–3 pm", "Ravi Fri 9 am–3 pm Mon 9 am–5 pm"]
+  for step in ["Records", "Count Feb 19 as a zero"] { tab.click(step) }
+  expect summaries(tab) == ["From February 1, 2027 | Helping | 0.7 | No figure | 4 | 1 | 3"]
+}
+
+test "on a phone, the two bars go from one zero line, each as long as its figure" {
+  set_time_limit(120s)
+  tab = open_swapped_from("2027-02-17", "changes")
+  tab.resize(360, 740)
+  expect tab.texts(css(".figure")) == ["−1.0", "1.2"]
+  result = tab.bounding_box(css(".track .result"))
+  expected = tab.bounding_box(css(".track i:not(.result)"))
+  expect (result.x + result.width - expected.x).abs() < 1.0
+  expect result.width > 50.0 and (result.width * 1.2 - expected.width).abs() < 1.0
+  expect not tab.overflows_horizontally(css("html"))
+}
