@@ -2,6 +2,7 @@
 import json { Json }
 import time { Date }
 import ./roster { Person, is_covered }
+import ./spelling { is_same_name }
 import ./visits { Visit }
 import ./week { Weekday, days_after }
 
@@ -80,6 +81,34 @@ pub fn History.change(edit self, start: Date?, after: [Person]) {
   }
 
   @staff = after
+}
+
+// Puts back the shifts that the latest change altered, and keeps what isn't dated.
+pub fn History.without_latest(self) -> History {
+  require not @changes.is_empty()
+
+  last = @changes.size - 1
+  var staff = @changes[last].before.filter_map(person => restored(person, @staff))
+  for person in @staff {
+    is_repeat = staff.any(it => it.id == person.id or is_same_name(it.name, person.name))
+    if not person.has_shifts() and not is_repeat { staff.push(person) }
+  }
+
+  History { staff, changes: @changes[..last] }
+}
+
+// A shift that's still on the `latest` roster takes its pin from there. Someone who had no shifts,
+// and has since been removed, has none to be put back.
+fn restored(person: Person, latest: [Person]) -> Person? {
+  now = latest.first_where(it => it.id == person.id)
+    else return if person.has_shifts() { some(person) } else { none }
+
+  var pinned = person
+  for day in Weekday.all {
+    if now.hours_on(day) == person.hours_on(day) { pinned.week[Int(day)] = now.shift_on(day) }
+  }
+
+  pinned
 }
 
 // The weekdays on which anyone's shift differs between the two rosters, apart from its pin.

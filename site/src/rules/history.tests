@@ -50,6 +50,26 @@ test "a weekday is altered even if the same hours are only worked by someone els
   expect altered_days([mei], [Person { ..mei, id: "Jun" }]) == [:monday]
 }
 
+test "deleting a change puts its shifts back, and keeps the pins and the people that aren't dated" {
+  (sam, jun) = (teller("Sam", [], []), teller("Jun", [], []))
+  var pinned = mei
+  pinned.week[0] = Shift { from: 540, to: 780, is_pinned: true }
+  made = history_of(
+    [mei, ravi, jun],
+    [
+      ("2027-02-01", [mei, early_ravi, jun, teller("Amal", [], [(:monday, 9, 17)])]),
+      ("2027-02-08", [pinned, early_ravi, teller("Amal", [], [(:monday, 9, 17)]), sam]),
+    ],
+  )
+  expect made.changes.size == 1
+  expect made.without_latest() == History { staff: [pinned, ravi, sam] }
+}
+
+test "deleting a change never puts two people with one name on the roster" {
+  made = history_of([mei, ravi], [("2027-02-01", [mei, teller("RAVI", [], [])])])
+  expect made.without_latest() == History { staff: [mei, ravi] }
+}
+
 test "a saved branch has no changes if it's older than they are, and can't have them out of order" {
   older = `{"languages":[],"staff":[],"quiet_days":[]`
   expect json.decode<Branch>(older + "}").changes.is_empty()

@@ -25,6 +25,8 @@ pub fn Person.hours_on(self, day: Weekday) -> (Minute, Minute)? {
   @shift_on(day).map(shift => (shift.from, shift.to))
 }
 
+pub fn Person.has_shifts(self) -> Bool { @week.any(shift => shift is not none) }
+
 pub fn Person.works_like(self, other: Person) -> Bool {
   Weekday.all.all(day => @hours_on(day) == other.hours_on(day))
 }

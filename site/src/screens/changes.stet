@@ -1,5 +1,6 @@
 // Every change to the roster, and whether it worked.
 import locale
+import widgets/dialog
 import ../parts/shifts_moved { ShiftsMoved }
 import ../parts/weekly_benefit { WeeklyBenefit }
 import ../rules/results { Result, days_for_verdict, days_looked_back, weekly_tenths }
@@ -39,6 +40,9 @@ view Card(found: Result) {
       <span class="badge" class.success={@verdict == :helping} class.danger={@verdict == :hurting}>
         {@verdict.label}
       </span>
+      if book.rosters.latest_start() == found.start {
+        <button class="ghost small" on.click={delete_latest()}>"Delete this change"</button>
+      }
     </header>
     <div class="stack">
       <WeeklyBenefit actual={weekly_tenths(found.actual)} expected={weekly_tenths(found.expected)}/>
@@ -46,6 +50,21 @@ view Card(found: Result) {
     </div>
     <ShiftsMoved before={found.before} after={found.after}/>
   </article>
+}
+
+action delete_latest() {
+  skip if running
+
+  before = copy book.rosters
+  start = before.latest_start() else return
+  if await dialog.confirm(
+    "Delete the change from {locale.date(start, :long)}?",
+    "The shifts that it altered will go back to what they were, as if it had never been made. This can't be undone.",
+    accept: "Delete it",
+    is_destructive: true,
+  ) {
+    await book.delete_change(before)
+  }
 }
 
 view Figures(found: Result) {

@@ -1,6 +1,6 @@
 // Today is Monday, March 1, 2027. Mei works Monday 9 to 5 and Tuesday 1 to 5, and Ravi, who speaks
 // Tamil, works Tuesday 9 to 1 and Friday 9 to 3.
-import test_tabs { BrowserTab, css }
+import test_tabs { BrowserTab, css, open_tab }
 import ../rules/fixtures { asked }
 import ../visitor { add_backup, open_swapped_from, open_with_only, swap_from, tuesday_visits }
 
@@ -57,6 +57,40 @@ test "a later change on another weekday is listed first, and leaves the swap's f
   expect summaries(tab)
     == ["From February 8, 2027 | Too early to tell | No figure | No figure | 0 | 0 | 0", first_swap]
   expect tab.texts(moved)[0] == "Ravi Fri 9 am–3 pm Fri 9 am–5 pm" and tab.count(moved) == 3
+}
+
+test "a removal ends the swap's results, until it's deleted" {
+  set_time_limit(120s)
+  tab = open_after_swap()
+  for step in ["Roster", "Edit Ravi"] { tab.click(step) }
+  tab.type("Starting day", "2027-02-22")
+  for step in ["Remove", "Week"] { tab.click(step) }
+  expect tab.has_text(css("hgroup"), "covers 0 and leaves 7 uncovered. As worked: 3 covered and 4")
+  set_hours(tab, "Mei", "Monday", "10:00", "17:00", "2027-02-15")
+  expect tab.has_text(css("dialog .alert"), "can't start before the latest change")
+  for step in ["Cancel", "Changes", "Delete this change", "Cancel"] { tab.click(step) }
+  expect summaries(tab) == [
+    "From February 22, 2027 | Too early to tell | No figure | No figure | 0 | 0 | 0",
+    "From February 1, 2027 | Too early to tell | 1.5 | 1.0 | 3 | 0 | 3",
+  ]
+  expect tab.texts(moved)[0] == "Ravi Tue 1 pm–5 pm Fri 9 am–3 pm Not on the roster"
+
+  for step in ["Delete this change", "Delete it", "Roster"] { tab.click(step) }
+  expect tab.texts(css(".who button")) == ["Mei", "Ravi"] and summaries(tab) == [first_swap]
+}
+
+test "a yes deletes nothing if another tab has made or deleted a change since the question" {
+  set_time_limit(120s)
+  tab = open_after_swap()
+  set_hours(tab, "Ravi", "Friday", "09:00", "17:00", "2027-02-08")
+  for step in ["Changes", "Delete this change"] { tab.click(step) }
+  other = open_tab("/?screen=changes")
+  (steps, count): (List<Text>, Int) =
+    each((["Delete this change", "Delete it"], 1), (["Roster", "Edit Mei", "Remove"], 3))
+  for step in steps { other.click(step) }
+  tab.click("Delete it")
+  expect tab.is_visible("The roster has changed since then, so it was left as it is.")
+  expect summaries(tab).size == count
 }
 
 test "a change that hasn't started has only what's expected, and Undo takes it off the list" {

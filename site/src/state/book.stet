@@ -209,6 +209,9 @@ pub fn change_staff(before: History, start: Date?, after: [Person], message: Str
   }
 }
 
+// Deletes the latest change, if the rosters are still as they were `before`.
+pub fn delete_change(before: History) { _ = await replace_rosters(before, before.without_latest()) }
+
 fn replace_rosters(before: History, after: History) -> Bool {
   was_replaced = (await change_branch(it => it.replace_history(before, after))) else return false
   if not was_replaced {

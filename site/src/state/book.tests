@@ -43,6 +43,7 @@ type Change =
   | removal
   | undo_removal
   | swap
+  | deletion
   | backup
 
 // Takes a change up to its last step, which it returns.
@@ -78,6 +79,19 @@ fn prepare(tab: BrowserTab, change: Change) -> Text {
     :swap => {
       for step in ["Swaps", "Put it in the roster"] { tab.click(step) }
       "Swap their shifts"
+    }
+    :deletion => {
+      for step in [
+        "Swaps",
+        "Put it in the roster",
+        "Swap their shifts",
+        "Changes",
+        "Delete this change",
+      ] {
+        tab.click(step)
+      }
+
+      "Delete it"
     }
     :backup => ""
   }
