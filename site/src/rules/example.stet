@@ -2,7 +2,9 @@
 import random { Rng }
 import time { Date }
 import ./branch { Book, Branch }
-import ./roster { Person, Shift, is_covered }
+import ./history { Change, History }
+import ./roster { Person, Shift }
+import ./swaps { Swap, swapped }
 import ./visits { Language, Visit }
 import ./week { Minute, Weekday, days_after, weekday_of }
 
@@ -25,6 +27,10 @@ const staff: List<Person> = [
   person("Marco", ["Italian"], [early, off, off, late, off, early, off]),
   person("Mei", ["Cantonese", "Mandarin"], [early, early, early, off, early, early, off]),
 ]
+
+// For the last six weeks, Darius and Inês have worked each other's Tuesdays.
+const past_swap = Swap { first: 0, first_day: :tuesday, second: 2, second_day: :tuesday }
+const weeks_since_swap = 6
 
 fn person(name: Str, languages: List<Language>, shifts: [Shift?; 7]) -> Person {
   Person { id: name, name, languages, week: shifts }
@@ -79,17 +85,17 @@ fn Habit.rate(self, weeks_ago: Int) -> F64 {
   @then + (@now - @then) * progress * progress * progress
 }
 
-fn Habit.draw_visit(self, date: Date, edit rng: Rng) -> Visit {
+fn Habit.draw_visit(self, date: Date, rosters: History, edit rng: Rng) -> Visit {
   minute = @hours.0 * 60 + rng.below((@hours.1 - @hours.0) * 60)
   second = if rng.chance(0.5) { @second } else { none }
   visit = Visit { date, minute, language: @language, second, was_helped: false }
 
   // A speaker is sometimes busy, and staff sometimes manage without one.
-  Visit { ..visit, was_helped: rng.chance(if is_covered(visit, staff) { 0.94 } else { 0.12 }) }
+  Visit { ..visit, was_helped: rng.chance(if rosters.covered(visit) { 0.94 } else { 0.12 }) }
 }
 
 // The draws depend on the weekday and not on the date, so the example always tells the same story.
-fn draw_day(date: Date, weeks_ago: Int) -> List<Visit> {
+fn draw_day(date: Date, weeks_ago: Int, rosters: History) -> List<Visit> {
   weekday = weekday_of(date)
   var rng = random.stream(seed, weeks_ago * 7 + Int(weekday)), visits = List<Visit>()
   was_forgotten = weeks_ago > 0 and rng.chance(0.12)
@@ -97,7 +103,9 @@ fn draw_day(date: Date, weeks_ago: Int) -> List<Visit> {
 
   for group in habits.filter(it => it.days.has(weekday)) {
     for _ in 0..6 {
-      if rng.chance(group.rate(weeks_ago) / 6.0) { visits.push(group.draw_visit(date, edit rng)) }
+      if rng.chance(group.rate(weeks_ago) / 6.0) {
+        visits.push(group.draw_visit(date, rosters, edit rng))
+      }
     }
   }
 
@@ -105,12 +113,14 @@ fn draw_day(date: Date, weeks_ago: Int) -> List<Visit> {
 }
 
 pub fn example_book(today: Date, now: Minute) -> Book {
+  start = days_after(today, 1 - weeks_since_swap * 7)
+  rosters = History { staff, changes: [Change { start, before: swapped(staff, past_swap) }] }
   var visits = Map<Text, Visit>()
   for days_ago in reverse 0..weeks * 7 {
-    for visit in draw_day(days_after(today, -days_ago), days_ago / 7) {
+    for visit in draw_day(days_after(today, -days_ago), days_ago / 7, rosters) {
       if days_ago > 0 or visit.minute <= now { visits["example-{visits.size}"] = visit }
     }
   }
 
-  Book { branch: Branch { ..Branch(), staff }, visits }
+  Book { branch: Branch { ..Branch(), staff, changes: rosters.changes }, visits }
 }
