@@ -20,7 +20,7 @@ pub view PeriodHeading(title: Str, children: view()) {
 // For whatever goes by the latest roster. `subject` begins the sentence, as in "These swaps go".
 pub view NotStarted(subject: Str) {
   if book.rosters.latest_start() is some(start) and start > wall_clock.today {
-    <p class="alert not-started">
+    <p class="alert primary not-started">
       "{subject} by the latest roster, which hasn't started yet. It starts on {locale.date(start)}."
     </p>
   }

@@ -37,7 +37,7 @@ pub view SwapDialog(proposal: Proposal, on.close) {
     <form on.submit={await adopt()}>
       <h2>"Have {@names} agreed?"</h2>
       <p>
-        "The weekly roster will change from this day on, and the other swaps will be worked out again."
+        "The weekly roster will change from the starting day, and the other swaps will be worked out again."
       </p>
       <StartField start={edit @start}/>
       if @problem is some(message) { <p class="alert danger" role="alert">{message}</p> }
