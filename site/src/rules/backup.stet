@@ -150,10 +150,29 @@ pub fn take_in(edit own: Branch, other: Branch, today: Date) -> List<Text> {
 // A backup that was edited by hand may describe one person in two ways, and then the newest wins.
 // It may also have a change that alters nothing.
 fn mended(found: History, edit left_off: List<Text>) -> History {
+  claim if is_sound(found) { left_off == old left_off }
+
+  prove found.roster(found.changes.size) == found.staff
   staff = sound_part(found.staff, edit left_off)
   var newest = Map.of(staff, person => (person.id, person)), changes = List<Change>()
-  for change in reverse found.changes {
-    described = change.before.map(it => it.described_as(newest.get_or_insert(it.id, it)))
+  for at, change in reverse found.changes {
+    invariant if is_sound(found) { left_off == old left_off }
+    invariant every id, person in newest {
+      person.id == id and (not is_sound(found) or is_named_alike(person, found))
+    }
+
+    prove found.roster(at) == change.before
+    described = change.before.map(it => it.described_as(newest.get(it.id) else it))
+    for person in change.before {
+      if not newest.has(person.id) { newest[person.id] = person }
+    }
+
+    prove if is_sound(found) {
+      every i, person in described {
+        person.name == change.before[i].name and person.id == change.before[i].id
+      }
+    }
+
     var names = List<Text>()
     before = sound_part(described, edit names)
     left_off += names.filter(name => not left_off.has(name))
@@ -167,8 +186,17 @@ fn mended(found: History, edit left_off: List<Text>) -> History {
 
 // Leaves off anyone who has no name, or repeats an earlier person's name or id.
 fn sound_part(staff: [Person], edit left_off: List<Text>) -> List<Person> {
+  claim are_distinct(result)
+  claim every person in result { staff.has(person) }
+  claim every person in staff { result.has(person) or left_off.has(person.name) }
+  claim if are_distinct(staff) and staff.all(it => not is_blank(it.name)) {
+    left_off == old left_off
+  }
+
   var kept = List<Person>()
-  for person in staff {
+  for done, person in staff {
+    invariant every saved in kept { staff[..done].has(saved) }
+
     is_repeat = kept.any(it => it.id == person.id or is_same_name(it.name, person.name))
     if is_repeat or is_blank(person.name) { left_off.push(person.name) } else { kept.push(person) }
   }
@@ -176,13 +204,19 @@ fn sound_part(staff: [Person], edit left_off: List<Text>) -> List<Person> {
   kept
 }
 
+// Each roster keeps the rules, and a person has the same name on all of them.
 spec fn is_sound(found: History) -> Bool {
-  are_distinct(found.staff)
-    and (every change in found.changes { are_distinct(change.before) })
-    and every person in found.everyone() {
-      not unicode.trim(person.name).is_empty()
-        and every other in found.everyone() { other.id != person.id or other.name == person.name }
+  every i in 0..=found.changes.size {
+    are_distinct(found.roster(i)) and every person in found.roster(i) {
+      not unicode.trim(person.name).is_empty() and is_named_alike(person, found)
     }
+  }
+}
+
+spec fn is_named_alike(person: Person, found: History) -> Bool {
+  every i in 0..=found.changes.size {
+    every other in found.roster(i) { other.id != person.id or other.name == person.name }
+  }
 }
 
 // What came of adding a backup that had `total` entries.

@@ -71,6 +71,27 @@ pub fn Branch.save_person(edit self, person: Person, start: Date?) -> Saving {
     not is_same_name(other.name, person.name)
   }
 
+  spec is_undated =
+    (old @staff).first_where(it => it.id == person.id) is some(was) and was.works_like(person)
+  claim (result == :saved)
+    == (result != :name_taken and (is_undated or (old self).history().may_start(start)))
+
+  // A name, a language or a pin isn't a change, and the first two hold on every past roster too.
+  claim if is_undated {
+    @changes.map(it => it.start) == (old @changes).map(it => it.start)
+  }
+
+  claim result != :saved or every change in @changes {
+    every other in change.before { other.id != person.id or other == other.described_as(person) }
+  }
+
+  // Only new languages can alter whether an earlier visit was covered.
+  claim if (old self).history().has_languages_of(person) and start is some(day) {
+    every visit: Visit {
+      visit.date >= day or @history().covered(visit) == (old self).history().covered(visit)
+    }
+  }
+
   claim if result == :saved { @staff.has(person) } else { identical(self, old self) }
   claim every other in old @staff { other.id == person.id or @staff.has(other) }
   claim every other in @staff { other == person or (old @staff).has(other) }
@@ -92,9 +113,9 @@ pub fn Branch.save_person(edit self, person: Person, start: Date?) -> Saving {
     if not (place is some(i) and @staff[i].speaks(language)) { @add_language(language) }
   }
 
-  var rosters =
-    @history().map_people(it => if it.id == person.id { it.described_as(person) } else { it })
-  var after = copy rosters.staff
+  var rosters = @history().with_description_of(person)
+  prove @history() == (old self).history()
+  var after = copy @staff
   if place is some(i) { after[i] = person } else { after.push(person) }
   if is_dated { rosters.change(start, after) } else { rosters.staff = after }
   (@staff, @changes) = (rosters.staff, rosters.changes)

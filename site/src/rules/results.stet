@@ -2,10 +2,12 @@
 import time { Date }
 import ./history { History, altered_days, alters }
 import ./replay { outcome_of }
-import ./roster { Person }
+import ./roster { Person, count_covered, is_covered }
 import ./tally { Period, Tally }
 import ./visits { Visit }
 import ./week { Weekday, weekday_of }
+
+part proofs/results
 
 pub const days_looked_back = 56
 pub const days_for_verdict = 3
@@ -41,6 +43,13 @@ pub fn Result.helped(self) -> Int { @actual.sum(score => score.helped) }
 pub fn Result.benefit(self) -> Int { @gained() - @lost() }
 
 pub fn Result.verdict(self, today: Date) -> Verdict {
+  spec has_started = @start <= today
+  spec is_known = has_started and every score in @actual { score.kept >= 3 }
+  claim (result == :not_started) == not has_started
+  claim (result == :helping) == (is_known and @gained() > @lost())
+  claim (result == :hurting) == (is_known and @gained() < @lost())
+  claim (result == :no_difference) == (is_known and @gained() == @lost())
+
   if today < @start { return :not_started }
   if @actual.any(score => score.kept < days_for_verdict) { return :too_early }
   if @benefit() > 0 { :helping } else if @benefit() < 0 { :hurting } else { :no_difference }
@@ -48,6 +57,8 @@ pub fn Result.verdict(self, today: Date) -> Verdict {
 
 // The benefit a week, in tenths of a visit. It's none, and not zero, if a weekday has no kept day.
 pub fn weekly_tenths(scores: [Score]) -> Int? {
+  claim (result is none) == any score in scores { score.kept == 0 }
+
   // The sum is kept as a fraction, since in floats 1/4 + 1/10 would round down.
   var top: i128 = 0, bottom: i128 = 1
   for score in scores {
@@ -66,6 +77,10 @@ pub fn results_of(
   quiet_days: [Date],
   today: Date,
 ) -> List<Result> {
+  spec kept = Tally(Period { first: first_day_of_calendar, last: today }, visits, quiet_days)
+  claim result.size == rosters.changes.size
+  claim every i, found in result { found == result_of(rosters, result.size - 1 - i, kept) }
+
   tally = Tally(Period { first: first_day_of_calendar, last: today }, visits, quiet_days)
   count = rosters.changes.size
   List.filled_by(count, i => result_of(rosters, count - 1 - i, tally))
@@ -73,36 +88,126 @@ pub fn results_of(
 
 fn result_of(rosters: History, index: Size, tally: Tally) -> Result {
   require index < rosters.changes.size
+  claim result.start == rosters.changes[index].start
+  claim result.before == rosters.roster(index) and result.after == rosters.roster(index + 1)
+  claim result.actual.map(it => it.day) == altered_days(result.before, result.after)
+  claim result.expected.map(it => it.day) == altered_days(result.before, result.after)
+  claim every score in result.actual { score == actual_on(score.day, rosters, index, tally) }
+  claim every score in result.expected { score == expected_on(score.day, rosters, index, tally) }
 
-  start = rosters.changes[index].start
+  // A change never looks better, or worse, than it is.
+  spec judged = tally.visits.filter(visit => is_judged(rosters, index, visit.date))
+  claim result.benefit()
+    == count_covered(judged, result.after) - count_covered(judged, result.before)
+  claim result.lost() == tally.visits.count(
+    it => is_judged(rosters, index, it.date)
+      and is_covered(it, result.before)
+      and not is_covered(it, result.after)
+  )
+  claim result.helped() == tally.visits.count(
+    it => is_judged(rosters, index, it.date)
+      and is_covered(it, result.after)
+      and not is_covered(it, result.before)
+      and it.was_helped
+  )
+
   (before, after) = (rosters.roster(index), rosters.roster(index + 1))
   days = altered_days(before, after)
-  first = start.day_number()
+  actual = days.map(day => actual_on(day, rosters, index, tally))
+  prove actual.map(score => score.day) == days
+  prove every visit in tally.visits {
+    not is_judged(rosters, index, visit.date) or days.has(visit.weekday())
+  }
+
+  proof scores_add_up(actual, rosters, index, tally)
   Result {
-    start,
+    start: rosters.changes[index].start,
     before,
     after,
-    actual: days.map(
-      day => score_of(
-        Stretch { day, first, end: end_of(rosters, index, day) },
-        before,
-        after,
-        tally,
-      )
-    ),
-    expected: days.map(
-      day => score_of(
-        Stretch { day, first: first - days_looked_back, end: first },
-        before,
-        after,
-        tally,
-      )
-    ),
+    actual,
+    expected: days.map(day => expected_on(day, rosters, index, tally)),
   }
+}
+
+fn actual_on(day: Weekday, rosters: History, index: Size, tally: Tally) -> Score {
+  require index < rosters.changes.size
+  spec own = tally.visits.filter(it => is_judged(rosters, index, it.date) and it.weekday() == day)
+  claim result.day == day
+  claim if alters(rosters.roster(index), rosters.roster(index + 1), day) {
+    result.kept == tally.days.count(it => is_judged(rosters, index, it) and weekday_of(it) == day)
+      and is_replay_of(result, own, rosters.roster(index), rosters.roster(index + 1))
+  }
+
+  first = rosters.changes[index].start.day_number()
+  stretch = Stretch { day, first, end: end_of(rosters, index, day) }
+  prove if alters(rosters.roster(index), rosters.roster(index + 1), day) {
+    every date: Date {
+      stretch.has(date) == (is_judged(rosters, index, date) and weekday_of(date) == day)
+    }
+  }
+
+  prove if alters(rosters.roster(index), rosters.roster(index + 1), day) {
+    tally.visits.filter(it => stretch.has(it.date)) == own
+  }
+
+  score_of(stretch, rosters.roster(index), rosters.roster(index + 1), tally)
+}
+
+fn expected_on(day: Weekday, rosters: History, index: Size, tally: Tally) -> Score {
+  require index < rosters.changes.size
+  spec start = rosters.changes[index].start
+  spec own = tally.visits.filter(it => is_shortly_before(it.date, start) and it.weekday() == day)
+  claim result.day == day
+  claim result.kept
+    == tally.days.count(it => is_shortly_before(it, start) and weekday_of(it) == day)
+  claim is_replay_of(result, own, rosters.roster(index), rosters.roster(index + 1))
+
+  end = rosters.changes[index].start.day_number()
+  stretch = Stretch { day, first: end - days_looked_back, end }
+  prove tally.visits.filter(it => stretch.has(it.date)) == own
+  score_of(stretch, rosters.roster(index), rosters.roster(index + 1), tally)
+}
+
+spec fn is_shortly_before(date: Date, start: Date) -> Bool {
+  1 <= time.days_between(date, start) <= 56
+}
+
+// Whether the date is on a weekday that the change at `index` alters, and no later one has by then.
+spec fn is_judged(rosters: History, index: Int, date: Date) -> Bool {
+  require 0 <= index < rosters.changes.size
+
+  has_altered(rosters, index, date)
+    and every later in index + 1..rosters.changes.size { not has_altered(rosters, later, date) }
+}
+
+spec fn has_altered(rosters: History, index: Int, date: Date) -> Bool {
+  require 0 <= index < rosters.changes.size
+
+  rosters.changes[index].start <= date
+    and alters(rosters.roster(index), rosters.roster(index + 1), weekday_of(date))
+}
+
+pub proof fn no_visit_counts_twice(rosters: History, one: Size, other: Size, visit: Visit) {
+  require one < other < rosters.changes.size
+  claim not (is_judged(rosters, one, visit.date) and is_judged(rosters, other, visit.date))
+}
+
+spec fn is_replay_of(score: Score, visits: [Visit], before: [Person], after: [Person]) -> Bool {
+  score.gained == visits.count(it => is_covered(it, after) and not is_covered(it, before))
+    and score.lost == visits.count(it => is_covered(it, before) and not is_covered(it, after))
+    and score.helped
+      == visits.count(it => is_covered(it, after) and not is_covered(it, before) and it.was_helped)
 }
 
 // The number of the day on which a later change alters the weekday again, if one does.
 fn end_of(rosters: History, index: Size, day: Weekday) -> Int? {
+  claim every date: Date {
+    if weekday_of(date) == day {
+      (result is some(end) and end <= date.day_number())
+        == any later in index + 1..rosters.changes.size { has_altered(rosters, later, date) }
+    }
+  }
+
   for later in index + 1..rosters.changes.size {
     if alters(rosters.roster(later), rosters.roster(later + 1), day) {
       return rosters.changes[later].start.day_number()
@@ -122,6 +227,9 @@ fn Stretch.has(self, date: Date) -> Bool {
 }
 
 fn score_of(stretch: Stretch, before: [Person], after: [Person], tally: Tally) -> Score {
+  claim result.day == stretch.day and result.kept == tally.days.count(date => stretch.has(date))
+  claim is_replay_of(result, tally.visits.filter(it => stretch.has(it.date)), before, after)
+
   visits = tally.visits.filter(visit => stretch.has(visit.date))
   gained = visits.filter(visit => outcome_of(visit, before, after) == :gained)
   Score {
