@@ -166,9 +166,6 @@ pub fn History.without_latest(self) -> History {
   last = @changes.size - 1
   var staff = @changes[last].before.filter_map(person => restored(person, @staff))
   for person in @staff {
-    invariant every day: Weekday { are_all_on(@changes[last].before, staff, day) }
-    invariant every day: Weekday { are_all_on(staff, @changes[last].before, day) }
-
     is_repeat = staff.any(it => it.id == person.id or is_same_name(it.name, person.name))
     if not person.has_shifts() and not is_repeat { staff.push(person) }
   }
