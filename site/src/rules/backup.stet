@@ -33,6 +33,17 @@ pub fn without_blanks(found: Book) -> Book {
       == Person { ..person, languages: person.languages.filter(it => not is_blank(it)) }
   }
 
+  claim result.branch.changes.size == found.branch.changes.size
+  claim every i, change in found.branch.changes {
+    result.branch.changes[i] == Change {
+      ..change,
+      before: change.before.map(person => Person {
+        ..person,
+        languages: person.languages.filter(it => not is_blank(it)),
+      }),
+    }
+  }
+
   languages = found.branch.languages.filter(it => not is_blank(it))
   History { staff, changes } = found.branch.history().map_people(person => Person {
     ..person,
@@ -63,6 +74,15 @@ pub fn respelled(found: Book, known: [Language]) -> Book {
   claim result.branch.staff.size == found.branch.staff.size
   claim every i, person in result.branch.staff {
     person == Person { ..found.branch.staff[i], languages: person.languages }
+  }
+
+  claim result.branch.changes.size == found.branch.changes.size
+  claim every i, change in result.branch.changes {
+    change.start == found.branch.changes[i].start
+      and change.before.size == found.branch.changes[i].before.size
+      and every j, person in change.before {
+        person == Person { ..found.branch.changes[i].before[j], languages: person.languages }
+      }
   }
 
   speller = Speller { known, incoming: languages_in_use(found.branch, found.visits.values()) }
