@@ -93,6 +93,8 @@ The rules are in site/src/rules, which has no vars or views. The state is in sit
 - Nothing is known of removals that were made before the page began to remember them, so a backup can still bring those entries back.
 - A roster is a usual week, with no breaks, holidays or sick days, even "as worked".
 - Only the latest roster can be edited. To correct an earlier one, or the name of someone who has left, delete the changes since.
+- Each change saves a whole roster, about 7 KB for 20 staff, so a browser has room for several hundred.
+- A tab that still has the page from before dated changes drops the history if it saves the branch. Reload any that are open.
 - There are no roles, so anyone can swap with anyone. Pin the shifts of someone who can't.
 - A language can't be renamed or merged. "somali" can't become "Somali" while anything uses it.
 - Repeats that are already in a tally stay: two spellings of a language stay two, and two people share a name until one is renamed.
@@ -104,7 +106,7 @@ These are about the functions in site/src/rules, for any input on which they ret
 **A customer who accepts two languages counts as one visit** (visits.stet, roster.stet, needs.stet).
 - Each visit is counted under its first language. Those counts add up to the number of visits, and so do the rows for the Languages screen, which has one for every second language too.
 - A visit is covered exactly when someone on shift at its time speaks either language. The number covered counts each such visit once.
-- The counts of covered visits that got no help, and of uncovered ones that did, are exact.
+- The number covered as worked is exact, and so are the counts of covered visits that got no help and of uncovered ones that did.
 
 **A swap's benefit subtracts the visits that it would leave uncovered** (replay.stet, swaps.stet).
 - The benefit equals the visits that the whole roster covers after the swap, less those that it covered before.
@@ -119,6 +121,20 @@ These are about the functions in site/src/rules, for any input on which they ret
 - The average for a weekday's marks, a language or a language's week is just its visits, over just its kept days. With no kept day there's no average, and not a zero. Turning that fraction into a rounded figure is only tested.
 - A trend's two averages are over the earlier and the later half of each weekday's kept days before today, which are equal in number.
 
+**A dated change never alters whether an earlier visit was covered as worked** (history.stet, branch.stet).
+- A day's roster is that of the latest change to have started by then, or else the first.
+- A change is allowed exactly when none starts later, and "From the beginning" exactly when there's none at all.
+- Its roster then holds from its day on, and every earlier visit stays covered or uncovered. So it does when a person's form is saved with a starting day, unless that changes their languages.
+- The earlier changes stay, and its day has one change, or none if it alters no weekday. A weekday on which any visit's cover would differ always counts as altered. Which others do is only tested.
+- A name, a language or a pin never makes a change. A saved person's name and languages reach every past roster that they're on.
+- Deleting the latest change leaves the earlier ones, and puts every shift back. That it keeps pins and newcomers with no shifts is only tested.
+
+**A change's benefit subtracts the visits that it left uncovered, and no visit counts twice** (results.stet).
+- Every change has a result, newest first. It's judged on the dates from its start through today whose weekday it alters, and no later change has by then. No date is judged for two changes.
+- The benefit equals those dates' visits that the roster after covers, less those that the roster before covers. The numbers lost, and gained and helped, are exact.
+- Each weekday's gains, losses and kept days are exact, both since the change and over the 56 days before it. There's no weekly figure exactly when a weekday has no kept day. Dividing, adding and rounding them are only tested.
+- The verdict is just as the rules above say.
+
 **What's regular, and what's growing** (recurrence.stet, trend.stet, needs.stet).
 - A need is regular, growing or easing exactly when the rules above say so.
 - A rise of fewer than five visits is never growing. With five days in each half, a rise from none to five or more always is.
@@ -128,15 +144,15 @@ These are about the functions in site/src/rules, for any input on which they ret
 - Adding entries for today to a tally never makes a need stop being regular, or a language stop having a gap on a weekday.
 
 **The roster and backups** (branch.stet, backup.stet, spelling.stet).
-- Saving a person is refused exactly when someone else has their name. Neither that nor a backup puts a repeated name on a roster that had none. Which names are the same is only tested.
+- Saving a person is refused exactly when someone else has their name, on the latest roster or a past one of theirs, or when they're new or have new hours and the day isn't allowed. Neither that nor a backup puts a repeated name on a latest roster that had none, and deleting a change adds none to the roster that it puts back. Which names are the same, and repeats on past rosters, are only tested.
 - A person's form changes what was touched in it, and nothing else about them.
-- A swap or an Undo replaces the roster exactly when it's still as it was.
+- A swap, a removal, a deletion or an Undo replaces the rosters exactly when they're all still as they were.
 - A backup's blank languages are dropped, with the entries that have one first, and nothing else in it changes. Which names are blank is only tested.
 - Of the rest, a backup adds just the entries that aren't here, aren't among the removed ones and whose time has come. That every removal is remembered is only tested.
-- A backup adds just the marked days up to today. It never changes a roster that's here, makes nobody up, names anyone it leaves off, and leaves nobody off a roster that keeps the rules.
+- A backup adds just the marked days up to today. It changes no roster if anybody is on one here. On its latest roster, it makes nobody up, names anyone it leaves off, and leaves nobody off if all its rosters keep the rules. That its past rosters come in whole is only tested.
 - A known spelling of a language wins. Two spellings of one language come out as one, if no language here had two already. Respelling a backup changes no visit's time or outcome, and nobody's shifts. That every language in a backup, a form or an Undo gets this treatment is only tested.
 
-**"Erase everything" only runs after a yes in a dialog** (app.stet). This one covers every handler, and rests on Stet's experimental model of a page. That nothing else wipes the roster, and that an erase leaves nothing behind, are only tested. So is that a roster that can't be read is replaced only after a yes: the claim beside it says just that the function that saves a change comes after the one that asks.
+**"Erase everything", and deleting a change, only run after a yes in a dialog** (app.stet). This covers every handler, and rests on Stet's experimental model of a page. That nothing else wipes the roster, and that an erase leaves nothing behind, are only tested. So is that a roster that can't be read is replaced only after a yes: the claim beside it says just that the function that saves a change comes after the one that asks.
 
 ### Checked by the compiler
 
@@ -145,12 +161,13 @@ These are about the functions in site/src/rules, for any input on which they ret
 
 ### Checked as it runs
 
-- Whatever is read from the browser or a backup has real dates and times, shifts that end after they start, and no language that's its own second. Otherwise that saved entry, saved branch or whole backup is left out, and the page says so. That goes for a language with no characters at all, too.
+- Whatever is read from the browser or a backup has real dates and times, shifts that end after they start, changes in order of their days with no two on one day, and no language that's its own second. Otherwise that saved entry, saved branch or whole backup is left out, and the page says so. That goes for a language with no characters at all, too.
 
 ### Only tested
 
 - Everything on the screen. Page tests read back the figures, lists and drawings of a small branch, and compare them with answers worked out by hand.
 - That no change to the made-up branch reaches a real tally, and that a saved entry has no name, even if a backup gave it one.
+- The day that a form starts on, and that the made-up branch's change is helping. A plain model, which goes through the calendar a day at a time, checks the changes' results too.
 - When a speaker is next in, and that the counter refuses a time that hasn't come.
 - That the page warns, and adds no backup, when the browser refuses to read the entries (test/refused_storage.mjs).
 - Saving, Undo, reading and writing backups, their receipts, the spreadsheet, and two tabs working at once.
@@ -160,6 +177,7 @@ These are about the functions in site/src/rules, for any input on which they ret
 It uses the look, tabs, dialog, toasts, tooltips, hover cards, MultiSelect, data_table, uploads and icons. These might have fitted, and were left:
 
 - **Combobox and menus,** for the second language. A dozen plain choices suit the browser's own select, above all on a phone.
+- **extra/diff_view** compares text. A change's shifts are a data_table, and its two bars are drawn by hand, since there's no part for charts.
 - **extra/undo** restores a whole document, which would erase another tab's entries. Undo here reverses one change.
 - **extra/sortable.** Nothing here is put in order by hand.
 - **Shortcuts.** An entry takes two presses, and a stray key at a shared counter shouldn't make one.
