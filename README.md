@@ -126,8 +126,8 @@ These are about the functions in site/src/rules, for any input on which they ret
 - A change is allowed exactly when none starts later, and "From the beginning" exactly when there's none at all.
 - Its roster then holds from its day on, and every earlier visit stays covered or uncovered. So it does when a person's form is saved with a starting day, unless that changes their languages.
 - The earlier changes stay, and its day has one change, or none if it alters no weekday. A weekday on which any visit's cover would differ always counts as altered. Which others do is only tested.
-- A name, a language or a pin never makes a change. A saved person's name and languages reach every past roster that they're on.
-- Deleting the latest change leaves the earlier ones, and puts every shift back. That it keeps pins and newcomers with no shifts is only tested.
+- Saving a person with the same hours never makes a change. Telling a pin from new hours, here and in a person's form, is only tested. A saved person's name and languages reach every past roster that they're on.
+- Deleting the latest change leaves the earlier ones, and no weekday altered. That it keeps pins and newcomers with no shifts is only tested.
 
 **A change's benefit subtracts the visits that it left uncovered, and no visit counts twice** (results.stet).
 - Every change has a result, newest first. It's judged on the dates from its start through today whose weekday it alters, and no later change has by then. No date is judged for two changes.
