@@ -14,7 +14,7 @@ It's a web page with no server, written in Stet. Stet's pages are experimental, 
 The page opens on a made-up branch, where nothing is saved. Choose **Start your own tally**, and then:
 
 - **Counter.** For each customer, pick the language, any second one, and whether someone could help. The page says who speaks it now, or when they're next in.
-- **Roster.** Give each person's languages and usual shifts, and pin those that can't move. A change to the shifts takes a starting day.
+- **Roster.** Give each person's languages and usual shifts, and pin those that can't move. A change to the shifts takes a starting day. Rename a language here, or join two that are one need.
 - **Week.** See the last 4, 8 or 12 weeks over the roster, one mark for each visit, and the gaps that recur.
 - **Languages.** See which are regular, and which are growing.
 - **Swaps.** See what each helpful swap gains and loses, and put one in the roster from the day that's agreed.
@@ -37,6 +37,8 @@ The rules are in site/src/rules, which has no vars or views. The state is in sit
 - Days when nobody kept the tally are left out of a change's weekly figures.
 - An entry for today never makes a need stop being regular, or a gap stop recurring.
 - A backup never brings back an entry that was removed here since the last erase.
+- A rename that joins nothing alters no figure on any screen.
+- A rename or a join leaves the old name on no button, entry or roster.
 - An entry has no name or note, and nothing is sent anywhere.
 - The made-up branch is never saved, and never mixes with a real tally.
 
@@ -66,6 +68,16 @@ The rules are in site/src/rules, which has no vars or views. The state is in sit
 - A backup isn't refused whole for a repeat or a future entry. Its entries and marked days are left out if their time hasn't come, and adding it again later brings them in. Anyone on one of its rosters who has no name, or repeats an earlier person's name or id, is left off that roster. If its rosters disagree on a person's name or languages, the newest wins.
 - The name of the made-up branch's spreadsheet begins with "made-up-".
 
+### Renaming a language
+
+- Any language that's in use can be renamed: one that has a button, or is in an entry of any date, or is spoken by someone on any roster. The new name replaces the old in all of those. It isn't a dated change.
+- The name is trimmed, and has up to 40 characters, counted as Unicode code points. A blank one is refused, and so is the very name that the language has. Altering only the case is a rename.
+- If another language in use has the same name, the two are joined under that other's spelling. If several have, the one that's spelled just as typed wins. The result has a button if either had one.
+- After a join, an entry that named both languages has the one, and no second. Someone who spoke both has it once.
+- A join asks first, and says how many entries of all dates will name the joined language, first or second. Cancel changes nothing. A plain rename asks nothing, and neither has an Undo.
+- Nothing is renamed if another tab has meanwhile altered what the rename would do, as by making it a join. Nor is it if the browser refuses to read the entries.
+- If Week is narrowed to the language, it stays so under the new name.
+
 ### Dated changes
 
 - Putting in a swap, altering someone's shifts, and adding or removing a person each take a starting day, past or future. The form starts on tomorrow, or on the latest change's day if that's later. A day before the latest change's is refused.
@@ -83,6 +95,7 @@ The rules are in site/src/rules, which has no vars or views. The state is in sit
 
 - Changes lists every change, newest first, with each shift that it alters, before and after. The choice of 4, 8 or 12 weeks doesn't affect it.
 - A change is judged on each weekday whose shifts it alters, from its starting day through today, or up to the day before a later change alters that weekday. Those visits are replayed against the rosters just before and just after it.
+- A card names each of its weekdays that a later change cuts short, with the starting day of the first that does. It says "will end" until that day comes.
 - Its benefit a week is each of those weekdays' benefit over its kept days, added up, and then rounded to one decimal place, with a half going away from zero. There's no figure if one of the weekdays has no kept day. Today counts as it does in the averages.
 - What was expected is the same figure, for the same two rosters, over the 56 days before it starts. It's worked out afresh, so for a change that hasn't started it moves as entries come in.
 - It's "Not started" before its day, and "Too early to tell" until each of its weekdays has three kept days. Then it's "Helping", "Hurting" or "No difference", by the sign of the whole benefit, and not of the weekly figure.
@@ -96,8 +109,8 @@ The rules are in site/src/rules, which has no vars or views. The state is in sit
 - Each change saves a whole roster, about 7 KB for 20 staff, so a browser has room for several hundred.
 - A tab that still has the page from before dated changes drops the history if it saves the branch. Reload any that are open.
 - There are no roles, so anyone can swap with anyone. Pin the shifts of someone who can't.
-- A language can't be renamed or merged. "somali" can't become "Somali" while anything uses it.
-- Repeats that are already in a tally stay: two spellings of a language stay two, and two people share a name until one is renamed.
+- A language's old name is forgotten. If a backup, an Undo or a form that was open in another tab brings it in again, it's a separate language, which can be joined again. Entries that are already here keep the new name. An old name that differs only as "somali" does from "Somali" takes the new spelling, as usual.
+- Repeats that are already in a tally stay: two spellings of a language stay two until they're joined, and two people share a name until one is renamed.
 
 ### Proved
 
