@@ -25,6 +25,9 @@ pub table Verdict | label: Str {
 // One weekday's visits, on `kept` days, replayed against two rosters. `helped` is of those gained.
 pub data Score { key day: Weekday, kept: Size, gained: Size, lost: Size, helped: Size }
 
+// A weekday that's judged no further, since a later change alters it from the date `from`.
+pub data Ending { day: Weekday, from: Date }
+
 // `actual` and `expected` each have a score for every weekday that the change alters.
 pub data Result {
   key start: Date,
@@ -32,6 +35,7 @@ pub data Result {
   after: List<Person>,
   actual: List<Score>,
   expected: List<Score>,
+  endings: List<Ending> = [],
 }
 
 pub fn Result.gained(self) -> Int { @actual.sum(score => score.gained) }
@@ -94,6 +98,7 @@ fn result_of(rosters: History, index: Size, tally: Tally) -> Result {
   claim result.expected.map(it => it.day) == altered_days(result.before, result.after)
   claim every score in result.actual { score == actual_on(score.day, rosters, index, tally) }
   claim every score in result.expected { score == expected_on(score.day, rosters, index, tally) }
+  claim result.endings == endings_of(rosters, index)
 
   // A change never looks better, or worse, than it is.
   spec judged = tally.visits.filter(visit => is_judged(rosters, index, visit.date))
@@ -126,6 +131,7 @@ fn result_of(rosters: History, index: Size, tally: Tally) -> Result {
     after,
     actual,
     expected: days.map(day => expected_on(day, rosters, index, tally)),
+    endings: endings_of(rosters, index),
   }
 }
 
@@ -139,7 +145,7 @@ fn actual_on(day: Weekday, rosters: History, index: Size, tally: Tally) -> Score
   }
 
   first = rosters.changes[index].start.day_number()
-  stretch = Stretch { day, first, end: end_of(rosters, index, day) }
+  stretch = Stretch { day, first, end: end_of(rosters, index, day)?.day_number() }
   prove if alters(rosters.roster(index), rosters.roster(index + 1), day) {
     every date: Date {
       stretch.has(date) == (is_judged(rosters, index, date) and weekday_of(date) == day)
@@ -199,18 +205,33 @@ spec fn is_replay_of(score: Score, visits: [Visit], before: [Person], after: [Pe
       == visits.count(it => is_covered(it, after) and not is_covered(it, before) and it.was_helped)
 }
 
-// The number of the day on which a later change alters the weekday again, if one does.
-fn end_of(rosters: History, index: Size, day: Weekday) -> Int? {
+fn endings_of(rosters: History, index: Size) -> List<Ending> {
+  require index < rosters.changes.size
+  claim every day: Weekday {
+    every from: Date {
+      result.has(Ending { day, from })
+        == (alters(rosters.roster(index), rosters.roster(index + 1), day)
+          and end_of(rosters, index, day) == from)
+    }
+  }
+
+  altered_days(rosters.roster(index), rosters.roster(index + 1))
+    .filter_map(day => end_of(rosters, index, day).map(from => Ending { day, from }))
+}
+
+// The starting day of the first later change that alters the weekday, if one does.
+fn end_of(rosters: History, index: Size, day: Weekday) -> Date? {
+  claim if result is some(end) { rosters.changes.any(change => change.start == end) }
   claim every date: Date {
     if weekday_of(date) == day {
-      (result is some(end) and end <= date.day_number())
+      (result is some(end) and end <= date)
         == any later in index + 1..rosters.changes.size { has_altered(rosters, later, date) }
     }
   }
 
   for later in index + 1..rosters.changes.size {
     if alters(rosters.roster(later), rosters.roster(later + 1), day) {
-      return rosters.changes[later].start.day_number()
+      return rosters.changes[later].start
     }
   }
 

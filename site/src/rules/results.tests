@@ -131,7 +131,7 @@ test "the results match a plain model" (
     eve = days_after(found.start, -1)
     before = rosters.roster_on(eve)[0]
     after = rosters.roster_on(found.start)[0]
-    var actual = List<Score>(), expected = List<Score>()
+    var actual = List<Score>(), expected = List<Score>(), endings = List<Ending>()
     for on in Weekday.all.filter(it => before.shift_on(it) != after.shift_on(it)) {
       var judged = List<Date>()
       for date in found.start.through(today) {
@@ -139,12 +139,18 @@ test "the results match a plain model" (
         judged.push(date)
       }
 
+      for date in found.start.through(days_after(today, 21)) {
+        if rosters.roster_on(date)[0].shift_on(on) == after.shift_on(on) { continue }
+        endings.push(Ending { day: on, from: date })
+        break
+      }
+
       actual.push(plain_score(on, judged, before, after, visits, quiet_days))
       earlier = days_after(found.start, -56).through(eve)
       expected.push(plain_score(on, earlier, before, after, visits, quiet_days))
     }
 
-    expect found.actual == actual and found.expected == expected
+    expect found.actual == actual and found.expected == expected and found.endings == endings
     if weekly_tenths(actual) is some(tenths) {
       exact = actual.sum(it => (F64(it.gained) - F64(it.lost)) / F64(it.kept))
       expect (F64(tenths) / 10.0 - exact).abs() < 0.050001

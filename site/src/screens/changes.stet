@@ -3,7 +3,7 @@ import locale
 import widgets/dialog
 import ../parts/shifts_moved { ShiftsMoved }
 import ../parts/weekly_benefit { WeeklyBenefit }
-import ../rules/results { Result, days_for_verdict, days_looked_back, weekly_tenths }
+import ../rules/results { Ending, Result, days_for_verdict, days_looked_back, weekly_tenths }
 import ../rules/wording { signed_text }
 import ../state/book
 import ../state/findings
@@ -47,9 +47,21 @@ view Card(found: Result) {
     <div class="stack">
       <WeeklyBenefit actual={weekly_tenths(found.actual)} expected={weekly_tenths(found.expected)}/>
       if @verdict != :not_started { <Figures found={found}/> }
+      <CutShort endings={found.endings}/>
     </div>
     <ShiftsMoved before={found.before} after={found.after}/>
   </article>
+}
+
+// One sentence for each later change that takes over some of the weekdays.
+view CutShort(endings: [Ending]) {
+  for start in Set.of(endings.map(it => it.from).sorted()) key start {
+    days = endings.filter(it => it.from == start).map(it => "{it.day.label}s")
+    verb = if start <= wall_clock.today { "ended" } else { "will end" }
+    <p class="alert cut-short">
+      "The change from {locale.date(start, :long)} {verb} its {locale.list(days)}, so those aren't judged here from that day on."
+    </p>
+  }
 }
 
 action delete_latest() {

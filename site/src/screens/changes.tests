@@ -79,6 +79,52 @@ test "a removal ends the swap's results, until it's deleted" {
   expect tab.texts(css(".who button")) == ["Mei", "Ravi"] and summaries(tab) == [first_swap]
 }
 
+// For each change, newest first, what it says was cut short.
+fn endings(tab: BrowserTab) -> List<List<Text>> {
+  tab.click("Changes")
+  List.filled_by(tab.count(css(".change")), i => {
+    tab.texts(css(".change:nth-of-type({i + 1}) .cut-short")).map(it => Text(it.cut_text(", so").0))
+  })
+}
+
+test "a card says which later change ended its Tuesdays, and nothing of one that alters Fridays" {
+  set_time_limit(120s)
+  tab = open_after_swap()
+  for step in ["Roster", "Edit Ravi"] { tab.click(step) }
+  tab.type("Starting day", "2027-02-22")
+  tab.click("Remove")
+  expect endings(tab) == [[], ["The change from February 22, 2027 ended its Tuesdays"]]
+
+  for step in ["Delete this change", "Delete it"] { tab.click(step) }
+  set_hours(tab, "Ravi", "Friday", "09:00", "17:00", "2027-02-22")
+  expect endings(tab) == [[], []]
+}
+
+test "each weekday is ended by the first later change to alter it, which may not have started" {
+  set_time_limit(120s)
+  tab = open_with_only(tuesday_visits, "roster")
+  for (name, day, to, start) in [
+    ("Mei", "Monday", "16:00", "2027-02-01"),
+    ("Mei", "Tuesday", "16:00", "2027-02-01"),
+    ("Ravi", "Friday", "16:00", "2027-02-01"),
+    ("Ravi", "Friday", "17:00", "2027-03-01"),
+    ("Ravi", "Tuesday", "17:00", "2027-03-01"),
+    ("Mei", "Monday", "17:00", "2027-03-02"),
+    ("Mei", "Tuesday", "17:00", "2027-03-02"),
+  ] {
+    set_hours(tab, name, day, "09:00", to, start)
+  }
+
+  expect endings(tab) == [
+    [],
+    ["The change from March 2, 2027 will end its Tuesdays"],
+    [
+      "The change from March 1, 2027 ended its Tuesdays and Fridays",
+      "The change from March 2, 2027 will end its Mondays",
+    ],
+  ]
+}
+
 test "a yes deletes nothing if another tab has made or deleted a change since the question" {
   set_time_limit(120s)
   tab = open_after_swap()
