@@ -40,7 +40,8 @@ test "no change to the example reaches one's own tally, and it can't be backed u
   for step in ["Add", "Swaps", "Put it in the roster", "Swap their shifts"] { tab.click(step) }
   for step in ["Roster", "Edit Mei", "Remove", "Edit Joy", "Monday", "Save"] { tab.click(step) }
   tab.click(css(".chip:first-child .chip-remove"))
-  for step in ["Changes", "Delete this change", "Delete it"] { tab.click(step) }
+  visitor.rename(tab, "Tamil", "Urdu")
+  for step in ["Join them", "Changes", "Delete this change", "Delete it"] { tab.click(step) }
 
   tab.visit("/?screen=records")
   tab.click("Download a backup")

@@ -116,3 +116,11 @@ pub fn swap_from(tab: BrowserTab, start: Str) {
   tab.type("Starting day", start)
   tab.click("Swap their shifts")
 }
+
+// Fills in the form on Roster, and sends it. A join then waits for its answer.
+pub fn rename(tab: BrowserTab, language: Str, typed: Str) {
+  tab.click("Roster")
+  tab.type("Language to rename", language)
+  tab.type("New name", typed)
+  tab.click("Rename")
+}

@@ -32,6 +32,16 @@ pub fn Renaming.new(from: Language, typed: Str, in_use: [Language]) -> Renaming 
   Renaming { from, to: name, is_join: false }
 }
 
+// Another tab may have changed the languages since, and a join must never go unasked.
+pub fn Renaming.still_fits(self, in_use: [Language]) -> Bool {
+  if not in_use.has(@from) { return false }
+  if @is_join {
+    in_use.has(@to)
+  } else {
+    not in_use.any(it => it != @from and is_same_name(it, @to))
+  }
+}
+
 pub fn Renaming.language(self, given: Language) -> Language {
   if given == @from { @to } else { given }
 }
@@ -44,9 +54,11 @@ pub fn Renaming.person(self, given: Person) -> Person {
   Person { ..given, languages: @languages(given.languages) }
 }
 
-pub fn Renaming.branch(self, given: Branch) -> Branch {
-  History { staff, changes } = given.history().map_people(it => @person(it))
-  Branch { ..given, languages: @languages(given.languages), staff, changes }
+pub fn Renaming.history(self, given: History) -> History { given.map_people(it => @person(it)) }
+
+pub fn Renaming.apply_to(self, edit branch: Branch) {
+  History { staff, changes } = @history(branch.history())
+  (branch.languages, branch.staff, branch.changes) = (@languages(branch.languages), staff, changes)
 }
 
 pub fn Renaming.visit(self, given: Visit) -> Visit {

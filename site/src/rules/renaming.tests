@@ -47,8 +47,9 @@ test "an entry that named both languages has just the one, and counts once" {
 test "a join reaches someone who has left, and someone who spoke both has the language once" {
   darius = teller("Darius", ["Persian", "Urdu", "Farsi"], [(:monday, 9, 17)])
   leila = teller("Leila", ["Persian", "Urdu"], [(:friday, 9, 17)])
-  after = joining.branch(branch_with(history_of([darius, leila], [("2027-02-01", [darius])])))
-  expect after.history().everyone().map(it => it.languages.join(", "))
+  var branch = branch_with(history_of([darius, leila], [("2027-02-01", [darius])]))
+  joining.apply_to(edit branch)
+  expect branch.history().everyone().map(it => it.languages.join(", "))
     == ["Urdu, Farsi", "Farsi, Urdu", "Urdu, Farsi"]
 }
 
@@ -59,5 +60,7 @@ test "the joined language has one button if either had one" {
     (["Persian", "Farsi"], ["Farsi"]),
     (["Urdu"], ["Urdu"]),
   )
-  expect joining.branch(Branch { ..Branch(), languages: before }).languages == after
+  var branch = Branch { ..Branch(), languages: before }
+  joining.apply_to(edit branch)
+  expect branch.languages == after
 }

@@ -1,4 +1,4 @@
-// The weekly roster, and the languages that have a button at the counter.
+// The weekly roster, the languages that have a button at the counter, and their names.
 import fields
 import icons { Icon }
 import page
@@ -6,6 +6,7 @@ import extra/data_table
 import ../parts/heading { NotStarted }
 import ../parts/language_field { LanguageField }
 import ../parts/person_dialog { PersonDialog }
+import ../parts/rename_form { RenameForm }
 import ../rules/roster { Person, Shift }
 import ../rules/week { Weekday }
 import ../rules/wording { hours_text, span_text }
@@ -70,6 +71,7 @@ pub view Staff() {
     />
     <p class="footnote">"Taking a language off the counter keeps its past entries."</p>
   </section>
+  <RenameForm/>
   if @editing is some(person) {
     <PersonDialog key={person.id} person={person} on.close={@editing = none}/>
   }

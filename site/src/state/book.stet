@@ -12,6 +12,7 @@ import ../rules/branch { Book, Branch, Saving, languages_in_use }
 import ../rules/example { example_book }
 import ../rules/history { History }
 import ../rules/person_draft { with_edits }
+import ../rules/renaming { Renaming }
 import ../rules/roster { Person }
 import ../rules/spelling { Speller, is_blank, read_language }
 import ../rules/visits { Language, Visit }
@@ -163,7 +164,7 @@ pub fn set_quiet(date: Date, is_quiet: Bool) {
 }
 
 // A language that has left the counter keeps its spelling, in case it comes back.
-live known_languages = languages_in_use(@setup, @entries.values())
+pub live known_languages = languages_in_use(@setup, @entries.values())
 
 // An empty field never names a language, even in a tally that already has a blank one.
 pub fn language_named(typed: Str) -> Language? {
@@ -181,6 +182,23 @@ pub fn add_language(language: Language) -> Bool {
 pub fn choose_languages(chosen: [Language]) {
   shown = copy @setup.languages
   _ = await change_branch(it => it.choose_languages(shown, chosen))
+}
+
+// Returns false if another tab has altered what the renaming would do, and none if the user
+// canceled.
+pub fn rename_language(renaming: Renaming) -> Bool? {
+  if edit @sample is some(shown) {
+    renaming.apply_to(edit shown.branch)
+    for id, visit in renaming.altered_entries(shown.visits) { shown.visits[id] = visit }
+    return true
+  }
+
+  if not await may_save_branch() { return none }
+  if not renaming.still_fits(@known_languages) { return false }
+  save_branch(it => renaming.apply_to(edit it))
+  altered = renaming.altered_entries(@own_entries)
+  for id, visit in altered { @saved_visits.set(id, visit) }
+  true
 }
 
 // Saves a form that was `opened` on a person. Returns none if the user canceled.

@@ -44,6 +44,8 @@ type Change =
   | undo_removal
   | swap
   | deletion
+  | rename
+  | join
   | backup
 
 // Takes a change up to its last step, which it returns.
@@ -93,6 +95,16 @@ fn prepare(tab: BrowserTab, change: Change) -> Text {
 
       "Delete it"
     }
+    :rename => {
+      tab.click("Roster")
+      tab.type("Language to rename", "Tamil")
+      tab.type("New name", "Tamizh")
+      "Rename"
+    }
+    :join => {
+      visitor.rename(tab, "Tamil", "Urdu")
+      "Join them"
+    }
     :backup => ""
   }
 }
@@ -118,6 +130,10 @@ test "every change to a damaged roster asks, even if it's unheard of, and Cancel
   expect (tab.stored(:unsent, "branch") == "nonsense") == is_kept
   expect tab.has_text(css("main"), warning) == is_kept
   expect (tab.stored_file("visits/theirs") is not none) == (change == :backup and not is_kept)
+  if change is :rename | :join {
+    expect (tab.stored_file("visits/0")?.text() else "").contains("\"Tamil\"") == is_kept
+  }
+
   if change == :quiet_today { expect tab.is_checked(last_step) != is_kept }
   if change == :drop_button {
     expect tab.count(css(".chip")) == if is_kept { 12 } else { 11 }

@@ -1,0 +1,218 @@
+// Today is Monday, March 1, 2027. Mei works Monday 9 to 5 and Tuesday 1 to 5, and Ravi, who speaks
+// Tamil, works Tuesday 9 to 1 and Friday 9 to 3.
+import json
+import test_tabs { BrowserTab, css, open_tab }
+import ../rules/branch { Branch }
+import ../rules/fixtures { asked, teller }
+import ../rules/visits { Language, Visit }
+import ../visitor { add_backup, open_small_branch, open_with_only, rename, saved_branch }
+
+with test_tabs
+
+const question = css("dialog.confirm")
+const usual = Branch().languages
+const tuesdays = ["2027-02-02", "2027-02-09", "2027-02-16", "2027-02-23"]
+
+fn open_with_buttons(languages: [Language], visits: [Visit]) -> BrowserTab {
+  tab = open_with_only(visits, "week")
+  tab.store(:unsent, "branch", json.encode(Branch { ..saved_branch(tab), languages }))
+  tab
+}
+
+fn open_with_typo() -> BrowserTab {
+  open_with_buttons(usual + ["Tamill"], [
+    asked("2026-12-01 10:00", "Tamill"),
+    asked("2027-02-02 10:00", "Tamill"),
+    asked("2027-02-09 10:00", "Tamill"),
+    asked("2027-02-16 10:00", "Tamil"),
+    asked("2027-02-23 10:00", "Urdu", second: "Tamill"),
+  ])
+}
+
+fn read_screen(tab: BrowserTab, screen: Str, selector: Str) -> List<Text> {
+  tab.click(screen)
+  tab.texts(css(selector))
+}
+
+fn buttons(tab: BrowserTab) -> List<Text> { read_screen(tab, "Counter", "#tiles b") }
+
+fn gaps(tab: BrowserTab) -> List<Text> { read_screen(tab, "Week", ".gaps :is(strong, button)") }
+
+fn totals(tab: BrowserTab) -> Text { read_screen(tab, "Week", "hgroup p")[0] }
+
+fn download(tab: BrowserTab, kind: Str) -> Text {
+  for step in ["Records", "Download a {kind}"] { tab.click(step) }
+  tab.downloads().last()?.text() else panic("nothing was downloaded")
+}
+
+const all_covered = "4 visits on 4 tallied days. The roster covers 4 and leaves 0 uncovered."
+
+test "a join asks first, and then reaches entries of any date, first or second" {
+  set_time_limit(120s)
+  tab = open_with_typo()
+  expect totals(tab) == "4 visits on 4 tallied days. The roster covers 1 and leaves 3 uncovered."
+  expect gaps(tab) == ["3", "Tamill on Tuesdays"]
+  before = download(tab, "backup")
+  rename(tab, "Tamill", " tamil ")
+  expect tab.is_visible(
+    "5 entries, of all dates, will name Tamil first or second. This can't be undone."
+  )
+  tab.click("Cancel")
+  expect download(tab, "backup") == before
+
+  rename(tab, "Tamill", " tamil ")
+  tab.click("Join them")
+  expect tab.is_visible("Joined Tamill to Tamil.") and not tab.is_visible("Undo")
+  expect totals(tab) == all_covered and gaps(tab).is_empty() and buttons(tab) == usual
+  expect read_screen(tab, "Languages", "[data-figure=language] b, [data-figure=visits]")
+    == ["Tamil", "3 second for 1", "Urdu", "1"]
+
+  tab.reload()
+  sheet = download(tab, "spreadsheet")
+  expect sheet.lines().size == 1 + 5 and sheet.lines()[1..].all(it => it.contains(",Tamil,"))
+  expect not sheet.contains("Tamill") and not download(tab, "backup").contains("Tamill")
+}
+
+test "an older backup brings back the old name's button, but no entry takes that name again" {
+  set_time_limit(120s)
+  tab = open_with_typo()
+  before = download(tab, "backup")
+  rename(tab, "Tamill", "Tamil")
+  for step in ["Join them", "Records"] { tab.click(step) }
+  add_backup(tab, before.bytes)
+  expect tab.has_text(css("main"), "Added 0 of its 5 entries.") and totals(tab) == all_covered
+  expect buttons(tab).has("Tamill") and not download(tab, "spreadsheet").contains("Tamill")
+}
+
+test "a join with a language that has no button can show a gap, and keeps the one button" {
+  set_time_limit(120s)
+  visits = tuesdays[..2].map(it => asked("{it} 14:00", "Farsi"))
+    + tuesdays[2..].map(it => asked("{it} 14:00", "Persian"))
+  tab = open_with_buttons(usual.filter(it => it != "Farsi") + ["Persian"], visits)
+  expect gaps(tab).is_empty()
+  rename(tab, "Persian", "Farsi")
+  expect tab.has_text(question, "4 entries, of all dates, will name Farsi")
+  tab.click("Join them")
+  expect gaps(tab) == ["4", "Farsi on Tuesdays"]
+  expect tab.is_visible("Uncovered on 4 of 4 tallied Tuesdays") and buttons(tab) == usual
+}
+
+test "a rename reaches someone who has left, and isn't a change" {
+  set_time_limit(120s)
+  tab = open_with_only(tuesdays.map(it => asked("{it} 10:00", "Tamil")), "roster")
+  for step in ["Edit Ravi", "From a day"] { tab.click(step) }
+  tab.type("Starting day", "2027-02-22")
+  tab.click("Remove")
+  for is_renamed in [false, true] {
+    if is_renamed { rename(tab, "Tamil", "Tamizh") }
+    expect tab.count(question) == 0
+      and totals(tab).ends_with("As worked: 3 covered and 1 uncovered.")
+    expect read_screen(tab, "Changes", ".figures dd") == ["0", "1", "−1"]
+  }
+
+  for step in ["Delete this change", "Delete it"] { tab.click(step) }
+  expect read_screen(tab, "Roster", ".who") == ["Mei Cantonese, Mandarin", "Ravi Tamizh"]
+  expect totals(tab) == all_covered
+}
+
+test "a blank or long name is refused, and altering only the case is a rename" {
+  set_time_limit(120s)
+  tab = open_with_buttons(usual + ["somali"], [asked("2027-02-02 10:00", "somali")])
+  before = saved_branch(tab)
+  rename(tab, "somali", "   ")
+  expect tab.is_visible("Give the new name.")
+  rename(tab, "somali", "a".repeat(41))
+  expect tab.is_visible("A name can have up to 40 characters.") and saved_branch(tab) == before
+
+  rename(tab, "somali", "Somali")
+  expect tab.count(question) == 0 and tab.is_visible("Renamed somali to Somali.")
+  expect tab.value("New name") == "" and tab.is_disabled("Rename") and not tab.is_visible("Undo")
+  expect download(tab, "spreadsheet").contains(",Somali,")
+  for step in ["Counter", "Another language"] { tab.click(step) }
+  tab.type("Language", "SOMALI")
+  tab.click("Add")
+  expect tab.texts(css("#tiles [aria-pressed=true]")) == ["Somali"]
+  expect buttons(tab) == (usual + ["Somali"]).sorted()
+}
+
+test "a language can be renamed in the made-up branch, and nothing is saved" {
+  set_time_limit(120s)
+  tab = open_tab("/")
+  rename(tab, "Farsi", "Persian")
+  expect tab.texts(css(".who"))[0] == "Darius Persian"
+  expect read_screen(tab, "Languages", "tbody tr").any(it => it.starts_with("Persian Darius 19 "))
+  expect totals(tab).starts_with("348 visits on")
+  expect tab.has_text(css("hgroup"), "covers 284 and leaves 64 uncovered. As worked: 280 covered")
+  expect read_screen(tab, "Swaps", "ol li :is(strong, b)")[..2] == ["+19", "Kavitha and Marco"]
+  expect read_screen(tab, "Changes", ".figures dd")[2] == "8"
+  expect tab.stored(:unsent, "branch") is none
+}
+
+test "a language that has no button can be picked, from a roster or an entry, and gets none" {
+  visits = [asked("2020-01-06 10:00", "Twi", second: "Éwé")]
+  tab = open_small_branch("roster", visits: visits, staff: [teller("Amina", ["Somali"], [])])
+  tab.store(:unsent, "branch", json.encode(Branch { ..saved_branch(tab), languages: ["Urdu"] }))
+  expect tab.texts(css("form option")) == ["Pick one", "Éwé", "Somali", "Twi", "Urdu"]
+  rename(tab, "Éwé", "Ewe")
+  expect tab.texts(css("form option")) == ["Pick one", "Ewe", "Somali", "Twi", "Urdu"]
+  expect buttons(tab) == ["Urdu"]
+}
+
+test "an Undo brings the old name back as a separate language, which can be joined again" {
+  set_time_limit(120s)
+  tab = open_with_typo()
+  for step in ["Records", "Remove Tamill on Feb 9 at 10 am"] { tab.click(step) }
+  rename(tab, "Tamill", "Tamil")
+  expect tab.has_text(question, "4 entries")
+  for step in ["Join them", "Undo"] { tab.click(step) }
+  expect read_screen(tab, "Week", ".filter button") == ["All", "Tamil 2", "Tamill 1", "Urdu 1"]
+  rename(tab, "Tamill", "Tamil")
+  tab.click("Join them")
+  expect totals(tab) == all_covered
+}
+
+const changed_elsewhere =
+  "The languages have changed in another tab, so nothing was renamed. Try again."
+
+test "a rename never becomes a join unasked, even if the other language is unheard of" {
+  tab = open_small_branch("roster")
+  theirs = Branch { ..saved_branch(tab), languages: usual + ["TAMIZH"] }
+  tab.store(:unsent, "branch", json.encode(theirs), is_heard: false)
+  rename(tab, "Tamil", "Tamizh")
+  expect tab.is_visible(changed_elsewhere) and saved_branch(tab) == theirs
+  tab.click("Rename")
+  expect tab.is_visible("Join Tamil to TAMIZH?")
+}
+
+test "a yes joins nothing if another tab has renamed either language since the question" {
+  set_time_limit(120s)
+  tab = open_with_typo()
+  rename(tab, "Tamill", "Tamil")
+  other = open_tab("/")
+  rename(other, each("Tamill", "Tamil"), "Tamizh")
+  theirs = download(other, "backup")
+  tab.click("Join them")
+  expect tab.is_visible(changed_elsewhere) and download(tab, "backup") == theirs
+}
+
+test "a join takes in what another tab entered during the question, and not what it removed" {
+  set_time_limit(120s)
+  tab = open_with_typo()
+  rename(tab, "Tamill", "Tamil")
+  other = open_tab("/?screen=counter")
+  for step in ["Tamill", "Nobody could", "Records", "Remove Tamill on Feb 9 at 10 am"] {
+    other.click(step)
+  }
+
+  tab.click("Join them")
+  expect read_screen(other, "Week", ".filter button") == ["All", "Tamil 3", "Urdu 1"]
+}
+
+test "a person's form that was open in another tab doesn't bring the old name back by itself" {
+  tab = open_small_branch("roster")
+  other = open_tab("/?screen=roster")
+  for step in ["Edit Ravi", "Pin Friday"] { other.click(step) }
+  rename(tab, "Tamil", "Tamizh")
+  other.click("Save")
+  expect tab.texts(css(".who small"))[1] == "Tamizh" and not buttons(tab).has("Tamil")
+}
