@@ -75,7 +75,7 @@ The rules are in site/src/rules, which has no vars or views. The state is in sit
 - If another language in use has the same name, the two are joined under that other's spelling. If several have, the one that's spelled just as typed wins. The result has a button if either had one.
 - After a join, an entry that named both languages has the one, and no second. Someone who spoke both has it once.
 - A join asks first, and says how many entries of all dates will name the joined language, first or second. Cancel changes nothing. A plain rename asks nothing, and neither has an Undo.
-- Nothing is renamed if another tab has meanwhile altered what the rename would do, as by making it a join. Nor is it if the browser refuses to read the entries.
+- Nothing is renamed if another tab has meanwhile altered what the rename would do, as by making it a join. Nor is it if the browser refuses to read the entries, or to save the roster.
 - If Week is narrowed to the language, it stays so under the new name.
 
 ### Dated changes
@@ -110,6 +110,7 @@ The rules are in site/src/rules, which has no vars or views. The state is in sit
 - A tab that still has the page from before dated changes drops the history if it saves the branch. Reload any that are open.
 - There are no roles, so anyone can swap with anyone. Pin the shifts of someone who can't.
 - A language's old name is forgotten. If a backup, an Undo or a form that was open in another tab brings it in again, it's a separate language, which can be joined again. Entries that are already here keep the new name. An old name that differs only as "somali" does from "Somali" takes the new spelling, as usual.
+- A rename saves the roster and then the entries. If the browser takes the first and not the second, the page says that it couldn't save. The entries then still have the old name after a reload, and can be joined to the new one.
 - Repeats that are already in a tally stay: two spellings of a language stay two until they're joined, and two people share a name until one is renamed.
 
 ### Proved

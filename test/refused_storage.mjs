@@ -1,7 +1,8 @@
 #!/usr/bin/env node
 // When the browser refuses to read the saved entries, the page has to say so, and not just show an
-// empty tally. Nor may it add a backup, since it can't tell what was removed. A page test can't make
-// it refuse, so this opens the built site in Chromium.
+// empty tally. Nor may it add a backup, since it can't tell what was removed, or rename a language,
+// since the entries would keep the old name. A page test can't make it refuse, so this opens the
+// built site in Chromium.
 import { spawn } from "node:child_process";
 import { once } from "node:events";
 import { existsSync, mkdtempSync, readFileSync, rmSync } from "node:fs";
@@ -20,7 +21,8 @@ const backup = {
   visits: { a: { date: "2020-01-06", minute: 600, language: "Tamil", was_helped: true } },
 };
 
-// This runs before the page. It leaves the example, adds a backup, and reports what then shows.
+// This runs before the page. It leaves the example, adds a backup, renames a language, and reports
+// what showed.
 const visitor = (refusal) => `
   const refuse = () => { throw new DOMException("refused", "UnknownError") };
   ${refusal};
@@ -36,8 +38,25 @@ const visitor = (refusal) => `
       return field.dispatchEvent(new Event("change", { bubbles: true }));
     }
     clearInterval(timer);
-    fetch("/seen", { method: "POST", body: document.querySelector("main").innerText });
-  }, 100);`;
+    rename(document.querySelector("main").innerText);
+  }, 100);
+
+  async function shown(selector) {
+    while (!document.querySelector(selector)) await new Promise((done) => setTimeout(done, 100));
+    return document.querySelector(selector);
+  }
+
+  async function rename(records) {
+    [...document.querySelectorAll("[role=tab]")].find((tab) => tab.innerText === "Roster").click();
+    for (const [selector, value] of [["form select", "Tamil"], ["form input", "Tamizh"]]) {
+      const field = await shown(selector);
+      field.value = value;
+      for (const name of ["input", "change"]) field.dispatchEvent(new Event(name, { bubbles: true }));
+    }
+    (await shown("form button:enabled")).click();
+    const answer = await shown("form .alert, .toast");
+    fetch("/seen", { method: "POST", body: records + answer.innerText });
+  }`;
 
 const types = { ".html": "text/html", ".js": "text/javascript", ".css": "text/css" };
 
@@ -82,7 +101,12 @@ async function screenWith(refusal) {
 
 for (const [name, refusal] of Object.entries(refusals)) {
   const screen = await screenWith(refusal);
-  for (const wanted of ["couldn't be read", "nothing was added", "There are no entries yet."]) {
+  for (const wanted of [
+    "couldn't be read",
+    "nothing was added",
+    "There are no entries yet.",
+    "wouldn't read the entries, so nothing was renamed",
+  ]) {
     if (screen.includes(wanted)) continue;
     console.error(`When ${name}, the page doesn't say "${wanted}". It shows: ${screen}`);
     process.exitCode = 1;

@@ -23,12 +23,12 @@ pub view RenameForm() {
     }
 
     if renaming.is_join and not await confirm_join(renaming) { return }
-    was_renamed = (await book.rename_language(renaming)) else return
-    if not was_renamed {
-      @problem = "The languages have changed in another tab, so nothing was renamed. Try again."
+    was_renamed = (await book.rename_language(renaming)) catch refusal {
+      @problem = refusal.reason
       return
     }
 
+    if not was_renamed { return }
     (@wanted, @typed) = ("", "")
     toasts.show("{if renaming.is_join { "Joined" } else { "Renamed" }} {from} to {renaming.to}.")
   }

@@ -216,3 +216,18 @@ test "a person's form that was open in another tab doesn't bring the old name ba
   other.click("Save")
   expect tab.texts(css(".who small"))[1] == "Tamizh" and not buttons(tab).has("Tamil")
 }
+
+test "a rename that can't be saved changes nothing, and works once there's room" {
+  set_time_limit(120s)
+  tab = open_with_typo()
+  before = download(tab, "backup")
+  tab.set_storage_full(true)
+  rename(tab, "Tamil", "Tamizh")
+  expect tab.is_visible("This browser wouldn't save the new name, so nothing was renamed.")
+  expect download(tab, "backup") == before
+
+  tab.set_storage_full(false)
+  rename(tab, "Tamil", "Tamizh")
+  tab.reload()
+  expect download(tab, "backup") == before.replace("\"Tamil\"", "\"Tamizh\"")
+}

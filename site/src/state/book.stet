@@ -184,18 +184,32 @@ pub fn choose_languages(chosen: [Language]) {
   _ = await change_branch(it => it.choose_languages(shown, chosen))
 }
 
-// Returns false if another tab has altered what the renaming would do, and none if the user
-// canceled.
-pub fn rename_language(renaming: Renaming) -> Bool? {
+pub table NotRenamed | reason: Str {
+  out_of_date        | "The languages have changed in another tab, so nothing was renamed. Try again."
+  unread             | "This browser wouldn't read the entries, so nothing was renamed. Reload, and try again."
+  unsaved            | "This browser wouldn't save the new name, so nothing was renamed."
+}
+
+// Returns false if the user canceled.
+pub fn rename_language(renaming: Renaming) -> Bool {
   if edit @sample is some(shown) {
     renaming.apply_to(edit shown.branch)
     for id, visit in renaming.altered_entries(shown.visits) { shown.visits[id] = visit }
     return true
   }
 
-  if not await may_save_branch() { return none }
-  if not renaming.still_fits(@known_languages) { return false }
+  if not await may_save_branch() { return false }
+  if @saved_visits.is_unavailable or @saved_removals.is_unavailable { fail NotRenamed.unread }
+  if not renaming.still_fits(@known_languages) { fail NotRenamed.out_of_date }
+
+  // The branch has far less room than the entries, which mustn't take the new name without it.
+  before = copy @saved_branch.value
   save_branch(it => renaming.apply_to(edit it))
+  if @saved_branch.has_failed {
+    @saved_branch.set(before)
+    fail NotRenamed.unsaved
+  }
+
   altered = renaming.altered_entries(@own_entries)
   for id, visit in altered { @saved_visits.set(id, visit) }
   true
