@@ -56,6 +56,7 @@ The rules are in site/src/rules, which has no vars or views. The state is in sit
 - Two gaps with exactly the same visits are listed as one, with their languages in alphabetical order. It says that nobody on staff speaks them only if nobody speaks either. A gap that shares visits with other listed gaps says how many.
 - Choosing a gap narrows the week to the visits that asked for its languages first, and the rest of the gap's own. Each day's average is then of the marks shown.
 - A trend compares the earlier and later halves of each weekday's kept days before today, and needs five days in each half. The difference in visits has to be more than twice the square root of their sum.
+- Of two needs that rose by as many visits, the fastest growing is the one with more visits, and then the one with more in its later half.
 - The recent weeks end today, by the device's clock. An entry can't be made for a time that hasn't come.
 - Two names are the same if they differ only in case, in extra spaces, or in how an accent was typed. Two people who are on the same roster, past or latest, can't share one. A newcomer may have the name of someone who has left.
 - A language that's typed in, put back by Undo or added from a backup takes the spelling of a known one with the same name. A new one keeps the first spelling that came in.
@@ -76,7 +77,7 @@ The rules are in site/src/rules, which has no vars or views. The state is in sit
 - After a join, an entry that named both languages has the one, and no second. Someone who spoke both has it once.
 - A join asks first, and says how many entries of all dates will name the joined language, first or second. Cancel changes nothing. A plain rename asks nothing, and neither has an Undo.
 - Nothing is renamed if another tab has meanwhile altered what the rename would do, as by making it a join. Nor is it if the browser refuses to read the entries, or to save the roster.
-- If Week is narrowed to the language, it stays so under the new name.
+- If Week is narrowed to the language, it stays so under the new name. In another tab, it goes back to showing all.
 
 ### Dated changes
 

@@ -4,6 +4,7 @@ import widgets/toasts
 import ../rules/renaming { Renaming }
 import ../rules/spelling { in_alphabetical_order }
 import ../state/book
+import ../state/findings
 
 pub view RenameForm() {
   var wanted = ""
@@ -29,6 +30,7 @@ pub view RenameForm() {
     }
 
     if not was_renamed { return }
+    findings.keep_focus_through(renaming)
     (@wanted, @typed) = ("", "")
     toasts.show("{if renaming.is_join { "Joined" } else { "Renamed" }} {from} to {renaming.to}.")
   }

@@ -231,3 +231,33 @@ test "a rename that can't be saved changes nothing, and works once there's room"
   tab.reload()
   expect download(tab, "backup") == before.replace("\"Tamil\"", "\"Tamizh\"")
 }
+
+test "a rename doesn't alter the figures for the fastest growing need, when two tie" {
+  // Farsi and Urdu each have 25 visits and rise by 16, but from 4 and from 2. Today isn't in a
+  // trend.
+  visits = visitor.changing_visits()
+    + List.filled(2, asked("2027-02-15 10:00", "Urdu"))
+    + List.filled(18, asked("2027-02-22 10:00", "Urdu"))
+    + List.filled(5, asked("2027-03-01 08:00", "Urdu"))
+  tab = open_small_branch("week", visits: visits)
+  expect tab.is_visible("From 0.8 to 4.0 a day for Farsi.")
+  rename(tab, "Farsi", "Western Persian")
+  tab.click("Week")
+  expect tab.is_visible("From 0.8 to 4.0 a day for Western Persian.")
+}
+
+test "a week that's narrowed to a gap keeps its marks and averages through a rename" {
+  set_time_limit(120s)
+  others = [asked("2027-02-22 10:00", "Urdu"), asked("2027-02-22 10:00", "Tamil")]
+  tab = open_with_only(visitor.either_order[..] + others, "week")
+  other = open_tab("/?screen=week")
+  for each_tab in [tab, other] { each_tab.click(css(".gaps button")) }
+  averages = read_screen(tab, "Week", "figcaption span")
+  rename(tab, "Urdu", "Hindustani")
+  expect read_screen(tab, "Week", "figcaption span") == averages
+    and tab.count(css(".pile .dot")) == 5
+  expect tab.texts(css(".filter [aria-pressed=true]")) == ["Hindustani 3", "Punjabi 2"]
+
+  // Another tab isn't told the new name, so it shows everything rather than half of the gap.
+  expect other.texts(css(".filter [aria-pressed=true]")) == ["All"]
+}

@@ -1,11 +1,11 @@
 // Which visits the week shows when it's narrowed.
 import ./roster { Person, is_covered }
-import ./visits { Visit }
+import ./visits { Language, Visit }
 import ./week { Weekday }
 
 // The visits that asked for one of the `languages` first. If it was a gap that was chosen, it has
 // the rest of its visits, which gave the language second.
-pub data Focus { languages: List<Text>, gap_day: Weekday? = none }
+pub data Focus { languages: List<Language>, gap_day: Weekday? = none }
 
 // Every visit is shown if there's no focus.
 pub fn is_shown(visit: Visit, only: Focus?, staff: [Person]) -> Bool {

@@ -107,5 +107,8 @@ pub fn fastest_growing(all: [Need]) -> Need? {
     }
   }
 
-  all.filter(need => need.is_growing()).max_by(need => need.trend.later - need.trend.earlier)
+  // A tie is settled by figures, so that a language's name never decides which are shown.
+  all
+    .filter(need => need.is_growing())
+    .max_by(need => (need.trend.later - need.trend.earlier, need.visits, need.trend.later))
 }

@@ -1,4 +1,12 @@
-import ./fixtures { asked, branch_with, history_of, teller }
+import ./branch { Book, languages_in_use }
+import ./example { example_book }
+import ./fixtures { asked, branch_with, day, history_of, teller }
+import ./needs { Need, fastest_growing, needs_of }
+import ./recurrence { Gap, recurring_gaps }
+import ./replay { Replay, helpful_swaps }
+import ./results { Score, results_of }
+import ./tally { Tally, recent_weeks }
+import ./trend { Trend }
 
 const in_use: List<Language> = ["Tamill", "tamil", "Tamil", "somali", "Haitian Creole", "Éwé"]
 
@@ -63,4 +71,52 @@ test "the joined language has one button if either had one" {
   var branch = Branch { ..Branch(), languages: before }
   joining.apply_to(edit branch)
   expect branch.languages == after
+}
+
+const today = day("2027-03-01")
+
+data Figures {
+  needs: List<Need>,
+  fastest: Trend?,
+  gaps: List<Gap>,
+  swaps: List<Replay>,
+  scores: List<List<Score>>,
+  as_worked: List<Bool>,
+}
+
+// What the screens are drawn from. It's given under the names that the languages had before the
+// `renaming`, and in an order that doesn't depend on the new one.
+fn figures(book: Book, renaming: Renaming) -> Figures {
+  (visits, rosters) = (book.visits.values(), book.branch.history())
+  period = recent_weeks(8, today)
+  tally = Tally(period, visits, book.branch.quiet_days)
+  needs = needs_of(tally, period, rosters.staff)
+  gaps = recurring_gaps(tally, rosters.staff, today)
+    .map(gap => Gap { ..gap, languages: gap.languages.map(it => former(it, renaming)).sorted() })
+  Figures {
+    needs: needs
+      .map(it => Need { ..it, language: former(it.language, renaming) })
+      .sorted_by(it => it.language),
+    fastest: fastest_growing(needs)?.trend,
+    gaps: gaps.sorted_by(it => it.title()),
+    swaps: helpful_swaps(rosters.staff, tally.visits),
+    scores: results_of(rosters, visits, [], today).map(it => it.actual + it.expected),
+    as_worked: visits.map(it => rosters.covered(it)),
+  }
+}
+
+fn former(language: Language, renaming: Renaming) -> Language {
+  if language == renaming.to { renaming.from } else { language }
+}
+
+test "no figure of the made-up branch depends on a language's name" {
+  var book = example_book(today, 9 * 60)
+  renaming = Renaming(each(Branch().languages), each("Aa", "Zz"), Branch().languages)
+  before = figures(book, renaming)
+  renaming.apply_to(edit book.branch)
+  for id, visit in renaming.altered_entries(book.visits) { book.visits[id] = visit }
+
+  expect figures(book, renaming) == before
+  expect languages_in_use(book.branch, book.visits.values())
+    == Branch().languages.map(it => if it == renaming.from { renaming.to } else { it })
 }

@@ -6,16 +6,16 @@ import ../rules/as_worked { count_as_worked, surprises_in }
 import ../rules/chart { Scale }
 import ../rules/focus { Focus, is_shown }
 import ../rules/roster { count_covered }
-import ../rules/visits { busiest_languages }
+import ../rules/visits { Language, busiest_languages }
 import ../rules/week { Weekday }
 import ../rules/wording { average_text, span_text }
 import ../state/book
 import ../state/findings
 
-var wanted: Focus? = none
-
-// What the week is narrowed to. It lapses if its visits leave the period.
-live chosen: Focus? = if @wanted is some(focus)
+// What the week is narrowed to. It lapses if its visits leave the period, or another tab renames
+// one of its languages.
+live chosen: Focus? = if findings.focus is some(focus)
+    and focus.languages.all(it => book.known_languages.has(it))
     and findings.recent.visits.any(visit => is_shown(visit, focus, book.staff)) {
   focus
 } else {
@@ -54,11 +54,11 @@ pub view Overview() {
 
 view LanguageFilter() {
   <div class="filter" role="group" aria-label="Language to show">
-    <button aria-pressed={@chosen is none} on.click={@wanted = none}>"All"</button>
+    <button aria-pressed={@chosen is none} on.click={findings.narrow_to(none)}>"All"</button>
     for (language, count) in busiest_languages(findings.recent.visits) key language {
       <button
         aria-pressed={@chosen is some(focus) and focus.languages.has(language)}
-        on.click={@wanted = Focus { languages: [language] }}
+        on.click={findings.narrow_to(Focus { languages: [Language(language)] })}
       >
         "{language} "<small>{count}</small>
       </button>
@@ -116,7 +116,7 @@ view Gaps() {
           <button
             class="link"
             on.click={
-              @wanted = Focus { languages: gap.languages, gap_day: gap.weekday }
+              findings.narrow_to(Focus { languages: gap.languages, gap_day: gap.weekday })
               Window.scroll_to("week")
             }
           >
