@@ -2,7 +2,7 @@
 import unicode
 import ./branch { Branch }
 import ./history { History }
-import ./roster { Person }
+import ./roster { Person, is_covered }
 import ./spelling { is_same_name }
 import ./visits { Language, Visit }
 
@@ -18,6 +18,14 @@ pub table BadName | message: Str {
 }
 
 pub fn Renaming.new(from: Language, typed: Str, in_use: [Language]) -> Renaming {
+  spec wanted = unicode.trim(typed)
+  spec is_taken = in_use.any(other => other != from and is_same_name(other, wanted))
+  claim succeeds == (1 <= wanted.char_count() <= 40 and (is_taken or wanted != from))
+  claim if succeeds { result.from == from and result.is_join == is_taken }
+  claim if succeeds and is_taken { in_use.has(result.to) and is_same_name(result.to, wanted) }
+  claim if succeeds and not is_taken { result.to == wanted }
+  claim if succeeds and in_use.has(from) { result.still_fits(in_use) }
+
   name = unicode.trim(typed)
   if name.is_empty() { fail BadName.blank }
   if name.char_count() > longest_name { fail BadName.too_long }
@@ -34,6 +42,8 @@ pub fn Renaming.new(from: Language, typed: Str, in_use: [Language]) -> Renaming 
 
 // Another tab may have changed the languages since, and a join must never go unasked.
 pub fn Renaming.still_fits(self, in_use: [Language]) -> Bool {
+  claim if result { in_use.has(@from) and in_use.has(@to) == @is_join }
+
   if not in_use.has(@from) { return false }
   if @is_join {
     in_use.has(@to)
@@ -47,21 +57,52 @@ pub fn Renaming.language(self, given: Language) -> Language {
 }
 
 pub fn Renaming.languages(self, given: [Language]) -> List<Language> {
+  claim @carries_over(given, result)
+
   if given.has(@to) { given.filter(it => it != @from) } else { given.map(it => @language(it)) }
+}
+
+// The old name is gone, the new one is there if either was, and no other comes or goes.
+spec fn Renaming.carries_over(self, before: [Language], after: [Language]) -> Bool {
+  not after.has(@from)
+    and after.has(@to) == (before.has(@from) or before.has(@to))
+    and every other: Language {
+      other == @from or other == @to or after.has(other) == before.has(other)
+    }
 }
 
 pub fn Renaming.person(self, given: Person) -> Person {
   Person { ..given, languages: @languages(given.languages) }
 }
 
-pub fn Renaming.history(self, given: History) -> History { given.map_people(it => @person(it)) }
+pub fn Renaming.history(self, given: History) -> History {
+  // It isn't a dated change, and it alters nothing about anyone but their languages.
+  claim result.changes.map(it => it.start) == given.changes.map(it => it.start)
+  claim every i in 0..=given.changes.size {
+    result.roster(i).size == given.roster(i).size and every j, was in given.roster(i) {
+      result.roster(i)[j] == Person { ..was, languages: @languages(was.languages) }
+    }
+  }
+
+  given.map_people(it => @person(it))
+}
 
 pub fn Renaming.apply_to(self, edit branch: Branch) {
+  claim @carries_over(old branch.languages, branch.languages)
+  claim branch.history() == @history((old branch).history())
+  claim branch.quiet_days == old branch.quiet_days
+  claim every person in branch.history().everyone() { not person.speaks(@from) }
+
   History { staff, changes } = @history(branch.history())
   (branch.languages, branch.staff, branch.changes) = (@languages(branch.languages), staff, changes)
 }
 
 pub fn Renaming.visit(self, given: Visit) -> Visit {
+  claim (result.date, result.minute, result.was_helped)
+    == (given.date, given.minute, given.was_helped)
+  claim result.language == if given.language == @from { @to } else { given.language }
+  claim @carries_over(given.languages(), result.languages())
+
   language = @language(given.language)
   second = given.second.map(it => @language(it))
   Visit { ..given, language, second: if second == language { none } else { second } }
@@ -69,6 +110,12 @@ pub fn Renaming.visit(self, given: Visit) -> Visit {
 
 // Just the entries that have to be saved again, as they'll then be.
 pub fn Renaming.altered_entries(self, entries: Map<Text, Visit>) -> Map<Text, Visit> {
+  // Saving them adds no entry, and leaves none with the old name.
+  claim every id, _ in result { entries.has(id) }
+  claim every id, was in entries {
+    (result.get(id) else was) == @visit(was) and not (result.get(id) else was).accepts(@from)
+  }
+
   var altered = Map<Text, Visit>()
   for id, visit in entries {
     if visit.accepts(@from) { altered[id] = @visit(visit) }
@@ -79,5 +126,27 @@ pub fn Renaming.altered_entries(self, entries: Map<Text, Visit>) -> Map<Text, Vi
 
 // How many of the visits will have the new name, first or second.
 pub fn Renaming.count_named(self, visits: [Visit]) -> Size {
+  claim result == visits.count(visit => @visit(visit).accepts(@to))
+
   visits.count(visit => visit.accepts(@from) or visit.accepts(@to))
+}
+
+// No rename or join uncovers a visit, and a rename to an unused name covers none either. This is
+// for any roster, so it goes for past ones, and for those that a swap would make.
+pub proof fn cover_is_kept(renaming: Renaming, visit: Visit, staff: [Person]) {
+  spec after = is_covered(renaming.visit(visit), staff.map(it => renaming.person(it)))
+  claim if is_covered(visit, staff) { after }
+  claim if not visit.accepts(renaming.to) and not staff.any(it => it.speaks(renaming.to)) {
+    after == is_covered(visit, staff)
+  }
+}
+
+// After a rename to an unused name, each language has just the visits that it had, first and
+// second.
+pub proof fn visits_are_kept(renaming: Renaming, visit: Visit, language: Language) {
+  require not visit.accepts(renaming.to) and language != renaming.to
+
+  spec after = renaming.visit(visit)
+  claim (after.language == renaming.language(language)) == (visit.language == language)
+  claim (after.second == renaming.language(language)) == (visit.second == language)
 }

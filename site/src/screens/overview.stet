@@ -57,7 +57,7 @@ view LanguageFilter() {
     <button aria-pressed={@chosen is none} on.click={findings.narrow_to(none)}>"All"</button>
     for (language, count) in busiest_languages(findings.recent.visits) key language {
       <button
-        aria-pressed={@chosen is some(focus) and focus.languages.has(language)}
+        aria-pressed={@chosen is some(focus) and focus.languages.has(Language(language))}
         on.click={findings.narrow_to(Focus { languages: [Language(language)] })}
       >
         "{language} "<small>{count}</small>
