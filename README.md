@@ -149,6 +149,14 @@ These are about the functions in site/src/rules, for any input on which they ret
 - The benefit equals those dates' visits that the roster after covers, less those that the roster before covers. The numbers lost, and gained and helped, are exact.
 - Each weekday's gains, losses and kept days are exact, both since the change and over the 56 days before it. There's no weekly figure exactly when a weekday has no kept day. Dividing, adding and rounding them are only tested.
 - The verdict is just as the rules above say.
+- A weekday is listed as cut short exactly when the change alters it and a later one does too. The date given is a change's starting day, and is where that weekday's judging stops. That it's the very change that altered the weekday is only tested.
+
+**A rename or a join leaves the old name on no button, entry or roster** (renaming.stet).
+- A new name is taken exactly when, once trimmed, it has 1 to 40 characters and would alter something. It's a join exactly when another language in use has the same name, and then that one's spelling is used. Which of several is only tested.
+- The buttons, each entry and each person on each roster lose the old name, and have the new one exactly if they had either. No other language comes or goes, and an entry's first language stays first. That nothing is then listed twice is only tested.
+- No entry is added or dropped, and no time, outcome, shift, pin, starting day or marked day changes. Saving them all is only tested.
+- The number in a join's question is exactly that of the entries that will name the joined language.
+- No rename or join uncovers a visit, on any roster. One to an unused name covers none either, and leaves each language just the visits that it had, first and second. That every figure on the screens then stays the same is only tested.
 
 **What's regular, and what's growing** (recurrence.stet, trend.stet, needs.stet).
 - A need is regular, growing or easing exactly when the rules above say so.
@@ -167,7 +175,7 @@ These are about the functions in site/src/rules, for any input on which they ret
 - A backup adds just the marked days up to today. It changes no roster if anybody is on one here. On its latest roster, it makes nobody up, names anyone it leaves off, and leaves nobody off if all its rosters keep the rules. That its past rosters come in whole is only tested.
 - A known spelling of a language wins. Two spellings of one language come out as one, if no language here had two already. Respelling a backup changes no visit's time or outcome, and nobody's shifts. That every language in a backup, a form or an Undo gets this treatment is only tested.
 
-**"Erase everything", and deleting a change, only run after a yes in a dialog** (app.stet). This covers every handler, and rests on Stet's experimental model of a page. That nothing else wipes the roster, and that an erase leaves nothing behind, are only tested. So is that a roster that can't be read is replaced only after a yes: the claim beside it says just that the function that saves a change comes after the one that asks.
+**"Erase everything", deleting a change and joining two languages only run after a yes in a dialog** (app.stet). This covers every handler, and rests on Stet's experimental model of a page. That nothing else wipes the roster, that an erase leaves nothing behind, and that another tab can't turn a rename into a join, are only tested. So is that a roster that can't be read is replaced only after a yes: the claim beside it says just that the function that saves a change comes after the one that asks.
 
 ### Checked by the compiler
 
@@ -184,14 +192,14 @@ These are about the functions in site/src/rules, for any input on which they ret
 - That no change to the made-up branch reaches a real tally, and that a saved entry has no name, even if a backup gave it one.
 - The day that a form starts on, and that the made-up branch's change is helping. A plain model, which goes through the calendar a day at a time, checks the changes' results too.
 - When a speaker is next in, and that the counter refuses a time that hasn't come.
-- That the page warns, and adds no backup, when the browser refuses to read the entries (test/refused_storage.mjs).
+- That the page warns, adds no backup and renames nothing, when the browser refuses to read the entries (test/refused_storage.mjs).
 - Saving, Undo, reading and writing backups, their receipts, the spreadsheet, and two tabs working at once.
 
 ## Stet's parts
 
 It uses the look, tabs, dialog, toasts, tooltips, hover cards, MultiSelect, data_table, uploads and icons. These might have fitted, and were left:
 
-- **Combobox and menus,** for the second language. A dozen plain choices suit the browser's own select, above all on a phone.
+- **Combobox and menus,** for the second language and the one to rename. A dozen plain choices suit the browser's own select, above all on a phone.
 - **extra/diff_view** compares text. A change's shifts are a data_table, and its two bars are drawn by hand, since there's no part for charts.
 - **extra/undo** restores a whole document, which would erase another tab's entries. Undo here reverses one change.
 - **extra/sortable.** Nothing here is put in order by hand.
