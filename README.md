@@ -116,7 +116,13 @@ The rules are in site/src/rules, which has no vars or views. The state is in sit
 
 ### Proved
 
-These are about the functions in site/src/rules, for any input on which they return. That a screen passes them the right values, and shows their answers, is only tested. So is that no swap, gap or language's row is listed twice.
+The proofs are about the calculations in site/src/rules, for any input on which they give an answer. They all leave out these jobs, which are only tested:
+
+- Reading what's typed in a form, showing the answers, rounding them, and saving. REVIEWS.md has bugs that were found here.
+- Telling whether a name is blank, or is the same as another.
+- Gathering the people on past rosters, and the languages that are in use.
+- Telling which weekdays a change alters. It's proved only that no weekday is missed on which a visit's cover would differ.
+- Never listing a swap, a gap or a language twice.
 
 **A customer who accepts two languages counts as one visit** (visits.stet, roster.stet, needs.stet).
 - Each visit is counted under its first language. Those counts add up to the number of visits, and so do the rows for the Languages screen, which has one for every second language too.
@@ -133,30 +139,30 @@ These are about the functions in site/src/rules, for any input on which they ret
 **Days when nobody kept the tally are left out of the averages** (tally.stet, needs.stet, trend.stet).
 - The recent weeks are exactly seven days for each week, ending today.
 - A day in them is kept exactly when it has an entry, or was marked as one on which nobody asked.
-- The average for a weekday's marks, a language or a language's week is just its visits, over just its kept days. With no kept day there's no average, and not a zero. Turning that fraction into a rounded figure is only tested.
+- The average for a weekday's marks, a language or a language's week is just its visits, over just its kept days. With no kept day there's no average, and not a zero.
 - A trend's two averages are over the earlier and the later half of each weekday's kept days before today, which are equal in number.
 
 **A dated change never alters whether an earlier visit was covered as worked** (history.stet, branch.stet).
 - A day's roster is that of the latest change to have started by then, or else the first.
 - A change is allowed exactly when none starts later, and "From the beginning" exactly when there's none at all.
-- Its roster then holds from its day on, and every earlier visit stays covered or uncovered. So it does when a person's form is saved with a starting day, unless that changes their languages.
-- The earlier changes stay, and its day has one change, or none if it alters no weekday. A weekday on which any visit's cover would differ always counts as altered. Which others do is only tested.
-- Saving a person with the same hours never makes a change. Telling a pin from new hours, here and in a person's form, is only tested. A saved person's name and languages reach every past roster that they're on.
-- Deleting the latest change leaves the earlier ones, and no weekday altered. That it keeps pins and newcomers with no shifts is only tested.
+- A change's roster holds from its day on, and every earlier visit stays covered or uncovered. Saving a person with a starting day leaves earlier visits alone too, unless it changes their languages, which aren't dated.
+- Making a change keeps the earlier ones. Its day then has one change, or none if no weekday is altered.
+- Saving a person with the same hours never makes a change. Telling a pin from new hours is only tested. A saved person's name and languages reach every past roster that they're on.
+- Deleting the latest change keeps the earlier ones, and puts back every weekday that it altered. That it keeps pins and newcomers with no shifts is only tested.
 
 **A change's benefit subtracts the visits that it left uncovered, and no visit counts twice** (results.stet).
-- Every change has a result, newest first. It's judged on the dates from its start through today whose weekday it alters, and no later change has by then. No date is judged for two changes.
-- The benefit equals those dates' visits that the roster after covers, less those that the roster before covers. The numbers lost, and gained and helped, are exact.
-- Each weekday's gains, losses and kept days are exact, both since the change and over the 56 days before it. There's no weekly figure exactly when a weekday has no kept day. Dividing, adding and rounding them are only tested.
+- Every change has a result, newest first. It's judged on each weekday that it alters, from its start through today, or until a later change alters that weekday. No date is judged for two changes.
+- The benefit equals the visits on those dates that the new roster covers, less those that the old one covers. The number lost is exact, and so is the number of the gained that got help.
+- Each weekday's gains, losses and kept days are exact, both since the change and over the 56 days before it. There's no weekly figure exactly when a weekday has no kept day. Working out the weekly figure from them is only tested.
 - The verdict is just as the rules above say.
-- A weekday is listed as cut short exactly when the change alters it and a later one does too. The date given is a change's starting day, and is where that weekday's judging stops. That it's the very change that altered the weekday is only tested.
+- A weekday is listed as cut short exactly when the change alters it and a later one does too. Its judging stops at the date given, which is some change's starting day. That it names the right change is only tested.
 
 **A rename or a join leaves the old name on no button, entry or roster** (renaming.stet).
-- A new name is taken exactly when, once trimmed, it has 1 to 40 characters and would alter something. It's a join exactly when another language in use has the same name, and then that one's spelling is used. Which of several is only tested.
-- The buttons, each entry and each person on each roster lose the old name, and have the new one exactly if they had either. No other language comes or goes, and an entry's first language stays first. That nothing is then listed twice is only tested.
-- No entry is added or dropped, and no time, outcome, shift, pin, starting day or marked day changes. Saving them all is only tested.
-- The number in a join's question is exactly that of the entries that will name the joined language.
-- No rename or join uncovers a visit, on any roster. One to an unused name covers none either, and leaves each language just the visits that it had, first and second. That every figure on the screens then stays the same is only tested.
+- A new name is accepted exactly when, once trimmed, it has 1 to 40 characters and would alter something. It's a join exactly when another language in use has the same name, and then that one's spelling is used.
+- The buttons, each entry and each person on each roster lose the old name, and have the new one exactly if they had either. No other language comes or goes, and an entry's first language stays first.
+- No entry is added or dropped, and no time, outcome, shift, pin, starting day or marked day changes. That it's all saved isn't proved, and a rename can be left half saved (see Limits).
+- A join's question counts exactly the entries that will name the joined language, of those that are here when it's asked.
+- No rename or join uncovers a visit, on any roster. A rename to an unused name covers no new visit either, and each language keeps just the visits that it had, first and second. That every figure on the screens then stays the same is only tested.
 
 **What's regular, and what's growing** (recurrence.stet, trend.stet, needs.stet).
 - A need is regular, growing or easing exactly when the rules above say so.
@@ -167,15 +173,21 @@ These are about the functions in site/src/rules, for any input on which they ret
 - Adding entries for today to a tally never makes a need stop being regular, or a language stop having a gap on a weekday.
 
 **The roster and backups** (branch.stet, backup.stet, spelling.stet).
-- Saving a person is refused exactly when someone else has their name, on the latest roster or a past one of theirs, or when they're new or have new hours and the day isn't allowed. Neither that nor a backup puts a repeated name on a latest roster that had none, and deleting a change adds none to the roster that it puts back. Which names are the same, and repeats on past rosters, are only tested.
-- A person's form changes what was touched in it, and nothing else about them.
-- A swap, a removal, a deletion or an Undo replaces the rosters exactly when they're all still as they were.
-- A backup's blank languages are dropped, with the entries that have one first, and nothing else in it changes. Which names are blank is only tested.
-- Of the rest, a backup adds just the entries that aren't here, aren't among the removed ones and whose time has come. That every removal is remembered is only tested.
-- A backup adds just the marked days up to today. It changes no roster if anybody is on one here. On its latest roster, it makes nobody up, names anyone it leaves off, and leaves nobody off if all its rosters keep the rules. That its past rosters come in whole is only tested.
-- A known spelling of a language wins. Two spellings of one language come out as one, if no language here had two already. Respelling a backup changes no visit's time or outcome, and nobody's shifts. That every language in a backup, a form or an Undo gets this treatment is only tested.
+- Saving a person is refused in just two cases. Someone else has their name, on the latest roster or a past one of theirs. Or they're new or have new hours, and the starting day isn't allowed.
+- Neither saving a person nor a backup puts a repeated name on a latest roster that had none. Deleting a change adds none to the roster that it puts back. Repeats on past rosters are only tested.
+- A person's form replaces just the parts that were touched: the name, the whole list of languages, or a day. It isn't proved that editing one of their languages leaves the others alone, and it can respell them (REVIEWS.md).
+- Putting in a swap, removing a person, deleting a change or undoing one goes ahead exactly when no roster has changed in the meantime.
+- A backup's blank languages are dropped, with the entries that have one first, and nothing else in it changes.
+- Of its other entries, a backup adds just those that aren't here, weren't removed here, and aren't in the future. That every removal is remembered is only tested.
+- A backup adds just the marked days up to today. It changes no roster if anybody is on one here.
+- If a backup's latest roster is used, nobody is made up, and anyone who's left off is named. Nobody is left off if all its rosters keep the rules on names. That its past rosters come in whole is only tested.
+- A language that comes in takes the spelling that it has here, and a new one gets just one spelling. That's proved for a tally in which no language has two already.
+- Respelling a backup changes no visit's time or outcome, and nobody's shifts. That every language in a backup, a form or an Undo gets this treatment is only tested.
 
-**"Erase everything", deleting a change and joining two languages only run after a yes in a dialog** (app.stet). This covers every handler, and rests on Stet's experimental model of a page. That nothing else wipes the roster, that an erase leaves nothing behind, and that another tab can't turn a rename into a join, are only tested. So is that a roster that can't be read is replaced only after a yes: the claim beside it says just that the function that saves a change comes after the one that asks.
+**"Erase everything", deleting a change and joining two languages only run after a yes in a dialog** (app.stet).
+- This covers everything that a user can do on the page, and rests on Stet's experimental model of one.
+- That an erase leaves nothing behind isn't proved. It leaves the entries if the browser is refusing to read them (REVIEWS.md).
+- It's only tested that nothing else wipes the roster, that another tab can't turn a rename into a join, and that a roster that can't be read is replaced only after a yes.
 
 ### Checked by the compiler
 
