@@ -44,3 +44,41 @@ Each of these was tried. The first four are gaps that README.md names.
 - 50,000 entries and 20 staff in two tabs. Adding them, each screen, a join and an erase took under a second each, and the other tab followed within about three.
 
 A tab that has an older build of the page wasn't tried.
+
+## January 8, 2027, at 3487847
+
+A second review of the same code, which looked where the first didn't. It found one new bug, and a wider case of the first review's bug 1, both in the released site in Chromium. The day, the four Tuesdays and Ravi are as above.
+
+### Bugs
+
+**1. Saving only a pin can take away a language that another tab gave the person.**
+- Input: Amina speaks "somali" and works Tuesday 9 to 5, and there's an Arabic entry at 10 am on each of the four Tuesdays. Open her form in one tab. In a second tab, rename "somali" to "Somali", and then add Arabic to her languages and save. All 4 are covered. Back in the first tab, tick Tuesday's "Pin", and save.
+- Right: she speaks Somali and Arabic, and all 4 are still covered. README.md says that "a person's form saves just what was changed in it", and her languages weren't touched in that form. Without the rename, that's what happens.
+- Seen: she speaks only Somali, and nothing is said. None of the 4 is covered, and Week has a gap for Arabic, with "Nobody on staff speaks it".
+
+**2. Enter can pick the wrong language even when the one that's typed has a button.** This widens the first review's bug 1, where a button seemed to be a way round it.
+- Input: in a new tally, add "Brazilian Portuguese" under "Another language". In Ravi's form, type "Portuguese", press Enter, and save.
+- Right: he speaks Portuguese, which was typed in full and is one of the usual twelve.
+- Seen: he speaks Brazilian Portuguese, and not Portuguese.
+
+### For the owner to decide
+
+Each of these was tried.
+
+- **Should a backup be refused, or marked as partial, while the entries can't be read?** With four entries saved and the browser refusing its database, "Download a backup" gives a file with none. The only sign is the general "couldn't be read" warning.
+- **Should a removal that couldn't be saved be tried again?** Remove an entry while the browser refuses to write, and make another once it works. The new one is saved and the removal isn't, so both count after a reload. The page does say that it couldn't save, and asks before leaving.
+- **Should Undo stay clear of the counter's buttons in a short window?** At 1280 by 551, with a second language chosen, the last entry's message covers most of "Someone helped" and "Nobody could" for ten seconds. A press there makes no entry, and Undo itself lies over a sixth of "Nobody could". Upright phones were clear.
+- **Should two copies of the site on one host have separate tallies?** A copy in another folder opens the first one's tally, so two branches can't each be given a folder and use one browser.
+- **Should someone who's removed and added again from the same day count as a change?** Doing that to Ravi, with the same language and shifts, leaves a card on which one Ravi leaves and another joins.
+- **Should a language's name be allowed a comma?** The counter accepts "Chinese, Hakka". Typing that and Enter in a person's form gives them "Chinese" as well, which then gets a button.
+
+### Tried, with nothing wrong
+
+- 15 random runs of 16 steps through the forms (adding, editing, removing, Undo and deleting a change), against a separate model: the changes' days, every row of the spreadsheet, the figures, regular days and trend verdicts on Languages at 4, 8 and 12 weeks, and the counter's advice. A second tab that was open throughout showed no error.
+- Tabs with the builds of 7fb3130, c379c2f and b438bab, beside the present one. Their tallies open whole, and an old tab's backup brings back no removed entry. One from before dated changes said that it couldn't save the branch, and the history stayed, so README.md's limit on that is stricter than what was seen. Those builds were made with today's toolchain.
+- Killing the browser just after an entry, a rename and an erase. Nothing was lost or came back, though a tally that was only seconds old reopened on the made-up branch, with "Back to your own tally".
+- A frozen tab, Back to a cached page, site data cleared under an open tab, and plain HTTP in a subfolder. With storage full, the page says that it couldn't save.
+- Midnight, both clock changes, a leap day, a half-hour zone, three days' sleep, and browsers in French, Persian, Arabic and Thai.
+- Dates and times typed key by key, half filled, or with years of two, three or five digits. Enter held down on a remove button, and double clicks on Add, Save and "Delete this change".
+- Languages, names and ids such as `__proto__`, a backup with a byte order mark, and seven kinds of damage to a backup.
+- 400 changes with 20 staff and 30,000 entries, where Changes took 6 seconds and the other screens under one. With 40 staff and 12,000 recent visits, Week and Swaps took 3.
