@@ -5,7 +5,7 @@ import test_tabs { BrowserTab, css, open_tab }
 import ./rules/branch { Branch }
 import ./rules/fixtures { asked, branch_with, day, history_of, teller }
 import ./rules/roster { Person }
-import ./rules/visits { Visit }
+import ./rules/visits { Language, Visit }
 
 const small_branch = Branch {
   ..Branch(),
@@ -124,3 +124,30 @@ pub fn rename(tab: BrowserTab, language: Str, typed: Str) {
   tab.type("New name", typed)
   tab.click("Rename")
 }
+
+pub const usual = Branch().languages
+pub const tuesdays = ["2027-02-02", "2027-02-09", "2027-02-16", "2027-02-23"]
+
+pub fn open_with_buttons(languages: [Language], visits: [Visit]) -> BrowserTab {
+  tab = open_with_only(visits, "week")
+  tab.store(:unsent, "branch", json.encode(Branch { ..saved_branch(tab), languages }))
+  tab
+}
+
+pub fn read_screen(tab: BrowserTab, screen: Str, selector: Str) -> List<Text> {
+  tab.click(screen)
+  tab.texts(css(selector))
+}
+
+pub fn buttons(tab: BrowserTab) -> List<Text> { read_screen(tab, "Counter", "#tiles b") }
+
+pub fn gaps(tab: BrowserTab) -> List<Text> { read_screen(tab, "Week", ".gaps :is(strong, button)") }
+
+pub fn totals(tab: BrowserTab) -> Text { read_screen(tab, "Week", "hgroup p")[0] }
+
+pub fn download(tab: BrowserTab, kind: Str) -> Text {
+  for step in ["Records", "Download a {kind}"] { tab.click(step) }
+  tab.downloads().last()?.text() else panic("nothing was downloaded")
+}
+
+pub const all_covered = "4 visits on 4 tallied days. The roster covers 4 and leaves 0 uncovered."

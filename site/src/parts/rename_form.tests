@@ -4,20 +4,14 @@ import json
 import test_tabs { BrowserTab, css, open_tab }
 import ../rules/branch { Branch }
 import ../rules/fixtures { asked, teller }
-import ../rules/visits { Language, Visit }
-import ../visitor { add_backup, open_small_branch, open_with_only, rename, saved_branch }
+import ../visitor {
+  add_backup, all_covered, buttons, download, gaps, open_small_branch, open_with_buttons,
+  open_with_only, read_screen, rename, saved_branch, totals, tuesdays, usual,
+}
 
 with test_tabs
 
 const question = css("dialog.confirm")
-const usual = Branch().languages
-const tuesdays = ["2027-02-02", "2027-02-09", "2027-02-16", "2027-02-23"]
-
-fn open_with_buttons(languages: [Language], visits: [Visit]) -> BrowserTab {
-  tab = open_with_only(visits, "week")
-  tab.store(:unsent, "branch", json.encode(Branch { ..saved_branch(tab), languages }))
-  tab
-}
 
 fn open_with_typo() -> BrowserTab {
   open_with_buttons(usual + ["Tamill"], [
@@ -28,24 +22,6 @@ fn open_with_typo() -> BrowserTab {
     asked("2027-02-23 10:00", "Urdu", second: "Tamill"),
   ])
 }
-
-fn read_screen(tab: BrowserTab, screen: Str, selector: Str) -> List<Text> {
-  tab.click(screen)
-  tab.texts(css(selector))
-}
-
-fn buttons(tab: BrowserTab) -> List<Text> { read_screen(tab, "Counter", "#tiles b") }
-
-fn gaps(tab: BrowserTab) -> List<Text> { read_screen(tab, "Week", ".gaps :is(strong, button)") }
-
-fn totals(tab: BrowserTab) -> Text { read_screen(tab, "Week", "hgroup p")[0] }
-
-fn download(tab: BrowserTab, kind: Str) -> Text {
-  for step in ["Records", "Download a {kind}"] { tab.click(step) }
-  tab.downloads().last()?.text() else panic("nothing was downloaded")
-}
-
-const all_covered = "4 visits on 4 tallied days. The roster covers 4 and leaves 0 uncovered."
 
 test "a join asks first, and then reaches entries of any date, first or second" {
   set_time_limit(120s)
