@@ -31,3 +31,63 @@ test "Enter takes a known name or makes a new one, and a click takes a suggestio
   expect tab.texts(css(".who"))[1] == "Ravi Tamil, Portuguese, Ga, Spanish"
   expect buttons(tab).size == 14
 }
+
+fn chips(tab: BrowserTab) -> List<Text> {
+  tab.texts(css("dialog .chip")).map(it => it.replace(" ×", ""))
+}
+
+// Ravi speaks Tamil, which is part of another button's name.
+fn open_ravi() -> BrowserTab {
+  tab = open_with_buttons(usual + ["Brazilian Portuguese", "Jaffna Tamil"], [])
+  for step in ["Roster", "Edit Ravi"] { tab.click(step) }
+  tab
+}
+
+test "whatever is typed and suggested, Enter or leaving the field takes just what was typed" {
+  set_time_limit(120s)
+  (typed, added): (Str, List<Text>) = each(
+    ("Span", ["Span"]),
+    ("an", ["an"]),
+    ("Spánish", ["Spánish"]),
+    ("Twi", ["Twi"]),
+    (" SPANISH ", ["Spanish"]),
+    ("Portuguese", ["Portuguese"]),
+    ("Tamil", []),
+    ("tamil", []),
+    ("Ga,Dari", ["Ga", "Dari"]),
+    (" ", []),
+    ("", []),
+  )
+  tab = open_ravi()
+  tab.click(spoken)
+  tab.type(spoken, typed)
+  tab.press(each("enter", "tab"))
+  expect chips(tab) == ["Tamil"] + added
+}
+
+test "the arrows reach each suggestion in turn, and typing again or pointing takes none" {
+  set_time_limit(120s)
+  (keys, added): (List<Text>, Str) = each(
+    (["down"], "Cantonese"),
+    (["down", "down"], "Italian"),
+    (["up"], "Ukrainian"),
+    (["down", "t"], "ant"),
+    ([], "an"),
+  )
+  tab = open_with_buttons(usual, [])
+  for step in ["Roster", "Edit Ravi"] { tab.click(step) }
+  tab.type(spoken, "an")
+  tab.hover(css("[role=option]", text: "Spanish"))
+  for key in keys + ["enter"] { tab.press(key) }
+  expect chips(tab) == ["Tamil", added]
+}
+
+test "a language that's clicked to be corrected stays as it was on Enter, or takes what's typed" {
+  set_time_limit(120s)
+  tab = open_ravi()
+  tab.click(css("dialog .chip"))
+  typed = each("", "Ga")
+  if not typed.is_empty() { tab.type(spoken, typed) }
+  tab.press("enter")
+  expect chips(tab) == [if typed.is_empty() { "Tamil" } else { typed }]
+}
