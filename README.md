@@ -60,6 +60,7 @@ The rules are in site/src/rules, which has no vars or views. The state is in sit
 - The recent weeks end today, by the device's clock. An entry can't be made for a time that hasn't come.
 - Two names are the same if they differ only in case, in extra spaces, or in how an accent was typed. Two people who are on the same roster, past or latest, can't share one. A newcomer may have the name of someone who has left.
 - A language that's typed in, put back by Undo or added from a backup takes the spelling of a known one with the same name. A new one keeps the first spelling that came in.
+- In a list of languages, Enter takes what was typed, by those rules. A suggestion is taken only by a click, or by moving to it with the arrow keys.
 - Undo is offered for the latest entry, removal or swap. A swap, the deletion of a change, or an Undo of the roster is refused if any roster has changed since.
 - A person's form saves just what was changed in it: the name, the languages, a day or just its pin. If two tabs change the same one, the later save wins.
 - If the saved roster can't be read, the page warns. A change that would replace it, including adding a backup, first says what will be lost and asks. Cancel changes nothing. Entries can still be made and removed with no question.
@@ -110,6 +111,7 @@ The rules are in site/src/rules, which has no vars or views. The state is in sit
 - Each change saves a whole roster, about 7 KB for 20 staff, so a browser has room for several hundred.
 - A tab that still has the page from before dated changes drops the history if it saves the branch. Reload any that are open.
 - There are no roles, so anyone can swap with anyone. Pin the shifts of someone who can't.
+- Enter never completes a name, so "Span" and Enter makes a language called "Span". Join it to Spanish if that was a slip.
 - A language's old name is forgotten. If a backup, an Undo or a form that was open in another tab brings it in again, it's a separate language, which can be joined again. Entries that are already here keep the new name. An old name that differs only as "somali" does from "Somali" takes the new spelling, as usual.
 - A rename saves the roster and then the entries. If the browser takes the first and not the second, the page says that it couldn't save. The entries then still have the old name after a reload, and can be joined to the new one.
 - Repeats that are already in a tally stay: two spellings of a language stay two until they're joined, and two people share a name until one is renamed.
@@ -209,7 +211,7 @@ The proofs are about the calculations in site/src/rules, for any input on which 
 
 ## Stet's parts
 
-It uses the look, tabs, dialog, toasts, tooltips, hover cards, MultiSelect, data_table, uploads and icons. These might have fitted, and were left:
+It uses the look, tabs, dialog, toasts, tooltips, hover cards, MultiSelect, data_table, uploads and icons. MultiSelect always starts on its first option, so a hidden one stands for what was typed. These might have fitted, and were left:
 
 - **Combobox and menus,** for the second language and the one to rename. A dozen plain choices suit the browser's own select, above all on a phone.
 - **extra/diff_view** compares text. A change's shifts are a data_table, and its two bars are drawn by hand, since there's no part for charts.

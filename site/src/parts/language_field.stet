@@ -6,7 +6,17 @@ import ../state/book
 // Several languages, picked from those at the counter or typed in.
 pub view LanguageField(id: HtmlName, label: Str, chosen: [Language], on.change: List<Language>) {
   var typed = ""
-  live offered = book.setup.languages.sorted().filter(it => text_search.contains(it, @typed))
+  live suggestions = book.setup.languages.sorted()
+    .filter(it => not chosen.has(it) and text_search.contains(it, @typed))
+    .map(option_for)
+
+  // MultiSelect starts on its first option, and Enter takes that. So the first is what was typed,
+  // under a value that no language has, and the style sheet hides it.
+  live options: List<Option> = if @suggestions.is_empty() {
+    []
+  } else {
+    [Option { value: "", label: @typed }][..] + @suggestions
+  }
 
   <div class="stack" style.gap="0.4rem">
     <label for={id}>{label}</label>
@@ -14,7 +24,7 @@ pub view LanguageField(id: HtmlName, label: Str, chosen: [Language], on.change: 
       id={id}
       allows_custom={true}
       chosen={chosen.map(option_for)}
-      options={@offered.map(option_for)}
+      options={@options}
       on.search={@typed = value}
       on.change={on.change(languages_in(value))}
     />
@@ -26,7 +36,7 @@ fn option_for(language: Language) -> Option { Option { value: language, label: l
 fn languages_in(options: [Option]) -> List<Language> {
   var languages = List<Language>()
   for option in options {
-    language = book.language_named(option.value) else continue
+    language = book.language_named(option.label) else continue
     if not languages.has(language) { languages.push(language) }
   }
 

@@ -45,7 +45,7 @@ fn open_ravi() -> BrowserTab {
 
 test "whatever is typed and suggested, Enter or leaving the field takes just what was typed" {
   set_time_limit(120s)
-  (typed, added): (Str, List<Text>) = each(
+  cases: List<(Text, List<Text>)> = [
     ("Span", ["Span"]),
     ("an", ["an"]),
     ("Spánish", ["Spánish"]),
@@ -57,12 +57,15 @@ test "whatever is typed and suggested, Enter or leaving the field takes just wha
     ("Ga,Dari", ["Ga", "Dari"]),
     (" ", []),
     ("", []),
-  )
-  tab = open_ravi()
-  tab.click(spoken)
-  tab.type(spoken, typed)
-  tab.press(each("enter", "tab"))
-  expect chips(tab) == ["Tamil"] + added
+  ]
+  (tab, key) = (open_ravi(), each("enter", "tab"))
+  for (typed, added) in cases {
+    tab.click(spoken)
+    tab.type(spoken, typed)
+    tab.press(key)
+    expect chips(tab) == ["Tamil"] + added
+    for step in ["Cancel", "Edit Ravi"] { tab.click(step) }
+  }
 }
 
 test "the arrows reach each suggestion in turn, and typing again or pointing takes none" {
