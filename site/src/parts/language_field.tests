@@ -1,6 +1,11 @@
-import test_tabs { BrowserTab, css }
-import ../rules/fixtures { asked }
-import ../visitor { buttons, gaps, open_with_buttons, saved_branch, totals, tuesdays, usual }
+import json
+import test_tabs { BrowserTab, css, open_tab }
+import ../rules/branch { Branch }
+import ../rules/fixtures { asked, teller }
+import ../visitor {
+  all_covered, buttons, gaps, open_with_buttons, open_with_only, rename, saved_branch, totals,
+  tuesdays, usual,
+}
 
 with test_tabs
 
@@ -93,4 +98,48 @@ test "a language that's clicked to be corrected stays as it was on Enter, or tak
   if not typed.is_empty() { tab.type(spoken, typed) }
   tab.press("enter")
   expect chips(tab) == [if typed.is_empty() { "Tamil" } else { typed }]
+}
+
+// Amina is the only person, and each of the Tuesdays has a visit for the language that's `needed`.
+fn open_amina(languages: [Language], speaks: List<Language>, needed: Language) -> BrowserTab {
+  tab = open_with_only(tuesdays.map(it => asked("{it} 10:00", needed)), "roster")
+  staff = [teller("Amina", speaks, [(:tuesday, 9, 17)])]
+  tab.store(:unsent, "branch", json.encode(Branch { ..Branch(), languages, staff }))
+  tab
+}
+
+// Takes off the chip at `place`, counting from 1, in the form or else under the buttons.
+fn take_off(tab: BrowserTab, place: Int) {
+  list = if tab.count(css("dialog")) > 0 { "dialog" } else { "section" }
+  tab.click(css("{list} .chip:nth-child({place}) .chip-remove"))
+}
+
+test "with two spellings in a tally, editing one language leaves both as they are" {
+  set_time_limit(120s)
+  tab = open_amina(usual + ["somali", "Somali"], ["Somali"], "Somali")
+  tab.click("Edit Amina")
+  enter(tab, spoken, "Arabic")
+  tab.click("Save")
+  expect tab.texts(css(".who")) == ["Amina Somali, Arabic"] and totals(tab) == all_covered
+  tab.click("Roster")
+  take_off(tab, 12)
+  expect buttons(tab) == (usual[..11] + ["somali", "Somali"]).sorted()
+}
+
+test "a form keeps the language that another tab gave a person, after respelling their other one" {
+  set_time_limit(120s)
+  tab = open_amina(usual, ["somali"], "Arabic")
+  tab.click("Edit Amina")
+  other = open_tab("/")
+  rename(other, "somali", "Somali")
+  other.click("Edit Amina")
+  enter(other, spoken, "Arabic")
+  other.click("Save")
+
+  is_pinned = each(true, false)
+  if is_pinned { tab.click("Pin Tuesday") } else { enter(tab, spoken, "Urdu") }
+  tab.click("Save")
+  expect tab.texts(css(".who small"))
+    == [if is_pinned { "Somali, Arabic" } else { "Somali, Arabic, Urdu" }]
+  expect tab.count(css("[aria-label=pinned]")) == Int(is_pinned) and totals(tab) == all_covered
 }
