@@ -1,5 +1,5 @@
 import json
-import test_tabs { BrowserTab, css, open_tab }
+import test_tabs { BrowserTab, css, open_tab, role }
 import ../rules/branch { Branch }
 import ../rules/fixtures { asked, teller }
 import ../visitor {
@@ -142,4 +142,76 @@ test "a form keeps the language that another tab gave a person, after respelling
   expect tab.texts(css(".who small"))
     == [if is_pinned { "Somali, Arabic" } else { "Somali, Arabic, Urdu" }]
   expect tab.count(css("[aria-label=pinned]")) == Int(is_pinned) and totals(tab) == all_covered
+}
+
+// An older tally may have any of these, though no field would take them today.
+const odd: List<Language> = ["somali", "Somali", " Twi", " ", "Chinese, Hakka", "Urdu"]
+
+type Edit = add(typed: Text, as_saved: Language) | take_off(place: Int)
+
+test "an edit to either list alters just that language, whatever the rest are or have become" {
+  set_time_limit(5m)
+  is_form = each(true, false)
+  edits: List<Edit> = [:add("hindi", "hindi"), :add("ARABIC", "Arabic"), :take_off(1), :take_off(2)]
+  theirs: List<Language> = each(odd, odd + ["Dari"], odd[..5] + ["URDU"], odd[1..] + ["Hindi"])
+  tab = open_amina(odd, odd, "Arabic")
+  first = saved_branch(tab)
+  for step in edits {
+    tab.store(:unsent, "branch", json.encode(first))
+    if is_form { tab.click("Edit Amina") }
+
+    // Another tab edits the same list. A form hears of that, and the buttons don't.
+    var expected = copy first
+    if is_form { expected.staff[0].languages = theirs } else { expected.languages = theirs }
+    tab.store(:unsent, "branch", json.encode(expected), is_heard: is_form)
+    match step {
+      :add(typed, as_saved) => {
+        enter(tab, if is_form { spoken } else { "Languages that customers ask for" }, typed)
+        if not (typed == "hindi" and theirs.has("Hindi")) {
+          expected.languages.push(as_saved)
+          if is_form { expected.staff[0].languages.push(as_saved) }
+        }
+      }
+      :take_off(place) => {
+        take_off(tab, place)
+        left = theirs.filter(it => it != odd[place - 1])
+        if is_form { expected.staff[0].languages = left } else { expected.languages = left }
+      }
+    }
+
+    if is_form { tab.click("Save") }
+    expect saved_branch(tab) == expected
+  }
+}
+
+test "a language that's taken off in a form goes, even if another tab has respelled it" {
+  set_time_limit(120s)
+  tab = open_amina(usual, ["somali", "Arabic"], "Arabic")
+  tab.click("Edit Amina")
+  take_off(tab, 1)
+  rename(open_tab("/"), "somali", "Somali")
+  tab.click("Save")
+  expect tab.texts(css(".who small")) == ["Arabic"]
+}
+
+test "of two spellings, the one that's typed or clicked is added, unless it's there already" {
+  set_time_limit(120s)
+  tab = open_amina(usual + ["somali", "Somali"], [], "Somali")
+  tab.click("Edit Amina")
+  tab.type(spoken, "Somali")
+  if each(true, false) { tab.press("enter") } else { tab.click(role(:option, "Somali")) }
+  enter(tab, spoken, "SOMALI")
+  tab.click("Save")
+  expect tab.texts(css(".who small")) == ["Somali"]
+}
+
+test "a form that puts back someone who was removed gives a button to no language that they had" {
+  set_time_limit(120s)
+  tab = open_amina(usual, ["Somali"], "Somali")
+  tab.click("Edit Amina")
+  tab.store(:unsent, "branch", json.encode(Branch()))
+  enter(tab, spoken, "Dari")
+  tab.click("Save")
+  expect tab.texts(css(".who small")) == ["Somali, Dari"]
+  expect saved_branch(tab).languages == usual + ["Dari"]
 }

@@ -58,7 +58,6 @@ pub fn with_edits(saved: Person, opened: Person, edited: Person) -> Person {
 
   // It loses nothing that was.
   claim edited.name == opened.name or result.name == edited.name
-  claim edited.languages == opened.languages or result.languages == edited.languages
   claim every i in 0..7 {
     edited.week[i] == opened.week[i]
       or result.week[i]
@@ -67,6 +66,16 @@ pub fn with_edits(saved: Person, opened: Person, edited: Person) -> Person {
         } else {
           edited.week[i]
         }
+  }
+
+  // Each language is a thing of its own: it's as the form has it only if it was touched there.
+  claim every language: Language {
+    result.languages.has(language)
+      == if opened.languages.has(language) == edited.languages.has(language) {
+        saved.languages.has(language)
+      } else {
+        edited.languages.has(language)
+      }
   }
 
   claim result.id == edited.id
