@@ -39,6 +39,7 @@ The rules are in site/src/rules, which has no vars or views. The state is in sit
 - A backup never brings back an entry that was removed here since the last erase.
 - A rename that joins nothing alters no figure on any screen.
 - A rename or a join leaves the old name on no button, entry or roster.
+- Editing a person or the buttons never adds, drops or respells a language that wasn't touched.
 - An entry has no name or note, and nothing is sent anywhere.
 - The made-up branch is never saved, and never mixes with a real tally.
 
@@ -59,10 +60,11 @@ The rules are in site/src/rules, which has no vars or views. The state is in sit
 - Of two needs that rose by as many visits, the fastest growing is the one with more visits, and then the one with more in its later half.
 - The recent weeks end today, by the device's clock. An entry can't be made for a time that hasn't come.
 - Two names are the same if they differ only in case, in extra spaces, or in how an accent was typed. Two people who are on the same roster, past or latest, can't share one. A newcomer may have the name of someone who has left.
-- A language that's typed in, put back by Undo or added from a backup takes the spelling of a known one with the same name. A new one keeps the first spelling that came in.
+- A language that's typed in, put back by Undo or added from a backup takes the spelling of a known one with the same name. A new one keeps the first spelling that came in. Of two known spellings, typing one exactly gives that one.
 - In a list of languages, Enter takes what was typed, by those rules. A suggestion is taken only by a click, or by moving to it with the arrow keys.
 - Undo is offered for the latest entry, removal or swap. A swap, the deletion of a change, or an Undo of the roster is refused if any roster has changed since.
-- A person's form saves just what was changed in it: the name, the languages, a day or just its pin. If two tabs change the same one, the later save wins.
+- A person's form saves just what was changed in it: the name, a day or just its pin. If two tabs change the same one, the later save wins.
+- Saving a person's languages, or "Buttons at the counter", adds just those that were added and takes off just those that were taken off. The rest stay as they're saved by then, spelling included. A language that's added to a person gets a button too.
 - If the saved roster can't be read, the page warns. A change that would replace it, including adding a backup, first says what will be lost and asks. Cancel changes nothing. Entries can still be made and removed with no question.
 - A backup only adds: entries that aren't here, and its languages and marked days. It never replaces a roster, so its own, with its history, is used only if nobody is on any roster here. The receipt says when a backup has staff and its roster wasn't used.
 - A backup leaves out any entry that was removed or undone in this browser, and its receipt says how many. Undo of a removal still puts the entry back. "Erase everything" forgets the removals, so a backup then restores all that it holds. If the browser refuses to read the removals, no backup is added.
@@ -112,7 +114,7 @@ The rules are in site/src/rules, which has no vars or views. The state is in sit
 - A tab that still has the page from before dated changes drops the history if it saves the branch. Reload any that are open.
 - There are no roles, so anyone can swap with anyone. Pin the shifts of someone who can't.
 - Enter never completes a name, so "Span" and Enter makes a language called "Span". Join it to Spanish if that was a slip.
-- A language's old name is forgotten. If a backup, an Undo or a form that was open in another tab brings it in again, it's a separate language, which can be joined again. Entries that are already here keep the new name. An old name that differs only as "somali" does from "Somali" takes the new spelling, as usual.
+- A language's old name is forgotten. If a backup, an Undo or a form that was open in another tab brings it in again, it's a separate language, which can be joined again. Taking the old name off in such a form leaves the new one on. Entries that are already here keep the new name. An old name that differs only as "somali" does from "Somali" takes the new spelling, as usual.
 - A rename saves the roster and then the entries. If the browser takes the first and not the second, the page says that it couldn't save. The entries then still have the old name after a reload, and can be joined to the new one.
 - Repeats that are already in a tally stay: two spellings of a language stay two until they're joined, and two people share a name until one is renamed.
 
@@ -177,7 +179,8 @@ The proofs are about the calculations in site/src/rules, for any input on which 
 **The roster and backups** (branch.stet, backup.stet, spelling.stet).
 - Saving a person is refused in just two cases. Someone else has their name, on the latest roster or a past one of theirs. Or they're new or have new hours, and the starting day isn't allowed.
 - Neither saving a person nor a backup puts a repeated name on a latest roster that had none. Deleting a change adds none to the roster that it puts back. Repeats on past rosters are only tested.
-- A person's form replaces just the parts that were touched: the name, the whole list of languages, or a day. It isn't proved that editing one of their languages leaves the others alone, and it can respell them (REVIEWS.md).
+- A person's form replaces just the parts that were touched: the name, or a day.
+- In their languages, and in the buttons, a save adds just what was added and takes off just what was taken off. Saving a person takes no button off, and adds one only for a language that's new to them. Matching a form's languages to their present spellings is only tested.
 - Putting in a swap, removing a person, deleting a change or undoing one goes ahead exactly when no roster has changed in the meantime.
 - A backup's blank languages are dropped, with the entries that have one first, and nothing else in it changes.
 - Of its other entries, a backup adds just those that aren't here, weren't removed here, and aren't in the future. That every removal is remembered is only tested.

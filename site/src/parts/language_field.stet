@@ -26,17 +26,19 @@ pub view LanguageField(id: HtmlName, label: Str, chosen: [Language], on.change: 
       chosen={chosen.map(option_for)}
       options={@options}
       on.search={@typed = value}
-      on.change={on.change(languages_in(value))}
+      on.change={on.change(languages_in(value, chosen))}
     />
   </div>
 }
 
 fn option_for(language: Language) -> Option { Option { value: language, label: language } }
 
-fn languages_in(options: [Option]) -> List<Language> {
+// Those that were `chosen` already aren't read again, since an older tally may have odd spellings.
+fn languages_in(options: [Option], chosen: [Language]) -> List<Language> {
   var languages = List<Language>()
   for option in options {
-    language = book.language_named(option.label) else continue
+    kept = chosen.first_where(it => it == option.value)
+    language = kept else (book.language_named(option.label, listed: chosen) else continue)
     if not languages.has(language) { languages.push(language) }
   }
 

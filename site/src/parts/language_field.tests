@@ -184,6 +184,17 @@ test "an edit to either list alters just that language, whatever the rest are or
   }
 }
 
+test "a language that's opened for correction and left alone stays, however odd it is" {
+  set_time_limit(120s)
+  tab = open_amina(odd, odd, "Arabic")
+  (before, key) = (saved_branch(tab), each("enter", "tab"))
+  for place in 1..=odd.size {
+    tab.click(css(".chip:nth-child({place}) > :first-child"))
+    tab.press(key)
+    expect saved_branch(tab) == before
+  }
+}
+
 test "a language that's taken off in a form goes, even if another tab has respelled it" {
   set_time_limit(120s)
   tab = open_amina(usual, ["somali", "Arabic"], "Arabic")
@@ -196,13 +207,14 @@ test "a language that's taken off in a form goes, even if another tab has respel
 
 test "of two spellings, the one that's typed or clicked is added, unless it's there already" {
   set_time_limit(120s)
-  tab = open_amina(usual + ["somali", "Somali"], [], "Somali")
+  speaks: List<Language> = each([], ["somali"])
+  tab = open_amina(usual + ["somali", "Somali"], speaks, "Somali")
   tab.click("Edit Amina")
   tab.type(spoken, "Somali")
   if each(true, false) { tab.press("enter") } else { tab.click(role(:option, "Somali")) }
   enter(tab, spoken, "SOMALI")
   tab.click("Save")
-  expect tab.texts(css(".who small")) == ["Somali"]
+  expect saved_branch(tab).staff[0].languages == speaks + ["Somali"]
 }
 
 test "a form that puts back someone who was removed gives a button to no language that they had" {

@@ -4,7 +4,7 @@ import time { Date }
 import ./history { Changes, History }
 import ./roster { Person }
 import ./spelling { is_same_name }
-import ./visits { Language, Visit }
+import ./visits { Language, Visit, with_language_edits }
 
 const toronto_languages: List<Language> = [
   "Arabic", "Cantonese", "Farsi", "Italian", "Mandarin", "Portuguese",
@@ -45,10 +45,7 @@ pub fn Branch.choose_languages(edit self, shown: [Language], chosen: [Language])
 
   claim identical(self, Branch { ..old self, languages: @languages })
 
-  @languages.retain(language => chosen.has(language) or not shown.has(language))
-  for language in chosen {
-    if not shown.has(language) { @add_language(language) }
-  }
+  @languages = with_language_edits(@languages, shown, chosen)
 }
 
 // Names have to differ, since a suggested swap has no other way to say whom it means. This isn't a
@@ -65,8 +62,8 @@ pub spec fn are_distinct(staff: [Person]) -> Bool {
 pub type Saving = saved | name_taken | too_early(Date)
 
 // The person's name and languages go on every roster that they're on. Their shifts count from
-// `start`, or from the beginning. A language that's new to them gets a button at the counter too.
-pub fn Branch.save_person(edit self, person: Person, start: Date?) -> Saving {
+// `start`, or from the beginning. Each language but those that they already `spoke` gets a button.
+pub fn Branch.save_person(edit self, person: Person, spoke: [Language], start: Date?) -> Saving {
   claim (result != :name_taken) == every other in (old self).history().colleagues_of(person.id) {
     not is_same_name(other.name, person.name)
   }
@@ -97,7 +94,11 @@ pub fn Branch.save_person(edit self, person: Person, start: Date?) -> Saving {
   claim every other in @staff { other == person or (old @staff).has(other) }
   claim if are_distinct(old @staff) { are_distinct(@staff) }
   claim @quiet_days == old @quiet_days
-  claim every language in old @languages { @languages.has(language) }
+  claim every language: Language {
+    @languages.has(language)
+      == ((old @languages).has(language)
+        or (result == :saved and person.languages.has(language) and not spoke.has(language)))
+  }
 
   if @history().colleagues_of(person.id).any(other => is_same_name(other.name, person.name)) {
     return :name_taken
@@ -110,7 +111,7 @@ pub fn Branch.save_person(edit self, person: Person, start: Date?) -> Saving {
   }
 
   for language in person.languages {
-    if not (place is some(i) and @staff[i].speaks(language)) { @add_language(language) }
+    if not spoke.has(language) { @add_language(language) }
   }
 
   var rosters = @history().with_description_of(person)

@@ -24,7 +24,7 @@ fn apply(edit own: Branch, step: Step) {
     :save(who, name, speaks, works, start) => {
       shifts = List.filled_by(works, i => (Weekday.all[i], 9, 13))
       person = teller("Teller {name}", Branch().languages[..speaks], shifts)
-      _ = own.save_person(Person { ..person, id: "{who}" }, start_of(start, rosters))
+      _ = own.save_person(Person { ..person, id: "{who}" }, [], start_of(start, rosters))
       return
     }
     :remove(who, start) => if rosters.may_start(start_of(start, rosters)) {

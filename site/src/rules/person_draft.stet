@@ -2,7 +2,7 @@
 import time { TimeOfDay }
 import unicode
 import ./roster { Person, Shift }
-import ./visits { Language }
+import ./visits { Language, with_language_edits }
 import ./week { Weekday, minute_of, time_of }
 
 const usual_shift = Shift { from: 9 * 60, to: 17 * 60 }
@@ -82,7 +82,7 @@ pub fn with_edits(saved: Person, opened: Person, edited: Person) -> Person {
 
   var person = edited
   if edited.name == opened.name { person.name = saved.name }
-  if edited.languages == opened.languages { person.languages = saved.languages }
+  person.languages = with_language_edits(saved.languages, opened.languages, edited.languages)
   for i in 0..7 {
     if edited.week[i] == opened.week[i] { person.week[i] = saved.week[i] }
     if new_pin(opened.week[i], edited.week[i]) is some(is_pinned) {

@@ -5,6 +5,7 @@ import locale
 import page
 import storage
 import time { Date }
+import unicode
 import widgets/dialog
 import widgets/toasts
 import ../rules/backup { Receipt, new_entries, respelled, take_in, without_blanks }
@@ -166,9 +167,12 @@ pub fn set_quiet(date: Date, is_quiet: Bool) {
 // A language that has left the counter keeps its spelling, in case it comes back.
 pub live known_languages = languages_in_use(@setup, @entries.values())
 
-// An empty field never names a language, even in a tally that already has a blank one.
-pub fn language_named(typed: Str) -> Language? {
-  if is_blank(typed) { none } else { read_language(typed, @known_languages) }
+// An empty field never names a language, even in a tally that already has a blank one. Of several
+// spellings, the one that's typed wins, and then one that's `listed` in the field already.
+pub fn language_named(typed: Str, listed: [Language] = []) -> Language? {
+  if is_blank(typed) { return none }
+  as_typed = @known_languages.filter(it => it == unicode.trim(typed))
+  read_language(typed, as_typed + listed + @known_languages)
 }
 
 // Another tab may have brought in a language since a form was opened, or something was removed.
@@ -180,8 +184,11 @@ pub fn add_language(language: Language) -> Bool {
 }
 
 pub fn choose_languages(chosen: [Language]) {
-  shown = copy @setup.languages
-  _ = await change_branch(it => it.choose_languages(shown, chosen))
+  (shown, visits) = (copy @setup.languages, @entries.values())
+  _ = await change_branch(it => {
+    speller = Speller { known: languages_in_use(it, visits), incoming: chosen }
+    it.choose_languages(speller.languages(shown), speller.languages(chosen))
+  })
 }
 
 pub table NotRenamed | reason: Str {
@@ -217,10 +224,13 @@ pub fn rename_language(renaming: Renaming) -> Bool {
 
 // Saves a form that was `opened` on a person. Returns none if the user canceled.
 pub fn save_person(opened: Person, typed: Person, start: Date?) -> Saving? {
-  edited = speller_for(typed.languages).person(typed)
+  visits = @entries.values()
   await change_branch(it => {
-    saved = it.history().everyone().last_where(person => person.id == opened.id) else opened
-    it.save_person(with_edits(saved, opened, edited), start)
+    // The form's start is respelled too, or another tab's respelling would pass for an edit.
+    speller = Speller { known: languages_in_use(it, visits), incoming: typed.languages }
+    (shown, edited) = (speller.person(opened), speller.person(typed))
+    saved = it.history().everyone().last_where(person => person.id == opened.id) else shown
+    it.save_person(with_edits(saved, shown, edited), saved.languages, start)
   })
 }
 
