@@ -237,3 +237,35 @@ test "a week that's narrowed to a gap keeps its marks and averages through a ren
   // Another tab isn't told the new name, so it shows everything rather than half of the gap.
   expect other.texts(css(".filter [aria-pressed=true]")) == ["All"]
 }
+
+test "a name with a pasted direction mark joins the language that looks the same" {
+  set_time_limit(120s)
+  visits = tuesdays.flat_map(it => [asked("{it} 10:00", "Farsi"), asked("{it} 10:00", "Persian")])
+  tab = open_with_only(visits, "roster")
+  rename(tab, "Persian", "Farsi\u{200e}")
+  expect tab.has_text(question, "8 entries, of all dates, will name Farsi first or second.")
+  tab.click("Join them")
+  expect read_screen(tab, "Languages", "[data-figure=language] b, [data-figure=visits]")
+    == ["Farsi", "8"]
+}
+
+test "a zero-width space is no name for a language or a person, and doesn't make a name new" {
+  set_time_limit(120s)
+  tab = open_with_only([], "roster")
+  before = saved_branch(tab)
+  rename(tab, "Farsi", "\u{200b}")
+  expect tab.is_visible("Give the new name.")
+
+  for step in ["Counter", "Another language"] { tab.click(step) }
+  tab.type("Language", "\u{200b}")
+  expect tab.is_disabled("Add")
+
+  for step in ["Cancel", "Roster", "Add a person"] { tab.click(step) }
+  tab.type("Name", "\u{200b}")
+  tab.click("Save")
+  expect tab.is_visible("Give a name or initials.")
+  tab.type("Name", "Mei\u{200b}")
+  tab.click("Save")
+  expect tab.has_text(css("dialog .alert"), "Someone else has that name.")
+  expect saved_branch(tab) == before
+}
