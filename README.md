@@ -59,7 +59,8 @@ The rules are in site/src/rules, which has no vars or views. The state is in sit
 - A trend compares the earlier and later halves of each weekday's kept days before today, and needs five days in each half. The difference in visits has to be more than twice the square root of their sum.
 - Of two needs that rose by as many visits, the fastest growing is the one with more visits, and then the one with more in its later half.
 - The recent weeks end today, by the device's clock. An entry can't be made for a time that hasn't come.
-- Two names are the same if they differ only in case, in extra spaces, or in how an accent was typed. Two people who are on the same roster, past or latest, can't share one. A newcomer may have the name of someone who has left.
+- Two names are the same if they differ only in case, in extra spaces, in how an accent was typed, or in the unseen characters that Unicode calls default-ignorable. A name that has only spaces and those is blank. One that's accepted keeps them, though it's trimmed as usual.
+- Two people who are on the same roster, past or latest, can't share one. A newcomer may have the name of someone who has left.
 - A language that's typed in, put back by Undo or added from a backup takes the spelling of a known one with the same name. A new one keeps the first spelling that came in. Of two known spellings, typing one exactly gives that one.
 - In a list of languages, Enter takes what was typed, by those rules. A suggestion is taken only by a click, or by moving to it with the arrow keys.
 - Undo is offered for the latest entry, removal or swap. A swap, the deletion of a change, or an Undo of the roster is refused if any roster has changed since.
@@ -68,7 +69,7 @@ The rules are in site/src/rules, which has no vars or views. The state is in sit
 - If the saved roster can't be read, the page warns. A change that would replace it, including adding a backup, first says what will be lost and asks. Cancel changes nothing. Entries can still be made and removed with no question.
 - A backup only adds: entries that aren't here, and its languages and marked days. It never replaces a roster, so its own, with its history, is used only if nobody is on any roster here. The receipt says when a backup has staff and its roster wasn't used.
 - A backup leaves out any entry that was removed or undone in this browser, and its receipt says how many. Undo of a removal still puts the entry back. "Erase everything" forgets the removals, so a backup then restores all that it holds. If the browser refuses to read the removals, no backup is added.
-- A language that's only spaces is dropped from a backup's buttons, staff and second languages. An entry that has it first is left out, and the receipt says how many.
+- A blank language is dropped from a backup's buttons, staff and second languages. An entry that has it first is left out, and the receipt says how many.
 - A backup isn't refused whole for a repeat or a future entry. Its entries and marked days are left out if their time hasn't come, and adding it again later brings them in. Anyone on one of its rosters who has no name, or repeats an earlier person's name or id, is left off that roster. If its rosters disagree on a person's name or languages, the newest wins.
 - The name of the made-up branch's spreadsheet begins with "made-up-".
 
@@ -116,7 +117,7 @@ The rules are in site/src/rules, which has no vars or views. The state is in sit
 - Enter never completes a name, so "Span" and Enter makes a language called "Span". Join it to Spanish if that was a slip.
 - A language's old name is forgotten. If a backup, an Undo or a form that was open in another tab brings it in again, it's a separate language, which can be joined again. Taking the old name off in such a form leaves the new one on. Entries that are already here keep the new name. An old name that differs only as "somali" does from "Somali" takes the new spelling, as usual.
 - A rename saves the roster and then the entries. If the browser takes the first and not the second, the page says that it couldn't save. The entries then still have the old name after a reload, and can be joined to the new one.
-- Repeats that are already in a tally stay: two spellings of a language stay two until they're joined, and two people share a name until one is renamed.
+- Repeats that are already in a tally stay: two spellings of a language stay two until they're joined, and two people share a name until one is renamed. That goes for names that differ only in unseen characters, and a blank name stays too. A person's form won't save a shared or a blank name.
 
 ### Proved
 
@@ -162,7 +163,7 @@ The proofs are about the calculations in site/src/rules, for any input on which 
 - A weekday is listed as cut short exactly when the change alters it and a later one does too. Its judging stops at the date given, which is some change's starting day. That it names the right change is only tested.
 
 **A rename or a join leaves the old name on no button, entry or roster** (renaming.stet).
-- A new name is accepted exactly when, once trimmed, it has 1 to 40 characters and would alter something. It's a join exactly when another language in use has the same name, and then that one's spelling is used.
+- A new name is accepted exactly when, once trimmed, it isn't blank, has up to 40 characters and would alter something. It's a join exactly when another language in use has the same name, and then that one's spelling is used.
 - The buttons, each entry and each person on each roster lose the old name, and have the new one exactly if they had either. No other language comes or goes, and an entry's first language stays first.
 - No entry is added or dropped, and no time, outcome, shift, pin, starting day or marked day changes. That it's all saved isn't proved, and a rename can be left half saved (see Limits).
 - A join's question counts exactly the entries that will name the joined language, of those that are here when it's asked.

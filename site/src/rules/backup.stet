@@ -1,7 +1,6 @@
 // Taking a tally out of the browser, and bringing one back in.
 import csv
 import time { Date }
-import unicode
 import ./branch { Book, Branch, are_distinct, languages_in_use }
 import ./history { Change, History, altered_days }
 import ./roster { Person }
@@ -9,7 +8,7 @@ import ./spelling { Speller, is_blank, is_same_name }
 import ./visits { Language, Visit }
 import ./week { Minute, has_come, time_of }
 
-// A backup that was edited by hand may have a language that's only spaces. An entry that has one
+// A backup that was edited by hand may have a language that's blank. An entry that has one
 // first is left out.
 pub fn without_blanks(found: Book) -> Book {
   claim every id: Text {
@@ -228,7 +227,7 @@ fn sound_part(staff: [Person], edit left_off: List<Text>) -> List<Person> {
 spec fn is_sound(found: History) -> Bool {
   every i in 0..=found.changes.size {
     are_distinct(found.roster(i)) and every person in found.roster(i) {
-      not unicode.trim(person.name).is_empty() and is_named_alike(person, found)
+      not is_blank(person.name) and is_named_alike(person, found)
     }
   }
 }

@@ -2,6 +2,7 @@
 import time { TimeOfDay }
 import unicode
 import ./roster { Person, Shift }
+import ./spelling { is_blank }
 import ./visits { Language, with_language_edits }
 import ./week { Weekday, minute_of, time_of }
 
@@ -27,7 +28,7 @@ pub fn PersonDraft.new(person: Person) -> PersonDraft {
 
 pub fn PersonDraft.to_person(self) -> Person {
   name = unicode.trim(@name)
-  if name.is_empty() { fail Mistake { message: "Give a name or initials." } }
+  if is_blank(name) { fail Mistake { message: "Give a name or initials." } }
 
   var person = Person { id: @id, name, languages: @languages, week: [none; 7] }
   for day in Weekday.all { person.week[Int(day)] = @days[Int(day)].to_shift(day) }

@@ -3,7 +3,7 @@ import unicode
 import ./branch { Branch }
 import ./history { History }
 import ./roster { Person, is_covered }
-import ./spelling { is_same_name }
+import ./spelling { is_blank, is_same_name }
 import ./visits { Language, Visit }
 
 const longest_name = 40
@@ -20,14 +20,15 @@ pub table BadName | message: Str {
 pub fn Renaming.new(from: Language, typed: Str, in_use: [Language]) -> Renaming {
   spec wanted = unicode.trim(typed)
   spec is_taken = in_use.any(other => other != from and is_same_name(other, wanted))
-  claim succeeds == (1 <= wanted.char_count() <= 40 and (is_taken or wanted != from))
+  claim succeeds
+    == (not is_blank(wanted) and 1 <= wanted.char_count() <= 40 and (is_taken or wanted != from))
   claim if succeeds { result.from == from and result.is_join == is_taken }
   claim if succeeds and is_taken { in_use.has(result.to) and is_same_name(result.to, wanted) }
   claim if succeeds and not is_taken { result.to == wanted }
   claim if succeeds and in_use.has(from) { result.still_fits(in_use) }
 
   name = unicode.trim(typed)
-  if name.is_empty() { fail BadName.blank }
+  if is_blank(name) { fail BadName.blank }
   if name.char_count() > longest_name { fail BadName.too_long }
 
   // An older tally may have several spellings of the name.

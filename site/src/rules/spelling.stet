@@ -7,12 +7,22 @@ import ./visits { Language, Visit }
 pub fn is_same_name(first: Str, second: Str) -> Bool { key_of(first) == key_of(second) }
 
 // A page draws any run of spaces as one.
-fn key_of(name: Str) -> Text { unicode.name_key(unicode.words(name).join(" ")) }
+fn key_of(name: Str) -> Text { unicode.name_key(unicode.words(seen_part(name)).join(" ")) }
+
+// This is only for comparing. A name keeps its unseen characters, since Persian script needs some.
+fn seen_part(name: Str) -> Text {
+  var seen = ""
+  for c in name.chars {
+    if not unicode.is_default_ignorable(c) { seen.push_char(c) }
+  }
+
+  seen
+}
 
 expect is_same_name("Inês", " INE\u{302}S ")
 expect not is_same_name("Inês", "Ines") and not is_same_name("Mei", "Mei L")
 
-pub fn is_blank(name: Str) -> Bool { unicode.trim(name).is_empty() }
+pub fn is_blank(name: Str) -> Bool { unicode.trim(seen_part(name)).is_empty() }
 
 pub fn in_alphabetical_order(languages: [Language]) -> List<Language> {
   claim is_permutation(result, languages)
