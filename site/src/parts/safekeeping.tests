@@ -5,8 +5,8 @@ import ../rules/fixtures { asked, branch_with, day, history_of, teller }
 import ../rules/roster { Person }
 import ../rules/visits { Language, Visit }
 import ../visitor {
-  add_backup, either_order, open_empty_branch, open_small_branch, open_swapped_from, open_with_only,
-  saved_branch,
+  add_backup, all_covered, buttons, either_order, open_empty_branch, open_small_branch,
+  open_swapped_from, open_with_only, rename, saved_branch, totals, tuesdays, usual,
 }
 
 with test_tabs
@@ -335,4 +335,35 @@ test "the spreadsheet's last column says whether each visit was covered as worke
     .lines()
     .map(line => Text(line.cut_last(',').1 else ""))
   expect lines == ["Covered", "no", "no", "no", "yes", "yes", "yes", "no"]
+}
+
+// Backs up a tally that has "Tamizh" for Tamil and no button for Arabic or Cantonese, and erases
+// it.
+fn erase_after_backup() -> (BrowserTab, Text) {
+  tab = open_with_only(tuesdays.map(it => asked("{it} 10:00", "Tamil")), "roster")
+  rename(tab, "Tamil", "Tamizh")
+  for _ in 0..2 { tab.click(css(".chip:first-child .chip-remove")) }
+  backup = visitor.download(tab, "backup")
+  for step in ["Erase everything", "Erase"] { tab.click(step) }
+  (tab, backup)
+}
+
+test "a restore leaves just the backup's buttons, after an erase or in a new browser" {
+  set_time_limit(120s)
+  (erased, backup) = erase_after_backup()
+  new = open_tab("/?screen=records", browser: "new")
+  new.click("Start your own tally")
+  for tab in [erased, new] {
+    add_backup(tab, backup.bytes)
+    expect buttons(tab) == usual[2..9] + ["Tamizh", "Ukrainian", "Urdu"]
+    expect saved_branch(tab).staff[0].speaks("Cantonese") and totals(tab) == all_covered
+  }
+}
+
+test "a backup only adds buttons once there's an entry" {
+  set_time_limit(120s)
+  (tab, backup) = erase_after_backup()
+  for step in ["Counter", "Urdu", "Nobody could", "Records"] { tab.click(step) }
+  add_backup(tab, backup.bytes)
+  expect buttons(tab) == (usual + ["Tamizh"]).sorted() and totals(tab).starts_with("5 visits")
 }
