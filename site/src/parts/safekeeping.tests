@@ -367,3 +367,34 @@ test "a backup only adds buttons once there's an entry" {
   add_backup(tab, backup.bytes)
   expect buttons(tab) == (usual + ["Tamizh"]).sorted() and totals(tab).starts_with("5 visits")
 }
+
+test "a backup takes buttons off only a tally that's as new, and only if it has some" {
+  set_time_limit(5m)
+  (all_gone, entry) = (
+    history_of([teller("Mei", [], [(:monday, 9, 17)])], [("2027-02-01", [])]),
+    json.encode(asked("2020-01-06 10:00", "Urdu")),
+  )
+  (own, stored, is_as_new): (Branch, Str, Bool) = each(
+    (Branch(), "", true),
+    (Branch { ..Branch(), languages: usual.reversed() }, "", true),
+    (Branch(), entry, false),
+    (Branch(), "nonsense", false),
+    (Branch { ..Branch(), quiet_days: [day("2020-01-06")] }, "", false),
+    (Branch { ..Branch(), staff: [teller("Mei", [], [])] }, "", false),
+    (branch_with(all_gone), "", false),
+    (Branch { ..Branch(), languages: usual[1..] }, "", false),
+    (Branch { ..Branch(), languages: usual + ["Twi"] }, "", false),
+    (Branch { ..Branch(), languages: usual[1..] + ["arabic"] }, "", false),
+  )
+  tab = open_empty_branch("records")
+  if not stored.is_empty() { tab.store_file("visits/0", stored.bytes) }
+  tab.store(:unsent, "branch", json.encode(own), is_heard: false)
+  add_book(tab, Branch { ..Branch(), languages: [" "] }, [])
+  expect saved_branch(tab).languages == own.languages
+
+  add_book(tab, Branch { ..Branch(), languages: ["Dari", "URDU"] }, [
+    asked("2027-02-22 10:00", "Ga"),
+  ])
+  expect saved_branch(tab).languages
+    == if is_as_new { ["Dari", "Urdu"] } else { own.languages + ["Dari"] }
+}

@@ -129,14 +129,20 @@ pub fn new_entries(
 
 // Two histories can't be combined, so the other's is taken only if nobody is on any roster here.
 // Returns the names of any who were then left off one of its rosters.
-pub fn take_in(edit own: Branch, other: Branch, today: Date) -> List<Text> {
+pub fn take_in(edit own: Branch, other: Branch, today: Date, has_entries: Bool) -> List<Text> {
   // A day that was marked ahead of time would later count as a zero, though nobody had kept it.
   claim every date: Date {
     own.quiet_days.has(date)
       == ((old own.quiet_days).has(date) or (other.quiet_days.has(date) and date <= today))
   }
 
-  claim every language in old own.languages { own.languages.has(language) }
+  // A tally that's as new is left with just the backup's buttons. No other ever loses one.
+  claim if (old own).is_as_new(has_entries) and not other.languages.is_empty() {
+    every language in own.languages { other.languages.has(language) }
+  } else {
+    every language in old own.languages { own.languages.has(language) }
+  }
+
   claim every language in other.languages { own.languages.has(language) }
   claim if are_distinct(old own.staff) { are_distinct(own.staff) }
   claim if (old own).history().everyone().is_empty() {

@@ -8,7 +8,7 @@ const ravi = teller("Ravi", ["Tamil"], [(:monday, 13, 17)])
 test "a backup's roster comes in without anyone who repeats a name or an id, or has no name" {
   odd = each(teller(" MEI", [], []), Person { ..mei, name: "Sam" }, teller(" ", [], []))
   var own = Branch()
-  left_off = take_in(edit own, Branch { ..Branch(), staff: [mei, odd, ravi] }, today)
+  left_off = take_in(edit own, Branch { ..Branch(), staff: [mei, odd, ravi] }, today, false)
   expect own.staff == [mei, ravi] and left_off == [odd.name]
 }
 
@@ -36,7 +36,7 @@ test "wherever a backup spells a language differently, it has one spelling once 
 
 test "a backup can't mark a day as kept before it has come" {
   var own = Branch()
-  _ = take_in(edit own, Branch { ..Branch(), quiet_days: [day("2027-03-02"), today] }, today)
+  _ = take_in(edit own, Branch { ..Branch(), quiet_days: [day("2027-03-02"), today] }, today, false)
   expect own.quiet_days == [today]
 }
 
@@ -52,7 +52,7 @@ test "a backup as the page has always written it comes in whole" {
     + `{"date":"2027-02-22","minute":600,"language":"Tamil","second":"Yorùbá","was_helped":true}}}`
   found = respelled(json.decode<Book>(text), [])
   var own = Branch { languages: [], staff: [], quiet_days: [] }
-  left_off = take_in(edit own, found.branch, today)
+  left_off = take_in(edit own, found.branch, today, false)
   added = new_entries(Map(), Set(), found.visits, today, 0)
 
   expect left_off.is_empty() and json.encode(Book { branch: own, visits: added }) == text
@@ -63,12 +63,12 @@ const ravi_leaves = history_of([mei, ravi], [("2027-02-01", [mei])])
 
 test "a backup's history comes in whole, unless somebody is on a past roster here" {
   var own = Branch()
-  expect take_in(edit own, branch_with(ravi_leaves), today).is_empty()
+  expect take_in(edit own, branch_with(ravi_leaves), today, false).is_empty()
   expect own.history() == ravi_leaves
 
   all_gone = history_of([mei], [("2027-01-04", [])])
   own = branch_with(all_gone)
-  _ = take_in(edit own, branch_with(ravi_leaves), today)
+  _ = take_in(edit own, branch_with(ravi_leaves), today, false)
   expect own.history() == all_gone
 }
 
@@ -93,6 +93,7 @@ test "a history that was edited by hand comes in as one that the forms could hav
       ],
     }),
     today,
+    false,
   )
   expect own.history() == ravi_leaves and left_off == ["RAVI"]
 }

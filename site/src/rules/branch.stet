@@ -28,6 +28,19 @@ pub fn Branch.new() -> Branch {
 
 pub fn Branch.history(self) -> History { History { staff: @staff, changes: @changes } }
 
+pub fn Branch.is_as_new(self, has_entries: Bool) -> Bool {
+  claim result
+    == (not has_entries
+      and @quiet_days.is_empty()
+      and @staff.is_empty()
+      and (every change in @changes { change.before.is_empty() })
+      and every language: Language { @languages.has(language) == toronto_languages.has(language) })
+
+  is_usual = @languages.all(it => toronto_languages.has(it))
+    and toronto_languages.all(it => @languages.has(it))
+  not has_entries and @quiet_days.is_empty() and @history().everyone().is_empty() and is_usual
+}
+
 pub fn Branch.add_language(edit self, language: Language) {
   if not @languages.has(language) { @languages.push(language) }
 }

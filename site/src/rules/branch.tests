@@ -50,7 +50,7 @@ test "whatever is done to the rosters, they agree on people, and come back whole
     }
 
     var restored = Branch()
-    expect take_in(edit restored, json.decode<Branch>(json.encode(own)), today).is_empty()
+    expect take_in(edit restored, json.decode<Branch>(json.encode(own)), today, false).is_empty()
     expect restored.history() == rosters
   }
 }

@@ -281,10 +281,15 @@ pub fn add_backup(opened: Book) -> Receipt? {
   missing = found.visits.count((id, _) => not @own_entries.has(id))
   removed = found.visits.count((id, _) => @removed_ids.has(id))
   added = new_entries(@own_entries, @removed_ids, found.visits, today, now)
+
+  // An entry counts even if it can't be read.
+  has_entries = not @own_entries.is_empty()
+    or not @saved_visits.unreadable.is_empty()
+    or @saved_visits.is_unavailable
   for id, visit in added { @saved_visits.set(id, visit) }
   is_roster_unused = not found.branch.history().everyone().is_empty()
     and not @saved_branch.value.history().everyone().is_empty()
-  left_off = save_branch(it => take_in(edit it, found.branch, today))
+  left_off = save_branch(it => take_in(edit it, found.branch, today, has_entries))
   Receipt {
     total: opened.visits.size,
     added: added.size,
