@@ -37,6 +37,7 @@ The rules are in site/src/rules, which has no vars or views. The state is in sit
 - Days when nobody kept the tally are left out of a change's weekly figures.
 - An entry for today never makes a need stop being regular, or a gap stop recurring.
 - A backup never brings back an entry that was removed here since the last erase.
+- A backup never takes a button off a tally that isn't as new.
 - A rename that joins nothing alters no figure on any screen.
 - A rename or a join leaves the old name on no button, entry or roster.
 - Editing a person or the buttons never adds, drops or respells a language that wasn't touched.
@@ -67,7 +68,8 @@ The rules are in site/src/rules, which has no vars or views. The state is in sit
 - A person's form saves just what was changed in it: the name, a day or just its pin. If two tabs change the same one, the later save wins.
 - Saving a person's languages, or "Buttons at the counter", adds just those that were added and takes off just those that were taken off. The rest stay as they're saved by then, spelling included. A language that's added to a person gets a button too.
 - If the saved roster can't be read, the page warns. A change that would replace it, including adding a backup, first says what will be lost and asks. Cancel changes nothing. Entries can still be made and removed with no question.
-- A backup only adds: entries that aren't here, and its languages and marked days. It never replaces a roster, so its own, with its history, is used only if nobody is on any roster here. The receipt says when a backup has staff and its roster wasn't used.
+- A tally is as new if it has no entry, no marked day, nobody on any roster, and just the usual twelve buttons, in any order. An entry that can't be read counts, and a roster that's being replaced as unreadable doesn't. Adding a backup to such a tally leaves just the backup's buttons, unless it has none.
+- Otherwise a backup only adds: entries that aren't here, and its languages and marked days. It never replaces a roster, so its own, with its history, is used only if nobody is on any roster here. The receipt says when a backup has staff and its roster wasn't used.
 - A backup leaves out any entry that was removed or undone in this browser, and its receipt says how many. Undo of a removal still puts the entry back. "Erase everything" forgets the removals, so a backup then restores all that it holds. If the browser refuses to read the removals, no backup is added.
 - A blank language is dropped from a backup's buttons, staff and second languages. An entry that has it first is left out, and the receipt says how many.
 - A backup isn't refused whole for a repeat or a future entry. Its entries and marked days are left out if their time hasn't come, and adding it again later brings them in. Anyone on one of its rosters who has no name, or repeats an earlier person's name or id, is left off that roster. If its rosters disagree on a person's name or languages, the newest wins.
@@ -107,6 +109,7 @@ The rules are in site/src/rules, which has no vars or views. The state is in sit
 
 ### Limits
 
+- One entry, marked day, person or altered button is enough to stop a tally being as new. A backup then only adds buttons, so a usual one that it had renamed or taken off stays. Add the backup first.
 - Removals don't travel in a backup. An entry that has reached another counter has to be removed there too.
 - Nothing is known of removals that were made before the page began to remember them, so a backup can still bring those entries back.
 - A roster is a usual week, with no breaks, holidays or sick days, even "as worked".
@@ -185,6 +188,7 @@ The proofs are about the calculations in site/src/rules, for any input on which 
 - Putting in a swap, removing a person, deleting a change or undoing one goes ahead exactly when no roster has changed in the meantime.
 - A backup's blank languages are dropped, with the entries that have one first, and nothing else in it changes.
 - Of its other entries, a backup adds just those that aren't here, weren't removed here, and aren't in the future. That every removal is remembered is only tested.
+- A backup's buttons all come in. They're the only ones left if the tally was as new and the backup has any, and otherwise no button is taken off. Telling whether the browser has any entries is only tested.
 - A backup adds just the marked days up to today. It changes no roster if anybody is on one here.
 - If a backup's latest roster is used, nobody is made up, and anyone who's left off is named. Nobody is left off if all its rosters keep the rules on names. That its past rosters come in whole is only tested.
 - A language that comes in takes the spelling that it has here, and a new one gets just one spelling. That's proved for a tally in which no language has two already.

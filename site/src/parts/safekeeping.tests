@@ -78,7 +78,7 @@ test "a backup that spells a new language in several ways brings in one language
   expect tab.texts(css(".filter button")) == ["All", "Somali 2"]
   expect tab.texts(css(".shifts li")) == ["Amina Somali"] and tab.count(css(".pile .covered")) == 2
   tab.click("Counter")
-  expect tab.count(css("#tiles b")) == 13
+  expect tab.texts(css("#tiles b")) == ["Somali"]
 }
 
 test "a backup can't bring in two people with one name" {
@@ -287,8 +287,7 @@ test "no kind of space comes in as a language, wherever a backup has it, and not
   add_book(tab, Branch { languages: buttons, staff, quiet_days: [] }, visits)
   tab.click("Download a backup")
   saved = json.decode<Book>(tab.downloads()[0].text())
-  expect saved.branch
-    == Branch { languages: Branch().languages + amina.languages, staff: [amina], quiet_days: [] }
+  expect saved.branch == Branch { languages: amina.languages, staff: [amina], quiet_days: [] }
   expect saved.visits.values() == [sound]
 }
 

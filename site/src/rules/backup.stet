@@ -157,6 +157,8 @@ pub fn take_in(edit own: Branch, other: Branch, today: Date, has_entries: Bool) 
   // Nobody is left off a roster that the form would have allowed.
   claim if is_sound(other.history()) { result.is_empty() }
 
+  takes_buttons = own.is_as_new(has_entries) and not other.languages.is_empty()
+  if takes_buttons { own.languages = [] }
   for language in other.languages { own.add_language(language) }
   for date in other.quiet_days {
     if date <= today { own.set_quiet(date, true) }
@@ -166,7 +168,9 @@ pub fn take_in(edit own: Branch, other: Branch, today: Date, has_entries: Bool) 
 
   var left_off = List<Text>()
   History { staff, changes } = mended(other.history(), edit left_off)
-  for language in staff.flat_map(person => person.languages) { own.add_language(language) }
+  if not takes_buttons {
+    for language in staff.flat_map(person => person.languages) { own.add_language(language) }
+  }
 
   (own.staff, own.changes) = (staff, changes)
   left_off
