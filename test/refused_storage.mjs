@@ -3,6 +3,7 @@
 // empty tally. Nor may it add a backup, since it can't tell what was removed, or rename a language,
 // since the entries would keep the old name. A page test can't make it refuse, so this opens the
 // built site in Chromium.
+import assert from "node:assert/strict";
 import { spawn } from "node:child_process";
 import { once } from "node:events";
 import { existsSync, mkdtempSync, readFileSync, rmSync } from "node:fs";
@@ -10,64 +11,77 @@ import { createServer } from "node:http";
 import { tmpdir } from "node:os";
 import { extname, join } from "node:path";
 
-const refusals = {
-  "the database won't open": "IDBFactory.prototype.open = refuse",
-  "the page may not use a database": `Object.defineProperty(window, "indexedDB", { get: refuse })`,
-  "the database opens, but can't be read": "IDBDatabase.prototype.transaction = refuse",
+// Each takes the visitor.
+const readRefusals = {
+  "the database won't open": ({ refuse }) => (IDBFactory.prototype.open = refuse),
+  "the page may not use a database": ({ refuse }) =>
+    Object.defineProperty(window, "indexedDB", { get: refuse }),
+  "the database opens, but can't be read": ({ refuse }) =>
+    (IDBDatabase.prototype.transaction = refuse),
 };
 
-const backup = {
-  branch: { languages: [], staff: [], quiet_days: [] },
-  visits: { a: { date: "2020-01-06", minute: 600, language: "Tamil", was_helped: true } },
-};
+// What a person can do and see. This runs in the page, ahead of the page's own script.
+function visitor() {
+  const all = (selector) => [...document.querySelectorAll(selector)];
+  const text = (selector) => all(selector).map((found) => found.innerText).join("\n");
 
-// This runs before the page. It leaves the example, adds a backup, renames a language, and reports
-// what showed.
-const visitor = (refusal) => `
-  const refuse = () => { throw new DOMException("refused", "UnknownError") };
-  ${refusal};
-  const timer = setInterval(() => {
-    const leave = document.querySelector(".example button");
-    if (leave) return leave.click();
-    const field = document.querySelector("input[type=file]");
-    if (!field) return;
-    if (!document.querySelector(".records .stack > p[role=status]").innerText) {
-      const chosen = new DataTransfer();
-      chosen.items.add(new File([${JSON.stringify(JSON.stringify(backup))}], "backup.json"));
-      field.files = chosen.files;
-      return field.dispatchEvent(new Event("change", { bubbles: true }));
-    }
-    clearInterval(timer);
-    rename(document.querySelector("main").innerText);
-  }, 100);
-
-  async function shown(selector) {
-    while (!document.querySelector(selector)) await new Promise((done) => setTimeout(done, 100));
-    return document.querySelector(selector);
+  async function until(condition) {
+    while (!condition()) await new Promise((done) => setTimeout(done, 50));
+    return condition();
   }
 
-  async function rename(records) {
-    [...document.querySelectorAll("[role=tab]")].find((tab) => tab.innerText === "Roster").click();
-    for (const [selector, value] of [["form select", "Tamil"], ["form input", "Tamizh"]]) {
-      const field = await shown(selector);
-      field.value = value;
-      for (const name of ["input", "change"]) field.dispatchEvent(new Event(name, { bubbles: true }));
-    }
-    (await shown("form button:enabled")).click();
-    const answer = await shown("form .alert, .toast");
-    fetch("/seen", { method: "POST", body: records + answer.innerText });
-  }`;
+  const shown = (selector) => until(() => all(selector)[0]);
+  const button = (label) => all("button:enabled").find((it) => it.innerText.trim() === label);
+
+  async function click(...labels) {
+    for (const label of labels) (await until(() => button(label))).click();
+  }
+
+  async function fill(selector, values) {
+    const field = Object.assign(await shown(selector), values);
+    for (const name of ["input", "change"]) field.dispatchEvent(new Event(name, { bubbles: true }));
+  }
+
+  const notice = () => text(".records .stack > p[role=status]");
+
+  async function addBackup(backup) {
+    const chosen = new DataTransfer();
+    chosen.items.add(new File([JSON.stringify(backup)], "backup.json"));
+    await fill("input[type=file]", { files: chosen.files });
+    await until(notice);
+  }
+
+  function refuse() {
+    throw new DOMException("refused", "UnknownError");
+  }
+
+  return { text, until, shown, click, fill, notice, addBackup, refuse };
+}
 
 const types = { ".html": "text/html", ".js": "text/javascript", ".css": "text/css" };
 
-async function screenWith(refusal) {
-  const seen = Promise.withResolvers();
+// Opens Records in a new browser, once for each of the `openings`, and gives what each returned.
+// An opening is a function that runs in the page, followed by its arguments after the visitor.
+async function inChromium(...openings) {
+  const seen = [];
+  const finished = Promise.withResolvers();
+  const source = (value) => (typeof value === "function" ? `${value}` : JSON.stringify(value));
+  const script = ([steps, ...values]) => `
+    (${steps})((${visitor})(), ${values.map(source)})
+      .then((seen) => fetch("/seen", { method: "POST", body: JSON.stringify(seen ?? null) }))
+      .then(() => location.replace("/?screen=records"))`;
+
   const server = createServer(async (request, response) => {
     const path = request.url.split("?")[0].replace(/^\/$/, "/index.html");
     const file = join(process.env.SITE, path);
     response.setHeader("content-type", types[extname(path)] ?? "text/plain");
-    if (path === "/seen") seen.resolve((await request.toArray()).join(""));
-    if (path === "/visitor.js") return response.end(visitor(refusal));
+    response.setHeader("cache-control", "no-store");
+    if (path === "/seen") {
+      seen.push(JSON.parse(Buffer.concat(await request.toArray())));
+      return seen.length < openings.length ? response.end() : finished.resolve();
+    }
+
+    if (path === "/visitor.js") return response.end(script(openings[seen.length]));
     if (!existsSync(file)) return response.writeHead(404).end();
     const text = readFileSync(file, "utf8");
     const first = `<head><script src="/visitor.js"></script>`;
@@ -87,8 +101,8 @@ async function screenWith(refusal) {
     { stdio: "ignore", detached: true },
   );
 
-  const timer = setTimeout(seen.resolve, 120_000, "nothing within two minutes");
-  const screen = await seen.promise;
+  const timer = setTimeout(finished.resolve, 120_000);
+  await finished.promise;
   clearTimeout(timer);
 
   // The whole group has to stop, or Chromium's helpers go on writing to the profile.
@@ -96,19 +110,40 @@ async function screenWith(refusal) {
   await once(browser, "exit");
   server.close().closeAllConnections();
   rmSync(profile, { recursive: true, force: true, maxRetries: 10 });
-  return screen;
+  assert.equal(seen.length, openings.length, "an opening didn't end within two minutes");
+  return seen;
 }
 
-for (const [name, refusal] of Object.entries(refusals)) {
-  const screen = await screenWith(refusal);
-  for (const wanted of [
-    "couldn't be read",
-    "nothing was added",
-    "There are no entries yet.",
-    "wouldn't read the entries, so nothing was renamed",
-  ]) {
-    if (screen.includes(wanted)) continue;
-    console.error(`When ${name}, the page doesn't say "${wanted}". It shows: ${screen}`);
+async function check(name, test) {
+  await test().catch((error) => {
+    console.error(`When ${name}: ${error.message}`);
     process.exitCode = 1;
-  }
+  });
+}
+
+const backup = {
+  branch: { languages: [], staff: [], quiet_days: [] },
+  visits: { a: { date: "2020-01-06", minute: 600, language: "Tamil", was_helped: true } },
+};
+
+async function addAndRename(page, refusal, backup) {
+  refusal(page);
+  await page.click("Start your own tally", "Records");
+  await page.addBackup(backup);
+  const records = page.text("main");
+  await page.click("Roster");
+  await page.fill("form select", { value: "Tamil" });
+  await page.fill("form input", { value: "Tamizh" });
+  await page.click("Rename");
+  return records + (await page.shown("form .alert, .toast")).innerText;
+}
+
+for (const [name, refusal] of Object.entries(readRefusals)) {
+  await check(name, async () => {
+    const [screen] = await inChromium([addAndRename, refusal, backup]);
+    assert.match(screen, /couldn't be read/);
+    assert.match(screen, /nothing was added/);
+    assert.match(screen, /There are no entries yet\./);
+    assert.match(screen, /wouldn't read the entries, so nothing was renamed/);
+  });
 }
