@@ -1,8 +1,8 @@
 #!/usr/bin/env node
 // When the browser refuses to read the saved entries, the page has to say so, and not just show an
 // empty tally. Nor may it add a backup, since it can't tell what was removed, or rename a language,
-// since the entries would keep the old name. A page test can't make it refuse, so this opens the
-// built site in Chromium.
+// since the entries would keep the old name. It mustn't pass off an erase or a download as whole,
+// either. A page test can't make it refuse, so this opens the built site in Chromium.
 import assert from "node:assert/strict";
 import { spawn } from "node:child_process";
 import { once } from "node:events";
@@ -25,8 +25,12 @@ function visitor() {
   const all = (selector) => [...document.querySelectorAll(selector)];
   const text = (selector) => all(selector).map((found) => found.innerText).join("\n");
 
-  async function until(condition) {
-    while (!condition()) await new Promise((done) => setTimeout(done, 50));
+  async function until(condition, limit = Infinity) {
+    const end = performance.now() + limit;
+    while (!condition() && performance.now() < end) {
+      await new Promise((done) => setTimeout(done, 50));
+    }
+
     return condition();
   }
 
@@ -51,11 +55,27 @@ function visitor() {
     await until(notice);
   }
 
+  // The page has the browser ask before it's left, for as long as anything is unsaved.
+  const saved = () => until(() => dispatchEvent(new Event("beforeunload", { cancelable: true })));
+
+  // Gives the question that's asked, if any, and the text of each file that comes.
+  async function download(kind, answer) {
+    const files = [];
+    URL.createObjectURL = (file) => (files.push(file.text()), "blob:none");
+    HTMLAnchorElement.prototype.click = () => {};
+    await click(`Download a ${kind}`);
+    await until(() => files.length > 0 || text("dialog"));
+    const question = text("dialog");
+    if (question) await click(answer);
+    await until(() => !text("dialog") && (files.length > 0 || answer === "Cancel"));
+    return { question, files: await Promise.all(files) };
+  }
+
   function refuse() {
     throw new DOMException("refused", "UnknownError");
   }
 
-  return { text, until, shown, click, fill, notice, addBackup, refuse };
+  return { text, until, shown, click, fill, notice, addBackup, saved, download, refuse };
 }
 
 const types = { ".html": "text/html", ".js": "text/javascript", ".css": "text/css" };
@@ -121,9 +141,44 @@ async function check(name, test) {
   });
 }
 
+function teller(name, languages, shifts) {
+  const hours = (day) => shifts[day] && { from: shifts[day][0] * 60, to: shifts[day][1] * 60 };
+  return { id: name, name, languages, week: [0, 1, 2, 3, 4, 5, 6].map((day) => hours(day) ?? null) };
+}
+
+// Ravi covers a Tamil visit on each of four Tuesdays, which are past by the real clock.
+const tuesdays = ["2021-02-02", "2021-02-09", "2021-02-16", "2021-02-23"];
 const backup = {
-  branch: { languages: [], staff: [], quiet_days: [] },
-  visits: { a: { date: "2020-01-06", minute: 600, language: "Tamil", was_helped: true } },
+  branch: {
+    languages: [],
+    staff: [
+      teller("Mei", ["Cantonese", "Mandarin"], { 0: [9, 17], 1: [13, 17] }),
+      teller("Ravi", ["Tamil"], { 1: [9, 13], 4: [9, 15] }),
+    ],
+    quiet_days: [],
+  },
+  visits: Object.fromEntries(
+    tuesdays.map((date) => [date, { date, minute: 600, language: "Tamil", was_helped: false }]),
+  ),
+};
+
+async function startTally(page, backup) {
+  await page.click("Start your own tally", "Records");
+  await page.addBackup(backup);
+  await page.saved();
+}
+
+async function readTally(page) {
+  const { files } = await page.download("spreadsheet");
+  await page.click("Roster");
+  await page.shown(".chip");
+  const rows = files[0].replaceAll('"', "").trim().split("\r\n").slice(1);
+  return { staff: page.text(".who button"), rows };
+}
+
+const wholeTally = {
+  staff: "Mei\nRavi",
+  rows: tuesdays.map((date) => `${date},10:00:00,Tamil,,no,yes`),
 };
 
 async function addAndRename(page, refusal, backup) {
@@ -145,5 +200,30 @@ for (const [name, refusal] of Object.entries(readRefusals)) {
     assert.match(screen, /nothing was added/);
     assert.match(screen, /There are no entries yet\./);
     assert.match(screen, /wouldn't read the entries, so nothing was renamed/);
+  });
+}
+
+async function downloadAndErase(page, refusal) {
+  refusal(page);
+  const downloads = [];
+  for (const kind of ["backup", "spreadsheet"]) {
+    for (const answer of ["Cancel", "Download it"]) downloads.push(await page.download(kind, answer));
+  }
+
+  await page.click("Erase everything", "Erase");
+  return { downloads, notice: await page.until(page.notice, 10_000) };
+}
+
+for (const [name, refusal] of Object.entries(readRefusals)) {
+  await check(name, async () => {
+    const [, { downloads, notice }, later] = await inChromium(
+      [startTally, backup],
+      [downloadAndErase, refusal],
+      [readTally],
+    );
+    assert.deepEqual(later, wholeTally);
+    assert.match(notice, /nothing was erased/);
+    for (const { question } of downloads) assert.match(question, /lack the entries that can't be read/);
+    assert.deepEqual(downloads.map(({ files }) => files.length), [0, 1, 0, 1]);
   });
 }
