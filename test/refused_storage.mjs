@@ -87,7 +87,8 @@ async function inChromium(...openings) {
   const finished = Promise.withResolvers();
   const source = (value) => (typeof value === "function" ? `${value}` : JSON.stringify(value));
   const script = ([steps, ...values]) => `
-    (${steps})((${visitor})(), ${values.map(source)})
+    window.visitor = (${visitor})();
+    if (window === top) (${steps})(visitor, ${values.map(source)})
       .then((seen) => fetch("/seen", { method: "POST", body: JSON.stringify(seen ?? null) }))
       .then(() => location.replace("/?screen=records"))`;
 
@@ -227,3 +228,82 @@ for (const [name, refusal] of Object.entries(readRefusals)) {
     assert.deepEqual(downloads.map(({ files }) => files.length), [0, 1, 0, 1]);
   });
 }
+
+// These begin once the page has read the entries.
+const lateRefusals = {
+  "the database stops answering": readRefusals["the database opens, but can't be read"],
+  "the database won't begin a write": ({ refuse }) => {
+    const { transaction } = IDBDatabase.prototype;
+    IDBDatabase.prototype.transaction = function (stores, mode, options) {
+      return mode === "readwrite" ? refuse() : transaction.call(this, stores, mode, options);
+    };
+  },
+  "the database gives up on a write": () => {
+    const { delete: remove } = IDBObjectStore.prototype;
+    IDBObjectStore.prototype.delete = function (key) {
+      const request = remove.call(this, key);
+      request.addEventListener("success", () => this.transaction.abort());
+      return request;
+    };
+  },
+};
+
+async function eraseAfterReading(page, refusal) {
+  await page.until(() => page.text("tbody").includes("Tamil"));
+  refusal(page);
+  await page.click("Erase everything", "Erase");
+  const notice = await page.until(page.notice, 10_000);
+  return { notice, shown: page.text("tbody").split("Tamil").length - 1 };
+}
+
+for (const [name, refusal] of Object.entries(lateRefusals)) {
+  await check(name, async () => {
+    const [, { notice, shown }, later] = await inChromium(
+      [startTally, backup],
+      [eraseAfterReading, refusal],
+      [readTally],
+    );
+    assert.match(notice, /nothing was erased|The erase failed/);
+    assert.equal(shown, 4);
+    assert.deepEqual(later, wholeTally);
+  });
+}
+
+await check("the browser won't save the roster", async () => {
+  const refusal = ({ refuse }) => (Storage.prototype.setItem = refuse);
+  const [, { notice }] = await inChromium([startTally, backup], [eraseAfterReading, refusal]);
+  assert.match(notice, /The entries were erased, but this browser wouldn't erase the roster/);
+});
+
+// A frame stands for another tab, whose entry this one misses, as it would if it were frozen.
+async function eraseWithUnheardEntry(page) {
+  const { BroadcastChannel: Channel } = window;
+  window.BroadcastChannel = function () {
+    return new Channel("nobody");
+  };
+  addEventListener("storage", (event) => event.stopImmediatePropagation());
+  await page.shown("tbody");
+
+  const frame = Object.assign(document.createElement("iframe"), { src: "/?screen=counter" });
+  document.body.append(frame);
+  const other = await page.until(() => frame.contentWindow.visitor);
+  await other.click("Urdu", "Nobody could");
+  await other.saved();
+  frame.remove();
+
+  const wasHeard = page.text("tbody").includes("Urdu");
+  await page.click("Erase everything", "Erase", "Roster");
+  await page.until(() => page.text("main").includes("Nobody yet."));
+  await page.saved();
+  return wasHeard;
+}
+
+await check("another tab's entry is unheard of", async () => {
+  const [, wasHeard, later] = await inChromium(
+    [startTally, backup],
+    [eraseWithUnheardEntry],
+    [readTally],
+  );
+  assert.equal(wasHeard, false);
+  assert.deepEqual(later, { staff: "", rows: [] });
+});
