@@ -37,6 +37,7 @@ The rules are in site/src/rules, which has no vars or views. The state is in sit
 - Days when nobody kept the tally are left out of a change's weekly figures.
 - An entry for today never makes a need stop being regular, or a gap stop recurring.
 - A backup never brings back an entry that was removed here since the last erase.
+- An erase either leaves no entry behind, or says that it failed.
 - A backup never takes a button off a tally that isn't as new.
 - A rename that joins nothing alters no figure on any screen.
 - A rename or a join leaves the old name on no button, entry or roster.
@@ -73,6 +74,8 @@ The rules are in site/src/rules, which has no vars or views. The state is in sit
 - A backup leaves out any entry that was removed or undone in this browser, and its receipt says how many. Undo of a removal still puts the entry back. "Erase everything" forgets the removals, so a backup then restores all that it holds. If the browser refuses to read the removals, no backup is added.
 - A blank language is dropped from a backup's buttons, staff and second languages. An entry that has it first is left out, and the receipt says how many.
 - A backup isn't refused whole for a repeat or a future entry. Its entries and marked days are left out if their time hasn't come, and adding it again later brings them in. Anyone on one of its rosters who has no name, or repeats an earlier person's name or id, is left off that roster. If its rosters disagree on a person's name or languages, the newest wins.
+- While the browser won't read the entries, "Erase everything" erases nothing, and says so. A backup or a spreadsheet first says that it will lack them, and asks. Cancel gives no file. A damaged entry or roster alone stops no erase, and brings no such question.
+- An erase takes the entries first, including any that another tab has just made, and the page waits for that. If they won't go, the roster stays. If only the roster won't, the page says that.
 - The name of the made-up branch's spreadsheet begins with "made-up-".
 
 ### Renaming a language
@@ -196,7 +199,8 @@ The proofs are about the calculations in site/src/rules, for any input on which 
 
 **"Erase everything", deleting a change and joining two languages only run after a yes in a dialog** (app.stet).
 - This covers everything that a user can do on the page, and rests on Stet's experimental model of one.
-- That an erase leaves nothing behind isn't proved. It leaves the entries if the browser is refusing to read them (REVIEWS.md).
+- An erase wipes the roster only after its step for the entries has reported success. That none is left is checked on every erase, by asking the browser.
+- Every download first goes through the step that asks about unread entries. When that step asks is only tested.
 - It's only tested that nothing else wipes the roster, that another tab can't turn a rename into a join, and that a roster that can't be read is replaced only after a yes.
 
 ### Checked by the compiler
@@ -214,7 +218,7 @@ The proofs are about the calculations in site/src/rules, for any input on which 
 - That no change to the made-up branch reaches a real tally, and that a saved entry has no name, even if a backup gave it one.
 - The day that a form starts on, and that the made-up branch's change is helping. A plain model, which goes through the calendar a day at a time, checks the changes' results too.
 - When a speaker is next in, and that the counter refuses a time that hasn't come.
-- That the page warns, adds no backup and renames nothing, when the browser refuses to read the entries (test/refused_storage.mjs).
+- That the page warns, adds no backup, renames and erases nothing, and asks before a download, when the browser refuses to read the entries. Also that an erase says so when the browser refuses a write (test/refused_storage.mjs).
 - Saving, Undo, reading and writing backups, their receipts, the spreadsheet, and two tabs working at once.
 
 ## Stet's parts

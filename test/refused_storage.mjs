@@ -46,13 +46,11 @@ function visitor() {
     for (const name of ["input", "change"]) field.dispatchEvent(new Event(name, { bubbles: true }));
   }
 
-  const notice = () => text(".records .stack > p[role=status]");
-
   async function addBackup(backup) {
     const chosen = new DataTransfer();
     chosen.items.add(new File([JSON.stringify(backup)], "backup.json"));
     await fill("input[type=file]", { files: chosen.files });
-    await until(notice);
+    await until(() => text(".records .stack > p[role=status]"));
   }
 
   // The page has the browser ask before it's left, for as long as anything is unsaved.
@@ -71,11 +69,18 @@ function visitor() {
     return { question, files: await Promise.all(files) };
   }
 
+  // Gives what the page then says.
+  async function erase() {
+    await click("Erase everything", "Erase");
+    await until(() => text(".toast").includes("erase"), 30_000);
+    return text(".toast");
+  }
+
   function refuse() {
     throw new DOMException("refused", "UnknownError");
   }
 
-  return { text, until, shown, click, fill, notice, addBackup, saved, download, refuse };
+  return { text, until, shown, click, fill, addBackup, saved, download, erase, refuse };
 }
 
 const types = { ".html": "text/html", ".js": "text/javascript", ".css": "text/css" };
@@ -211,8 +216,7 @@ async function downloadAndErase(page, refusal) {
     for (const answer of ["Cancel", "Download it"]) downloads.push(await page.download(kind, answer));
   }
 
-  await page.click("Erase everything", "Erase");
-  return { downloads, notice: await page.until(page.notice, 10_000) };
+  return { downloads, notice: await page.erase() };
 }
 
 for (const [name, refusal] of Object.entries(readRefusals)) {
@@ -251,8 +255,7 @@ const lateRefusals = {
 async function eraseAfterReading(page, refusal) {
   await page.until(() => page.text("tbody").includes("Tamil"));
   refusal(page);
-  await page.click("Erase everything", "Erase");
-  const notice = await page.until(page.notice, 10_000);
+  const notice = await page.erase();
   return { notice, shown: page.text("tbody").split("Tamil").length - 1 };
 }
 

@@ -3,6 +3,7 @@ import widgets/dialog
 import widgets/tabs
 import widgets/toasts
 import widgets/tooltips
+import ./parts/safekeeping
 import ./screens/changes { Changes }
 import ./screens/counter { Counter }
 import ./screens/languages { Languages }
@@ -19,6 +20,7 @@ claim before book.erase_own() { dialog.confirm returned true }
 claim before book.delete_change(_) { dialog.confirm returned true }
 claim before book.rename_language(renaming) { not renaming.is_join or dialog.confirm returned true }
 claim before book.save_branch(_) { book.may_save_branch returned true }
+claim before Files.download(_) { safekeeping.may_download returned true }
 
 view Page() {
   <title>"{navigation.current.label} · Languages at the Counter"</title>

@@ -3,6 +3,7 @@ import browser
 import json
 import uploads
 import widgets/dialog
+import widgets/toasts
 import ../rules/backup { spreadsheet_of }
 import ../rules/branch { Book }
 import ../state/book
@@ -17,9 +18,7 @@ pub view Safekeeping() {
       if book.is_example { " The made-up branch can't be backed up." }
     </p>
     <div class="stack" style.gap="0.5rem">
-      <button on.click={download(spreadsheet_of(book.entries.values(), book.rosters), "csv")}>
-        "Download a spreadsheet"
-      </button>
+      <button on.click={await download_spreadsheet()}>"Download a spreadsheet"</button>
       if not book.is_example { <Backups/> }
     </div>
   </section>
@@ -32,7 +31,7 @@ var notice = ""
 // A question that was asked from there would be withdrawn.
 task open_backups {
   loop {
-    await until not @chosen_files.is_empty()
+    await until not @chosen_files.is_empty() and not erase_now.running
     file = @chosen_files.remove(0)
     @notice = await open_backup(file)
   }
@@ -54,11 +53,7 @@ fn open_backup(file: File) -> Text {
 view Backups() {
   task forget_old_notice { @notice = "" }
 
-  <button
-    on.click={download(json.encode(Book { branch: book.setup, visits: book.entries }), "json")}
-  >
-    "Download a backup"
-  </button>
+  <button on.click={await download_backup()}>"Download a backup"</button>
   <uploads.FileButton accept=".json" multiple={false} on.files={@chosen_files += value}>
     "Add from a backup"
   </uploads.FileButton>
@@ -72,6 +67,31 @@ view Backups() {
     "Erase everything"
   </button>
   <p role="status">{@notice}</p>
+
+  // A large erase takes some seconds, and would take with it whatever was added meanwhile.
+  if erase_now.running {
+    <dialog aria-label="Erasing" on.cancel={}><p>"Erasing the tally…"</p></dialog>
+  }
+}
+
+fn download_spreadsheet() {
+  if await may_download() {
+    download(spreadsheet_of(book.entries.values(), book.rosters), "csv")
+  }
+}
+
+fn download_backup() {
+  if not await may_download() { return }
+  download(json.encode(Book { branch: book.setup, visits: book.entries }), "json")
+}
+
+pub fn may_download() -> Bool {
+  if not book.are_entries_unread { return true }
+  await dialog.confirm(
+    "Download an incomplete file?",
+    "This browser wouldn't read the saved entries, so the file will lack the entries that can't be read.",
+    accept: "Download it",
+  )
 }
 
 fn download(text: Text, extension: Str) {
@@ -82,5 +102,14 @@ fn download(text: Text, extension: Str) {
 fn erase() {
   detail = "Every entry, the whole roster and all its changes will go. This can't be undone."
   is_sure = await dialog.confirm("Erase the tally?", detail, accept: "Erase", is_destructive: true)
-  if is_sure { book.erase_own() }
+  if is_sure { erase_now() }
+}
+
+action erase_now() {
+  skip if running
+
+  await book.erase_own() catch refusal {
+    // This stays until it's dismissed, whichever screen is showing by then.
+    toasts.show(refusal.reason, kind: :error, duration: 0s)
+  }
 }

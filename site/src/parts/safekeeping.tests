@@ -397,3 +397,32 @@ test "a backup takes buttons off only a tally that's as new, and only if it has 
   expect saved_branch(tab).languages
     == if is_as_new { ["Dari", "Urdu"] } else { own.languages + ["Dari"] }
 }
+
+test "a damaged entry or roster alone stops no erase, and brings no question before a download" {
+  set_time_limit(120s)
+  tab = open_small_branch("records")
+  if each(true, false) {
+    tab.store_file("visits/torn", "nonsense".bytes)
+  } else {
+    tab.store(:unsent, "branch", "nonsense")
+  }
+
+  tab.reload()
+  for step in ["Download a backup", "Download a spreadsheet"] { tab.click(step) }
+  expect tab.downloads().size == 2
+  for step in ["Erase everything", "Erase"] { tab.click(step) }
+  expect tab.count(css(".toast[data-kind=error]"), showing: "erase") == 0
+  expect tab.stored_file("visits/0") is none and saved_branch(tab) == Branch()
+}
+
+test "an erase works after a save has failed, once there's room" {
+  set_time_limit(120s)
+  tab = open_small_branch("counter")
+  tab.set_storage_full(true)
+  for step in ["Tamil", "Nobody could", "Records"] { tab.click(step) }
+  tab.set_storage_full(false)
+  for step in ["Erase everything", "Erase"] { tab.click(step) }
+  expect tab.count(css(".toast[data-kind=error]"), showing: "erase") == 0
+  tab.reload()
+  expect tab.is_visible("There are no entries yet.") and saved_branch(tab) == Branch()
+}

@@ -6,10 +6,18 @@ import ./week { Minute, Weekday, weekday_of }
 pub type Language = Text where 1 <= it.size <= 160
 
 // What to save for a list that was edited from `shown` to `chosen`, and is `saved` by now.
-pub fn with_language_edits(saved: [Language], shown: [Language], chosen: [Language]) -> List<Language> {
+pub fn with_language_edits(
+  saved: [Language],
+  shown: [Language],
+  chosen: [Language],
+) -> List<Language> {
   claim every language: Language {
     result.has(language)
-      == if shown.has(language) == chosen.has(language) { saved.has(language) } else { chosen.has(language) }
+      == if shown.has(language) == chosen.has(language) {
+        saved.has(language)
+      } else {
+        chosen.has(language)
+      }
   }
 
   var languages = saved.filter(language => chosen.has(language) or not shown.has(language))

@@ -21,6 +21,7 @@ import ./wall_clock
 
 live saved_branch = storage.slot("branch", Branch(), area: :unsent)
 live saved_visits = storage.records<Visit>("visits")
+const entry_prefix = "visits/"
 
 // The ids of the entries that were removed or undone since the last erase. Only the keys matter.
 live saved_removals = storage.records<Bool>("removed")
@@ -34,11 +35,12 @@ var sample: Book? = if @has_own { none } else { example_book(wall_clock.today, w
 pub live is_example = @sample is not none
 pub live is_loading = not @is_example and (@saved_visits.is_loading or @saved_removals.is_loading)
 
-pub live is_damaged = not @is_example
-  and (@saved_branch.is_unreadable
-    or @saved_visits.is_unavailable
-    or @saved_removals.is_unavailable
-    or not @saved_visits.unreadable.is_empty())
+// The browser refused to read them, which isn't so of one that's only damaged.
+pub live are_entries_unread =
+  not @is_example and (@saved_visits.is_unavailable or @saved_removals.is_unavailable)
+
+pub live is_damaged = @are_entries_unread
+  or (not @is_example and (@saved_branch.is_unreadable or not @saved_visits.unreadable.is_empty()))
 
 pub live setup: Branch = if @sample is some(shown) { shown.branch } else { @saved_branch.value }
 
@@ -206,7 +208,7 @@ pub fn rename_language(renaming: Renaming) -> Bool {
   }
 
   if not await may_save_branch() { return false }
-  if @saved_visits.is_unavailable or @saved_removals.is_unavailable { fail NotRenamed.unread }
+  if @are_entries_unread { fail NotRenamed.unread }
   if not renaming.still_fits(@known_languages) { fail NotRenamed.out_of_date }
 
   // The branch has far less room than the entries, which mustn't take the new name without it.
@@ -301,10 +303,49 @@ pub fn add_backup(opened: Book) -> Receipt? {
   }
 }
 
+pub table NotErased | reason: Str {
+  unread            | "This browser wouldn't read the entries, so nothing was erased. Reload, and try again."
+  entries_kept      | "The erase failed, since this browser wouldn't erase the entries. Reload, and try again."
+  roster_kept       | "The entries were erased, but this browser wouldn't erase the roster. Reload, and try again."
+}
+
+// Returns whether the browser then says that it has none.
+fn erase_entries() -> Bool {
+  before = copy @saved_visits.all
+  var ids = before.keys() + @saved_visits.unreadable
+
+  // It takes another try if this tab hasn't heard of an entry, and another if `has_failed` was left
+  // from an earlier save. Listing the files first would be far slower.
+  for _ in 0..3 {
+    for id in ids { @saved_visits.remove(id) }
+    await until @saved_visits.is_saved or @saved_visits.has_failed
+    left = (await Storage.files(entry_prefix)) else break
+    if left.is_empty() { return true }
+    ids = left.map(((key, _)) => Text(key[entry_prefix.size..]))
+  }
+
+  // They'd otherwise be missing from the screen, and from a backup.
+  for id, visit in before { @saved_visits.set(id, visit) }
+  false
+}
+
 pub fn erase_own() {
+  // The roster goes only once the entries have.
+  claim before erase_branch() { erase_entries returned true }
+
+  // The browser may have begun to refuse since the entries were read.
+  if @are_entries_unread or await Storage.get_file(entry_prefix) is :failed(_) {
+    fail NotErased.unread
+  }
+
   offer_undo.stop()
-  for id in @saved_visits.all.keys() + @saved_visits.unreadable { @saved_visits.remove(id) }
+  if not await erase_entries() { fail NotErased.entries_kept }
   for id in copy @removed_ids { @saved_removals.remove(id) }
+  erase_branch()
+  if @saved_branch.has_failed or @saved_branch.is_unreadable { fail NotErased.roster_kept }
+}
+
+fn erase_branch() {
   @saved_branch.set(Branch())
   replace_if_unreadable()
 
