@@ -17,6 +17,7 @@ import ./state/navigation { Screen }
 const config = site.Config { base: "./" }
 
 claim before book.erase_own() { dialog.confirm returned true }
+claim before book.erase_branch() { book.erase_entries returned true }
 claim before book.delete_change(_) { dialog.confirm returned true }
 claim before book.rename_language(renaming) { not renaming.is_join or dialog.confirm returned true }
 claim before book.save_branch(_) { book.may_save_branch returned true }

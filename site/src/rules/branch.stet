@@ -123,10 +123,7 @@ pub fn Branch.save_person(edit self, person: Person, spoke: [Language], start: D
     return :too_early(latest)
   }
 
-  for language in person.languages {
-    if not spoke.has(language) { @add_language(language) }
-  }
-
+  @languages = with_language_edits(@languages, [], person.languages.filter(it => not spoke.has(it)))
   var rosters = @history().with_description_of(person)
   prove @history() == (old self).history()
   var after = copy @staff

@@ -330,9 +330,6 @@ fn erase_entries() -> Bool {
 }
 
 pub fn erase_own() {
-  // The roster goes only once the entries have.
-  claim before erase_branch() { erase_entries returned true }
-
   // The browser may have begun to refuse since the entries were read.
   if @are_entries_unread or await Storage.get_file(entry_prefix) is :failed(_) {
     fail NotErased.unread
