@@ -122,14 +122,23 @@ The rules are in site/src/rules, which has no vars or views. The state is in sit
 - There are no roles, so anyone can swap with anyone. Pin the shifts of someone who can't.
 - Enter never completes a name, so "Span" and Enter makes a language called "Span". Join it to Spanish if that was a slip.
 - A language's old name is forgotten. If a backup, an Undo or a form that was open in another tab brings it in again, it's a separate language, which can be joined again. Taking the old name off in such a form leaves the new one on. Entries that are already here keep the new name. An old name that differs only as "somali" does from "Somali" takes the new spelling, as usual.
-- A rename saves the roster and then the entries. If the browser takes the first and not the second, the page says that it couldn't save. The entries then still have the old name after a reload, and can be joined to the new one.
+- A rename saves the roster and then the entries. If the browser takes the first and not the second, the page says that it couldn't save. The same split is left if the page is closed or reloaded between the two. The entries then still have the old name at the next opening, with no warning, and can be joined to the new one.
+- A language that's picked at the counter doesn't follow another tab's rename. The advice and the entry are for the old name.
+- Retyping a name under "Buttons at the counter" changes only the button. The entries and the rosters keep the old name until it's renamed or joined.
+- In a list of languages, a comma ends a name. "Chinese, Hakka" can be added at the counter, but typed in a person's form it's two languages. Pick it from the suggestions there.
+- A newly learned language isn't dated, so it covers that person's past visits too, even "as worked".
+- Saving a form puts its person back if another tab has removed them. The only sign is that its title becomes "A new person".
+- Someone who's removed and added again is a new person. From the same day and with the same shifts, that's still listed as a change.
+- A removal that couldn't be saved isn't tried again, so the entry is back after a reload. The page says that it couldn't save, and asks before it's left.
+- In a short window, the message with Undo can cover "Someone helped" and "Nobody could" for ten seconds.
+- Copies of the site in different folders of one host share one tally in a browser.
 - Repeats that are already in a tally stay: two spellings of a language stay two until they're joined, and two people share a name until one is renamed. That goes for names that differ only in unseen characters, and a blank name stays too. A person's form won't save a shared or a blank name.
 
 ### Proved
 
 The proofs are about the calculations in site/src/rules, for any input on which they give an answer. They all leave out these jobs, which are only tested:
 
-- Reading what's typed in a form, showing the answers, rounding them, and saving. REVIEWS.md has bugs that were found here.
+- Reading what's typed in a form, showing the answers, rounding them, and saving.
 - Telling whether a name is blank, or is the same as another.
 - Gathering the people on past rosters, and the languages that are in use.
 - Telling which weekdays a change alters. It's proved only that no weekday is missed on which a visit's cover would differ.

@@ -1,5 +1,7 @@
 # Reviews
 
+The bugs in these two reviews have been fixed, and their questions settled. README.md has what holds today.
+
 ## January 8, 2027, at c0b0bb3
 
 Three bugs were found, each in the built site in Chromium. In the cases, it's Friday, January 8, 2027, and "the four Tuesdays" are December 15, 22 and 29 and January 5. Ravi speaks Tamil, and works Tuesday 9 to 1.
