@@ -279,13 +279,13 @@ await check("the browser won't save the roster", async () => {
 });
 
 // A frame stands for another tab, whose entry this one misses, as it would if it were frozen.
-async function eraseWithUnheardEntry(page) {
+async function missAnEntry(page) {
   const { BroadcastChannel: Channel } = window;
   window.BroadcastChannel = function () {
     return new Channel("nobody");
   };
   addEventListener("storage", (event) => event.stopImmediatePropagation());
-  await page.shown("tbody");
+  await page.shown(".records");
 
   const frame = Object.assign(document.createElement("iframe"), { src: "/?screen=counter" });
   document.body.append(frame);
@@ -293,20 +293,39 @@ async function eraseWithUnheardEntry(page) {
   await other.click("Urdu", "Nobody could");
   await other.saved();
   frame.remove();
+  return !page.text(".records").includes("Urdu");
+}
 
-  const wasHeard = page.text("tbody").includes("Urdu");
+async function eraseUnheard(page, missAnEntry) {
+  const wasMissed = await missAnEntry(page);
   await page.click("Erase everything", "Erase", "Roster");
   await page.until(() => page.text("main").includes("Nobody yet."));
   await page.saved();
-  return wasHeard;
+  return wasMissed;
 }
 
-await check("another tab's entry is unheard of", async () => {
-  const [, wasHeard, later] = await inChromium(
+await check("an erase hasn't heard of another tab's entry", async () => {
+  const [, wasMissed, later] = await inChromium(
     [startTally, backup],
-    [eraseWithUnheardEntry],
+    [eraseUnheard, missAnEntry],
     [readTally],
   );
-  assert.equal(wasHeard, false);
+  assert.ok(wasMissed);
   assert.deepEqual(later, { staff: "", rows: [] });
+});
+
+async function restoreUnheard(page, missAnEntry) {
+  const wasMissed = await missAnEntry(page);
+  await page.addBackup({ branch: { languages: ["Dari"], staff: [], quiet_days: [] }, visits: {} });
+  await page.click("Counter");
+  await page.shown("#tiles");
+  return { wasMissed, buttons: page.text("#tiles b").split("\n").length };
+}
+
+await check("a restore hasn't heard of another tab's entry", async () => {
+  const [, seen] = await inChromium(
+    [startTally, { branch: { languages: [], staff: [], quiet_days: [] }, visits: {} }],
+    [restoreUnheard, missAnEntry],
+  );
+  assert.deepEqual(seen, { wasMissed: true, buttons: 13 });
 });
