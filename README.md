@@ -227,7 +227,7 @@ The proofs are about the calculations in site/src/rules, for any input on which 
 - That no change to the made-up branch reaches a real tally, and that a saved entry has no name, even if a backup gave it one.
 - The day that a form starts on, and that the made-up branch's change is helping. A plain model, which goes through the calendar a day at a time, checks the changes' results too.
 - When a speaker is next in, and that the counter refuses a time that hasn't come.
-- That the page warns, adds no backup, renames and erases nothing, and asks before a download, when the browser refuses to read the entries. Also that an erase says so when the browser refuses a write (test/refused_storage.mjs).
+- That the page warns, adds no backup, renames and erases nothing, and asks before a download, when the browser refuses to read the entries. Also that an erase says so when the browser refuses a write, and that neither it nor a restore overlooks an entry that this tab missed (test/refused_storage.mjs).
 - Saving, Undo, reading and writing backups, their receipts, the spreadsheet, and two tabs working at once.
 
 ## Stet's parts

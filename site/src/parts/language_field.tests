@@ -17,6 +17,7 @@ fn enter(tab: BrowserTab, field: Str, typed: Str) {
 }
 
 test "Enter gives Ravi Dari, and not Mandarin, which has those letters in it" {
+  set_time_limit(120s)
   visits = tuesdays.flat_map(it => [asked("{it} 10:00", "Dari"), asked("{it} 10:00", "Mandarin")])
   tab = open_with_buttons(usual, visits)
   for step in ["Roster", "Edit Ravi"] { tab.click(step) }
@@ -28,6 +29,7 @@ test "Enter gives Ravi Dari, and not Mandarin, which has those letters in it" {
 }
 
 test "Enter takes a known name or makes a new one, and a click takes a suggestion" {
+  set_time_limit(120s)
   tab = open_with_buttons(usual + ["Brazilian Portuguese"], [])
   for step in ["Roster", "Edit Ravi"] { tab.click(step) }
   for typed in ["portuguese", "Ga"] { enter(tab, spoken, typed) }

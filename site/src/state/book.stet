@@ -265,6 +265,11 @@ fn replace_rosters(before: History, after: History) -> Bool {
   was_replaced
 }
 
+// Returns none if the browser won't say. It's slow if there are thousands.
+fn stored_entry_ids() -> List<Text>? {
+  (try await Storage.files(entry_prefix)).map(((key, _)) => Text(key[entry_prefix.size..]))
+}
+
 // A backup could bring back a removed entry, if the browser won't say which those are.
 pub live can_add_backup = not @saved_removals.is_unavailable
 
@@ -275,6 +280,9 @@ pub fn add_backup(opened: Book) -> Receipt? {
   claim never uses put_visit
   claim never uses change_branch
 
+  // The browser may have an entry that can't be read, or that this tab hasn't heard of.
+  has_stored_entries = not @own_entries.is_empty()
+    or ((await stored_entry_ids())?.any(id => not @removed_ids.has(id)) else true)
   if not await may_save_branch() { return none }
   wall_clock.refresh()
   (today, now) = (wall_clock.today, wall_clock.minute)
@@ -283,11 +291,7 @@ pub fn add_backup(opened: Book) -> Receipt? {
   missing = found.visits.count((id, _) => not @own_entries.has(id))
   removed = found.visits.count((id, _) => @removed_ids.has(id))
   added = new_entries(@own_entries, @removed_ids, found.visits, today, now)
-
-  // An entry counts even if it can't be read.
-  has_entries = not @own_entries.is_empty()
-    or not @saved_visits.unreadable.is_empty()
-    or @saved_visits.is_unavailable
+  has_entries = has_stored_entries or not @own_entries.is_empty()
   for id, visit in added { @saved_visits.set(id, visit) }
   is_roster_unused = not found.branch.history().everyone().is_empty()
     and not @saved_branch.value.history().everyone().is_empty()
@@ -319,9 +323,8 @@ fn erase_entries() -> Bool {
   for _ in 0..3 {
     for id in ids { @saved_visits.remove(id) }
     await until @saved_visits.is_saved or @saved_visits.has_failed
-    left = (await Storage.files(entry_prefix)) else break
-    if left.is_empty() { return true }
-    ids = left.map(((key, _)) => Text(key[entry_prefix.size..]))
+    ids = (await stored_entry_ids()) else break
+    if ids.is_empty() { return true }
   }
 
   // They'd otherwise be missing from the screen, and from a backup.
