@@ -61,8 +61,8 @@ The rules are in site/src/rules, which has no vars or views. The state is in sit
 - A trend compares the earlier and later halves of each weekday's kept days before today, and needs five days in each half. The difference in visits has to be more than twice the square root of their sum.
 - Of two needs that rose by as many visits, the fastest growing is the one with more visits, and then the one with more in its later half.
 - The recent weeks end today, by the device's clock. An entry can't be made for a time that hasn't come.
-- Two names are the same if they differ only in case, in extra spaces, in how an accent was typed, or in the unseen characters that Unicode calls default-ignorable. A name that has only spaces and those is blank. One that's accepted keeps them, though it's trimmed as usual.
-- Two people who are on the same roster, past or latest, can't share one. A newcomer may have the name of someone who has left.
+- Two names are the same if they differ only in case, in extra spaces, in how an accent was typed, or in the unseen characters that Unicode calls default-ignorable. A name that has only spaces and those is blank. A name that's accepted is trimmed as usual, and keeps its other unseen characters.
+- Two people who are on the same roster, past or latest, can't share a name. A newcomer may have the name of someone who has left.
 - A language that's typed in, put back by Undo or added from a backup takes the spelling of a known one with the same name. A new one keeps the first spelling that came in. Of two known spellings, typing one exactly gives that one.
 - In a list of languages, Enter takes what was typed, by those rules. A suggestion is taken only by a click, or by moving to it with the arrow keys.
 - Undo is offered for the latest entry, removal or swap. A swap, the deletion of a change, or an Undo of the roster is refused if any roster has changed since.
@@ -196,7 +196,7 @@ The proofs are about the calculations in site/src/rules, for any input on which 
 - Saving a person is refused in just two cases. Someone else has their name, on the latest roster or a past one of theirs. Or they're new or have new hours, and the starting day isn't allowed.
 - Neither saving a person nor a backup puts a repeated name on a latest roster that had none. Deleting a change adds none to the roster that it puts back. Repeats on past rosters are only tested.
 - A person's form replaces just the parts that were touched: the name, or a day.
-- In their languages, and in the buttons, a save adds just what was added and takes off just what was taken off. Saving a person takes no button off, and adds one only for a language that's new to them. Matching a form's languages to their present spellings is only tested.
+- In their languages, and in the buttons, a save adds just what was added and takes off just what was taken off. Saving a person takes no button off, and adds one only for a language that they didn't already speak. Finding what they spoke, and matching a form's languages to their present spellings, are only tested.
 - Putting in a swap, removing a person, deleting a change or undoing one goes ahead exactly when no roster has changed in the meantime.
 - A backup's blank languages are dropped, with the entries that have one first, and nothing else in it changes.
 - Of its other entries, a backup adds just those that aren't here, weren't removed here, and aren't in the future. That every removal is remembered is only tested.
