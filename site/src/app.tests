@@ -4,7 +4,9 @@ import test_tabs { css, open_tab, role }
 import ./rules/branch { Book, Branch, languages_in_use }
 import ./rules/fixtures { asked, day, teller }
 import ./rules/week { Weekday, days_after }
-import ./visitor { open_empty_branch, open_small_branch, open_swapped_from, saved_branch }
+import ./visitor {
+  click_all, open_empty_branch, open_small_branch, open_swapped_from, rename, saved_branch,
+}
 
 with test_tabs
 
@@ -27,21 +29,20 @@ test "a first visit shows the example, and none of it gets into one's own tally"
 test "no change to the example reaches one's own tally, and it can't be backed up" {
   set_time_limit(120s)
   tab = open_small_branch("records")
-  tab.click("Download a backup")
-  tab.click("See the example branch")
+  click_all(tab, ["Download a backup", "See the example branch"])
   for hidden in ["Download a backup", "Add from a backup", "Erase everything"] {
     expect not tab.is_visible(hidden)
   }
 
   tab.click("Count Feb 28 as a zero")
   tab.click(css("tbody tr:first-child button"))
-  for step in ["Counter", "Tamil", "Nobody could", "Another language"] { tab.click(step) }
+  click_all(tab, ["Counter", "Tamil", "Nobody could", "Another language"])
   tab.type("Language", "Somali")
-  for step in ["Add", "Swaps", "Put it in the roster", "Swap their shifts"] { tab.click(step) }
-  for step in ["Roster", "Edit Mei", "Remove", "Edit Joy", "Monday", "Save"] { tab.click(step) }
+  click_all(tab, ["Add", "Swaps", "Put it in the roster", "Swap their shifts"])
+  click_all(tab, ["Roster", "Edit Mei", "Remove", "Edit Joy", "Monday", "Save"])
   tab.click(css(".chip:first-child .chip-remove"))
-  visitor.rename(tab, "Tamil", "Urdu")
-  for step in ["Join them", "Changes", "Delete this change", "Delete it"] { tab.click(step) }
+  rename(tab, "Tamil", "Urdu")
+  click_all(tab, ["Join them", "Changes", "Delete this change", "Delete it"])
 
   tab.visit("/?screen=records")
   tab.click("Download a backup")
@@ -81,7 +82,7 @@ test "no change to the branch loses what another tab saved too recently to be he
   theirs.staff.push(teller("Amina", [], []))
   theirs.quiet_days.push(day("2027-02-10"))
   tab.store(:unsent, "branch", json.encode(theirs), is_heard: false)
-  for step in steps { tab.click(step) }
+  click_all(tab, steps)
 
   after = saved_branch(tab)
   expect after.languages.has("Somali") and after.quiet_days.has(day("2027-02-10"))
@@ -105,13 +106,13 @@ test "a language that a form or an Undo was holding takes the spelling that's kn
     (["Roster", "Edit Ravi", "Remove"], "", "Undo"),
     (["Roster", "Edit Ravi"], "", "Save"),
   )
-  for step in first_steps { tab.click(step) }
+  click_all(tab, first_steps)
   if not second.is_empty() { tab.type("Second language", second) }
 
   // Another tab clears the tally, and starts again with a capital.
   tab.store_file("visits/0", none)
   tab.store(:unsent, "branch", json.encode(Branch()))
-  for step in [last_step, "Records", "Download a backup"] { tab.click(step) }
+  click_all(tab, [last_step, "Records", "Download a backup"])
 
   saved = json.decode<Book>(tab.downloads()[0].text())
   expect saved.visits.size + saved.branch.staff.size == 1

@@ -51,6 +51,10 @@ pub fn open_empty_branch(screen: Str) -> BrowserTab {
   tab
 }
 
+pub fn click_all(tab: BrowserTab, steps: [Text]) {
+  for step in steps { tab.click(step) }
+}
+
 pub fn add_backup(tab: BrowserTab, contents: [u8]) {
   tab.add_file("backup.json", "application/json", contents)
   tab.type(css("input[type=file]"), "backup.json")
@@ -112,7 +116,7 @@ pub fn open_swapped_from(start: Str, screen: Str) -> BrowserTab {
 
 // Puts in the swap that's showing on the Swaps screen.
 pub fn swap_from(tab: BrowserTab, start: Str) {
-  for step in ["Swaps", "Put it in the roster"] { tab.click(step) }
+  click_all(tab, ["Swaps", "Put it in the roster"])
   tab.type("Starting day", start)
   tab.click("Swap their shifts")
 }
@@ -146,7 +150,7 @@ pub fn gaps(tab: BrowserTab) -> List<Text> { read_screen(tab, "Week", ".gaps :is
 pub fn totals(tab: BrowserTab) -> Text { read_screen(tab, "Week", "hgroup p")[0] }
 
 pub fn download(tab: BrowserTab, kind: Str) -> Text {
-  for step in ["Records", "Download a {kind}"] { tab.click(step) }
+  click_all(tab, ["Records", "Download a {kind}"])
   tab.downloads().last()?.text() else panic("nothing was downloaded")
 }
 

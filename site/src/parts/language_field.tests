@@ -3,8 +3,8 @@ import test_tabs { BrowserTab, css, open_tab, role }
 import ../rules/branch { Branch }
 import ../rules/fixtures { asked, teller }
 import ../visitor {
-  all_covered, buttons, gaps, open_with_buttons, open_with_only, rename, saved_branch, totals,
-  tuesdays, usual,
+  all_covered, buttons, click_all, gaps, open_with_buttons, open_with_only, rename, saved_branch,
+  totals, tuesdays, usual,
 }
 
 with test_tabs
@@ -20,7 +20,7 @@ test "Enter gives Ravi Dari, and not Mandarin, which has those letters in it" {
   set_time_limit(120s)
   visits = tuesdays.flat_map(it => [asked("{it} 10:00", "Dari"), asked("{it} 10:00", "Mandarin")])
   tab = open_with_buttons(usual, visits)
-  for step in ["Roster", "Edit Ravi"] { tab.click(step) }
+  click_all(tab, ["Roster", "Edit Ravi"])
   enter(tab, spoken, "Dari")
   tab.click("Save")
   expect tab.texts(css(".who"))[1] == "Ravi Tamil, Dari"
@@ -31,10 +31,10 @@ test "Enter gives Ravi Dari, and not Mandarin, which has those letters in it" {
 test "Enter takes a known name or makes a new one, and a click takes a suggestion" {
   set_time_limit(120s)
   tab = open_with_buttons(usual + ["Brazilian Portuguese"], [])
-  for step in ["Roster", "Edit Ravi"] { tab.click(step) }
+  click_all(tab, ["Roster", "Edit Ravi"])
   for typed in ["portuguese", "Ga"] { enter(tab, spoken, typed) }
   tab.type(spoken, "Span")
-  for step in [css("[role=option]", text: "Spanish"), "Save"] { tab.click(step) }
+  click_all(tab, [css("[role=option]", text: "Spanish"), "Save"])
   expect tab.texts(css(".who"))[1] == "Ravi Tamil, Portuguese, Ga, Spanish"
   expect buttons(tab).size == 14
 }
@@ -46,7 +46,7 @@ fn chips(tab: BrowserTab) -> List<Text> {
 // Ravi speaks Tamil, which is part of another button's name.
 fn open_ravi() -> BrowserTab {
   tab = open_with_buttons(usual + ["Brazilian Portuguese", "Jaffna Tamil"], [])
-  for step in ["Roster", "Edit Ravi"] { tab.click(step) }
+  click_all(tab, ["Roster", "Edit Ravi"])
   tab
 }
 
@@ -71,7 +71,7 @@ test "whatever is typed and suggested, Enter or leaving the field takes just wha
     tab.type(spoken, typed)
     tab.press(key)
     expect chips(tab) == ["Tamil"] + added
-    for step in ["Cancel", "Edit Ravi"] { tab.click(step) }
+    click_all(tab, ["Cancel", "Edit Ravi"])
   }
 }
 
@@ -85,7 +85,7 @@ test "the arrows reach each suggestion in turn, and typing again or pointing tak
     ([], "an"),
   )
   tab = open_with_buttons(usual, [])
-  for step in ["Roster", "Edit Ravi"] { tab.click(step) }
+  click_all(tab, ["Roster", "Edit Ravi"])
   tab.type(spoken, "an")
   tab.hover(css("[role=option]", text: "Spanish"))
   for key in keys + ["enter"] { tab.press(key) }

@@ -5,8 +5,9 @@ import test_tabs { BrowserTab, css, open_tab }
 import ../rules/branch { Branch }
 import ../rules/fixtures { asked, teller }
 import ../visitor {
-  add_backup, all_covered, buttons, download, gaps, open_small_branch, open_with_buttons,
-  open_with_only, read_screen, rename, saved_branch, totals, tuesdays, usual,
+  add_backup, all_covered, buttons, changing_visits, click_all, download, either_order, gaps,
+  open_small_branch, open_with_buttons, open_with_only, read_screen, rename, saved_branch, totals,
+  tuesdays, usual,
 }
 
 with test_tabs
@@ -54,7 +55,7 @@ test "an older backup brings back the old name's button, but no entry takes that
   tab = open_with_typo()
   before = download(tab, "backup")
   rename(tab, "Tamill", "Tamil")
-  for step in ["Join them", "Records"] { tab.click(step) }
+  click_all(tab, ["Join them", "Records"])
   add_backup(tab, before.bytes)
   expect tab.has_text(css("main"), "Added 0 of its 5 entries.") and totals(tab) == all_covered
   expect buttons(tab).has("Tamill") and not download(tab, "spreadsheet").contains("Tamill")
@@ -76,7 +77,7 @@ test "a join with a language that has no button can show a gap, and keeps the on
 test "a rename reaches someone who has left, and isn't a change" {
   set_time_limit(120s)
   tab = open_with_only(tuesdays.map(it => asked("{it} 10:00", "Tamil")), "roster")
-  for step in ["Edit Ravi", "From a day"] { tab.click(step) }
+  click_all(tab, ["Edit Ravi", "From a day"])
   tab.type("Starting day", "2027-02-22")
   tab.click("Remove")
   for is_renamed in [false, true] {
@@ -86,7 +87,7 @@ test "a rename reaches someone who has left, and isn't a change" {
     expect read_screen(tab, "Changes", ".figures dd") == ["0", "1", "−1"]
   }
 
-  for step in ["Delete this change", "Delete it"] { tab.click(step) }
+  click_all(tab, ["Delete this change", "Delete it"])
   expect read_screen(tab, "Roster", ".who") == ["Mei Cantonese, Mandarin", "Ravi Tamizh"]
   expect totals(tab) == all_covered
 }
@@ -104,7 +105,7 @@ test "a blank or long name is refused, and altering only the case is a rename" {
   expect tab.count(question) == 0 and tab.is_visible("Renamed somali to Somali.")
   expect tab.value("New name") == "" and tab.is_disabled("Rename") and not tab.is_visible("Undo")
   expect download(tab, "spreadsheet").contains(",Somali,")
-  for step in ["Counter", "Another language"] { tab.click(step) }
+  click_all(tab, ["Counter", "Another language"])
   tab.type("Language", "SOMALI")
   tab.click("Add")
   expect tab.texts(css("#tiles [aria-pressed=true]")) == ["Somali"]
@@ -137,10 +138,10 @@ test "a language that has no button can be picked, from a roster or an entry, an
 test "an Undo brings the old name back as a separate language, which can be joined again" {
   set_time_limit(120s)
   tab = open_with_typo()
-  for step in ["Records", "Remove Tamill on Feb 9 at 10 am"] { tab.click(step) }
+  click_all(tab, ["Records", "Remove Tamill on Feb 9 at 10 am"])
   rename(tab, "Tamill", "Tamil")
   expect tab.has_text(question, "4 entries")
-  for step in ["Join them", "Undo"] { tab.click(step) }
+  click_all(tab, ["Join them", "Undo"])
   expect read_screen(tab, "Week", ".filter button") == ["All", "Tamil 2", "Tamill 1", "Urdu 1"]
   rename(tab, "Tamill", "Tamil")
   tab.click("Join them")
@@ -176,10 +177,7 @@ test "a join takes in what another tab entered during the question, and not what
   tab = open_with_typo()
   rename(tab, "Tamill", "Tamil")
   other = open_tab("/?screen=counter")
-  for step in ["Tamill", "Nobody could", "Records", "Remove Tamill on Feb 9 at 10 am"] {
-    other.click(step)
-  }
-
+  click_all(other, ["Tamill", "Nobody could", "Records", "Remove Tamill on Feb 9 at 10 am"])
   tab.click("Join them")
   expect read_screen(other, "Week", ".filter button") == ["All", "Tamil 3", "Urdu 1"]
 }
@@ -187,7 +185,7 @@ test "a join takes in what another tab entered during the question, and not what
 test "a person's form that was open in another tab doesn't bring the old name back by itself" {
   tab = open_small_branch("roster")
   other = open_tab("/?screen=roster")
-  for step in ["Edit Ravi", "Pin Friday"] { other.click(step) }
+  click_all(other, ["Edit Ravi", "Pin Friday"])
   rename(tab, "Tamil", "Tamizh")
   other.click("Save")
   expect tab.texts(css(".who small"))[1] == "Tamizh" and not buttons(tab).has("Tamil")
@@ -211,7 +209,7 @@ test "a rename that can't be saved changes nothing, and works once there's room"
 test "a rename doesn't alter the figures for the fastest growing need, when two tie" {
   // Farsi and Urdu each have 25 visits and rise by 16, but from 4 and from 2. Today isn't in a
   // trend.
-  visits = visitor.changing_visits()
+  visits = changing_visits()
     + List.filled(2, asked("2027-02-15 10:00", "Urdu"))
     + List.filled(18, asked("2027-02-22 10:00", "Urdu"))
     + List.filled(5, asked("2027-03-01 08:00", "Urdu"))
@@ -225,7 +223,7 @@ test "a rename doesn't alter the figures for the fastest growing need, when two 
 test "a week that's narrowed to a gap keeps its marks and averages through a rename" {
   set_time_limit(120s)
   others = [asked("2027-02-22 10:00", "Urdu"), asked("2027-02-22 10:00", "Tamil")]
-  tab = open_with_only(visitor.either_order[..] + others, "week")
+  tab = open_with_only(either_order[..] + others, "week")
   other = open_tab("/?screen=week")
   for each_tab in [tab, other] { each_tab.click(css(".gaps button")) }
   averages = read_screen(tab, "Week", "figcaption span")
@@ -256,11 +254,11 @@ test "a zero-width space is no name for a language or a person, and doesn't make
   rename(tab, "Farsi", "\u{200b}")
   expect tab.is_visible("Give the new name.")
 
-  for step in ["Counter", "Another language"] { tab.click(step) }
+  click_all(tab, ["Counter", "Another language"])
   tab.type("Language", "\u{200b}")
   expect tab.is_disabled("Add")
 
-  for step in ["Cancel", "Roster", "Add a person"] { tab.click(step) }
+  click_all(tab, ["Cancel", "Roster", "Add a person"])
   tab.type("Name", "\u{200b}")
   tab.click("Save")
   expect tab.is_visible("Give a name or initials.")

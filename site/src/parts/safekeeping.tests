@@ -5,7 +5,7 @@ import ../rules/fixtures { asked, branch_with, day, history_of, teller }
 import ../rules/roster { Person }
 import ../rules/visits { Language, Visit }
 import ../visitor {
-  add_backup, all_covered, buttons, either_order, open_empty_branch, open_small_branch,
+  add_backup, all_covered, buttons, click_all, either_order, open_empty_branch, open_small_branch,
   open_swapped_from, open_with_only, rename, saved_branch, totals, tuesdays, usual,
 }
 
@@ -20,12 +20,9 @@ fn add_book(tab: BrowserTab, branch: Branch, visits: [Visit]) {
 
 test "a backup restores a tally that was erased, and adding it again changes nothing" {
   tab = open_small_branch("records")
-  tab.click("Download a backup")
-  tab.click("Erase everything")
-  tab.click("Cancel")
+  click_all(tab, ["Download a backup", "Erase everything", "Cancel"])
   expect tab.is_visible("6 days tallied")
-  tab.click("Erase everything")
-  tab.click("Erase")
+  click_all(tab, ["Erase everything", "Erase"])
   expect tab.is_visible("0 days tallied") and tab.is_visible("There are no entries yet.")
   for (added, roster) in [(11, ""), (0, " Its roster wasn't used, since there's one here.")] {
     add_backup(tab, tab.downloads()[0].body)
@@ -38,15 +35,15 @@ test "a backup restores a tally that was erased, and adding it again changes not
 
 test "another counter's entries are added, and its roster doesn't replace this one" {
   other = open_tab("/", browser: "second counter")
-  other.click("Start your own tally")
-  other.click("Cantonese")
-  other.click("Someone helped")
-  other.click("Roster")
-  other.click("Add a person")
+  click_all(other, [
+    "Start your own tally",
+    "Cantonese",
+    "Someone helped",
+    "Roster",
+    "Add a person",
+  ])
   other.type("Name", "Sam")
-  other.click("Save")
-  other.click("Records")
-  other.click("Download a backup")
+  click_all(other, ["Save", "Records", "Download a backup"])
 
   tab = open_small_branch("records")
   add_backup(tab, other.downloads()[0].body)
@@ -57,9 +54,7 @@ test "another counter's entries are added, and its roster doesn't replace this o
 
 test "a backup's languages take this counter's spelling" {
   tab = open_small_branch("records")
-  tab.click("Download a backup")
-  tab.click("Erase everything")
-  tab.click("Erase")
+  click_all(tab, ["Download a backup", "Erase everything", "Erase"])
   add_backup(tab, tab.downloads()[0].text().replace("Tamil", "TAMIL").bytes)
   for screen in ["Records", "Counter", "Roster"] {
     tab.click(screen)
@@ -121,8 +116,7 @@ test "an entry that can't be read is reported, and is erased with the rest" {
   tab.store_file("visits/torn", "nonsense".bytes)
   tab.reload()
   expect tab.has_text(css("main"), "couldn't be read") and tab.count(css("tbody tr")) == 11
-  tab.click("Erase everything")
-  tab.click("Erase")
+  click_all(tab, ["Erase everything", "Erase"])
   expect tab.stored_file("visits/torn") is none
     and not tab.has_text(css("main"), "couldn't be read")
 }
@@ -130,8 +124,7 @@ test "an entry that can't be read is reported, and is erased with the rest" {
 test "a roster that can't be read is erased with the rest" {
   tab = open_small_branch("records")
   tab.store(:unsent, "branch", json.encode(saved_branch(tab)).replace("540", "9999"))
-  tab.click("Erase everything")
-  tab.click("Erase")
+  click_all(tab, ["Erase everything", "Erase"])
   expect tab.stored(:unsent, "branch.unread") is none
 }
 
@@ -151,8 +144,7 @@ test "after an erase, the browser holds an empty branch and nothing else, whatev
     if from is "540" | "]}" { tab.click("Replace it") }
   }
 
-  tab.click("Erase everything")
-  tab.click("Erase")
+  click_all(tab, ["Erase everything", "Erase"])
   expect tab.stored_keys(:unsent) == ["branch"] and saved_branch(tab) == Branch()
   expect tab.stored_keys(:local).is_empty() and tab.stored_file("visits/0") is none
 }
@@ -174,15 +166,12 @@ test "the spreadsheet has one row for each visit, oldest first" {
 test "a backup leaves out an entry that was corrected, until everything is erased" {
   set_time_limit(120s)
   tab = open_with_only(either_order, "records")
-  for step in ["Download a backup", "Remove Urdu on Feb 2 at 10 am", "Counter", "Urdu"] {
-    tab.click(step)
-  }
-
+  click_all(tab, ["Download a backup", "Remove Urdu on Feb 2 at 10 am", "Counter", "Urdu"])
   tab.type("Second language", "Punjabi")
   tab.click("It happened earlier")
   tab.type("Date", "2027-02-02")
   tab.type("Time", "10:30")
-  for step in ["Nobody could", "Records"] { tab.click(step) }
+  click_all(tab, ["Nobody could", "Records"])
   tab.reload()
 
   add_backup(tab, tab.downloads()[0].body)
@@ -190,7 +179,7 @@ test "a backup leaves out an entry that was corrected, until everything is erase
   expect tab.has_text(css("main"), "Added 0 of its 4 entries. Left out 1 as removed here.")
   expect tab.has_text(css("main"), "Its roster wasn't used")
 
-  for step in ["Erase everything", "Erase"] { tab.click(step) }
+  click_all(tab, ["Erase everything", "Erase"])
   add_backup(tab, tab.downloads()[0].body)
   expect tab.is_visible("Added 4 of its 4 entries. Any others were already here.")
   tab.click("Roster")
@@ -201,7 +190,7 @@ test "however an entry went, and in whichever tab, a backup restores it only aft
   set_time_limit(5m)
   tab = open_empty_branch("counter")
   other = open_tab("/?screen=records")
-  for step in ["Tamil", "Nobody could"] { tab.click(step) }
+  click_all(tab, ["Tamil", "Nobody could"])
   other.click("Download a backup")
 
   remove: Text = "Remove Tamil at 9 am"
@@ -212,11 +201,9 @@ test "however an entry went, and in whichever tab, a backup restores it only aft
     ([remove, "Undo"], true),
     ([remove, "Undo", remove], false),
   )
-  for step in steps { tab.click(step) }
+  click_all(tab, steps)
   is_erased = each(false, true)
-  if is_erased {
-    for step in ["Erase everything", "Erase"] { other.click(step) }
-  }
+  if is_erased { click_all(other, ["Erase everything", "Erase"]) }
 
   add_backup(other, other.downloads()[0].body)
   expect other.is_visible("Remove Tamil on Mar 1 at 9 am") == (is_kept or is_erased)
@@ -242,10 +229,7 @@ test "a removal on a full disk either fails whole, or keeps the entry out of a b
 test "a removal keeps nothing of the entry, and doesn't travel in a backup" {
   set_time_limit(120s)
   tab = open_with_only(either_order, "records")
-  for step in ["Download a backup", "Remove Urdu on Feb 2 at 10 am", "Download a backup"] {
-    tab.click(step)
-  }
-
+  click_all(tab, ["Download a backup", "Remove Urdu on Feb 2 at 10 am", "Download a backup"])
   expect tab.stored_file("visits/0") is none and tab.stored_file("removed/0")?.text() == "true"
   expect json.decode<Book>(tab.downloads()[1].text()).visits.keys().sorted() == ["1", "2", "3"]
 
@@ -300,10 +284,7 @@ test "the receipt doesn't mention the roster of a backup that has no staff" {
 test "the made-up branch's spreadsheet is named as made up, and a real one isn't" {
   set_time_limit(120s)
   tab = open_small_branch("records")
-  for step in ["Download a spreadsheet", "See the example branch", "Download a spreadsheet"] {
-    tab.click(step)
-  }
-
+  click_all(tab, ["Download a spreadsheet", "See the example branch", "Download a spreadsheet"])
   expect tab.downloads().map(file => file.name)
     == ["languages-2027-03-01.csv", "made-up-languages-2027-03-01.csv"]
 }
@@ -313,7 +294,7 @@ test "a backup restores a history in which everyone has left, and never replaces
   all_gone = branch_with(history_of([teller("Mei", [], [(:monday, 9, 17)])], [("2027-02-01", [])]))
   tab = open_empty_branch("records")
   add_book(tab, all_gone, [])
-  for step in ["Download a backup", "Erase everything", "Erase"] { tab.click(step) }
+  click_all(tab, ["Download a backup", "Erase everything", "Erase"])
   expect saved_branch(tab) == Branch()
 
   for roster in ["", " Its roster wasn't used, since there's one here."] {
@@ -343,7 +324,7 @@ fn erase_after_backup() -> (BrowserTab, Text) {
   rename(tab, "Tamil", "Tamizh")
   for _ in 0..2 { tab.click(css(".chip:first-child .chip-remove")) }
   backup = visitor.download(tab, "backup")
-  for step in ["Erase everything", "Erase"] { tab.click(step) }
+  click_all(tab, ["Erase everything", "Erase"])
   (tab, backup)
 }
 
@@ -362,7 +343,7 @@ test "a restore leaves just the backup's buttons, after an erase or in a new bro
 test "a backup only adds buttons once there's an entry" {
   set_time_limit(120s)
   (tab, backup) = erase_after_backup()
-  for step in ["Counter", "Urdu", "Nobody could", "Records"] { tab.click(step) }
+  click_all(tab, ["Counter", "Urdu", "Nobody could", "Records"])
   add_backup(tab, backup.bytes)
   expect buttons(tab) == (usual + ["Tamizh"]).sorted() and totals(tab).starts_with("5 visits")
 }
@@ -408,9 +389,9 @@ test "a damaged entry or roster alone stops no erase, and brings no question bef
   }
 
   tab.reload()
-  for step in ["Download a backup", "Download a spreadsheet"] { tab.click(step) }
+  click_all(tab, ["Download a backup", "Download a spreadsheet"])
   expect tab.downloads().size == 2
-  for step in ["Erase everything", "Erase"] { tab.click(step) }
+  click_all(tab, ["Erase everything", "Erase"])
   expect tab.count(css(".toast[data-kind=error]"), showing: "erase") == 0
   expect tab.stored_file("visits/0") is none and saved_branch(tab) == Branch()
 }
@@ -419,9 +400,9 @@ test "an erase works after a save has failed, once there's room" {
   set_time_limit(120s)
   tab = open_small_branch("counter")
   tab.set_storage_full(true)
-  for step in ["Tamil", "Nobody could", "Records"] { tab.click(step) }
+  click_all(tab, ["Tamil", "Nobody could", "Records"])
   tab.set_storage_full(false)
-  for step in ["Erase everything", "Erase"] { tab.click(step) }
+  click_all(tab, ["Erase everything", "Erase"])
   expect tab.count(css(".toast[data-kind=error]"), showing: "erase") == 0
   tab.reload()
   expect tab.is_visible("There are no entries yet.") and saved_branch(tab) == Branch()

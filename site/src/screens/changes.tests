@@ -2,7 +2,9 @@
 // Tamil, works Tuesday 9 to 1 and Friday 9 to 3.
 import test_tabs { BrowserTab, css, open_tab }
 import ../rules/fixtures { asked }
-import ../visitor { add_backup, open_swapped_from, open_with_only, swap_from, tuesday_visits }
+import ../visitor {
+  add_backup, click_all, open_swapped_from, open_with_only, swap_from, tuesday_visits,
+}
 
 with test_tabs
 
@@ -26,7 +28,7 @@ fn open_after_swap() -> BrowserTab {
 }
 
 fn set_hours(tab: BrowserTab, name: Str, day: Str, from: Str, to: Str, start: Str) {
-  for step in ["Roster", "Edit {name}"] { tab.click(step) }
+  click_all(tab, ["Roster", "Edit {name}"])
   tab.type("{day} start", from)
   tab.type("{day} end", to)
   if tab.is_visible("From a day") { tab.click("From a day") }
@@ -46,7 +48,7 @@ test "a swap from a past day is judged on its kept days, whichever weeks are cho
   expect tab.is_visible("Of the 3 gained, 2 got help. Tallied: 3 Tuesdays.")
   expect tab.is_visible("0.3 a week worse than expected.")
 
-  for step in ["Records", "Count Feb 9 as a zero"] { tab.click(step) }
+  click_all(tab, ["Records", "Count Feb 9 as a zero"])
   expect summaries(tab) == ["From February 1, 2027 | Helping | 0.5 | 1.0 | 3 | 1 | 2"]
 }
 
@@ -62,20 +64,20 @@ test "a later change on another weekday is listed first, and leaves the swap's f
 test "a removal ends the swap's results, until it's deleted" {
   set_time_limit(120s)
   tab = open_after_swap()
-  for step in ["Roster", "Edit Ravi"] { tab.click(step) }
+  click_all(tab, ["Roster", "Edit Ravi"])
   tab.type("Starting day", "2027-02-22")
-  for step in ["Remove", "Week"] { tab.click(step) }
+  click_all(tab, ["Remove", "Week"])
   expect tab.has_text(css("hgroup"), "covers 0 and leaves 7 uncovered. As worked: 3 covered and 4")
   set_hours(tab, "Mei", "Monday", "10:00", "17:00", "2027-02-15")
   expect tab.has_text(css("dialog .alert"), "can't start before the latest change")
-  for step in ["Cancel", "Changes", "Delete this change", "Cancel"] { tab.click(step) }
+  click_all(tab, ["Cancel", "Changes", "Delete this change", "Cancel"])
   expect summaries(tab) == [
     "From February 22, 2027 | Too early to tell | No figure | No figure | 0 | 0 | 0",
     "From February 1, 2027 | Too early to tell | 1.5 | 1.0 | 3 | 0 | 3",
   ]
   expect tab.texts(moved)[0] == "Ravi Tue 1 pm–5 pm Fri 9 am–3 pm Not on the roster"
 
-  for step in ["Delete this change", "Delete it", "Roster"] { tab.click(step) }
+  click_all(tab, ["Delete this change", "Delete it", "Roster"])
   expect tab.texts(css(".who button")) == ["Mei", "Ravi"] and summaries(tab) == [first_swap]
 }
 
@@ -90,12 +92,12 @@ fn endings(tab: BrowserTab) -> List<List<Text>> {
 test "a card says which later change ended its Tuesdays, and nothing of one that alters Fridays" {
   set_time_limit(120s)
   tab = open_after_swap()
-  for step in ["Roster", "Edit Ravi"] { tab.click(step) }
+  click_all(tab, ["Roster", "Edit Ravi"])
   tab.type("Starting day", "2027-02-22")
   tab.click("Remove")
   expect endings(tab) == [[], ["The change from February 22, 2027 ended its Tuesdays"]]
 
-  for step in ["Delete this change", "Delete it"] { tab.click(step) }
+  click_all(tab, ["Delete this change", "Delete it"])
   set_hours(tab, "Ravi", "Friday", "09:00", "17:00", "2027-02-22")
   expect endings(tab) == [[], []]
 }
@@ -129,11 +131,11 @@ test "a yes deletes nothing if another tab has made or deleted a change since th
   set_time_limit(120s)
   tab = open_after_swap()
   set_hours(tab, "Ravi", "Friday", "09:00", "17:00", "2027-02-08")
-  for step in ["Changes", "Delete this change"] { tab.click(step) }
+  click_all(tab, ["Changes", "Delete this change"])
   other = open_tab("/?screen=changes")
   (steps, count): (List<Text>, Int) =
     each((["Delete this change", "Delete it"], 1), (["Roster", "Edit Mei", "Remove"], 3))
-  for step in steps { other.click(step) }
+  click_all(other, steps)
   tab.click("Delete it")
   expect tab.is_visible("The roster has changed since then, so it was left as it is.")
   expect summaries(tab).size == count
@@ -151,11 +153,11 @@ test "a change that hasn't started has only what's expected, and Undo takes it o
 test "a new name and language hold on both sides of a change" {
   set_time_limit(120s)
   tab = open_after_swap()
-  for step in ["Roster", "Edit Mei"] { tab.click(step) }
+  click_all(tab, ["Roster", "Edit Mei"])
   tab.type("Name", "Mei L.")
   tab.type("Languages they can help in", "tamil")
   tab.press("enter")
-  for step in ["Save", "Week"] { tab.click(step) }
+  click_all(tab, ["Save", "Week"])
   expect tab.has_text(css("hgroup"), "As worked: 7 covered and 0 uncovered.")
   expect summaries(tab) == ["From February 1, 2027 | No difference | 0.0 | 0.0 | 0 | 0 | 0"]
   expect tab.texts(css(".moved b")) == ["Mei L.", "Ravi"] and tab.is_visible("Just as expected.")
@@ -164,7 +166,7 @@ test "a new name and language hold on both sides of a change" {
 test "an erase takes the changes, and a backup brings them back with the same figures" {
   set_time_limit(120s)
   tab = open_after_swap()
-  for step in ["Records", "Download a backup", "Erase everything", "Erase"] { tab.click(step) }
+  click_all(tab, ["Records", "Download a backup", "Erase everything", "Erase"])
   expect summaries(tab).is_empty()
   tab.click("Records")
   add_backup(tab, tab.downloads()[0].body)
@@ -191,7 +193,7 @@ test "a swap across two days divides each by its own kept days, and needs three 
   expect summaries(tab)
     == ["From February 1, 2027 | Too early to tell | 0.5 | No figure | 4 | 1 | 3"]
   expect tab.texts(moved) == ["Mei Mon 9 am–5 pm Fri 9 am–3 pm", "Ravi Fri 9 am–3 pm Mon 9 am–5 pm"]
-  for step in ["Records", "Count Feb 19 as a zero"] { tab.click(step) }
+  click_all(tab, ["Records", "Count Feb 19 as a zero"])
   expect summaries(tab) == ["From February 1, 2027 | Helping | 0.7 | No figure | 4 | 1 | 3"]
 }
 

@@ -2,7 +2,7 @@ import json
 import test_tabs { css, open_blank_tab, open_tab, wait }
 import ../rules/fixtures { asked, branch_with, history_of, teller }
 import ../rules/week { Weekday }
-import ../visitor { open_empty_branch, open_small_branch }
+import ../visitor { click_all, open_empty_branch, open_small_branch }
 
 with test_tabs
 
@@ -15,8 +15,7 @@ test "an entry with two languages is one visit, and is still there after a reloa
   tab.click("Someone helped")
   expect tab.value("Second language") == ""
   wait(5m)
-  tab.click("Urdu")
-  tab.click("Nobody could")
+  click_all(tab, ["Urdu", "Nobody could"])
   tab.reload()
   expect tab.texts(entries) == ["9:05 am Urdu Not helped", "9 am Urdu or Punjabi Helped"]
   expect tab.texts(css("#tiles span")) == ["2"] and tab.count(css("#tiles span line")) == 2
@@ -34,23 +33,20 @@ test "a double click makes one entry, and Undo takes it back" {
 
 test "Undo takes back the latest entry, and no other" {
   tab = open_empty_branch("counter")
-  for step in ["Tamil", "Someone helped", "Urdu", "Nobody could", "Undo"] { tab.click(step) }
+  click_all(tab, ["Tamil", "Someone helped", "Urdu", "Nobody could", "Undo"])
   expect tab.texts(entries) == ["9 am Tamil Helped"] and not tab.is_visible("Undo")
 }
 
 test "a language can't be its own second" {
   tab = open_empty_branch("counter")
   tab.type("Second language", "Tamil")
-  tab.click("Tamil")
-  tab.click("Nobody could")
+  click_all(tab, ["Tamil", "Nobody could"])
   expect tab.texts(entries) == ["9 am Tamil Not helped"]
 }
 
 test "a removed entry can be put back" {
   tab = open_empty_branch("counter")
-  tab.click("Tamil")
-  tab.click("Nobody could")
-  tab.click("Remove Tamil at 9 am")
+  click_all(tab, ["Tamil", "Nobody could", "Remove Tamil at 9 am"])
   expect tab.count(entries) == 0
   tab.click("Undo")
   expect tab.texts(entries) == ["9 am Tamil Not helped"]
@@ -58,9 +54,7 @@ test "a removed entry can be put back" {
 
 test "an earlier visit needs a time, which has to have passed" {
   tab = open_empty_branch("counter")
-  tab.click("Farsi")
-  tab.click("It happened earlier")
-  tab.click("Nobody could")
+  click_all(tab, ["Farsi", "It happened earlier", "Nobody could"])
   expect tab.is_visible("Give the date and the time of the visit.")
   tab.type("Time", "14:10")
   tab.click("Nobody could")
@@ -139,8 +133,7 @@ test "a doubled space doesn't make a second language that looks just like the fi
 
 test "a day on which nobody asked counts as a zero once it's marked" {
   tab = open_small_branch("counter")
-  tab.click("We kept the tally today, and nobody asked")
-  tab.click("Week")
+  click_all(tab, ["We kept the tally today, and nobody asked", "Week"])
   expect tab.texts(css("figcaption span"))[0] == "0.5 a day over 2 days"
 }
 
@@ -148,9 +141,7 @@ test "entries go by the device's clock, and a new day starts afresh" {
   tab = open_blank_tab()
   tab.set_time_zone("Pacific/Honolulu")
   tab.visit("/")
-  tab.click("Start your own tally")
-  tab.click("Tamil")
-  tab.click("Someone helped")
+  click_all(tab, ["Start your own tally", "Tamil", "Someone helped"])
   expect tab.has_text(css("hgroup"), "Sunday, February 28")
     and tab.texts(entries) == ["11 pm Tamil Helped"]
   wait(61m)
@@ -171,9 +162,7 @@ test "two tabs can make entries at the same time" {
 
 test "an Undo from the example can't reach one's own tally" {
   tab = open_tab("/?screen=counter")
-  tab.click("Arabic")
-  tab.click("Nobody could")
-  tab.click("Remove Arabic at 9 am")
+  click_all(tab, ["Arabic", "Nobody could", "Remove Arabic at 9 am"])
   expect tab.is_visible("Undo")
   tab.click("Start your own tally")
   expect not tab.is_visible("Undo") and tab.count(entries) == 0

@@ -1,7 +1,7 @@
 import test_tabs { css }
 import ../rules/fixtures { asked }
 import ../visitor {
-  either_order, open_empty_branch, open_small_branch, open_swapped_from, open_with_only,
+  click_all, either_order, open_empty_branch, open_small_branch, open_swapped_from, open_with_only,
 }
 
 with test_tabs
@@ -100,7 +100,7 @@ test "this morning's first entry doesn't take a gap or a regular need off the li
   visits = ["01-18", "02-01", "02-15"].map(date => asked("2027-{date} 14:00", "Tamil"))
     + ["01-25", "02-08", "02-22"].map(date => asked("2027-{date} 14:00", "Cantonese"))
   tab = open_with_only(visits, "counter")
-  for step in ["Cantonese", "Someone helped", "Week"] { tab.click(step) }
+  click_all(tab, ["Cantonese", "Someone helped", "Week"])
   expect tab.texts(css(".gaps li"))
     == ["3 Tamil on Mondays Uncovered on 3 of 6 tallied Mondays 2 pm"]
   expect tab.texts(css("figcaption span"))[0] == "1.0 a day over 7 days"
@@ -108,7 +108,7 @@ test "this morning's first entry doesn't take a gap or a regular need off the li
   expect tab.texts(css("[data-figure=language] b")) == ["Cantonese", "Tamil"]
   expect tab.texts(css(".regular .on")) == ["Mo", "Mo"]
 
-  for step in ["Counter", "Tamil", "Nobody could", "Week"] { tab.click(step) }
+  click_all(tab, ["Counter", "Tamil", "Nobody could", "Week"])
   expect tab.texts(css(".gaps li"))
     == ["4 Tamil on Mondays Uncovered on 4 of 7 tallied Mondays 9 am–2 pm"]
 }

@@ -1,7 +1,7 @@
 import json
 import test_tabs { css }
 import ../rules/fixtures { asked }
-import ../visitor { open_small_branch }
+import ../visitor { click_all, open_small_branch }
 
 with test_tabs
 
@@ -11,8 +11,7 @@ test "the calendar shows each kept day's visits, and a blank day can be made a z
   expect tab.count(css(".day")) == 56 and tab.is_visible("6 days tallied")
   tab.click("Count Feb 19 as a zero")
   expect tab.is_visible("7 days tallied")
-  tab.click("Count Feb 9 as a zero")
-  tab.click("Week")
+  click_all(tab, ["Count Feb 9 as a zero", "Week"])
   expect tab.texts(css("[data-day=tuesday] figcaption span")) == ["2.0 a day over 3 days"]
   expect tab.texts(css("[data-day=friday] figcaption span")) == ["1.5 a day over 2 days"]
 }
@@ -30,7 +29,6 @@ test "an entry that's put back takes the spelling that its language has by then"
   tab = open_small_branch("records", visits: [asked("2027-02-22 10:00", "somali")])
   tab.click("Remove somali on Feb 22 at 10 am")
   tab.store_file("visits/theirs", json.encode(asked("2027-02-22 11:00", "Somali")).bytes)
-  tab.click("Undo")
-  tab.click("Week")
+  click_all(tab, ["Undo", "Week"])
   expect tab.texts(css(".filter button")) == ["All", "Somali 2"]
 }

@@ -2,7 +2,9 @@ import json
 import test_tabs { css, open_tab }
 import ../rules/branch { Branch }
 import ../rules/fixtures { day, teller }
-import ../visitor { open_empty_branch, open_small_branch, open_swapped_from, saved_branch }
+import ../visitor {
+  click_all, open_empty_branch, open_small_branch, open_swapped_from, saved_branch,
+}
 
 with test_tabs
 
@@ -26,8 +28,7 @@ test "a new person's shifts are saved, and cover the visits in their language" {
 
 test "a form with a mistake says what it is, and Cancel leaves no trace" {
   tab = open_small_branch("roster")
-  tab.click("Add a person")
-  tab.click("Save")
+  click_all(tab, ["Add a person", "Save"])
   expect tab.is_visible("Give a name or initials.")
   tab.type("Name", "MEI")
   tab.click("Save")
@@ -62,9 +63,7 @@ test "a person can be renamed, removed and put back" {
   tab = open_small_branch("roster")
   tab.click("Edit Mei")
   tab.type("Name", "May")
-  tab.click("Save")
-  tab.click("Edit May")
-  tab.click("Remove")
+  click_all(tab, ["Save", "Edit May", "Remove"])
   expect tab.texts(names) == ["Ravi"]
   tab.click("Undo")
   expect tab.texts(names) == ["May", "Ravi"]
@@ -74,8 +73,7 @@ test "Undo doesn't erase what another tab has done since" {
   first = open_small_branch("roster")
   second = open_tab("/?screen=roster")
   second.click("Edit Ravi")
-  first.click("Edit Mei")
-  first.click("Remove")
+  click_all(first, ["Edit Mei", "Remove"])
   second.type("Name", "Ravi S")
   second.click("Save")
   first.click("Undo")
@@ -88,9 +86,7 @@ test "a language that leaves the counter keeps its entries" {
   tab.click(css(".chip:nth-child(10) .chip-remove"))
 
   // Saving someone who already spoke it doesn't bring it back.
-  tab.click("Edit Ravi")
-  tab.click("Save")
-  tab.click("Counter")
+  click_all(tab, ["Edit Ravi", "Save", "Counter"])
   expect tab.count(css("#tiles b")) == 11 and not tab.is_visible("Tamil")
   tab.click("Week")
   expect tab.is_visible("Tamil on Tuesdays")
@@ -136,9 +132,9 @@ test "a person's language takes the spelling that another tab gave it while the 
 
 test "a person who's put back takes the spelling that their language has by then" {
   tab = open_small_branch("roster", staff: [teller("Amina", ["somali"], [(:monday, 9, 17)])])
-  for step in ["Edit Amina", "Remove", "Counter", "Another language"] { tab.click(step) }
+  click_all(tab, ["Edit Amina", "Remove", "Counter", "Another language"])
   tab.type("Language", "Somali")
-  for step in ["Add", "Undo"] { tab.click(step) }
+  click_all(tab, ["Add", "Undo"])
   expect tab.texts(css(".advice")) == ["On now for Somali: Amina."]
 }
 
@@ -153,33 +149,33 @@ test "a form starts on the beginning until there's a dated change, and then no l
   tab = open_small_branch("roster")
   tab.click("Edit Mei")
   expect tab.is_checked("From the beginning")
-  for step in ["Friday", "Save"] { tab.click(step) }
+  click_all(tab, ["Friday", "Save"])
   expect saved_branch(tab).changes.is_empty()
 
-  for step in ["Edit Mei", "Friday", "From a day"] { tab.click(step) }
+  click_all(tab, ["Edit Mei", "Friday", "From a day"])
   expect tab.value("Starting day") == "2027-03-02"
   tab.type("Starting day", "")
   tab.click("Save")
   expect tab.is_visible("Give a starting day.")
   tab.type("Starting day", "2027-03-10")
-  for step in ["Save", "Add a person"] { tab.click(step) }
+  click_all(tab, ["Save", "Add a person"])
   expect not tab.is_visible("From the beginning") and tab.value("Starting day") == "2027-03-10"
 }
 
 test "a newcomer covers nothing as worked before they join, and a leaver nothing after they go" {
   set_time_limit(120s)
   tab = open_small_branch("roster")
-  for step in ["Add a person", "Tuesday", "From a day"] { tab.click(step) }
+  click_all(tab, ["Add a person", "Tuesday", "From a day"])
   tab.type("Name", "Kavitha")
   tab.type("Languages they can help in", "tamil")
   tab.press("enter")
   tab.type("Starting day", "2027-02-16")
-  for step in ["Save", "Week"] { tab.click(step) }
+  click_all(tab, ["Save", "Week"])
   expect tab.has_text(css("hgroup"), "covers 7 and leaves 3 uncovered. As worked: 6 covered and 4")
 
-  for step in ["Roster", "Edit Kavitha"] { tab.click(step) }
+  click_all(tab, ["Roster", "Edit Kavitha"])
   tab.type("Starting day", "2027-02-17")
-  for step in ["Remove", "Week"] { tab.click(step) }
+  click_all(tab, ["Remove", "Week"])
   expect tab.has_text(css("hgroup"), "covers 3 and leaves 7 uncovered. As worked: 5 covered and 5")
   tab.click("Undo")
   expect saved_branch(tab).changes.map(it => it.start) == [day("2027-02-16")]
@@ -191,11 +187,12 @@ test "a day before the latest change's is refused for shifts or a removal, but n
   before = saved_branch(tab)
   tab.click("Edit Mei")
   tab.type("Starting day", "2027-01-31")
-  for step in each(["Friday", "Save", "Friday"][..], ["Remove"][..]) { tab.click(step) }
+  steps: List<Text> = each(["Friday", "Save", "Friday"], ["Remove"])
+  click_all(tab, steps)
   expect tab.is_visible(too_early) and saved_branch(tab) == before
 
   tab.type("Name", "May")
-  for step in ["Pin Monday", "Save"] { tab.click(step) }
+  click_all(tab, ["Pin Monday", "Save"])
   expect tab.texts(names) == ["May", "Ravi"] and tab.count(css("[aria-label=pinned]")) == 1
   expect saved_branch(tab).changes.map(it => it.before[0].name) == ["May"]
 }
@@ -204,7 +201,7 @@ test "a form that says From the beginning can't undo a change that another tab h
   set_time_limit(120s)
   theirs = saved_branch(open_swapped_from("2027-02-01", "week"))
   tab = open_small_branch("roster")
-  for step in ["Edit Mei", "Friday"] { tab.click(step) }
+  click_all(tab, ["Edit Mei", "Friday"])
   tab.store(:unsent, "branch", json.encode(theirs), is_heard: false)
   (step, refusal) = each(
     ("Save", too_early),
@@ -217,7 +214,7 @@ test "a form that says From the beginning can't undo a change that another tab h
 test "a pin from a form that was open during a swap doesn't bring the old hours back" {
   set_time_limit(120s)
   tab = open_small_branch("roster")
-  for step in ["Edit Mei", "Pin Tuesday"] { tab.click(step) }
+  click_all(tab, ["Edit Mei", "Pin Tuesday"])
   var expected = saved_branch(open_swapped_from("2027-02-01", "week"))
   tab.click("Save")
   expected.staff[0].week[1] = Shift { from: 540, to: 780, is_pinned: true }
@@ -227,11 +224,11 @@ test "a pin from a form that was open during a swap doesn't bring the old hours 
 test "a leaver's name is free for a newcomer, but not for someone who worked with them" {
   set_time_limit(120s)
   tab = open_swapped_from("2027-02-01", "roster")
-  for step in ["Edit Ravi", "Remove", "Edit Mei"] { tab.click(step) }
+  click_all(tab, ["Edit Ravi", "Remove", "Edit Mei"])
   tab.type("Name", "ravi")
   tab.click("Save")
   expect tab.has_text(css("dialog .alert"), "Someone else has that name.")
-  for step in ["Cancel", "Add a person"] { tab.click(step) }
+  click_all(tab, ["Cancel", "Add a person"])
   tab.type("Name", "Ravi")
   tab.click("Save")
   expect tab.texts(names) == ["Mei", "Ravi"]

@@ -4,7 +4,8 @@
 import test_tabs { css, open_tab }
 import ../rules/fixtures { asked, day, teller }
 import ../visitor {
-  open_empty_branch, open_small_branch, open_with_only, saved_branch, swap_from, tuesday_visits,
+  click_all, open_empty_branch, open_small_branch, open_with_only, saved_branch, swap_from,
+  tuesday_visits,
 }
 
 with test_tabs
@@ -52,11 +53,9 @@ test "a swap that changes hours is hidden, whichever of the two would work longe
 
 test "a swap that's put in the roster covers what it promised, and can be undone" {
   tab = open_small_branch("swaps")
-  tab.click("Put it in the roster")
-  tab.click("Cancel")
+  click_all(tab, ["Put it in the roster", "Cancel"])
   expect tab.texts(choices) == [tuesdays, across_days]
-  tab.click("Put it in the roster")
-  tab.click("Swap their shifts")
+  click_all(tab, ["Put it in the roster", "Swap their shifts"])
   expect tab.texts(choices) == [across_days]
   tab.click("Week")
   expect tab.has_text(css("hgroup"), "covers 5 and leaves 5 uncovered")
@@ -66,13 +65,9 @@ test "a swap that's put in the roster covers what it promised, and can be undone
 
 test "a pinned shift is left alone" {
   tab = open_small_branch("roster")
-  tab.click("Edit Ravi")
-  tab.click("Pin Tuesday")
-  tab.click("Save")
-  tab.click("Swaps")
+  click_all(tab, ["Edit Ravi", "Pin Tuesday", "Save", "Swaps"])
   expect tab.texts(choices) == [across_days]
-  tab.click("Put it in the roster")
-  tab.click("Swap their shifts")
+  click_all(tab, ["Put it in the roster", "Swap their shifts"])
   expect tab.is_visible("No swap that's allowed would cover more visits than it leaves uncovered.")
 }
 
@@ -80,8 +75,7 @@ test "a swap isn't made if another tab changes the roster while the question is 
   first = open_small_branch("swaps")
   first.click("Put it in the roster")
   second = open_tab("/?screen=roster")
-  second.click("Edit Mei")
-  second.click("Remove")
+  click_all(second, ["Edit Mei", "Remove"])
   first.click("Swap their shifts")
   expect first.is_visible("The roster has changed since then, so it was left as it is.")
   expect second.texts(css(".who button")) == ["Ravi"]
@@ -92,8 +86,7 @@ test "saving a form that was open during a swap, or its Undo, doesn't leave half
   second = open_tab("/?screen=roster")
   is_undone = each(false, true)
   if not is_undone { second.click("Edit Mei") }
-  first.click("Put it in the roster")
-  first.click("Swap their shifts")
+  click_all(first, ["Put it in the roster", "Swap their shifts"])
   if is_undone {
     second.click("Edit Mei")
     first.click("Undo")
@@ -142,14 +135,14 @@ test "a swap that's agreed for next week leaves the past, and this week, as they
   )
   tab.click("Week")
   expect tab.has_text(css("hgroup"), "As worked: 1 covered and 6 uncovered.")
-  for step in ["Counter", "Tamil"] { tab.click(step) }
+  click_all(tab, ["Counter", "Tamil"])
   expect tab.is_visible("Nobody on now speaks Tamil. Ravi is in tomorrow at 9 am.")
 
   tab.click("Undo")
   expect saved_branch(tab).changes.is_empty()
-  for step in ["Swaps", "Put it in the roster"] { tab.click(step) }
+  click_all(tab, ["Swaps", "Put it in the roster"])
   expect tab.value("Starting day") == "2027-03-02"
-  for step in ["Swap their shifts", "Counter", "Tamil"] { tab.click(step) }
+  click_all(tab, ["Swap their shifts", "Counter", "Tamil"])
   expect tab.is_visible("Nobody on now speaks Tamil. Ravi is in tomorrow at 1 pm.")
 }
 
@@ -181,6 +174,6 @@ test "the made-up branch's best swap doesn't rewrite which covered visits got no
   set_time_limit(120s)
   tab = open_tab("/")
   footnote = tab.texts(css(".footnote"))
-  for step in ["Swaps", "Put it in the roster", "Swap their shifts", "Week"] { tab.click(step) }
+  click_all(tab, ["Swaps", "Put it in the roster", "Swap their shifts", "Week"])
   expect tab.is_visible("Undo") and tab.texts(css(".footnote")) == footnote
 }

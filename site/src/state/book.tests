@@ -1,7 +1,7 @@
 import json
 import test_tabs { BrowserTab, css, open_tab }
 import ../rules/fixtures { asked }
-import ../visitor { open_small_branch, open_with_only, saved_branch }
+import ../visitor { click_all, open_small_branch, open_with_only, rename, saved_branch }
 
 with test_tabs
 
@@ -15,13 +15,10 @@ test "a roster that can't be read is replaced only after a yes, and entries need
   damaged = json.encode(saved_branch(tab)).replace("540", "9999")
   tab.store(:unsent, "branch", damaged)
   tab.reload()
-  for step in ["Counter", "Tamil", "Nobody could", "Remove Tamil at 9 am", "Undo"] {
-    tab.click(step)
-  }
-
+  click_all(tab, ["Counter", "Tamil", "Nobody could", "Remove Tamil at 9 am", "Undo"])
   expect tab.texts(css(".today li")) == ["9 am Tamil Not helped"] and not tab.is_visible(question)
 
-  for step in ["Records", "Count Feb 19 as a zero"] { tab.click(step) }
+  click_all(tab, ["Records", "Count Feb 19 as a zero"])
   expect tab.stored(:unsent, "branch") == damaged
   expect tab.is_visible(question) and tab.has_text(css("dialog"), "will be lost")
   tab.click("Cancel")
@@ -30,7 +27,7 @@ test "a roster that can't be read is replaced only after a yes, and entries need
   expect tab.stored(:unsent, "branch") == damaged
 
   visitor.add_backup(tab, tab.downloads()[0].body)
-  for step in ["Replace it", "Roster"] { tab.click(step) }
+  click_all(tab, ["Replace it", "Roster"])
   expect tab.texts(css(".who button")) == ["Mei", "Ravi"] and not tab.is_visible(warning)
 }
 
@@ -57,7 +54,7 @@ fn prepare(tab: BrowserTab, change: Change) -> Text {
     }
     :quiet_day => "Count Feb 19 as a zero"
     :new_button => {
-      for step in ["Counter", "Another language"] { tab.click(step) }
+      click_all(tab, ["Counter", "Another language"])
       tab.type("Language", "Somali")
       "Add"
     }
@@ -66,33 +63,30 @@ fn prepare(tab: BrowserTab, change: Change) -> Text {
       css(".chip:first-child .chip-remove")
     }
     :new_person => {
-      for step in ["Roster", "Add a person"] { tab.click(step) }
+      click_all(tab, ["Roster", "Add a person"])
       tab.type("Name", "Sam")
       "Save"
     }
     :removal => {
-      for step in ["Roster", "Edit Mei"] { tab.click(step) }
+      click_all(tab, ["Roster", "Edit Mei"])
       "Remove"
     }
     :undo_removal => {
-      for step in ["Roster", "Edit Mei", "Remove"] { tab.click(step) }
+      click_all(tab, ["Roster", "Edit Mei", "Remove"])
       "Undo"
     }
     :swap => {
-      for step in ["Swaps", "Put it in the roster"] { tab.click(step) }
+      click_all(tab, ["Swaps", "Put it in the roster"])
       "Swap their shifts"
     }
     :deletion => {
-      for step in [
+      click_all(tab, [
         "Swaps",
         "Put it in the roster",
         "Swap their shifts",
         "Changes",
         "Delete this change",
-      ] {
-        tab.click(step)
-      }
-
+      ])
       "Delete it"
     }
     :rename => {
@@ -102,7 +96,7 @@ fn prepare(tab: BrowserTab, change: Change) -> Text {
       "Rename"
     }
     :join => {
-      visitor.rename(tab, "Tamil", "Urdu")
+      rename(tab, "Tamil", "Urdu")
       "Join them"
     }
     :backup => ""
@@ -162,6 +156,6 @@ test "an erase clears a roster that was already damaged when the page opened" {
   tab = open_small_branch("records")
   tab.store(:unsent, "branch", "nonsense")
   tab.reload()
-  for step in ["Erase everything", "Erase"] { tab.click(step) }
+  click_all(tab, ["Erase everything", "Erase"])
   expect tab.stored(:unsent, "branch") == json.encode(Branch()) and not tab.is_visible(warning)
 }
