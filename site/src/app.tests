@@ -5,7 +5,8 @@ import ./rules/branch { Book, Branch, languages_in_use }
 import ./rules/fixtures { asked, day, teller }
 import ./rules/week { Weekday, days_after }
 import ./visitor {
-  click_all, open_empty_branch, open_small_branch, open_swapped_from, rename, saved_branch,
+  click_all, open_branch, open_empty_branch, open_small_branch, rename, saved_branch, saved_text,
+  store_branch, store_text, swap_visits, swapped_from, with_buttons,
 }
 
 with test_tabs
@@ -52,7 +53,7 @@ test "no change to the example reaches one's own tally, and it can't be backed u
 
 test "a saved branch that can't be read is reported, and not hidden behind the example" {
   tab = open_tab("/")
-  tab.store(:unsent, "branch", "nonsense")
+  store_text(tab, "nonsense")
   tab.reload()
   expect tab.has_text(css(".alert"), "couldn't be read")
 }
@@ -60,9 +61,9 @@ test "a saved branch that can't be read is reported, and not hidden behind the e
 test "leaving the example never saves over a branch, even one that's unheard of or unreadable" {
   saved: Text = each(json.encode(Branch { ..Branch(), staff: [teller("Mei", [], [])] }), "nonsense")
   tab = open_tab("/?screen=roster")
-  tab.store(:unsent, "branch", saved, is_heard: saved == "nonsense")
+  store_text(tab, saved, is_heard: saved == "nonsense")
   tab.click(css(".example button"))
-  expect tab.stored(:unsent, "branch") == saved
+  expect saved_text(tab) == saved
 }
 
 test "no change to the branch loses what another tab saved too recently to be heard of" {
@@ -81,7 +82,7 @@ test "no change to the branch loses what another tab saved too recently to be he
   theirs.languages.push("Somali")
   theirs.staff.push(teller("Amina", [], []))
   theirs.quiet_days.push(day("2027-02-10"))
-  tab.store(:unsent, "branch", json.encode(theirs), is_heard: false)
+  store_branch(tab, theirs, is_heard: false)
   click_all(tab, steps)
 
   after = saved_branch(tab)
@@ -91,13 +92,8 @@ test "no change to the branch loses what another tab saved too recently to be he
 
 test "a language that a form or an Undo was holding takes the spelling that's known by then" {
   set_time_limit(120s)
-  tab = open_small_branch("counter", visits: [asked("2027-03-01 08:00", "tamil")], staff: [
-    teller("Ravi", ["tamil"], []),
-  ])
-  tab.store(:unsent, "branch", json.encode(Branch {
-    ..saved_branch(tab),
-    languages: ["tamil", "Urdu"],
-  }))
+  branch = Branch { ..with_buttons(["tamil", "Urdu"]), staff: [teller("Ravi", ["tamil"], [])] }
+  tab = open_branch("counter", branch: branch, visits: [asked("2027-03-01 08:00", "tamil")])
 
   (first_steps, second, last_step): (List<Text>, Str, Str) = each(
     (["tamil"], "", "Nobody could"),
@@ -111,7 +107,7 @@ test "a language that a form or an Undo was holding takes the spelling that's kn
 
   // Another tab clears the tally, and starts again with a capital.
   tab.store_file("visits/0", none)
-  tab.store(:unsent, "branch", json.encode(Branch()))
+  store_branch(tab, Branch())
   click_all(tab, [last_step, "Records", "Download a backup"])
 
   saved = json.decode<Book>(tab.downloads()[0].text())
@@ -196,7 +192,7 @@ test "random steps from the Swaps screen break nothing" {
 
 test "random steps from the Changes screen break nothing, there or in a tab that stays on it" {
   set_time_limit(5m)
-  _ = open_swapped_from("2027-02-01", "changes")
+  _ = open_branch("changes", branch: swapped_from("2027-02-01"), visits: swap_visits)
   open_tab("/?screen=changes").run_random_steps(30)
 }
 

@@ -1,5 +1,5 @@
-// A small branch for the page tests, whose figures can be worked out by hand. A test begins on
-// Monday, March 1, 2027, at 9 am.
+// What the page tests share: branches whose figures can be worked out by hand, and the steps that a
+// person takes. A test begins on Monday, March 1, 2027, at 9 am.
 import json
 import test_tabs { BrowserTab, css, open_tab }
 import ./rules/branch { Branch }
@@ -7,14 +7,30 @@ import ./rules/fixtures { asked, branch_with, day, history_of, teller }
 import ./rules/roster { Person }
 import ./rules/visits { Language, Visit }
 
-const small_branch = Branch {
+// Branches.
+
+pub const usual = Branch().languages
+
+pub const mei_and_ravi = Branch {
   ..Branch(),
   staff: [
     teller("Mei", ["Cantonese", "Mandarin"], [(:monday, 9, 17), (:tuesday, 13, 17)]),
     teller("Ravi", ["Tamil"], [(:tuesday, 9, 13), (:friday, 9, 15)]),
   ],
-  quiet_days: [day("2027-02-09")],
 }
+
+pub fn with_buttons(languages: [Language]) -> Branch { Branch { ..mei_and_ravi, languages } }
+
+// Mei and Ravi have exchanged their Tuesdays.
+pub fn swapped_from(start: Str) -> Branch {
+  after: List<Person> = [
+    teller("Mei", ["Cantonese", "Mandarin"], [(:monday, 9, 17), (:tuesday, 9, 13)]),
+    teller("Ravi", ["Tamil"], [(:tuesday, 13, 17), (:friday, 9, 15)]),
+  ]
+  branch_with(history_of(mei_and_ravi.staff, [(start, after)]))
+}
+
+// Entries.
 
 // Eight weeks hold all but the first of these. That's 10 visits, 3 of them covered, on 6 kept days
 // with the quiet Tuesday.
@@ -32,38 +48,6 @@ const small_visits = [
   asked("2027-02-26 17:30", "Arabic"),
 ]
 
-pub fn open_small_branch(
-  screen: Str,
-  visits: [Visit] = small_visits,
-  staff: [Person] = small_branch.staff,
-) -> BrowserTab {
-  tab = open_tab("/")
-  tab.store(:unsent, "branch", json.encode(Branch { ..small_branch, staff }))
-  for i, visit in visits { tab.store_file("visits/{i}", json.encode(visit).bytes) }
-  tab.visit("/?screen={screen}")
-  tab
-}
-
-pub fn open_empty_branch(screen: Str) -> BrowserTab {
-  tab = open_tab("/")
-  tab.click("Start your own tally")
-  tab.visit("/?screen={screen}")
-  tab
-}
-
-pub fn click_all(tab: BrowserTab, steps: [Text]) {
-  for step in steps { tab.click(step) }
-}
-
-pub fn add_backup(tab: BrowserTab, contents: [u8]) {
-  tab.add_file("backup.json", "application/json", contents)
-  tab.type(css("input[type=file]"), "backup.json")
-}
-
-pub fn saved_branch(tab: BrowserTab) -> Branch {
-  json.try_decode<Branch>(tab.stored(:unsent, "branch") else "") else panic("no branch is saved")
-}
-
 // Two working weeks. Each day has one Farsi visit and then four, and three Italian and then none.
 pub fn changing_visits() -> List<Visit> {
   var made = List<Visit>()
@@ -76,13 +60,6 @@ pub fn changing_visits() -> List<Visit> {
   made
 }
 
-// Mei and Ravi with just these entries, and no day marked as quiet.
-pub fn open_with_only(visits: [Visit], screen: Str) -> BrowserTab {
-  tab = open_small_branch(screen, visits: visits)
-  tab.store(:unsent, "branch", json.encode(Branch { ..small_branch, quiet_days: [] }))
-  tab
-}
-
 // Four Tuesdays on which one speaker of either language would have served everyone.
 pub const either_order = [
   asked("2027-02-02 10:00", "Urdu", second: "Punjabi"),
@@ -92,7 +69,7 @@ pub const either_order = [
 ]
 
 // Exchanging Mei's and Ravi's Tuesdays gains the six afternoons, and loses the morning.
-pub const tuesday_visits = [
+pub const swap_visits = [
   asked("2027-01-05 14:00", "Tamil"),
   asked("2027-01-12 14:00", "Tamil"),
   asked("2027-01-19 14:00", "Tamil"),
@@ -102,16 +79,70 @@ pub const tuesday_visits = [
   asked("2027-02-23 10:00", "Tamil"),
 ]
 
-// Those entries, with that swap already in the roster.
-pub fn open_swapped_from(start: Str, screen: Str) -> BrowserTab {
-  after: List<Person> = [
-    teller("Mei", ["Cantonese", "Mandarin"], [(:monday, 9, 17), (:tuesday, 9, 13)]),
-    teller("Ravi", ["Tamil"], [(:tuesday, 13, 17), (:friday, 9, 15)]),
-  ]
-  tab = open_small_branch(screen, visits: tuesday_visits)
-  branch = branch_with(history_of(small_branch.staff, [(start, after)]))
-  tab.store(:unsent, "branch", json.encode(branch))
+// One visit on each of February's four Tuesdays.
+pub fn on_tuesdays(language: Language, at: Str = "10:00") -> List<Visit> {
+  ["02", "09", "16", "23"].map(date => asked("2027-02-{date} {at}", language))
+}
+
+pub const all_covered = "4 visits on 4 tallied days. The roster covers 4 and leaves 0 uncovered."
+
+// Opening the page.
+
+pub fn open_branch(screen: Str, branch: Branch = mei_and_ravi, visits: [Visit] = []) -> BrowserTab {
+  tab = open_tab("/")
+  store_branch(tab, branch)
+  for i, visit in visits { store_entry(tab, "{i}", visit) }
+  tab.visit("/?screen={screen}")
   tab
+}
+
+// February 9 is marked as a day on which nobody asked.
+pub fn open_small_branch(
+  screen: Str,
+  visits: [Visit] = small_visits,
+  staff: [Person] = mei_and_ravi.staff,
+) -> BrowserTab {
+  branch = Branch { ..Branch(), staff, quiet_days: [day("2027-02-09")] }
+  open_branch(screen, branch: branch, visits: visits)
+}
+
+pub fn open_empty_branch(screen: Str) -> BrowserTab {
+  tab = open_tab("/")
+  tab.click("Start your own tally")
+  tab.visit("/?screen={screen}")
+  tab
+}
+
+// What the browser has saved. The page takes a store for another tab's.
+
+pub fn store_branch(tab: BrowserTab, branch: Branch, is_heard: Bool = true) {
+  store_text(tab, json.encode(branch), is_heard: is_heard)
+}
+
+// Stores any text in the branch's place, such as one that can't be read.
+pub fn store_text(tab: BrowserTab, text: Str, is_heard: Bool = true) {
+  tab.store(:unsent, "branch", text, is_heard: is_heard)
+}
+
+pub fn store_entry(tab: BrowserTab, id: Str, visit: Visit) {
+  tab.store_file("visits/{id}", json.encode(visit).bytes)
+}
+
+pub fn saved_text(tab: BrowserTab) -> Text? { tab.stored(:unsent, "branch") }
+
+pub fn saved_branch(tab: BrowserTab) -> Branch {
+  json.try_decode<Branch>(saved_text(tab) else "") else panic("no branch is saved")
+}
+
+// Steps.
+
+pub fn click_all(tab: BrowserTab, steps: [Text]) {
+  for step in steps { tab.click(step) }
+}
+
+pub fn add_backup(tab: BrowserTab, contents: [u8]) {
+  tab.add_file("backup.json", "application/json", contents)
+  tab.type(css("input[type=file]"), "backup.json")
 }
 
 // Puts in the swap that's showing on the Swaps screen.
@@ -129,14 +160,12 @@ pub fn rename(tab: BrowserTab, language: Str, typed: Str) {
   tab.click("Rename")
 }
 
-pub const usual = Branch().languages
-pub const tuesdays = ["2027-02-02", "2027-02-09", "2027-02-16", "2027-02-23"]
-
-pub fn open_with_buttons(languages: [Language], visits: [Visit]) -> BrowserTab {
-  tab = open_with_only(visits, "week")
-  tab.store(:unsent, "branch", json.encode(Branch { ..saved_branch(tab), languages }))
-  tab
+pub fn download(tab: BrowserTab, kind: Str) -> Text {
+  click_all(tab, ["Records", "Download a {kind}"])
+  tab.downloads().last()?.text() else panic("nothing was downloaded")
 }
+
+// Reading a screen.
 
 pub fn read_screen(tab: BrowserTab, screen: Str, selector: Str) -> List<Text> {
   tab.click(screen)
@@ -148,10 +177,3 @@ pub fn buttons(tab: BrowserTab) -> List<Text> { read_screen(tab, "Counter", "#ti
 pub fn gaps(tab: BrowserTab) -> List<Text> { read_screen(tab, "Week", ".gaps :is(strong, button)") }
 
 pub fn totals(tab: BrowserTab) -> Text { read_screen(tab, "Week", "hgroup p")[0] }
-
-pub fn download(tab: BrowserTab, kind: Str) -> Text {
-  click_all(tab, ["Records", "Download a {kind}"])
-  tab.downloads().last()?.text() else panic("nothing was downloaded")
-}
-
-pub const all_covered = "4 visits on 4 tallied days. The roster covers 4 and leaves 0 uncovered."

@@ -1,10 +1,9 @@
-import json
 import test_tabs { BrowserTab, css, open_tab, role }
 import ../rules/branch { Branch }
 import ../rules/fixtures { asked, teller }
 import ../visitor {
-  all_covered, buttons, click_all, gaps, open_with_buttons, open_with_only, rename, saved_branch,
-  totals, tuesdays, usual,
+  all_covered, buttons, click_all, gaps, on_tuesdays, open_branch, rename, saved_branch,
+  store_branch, totals, usual, with_buttons,
 }
 
 with test_tabs
@@ -18,8 +17,8 @@ fn enter(tab: BrowserTab, field: Str, typed: Str) {
 
 test "Enter gives Ravi Dari, and not Mandarin, which has those letters in it" {
   set_time_limit(120s)
-  visits = tuesdays.flat_map(it => [asked("{it} 10:00", "Dari"), asked("{it} 10:00", "Mandarin")])
-  tab = open_with_buttons(usual, visits)
+  visits = on_tuesdays("Dari") + on_tuesdays("Mandarin")
+  tab = open_branch("week", visits: visits)
   click_all(tab, ["Roster", "Edit Ravi"])
   enter(tab, spoken, "Dari")
   tab.click("Save")
@@ -30,7 +29,7 @@ test "Enter gives Ravi Dari, and not Mandarin, which has those letters in it" {
 
 test "Enter takes a known name or makes a new one, and a click takes a suggestion" {
   set_time_limit(120s)
-  tab = open_with_buttons(usual + ["Brazilian Portuguese"], [])
+  tab = open_branch("week", branch: with_buttons(usual + ["Brazilian Portuguese"]))
   click_all(tab, ["Roster", "Edit Ravi"])
   for typed in ["portuguese", "Ga"] { enter(tab, spoken, typed) }
   tab.type(spoken, "Span")
@@ -45,7 +44,7 @@ fn chips(tab: BrowserTab) -> List<Text> {
 
 // Ravi speaks Tamil, which is part of another button's name.
 fn open_ravi() -> BrowserTab {
-  tab = open_with_buttons(usual + ["Brazilian Portuguese", "Jaffna Tamil"], [])
+  tab = open_branch("week", branch: with_buttons(usual + ["Brazilian Portuguese", "Jaffna Tamil"]))
   click_all(tab, ["Roster", "Edit Ravi"])
   tab
 }
@@ -84,7 +83,7 @@ test "the arrows reach each suggestion in turn, and typing again or pointing tak
     (["down", "t"], "ant"),
     ([], "an"),
   )
-  tab = open_with_buttons(usual, [])
+  tab = open_branch("week")
   click_all(tab, ["Roster", "Edit Ravi"])
   tab.type(spoken, "an")
   tab.hover(css("[role=option]", text: "Spanish"))
@@ -104,10 +103,12 @@ test "a language that's clicked to be corrected stays as it was on Enter, or tak
 
 // Amina is the only person, and each of the Tuesdays has a visit for the language that's `needed`.
 fn open_amina(languages: [Language], speaks: List<Language>, needed: Language) -> BrowserTab {
-  tab = open_with_only(tuesdays.map(it => asked("{it} 10:00", needed)), "roster")
-  staff = [teller("Amina", speaks, [(:tuesday, 9, 17)])]
-  tab.store(:unsent, "branch", json.encode(Branch { ..Branch(), languages, staff }))
-  tab
+  branch = Branch {
+    ..with_buttons(languages),
+    staff: [teller("Amina", speaks, [(:tuesday, 9, 17)])],
+  }
+
+  open_branch("roster", branch: branch, visits: on_tuesdays(needed))
 }
 
 // Takes off the chip at `place`, counting from 1, in the form or else under the buttons.
@@ -159,13 +160,13 @@ test "an edit to either list alters just that language, whatever the rest are or
   tab = open_amina(odd, odd, "Arabic")
   first = saved_branch(tab)
   for step in edits {
-    tab.store(:unsent, "branch", json.encode(first))
+    store_branch(tab, first)
     if is_form { tab.click("Edit Amina") }
 
     // Another tab edits the same list. A form hears of that, and the buttons don't.
     var expected = copy first
     if is_form { expected.staff[0].languages = theirs } else { expected.languages = theirs }
-    tab.store(:unsent, "branch", json.encode(expected), is_heard: is_form)
+    store_branch(tab, expected, is_heard: is_form)
     match step {
       :add(typed, as_saved) => {
         enter(tab, if is_form { spoken } else { "Languages that customers ask for" }, typed)
@@ -223,7 +224,7 @@ test "a form that puts back someone who was removed gives a button to no languag
   set_time_limit(120s)
   tab = open_amina(usual, ["Somali"], "Somali")
   tab.click("Edit Amina")
-  tab.store(:unsent, "branch", json.encode(Branch()))
+  store_branch(tab, Branch())
   enter(tab, spoken, "Dari")
   tab.click("Save")
   expect tab.texts(css(".who small")) == ["Somali, Dari"]

@@ -1,13 +1,12 @@
 // Today is Monday, March 1, 2027. Mei works Monday 9 to 5 and Tuesday 1 to 5, and Ravi, who speaks
 // Tamil, works Tuesday 9 to 1 and Friday 9 to 3.
-import json
 import test_tabs { BrowserTab, css, open_tab }
 import ../rules/branch { Branch }
 import ../rules/fixtures { asked, teller }
 import ../visitor {
   add_backup, all_covered, buttons, changing_visits, click_all, download, either_order, gaps,
-  open_small_branch, open_with_buttons, open_with_only, read_screen, rename, saved_branch, totals,
-  tuesdays, usual,
+  on_tuesdays, open_branch, open_small_branch, read_screen, rename, saved_branch, saved_text,
+  store_branch, totals, usual, with_buttons,
 }
 
 with test_tabs
@@ -15,7 +14,7 @@ with test_tabs
 const question = css("dialog.confirm")
 
 fn open_with_typo() -> BrowserTab {
-  open_with_buttons(usual + ["Tamill"], [
+  open_branch("week", branch: with_buttons(usual + ["Tamill"]), visits: [
     asked("2026-12-01 10:00", "Tamill"),
     asked("2027-02-02 10:00", "Tamill"),
     asked("2027-02-09 10:00", "Tamill"),
@@ -63,9 +62,12 @@ test "an older backup brings back the old name's button, but no entry takes that
 
 test "a join with a language that has no button can show a gap, and keeps the one button" {
   set_time_limit(120s)
-  visits = tuesdays[..2].map(it => asked("{it} 14:00", "Farsi"))
-    + tuesdays[2..].map(it => asked("{it} 14:00", "Persian"))
-  tab = open_with_buttons(usual.filter(it => it != "Farsi") + ["Persian"], visits)
+  visits = on_tuesdays("Farsi", at: "14:00")[..2] + on_tuesdays("Persian", at: "14:00")[2..]
+  tab = open_branch(
+    "week",
+    branch: with_buttons(usual.filter(it => it != "Farsi") + ["Persian"]),
+    visits: visits,
+  )
   expect gaps(tab).is_empty()
   rename(tab, "Persian", "Farsi")
   expect tab.has_text(question, "4 entries, of all dates, will name Farsi")
@@ -76,7 +78,7 @@ test "a join with a language that has no button can show a gap, and keeps the on
 
 test "a rename reaches someone who has left, and isn't a change" {
   set_time_limit(120s)
-  tab = open_with_only(tuesdays.map(it => asked("{it} 10:00", "Tamil")), "roster")
+  tab = open_branch("roster", visits: on_tuesdays("Tamil"))
   click_all(tab, ["Edit Ravi", "From a day"])
   tab.type("Starting day", "2027-02-22")
   tab.click("Remove")
@@ -94,7 +96,9 @@ test "a rename reaches someone who has left, and isn't a change" {
 
 test "a blank or long name is refused, and altering only the case is a rename" {
   set_time_limit(120s)
-  tab = open_with_buttons(usual + ["somali"], [asked("2027-02-02 10:00", "somali")])
+  tab = open_branch("week", branch: with_buttons(usual + ["somali"]), visits: [
+    asked("2027-02-02 10:00", "somali"),
+  ])
   before = saved_branch(tab)
   rename(tab, "somali", "   ")
   expect tab.is_visible("Give the new name.")
@@ -122,13 +126,13 @@ test "a language can be renamed in the made-up branch, and nothing is saved" {
   expect tab.has_text(css("hgroup"), "covers 284 and leaves 64 uncovered. As worked: 280 covered")
   expect read_screen(tab, "Swaps", "ol li :is(strong, b)")[..2] == ["+19", "Kavitha and Marco"]
   expect read_screen(tab, "Changes", ".figures dd")[2] == "8"
-  expect tab.stored(:unsent, "branch") is none
+  expect saved_text(tab) is none
 }
 
 test "a language that has no button can be picked, from a roster or an entry, and gets none" {
   visits = [asked("2020-01-06 10:00", "Twi", second: "Éwé")]
-  tab = open_small_branch("roster", visits: visits, staff: [teller("Amina", ["Somali"], [])])
-  tab.store(:unsent, "branch", json.encode(Branch { ..saved_branch(tab), languages: ["Urdu"] }))
+  branch = Branch { ..with_buttons(["Urdu"]), staff: [teller("Amina", ["Somali"], [])] }
+  tab = open_branch("roster", branch: branch, visits: visits)
   expect tab.texts(css("form option")) == ["Pick one", "Éwé", "Somali", "Twi", "Urdu"]
   rename(tab, "Éwé", "Ewe")
   expect tab.texts(css("form option")) == ["Pick one", "Ewe", "Somali", "Twi", "Urdu"]
@@ -154,7 +158,7 @@ const changed_elsewhere =
 test "a rename never becomes a join unasked, even if the other language is unheard of" {
   tab = open_small_branch("roster")
   theirs = Branch { ..saved_branch(tab), languages: usual + ["TAMIZH"] }
-  tab.store(:unsent, "branch", json.encode(theirs), is_heard: false)
+  store_branch(tab, theirs, is_heard: false)
   rename(tab, "Tamil", "Tamizh")
   expect tab.is_visible(changed_elsewhere) and saved_branch(tab) == theirs
   tab.click("Rename")
@@ -223,7 +227,7 @@ test "a rename doesn't alter the figures for the fastest growing need, when two 
 test "a week that's narrowed to a gap keeps its marks and averages through a rename" {
   set_time_limit(120s)
   others = [asked("2027-02-22 10:00", "Urdu"), asked("2027-02-22 10:00", "Tamil")]
-  tab = open_with_only(either_order[..] + others, "week")
+  tab = open_branch("week", visits: either_order[..] + others)
   other = open_tab("/?screen=week")
   for each_tab in [tab, other] { each_tab.click(css(".gaps button")) }
   averages = read_screen(tab, "Week", "figcaption span")
@@ -238,8 +242,8 @@ test "a week that's narrowed to a gap keeps its marks and averages through a ren
 
 test "a name with a pasted direction mark joins the language that looks the same" {
   set_time_limit(120s)
-  visits = tuesdays.flat_map(it => [asked("{it} 10:00", "Farsi"), asked("{it} 10:00", "Persian")])
-  tab = open_with_only(visits, "roster")
+  visits = on_tuesdays("Farsi") + on_tuesdays("Persian")
+  tab = open_branch("roster", visits: visits)
   rename(tab, "Persian", "Farsi\u{200e}")
   expect tab.has_text(question, "8 entries, of all dates, will name Farsi first or second.")
   tab.click("Join them")
@@ -249,7 +253,7 @@ test "a name with a pasted direction mark joins the language that looks the same
 
 test "a zero-width space is no name for a language or a person, and doesn't make a name new" {
   set_time_limit(120s)
-  tab = open_with_only([], "roster")
+  tab = open_branch("roster")
   before = saved_branch(tab)
   rename(tab, "Farsi", "\u{200b}")
   expect tab.is_visible("Give the new name.")

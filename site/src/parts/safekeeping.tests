@@ -5,8 +5,9 @@ import ../rules/fixtures { asked, branch_with, day, history_of, teller }
 import ../rules/roster { Person }
 import ../rules/visits { Language, Visit }
 import ../visitor {
-  add_backup, all_covered, buttons, click_all, either_order, open_empty_branch, open_small_branch,
-  open_swapped_from, open_with_only, rename, saved_branch, totals, tuesdays, usual,
+  add_backup, all_covered, buttons, click_all, either_order, on_tuesdays, open_branch,
+  open_empty_branch, open_small_branch, rename, saved_branch, store_branch, store_text, swap_visits,
+  swapped_from, totals, usual,
 }
 
 with test_tabs
@@ -123,7 +124,7 @@ test "an entry that can't be read is reported, and is erased with the rest" {
 
 test "a roster that can't be read is erased with the rest" {
   tab = open_small_branch("records")
-  tab.store(:unsent, "branch", json.encode(saved_branch(tab)).replace("540", "9999"))
+  store_text(tab, json.encode(saved_branch(tab)).replace("540", "9999"))
   click_all(tab, ["Erase everything", "Erase"])
   expect tab.stored(:unsent, "branch.unread") is none
 }
@@ -135,7 +136,7 @@ test "after an erase, the browser holds an empty branch and nothing else, whatev
   // The branch may be sound, damaged, cut short, or from a later page that has more fields.
   (from, to) = each(("", ""), ("540", "9999"), ("]}", ""), (`"name"`, `"role":"teller","name"`))
   if not from.is_empty() {
-    tab.store(:unsent, "branch", json.encode(saved_branch(tab)).replace(from, to))
+    store_text(tab, json.encode(saved_branch(tab)).replace(from, to))
   }
 
   if each(false, true) { tab.reload() }
@@ -165,7 +166,7 @@ test "the spreadsheet has one row for each visit, oldest first" {
 
 test "a backup leaves out an entry that was corrected, until everything is erased" {
   set_time_limit(120s)
-  tab = open_with_only(either_order, "records")
+  tab = open_branch("records", visits: either_order)
   click_all(tab, ["Download a backup", "Remove Urdu on Feb 2 at 10 am", "Counter", "Urdu"])
   tab.type("Second language", "Punjabi")
   tab.click("It happened earlier")
@@ -212,7 +213,7 @@ test "however an entry went, and in whichever tab, a backup restores it only aft
 
 test "a removal on a full disk either fails whole, or keeps the entry out of a backup" {
   set_time_limit(120s)
-  tab = open_with_only(either_order, "records")
+  tab = open_branch("records", visits: either_order)
   tab.click("Download a backup")
   backup = tab.downloads()[0].body
   tab.set_storage_full(true)
@@ -228,7 +229,7 @@ test "a removal on a full disk either fails whole, or keeps the entry out of a b
 
 test "a removal keeps nothing of the entry, and doesn't travel in a backup" {
   set_time_limit(120s)
-  tab = open_with_only(either_order, "records")
+  tab = open_branch("records", visits: either_order)
   click_all(tab, ["Download a backup", "Remove Urdu on Feb 2 at 10 am", "Download a backup"])
   expect tab.stored_file("visits/0") is none and tab.stored_file("removed/0")?.text() == "true"
   expect json.decode<Book>(tab.downloads()[1].text()).visits.keys().sorted() == ["1", "2", "3"]
@@ -307,7 +308,7 @@ test "a backup restores a history in which everyone has left, and never replaces
 }
 
 test "the spreadsheet's last column says whether each visit was covered as worked" {
-  tab = open_swapped_from("2027-02-01", "records")
+  tab = open_branch("records", branch: swapped_from("2027-02-01"), visits: swap_visits)
   tab.click("Download a spreadsheet")
   lines = tab.downloads()[0]
     .text()
@@ -320,7 +321,7 @@ test "the spreadsheet's last column says whether each visit was covered as worke
 // Backs up a tally that has "Tamizh" for Tamil and no button for Arabic or Cantonese, and erases
 // it.
 fn erase_after_backup() -> (BrowserTab, Text) {
-  tab = open_with_only(tuesdays.map(it => asked("{it} 10:00", "Tamil")), "roster")
+  tab = open_branch("roster", visits: on_tuesdays("Tamil"))
   rename(tab, "Tamil", "Tamizh")
   for _ in 0..2 { tab.click(css(".chip:first-child .chip-remove")) }
   backup = visitor.download(tab, "backup")
@@ -368,7 +369,7 @@ test "a backup takes buttons off only a tally that's as new, and only if it has 
   )
   tab = open_empty_branch("records")
   if not stored.is_empty() { tab.store_file("visits/0", stored.bytes) }
-  tab.store(:unsent, "branch", json.encode(own), is_heard: false)
+  store_branch(tab, own, is_heard: false)
   add_book(tab, Branch { ..Branch(), languages: [" "] }, [])
   expect saved_branch(tab).languages == own.languages
 
@@ -385,7 +386,7 @@ test "a damaged entry or roster alone stops no erase, and brings no question bef
   if each(true, false) {
     tab.store_file("visits/torn", "nonsense".bytes)
   } else {
-    tab.store(:unsent, "branch", "nonsense")
+    store_text(tab, "nonsense")
   }
 
   tab.reload()

@@ -2,9 +2,7 @@
 // Tamil, works Tuesday 9 to 1 and Friday 9 to 3.
 import test_tabs { BrowserTab, css, open_tab }
 import ../rules/fixtures { asked }
-import ../visitor {
-  add_backup, click_all, open_swapped_from, open_with_only, swap_from, tuesday_visits,
-}
+import ../visitor { add_backup, click_all, open_branch, swap_from, swap_visits, swapped_from }
 
 with test_tabs
 
@@ -22,7 +20,7 @@ const first_swap = "From February 1, 2027 | Helping | 0.7 | 1.0 | 3 | 1 | 2"
 const moved = css(".moved tbody tr")
 
 fn open_after_swap() -> BrowserTab {
-  tab = open_with_only(tuesday_visits, "swaps")
+  tab = open_branch("swaps", visits: swap_visits)
   swap_from(tab, "2027-02-01")
   tab
 }
@@ -104,7 +102,7 @@ test "a card says which later change ended its Tuesdays, and nothing of one that
 
 test "each weekday is ended by the first later change to alter it, which may not have started" {
   set_time_limit(120s)
-  tab = open_with_only(tuesday_visits, "roster")
+  tab = open_branch("roster", visits: swap_visits)
   for (name, day, to, start) in [
     ("Mei", "Monday", "16:00", "2027-02-01"),
     ("Mei", "Tuesday", "16:00", "2027-02-01"),
@@ -143,7 +141,7 @@ test "a yes deletes nothing if another tab has made or deleted a change since th
 
 test "a change that hasn't started has only what's expected, and Undo takes it off the list" {
   set_time_limit(120s)
-  tab = open_with_only(tuesday_visits, "swaps")
+  tab = open_branch("swaps", visits: swap_visits)
   swap_from(tab, "2027-03-08")
   expect summaries(tab) == ["From March 8, 2027 | Not started | No figure | 0.8"]
   tab.click("Undo")
@@ -175,7 +173,10 @@ test "an erase takes the changes, and a backup brings them back with the same fi
 
 test "two people's forms make one change, which can hurt, and goes when both are put back" {
   set_time_limit(120s)
-  tab = open_with_only(["09", "16", "23"].map(it => asked("2027-02-{it} 10:00", "Tamil")), "roster")
+  tab = open_branch(
+    "roster",
+    visits: ["09", "16", "23"].map(it => asked("2027-02-{it} 10:00", "Tamil")),
+  )
   set_hours(tab, "Mei", "Tuesday", "09:00", "13:00", "2027-02-01")
   set_hours(tab, "Ravi", "Tuesday", "13:00", "17:00", "2027-02-01")
   expect summaries(tab) == ["From February 1, 2027 | Hurting | −1.0 | No figure | 0 | 3 | −3"]
@@ -187,7 +188,7 @@ test "two people's forms make one change, which can hurt, and goes when both are
 test "a swap across two days divides each by its own kept days, and needs three of both" {
   set_time_limit(120s)
   visits = ["01", "08", "15", "22", "05"].map(it => asked("2027-02-{it} 10:00", "Tamil"))
-  tab = open_with_only(visits, "records")
+  tab = open_branch("records", visits: visits)
   tab.click("Count Feb 12 as a zero")
   swap_from(tab, "2027-02-01")
   expect summaries(tab)
@@ -199,7 +200,7 @@ test "a swap across two days divides each by its own kept days, and needs three 
 
 test "on a phone, the two bars go from one zero line, each as long as its figure" {
   set_time_limit(120s)
-  tab = open_swapped_from("2027-02-17", "changes")
+  tab = open_branch("changes", branch: swapped_from("2027-02-17"), visits: swap_visits)
   tab.resize(360, 740)
   expect tab.texts(css(".figure")) == ["−1.0", "1.2"]
   result = tab.bounding_box(css(".track .result"))

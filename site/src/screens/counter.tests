@@ -1,8 +1,7 @@
-import json
 import test_tabs { css, open_blank_tab, open_tab, wait }
 import ../rules/fixtures { asked, branch_with, history_of, teller }
 import ../rules/week { Weekday }
-import ../visitor { click_all, open_empty_branch, open_small_branch }
+import ../visitor { click_all, open_branch, open_empty_branch, open_small_branch }
 
 with test_tabs
 
@@ -177,7 +176,6 @@ test "a blank language that's already in a tally still opens, and can't be given
 
 test "the counter goes by each day's own roster" {
   set_time_limit(120s)
-  tab = open_small_branch("counter")
   rosters = history_of(
     [
       teller("Mei", ["Mandarin"], [(:monday, 9, 17)]),
@@ -188,7 +186,7 @@ test "the counter goes by each day's own roster" {
       ("2027-03-08", [teller("Amal", ["Arabic"], [(:tuesday, 10, 17)])]),
     ],
   )
-  tab.store(:unsent, "branch", json.encode(branch_with(rosters)))
+  tab = open_branch("counter", branch: branch_with(rosters))
   for (language, advice) in [
     ("Mandarin", "On now for Mandarin: Mei."),
     ("Tamil", "On the roster for Tamil, but leaving before their next shift: Ravi."),

@@ -1,7 +1,7 @@
 import test_tabs { BrowserTab, css, wait }
 import ../rules/fixtures { asked }
 import ../rules/visits { Visit }
-import ../visitor { changing_visits, open_empty_branch, open_small_branch, open_with_only }
+import ../visitor { changing_visits, open_branch, open_empty_branch, open_small_branch }
 
 with test_tabs
 
@@ -76,7 +76,7 @@ test "with no entries, the table says so" {
 test "a language that only comes second has a row, with no visits of its own" {
   at = each("10:00", "14:00")
   visits = ["09", "16", "23"].map(date => asked("2027-02-{date} {at}", "Urdu", second: "Tamil"))
-  tab = open_with_only(visits, "languages")
+  tab = open_branch("languages", visits: visits)
   expect column(tab, "language") == ["Urdu Nobody on staff", "Tamil Ravi"]
   expect column(tab, "visits") == ["3", "0 second for 3"]
   expect column(tab, "per_day") == ["1.00", "0.00"]

@@ -1,7 +1,8 @@
 import test_tabs { css }
 import ../rules/fixtures { asked }
 import ../visitor {
-  click_all, either_order, open_empty_branch, open_small_branch, open_swapped_from, open_with_only,
+  click_all, either_order, open_branch, open_empty_branch, open_small_branch, swap_visits,
+  swapped_from,
 }
 
 with test_tabs
@@ -99,7 +100,7 @@ test "an empty tally has no averages" {
 test "this morning's first entry doesn't take a gap or a regular need off the list" {
   visits = ["01-18", "02-01", "02-15"].map(date => asked("2027-{date} 14:00", "Tamil"))
     + ["01-25", "02-08", "02-22"].map(date => asked("2027-{date} 14:00", "Cantonese"))
-  tab = open_with_only(visits, "counter")
+  tab = open_branch("counter", visits: visits)
   click_all(tab, ["Cantonese", "Someone helped", "Week"])
   expect tab.texts(css(".gaps li"))
     == ["3 Tamil on Mondays Uncovered on 3 of 6 tallied Mondays 2 pm"]
@@ -114,7 +115,7 @@ test "this morning's first entry doesn't take a gap or a regular need off the li
 }
 
 test "two languages that are named in either order make one gap" {
-  tab = open_with_only(either_order, "week")
+  tab = open_branch("week", visits: either_order)
   expect tab.texts(css(".gaps li")) == [
     "4 Punjabi or Urdu on Tuesdays Uncovered on 4 of 4 tallied Tuesdays 10 am. Nobody on staff speaks them.",
   ]
@@ -129,7 +130,7 @@ test "two languages that are named in either order make one gap" {
 }
 
 test "gaps that share visits say how many, and each shows all of its own" {
-  tab = open_with_only(either_order + [asked("2027-02-23 11:00", "Urdu")], "week")
+  tab = open_branch("week", visits: either_order + [asked("2027-02-23 11:00", "Urdu")])
   expect tab.texts(css(".gaps strong, .gaps button"))
     == ["5", "Urdu on Tuesdays", "4", "Punjabi on Tuesdays"]
   expect tab.count(css(".gaps p", text: "4 of its visits are shared with another gap.")) == 2
@@ -151,7 +152,7 @@ test "gaps that share visits say how many, and each shows all of its own" {
 test "a speaker of the second language closes a gap while they're on, and is on staff when not" {
   at = each("10:00", "14:00")
   visits = ["09", "16", "23"].map(date => asked("2027-02-{date} {at}", "Urdu", second: "Tamil"))
-  expect open_with_only(visits, "week").texts(css(".gaps li"))
+  expect open_branch("week", visits: visits).texts(css(".gaps li"))
     == if at == "10:00" {
       []
     } else {
@@ -163,7 +164,7 @@ test "a gap whose language only ever comes second can be chosen" {
   visits = [("09", "Urdu"), ("16", "Farsi"), ("23", "Arabic")].map(
     ((date, first)) => asked("2027-02-{date} 14:00", first, second: "Tamil")
   )
-  tab = open_with_only(visits + [asked("2027-02-23 14:00", "Urdu")], "week")
+  tab = open_branch("week", visits: visits + [asked("2027-02-23 14:00", "Urdu")])
   expect tab.texts(css(".gaps li"))
     == ["3 Tamil on Tuesdays Uncovered on 3 of 3 tallied Tuesdays 2 pm"]
   tab.click("Tamil on Tuesdays")
@@ -172,7 +173,7 @@ test "a gap whose language only ever comes second can be chosen" {
 }
 
 test "after a change, the marks go by the latest roster, and the footnote is as worked" {
-  tab = open_swapped_from("2027-02-01", "week")
+  tab = open_branch("week", branch: swapped_from("2027-02-01"), visits: swap_visits)
   expect tab.texts(css("hgroup p")) == [
     "7 visits on 6 tallied days. The latest roster covers 6 and leaves 1 uncovered. As worked: 3 covered and 4 uncovered.",
   ]
@@ -183,7 +184,7 @@ test "after a change, the marks go by the latest roster, and the footnote is as 
 test "each screen that goes by the latest roster says so, until the day that it starts" {
   set_time_limit(120s)
   start = each("2027-03-01", "2027-03-02")
-  tab = open_swapped_from(start, "week")
+  tab = open_branch("week", branch: swapped_from(start), visits: swap_visits)
   for screen in ["Week", "Languages", "Swaps", "Roster"] {
     tab.click(screen)
     expect tab.has_text(css("main"), "which hasn't started yet. It starts on Mar 2, 2027.")

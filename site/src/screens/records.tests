@@ -1,7 +1,6 @@
-import json
 import test_tabs { css }
 import ../rules/fixtures { asked }
-import ../visitor { click_all, open_small_branch }
+import ../visitor { click_all, open_small_branch, store_entry }
 
 with test_tabs
 
@@ -28,7 +27,7 @@ test "every entry is listed, newest first, and a day whose last entry goes isn't
 test "an entry that's put back takes the spelling that its language has by then" {
   tab = open_small_branch("records", visits: [asked("2027-02-22 10:00", "somali")])
   tab.click("Remove somali on Feb 22 at 10 am")
-  tab.store_file("visits/theirs", json.encode(asked("2027-02-22 11:00", "Somali")).bytes)
+  store_entry(tab, "theirs", asked("2027-02-22 11:00", "Somali"))
   click_all(tab, ["Undo", "Week"])
   expect tab.texts(css(".filter button")) == ["All", "Somali 2"]
 }

@@ -1,9 +1,9 @@
-import json
 import test_tabs { css, open_tab }
 import ../rules/branch { Branch }
 import ../rules/fixtures { day, teller }
 import ../visitor {
-  click_all, open_empty_branch, open_small_branch, open_swapped_from, saved_branch,
+  click_all, open_branch, open_empty_branch, open_small_branch, saved_branch, store_branch,
+  swap_visits, swapped_from,
 }
 
 with test_tabs
@@ -52,7 +52,7 @@ test "a name is refused even if another tab took it too recently for this one to
   tab.click("Add a person")
   tab.type("Name", "mei")
   theirs = Branch { ..Branch(), staff: [teller("Mei", [], [])] }
-  tab.store(:unsent, "branch", json.encode(theirs), is_heard: false)
+  store_branch(tab, theirs, is_heard: false)
   tab.click("Save")
   expect tab.has_text(css("dialog"), "Someone else has that name.")
   tab.reload()
@@ -95,7 +95,7 @@ test "a language that leaves the counter keeps its entries" {
 test "taking one language off the counter leaves one that another tab has just added" {
   tab = open_empty_branch("roster")
   theirs = Branch { ..Branch(), languages: ["Arabic", "Somali"] }
-  tab.store(:unsent, "branch", json.encode(theirs), is_heard: false)
+  store_branch(tab, theirs, is_heard: false)
   tab.click(css(".chip:first-child .chip-remove"))
   tab.click("Counter")
   expect tab.texts(css("#tiles b")) == ["Somali"]
@@ -183,7 +183,7 @@ test "a newcomer covers nothing as worked before they join, and a leaver nothing
 
 test "a day before the latest change's is refused for shifts or a removal, but not for a name or a pin" {
   set_time_limit(120s)
-  tab = open_swapped_from("2027-02-01", "roster")
+  tab = open_branch("roster", branch: swapped_from("2027-02-01"), visits: swap_visits)
   before = saved_branch(tab)
   tab.click("Edit Mei")
   tab.type("Starting day", "2027-01-31")
@@ -199,10 +199,10 @@ test "a day before the latest change's is refused for shifts or a removal, but n
 
 test "a form that says From the beginning can't undo a change that another tab has just dated" {
   set_time_limit(120s)
-  theirs = saved_branch(open_swapped_from("2027-02-01", "week"))
+  theirs = swapped_from("2027-02-01")
   tab = open_small_branch("roster")
   click_all(tab, ["Edit Mei", "Friday"])
-  tab.store(:unsent, "branch", json.encode(theirs), is_heard: false)
+  store_branch(tab, theirs, is_heard: false)
   (step, refusal) = each(
     ("Save", too_early),
     ("Remove", "The roster has changed since then, so it was left as it is."),
@@ -215,7 +215,8 @@ test "a pin from a form that was open during a swap doesn't bring the old hours 
   set_time_limit(120s)
   tab = open_small_branch("roster")
   click_all(tab, ["Edit Mei", "Pin Tuesday"])
-  var expected = saved_branch(open_swapped_from("2027-02-01", "week"))
+  var expected = swapped_from("2027-02-01")
+  store_branch(tab, expected)
   tab.click("Save")
   expected.staff[0].week[1] = Shift { from: 540, to: 780, is_pinned: true }
   expect saved_branch(tab) == expected
@@ -223,7 +224,7 @@ test "a pin from a form that was open during a swap doesn't bring the old hours 
 
 test "a leaver's name is free for a newcomer, but not for someone who worked with them" {
   set_time_limit(120s)
-  tab = open_swapped_from("2027-02-01", "roster")
+  tab = open_branch("roster", branch: swapped_from("2027-02-01"), visits: swap_visits)
   click_all(tab, ["Edit Ravi", "Remove", "Edit Mei"])
   tab.type("Name", "ravi")
   tab.click("Save")

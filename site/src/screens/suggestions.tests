@@ -4,19 +4,19 @@
 import test_tabs { css, open_tab }
 import ../rules/fixtures { asked, day, teller }
 import ../visitor {
-  click_all, open_empty_branch, open_small_branch, open_with_only, saved_branch, swap_from,
-  tuesday_visits,
+  click_all, open_branch, open_empty_branch, open_small_branch, saved_branch, swap_from,
+  swap_visits,
 }
 
 with test_tabs
 
 const choices = css(".choices li")
-const tuesdays = "+2 Mei and Ravi Tue · gains 4, loses 2"
+const same_day = "+2 Mei and Ravi Tue · gains 4, loses 2"
 const across_days = "+1 Mei and Ravi Mon and Fri · gains 2, loses 1"
 
 test "the best swap comes first, with its losses subtracted and drawn" {
   tab = open_small_branch("swaps")
-  expect tab.texts(choices) == [tuesdays, across_days]
+  expect tab.texts(choices) == [same_day, across_days]
   expect tab.texts(css(".sum dd"))
     == ["4", "4 Tamil", "− 2", "1 Cantonese, 1 Urdu", "= 2", "From 3 to 5 covered, of 10"]
   expect (tab.count(css(".pile .gained")), tab.count(css(".pile .lost"))) == (4, 2)
@@ -36,7 +36,7 @@ test "a swap says how it changes each person's hours, and those that do can be h
   ]
   expect tab.texts(css("figure h3")) == ["Monday", "Monday", "Friday", "Friday"]
   tab.click("Keep everyone's weekly hours")
-  expect tab.texts(choices) == [tuesdays] and tab.texts(css("figure h3")) == ["Tuesday", "Tuesday"]
+  expect tab.texts(choices) == [same_day] and tab.texts(css("figure h3")) == ["Tuesday", "Tuesday"]
 }
 
 test "a swap that changes hours is hidden, whichever of the two would work longer" {
@@ -54,7 +54,7 @@ test "a swap that changes hours is hidden, whichever of the two would work longe
 test "a swap that's put in the roster covers what it promised, and can be undone" {
   tab = open_small_branch("swaps")
   click_all(tab, ["Put it in the roster", "Cancel"])
-  expect tab.texts(choices) == [tuesdays, across_days]
+  expect tab.texts(choices) == [same_day, across_days]
   click_all(tab, ["Put it in the roster", "Swap their shifts"])
   expect tab.texts(choices) == [across_days]
   tab.click("Week")
@@ -126,7 +126,7 @@ test "every helpful swap can be reached, six at a time" {
 
 test "a swap that's agreed for next week leaves the past, and this week, as they were" {
   set_time_limit(120s)
-  tab = open_with_only(tuesday_visits, "swaps")
+  tab = open_branch("swaps", visits: swap_visits)
   expect tab.texts(choices) == ["+5 Mei and Ravi Tue · gains 6, loses 1"]
   swap_from(tab, "2027-03-08")
   expect tab.count(choices) == 0

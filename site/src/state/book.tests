@@ -1,7 +1,10 @@
 import json
 import test_tabs { BrowserTab, css, open_tab }
 import ../rules/fixtures { asked }
-import ../visitor { click_all, open_small_branch, open_with_only, rename, saved_branch }
+import ../visitor {
+  click_all, open_branch, open_small_branch, rename, saved_branch, saved_text, store_branch,
+  store_text,
+}
 
 with test_tabs
 
@@ -10,21 +13,21 @@ const question = "Replace the roster that can't be read?"
 
 test "a roster that can't be read is replaced only after a yes, and entries need no question" {
   set_time_limit(120s)
-  tab = open_with_only([], "records")
+  tab = open_branch("records")
   tab.click("Download a backup")
   damaged = json.encode(saved_branch(tab)).replace("540", "9999")
-  tab.store(:unsent, "branch", damaged)
+  store_text(tab, damaged)
   tab.reload()
   click_all(tab, ["Counter", "Tamil", "Nobody could", "Remove Tamil at 9 am", "Undo"])
   expect tab.texts(css(".today li")) == ["9 am Tamil Not helped"] and not tab.is_visible(question)
 
   click_all(tab, ["Records", "Count Feb 19 as a zero"])
-  expect tab.stored(:unsent, "branch") == damaged
+  expect saved_text(tab) == damaged
   expect tab.is_visible(question) and tab.has_text(css("dialog"), "will be lost")
   tab.click("Cancel")
   tab.reload()
   expect tab.is_visible(warning) and tab.count(css(".day[aria-pressed=true]")) == 0
-  expect tab.stored(:unsent, "branch") == damaged
+  expect saved_text(tab) == damaged
 
   visitor.add_backup(tab, tab.downloads()[0].body)
   click_all(tab, ["Replace it", "Roster"])
@@ -110,18 +113,18 @@ test "every change to a damaged roster asks, even if it's unheard of, and Cancel
   var theirs = Book { branch: saved_branch(tab), visits: Map() }
   theirs.visits["theirs"] = asked("2027-02-22 10:00", "Tamil")
   last_step = prepare(tab, change)
-  tab.store(:unsent, "branch", "nonsense", is_heard: is_heard)
+  store_text(tab, "nonsense", is_heard: is_heard)
   if change == :backup {
     visitor.add_backup(tab, json.encode(theirs).bytes)
   } else {
     tab.click(last_step)
   }
 
-  expect tab.stored(:unsent, "branch") == "nonsense" and tab.is_visible(question)
+  expect saved_text(tab) == "nonsense" and tab.is_visible(question)
 
   tab.click(css("dialog.confirm button", text: answer))
   is_kept = answer == "Cancel"
-  expect (tab.stored(:unsent, "branch") == "nonsense") == is_kept
+  expect (saved_text(tab) == "nonsense") == is_kept
   expect tab.has_text(css("main"), warning) == is_kept
   expect (tab.stored_file("visits/theirs") is not none) == (change == :backup and not is_kept)
   if change is :rename | :join {
@@ -136,26 +139,26 @@ test "every change to a damaged roster asks, even if it's unheard of, and Cancel
 
 test "leaving the example never saves over a damaged roster that it hasn't heard of" {
   tab = open_tab("/")
-  tab.store(:unsent, "branch", "nonsense", is_heard: false)
+  store_text(tab, "nonsense", is_heard: false)
   tab.click("Start your own tally")
-  expect tab.stored(:unsent, "branch") == "nonsense" and tab.is_visible(warning)
+  expect saved_text(tab) == "nonsense" and tab.is_visible(warning)
 }
 
 test "a yes doesn't wipe a roster that another tab mended while the question was open" {
   tab = open_small_branch("records")
   mended = saved_branch(tab)
-  tab.store(:unsent, "branch", "nonsense")
+  store_text(tab, "nonsense")
   tab.reload()
   tab.click("Count Feb 19 as a zero")
-  tab.store(:unsent, "branch", json.encode(mended), is_heard: each(true, false))
+  store_branch(tab, mended, is_heard: each(true, false))
   tab.click("Replace it")
   expect saved_branch(tab).staff == mended.staff and saved_branch(tab).quiet_days.size == 2
 }
 
 test "an erase clears a roster that was already damaged when the page opened" {
   tab = open_small_branch("records")
-  tab.store(:unsent, "branch", "nonsense")
+  store_text(tab, "nonsense")
   tab.reload()
   click_all(tab, ["Erase everything", "Erase"])
-  expect tab.stored(:unsent, "branch") == json.encode(Branch()) and not tab.is_visible(warning)
+  expect saved_text(tab) == json.encode(Branch()) and not tab.is_visible(warning)
 }
