@@ -5,8 +5,9 @@ import ./rules/branch { Book, Branch, languages_in_use }
 import ./rules/fixtures { asked, day, teller }
 import ./rules/week { Weekday, days_after }
 import ./visitor {
-  click_all, open_branch, open_empty_branch, open_small_branch, rename, saved_branch, saved_text,
-  store_branch, store_text, swap_visits, swapped_from, with_buttons,
+  click_all, download, downloaded_book, open_branch, open_empty_branch, open_small_branch, rename,
+  saved_branch, saved_text, store_branch, store_text, swap_visits, swapped_from, totals, usual,
+  with_buttons,
 }
 
 with test_tabs
@@ -19,18 +20,19 @@ test "a first visit shows the example, and none of it gets into one's own tally"
   tab.click("Start your own tally")
   tab.visit("/?screen=week")
   expect not tab.is_visible("This is a made-up branch.")
-  expect tab.texts(css("hgroup p")) == [nothing_yet]
+  expect totals(tab) == nothing_yet
 
   tab.click("See the example branch")
-  expect tab.texts(css("hgroup p")) != [nothing_yet]
+  expect totals(tab) != nothing_yet
   tab.click("Back to your own tally")
-  expect tab.texts(css("hgroup p")) == [nothing_yet]
+  expect totals(tab) == nothing_yet
 }
 
 test "no change to the example reaches one's own tally, and it can't be backed up" {
   set_time_limit(120s)
   tab = open_small_branch("records")
-  click_all(tab, ["Download a backup", "See the example branch"])
+  before = download(tab, "backup")
+  tab.click("See the example branch")
   for hidden in ["Download a backup", "Add from a backup", "Erase everything"] {
     expect not tab.is_visible(hidden)
   }
@@ -46,9 +48,7 @@ test "no change to the example reaches one's own tally, and it can't be backed u
   click_all(tab, ["Join them", "Changes", "Delete this change", "Delete it"])
 
   tab.visit("/?screen=records")
-  tab.click("Download a backup")
-  backups = tab.downloads().map(file => json.decode<Book>(file.text()))
-  expect backups[1] == backups[0]
+  expect download(tab, "backup") == before
 }
 
 test "a saved branch that can't be read is reported, and not hidden behind the example" {
@@ -108,27 +108,26 @@ test "a language that a form or an Undo was holding takes the spelling that's kn
   // Another tab clears the tally, and starts again with a capital.
   tab.store_file("visits/0", none)
   store_branch(tab, Branch())
-  click_all(tab, [last_step, "Records", "Download a backup"])
+  tab.click(last_step)
 
-  saved = json.decode<Book>(tab.downloads()[0].text())
+  saved = downloaded_book(tab)
   expect saved.visits.size + saved.branch.staff.size == 1
-  expect languages_in_use(saved.branch, saved.visits.values()) == Branch().languages
+  expect languages_in_use(saved.branch, saved.visits.values()) == usual
 }
 
 // Twenty people with five shifts each, and sixty visits a day for eight weeks.
 fn large_book() -> Book {
   var large = Book { branch: Branch(), visits: Map() }, rng = random.new(1)
-  spoken = Branch().languages
   for i in 0..20 {
     shifts = List.filled_by(5, n => (Weekday.all[(i + n) % 7], 9 + i % 4, 14 + i % 4))
-    large.branch.staff.push(teller("Teller {i}", [spoken[i % 12]], shifts))
+    large.branch.staff.push(teller("Teller {i}", [usual[i % 12]], shifts))
   }
 
   for i in 0..56 * 60 {
     // The last day is today, and it's only 9 am.
     hour = if i / 60 == 55 { 8 } else { 10 + rng.below(7) }
     when = "{days_after(day("2027-01-05"), i / 60)} {hour.zero_pad(2)}:15"
-    large.visits["{i}"] = asked(when, spoken[rng.below(12)])
+    large.visits["{i}"] = asked(when, usual[rng.below(12)])
   }
 
   large

@@ -2,7 +2,7 @@
 // person takes. A test begins on Monday, March 1, 2027, at 9 am.
 import json
 import test_tabs { BrowserTab, css, open_tab }
-import ./rules/branch { Branch }
+import ./rules/branch { Book, Branch }
 import ./rules/fixtures { asked, branch_with, day, history_of, teller }
 import ./rules/roster { Person }
 import ./rules/visits { Language, Visit }
@@ -140,9 +140,12 @@ pub fn click_all(tab: BrowserTab, steps: [Text]) {
   for step in steps { tab.click(step) }
 }
 
-pub fn add_backup(tab: BrowserTab, contents: [u8]) {
-  tab.add_file("backup.json", "application/json", contents)
-  tab.type(css("input[type=file]"), "backup.json")
+// The list of languages in a person's form.
+pub const spoken = "Languages they can help in"
+
+pub fn enter(tab: BrowserTab, field: Str, typed: Str) {
+  tab.type(field, typed)
+  tab.press("enter")
 }
 
 // Puts in the swap that's showing on the Swaps screen.
@@ -160,10 +163,29 @@ pub fn rename(tab: BrowserTab, language: Str, typed: Str) {
   tab.click("Rename")
 }
 
+// `kind` is "backup" or "spreadsheet".
 pub fn download(tab: BrowserTab, kind: Str) -> Text {
+  before = tab.downloads().size
   click_all(tab, ["Records", "Download a {kind}"])
-  tab.downloads().last()?.text() else panic("nothing was downloaded")
+  tab.downloads().get(before)?.text() else panic("nothing was downloaded")
 }
+
+pub fn downloaded_book(tab: BrowserTab) -> Book { json.decode<Book>(download(tab, "backup")) }
+
+// These three begin on Records.
+pub fn add_backup(tab: BrowserTab, contents: [u8]) {
+  tab.add_file("backup.json", "application/json", contents)
+  tab.type(css("input[type=file]"), "backup.json")
+}
+
+pub fn add_book(tab: BrowserTab, branch: Branch, visits: [Visit]) {
+  var made = Book { branch, visits: Map() }
+  for i, visit in visits { made.visits["theirs-{i}"] = visit }
+
+  add_backup(tab, json.encode(made).bytes)
+}
+
+pub fn erase_everything(tab: BrowserTab) { click_all(tab, ["Erase everything", "Erase"]) }
 
 // Reading a screen.
 
@@ -176,4 +198,9 @@ pub fn buttons(tab: BrowserTab) -> List<Text> { read_screen(tab, "Counter", "#ti
 
 pub fn gaps(tab: BrowserTab) -> List<Text> { read_screen(tab, "Week", ".gaps :is(strong, button)") }
 
-pub fn totals(tab: BrowserTab) -> Text { read_screen(tab, "Week", "hgroup p")[0] }
+pub fn names(tab: BrowserTab) -> List<Text> { read_screen(tab, "Roster", ".who button") }
+
+pub fn totals(tab: BrowserTab) -> Text {
+  [line] = read_screen(tab, "Week", "hgroup p") else panic("Week should have one line of totals")
+  line
+}

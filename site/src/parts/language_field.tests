@@ -2,18 +2,11 @@ import test_tabs { BrowserTab, css, open_tab, role }
 import ../rules/branch { Branch }
 import ../rules/fixtures { asked, teller }
 import ../visitor {
-  all_covered, buttons, click_all, gaps, on_tuesdays, open_branch, rename, saved_branch,
-  store_branch, totals, usual, with_buttons,
+  all_covered, buttons, click_all, enter, gaps, on_tuesdays, open_branch, rename, saved_branch,
+  spoken, store_branch, totals, usual, with_buttons,
 }
 
 with test_tabs
-
-const spoken = "Languages they can help in"
-
-fn enter(tab: BrowserTab, field: Str, typed: Str) {
-  tab.type(field, typed)
-  tab.press("enter")
-}
 
 test "Enter gives Ravi Dari, and not Mandarin, which has those letters in it" {
   set_time_limit(120s)

@@ -123,7 +123,7 @@ test "a language can be renamed in the made-up branch, and nothing is saved" {
   expect tab.texts(css(".who"))[0] == "Darius Persian"
   expect read_screen(tab, "Languages", "tbody tr").any(it => it.starts_with("Persian Darius 19 "))
   expect totals(tab).starts_with("348 visits on")
-  expect tab.has_text(css("hgroup"), "covers 284 and leaves 64 uncovered. As worked: 280 covered")
+  expect totals(tab).contains("covers 284 and leaves 64 uncovered. As worked: 280 covered")
   expect read_screen(tab, "Swaps", "ol li :is(strong, b)")[..2] == ["+19", "Kavitha and Marco"]
   expect read_screen(tab, "Changes", ".figures dd")[2] == "8"
   expect saved_text(tab) is none

@@ -76,13 +76,13 @@ view Backups() {
 
 fn download_spreadsheet() {
   if await may_download() {
-    download(spreadsheet_of(book.entries.values(), book.rosters), "csv")
+    give_file(spreadsheet_of(book.entries.values(), book.rosters), "csv")
   }
 }
 
 fn download_backup() {
   if not await may_download() { return }
-  download(json.encode(Book { branch: book.setup, visits: book.entries }), "json")
+  give_file(json.encode(Book { branch: book.setup, visits: book.entries }), "json")
 }
 
 pub fn may_download() -> Bool {
@@ -94,7 +94,7 @@ pub fn may_download() -> Bool {
   )
 }
 
-fn download(text: Text, extension: Str) {
+fn give_file(text: Text, extension: Str) {
   prefix = if book.is_example { "made-up-" } else { "" }
   Files.download(File([text], "{prefix}languages-{wall_clock.today}.{extension}"))
 }

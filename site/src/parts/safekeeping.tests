@@ -5,33 +5,27 @@ import ../rules/fixtures { asked, branch_with, day, history_of, teller }
 import ../rules/roster { Person }
 import ../rules/visits { Language, Visit }
 import ../visitor {
-  add_backup, all_covered, buttons, click_all, either_order, on_tuesdays, open_branch,
-  open_empty_branch, open_small_branch, rename, saved_branch, store_branch, store_text, swap_visits,
-  swapped_from, totals, usual,
+  add_backup, add_book, all_covered, buttons, click_all, download, downloaded_book, either_order,
+  erase_everything, names, on_tuesdays, open_branch, open_empty_branch, open_small_branch, rename,
+  saved_branch, store_branch, store_text, swap_visits, swapped_from, totals, usual,
 }
 
 with test_tabs
 
-fn add_book(tab: BrowserTab, branch: Branch, visits: [Visit]) {
-  var made = Book { branch, visits: Map() }
-  for i, visit in visits { made.visits["theirs-{i}"] = visit }
-
-  add_backup(tab, json.encode(made).bytes)
-}
-
 test "a backup restores a tally that was erased, and adding it again changes nothing" {
   tab = open_small_branch("records")
-  click_all(tab, ["Download a backup", "Erase everything", "Cancel"])
+  backup = download(tab, "backup")
+  click_all(tab, ["Erase everything", "Cancel"])
   expect tab.is_visible("6 days tallied")
-  click_all(tab, ["Erase everything", "Erase"])
+  erase_everything(tab)
   expect tab.is_visible("0 days tallied") and tab.is_visible("There are no entries yet.")
   for (added, roster) in [(11, ""), (0, " Its roster wasn't used, since there's one here.")] {
-    add_backup(tab, tab.downloads()[0].body)
+    add_backup(tab, backup)
     expect tab.is_visible("Added {added} of its 11 entries. Any others were already here.{roster}")
   }
 
   tab.visit("/?screen=week")
-  expect tab.has_text(css("hgroup"), "10 visits on 6 tallied days. The roster covers 3 and")
+  expect totals(tab).contains("10 visits on 6 tallied days. The roster covers 3 and")
 }
 
 test "another counter's entries are added, and its roster doesn't replace this one" {
@@ -44,19 +38,20 @@ test "another counter's entries are added, and its roster doesn't replace this o
     "Add a person",
   ])
   other.type("Name", "Sam")
-  click_all(other, ["Save", "Records", "Download a backup"])
+  other.click("Save")
+  backup = download(other, "backup")
 
   tab = open_small_branch("records")
-  add_backup(tab, other.downloads()[0].body)
+  add_backup(tab, backup)
   expect tab.count(css("tbody tr")) == 12
-  tab.click("Roster")
-  expect tab.texts(css(".who button")) == ["Mei", "Ravi"]
+  expect names(tab) == ["Mei", "Ravi"]
 }
 
 test "a backup's languages take this counter's spelling" {
   tab = open_small_branch("records")
-  click_all(tab, ["Download a backup", "Erase everything", "Erase"])
-  add_backup(tab, tab.downloads()[0].text().replace("Tamil", "TAMIL").bytes)
+  backup = download(tab, "backup")
+  erase_everything(tab)
+  add_backup(tab, backup.replace("Tamil", "TAMIL"))
   for screen in ["Records", "Counter", "Roster"] {
     tab.click(screen)
     expect tab.has_text(css("main"), "Tamil") and not tab.screen().contains("TAMIL")
@@ -73,8 +68,7 @@ test "a backup that spells a new language in several ways brings in one language
   tab.click("Week")
   expect tab.texts(css(".filter button")) == ["All", "Somali 2"]
   expect tab.texts(css(".shifts li")) == ["Amina Somali"] and tab.count(css(".pile .covered")) == 2
-  tab.click("Counter")
-  expect tab.texts(css("#tiles b")) == ["Somali"]
+  expect buttons(tab) == ["Somali"]
 }
 
 test "a backup can't bring in two people with one name" {
@@ -82,8 +76,7 @@ test "a backup can't bring in two people with one name" {
   staff = ["Mei", "mei", "Ravi"].map(name => teller(name, [], []))
   add_book(tab, Branch { ..Branch(), staff }, [])
   expect tab.has_text(css("main"), "Left off the roster, as repeated or unnamed: “mei”.")
-  tab.click("Roster")
-  expect tab.texts(css(".who button")) == ["Mei", "Ravi"]
+  expect names(tab) == ["Mei", "Ravi"]
 }
 
 test "a backup's entry is left out until its time has come" {
@@ -117,7 +110,7 @@ test "an entry that can't be read is reported, and is erased with the rest" {
   tab.store_file("visits/torn", "nonsense".bytes)
   tab.reload()
   expect tab.has_text(css("main"), "couldn't be read") and tab.count(css("tbody tr")) == 11
-  click_all(tab, ["Erase everything", "Erase"])
+  erase_everything(tab)
   expect tab.stored_file("visits/torn") is none
     and not tab.has_text(css("main"), "couldn't be read")
 }
@@ -125,7 +118,7 @@ test "an entry that can't be read is reported, and is erased with the rest" {
 test "a roster that can't be read is erased with the rest" {
   tab = open_small_branch("records")
   store_text(tab, json.encode(saved_branch(tab)).replace("540", "9999"))
-  click_all(tab, ["Erase everything", "Erase"])
+  erase_everything(tab)
   expect tab.stored(:unsent, "branch.unread") is none
 }
 
@@ -145,7 +138,7 @@ test "after an erase, the browser holds an empty branch and nothing else, whatev
     if from is "540" | "]}" { tab.click("Replace it") }
   }
 
-  click_all(tab, ["Erase everything", "Erase"])
+  erase_everything(tab)
   expect tab.stored_keys(:unsent) == ["branch"] and saved_branch(tab) == Branch()
   expect tab.stored_keys(:local).is_empty() and tab.stored_file("visits/0") is none
 }
@@ -159,15 +152,15 @@ test "a file that isn't a backup changes nothing" {
 
 test "the spreadsheet has one row for each visit, oldest first" {
   tab = open_small_branch("records")
-  tab.click("Download a spreadsheet")
-  text = tab.downloads()[0].text().replace(`"`, "")
+  text = download(tab, "spreadsheet").replace(`"`, "")
   expect text.lines().size == 12 and text.lines()[2] == "2027-02-02,10:00:00,Urdu,Tamil,yes,yes"
 }
 
 test "a backup leaves out an entry that was corrected, until everything is erased" {
   set_time_limit(120s)
   tab = open_branch("records", visits: either_order)
-  click_all(tab, ["Download a backup", "Remove Urdu on Feb 2 at 10 am", "Counter", "Urdu"])
+  backup = download(tab, "backup")
+  click_all(tab, ["Remove Urdu on Feb 2 at 10 am", "Counter", "Urdu"])
   tab.type("Second language", "Punjabi")
   tab.click("It happened earlier")
   tab.type("Date", "2027-02-02")
@@ -175,16 +168,15 @@ test "a backup leaves out an entry that was corrected, until everything is erase
   click_all(tab, ["Nobody could", "Records"])
   tab.reload()
 
-  add_backup(tab, tab.downloads()[0].body)
+  add_backup(tab, backup)
   expect tab.count(css("tbody tr")) == 4
   expect tab.has_text(css("main"), "Added 0 of its 4 entries. Left out 1 as removed here.")
   expect tab.has_text(css("main"), "Its roster wasn't used")
 
-  click_all(tab, ["Erase everything", "Erase"])
-  add_backup(tab, tab.downloads()[0].body)
+  erase_everything(tab)
+  add_backup(tab, backup)
   expect tab.is_visible("Added 4 of its 4 entries. Any others were already here.")
-  tab.click("Roster")
-  expect tab.texts(css(".who button")) == ["Mei", "Ravi"]
+  expect names(tab) == ["Mei", "Ravi"]
 }
 
 test "however an entry went, and in whichever tab, a backup restores it only after an erase" {
@@ -192,7 +184,7 @@ test "however an entry went, and in whichever tab, a backup restores it only aft
   tab = open_empty_branch("counter")
   other = open_tab("/?screen=records")
   click_all(tab, ["Tamil", "Nobody could"])
-  other.click("Download a backup")
+  backup = download(other, "backup")
 
   remove: Text = "Remove Tamil at 9 am"
   (steps, is_kept): (List<Text>, Bool) = each(
@@ -204,9 +196,9 @@ test "however an entry went, and in whichever tab, a backup restores it only aft
   )
   click_all(tab, steps)
   is_erased = each(false, true)
-  if is_erased { click_all(other, ["Erase everything", "Erase"]) }
+  if is_erased { erase_everything(other) }
 
-  add_backup(other, other.downloads()[0].body)
+  add_backup(other, backup)
   expect other.is_visible("Remove Tamil on Mar 1 at 9 am") == (is_kept or is_erased)
   expect other.has_text(css("main"), "as removed here") == not (is_kept or is_erased)
 }
@@ -214,8 +206,7 @@ test "however an entry went, and in whichever tab, a backup restores it only aft
 test "a removal on a full disk either fails whole, or keeps the entry out of a backup" {
   set_time_limit(120s)
   tab = open_branch("records", visits: either_order)
-  tab.click("Download a backup")
-  backup = tab.downloads()[0].body
+  backup = download(tab, "backup")
   tab.set_storage_full(true)
   tab.click("Remove Urdu on Feb 2 at 10 am")
   wait(1s)
@@ -230,13 +221,15 @@ test "a removal on a full disk either fails whole, or keeps the entry out of a b
 test "a removal keeps nothing of the entry, and doesn't travel in a backup" {
   set_time_limit(120s)
   tab = open_branch("records", visits: either_order)
-  click_all(tab, ["Download a backup", "Remove Urdu on Feb 2 at 10 am", "Download a backup"])
+  before = download(tab, "backup")
+  tab.click("Remove Urdu on Feb 2 at 10 am")
+  after = download(tab, "backup")
   expect tab.stored_file("visits/0") is none and tab.stored_file("removed/0")?.text() == "true"
-  expect json.decode<Book>(tab.downloads()[1].text()).visits.keys().sorted() == ["1", "2", "3"]
+  expect json.decode<Book>(after).visits.keys().sorted() == ["1", "2", "3"]
 
   other = open_tab("/?screen=records", browser: "second counter")
   other.click("Start your own tally")
-  for backup in tab.downloads().reversed() { add_backup(other, backup.body) }
+  for backup in [after, before] { add_backup(other, backup) }
   expect other.count(css("tbody tr")) == 4
 }
 
@@ -250,8 +243,7 @@ test "a language that's only spaces is left out of a backup, and the rest is add
   expect tab.is_visible(
     "Added 1 of its 2 entries. Left out 1 for having no language. Any others were already here."
   )
-  tab.click("Counter")
-  expect tab.texts(css("#tiles b")) == Branch().languages
+  expect buttons(tab) == Branch().languages
 }
 
 test "no kind of space comes in as a language, wherever a backup has it, and nothing else is lost" {
@@ -259,19 +251,18 @@ test "no kind of space comes in as a language, wherever a backup has it, and not
   blank: Language = each(" ", "\t\n", "\u{a0}", "\u{3000} \u{feff}")
   amina = teller("Amina", ["Somali"], [(:monday, 9, 17)])
   sound = asked("2027-02-22 11:00", "Somali")
-  var buttons = copy amina.languages, spoken = copy amina.languages, visits = List.filled(1, sound)
+  var buttons = copy amina.languages, speaks = copy amina.languages, visits = List.filled(1, sound)
   match each(0..4) {
     0 => buttons.insert(0, blank)
-    1 => spoken.insert(0, blank)
+    1 => speaks.insert(0, blank)
     2 => visits[0].second = blank
     else => visits.push(asked("2027-02-22 10:00", blank, second: "Hindi"))
   }
 
   tab = open_empty_branch("records")
-  staff = [Person { ..amina, languages: spoken }]
+  staff = [Person { ..amina, languages: speaks }]
   add_book(tab, Branch { languages: buttons, staff, quiet_days: [] }, visits)
-  tab.click("Download a backup")
-  saved = json.decode<Book>(tab.downloads()[0].text())
+  saved = downloaded_book(tab)
   expect saved.branch == Branch { languages: amina.languages, staff: [amina], quiet_days: [] }
   expect saved.visits.values() == [sound]
 }
@@ -295,11 +286,12 @@ test "a backup restores a history in which everyone has left, and never replaces
   all_gone = branch_with(history_of([teller("Mei", [], [(:monday, 9, 17)])], [("2027-02-01", [])]))
   tab = open_empty_branch("records")
   add_book(tab, all_gone, [])
-  click_all(tab, ["Download a backup", "Erase everything", "Erase"])
+  backup = download(tab, "backup")
+  erase_everything(tab)
   expect saved_branch(tab) == Branch()
 
   for roster in ["", " Its roster wasn't used, since there's one here."] {
-    add_backup(tab, tab.downloads()[0].body)
+    add_backup(tab, backup)
     expect tab.is_visible("Added 0 of its 0 entries. Any others were already here.{roster}")
   }
 
@@ -309,9 +301,7 @@ test "a backup restores a history in which everyone has left, and never replaces
 
 test "the spreadsheet's last column says whether each visit was covered as worked" {
   tab = open_branch("records", branch: swapped_from("2027-02-01"), visits: swap_visits)
-  tab.click("Download a spreadsheet")
-  lines = tab.downloads()[0]
-    .text()
+  lines = download(tab, "spreadsheet")
     .replace(`"`, "")
     .lines()
     .map(line => Text(line.cut_last(',').1 else ""))
@@ -324,8 +314,8 @@ fn erase_after_backup() -> (BrowserTab, Text) {
   tab = open_branch("roster", visits: on_tuesdays("Tamil"))
   rename(tab, "Tamil", "Tamizh")
   for _ in 0..2 { tab.click(css(".chip:first-child .chip-remove")) }
-  backup = visitor.download(tab, "backup")
-  click_all(tab, ["Erase everything", "Erase"])
+  backup = download(tab, "backup")
+  erase_everything(tab)
   (tab, backup)
 }
 
@@ -335,7 +325,7 @@ test "a restore leaves just the backup's buttons, after an erase or in a new bro
   new = open_tab("/?screen=records", browser: "new")
   new.click("Start your own tally")
   for tab in [erased, new] {
-    add_backup(tab, backup.bytes)
+    add_backup(tab, backup)
     expect buttons(tab) == usual[2..9] + ["Tamizh", "Ukrainian", "Urdu"]
     expect saved_branch(tab).staff[0].speaks("Cantonese") and totals(tab) == all_covered
   }
@@ -345,7 +335,7 @@ test "a backup only adds buttons once there's an entry" {
   set_time_limit(120s)
   (tab, backup) = erase_after_backup()
   click_all(tab, ["Counter", "Urdu", "Nobody could", "Records"])
-  add_backup(tab, backup.bytes)
+  add_backup(tab, backup)
   expect buttons(tab) == (usual + ["Tamizh"]).sorted() and totals(tab).starts_with("5 visits")
 }
 
@@ -392,7 +382,7 @@ test "a damaged entry or roster alone stops no erase, and brings no question bef
   tab.reload()
   click_all(tab, ["Download a backup", "Download a spreadsheet"])
   expect tab.downloads().size == 2
-  click_all(tab, ["Erase everything", "Erase"])
+  erase_everything(tab)
   expect tab.count(css(".toast[data-kind=error]"), showing: "erase") == 0
   expect tab.stored_file("visits/0") is none and saved_branch(tab) == Branch()
 }
@@ -403,7 +393,7 @@ test "an erase works after a save has failed, once there's room" {
   tab.set_storage_full(true)
   click_all(tab, ["Tamil", "Nobody could", "Records"])
   tab.set_storage_full(false)
-  click_all(tab, ["Erase everything", "Erase"])
+  erase_everything(tab)
   expect tab.count(css(".toast[data-kind=error]"), showing: "erase") == 0
   tab.reload()
   expect tab.is_visible("There are no entries yet.") and saved_branch(tab) == Branch()

@@ -2,7 +2,10 @@
 // Tamil, works Tuesday 9 to 1 and Friday 9 to 3.
 import test_tabs { BrowserTab, css, open_tab }
 import ../rules/fixtures { asked }
-import ../visitor { add_backup, click_all, open_branch, swap_from, swap_visits, swapped_from }
+import ../visitor {
+  add_backup, click_all, download, enter, erase_everything, names, open_branch, spoken, swap_from,
+  swap_visits, swapped_from, totals,
+}
 
 with test_tabs
 
@@ -37,8 +40,7 @@ fn set_hours(tab: BrowserTab, name: Str, day: Str, from: Str, to: Str, start: St
 test "a swap from a past day is judged on its kept days, whichever weeks are chosen" {
   set_time_limit(120s)
   tab = open_after_swap()
-  tab.click("Week")
-  expect tab.has_text(css("hgroup"), "covers 6 and leaves 1 uncovered. As worked: 3 covered and 4")
+  expect totals(tab).contains("covers 6 and leaves 1 uncovered. As worked: 3 covered and 4")
   expect tab.has_text(css(".footnote"), ", 1 covered visit got no help")
   tab.click("4 weeks")
   expect summaries(tab) == [first_swap]
@@ -64,8 +66,8 @@ test "a removal ends the swap's results, until it's deleted" {
   tab = open_after_swap()
   click_all(tab, ["Roster", "Edit Ravi"])
   tab.type("Starting day", "2027-02-22")
-  click_all(tab, ["Remove", "Week"])
-  expect tab.has_text(css("hgroup"), "covers 0 and leaves 7 uncovered. As worked: 3 covered and 4")
+  tab.click("Remove")
+  expect totals(tab).contains("covers 0 and leaves 7 uncovered. As worked: 3 covered and 4")
   set_hours(tab, "Mei", "Monday", "10:00", "17:00", "2027-02-15")
   expect tab.has_text(css("dialog .alert"), "can't start before the latest change")
   click_all(tab, ["Cancel", "Changes", "Delete this change", "Cancel"])
@@ -75,8 +77,8 @@ test "a removal ends the swap's results, until it's deleted" {
   ]
   expect tab.texts(moved)[0] == "Ravi Tue 1 pm–5 pm Fri 9 am–3 pm Not on the roster"
 
-  click_all(tab, ["Delete this change", "Delete it", "Roster"])
-  expect tab.texts(css(".who button")) == ["Mei", "Ravi"] and summaries(tab) == [first_swap]
+  click_all(tab, ["Delete this change", "Delete it"])
+  expect names(tab) == ["Mei", "Ravi"] and summaries(tab) == [first_swap]
 }
 
 // For each change, newest first, what it says was cut short.
@@ -153,10 +155,9 @@ test "a new name and language hold on both sides of a change" {
   tab = open_after_swap()
   click_all(tab, ["Roster", "Edit Mei"])
   tab.type("Name", "Mei L.")
-  tab.type("Languages they can help in", "tamil")
-  tab.press("enter")
-  click_all(tab, ["Save", "Week"])
-  expect tab.has_text(css("hgroup"), "As worked: 7 covered and 0 uncovered.")
+  enter(tab, spoken, "tamil")
+  tab.click("Save")
+  expect totals(tab).contains("As worked: 7 covered and 0 uncovered.")
   expect summaries(tab) == ["From February 1, 2027 | No difference | 0.0 | 0.0 | 0 | 0 | 0"]
   expect tab.texts(css(".moved b")) == ["Mei L.", "Ravi"] and tab.is_visible("Just as expected.")
 }
@@ -164,10 +165,11 @@ test "a new name and language hold on both sides of a change" {
 test "an erase takes the changes, and a backup brings them back with the same figures" {
   set_time_limit(120s)
   tab = open_after_swap()
-  click_all(tab, ["Records", "Download a backup", "Erase everything", "Erase"])
+  backup = download(tab, "backup")
+  erase_everything(tab)
   expect summaries(tab).is_empty()
   tab.click("Records")
-  add_backup(tab, tab.downloads()[0].body)
+  add_backup(tab, backup)
   expect summaries(tab) == [first_swap]
 }
 

@@ -1,7 +1,7 @@
 import test_tabs { css, open_blank_tab, open_tab, wait }
 import ../rules/fixtures { asked, branch_with, history_of, teller }
 import ../rules/week { Weekday }
-import ../visitor { click_all, open_branch, open_empty_branch, open_small_branch }
+import ../visitor { buttons, click_all, open_branch, open_empty_branch, open_small_branch }
 
 with test_tabs
 
@@ -116,7 +116,7 @@ test "a new language gets a button, and a known one isn't added twice" {
     tab.click("Another language")
     tab.type("Language", typed)
     tab.click("Add")
-    expect tab.texts(css("#entry h2")) == ["Somali"] and tab.count(css("#tiles b")) == 13
+    expect tab.texts(css("#entry h2")) == ["Somali"] and buttons(tab).size == 13
   }
 }
 

@@ -1,23 +1,21 @@
 import test_tabs { css }
 import ../rules/fixtures { asked }
 import ../visitor {
-  click_all, either_order, open_branch, open_empty_branch, open_small_branch, swap_visits,
-  swapped_from,
+  click_all, either_order, gaps, open_branch, open_empty_branch, open_small_branch, swap_visits,
+  swapped_from, totals,
 }
 
 with test_tabs
 
 test "the summary counts the chosen weeks" {
   tab = open_small_branch("week")
-  expect tab.texts(css("hgroup p"))
-    == ["10 visits on 6 tallied days. The roster covers 3 and leaves 7 uncovered."]
+  expect totals(tab) == "10 visits on 6 tallied days. The roster covers 3 and leaves 7 uncovered."
   tab.click("12 weeks")
-  expect tab.texts(css("hgroup p"))
-    == ["11 visits on 7 tallied days. The roster covers 3 and leaves 8 uncovered."]
+  expect totals(tab) == "11 visits on 7 tallied days. The roster covers 3 and leaves 8 uncovered."
 
   // February 2 is the first of the last 28 days.
   tab.click("4 weeks")
-  expect tab.has_text(css("hgroup p"), "10 visits on 6 tallied days.")
+  expect totals(tab).contains("10 visits on 6 tallied days.")
 }
 
 test "four weeks are today and the 27 days before it" {
@@ -120,7 +118,7 @@ test "two languages that are named in either order make one gap" {
     "4 Punjabi or Urdu on Tuesdays Uncovered on 4 of 4 tallied Tuesdays 10 am. Nobody on staff speaks them.",
   ]
   expect tab.texts(css(".headlines .gap b")) == ["Punjabi or Urdu on Tuesdays"]
-  expect tab.has_text(css("hgroup p"), "4 visits on 4 tallied days.")
+  expect totals(tab).contains("4 visits on 4 tallied days.")
   tab.click("Punjabi or Urdu on Tuesdays")
   expect tab.count(css(".pile .dot")) == 4
 
@@ -131,11 +129,9 @@ test "two languages that are named in either order make one gap" {
 
 test "gaps that share visits say how many, and each shows all of its own" {
   tab = open_branch("week", visits: either_order + [asked("2027-02-23 11:00", "Urdu")])
-  expect tab.texts(css(".gaps strong, .gaps button"))
-    == ["5", "Urdu on Tuesdays", "4", "Punjabi on Tuesdays"]
+  expect gaps(tab) == ["5", "Urdu on Tuesdays", "4", "Punjabi on Tuesdays"]
   expect tab.count(css(".gaps p", text: "4 of its visits are shared with another gap.")) == 2
-  expect tab.texts(css("hgroup p"))
-    == ["5 visits on 4 tallied days. The roster covers 0 and leaves 5 uncovered."]
+  expect totals(tab) == "5 visits on 4 tallied days. The roster covers 0 and leaves 5 uncovered."
 
   tab.click("Punjabi on Tuesdays")
   expect tab.count(css(".pile .dot")) == 4
@@ -174,9 +170,8 @@ test "a gap whose language only ever comes second can be chosen" {
 
 test "after a change, the marks go by the latest roster, and the footnote is as worked" {
   tab = open_branch("week", branch: swapped_from("2027-02-01"), visits: swap_visits)
-  expect tab.texts(css("hgroup p")) == [
-    "7 visits on 6 tallied days. The latest roster covers 6 and leaves 1 uncovered. As worked: 3 covered and 4 uncovered.",
-  ]
+  expect totals(tab)
+    == "7 visits on 6 tallied days. The latest roster covers 6 and leaves 1 uncovered. As worked: 3 covered and 4 uncovered."
   expect (tab.count(css(".pile .covered")), tab.count(css(".pile .uncovered"))) == (6, 1)
   expect tab.has_text(css(".footnote"), ", 1 covered visit got no help, and 0 uncovered visits got")
 }

@@ -2,28 +2,24 @@ import test_tabs { css, open_tab }
 import ../rules/branch { Branch }
 import ../rules/fixtures { day, teller }
 import ../visitor {
-  click_all, open_branch, open_empty_branch, open_small_branch, saved_branch, store_branch,
-  swap_visits, swapped_from,
+  buttons, click_all, enter, names, open_branch, open_empty_branch, open_small_branch, saved_branch,
+  spoken, store_branch, swap_visits, swapped_from, totals,
 }
 
 with test_tabs
-
-const names = css(".who button")
 
 test "a new person's shifts are saved, and cover the visits in their language" {
   tab = open_small_branch("roster")
   tab.click("Add a person")
   tab.type("Name", " Amal ")
-  tab.type("Languages they can help in", "arabic")
-  tab.press("enter")
+  enter(tab, spoken, "arabic")
   tab.click("Friday")
   tab.type("Friday end", "17:45")
   tab.click("Save")
   tab.reload()
   expect tab.texts(css("tbody tr"))[0]
     == "Amal Arabic off off off off 9 am–5:45 pm off off 8 h 45 min"
-  tab.click("Week")
-  expect tab.has_text(css("hgroup"), "covers 4 and leaves 6 uncovered")
+  expect totals(tab).contains("covers 4 and leaves 6 uncovered")
 }
 
 test "a form with a mistake says what it is, and Cancel leaves no trace" {
@@ -42,7 +38,7 @@ test "a form with a mistake says what it is, and Cancel leaves no trace" {
   tab.click("Save")
   expect tab.is_visible("Monday's shift needs a start and an end.")
   tab.click("Cancel")
-  expect tab.texts(names) == ["Mei", "Ravi"]
+  expect names(tab) == ["Mei", "Ravi"]
   tab.click("Add a person")
   expect tab.value("Name") == ""
 }
@@ -56,7 +52,7 @@ test "a name is refused even if another tab took it too recently for this one to
   tab.click("Save")
   expect tab.has_text(css("dialog"), "Someone else has that name.")
   tab.reload()
-  expect tab.texts(names) == ["Mei"]
+  expect names(tab) == ["Mei"]
 }
 
 test "a person can be renamed, removed and put back" {
@@ -64,9 +60,9 @@ test "a person can be renamed, removed and put back" {
   tab.click("Edit Mei")
   tab.type("Name", "May")
   click_all(tab, ["Save", "Edit May", "Remove"])
-  expect tab.texts(names) == ["Ravi"]
+  expect names(tab) == ["Ravi"]
   tab.click("Undo")
-  expect tab.texts(names) == ["May", "Ravi"]
+  expect names(tab) == ["May", "Ravi"]
 }
 
 test "Undo doesn't erase what another tab has done since" {
@@ -78,7 +74,7 @@ test "Undo doesn't erase what another tab has done since" {
   second.click("Save")
   first.click("Undo")
   expect first.is_visible("The roster has changed since then, so it was left as it is.")
-  expect first.texts(names) == ["Ravi S"]
+  expect names(first) == ["Ravi S"]
 }
 
 test "a language that leaves the counter keeps its entries" {
@@ -86,8 +82,8 @@ test "a language that leaves the counter keeps its entries" {
   tab.click(css(".chip:nth-child(10) .chip-remove"))
 
   // Saving someone who already spoke it doesn't bring it back.
-  click_all(tab, ["Edit Ravi", "Save", "Counter"])
-  expect tab.count(css("#tiles b")) == 11 and not tab.is_visible("Tamil")
+  click_all(tab, ["Edit Ravi", "Save"])
+  expect buttons(tab).size == 11 and not tab.is_visible("Tamil")
   tab.click("Week")
   expect tab.is_visible("Tamil on Tuesdays")
 }
@@ -97,37 +93,31 @@ test "taking one language off the counter leaves one that another tab has just a
   theirs = Branch { ..Branch(), languages: ["Arabic", "Somali"] }
   store_branch(tab, theirs, is_heard: false)
   tab.click(css(".chip:first-child .chip-remove"))
-  tab.click("Counter")
-  expect tab.texts(css("#tiles b")) == ["Somali"]
+  expect buttons(tab) == ["Somali"]
 }
 
 test "a new language that's typed twice in one form is one language" {
   tab = open_empty_branch("roster")
   tab.click("Add a person")
   tab.type("Name", "Amina")
-  for typed in ["Yorùbá", "yorùbá", "Yoru\u{300}ba\u{301}"] {
-    tab.type("Languages they can help in", typed)
-    tab.press("enter")
-  }
+  for typed in ["Yorùbá", "yorùbá", "Yoru\u{300}ba\u{301}"] { enter(tab, spoken, typed) }
 
   tab.click("Save")
   expect tab.texts(css(".who small")) == ["Yorùbá"]
-  tab.click("Counter")
-  expect tab.texts(css("#tiles b"))[12..] == ["Yorùbá"]
+  expect buttons(tab)[12..] == ["Yorùbá"]
 }
 
 test "a person's language takes the spelling that another tab gave it while the form was open" {
   tab = open_empty_branch("roster")
   tab.click("Add a person")
   tab.type("Name", "Amina")
-  tab.type("Languages they can help in", "somali")
-  tab.press("enter")
+  enter(tab, spoken, "somali")
   other = open_tab("/?screen=counter")
   other.click("Another language")
   other.type("Language", "Somali")
   other.click("Add")
   tab.click("Save")
-  expect tab.texts(css(".who small")) == ["Somali"] and other.count(css("#tiles b")) == 13
+  expect tab.texts(css(".who small")) == ["Somali"] and buttons(other).size == 13
 }
 
 test "a person who's put back takes the spelling that their language has by then" {
@@ -167,16 +157,15 @@ test "a newcomer covers nothing as worked before they join, and a leaver nothing
   tab = open_small_branch("roster")
   click_all(tab, ["Add a person", "Tuesday", "From a day"])
   tab.type("Name", "Kavitha")
-  tab.type("Languages they can help in", "tamil")
-  tab.press("enter")
+  enter(tab, spoken, "tamil")
   tab.type("Starting day", "2027-02-16")
-  click_all(tab, ["Save", "Week"])
-  expect tab.has_text(css("hgroup"), "covers 7 and leaves 3 uncovered. As worked: 6 covered and 4")
+  tab.click("Save")
+  expect totals(tab).contains("covers 7 and leaves 3 uncovered. As worked: 6 covered and 4")
 
   click_all(tab, ["Roster", "Edit Kavitha"])
   tab.type("Starting day", "2027-02-17")
-  click_all(tab, ["Remove", "Week"])
-  expect tab.has_text(css("hgroup"), "covers 3 and leaves 7 uncovered. As worked: 5 covered and 5")
+  tab.click("Remove")
+  expect totals(tab).contains("covers 3 and leaves 7 uncovered. As worked: 5 covered and 5")
   tab.click("Undo")
   expect saved_branch(tab).changes.map(it => it.start) == [day("2027-02-16")]
 }
@@ -193,7 +182,7 @@ test "a day before the latest change's is refused for shifts or a removal, but n
 
   tab.type("Name", "May")
   click_all(tab, ["Pin Monday", "Save"])
-  expect tab.texts(names) == ["May", "Ravi"] and tab.count(css("[aria-label=pinned]")) == 1
+  expect names(tab) == ["May", "Ravi"] and tab.count(css("[aria-label=pinned]")) == 1
   expect saved_branch(tab).changes.map(it => it.before[0].name) == ["May"]
 }
 
@@ -232,5 +221,5 @@ test "a leaver's name is free for a newcomer, but not for someone who worked wit
   click_all(tab, ["Cancel", "Add a person"])
   tab.type("Name", "Ravi")
   tab.click("Save")
-  expect tab.texts(names) == ["Mei", "Ravi"]
+  expect names(tab) == ["Mei", "Ravi"]
 }

@@ -4,8 +4,8 @@
 import test_tabs { css, open_tab }
 import ../rules/fixtures { asked, day, teller }
 import ../visitor {
-  click_all, open_branch, open_empty_branch, open_small_branch, saved_branch, swap_from,
-  swap_visits,
+  click_all, names, open_branch, open_empty_branch, open_small_branch, saved_branch, swap_from,
+  swap_visits, totals,
 }
 
 with test_tabs
@@ -57,10 +57,9 @@ test "a swap that's put in the roster covers what it promised, and can be undone
   expect tab.texts(choices) == [same_day, across_days]
   click_all(tab, ["Put it in the roster", "Swap their shifts"])
   expect tab.texts(choices) == [across_days]
-  tab.click("Week")
-  expect tab.has_text(css("hgroup"), "covers 5 and leaves 5 uncovered")
+  expect totals(tab).contains("covers 5 and leaves 5 uncovered")
   tab.click("Undo")
-  expect tab.has_text(css("hgroup"), "covers 3 and leaves 7 uncovered")
+  expect totals(tab).contains("covers 3 and leaves 7 uncovered")
 }
 
 test "a pinned shift is left alone" {
@@ -78,7 +77,7 @@ test "a swap isn't made if another tab changes the roster while the question is 
   click_all(second, ["Edit Mei", "Remove"])
   first.click("Swap their shifts")
   expect first.is_visible("The roster has changed since then, so it was left as it is.")
-  expect second.texts(css(".who button")) == ["Ravi"]
+  expect names(second) == ["Ravi"]
 }
 
 test "saving a form that was open during a swap, or its Undo, doesn't leave half of the swap" {
@@ -96,7 +95,7 @@ test "saving a form that was open during a swap, or its Undo, doesn't leave half
   second.click("Save")
   tuesday = second.texts(css("tbody tr > :nth-child(3)"))
   expect tuesday == if is_undone { ["1 pm–5 pm", "9 am–1 pm"] } else { ["9 am–1 pm", "1 pm–5 pm"] }
-  expect second.texts(css(".who button")) == ["May", "Ravi"]
+  expect names(second) == ["May", "Ravi"]
 }
 
 test "with no roster, the screen says what's missing" {
@@ -133,8 +132,7 @@ test "a swap that's agreed for next week leaves the past, and this week, as they
   expect tab.is_visible(
     "These swaps go by the latest roster, which hasn't started yet. It starts on Mar 8, 2027."
   )
-  tab.click("Week")
-  expect tab.has_text(css("hgroup"), "As worked: 1 covered and 6 uncovered.")
+  expect totals(tab).contains("As worked: 1 covered and 6 uncovered.")
   click_all(tab, ["Counter", "Tamil"])
   expect tab.is_visible("Nobody on now speaks Tamil. Ravi is in tomorrow at 9 am.")
 

@@ -2,8 +2,8 @@ import json
 import test_tabs { BrowserTab, css, open_tab }
 import ../rules/fixtures { asked }
 import ../visitor {
-  click_all, open_branch, open_small_branch, rename, saved_branch, saved_text, store_branch,
-  store_text,
+  click_all, download, erase_everything, names, open_branch, open_small_branch, rename,
+  saved_branch, saved_text, store_branch, store_text,
 }
 
 with test_tabs
@@ -14,7 +14,7 @@ const question = "Replace the roster that can't be read?"
 test "a roster that can't be read is replaced only after a yes, and entries need no question" {
   set_time_limit(120s)
   tab = open_branch("records")
-  tab.click("Download a backup")
+  backup = download(tab, "backup")
   damaged = json.encode(saved_branch(tab)).replace("540", "9999")
   store_text(tab, damaged)
   tab.reload()
@@ -29,9 +29,9 @@ test "a roster that can't be read is replaced only after a yes, and entries need
   expect tab.is_visible(warning) and tab.count(css(".day[aria-pressed=true]")) == 0
   expect saved_text(tab) == damaged
 
-  visitor.add_backup(tab, tab.downloads()[0].body)
-  click_all(tab, ["Replace it", "Roster"])
-  expect tab.texts(css(".who button")) == ["Mei", "Ravi"] and not tab.is_visible(warning)
+  visitor.add_backup(tab, backup)
+  tab.click("Replace it")
+  expect names(tab) == ["Mei", "Ravi"] and not tab.is_visible(warning)
 }
 
 type Change =
@@ -159,6 +159,6 @@ test "an erase clears a roster that was already damaged when the page opened" {
   tab = open_small_branch("records")
   store_text(tab, "nonsense")
   tab.reload()
-  click_all(tab, ["Erase everything", "Erase"])
+  erase_everything(tab)
   expect saved_text(tab) == json.encode(Branch()) and not tab.is_visible(warning)
 }
