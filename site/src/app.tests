@@ -28,6 +28,13 @@ test "a first visit shows the example, and none of it gets into one's own tally"
   expect totals(tab) == nothing_yet
 }
 
+test "an address that names no screen opens Counter, or Week in a new browser" {
+  tab = open_branch("nonsense", visits: List.filled(23, asked("2027-03-01 08:00", "Tamil")))
+  current = css("[role=tab][aria-selected=true]")
+  expect tab.texts(current) == ["Counter"]
+  expect open_tab("/?screen=nonsense", browser: "new").texts(current) == ["Week"]
+}
+
 test "no change to the example reaches one's own tally, and it can't be backed up" {
   set_time_limit(120s)
   tab = open_small_branch("records")

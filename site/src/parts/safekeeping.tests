@@ -398,3 +398,43 @@ test "an erase works after a save has failed, once there's room" {
   tab.reload()
   expect tab.is_visible("There are no entries yet.") and saved_branch(tab) == Branch()
 }
+
+test "a receipt counts each reason for leaving an entry out" {
+  set_time_limit(120s)
+  tab = open_branch("records", visits: on_tuesdays("Tamil"))
+  var backup = downloaded_book(tab)
+  tab.click("Remove Tamil on Feb 2 at 10 am")
+  backup.visits["new"] = asked("2027-02-22 10:00", "urdu")
+  backup.visits["blank"] = asked("2027-02-22 10:00", " ")
+  backup.visits["early"] = asked("2027-03-02 10:00", "Urdu")
+  add_backup(tab, json.encode(backup))
+  expect tab.is_visible(
+    "Added 1 of its 7 entries. Left out 1 as removed here. Left out 1 for having no language. Left out 1 whose time hasn't come yet. Any others were already here. Its roster wasn't used, since there's one here."
+  )
+  expect tab.texts(css("tbody tr"))[1] == "Feb 22, 2027 10 am Urdu Not helped"
+  expect totals(tab) == "4 visits on 4 tallied days. The roster covers 3 and leaves 1 uncovered."
+}
+
+test "an entry that was undone leaves the tally as new" {
+  set_time_limit(120s)
+  (tab, backup) = erase_after_backup()
+  click_all(tab, ["Counter", "Urdu", "Nobody could", "Undo", "Records"])
+  add_backup(tab, backup)
+  expect buttons(tab) == usual[2..9] + ["Tamizh", "Ukrainian", "Urdu"]
+    and totals(tab) == all_covered
+}
+
+test "a backup's notice goes when Records is left, and an erase withdraws Undo" {
+  set_time_limit(120s)
+  tab = open_branch("records", visits: on_tuesdays("Tamil"))
+  refusal = "That file isn't a backup from this page, so nothing was changed."
+  add_backup(tab, "hello")
+  expect tab.is_visible(refusal)
+  click_all(tab, ["Week", "Records"])
+  expect not tab.is_visible(refusal)
+
+  tab.click("Remove Tamil on Feb 2 at 10 am")
+  expect tab.is_visible("Undo")
+  erase_everything(tab)
+  expect not tab.is_visible("Undo") and totals(tab).starts_with("0 visits")
+}

@@ -196,3 +196,9 @@ test "the counter goes by each day's own roster" {
     expect tab.texts(css(".advice")) == [advice]
   }
 }
+
+test "a button gives today's whole count, and draws up to 20 strokes" {
+  tab = open_branch("counter", visits: List.filled(23, asked("2027-03-01 08:00", "Tamil")))
+  expect tab.texts(css("#tiles [aria-label=Tamil] span")) == ["23"]
+  expect tab.count(css("#tiles line")) == 20
+}

@@ -1,8 +1,8 @@
 import test_tabs { css }
 import ../rules/fixtures { asked }
 import ../visitor {
-  click_all, either_order, gaps, open_branch, open_empty_branch, open_small_branch, swap_visits,
-  swapped_from, totals,
+  click_all, either_order, gaps, on_tuesdays, open_branch, open_empty_branch, open_small_branch,
+  read_screen, swap_visits, swapped_from, totals,
 }
 
 with test_tabs
@@ -186,4 +186,25 @@ test "each screen that goes by the latest roster says so, until the day that it 
       == (start == "2027-03-02")
     expect tab.count(css(".not-started")) == Int(start == "2027-03-02")
   }
+}
+
+test "the narrowing lapses while its visits are outside the weeks, and then comes back" {
+  visits = on_tuesdays("Tamil")[2..] + [asked("2026-12-15 10:00", "Arabic")]
+  tab = open_branch("week", visits: visits)
+  (pressed, marks) = (css(".filter [aria-pressed=true]"), css(".pile .dot"))
+  click_all(tab, ["12 weeks", "Arabic 1"])
+  expect tab.count(marks) == 1
+  tab.click("8 weeks")
+  expect tab.texts(pressed) == ["All"] and tab.count(marks) == 2
+  tab.click("12 weeks")
+  expect tab.texts(pressed) == ["Arabic 1"] and tab.count(marks) == 1
+}
+
+test "Sunday is drawn once someone works it" {
+  tab = open_branch("week", visits: List.filled(23, asked("2027-03-01 08:00", "Tamil")))
+  days = Weekday.all.map(day => Text(day.label))
+  expect tab.texts(css("figure h3")) == days[..6]
+  click_all(tab, ["Roster", "Edit Ravi", "Sunday", "Save"])
+  expect read_screen(tab, "Week", "figure h3") == days
+  expect tab.texts(css("[data-day=sunday] figcaption span")) == ["no tally kept"]
 }

@@ -223,3 +223,25 @@ test "a leaver's name is free for a newcomer, but not for someone who worked wit
   tab.click("Save")
   expect names(tab) == ["Mei", "Ravi"]
 }
+
+test "a form with several mistakes gives the blank name first, then the taken one, then the day" {
+  set_time_limit(120s)
+  tab = open_branch("roster", branch: swapped_from("2027-02-01"))
+  problem = css("dialog .alert")
+  tab.click("Edit Mei")
+  tab.type("Starting day", "")
+  tab.click("Remove")
+  expect tab.texts(problem) == ["Give a starting day."]
+  tab.type("Name", "")
+  tab.click("Save")
+  expect tab.texts(problem) == ["Give a name or initials."]
+
+  tab.type("Name", "ravi")
+  tab.click("Friday")
+  tab.type("Starting day", "2027-01-31")
+  tab.click("Save")
+  expect tab.has_text(problem, "Someone else has that name.")
+  tab.type("Name", "Mei")
+  tab.click("Save")
+  expect tab.texts(problem) == [too_early] and saved_branch(tab) == swapped_from("2027-02-01")
+}

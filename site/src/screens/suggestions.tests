@@ -4,8 +4,8 @@
 import test_tabs { css, open_tab }
 import ../rules/fixtures { asked, day, teller }
 import ../visitor {
-  click_all, names, open_branch, open_empty_branch, open_small_branch, saved_branch, swap_from,
-  swap_visits, totals,
+  click_all, names, on_tuesdays, open_branch, open_empty_branch, open_small_branch, saved_branch,
+  swap_from, swap_visits, totals,
 }
 
 with test_tabs
@@ -174,4 +174,19 @@ test "the made-up branch's best swap doesn't rewrite which covered visits got no
   footnote = tab.texts(css(".footnote"))
   click_all(tab, ["Swaps", "Put it in the roster", "Swap their shifts", "Week"])
   expect tab.is_visible("Undo") and tab.texts(css(".footnote")) == footnote
+}
+
+test "choosing other weeks goes back to the best swap" {
+  visits = on_tuesdays("Tamil", at: "14:00")[..2] + [asked("2027-02-26 10:00", "Mandarin")]
+  tab = open_branch("swaps", visits: visits)
+  chosen = css(".choices [aria-pressed=true]")
+  listed: List<Text> = [
+    "+2 Mei and Ravi Tue · gains 2, loses 0",
+    "+1 Mei and Ravi Mon and Fri · gains 1, loses 0",
+  ]
+  expect tab.texts(choices) == listed
+  tab.click(css(".choices li:last-child button"))
+  expect tab.texts(chosen) == listed[1..]
+  tab.click("12 weeks")
+  expect tab.texts(chosen) == listed[..1]
 }
