@@ -4,12 +4,7 @@
 // since the entries would keep the old name. It mustn't pass off an erase or a download as whole,
 // either. A page test can't make it refuse, so this opens the built site in Chromium.
 import assert from "node:assert/strict";
-import { spawn } from "node:child_process";
-import { once } from "node:events";
-import { existsSync, mkdtempSync, readFileSync, rmSync } from "node:fs";
-import { createServer } from "node:http";
-import { tmpdir } from "node:os";
-import { extname, join } from "node:path";
+import { check, inChromium } from "./support/chromium.mjs";
 
 // Each takes the visitor.
 const readRefusals = {
@@ -20,132 +15,24 @@ const readRefusals = {
     (IDBDatabase.prototype.transaction = refuse),
 };
 
-// What a person can do and see. This runs in the page, ahead of the page's own script.
-function visitor() {
-  const all = (selector) => [...document.querySelectorAll(selector)];
-  const text = (selector) => all(selector).map((found) => found.innerText).join("\n");
-
-  async function until(condition, limit = Infinity) {
-    const end = performance.now() + limit;
-    while (!condition() && performance.now() < end) {
-      await new Promise((done) => setTimeout(done, 50));
-    }
-
-    return condition();
-  }
-
-  const shown = (selector) => until(() => all(selector)[0]);
-  const button = (label) => all("button:enabled").find((it) => it.innerText.trim() === label);
-
-  async function click(...labels) {
-    for (const label of labels) (await until(() => button(label))).click();
-  }
-
-  async function fill(selector, values) {
-    const field = Object.assign(await shown(selector), values);
-    for (const name of ["input", "change"]) field.dispatchEvent(new Event(name, { bubbles: true }));
-  }
-
-  async function addBackup(backup) {
-    const chosen = new DataTransfer();
-    chosen.items.add(new File([JSON.stringify(backup)], "backup.json"));
-    await fill("input[type=file]", { files: chosen.files });
-    await until(() => text(".records .stack > p[role=status]"));
-  }
-
-  // The page has the browser ask before it's left, for as long as anything is unsaved.
-  const saved = () => until(() => dispatchEvent(new Event("beforeunload", { cancelable: true })));
-
-  // Gives the question that's asked, if any, and the text of each file that comes.
-  async function download(kind, answer) {
-    const files = [];
-    URL.createObjectURL = (file) => (files.push(file.text()), "blob:none");
-    HTMLAnchorElement.prototype.click = () => {};
-    await click(`Download a ${kind}`);
-    await until(() => files.length > 0 || text("dialog"));
-    const question = text("dialog");
-    if (question) await click(answer);
-    await until(() => !text("dialog") && (files.length > 0 || answer === "Cancel"));
-    return { question, files: await Promise.all(files) };
-  }
-
-  // Gives what the page then says.
-  async function erase() {
-    await click("Erase everything", "Erase");
-    await until(() => text(".toast").includes("erase"), 30_000);
-    return text(".toast");
-  }
-
-  function refuse() {
-    throw new DOMException("refused", "UnknownError");
-  }
-
-  return { text, until, shown, click, fill, addBackup, saved, download, erase, refuse };
-}
-
-const types = { ".html": "text/html", ".js": "text/javascript", ".css": "text/css" };
-
-// Opens Records in a new browser, once for each of the `openings`, and gives what each returned.
-// An opening is a function that runs in the page, followed by its arguments after the visitor.
-async function inChromium(...openings) {
-  const seen = [];
-  const finished = Promise.withResolvers();
-  const source = (value) => (typeof value === "function" ? `${value}` : JSON.stringify(value));
-  const script = ([steps, ...values]) => `
-    window.visitor = (${visitor})();
-    if (window === top) (${steps})(visitor, ${values.map(source)})
-      .then((seen) => fetch("/seen", { method: "POST", body: JSON.stringify(seen ?? null) }))
-      .then(() => location.replace("/?screen=records"))`;
-
-  const server = createServer(async (request, response) => {
-    const path = request.url.split("?")[0].replace(/^\/$/, "/index.html");
-    const file = join(process.env.SITE, path);
-    response.setHeader("content-type", types[extname(path)] ?? "text/plain");
-    response.setHeader("cache-control", "no-store");
-    if (path === "/seen") {
-      seen.push(JSON.parse(Buffer.concat(await request.toArray())));
-      return seen.length < openings.length ? response.end() : finished.resolve();
-    }
-
-    if (path === "/visitor.js") return response.end(script(openings[seen.length]));
-    if (!existsSync(file)) return response.writeHead(404).end();
-    const text = readFileSync(file, "utf8");
-    const first = `<head><script src="/visitor.js"></script>`;
-    response.end(path === "/index.html" ? text.replace("<head>", first) : text);
-  });
-
-  await once(server.listen(0, "127.0.0.1"), "listening");
-  const profile = mkdtempSync(join(tmpdir(), "counter-"));
-  const browser = spawn(
-    process.env.CHROME_PATH ?? process.env.CHROME ?? "chromium",
-    [
-      "--headless",
-      "--no-sandbox",
-      `--user-data-dir=${profile}`,
-      `http://127.0.0.1:${server.address().port}/?screen=records`,
-    ],
-    { stdio: "ignore", detached: true },
-  );
-
-  const timer = setTimeout(finished.resolve, 120_000);
-  await finished.promise;
-  clearTimeout(timer);
-
-  // The whole group has to stop, or Chromium's helpers go on writing to the profile.
-  process.kill(-browser.pid, "SIGKILL");
-  await once(browser, "exit");
-  server.close().closeAllConnections();
-  rmSync(profile, { recursive: true, force: true, maxRetries: 10 });
-  assert.equal(seen.length, openings.length, "an opening didn't end within two minutes");
-  return seen;
-}
-
-async function check(name, test) {
-  await test().catch((error) => {
-    console.error(`When ${name}: ${error.message}`);
-    process.exitCode = 1;
-  });
-}
+// These begin once the page has read the entries.
+const lateRefusals = {
+  "the database stops answering": readRefusals["the database opens, but can't be read"],
+  "the database won't begin a write": ({ refuse }) => {
+    const { transaction } = IDBDatabase.prototype;
+    IDBDatabase.prototype.transaction = function (stores, mode, options) {
+      return mode === "readwrite" ? refuse() : transaction.call(this, stores, mode, options);
+    };
+  },
+  "the database gives up on a write": () => {
+    const { delete: remove } = IDBObjectStore.prototype;
+    IDBObjectStore.prototype.delete = function (key) {
+      const request = remove.call(this, key);
+      request.addEventListener("success", () => this.transaction.abort());
+      return request;
+    };
+  },
+};
 
 function teller(name, languages, shifts) {
   const hours = (day) => shifts[day] && { from: shifts[day][0] * 60, to: shifts[day][1] * 60 };
@@ -232,25 +119,6 @@ for (const [name, refusal] of Object.entries(readRefusals)) {
     assert.deepEqual(downloads.map(({ files }) => files.length), [0, 1, 0, 1]);
   });
 }
-
-// These begin once the page has read the entries.
-const lateRefusals = {
-  "the database stops answering": readRefusals["the database opens, but can't be read"],
-  "the database won't begin a write": ({ refuse }) => {
-    const { transaction } = IDBDatabase.prototype;
-    IDBDatabase.prototype.transaction = function (stores, mode, options) {
-      return mode === "readwrite" ? refuse() : transaction.call(this, stores, mode, options);
-    };
-  },
-  "the database gives up on a write": () => {
-    const { delete: remove } = IDBObjectStore.prototype;
-    IDBObjectStore.prototype.delete = function (key) {
-      const request = remove.call(this, key);
-      request.addEventListener("success", () => this.transaction.abort());
-      return request;
-    };
-  },
-};
 
 async function eraseAfterReading(page, refusal) {
   await page.until(() => page.text("tbody").includes("Tamil"));
