@@ -7,10 +7,10 @@ import ./parts/safekeeping
 import ./screens/changes { Changes }
 import ./screens/counter { Counter }
 import ./screens/languages { Languages }
-import ./screens/overview { Overview }
 import ./screens/records { Records }
-import ./screens/staff { Staff }
-import ./screens/suggestions { Suggestions }
+import ./screens/roster { Roster }
+import ./screens/swaps { Swaps }
+import ./screens/week { Week }
 import ./state/book
 import ./state/navigation { Screen }
 
@@ -65,12 +65,12 @@ view Page() {
 
 view CurrentScreen() {
   match navigation.current {
-    :week => <Overview/>
+    :week => <Week/>
     :counter => <Counter/>
     :languages => <Languages/>
-    :swaps => <Suggestions/>
+    :swaps => <Swaps/>
     :changes => <Changes/>
-    :roster => <Staff/>
+    :roster => <Roster/>
     :records => <Records/>
   }
 }

@@ -3,7 +3,7 @@ import random
 import test_tabs { css, open_tab, role }
 import ./rules/branch { Book, Branch, languages_in_use }
 import ./rules/fixtures { asked, day, teller }
-import ./rules/week { Weekday, days_after }
+import ./rules/week as weekdays { Weekday, days_after }
 import ./visitor {
   click_all, download, downloaded_book, open_branch, open_empty_branch, open_small_branch, rename,
   saved_branch, saved_text, store_branch, store_text, swap_visits, swapped_from, totals, usual,

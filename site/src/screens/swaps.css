@@ -1,4 +1,4 @@
-.suggestions { display: grid; grid-template-columns: 20rem minmax(0, 1fr); gap: 1.25rem; align-items: start }
+.swaps { display: grid; grid-template-columns: 20rem minmax(0, 1fr); gap: 1.25rem; align-items: start }
 .choices, ol { display: grid; gap: 0.5rem; margin: 0; padding: 0; list-style: none }
 li { margin: 0 }
 
@@ -9,5 +9,5 @@ li strong { min-width: 3rem; font: 600 1.6rem var(--font-heading) }
 li .muted { font-size: 0.85rem }
 
 @media (max-width: 52rem) {
-  .suggestions { grid-template-columns: minmax(0, 1fr) }
+  .swaps { grid-template-columns: minmax(0, 1fr) }
 }

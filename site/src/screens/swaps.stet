@@ -10,7 +10,7 @@ import ../state/findings
 
 const batch_size = 6
 
-pub view Suggestions() {
+pub view Swaps() {
   var wanted: Swap? = none
   var keeps_hours = false
   var limit = batch_size
@@ -38,7 +38,7 @@ pub view Suggestions() {
     <NoSwaps/>
     return
   }
-  <div class="suggestions">
+  <div class="swaps">
     <div class="choices">
       <label>
         <input type="checkbox" role="switch" checked={edit @keeps_hours}/>

@@ -22,7 +22,7 @@ live chosen: Focus? = if findings.focus is some(focus)
   none
 }
 
-pub view Overview() {
+pub view Week() {
   live total = findings.recent.visits.size
   live covered = count_covered(findings.recent.visits, book.staff)
   live as_worked = count_as_worked(findings.recent.visits, book.rosters)

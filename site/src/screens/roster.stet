@@ -16,7 +16,7 @@ data Row { id: Text, name: Text, minutes: Int }
 
 Row is fields.Fields
 
-pub view Staff() {
+pub view Roster() {
   var editing: Person? = none
   live rows = book.staff.map(it => Row { id: it.id, name: it.name, minutes: it.weekly_minutes() })
   live columns = [data_table.column("name", "Person", cell_class: "wrap")][..]
