@@ -44,7 +44,7 @@ pub view PersonDialog(person: Person, on.close) {
       return
     }
 
-    if book.rosters.latest_start() is some(latest) and not book.rosters.may_start(from) {
+    if book.rosters.blocked_by(from) is some(latest) {
       @problem = too_early_text(latest)
       return
     }

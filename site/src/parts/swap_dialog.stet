@@ -23,7 +23,7 @@ pub view SwapDialog(proposal: Proposal, on.close) {
       return
     }
 
-    if proposal.rosters.latest_start() is some(latest) and not proposal.rosters.may_start(day) {
+    if proposal.rosters.blocked_by(day) is some(latest) {
       @problem = too_early_text(latest)
       return
     }

@@ -119,9 +119,7 @@ pub fn Branch.save_person(edit self, person: Person, spoke: [Language], start: D
 
   place = @staff.find_where(other => other.id == person.id)
   is_dated = not (place is some(i) and @staff[i].works_like(person))
-  if is_dated and not @history().may_start(start) and @history().latest_start() is some(latest) {
-    return :too_early(latest)
-  }
+  if is_dated and @history().blocked_by(start) is some(latest) { return :too_early(latest) }
 
   @languages = with_language_edits(@languages, [], person.languages.filter(it => not spoke.has(it)))
   var rosters = @history().with_description_of(person)

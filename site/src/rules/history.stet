@@ -116,8 +116,15 @@ pub fn History.usual_start(self, today: Date) -> Date {
 pub fn History.may_start(self, start: Date?) -> Bool {
   claim result == every change in @changes { start is some(day) and change.start <= day }
 
-  latest = @latest_start() else return true
-  start is some(day) and day >= latest
+  @blocked_by(start) is none
+}
+
+// If `start` is too early, this is the latest change's day, which it can't come before.
+pub fn History.blocked_by(self, start: Date?) -> Date? {
+  claim result is none or result == @latest_start()
+
+  latest = try @latest_start()
+  if start is some(day) and day >= latest { none } else { latest }
 }
 
 // Makes `after` the roster from `start` on.

@@ -22,6 +22,8 @@ test "a change can't start before the latest one, or from the beginning once the
   made = history_of([mei], [("2027-02-01", [mei, ravi])])
   expect made.may_start(day("2027-02-01"))
   expect not made.may_start(day("2027-01-31")) and not made.may_start(none)
+  expect made.blocked_by(day("2027-01-31")) == day("2027-02-01")
+  expect made.blocked_by(none) == day("2027-02-01")
 }
 
 test "a form starts on tomorrow, or on the latest change's day if that's later" {
