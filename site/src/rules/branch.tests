@@ -1,6 +1,6 @@
 import json
 import ./backup { take_in }
-import ./fixtures { day, teller }
+import ./fixtures { branch_with, day, history_of, teller }
 import ./history { altered_days }
 import ./week { Weekday, days_after }
 
@@ -53,4 +53,27 @@ test "whatever is done to the rosters, they agree on people, and come back whole
     expect take_in(edit restored, json.decode<Branch>(json.encode(own)), today, false).is_empty()
     expect restored.history() == rosters
   }
+}
+
+const saved_form = `{"languages":["Tamil"],"staff":[{"id":"Mei","name":"Mei","languages":[],`
+  + `"week":[null,null,null,null,null,null,null]}],"quiet_days":["2027-02-09"],`
+  + `"changes":[{"start":"2027-02-01","before":[{"id":"Ravi","name":"Ravi","languages":["Tamil"],`
+  + `"week":[{"from":540,"to":780,"is_pinned":false},null,null,null,null,null,null]}]}]}`
+
+test "a branch is written as the page has always written it, and reads back" {
+  ravi = teller("Ravi", ["Tamil"], [(:monday, 9, 13)])
+  branch = Branch {
+    ..branch_with(history_of([ravi], [("2027-02-01", [teller("Mei", [], [])])])),
+    languages: ["Tamil"],
+    quiet_days: [day("2027-02-09")],
+  }
+
+  expect json.encode(branch) == saved_form and json.decode<Branch>(saved_form) == branch
+  expect json.encode(Branch()).ends_with(`"Urdu"],"staff":[],"quiet_days":[]}`)
+}
+
+test "a saved branch may lack its changes, and no other part" {
+  part = each("languages", "staff", "quiet_days", "changes")
+  without = `{"languages":[],"staff":[],"quiet_days":[],"changes":[]}`.replace(part, "other")
+  expect (json.try_decode<Branch>(without) is not none) == (part == "changes")
 }
