@@ -1,13 +1,13 @@
-import json
 import random
 import test_tabs { css, open_tab, role }
 import ./rules/branch { Book, Branch, languages_in_use }
-import ./rules/fixtures { asked, day, teller }
+import ./rules/fixtures { asked, branch_text, day, staffed_by, teller }
 import ./rules/week as weekdays { Weekday, days_after }
+import ./rules/saved_form { write_backup }
 import ./visitor {
-  click_all, download, downloaded_book, open_branch, open_empty_branch, open_small_branch, rename,
-  saved_branch, saved_text, store_branch, store_text, swap_visits, swapped_from, totals, usual,
-  with_buttons,
+  add_backup, click_all, download, downloaded_book, open_branch, open_empty_branch,
+  open_small_branch, rename, saved_branch, saved_text, store_branch, store_text, swap_visits,
+  swapped_from, totals, usual,
 }
 
 with test_tabs
@@ -66,7 +66,7 @@ test "a saved branch that can't be read is reported, and not hidden behind the e
 }
 
 test "leaving the example never saves over a branch, even one that's unheard of or unreadable" {
-  saved: Text = each(json.encode(Branch { ..Branch(), staff: [teller("Mei", [], [])] }), "nonsense")
+  saved: Text = each(branch_text(staffed_by([teller("Mei", [], [])])), "nonsense")
   tab = open_tab("/?screen=roster")
   store_text(tab, saved, is_heard: saved == "nonsense")
   tab.click(css(".example button"))
@@ -87,19 +87,19 @@ test "no change to the branch loses what another tab saved too recently to be he
   tab = open_small_branch(screen)
   var theirs = saved_branch(tab)
   theirs.languages.push("Somali")
-  theirs.staff.push(teller("Amina", [], []))
+  theirs.rosters.staff.push(teller("Amina", [], []))
   theirs.quiet_days.push(day("2027-02-10"))
   store_branch(tab, theirs, is_heard: false)
   click_all(tab, steps)
 
   after = saved_branch(tab)
   expect after.languages.has("Somali") and after.quiet_days.has(day("2027-02-10"))
-  expect after.staff.has(teller("Amina", [], []))
+  expect after.rosters.staff.has(teller("Amina", [], []))
 }
 
 test "a language that a form or an Undo was holding takes the spelling that's known by then" {
   set_time_limit(120s)
-  branch = Branch { ..with_buttons(["tamil", "Urdu"]), staff: [teller("Ravi", ["tamil"], [])] }
+  branch = staffed_by([teller("Ravi", ["tamil"], [])], buttons: ["tamil", "Urdu"])
   tab = open_branch("counter", branch: branch, visits: [asked("2027-03-01 08:00", "tamil")])
 
   (first_steps, second, last_step): (List<Text>, Str, Str) = each(
@@ -118,7 +118,7 @@ test "a language that a form or an Undo was holding takes the spelling that's kn
   tab.click(last_step)
 
   saved = downloaded_book(tab)
-  expect saved.visits.size + saved.branch.staff.size == 1
+  expect saved.visits.size + saved.branch.rosters.staff.size == 1
   expect languages_in_use(saved.branch, saved.visits.values()) == usual
 }
 
@@ -127,7 +127,7 @@ fn large_book() -> Book {
   var large = Book { branch: Branch(), visits: Map() }, rng = random.new(1)
   for i in 0..20 {
     shifts = List.filled_by(5, n => (Weekday.all[(i + n) % 7], 9 + i % 4, 14 + i % 4))
-    large.branch.staff.push(teller("Teller {i}", [usual[i % 12]], shifts))
+    large.branch.rosters.staff.push(teller("Teller {i}", [usual[i % 12]], shifts))
   }
 
   for i in 0..56 * 60 {
@@ -143,8 +143,7 @@ fn large_book() -> Book {
 test "a large branch is drawn in full, and gets a swap" {
   set_time_limit(120s)
   tab = open_empty_branch("records")
-  tab.add_file("large.json", "application/json", json.encode(large_book()).bytes)
-  tab.type(css("input[type=file]"), "large.json")
+  add_backup(tab, write_backup(large_book()))
   tab.click("Week")
   expect tab.count(css(".pile .dot")) == 3360 and tab.count(css(".best")) == 1
 }

@@ -3,21 +3,21 @@
 import json
 import test_tabs { BrowserTab, css, open_tab }
 import ./rules/branch { Book, Branch }
-import ./rules/fixtures { asked, branch_with, day, history_of, teller }
+import ./rules/fixtures {
+  asked, at, book_in, branch_in, branch_text, branch_with, day, history_of, staffed_by, teller,
+}
 import ./rules/roster { Person }
+import ./rules/saved_form { write_backup }
 import ./rules/visits { Language, Visit }
 
 // Branches.
 
 pub const usual = Branch().languages
 
-pub const mei_and_ravi = Branch {
-  ..Branch(),
-  staff: [
-    teller("Mei", ["Cantonese", "Mandarin"], [(:monday, 9, 17), (:tuesday, 13, 17)]),
-    teller("Ravi", ["Tamil"], [(:tuesday, 9, 13), (:friday, 9, 15)]),
-  ],
-}
+pub const mei_and_ravi = staffed_by([
+  teller("Mei", ["Cantonese", "Mandarin"], [(:monday, 9, 17), (:tuesday, 13, 17)]),
+  teller("Ravi", ["Tamil"], [(:tuesday, 9, 13), (:friday, 9, 15)]),
+])
 
 pub fn with_buttons(languages: [Language]) -> Branch { Branch { ..mei_and_ravi, languages } }
 
@@ -27,7 +27,7 @@ pub fn swapped_from(start: Str) -> Branch {
     teller("Mei", ["Cantonese", "Mandarin"], [(:monday, 9, 17), (:tuesday, 9, 13)]),
     teller("Ravi", ["Tamil"], [(:tuesday, 13, 17), (:friday, 9, 15)]),
   ]
-  branch_with(history_of(mei_and_ravi.staff, [(start, after)]))
+  branch_with(history_of(mei_and_ravi.rosters.staff, [(start, after)]))
 }
 
 // Entries.
@@ -100,9 +100,9 @@ pub fn open_branch(screen: Str, branch: Branch = mei_and_ravi, visits: [Visit] =
 pub fn open_small_branch(
   screen: Str,
   visits: [Visit] = small_visits,
-  staff: [Person] = mei_and_ravi.staff,
+  staff: [Person] = mei_and_ravi.rosters.staff,
 ) -> BrowserTab {
-  branch = Branch { ..Branch(), staff, quiet_days: [day("2027-02-09")] }
+  branch = Branch { ..staffed_by(staff), quiet_days: [day("2027-02-09")] }
   open_branch(screen, branch: branch, visits: visits)
 }
 
@@ -116,7 +116,7 @@ pub fn open_empty_branch(screen: Str) -> BrowserTab {
 // What the browser has saved. The page takes a store for another tab's.
 
 pub fn store_branch(tab: BrowserTab, branch: Branch, is_heard: Bool = true) {
-  store_text(tab, json.encode(branch), is_heard: is_heard)
+  store_text(tab, branch_text(branch), is_heard: is_heard)
 }
 
 // Stores any text in the branch's place, such as one that can't be read.
@@ -131,7 +131,7 @@ pub fn store_entry(tab: BrowserTab, id: Str, visit: Visit) {
 pub fn saved_text(tab: BrowserTab) -> Text? { tab.stored(:unsent, "branch") }
 
 pub fn saved_branch(tab: BrowserTab) -> Branch {
-  json.try_decode<Branch>(saved_text(tab) else "") else panic("no branch is saved")
+  branch_in(saved_text(tab) else panic("no branch is saved"))
 }
 
 // Steps.
@@ -170,7 +170,7 @@ pub fn download(tab: BrowserTab, kind: Str) -> Text {
   tab.downloads().get(before)?.text() else panic("nothing was downloaded")
 }
 
-pub fn downloaded_book(tab: BrowserTab) -> Book { json.decode<Book>(download(tab, "backup")) }
+pub fn downloaded_book(tab: BrowserTab) -> Book { book_in(download(tab, "backup")) }
 
 // These three begin on Records.
 pub fn add_backup(tab: BrowserTab, contents: [u8]) {
@@ -182,7 +182,7 @@ pub fn add_book(tab: BrowserTab, branch: Branch, visits: [Visit]) {
   var made = Book { branch, visits: Map() }
   for i, visit in visits { made.visits["theirs-{i}"] = visit }
 
-  add_backup(tab, json.encode(made).bytes)
+  add_backup(tab, write_backup(made))
 }
 
 pub fn erase_everything(tab: BrowserTab) { click_all(tab, ["Erase everything", "Erase"]) }

@@ -1,6 +1,6 @@
 import test_tabs { BrowserTab, css, open_tab, role }
 import ../rules/branch { Branch }
-import ../rules/fixtures { asked, teller }
+import ../rules/fixtures { staffed_by, teller }
 import ../visitor {
   all_covered, buttons, click_all, enter, gaps, on_tuesdays, open_branch, rename, saved_branch,
   spoken, store_branch, totals, usual, with_buttons,
@@ -96,11 +96,7 @@ test "a language that's clicked to be corrected stays as it was on Enter, or tak
 
 // Amina is the only person, and each of the Tuesdays has a visit for the language that's `needed`.
 fn open_amina(languages: [Language], speaks: List<Language>, needed: Language) -> BrowserTab {
-  branch = Branch {
-    ..with_buttons(languages),
-    staff: [teller("Amina", speaks, [(:tuesday, 9, 17)])],
-  }
-
+  branch = staffed_by([teller("Amina", speaks, [(:tuesday, 9, 17)])], buttons: languages)
   open_branch("roster", branch: branch, visits: on_tuesdays(needed))
 }
 
@@ -158,20 +154,20 @@ test "an edit to either list alters just that language, whatever the rest are or
 
     // Another tab edits the same list. A form hears of that, and the buttons don't.
     var expected = copy first
-    if is_form { expected.staff[0].languages = theirs } else { expected.languages = theirs }
+    if is_form { expected.rosters.staff[0].languages = theirs } else { expected.languages = theirs }
     store_branch(tab, expected, is_heard: is_form)
     match step {
       :add(typed, as_saved) => {
         enter(tab, if is_form { spoken } else { "Languages that customers ask for" }, typed)
         if not (typed == "hindi" and theirs.has("Hindi")) {
           expected.languages.push(as_saved)
-          if is_form { expected.staff[0].languages.push(as_saved) }
+          if is_form { expected.rosters.staff[0].languages.push(as_saved) }
         }
       }
       :take_off(place) => {
         take_off(tab, place)
         left = theirs.filter(it => it != odd[place - 1])
-        if is_form { expected.staff[0].languages = left } else { expected.languages = left }
+        if is_form { expected.rosters.staff[0].languages = left } else { expected.languages = left }
       }
     }
 
@@ -210,7 +206,7 @@ test "of two spellings, the one that's typed or clicked is added, unless it's th
   if each(true, false) { tab.press("enter") } else { tab.click(role(:option, "Somali")) }
   enter(tab, spoken, "SOMALI")
   tab.click("Save")
-  expect saved_branch(tab).staff[0].languages == speaks + ["Somali"]
+  expect saved_branch(tab).rosters.staff[0].languages == speaks + ["Somali"]
 }
 
 test "a form that puts back someone who was removed gives a button to no language that they had" {

@@ -2,7 +2,7 @@
 // Tamil, works Tuesday 9 to 1 and Friday 9 to 3.
 import test_tabs { BrowserTab, css, open_tab }
 import ../rules/branch { Branch }
-import ../rules/fixtures { asked, teller }
+import ../rules/fixtures { asked, staffed_by, teller }
 import ../visitor {
   add_backup, all_covered, buttons, changing_visits, click_all, download, either_order, gaps,
   on_tuesdays, open_branch, open_small_branch, read_screen, rename, saved_branch, saved_text,
@@ -55,7 +55,7 @@ test "an older backup brings back the old name's button, but no entry takes that
   before = download(tab, "backup")
   rename(tab, "Tamill", "Tamil")
   click_all(tab, ["Join them", "Records"])
-  add_backup(tab, before.bytes)
+  add_backup(tab, before)
   expect tab.has_text(css("main"), "Added 0 of its 5 entries.") and totals(tab) == all_covered
   expect buttons(tab).has("Tamill") and not download(tab, "spreadsheet").contains("Tamill")
 }
@@ -131,7 +131,7 @@ test "a language can be renamed in the made-up branch, and nothing is saved" {
 
 test "a language that has no button can be picked, from a roster or an entry, and gets none" {
   visits = [asked("2020-01-06 10:00", "Twi", second: "Éwé")]
-  branch = Branch { ..with_buttons(["Urdu"]), staff: [teller("Amina", ["Somali"], [])] }
+  branch = staffed_by([teller("Amina", ["Somali"], [])], buttons: ["Urdu"])
   tab = open_branch("roster", branch: branch, visits: visits)
   expect tab.texts(css("form option")) == ["Pick one", "Éwé", "Somali", "Twi", "Urdu"]
   rename(tab, "Éwé", "Ewe")

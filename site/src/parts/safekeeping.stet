@@ -1,11 +1,11 @@
 // Backups, the spreadsheet, and erasing the tally.
 import browser
-import json
 import uploads
 import widgets/dialog
 import widgets/toasts
 import ../rules/backup { spreadsheet_of }
 import ../rules/branch { Book }
+import ../rules/saved_form { read_backup, write_backup }
 import ../state/book
 import ../state/wall_clock
 
@@ -44,7 +44,7 @@ fn open_backup(file: File) -> Text {
   }
 
   text = await Files.read_text(file)
-  found = json.try_decode<Book>(text else "")
+  found = read_backup(text else "")
     else return "That file isn't a backup from this page, so nothing was changed."
   receipt = await book.add_backup(found)
   receipt?.text() else "The backup wasn't added, so nothing was changed."
@@ -82,7 +82,7 @@ fn download_spreadsheet() {
 
 fn download_backup() {
   if not await may_download() { return }
-  give_file(json.encode(Book { branch: book.setup, visits: book.entries }), "json")
+  give_file(write_backup(Book { branch: book.setup, visits: book.entries }), "json")
 }
 
 pub fn may_download() -> Bool {

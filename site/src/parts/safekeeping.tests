@@ -1,7 +1,9 @@
 import json
 import test_tabs { BrowserTab, css, open_tab, wait }
 import ../rules/branch { Branch }
-import ../rules/fixtures { asked, branch_with, day, history_of, teller }
+import ../rules/fixtures {
+  asked, book_in, branch_text, branch_with, day, history_of, staffed_by, teller,
+}
 import ../rules/roster { Person }
 import ../rules/visits { Language, Visit }
 import ../visitor {
@@ -61,7 +63,7 @@ test "a backup's languages take this counter's spelling" {
 test "a backup that spells a new language in several ways brings in one language" {
   tab = open_empty_branch("records")
   staff = [teller("Amina", ["SOMALI", "somali"], [(:monday, 9, 17)])]
-  add_book(tab, Branch { ..Branch(), languages: ["Somali", " somali"], staff }, [
+  add_book(tab, staffed_by(staff, buttons: ["Somali", " somali"]), [
     asked("2027-02-22 10:00", "somali"),
     asked("2027-02-22 11:00", "Somali", second: "SOMALI"),
   ])
@@ -74,7 +76,7 @@ test "a backup that spells a new language in several ways brings in one language
 test "a backup can't bring in two people with one name" {
   tab = open_empty_branch("records")
   staff = ["Mei", "mei", "Ravi"].map(name => teller(name, [], []))
-  add_book(tab, Branch { ..Branch(), staff }, [])
+  add_book(tab, staffed_by(staff), [])
   expect tab.has_text(css("main"), "Left off the roster, as repeated or unnamed: “mei”.")
   expect names(tab) == ["Mei", "Ravi"]
 }
@@ -101,7 +103,7 @@ test "a customer's name in a backup is never saved" {
   tab = open_empty_branch("records")
   var made = Book { branch: Branch(), visits: Map() }
   made.visits["a"] = asked("2027-02-22 10:00", "Tamil")
-  add_backup(tab, json.encode(made).replace(`"minute"`, `"name":"Mrs Rao","minute"`).bytes)
+  add_backup(tab, write_backup(made).replace(`"minute"`, `"name":"Mrs Rao","minute"`))
   expect tab.stored_file("visits/a")?.text() == json.encode(made.visits["a"])
 }
 
@@ -117,7 +119,7 @@ test "an entry that can't be read is reported, and is erased with the rest" {
 
 test "a roster that can't be read is erased with the rest" {
   tab = open_small_branch("records")
-  store_text(tab, json.encode(saved_branch(tab)).replace("540", "9999"))
+  store_text(tab, branch_text(saved_branch(tab)).replace("540", "9999"))
   erase_everything(tab)
   expect tab.stored(:unsent, "branch.unread") is none
 }
@@ -129,7 +131,7 @@ test "after an erase, the browser holds an empty branch and nothing else, whatev
   // The branch may be sound, damaged, cut short, or from a later page that has more fields.
   (from, to) = each(("", ""), ("540", "9999"), ("]}", ""), (`"name"`, `"role":"teller","name"`))
   if not from.is_empty() {
-    store_text(tab, json.encode(saved_branch(tab)).replace(from, to))
+    store_text(tab, branch_text(saved_branch(tab)).replace(from, to))
   }
 
   if each(false, true) { tab.reload() }
@@ -145,7 +147,7 @@ test "after an erase, the browser holds an empty branch and nothing else, whatev
 
 test "a file that isn't a backup changes nothing" {
   tab = open_small_branch("records")
-  add_backup(tab, each("", "\{}", "[1, 2]").bytes)
+  add_backup(tab, each("", "\{}", "[1, 2]"))
   expect tab.is_visible("That file isn't a backup from this page, so nothing was changed.")
   expect tab.count(css("tbody tr")) == 11
 }
@@ -225,7 +227,7 @@ test "a removal keeps nothing of the entry, and doesn't travel in a backup" {
   tab.click("Remove Urdu on Feb 2 at 10 am")
   after = download(tab, "backup")
   expect tab.stored_file("visits/0") is none and tab.stored_file("removed/0")?.text() == "true"
-  expect json.decode<Book>(after).visits.keys().sorted() == ["1", "2", "3"]
+  expect book_in(after).visits.keys().sorted() == ["1", "2", "3"]
 
   other = open_tab("/?screen=records", browser: "second counter")
   other.click("Start your own tally")
@@ -261,9 +263,9 @@ test "no kind of space comes in as a language, wherever a backup has it, and not
 
   tab = open_empty_branch("records")
   staff = [Person { ..amina, languages: speaks }]
-  add_book(tab, Branch { languages: buttons, staff, quiet_days: [] }, visits)
+  add_book(tab, staffed_by(staff, buttons: buttons), visits)
   saved = downloaded_book(tab)
-  expect saved.branch == Branch { languages: amina.languages, staff: [amina], quiet_days: [] }
+  expect saved.branch == staffed_by([amina], buttons: amina.languages)
   expect saved.visits.values() == [sound]
 }
 
@@ -295,7 +297,7 @@ test "a backup restores a history in which everyone has left, and never replaces
     expect tab.is_visible("Added 0 of its 0 entries. Any others were already here.{roster}")
   }
 
-  add_book(tab, Branch { ..Branch(), staff: [teller("Sam", [], [])] }, [])
+  add_book(tab, staffed_by([teller("Sam", [], [])]), [])
   expect saved_branch(tab) == all_gone
 }
 
@@ -327,7 +329,7 @@ test "a restore leaves just the backup's buttons, after an erase or in a new bro
   for tab in [erased, new] {
     add_backup(tab, backup)
     expect buttons(tab) == usual[2..9] + ["Tamizh", "Ukrainian", "Urdu"]
-    expect saved_branch(tab).staff[0].speaks("Cantonese") and totals(tab) == all_covered
+    expect saved_branch(tab).rosters.staff[0].speaks("Cantonese") and totals(tab) == all_covered
   }
 }
 
@@ -351,7 +353,7 @@ test "a backup takes buttons off only a tally that's as new, and only if it has 
     (Branch(), entry, false),
     (Branch(), "nonsense", false),
     (Branch { ..Branch(), quiet_days: [day("2020-01-06")] }, "", false),
-    (Branch { ..Branch(), staff: [teller("Mei", [], [])] }, "", false),
+    (staffed_by([teller("Mei", [], [])]), "", false),
     (branch_with(all_gone), "", false),
     (Branch { ..Branch(), languages: usual[1..] }, "", false),
     (Branch { ..Branch(), languages: usual + ["Twi"] }, "", false),
@@ -407,7 +409,7 @@ test "a receipt counts each reason for leaving an entry out" {
   backup.visits["new"] = asked("2027-02-22 10:00", "urdu")
   backup.visits["blank"] = asked("2027-02-22 10:00", " ")
   backup.visits["early"] = asked("2027-03-02 10:00", "Urdu")
-  add_backup(tab, json.encode(backup))
+  add_backup(tab, write_backup(backup))
   expect tab.is_visible(
     "Added 1 of its 7 entries. Left out 1 as removed here. Left out 1 for having no language. Left out 1 whose time hasn't come yet. Any others were already here. Its roster wasn't used, since there's one here."
   )

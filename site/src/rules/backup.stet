@@ -26,15 +26,15 @@ pub fn without_blanks(found: Book) -> Book {
 
   claim result.branch.languages == found.branch.languages.filter(it => not is_blank(it))
   claim result.branch.quiet_days == found.branch.quiet_days
-  claim result.branch.staff.size == found.branch.staff.size
-  claim every i, person in found.branch.staff {
-    result.branch.staff[i]
+  claim result.branch.rosters.staff.size == found.branch.rosters.staff.size
+  claim every i, person in found.branch.rosters.staff {
+    result.branch.rosters.staff[i]
       == Person { ..person, languages: person.languages.filter(it => not is_blank(it)) }
   }
 
-  claim result.branch.changes.size == found.branch.changes.size
-  claim every i, change in found.branch.changes {
-    result.branch.changes[i] == Change {
+  claim result.branch.rosters.changes.size == found.branch.rosters.changes.size
+  claim every i, change in found.branch.rosters.changes {
+    result.branch.rosters.changes[i] == Change {
       ..change,
       before: change.before.map(person => Person {
         ..person,
@@ -44,7 +44,7 @@ pub fn without_blanks(found: Book) -> Book {
   }
 
   languages = found.branch.languages.filter(it => not is_blank(it))
-  History { staff, changes } = found.branch.history().map_people(person => Person {
+  rosters = found.branch.rosters.map_people(person => Person {
     ..person,
     languages: person.languages.filter(it => not is_blank(it)),
   })
@@ -56,7 +56,7 @@ pub fn without_blanks(found: Book) -> Book {
     visits[id] = if has_blank { Visit { ..visit, second: none } } else { visit }
   }
 
-  Book { branch: Branch { ..found.branch, languages, staff, changes }, visits }
+  Book { branch: Branch { ..found.branch, languages, rosters }, visits }
 }
 
 // Another counter may have typed "somali" where this one has "Somali", or may have both.
@@ -70,27 +70,28 @@ pub fn respelled(found: Book, known: [Language]) -> Book {
       and (kept.date, kept.minute, kept.was_helped) == (visit.date, visit.minute, visit.was_helped)
   }
 
-  claim result.branch.staff.size == found.branch.staff.size
-  claim every i, person in result.branch.staff {
-    person == Person { ..found.branch.staff[i], languages: person.languages }
+  claim result.branch.rosters.staff.size == found.branch.rosters.staff.size
+  claim every i, person in result.branch.rosters.staff {
+    person == Person { ..found.branch.rosters.staff[i], languages: person.languages }
   }
 
-  claim result.branch.changes.size == found.branch.changes.size
-  claim every i, change in result.branch.changes {
-    change.start == found.branch.changes[i].start
-      and change.before.size == found.branch.changes[i].before.size
+  claim result.branch.rosters.changes.size == found.branch.rosters.changes.size
+  claim every i, change in result.branch.rosters.changes {
+    change.start == found.branch.rosters.changes[i].start
+      and change.before.size == found.branch.rosters.changes[i].before.size
       and every j, person in change.before {
-        person == Person { ..found.branch.changes[i].before[j], languages: person.languages }
+        person
+          == Person { ..found.branch.rosters.changes[i].before[j], languages: person.languages }
       }
   }
 
   speller = Speller { known, incoming: languages_in_use(found.branch, found.visits.values()) }
   languages = speller.languages(found.branch.languages)
-  History { staff, changes } = found.branch.history().map_people(it => speller.person(it))
+  rosters = found.branch.rosters.map_people(it => speller.person(it))
   var visits = Map<Text, Visit>()
   for id, visit in found.visits { visits[id] = speller.visit(visit) }
 
-  Book { branch: Branch { ..found.branch, languages, staff, changes }, visits }
+  Book { branch: Branch { ..found.branch, languages, rosters }, visits }
 }
 
 // The entries in a backup that aren't here yet, apart from any that were removed here, or whose
@@ -144,18 +145,20 @@ pub fn take_in(edit own: Branch, other: Branch, today: Date, has_entries: Bool) 
   }
 
   claim every language in other.languages { own.languages.has(language) }
-  claim if are_distinct(old own.staff) { are_distinct(own.staff) }
-  claim if (old own).history().everyone().is_empty() {
-    every person in other.staff { own.staff.has(person) or result.has(person.name) }
+  claim if are_distinct(old own.rosters.staff) { are_distinct(own.rosters.staff) }
+  claim if (old own.rosters).everyone().is_empty() {
+    every person in other.rosters.staff { own.rosters.staff.has(person) or result.has(person.name) }
   } else {
-    own.history() == (old own).history()
+    own.rosters == old own.rosters
   }
 
   // Nobody is made up.
-  claim every person in own.staff { (old own.staff).has(person) or other.staff.has(person) }
+  claim every person in own.rosters.staff {
+    (old own.rosters.staff).has(person) or other.rosters.staff.has(person)
+  }
 
   // Nobody is left off a roster that the form would have allowed.
-  claim if is_sound(other.history()) { result.is_empty() }
+  claim if is_sound(other.rosters) { result.is_empty() }
 
   takes_buttons = own.is_as_new(has_entries) and not other.languages.is_empty()
   if takes_buttons { own.languages = [] }
@@ -164,15 +167,16 @@ pub fn take_in(edit own: Branch, other: Branch, today: Date, has_entries: Bool) 
     if date <= today { own.set_quiet(date, true) }
   }
 
-  if not own.history().everyone().is_empty() { return [] }
+  if not own.rosters.everyone().is_empty() { return [] }
 
   var left_off = List<Text>()
-  History { staff, changes } = mended(other.history(), edit left_off)
+  own.rosters = mended(other.rosters, edit left_off)
   if not takes_buttons {
-    for language in staff.flat_map(person => person.languages) { own.add_language(language) }
+    for language in own.rosters.staff.flat_map(person => person.languages) {
+      own.add_language(language)
+    }
   }
 
-  (own.staff, own.changes) = (staff, changes)
   left_off
 }
 

@@ -1,5 +1,5 @@
-import json
-import ./fixtures { asked, branch_with, day, history_of, teller }
+import ./fixtures { asked, book_in, branch_with, day, history_of, staffed_by, teller }
+import ./saved_form { write_backup }
 
 const today = day("2027-03-01")
 const mei = teller("Mei", ["Cantonese"], [(:monday, 9, 13)])
@@ -8,8 +8,8 @@ const ravi = teller("Ravi", ["Tamil"], [(:monday, 13, 17)])
 test "a backup's roster comes in without anyone who repeats a name or an id, or has no name" {
   odd = each(teller(" MEI", [], []), Person { ..mei, name: "Sam" }, teller(" ", [], []))
   var own = Branch()
-  left_off = take_in(edit own, Branch { ..Branch(), staff: [mei, odd, ravi] }, today, false)
-  expect own.staff == [mei, ravi] and left_off == [odd.name]
+  left_off = take_in(edit own, staffed_by([mei, odd, ravi]), today, false)
+  expect own.rosters.staff == [mei, ravi] and left_off == [odd.name]
 }
 
 test "wherever a backup spells a language differently, it has one spelling once it's in" {
@@ -19,10 +19,7 @@ test "wherever a backup spells a language differently, it has one spelling once 
 
   // The fourth choice leaves the language off the buttons, or off the roster.
   staff = [teller("Amina", spellings[spoken..], [])]
-  var found = Book {
-    branch: Branch { ..Branch(), languages: spellings[button..], staff },
-    visits: Map(),
-  }
+  var found = Book { branch: staffed_by(staff, buttons: spellings[button..]), visits: Map() }
 
   found.visits["a"] = asked("2027-01-04 10:00", spellings[first])
   found.visits["b"] = asked("2027-01-04 11:00", "tamil", second: spellings[second])
@@ -50,12 +47,12 @@ test "a backup as the page has always written it comes in whole" {
     + `"languages":["Yorùbá"],"week":[{"from":540,"to":780,"is_pinned":true},`
     + `null,null,null,null,null,null]}],"quiet_days":["2027-02-09"]},"visits":{"a":`
     + `{"date":"2027-02-22","minute":600,"language":"Tamil","second":"Yorùbá","was_helped":true}}}`
-  found = respelled(json.decode<Book>(text), [])
-  var own = Branch { languages: [], staff: [], quiet_days: [] }
+  found = respelled(book_in(text), [])
+  var own = staffed_by([], buttons: [])
   left_off = take_in(edit own, found.branch, today, false)
   added = new_entries(Map(), Set(), found.visits, today, 0)
 
-  expect left_off.is_empty() and json.encode(Book { branch: own, visits: added }) == text
+  expect left_off.is_empty() and write_backup(Book { branch: own, visits: added }) == text
   expect added["a"] == asked("2027-02-22 10:00", "Tamil", second: "Yorùbá", was_helped: true)
 }
 
@@ -64,19 +61,19 @@ const ravi_leaves = history_of([mei, ravi], [("2027-02-01", [mei])])
 test "a backup's history comes in whole, unless somebody is on a past roster here" {
   var own = Branch()
   expect take_in(edit own, branch_with(ravi_leaves), today, false).is_empty()
-  expect own.history() == ravi_leaves
+  expect own.rosters == ravi_leaves
 
   all_gone = history_of([mei], [("2027-01-04", [])])
   own = branch_with(all_gone)
   _ = take_in(edit own, branch_with(ravi_leaves), today, false)
-  expect own.history() == all_gone
+  expect own.rosters == all_gone
 }
 
 test "a backup's past rosters lose their blank languages, and take the known spellings" {
   leaver = Person { ..ravi, languages: [" ", "TAMIL"] }
   branch = branch_with(history_of([mei, leaver], [("2027-02-01", [mei])]))
   found = respelled(without_blanks(Book { branch, visits: Map() }), ["Tamil"])
-  expect found.branch.history() == ravi_leaves
+  expect found.branch.rosters == ravi_leaves
 }
 
 test "a history that was edited by hand comes in as one that the forms could have made" {
@@ -95,5 +92,5 @@ test "a history that was edited by hand comes in as one that the forms could hav
     today,
     false,
   )
-  expect own.history() == ravi_leaves and left_off == ["RAVI"]
+  expect own.rosters == ravi_leaves and left_off == ["RAVI"]
 }

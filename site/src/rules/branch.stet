@@ -1,7 +1,6 @@
 // All that's known about a branch, apart from its visits.
-import json { Json }
 import time { Date }
-import ./history { Changes, History }
+import ./history { History }
 import ./roster { Person }
 import ./spelling { is_same_name }
 import ./visits { Language, Visit, with_language_edits }
@@ -12,33 +11,24 @@ const toronto_languages: List<Language> = [
 ]
 
 // `languages` are those that have a button at the counter. On `quiet_days` the tally was kept,
-// whether or not anybody asked. `staff` is the latest roster, and `changes` has the earlier ones.
-pub data Branch {
-  languages: List<Language>,
-  staff: List<Person>,
-  quiet_days: List<Date>,
-  changes: Changes = [],
-}
-
-pub Branch is Json { omits_defaults = true }
+// whether or not anybody asked.
+pub data Branch { languages: List<Language>, rosters: History, quiet_days: List<Date> }
 
 pub fn Branch.new() -> Branch {
-  Branch { languages: toronto_languages, staff: [], quiet_days: [] }
+  Branch { languages: toronto_languages, rosters: History { staff: [] }, quiet_days: [] }
 }
-
-pub fn Branch.history(self) -> History { History { staff: @staff, changes: @changes } }
 
 pub fn Branch.is_as_new(self, has_entries: Bool) -> Bool {
   claim result
     == (not has_entries
       and @quiet_days.is_empty()
-      and @staff.is_empty()
-      and (every change in @changes { change.before.is_empty() })
+      and @rosters.staff.is_empty()
+      and (every change in @rosters.changes { change.before.is_empty() })
       and every language: Language { @languages.has(language) == toronto_languages.has(language) })
 
   is_usual = @languages.all(it => toronto_languages.has(it))
     and toronto_languages.all(it => @languages.has(it))
-  not has_entries and @quiet_days.is_empty() and @history().everyone().is_empty() and is_usual
+  not has_entries and @quiet_days.is_empty() and @rosters.everyone().is_empty() and is_usual
 }
 
 pub fn Branch.add_language(edit self, language: Language) {
@@ -77,35 +67,35 @@ pub type Saving = saved | name_taken | too_early(Date)
 // The person's name and languages go on every roster that they're on. Their shifts count from
 // `start`, or from the beginning. Each language but those that they already `spoke` gets a button.
 pub fn Branch.save_person(edit self, person: Person, spoke: [Language], start: Date?) -> Saving {
-  claim (result != :name_taken) == every other in (old self).history().colleagues_of(person.id) {
+  claim (result != :name_taken) == every other in (old @rosters).colleagues_of(person.id) {
     not is_same_name(other.name, person.name)
   }
 
-  spec is_undated =
-    (old @staff).first_where(it => it.id == person.id) is some(was) and was.works_like(person)
+  spec is_undated = (old @rosters.staff).first_where(it => it.id == person.id) is some(was)
+    and was.works_like(person)
   claim (result == :saved)
-    == (result != :name_taken and (is_undated or (old self).history().may_start(start)))
+    == (result != :name_taken and (is_undated or (old @rosters).may_start(start)))
 
   // A name, a language or a pin isn't a change, and the first two hold on every past roster too.
   claim if is_undated {
-    @changes.map(it => it.start) == (old @changes).map(it => it.start)
+    @rosters.changes.map(it => it.start) == (old @rosters.changes).map(it => it.start)
   }
 
-  claim result != :saved or every change in @changes {
+  claim result != :saved or every change in @rosters.changes {
     every other in change.before { other.id != person.id or other == other.described_as(person) }
   }
 
   // Only new languages can alter whether an earlier visit was covered.
-  claim if (old self).history().has_languages_of(person) and start is some(day) {
+  claim if (old @rosters).has_languages_of(person) and start is some(day) {
     every visit: Visit {
-      visit.date >= day or @history().covered(visit) == (old self).history().covered(visit)
+      visit.date >= day or @rosters.covered(visit) == (old @rosters).covered(visit)
     }
   }
 
-  claim if result == :saved { @staff.has(person) } else { identical(self, old self) }
-  claim every other in old @staff { other.id == person.id or @staff.has(other) }
-  claim every other in @staff { other == person or (old @staff).has(other) }
-  claim if are_distinct(old @staff) { are_distinct(@staff) }
+  claim if result == :saved { @rosters.staff.has(person) } else { identical(self, old self) }
+  claim every other in old @rosters.staff { other.id == person.id or @rosters.staff.has(other) }
+  claim every other in @rosters.staff { other == person or (old @rosters.staff).has(other) }
+  claim if are_distinct(old @rosters.staff) { are_distinct(@rosters.staff) }
   claim @quiet_days == old @quiet_days
   claim every language: Language {
     @languages.has(language)
@@ -113,32 +103,30 @@ pub fn Branch.save_person(edit self, person: Person, spoke: [Language], start: D
         or (result == :saved and person.languages.has(language) and not spoke.has(language)))
   }
 
-  if @history().colleagues_of(person.id).any(other => is_same_name(other.name, person.name)) {
+  if @rosters.colleagues_of(person.id).any(other => is_same_name(other.name, person.name)) {
     return :name_taken
   }
 
-  place = @staff.find_where(other => other.id == person.id)
-  is_dated = not (place is some(i) and @staff[i].works_like(person))
-  if is_dated and @history().blocked_by(start) is some(latest) { return :too_early(latest) }
+  place = @rosters.staff.find_where(other => other.id == person.id)
+  is_dated = not (place is some(i) and @rosters.staff[i].works_like(person))
+  if is_dated and @rosters.blocked_by(start) is some(latest) { return :too_early(latest) }
 
   @languages = with_language_edits(@languages, [], person.languages.filter(it => not spoke.has(it)))
-  var rosters = @history().with_description_of(person)
-  prove @history() == (old self).history()
-  var after = copy @staff
+  var after = copy @rosters.staff
   if place is some(i) { after[i] = person } else { after.push(person) }
-  if is_dated { rosters.change(start, after) } else { rosters.staff = after }
-  (@staff, @changes) = (rosters.staff, rosters.changes)
+  @rosters = @rosters.with_description_of(person)
+  if is_dated { @rosters.change(start, after) } else { @rosters.staff = after }
   :saved
 }
 
 // Returns false if the rosters are no longer `before`, as when another tab has changed them.
-pub fn Branch.replace_history(edit self, before: History, after: History) -> Bool {
-  claim result == ((old self).history() == before)
-  claim if result { @history() == after } else { identical(self, old self) }
-  claim identical(self, Branch { ..old self, staff: @staff, changes: @changes })
+pub fn Branch.replace_rosters(edit self, before: History, after: History) -> Bool {
+  claim result == (old @rosters == before)
+  claim if result { @rosters == after } else { identical(self, old self) }
+  claim identical(self, Branch { ..old self, rosters: @rosters })
 
-  if @history() != before { return false }
-  (@staff, @changes) = (after.staff, after.changes)
+  if @rosters != before { return false }
+  @rosters = after
   true
 }
 
@@ -155,7 +143,7 @@ pub fn Branch.set_quiet(edit self, date: Date, is_quiet: Bool) {
 
 pub fn languages_in_use(branch: Branch, visits: [Visit]) -> List<Language> {
   claim every language in branch.languages { result.has(language) }
-  claim every person in branch.history().everyone() {
+  claim every person in branch.rosters.everyone() {
     every language in person.languages { result.has(language) }
   }
 
@@ -164,7 +152,7 @@ pub fn languages_in_use(branch: Branch, visits: [Visit]) -> List<Language> {
   }
 
   var found = branch.languages
-  for language in branch.history().everyone().flat_map(it => it.languages)
+  for language in branch.rosters.everyone().flat_map(it => it.languages)
       + visits.flat_map(it => it.languages()) {
     if not found.has(language) { found.push(language) }
   }
@@ -174,5 +162,3 @@ pub fn languages_in_use(branch: Branch, visits: [Visit]) -> List<Language> {
 
 // A branch with its visits, each under an id of its own.
 pub data Book { branch: Branch, visits: Map<Text, Visit> }
-
-pub Book is Json { is_saved = true }

@@ -1,4 +1,4 @@
-import ./fixtures { asked, teller }
+import ./fixtures { asked, day, teller }
 
 test "every visit is one dot, which fits on the scale" (visits: List<Visit>) {
   scale = Scale(visits, [])

@@ -122,5 +122,5 @@ pub fn example_book(today: Date, now: Minute) -> Book {
     }
   }
 
-  Book { branch: Branch { ..Branch(), staff, changes: rosters.changes }, visits }
+  Book { branch: Branch { ..Branch(), rosters }, visits }
 }

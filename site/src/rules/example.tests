@@ -20,6 +20,6 @@ test "on any day, the example has a gap, a growing need, a swap with a cost and 
 test "at any time, the example has its present roster, and one past change that's helping" {
   today = days_after(day("2027-01-04"), each(0..7))
   made = example_book(today, at(each("00:00", "23:59")))
-  results = results_of(made.branch.history(), made.visits.values(), [], today)
-  expect made.branch.staff == staff and results.map(it => it.verdict(today)) == [:helping]
+  results = results_of(made.branch.rosters, made.visits.values(), [], today)
+  expect made.branch.rosters.staff == staff and results.map(it => it.verdict(today)) == [:helping]
 }

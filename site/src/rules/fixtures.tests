@@ -1,8 +1,10 @@
 // Short ways to write the values that tests need.
+import json
 import time { Date, TimeOfDay }
-import ./branch { Branch }
+import ./branch { Book, Branch }
 import ./history { History }
 import ./roster { Person, Shift }
+import ./saved_form { SavedBranch, read_backup }
 import ./tally { Period, Tally }
 import ./visits { Language, Visit }
 import ./week { Minute, Weekday, minute_of }
@@ -41,9 +43,18 @@ pub fn history_of(first: [Person], changes: [(Str, List<Person>)]) -> History {
   made
 }
 
-pub fn branch_with(rosters: History) -> Branch {
-  Branch { ..Branch(), staff: rosters.staff, changes: rosters.changes }
+pub fn branch_with(rosters: History) -> Branch { Branch { ..Branch(), rosters } }
+
+// A branch with one roster, and no changes.
+pub fn staffed_by(staff: [Person], buttons: [Language] = Branch().languages) -> Branch {
+  Branch { languages: buttons, rosters: History { staff }, quiet_days: [] }
 }
+
+pub fn branch_text(branch: Branch) -> Text { json.encode(SavedBranch(branch)) }
+
+pub fn branch_in(text: Str) -> Branch { json.decode<SavedBranch>(text).opened() }
+
+pub fn book_in(text: Str) -> Book { read_backup(text) else panic("that isn't a backup") }
 
 pub fn tally_of(visits: [Visit], quiet: [Str] = []) -> Tally {
   Tally(Period { first: day("2027-01-01"), last: day("2027-12-31") }, visits, quiet.map(day))

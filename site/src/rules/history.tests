@@ -1,6 +1,4 @@
 // February 1, 2027 is a Monday.
-import json
-import ./branch { Branch }
 import ./fixtures { asked, day, history_of, teller }
 import ./roster { Shift }
 
@@ -70,15 +68,4 @@ test "deleting a change puts its shifts back, and keeps the pins and the people 
 test "deleting a change never puts two people with one name on the roster" {
   made = history_of([mei, ravi], [("2027-02-01", [mei, teller("RAVI", [], [])])])
   expect made.without_latest() == History { staff: [mei, ravi] }
-}
-
-test "a saved branch has no changes if it's older than they are, and can't have them out of order" {
-  older = `{"languages":[],"staff":[],"quiet_days":[]`
-  expect json.decode<Branch>(older + "}").changes.is_empty()
-  (second, is_read) = each(("02-02", true), ("02-01", false), ("01-31", false))
-  changes =
-    ["02-01", second].map(date => json.encode(Change { start: day("2027-{date}"), before: [] }))
-
-  text = older + `,"changes":[` + changes.join(",") + "]}"
-  expect (json.try_decode<Branch>(text) is not none) == is_read
 }

@@ -90,12 +90,12 @@ pub fn Renaming.history(self, given: History) -> History {
 
 pub fn Renaming.apply_to(self, edit branch: Branch) {
   claim @carries_over(old branch.languages, branch.languages)
-  claim branch.history() == @history((old branch).history())
+  claim branch.rosters == @history(old branch.rosters)
   claim branch.quiet_days == old branch.quiet_days
-  claim every person in branch.history().everyone() { not person.speaks(@from) }
+  claim every person in branch.rosters.everyone() { not person.speaks(@from) }
 
-  History { staff, changes } = @history(branch.history())
-  (branch.languages, branch.staff, branch.changes) = (@languages(branch.languages), staff, changes)
+  branch.languages = @languages(branch.languages)
+  branch.rosters = @history(branch.rosters)
 }
 
 pub fn Renaming.visit(self, given: Visit) -> Visit {

@@ -57,7 +57,7 @@ test "a join reaches someone who has left, and someone who spoke both has the la
   leila = teller("Leila", ["Persian", "Urdu"], [(:friday, 9, 17)])
   var branch = branch_with(history_of([darius, leila], [("2027-02-01", [darius])]))
   joining.apply_to(edit branch)
-  expect branch.history().everyone().map(it => it.languages.join(", "))
+  expect branch.rosters.everyone().map(it => it.languages.join(", "))
     == ["Urdu, Farsi", "Farsi, Urdu", "Urdu, Farsi"]
 }
 
@@ -87,7 +87,7 @@ data Figures {
 // What the screens are drawn from. It's given under the names that the languages had before the
 // `renaming`, and in an order that doesn't depend on the new one.
 fn figures(book: Book, renaming: Renaming) -> Figures {
-  (visits, rosters) = (book.visits.values(), book.branch.history())
+  (visits, rosters) = (book.visits.values(), book.branch.rosters)
   period = recent_weeks(8, today)
   tally = Tally(period, visits, book.branch.quiet_days)
   needs = needs_of(tally, period, rosters.staff)

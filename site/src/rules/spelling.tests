@@ -1,6 +1,6 @@
 import ./backup { respelled, take_in, without_blanks }
 import ./branch { Book, Branch, languages_in_use }
-import ./fixtures { asked, day, teller }
+import ./fixtures { asked, day, staffed_by, teller }
 import ./person_draft { Mistake, PersonDraft }
 import ./renaming { BadName, Renaming }
 
@@ -56,10 +56,7 @@ test "a backup's names are dropped or matched by what can be seen of them, and a
   c = each(unseen)
   (blank, farsi, dari): (Language, Language, Language) = ("{c}", "Farsi{c}", "Da{c}ri")
   staff = [teller("M{c}ei", [blank, farsi], []), teller("Mei", [], []), teller(blank, [], [])]
-  var opened = Book {
-    branch: Branch { ..Branch(), languages: [blank, dari], staff },
-    visits: Map(),
-  }
+  var opened = Book { branch: staffed_by(staff, buttons: [blank, dari]), visits: Map() }
 
   opened.visits["a"] = asked("2027-01-04 10:00", blank)
   opened.visits["b"] = asked("2027-01-04 10:00", "Dari", second: blank)
@@ -69,5 +66,5 @@ test "a backup's names are dropped or matched by what can be seen of them, and a
   expect found.visits.values() == [asked("2027-01-04 10:00", dari)]
   var own = Branch()
   expect take_in(edit own, found.branch, day("2027-03-01"), false) == ["Mei", blank]
-  expect own.staff == [teller("M{c}ei", ["Farsi"], [])]
+  expect own.rosters.staff == [teller("M{c}ei", ["Farsi"], [])]
 }

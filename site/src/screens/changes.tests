@@ -1,7 +1,7 @@
 // Today is Monday, March 1, 2027. Mei works Monday 9 to 5 and Tuesday 1 to 5, and Ravi, who speaks
 // Tamil, works Tuesday 9 to 1 and Friday 9 to 3.
 import test_tabs { BrowserTab, css, open_tab }
-import ../rules/fixtures { asked }
+import ../rules/fixtures { asked, day }
 import ../visitor {
   add_backup, click_all, download, enter, erase_everything, names, open_branch, spoken, swap_from,
   swap_visits, swapped_from, totals,

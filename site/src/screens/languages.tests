@@ -1,5 +1,5 @@
 import test_tabs { BrowserTab, css, wait }
-import ../rules/fixtures { asked }
+import ../rules/fixtures { asked, at }
 import ../rules/visits { Visit }
 import ../visitor { changing_visits, open_branch, open_empty_branch, open_small_branch }
 

@@ -1,6 +1,6 @@
 import test_tabs { css, open_tab }
 import ../rules/branch { Branch }
-import ../rules/fixtures { day, teller }
+import ../rules/fixtures { day, staffed_by, teller }
 import ../visitor {
   buttons, click_all, enter, names, open_branch, open_empty_branch, open_small_branch, saved_branch,
   spoken, store_branch, swap_visits, swapped_from, totals,
@@ -47,7 +47,7 @@ test "a name is refused even if another tab took it too recently for this one to
   tab = open_empty_branch("roster")
   tab.click("Add a person")
   tab.type("Name", "mei")
-  theirs = Branch { ..Branch(), staff: [teller("Mei", [], [])] }
+  theirs = staffed_by([teller("Mei", [], [])])
   store_branch(tab, theirs, is_heard: false)
   tab.click("Save")
   expect tab.has_text(css("dialog"), "Someone else has that name.")
@@ -140,7 +140,7 @@ test "a form starts on the beginning until there's a dated change, and then no l
   tab.click("Edit Mei")
   expect tab.is_checked("From the beginning")
   click_all(tab, ["Friday", "Save"])
-  expect saved_branch(tab).changes.is_empty()
+  expect saved_branch(tab).rosters.changes.is_empty()
 
   click_all(tab, ["Edit Mei", "Friday", "From a day"])
   expect tab.value("Starting day") == "2027-03-02"
@@ -167,7 +167,7 @@ test "a newcomer covers nothing as worked before they join, and a leaver nothing
   tab.click("Remove")
   expect totals(tab).contains("covers 3 and leaves 7 uncovered. As worked: 5 covered and 5")
   tab.click("Undo")
-  expect saved_branch(tab).changes.map(it => it.start) == [day("2027-02-16")]
+  expect saved_branch(tab).rosters.changes.map(it => it.start) == [day("2027-02-16")]
 }
 
 test "a day before the latest change's is refused for shifts or a removal, but not for a name or a pin" {
@@ -183,7 +183,7 @@ test "a day before the latest change's is refused for shifts or a removal, but n
   tab.type("Name", "May")
   click_all(tab, ["Pin Monday", "Save"])
   expect names(tab) == ["May", "Ravi"] and tab.count(css("[aria-label=pinned]")) == 1
-  expect saved_branch(tab).changes.map(it => it.before[0].name) == ["May"]
+  expect saved_branch(tab).rosters.changes.map(it => it.before[0].name) == ["May"]
 }
 
 test "a form that says From the beginning can't undo a change that another tab has just dated" {
@@ -207,7 +207,7 @@ test "a pin from a form that was open during a swap doesn't bring the old hours 
   var expected = swapped_from("2027-02-01")
   store_branch(tab, expected)
   tab.click("Save")
-  expected.staff[0].week[1] = Shift { from: 540, to: 780, is_pinned: true }
+  expected.rosters.staff[0].week[1] = Shift { from: 540, to: 780, is_pinned: true }
   expect saved_branch(tab) == expected
 }
 

@@ -137,7 +137,7 @@ test "a swap that's agreed for next week leaves the past, and this week, as they
   expect tab.is_visible("Nobody on now speaks Tamil. Ravi is in tomorrow at 9 am.")
 
   tab.click("Undo")
-  expect saved_branch(tab).changes.is_empty()
+  expect saved_branch(tab).rosters.changes.is_empty()
   click_all(tab, ["Swaps", "Put it in the roster"])
   expect tab.value("Starting day") == "2027-03-02"
   click_all(tab, ["Swap their shifts", "Counter", "Tamil"])
@@ -162,8 +162,9 @@ test "a second swap can't start before the first, joins it on the same day, and 
 
   tab.type("Starting day", "2027-03-08")
   tab.click("Swap their shifts")
-  expect saved_branch(tab).staff != first.staff and saved_branch(tab).changes == first.changes
-  expect first.changes.map(it => it.start) == [day("2027-03-08")]
+  expect saved_branch(tab).rosters.staff != first.rosters.staff
+    and saved_branch(tab).rosters.changes == first.rosters.changes
+  expect first.rosters.changes.map(it => it.start) == [day("2027-03-08")]
   tab.click("Undo")
   expect saved_branch(tab) == first
 }

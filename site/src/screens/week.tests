@@ -1,5 +1,5 @@
 import test_tabs { css }
-import ../rules/fixtures { asked }
+import ../rules/fixtures { asked, at, day }
 import ../visitor {
   click_all, either_order, gaps, on_tuesdays, open_branch, open_empty_branch, open_small_branch,
   read_screen, swap_visits, swapped_from, totals,

@@ -15,11 +15,13 @@ import ../rules/history { History }
 import ../rules/person_draft { with_edits }
 import ../rules/renaming { Renaming }
 import ../rules/roster { Person }
+import ../rules/saved_form { SavedBranch }
 import ../rules/spelling { Speller, is_blank, read_language }
 import ../rules/visits { Language, Visit }
 import ./wall_clock
 
-live saved_branch = storage.slot("branch", Branch(), area: :unsent)
+live saved_branch = storage.slot("branch", SavedBranch(Branch()), area: :unsent)
+live own_branch = @saved_branch.value.opened()
 live saved_visits = storage.records<Visit>("visits")
 const entry_prefix = "visits/"
 
@@ -42,7 +44,7 @@ pub live are_entries_unread =
 pub live is_damaged = @are_entries_unread
   or (not @is_example and (@saved_branch.is_unreadable or not @saved_visits.unreadable.is_empty()))
 
-pub live setup: Branch = if @sample is some(shown) { shown.branch } else { @saved_branch.value }
+pub live setup: Branch = if @sample is some(shown) { shown.branch } else { @own_branch }
 
 pub live entries: Map<Text, Visit> = if @sample is some(shown) {
   shown.visits
@@ -51,8 +53,8 @@ pub live entries: Map<Text, Visit> = if @sample is some(shown) {
 }
 
 // `staff` is the latest of the `rosters`.
-pub live staff = @setup.staff
-pub live rosters = @setup.history()
+pub live rosters = @setup.rosters
+pub live staff = @rosters.staff
 
 // An Undo is withdrawn on the way in and out, or it would be applied to the wrong branch.
 pub fn open_example() {
@@ -94,7 +96,13 @@ fn may_save_branch() -> Bool {
 
 // Ask `may_save_branch` first.
 fn save_branch<R: Owned>(make_change: pure fn(edit Branch) -> R) -> R {
-  answer = @saved_branch.change(make_change)
+  answer = @saved_branch.change(saved => {
+    var changed = saved.opened()
+    returned = make_change(edit changed)
+    saved = SavedBranch(changed)
+    returned
+  })
+
   replace_if_unreadable()
   answer
 }
@@ -231,7 +239,7 @@ pub fn save_person(opened: Person, typed: Person, start: Date?) -> Saving? {
     // The form's start is respelled too, or another tab's respelling would pass for an edit.
     speller = Speller { known: languages_in_use(it, visits), incoming: typed.languages }
     (shown, edited) = (speller.person(opened), speller.person(typed))
-    saved = it.history().everyone().last_where(person => person.id == opened.id) else shown
+    saved = it.rosters.everyone().last_where(person => person.id == opened.id) else shown
     it.save_person(with_edits(saved, shown, edited), saved.languages, start)
   })
 }
@@ -257,7 +265,7 @@ pub fn change_staff(before: History, start: Date?, after: [Person], message: Str
 pub fn delete_change(before: History) { _ = await replace_rosters(before, before.without_latest()) }
 
 fn replace_rosters(before: History, after: History) -> Bool {
-  was_replaced = (await change_branch(it => it.replace_history(before, after))) else return false
+  was_replaced = (await change_branch(it => it.replace_rosters(before, after))) else return false
   if not was_replaced {
     toasts.show("The roster has changed since then, so it was left as it is.", kind: :warning)
   }
@@ -286,15 +294,14 @@ pub fn add_backup(opened: Book) -> Receipt? {
   if not await may_save_branch() { return none }
   wall_clock.refresh()
   (today, now) = (wall_clock.today, wall_clock.minute)
-  found =
-    respelled(without_blanks(opened), languages_in_use(@saved_branch.value, @own_entries.values()))
+  found = respelled(without_blanks(opened), languages_in_use(@own_branch, @own_entries.values()))
   missing = found.visits.count((id, _) => not @own_entries.has(id))
   removed = found.visits.count((id, _) => @removed_ids.has(id))
   added = new_entries(@own_entries, @removed_ids, found.visits, today, now)
   has_entries = has_stored_entries or not @own_entries.is_empty()
   for id, visit in added { @saved_visits.set(id, visit) }
-  is_roster_unused = not found.branch.history().everyone().is_empty()
-    and not @saved_branch.value.history().everyone().is_empty()
+  is_roster_unused =
+    not found.branch.rosters.everyone().is_empty() and not @own_branch.rosters.everyone().is_empty()
   left_off = save_branch(it => take_in(edit it, found.branch, today, has_entries))
   Receipt {
     total: opened.visits.size,
@@ -346,7 +353,7 @@ pub fn erase_own() {
 }
 
 fn erase_branch() {
-  @saved_branch.set(Branch())
+  @saved_branch.set(SavedBranch(Branch()))
   replace_if_unreadable()
 
   // The slot keeps a copy of any branch that it couldn't wholly read, as in "branch.unread".

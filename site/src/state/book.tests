@@ -1,6 +1,6 @@
-import json
 import test_tabs { BrowserTab, css, open_tab }
-import ../rules/fixtures { asked }
+import ../rules/fixtures { asked, branch_text }
+import ../rules/saved_form { write_backup }
 import ../visitor {
   click_all, download, erase_everything, names, open_branch, open_small_branch, rename,
   saved_branch, saved_text, store_branch, store_text, totals,
@@ -15,7 +15,7 @@ test "a roster that can't be read is replaced only after a yes, and entries need
   set_time_limit(120s)
   tab = open_branch("records")
   backup = download(tab, "backup")
-  damaged = json.encode(saved_branch(tab)).replace("540", "9999")
+  damaged = branch_text(saved_branch(tab)).replace("540", "9999")
   store_text(tab, damaged)
   tab.reload()
   click_all(tab, ["Counter", "Tamil", "Nobody could", "Remove Tamil at 9 am", "Undo"])
@@ -115,7 +115,7 @@ test "every change to a damaged roster asks, even if it's unheard of, and Cancel
   last_step = prepare(tab, change)
   store_text(tab, "nonsense", is_heard: is_heard)
   if change == :backup {
-    visitor.add_backup(tab, json.encode(theirs).bytes)
+    visitor.add_backup(tab, write_backup(theirs))
   } else {
     tab.click(last_step)
   }
@@ -152,7 +152,8 @@ test "a yes doesn't wipe a roster that another tab mended while the question was
   tab.click("Count Feb 19 as a zero")
   store_branch(tab, mended, is_heard: each(true, false))
   tab.click("Replace it")
-  expect saved_branch(tab).staff == mended.staff and saved_branch(tab).quiet_days.size == 2
+  expect saved_branch(tab).rosters.staff == mended.rosters.staff
+    and saved_branch(tab).quiet_days.size == 2
 }
 
 test "an erase clears a roster that was already damaged when the page opened" {
@@ -160,7 +161,7 @@ test "an erase clears a roster that was already damaged when the page opened" {
   store_text(tab, "nonsense")
   tab.reload()
   erase_everything(tab)
-  expect saved_text(tab) == json.encode(Branch()) and not tab.is_visible(warning)
+  expect saved_text(tab) == branch_text(Branch()) and not tab.is_visible(warning)
 }
 
 test "the made-up branch takes an entry, its removal and an Undo, and saves none of them" {
