@@ -6,9 +6,10 @@ import ./rules/branch { Book, Branch }
 import ./rules/fixtures {
   asked, at, book_in, branch_in, branch_text, branch_with, day, history_of, staffed_by, teller,
 }
+import ./rules/language { Language }
 import ./rules/roster { Person }
 import ./rules/saved_form { write_backup }
-import ./rules/visits { Language, Visit }
+import ./rules/visits { Visit }
 
 // Branches.
 

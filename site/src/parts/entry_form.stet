@@ -3,7 +3,8 @@ import icons { Icon }
 import locale
 import time { Date, TimeOfDay }
 import ../rules/as_worked { next_speaker }
-import ../rules/visits { Language, Visit }
+import ../rules/language { Language }
+import ../rules/visits { Visit }
 import ../rules/week { Minute, has_come, minute_of, weekday_of }
 import ../rules/wording { clock_text }
 import ../state/book

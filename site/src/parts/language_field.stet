@@ -1,6 +1,6 @@
 import text_search
 import widgets/combobox { MultiSelect, Option }
-import ../rules/visits { Language }
+import ../rules/language { Language }
 import ../state/book
 
 // Several languages, picked from those at the counter or typed in.

@@ -4,8 +4,8 @@ import ../rules/branch { Branch }
 import ../rules/fixtures {
   asked, book_in, branch_text, branch_with, day, history_of, staffed_by, teller,
 }
+import ../rules/language { Language }
 import ../rules/roster { Person }
-import ../rules/visits { Language, Visit }
 import ../visitor {
   add_backup, add_book, all_covered, buttons, click_all, download, downloaded_book, either_order,
   erase_everything, names, on_tuesdays, open_branch, open_empty_branch, open_small_branch, rename,

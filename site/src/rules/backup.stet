@@ -3,9 +3,10 @@ import csv
 import time { Date }
 import ./branch { Book, Branch, are_distinct, languages_in_use }
 import ./history { Change, History, altered_days }
+import ./language { Language }
 import ./roster { Person }
 import ./spelling { Speller, is_blank, is_same_name }
-import ./visits { Language, Visit }
+import ./visits { Visit }
 import ./week { Minute, has_come, time_of }
 
 // A backup that was edited by hand may have a language that's blank. An entry that has one
@@ -162,7 +163,7 @@ pub fn take_in(edit own: Branch, other: Branch, today: Date, has_entries: Bool) 
 
   takes_buttons = own.is_as_new(has_entries) and not other.languages.is_empty()
   if takes_buttons { own.languages = [] }
-  for language in other.languages { own.add_language(language) }
+  own.add_buttons(other.languages)
   for date in other.quiet_days {
     if date <= today { own.set_quiet(date, true) }
   }
@@ -172,9 +173,7 @@ pub fn take_in(edit own: Branch, other: Branch, today: Date, has_entries: Bool) 
   var left_off = List<Text>()
   own.rosters = mended(other.rosters, edit left_off)
   if not takes_buttons {
-    for language in own.rosters.staff.flat_map(person => person.languages) {
-      own.add_language(language)
-    }
+    own.add_buttons(own.rosters.staff.flat_map(person => person.languages))
   }
 
   left_off

@@ -1,9 +1,10 @@
 // All that's known about a branch, apart from its visits.
 import time { Date }
 import ./history { History }
+import ./language { Language, with_language_edits }
 import ./roster { Person }
 import ./spelling { is_same_name }
-import ./visits { Language, Visit, with_language_edits }
+import ./visits { Visit }
 
 const toronto_languages: List<Language> = [
   "Arabic", "Cantonese", "Farsi", "Italian", "Mandarin", "Portuguese",
@@ -31,8 +32,10 @@ pub fn Branch.is_as_new(self, has_entries: Bool) -> Bool {
   not has_entries and @quiet_days.is_empty() and @rosters.everyone().is_empty() and is_usual
 }
 
-pub fn Branch.add_language(edit self, language: Language) {
-  if not @languages.has(language) { @languages.push(language) }
+pub fn Branch.add_buttons(edit self, languages: [Language]) {
+  for language in languages {
+    if not @languages.has(language) { @languages.push(language) }
+  }
 }
 
 // Adds and removes just what was changed from the `shown` list, which may be out of date.
@@ -111,7 +114,7 @@ pub fn Branch.save_person(edit self, person: Person, spoke: [Language], start: D
   is_dated = not (place is some(i) and @rosters.staff[i].works_like(person))
   if is_dated and @rosters.blocked_by(start) is some(latest) { return :too_early(latest) }
 
-  @languages = with_language_edits(@languages, [], person.languages.filter(it => not spoke.has(it)))
+  @add_buttons(person.languages.filter(it => not spoke.has(it)))
   var after = copy @rosters.staff
   if place is some(i) { after[i] = person } else { after.push(person) }
   @rosters = @rosters.with_description_of(person)

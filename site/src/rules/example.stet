@@ -3,9 +3,10 @@ import random { Rng }
 import time { Date }
 import ./branch { Book, Branch }
 import ./history { Change, History }
+import ./language { Language }
 import ./roster { Person, Shift }
 import ./swaps { Swap, swapped }
-import ./visits { Language, Visit }
+import ./visits { Visit }
 import ./week { Minute, Weekday, days_after, weekday_of }
 
 const weeks = 12

@@ -3,10 +3,11 @@ import json
 import time { Date, TimeOfDay }
 import ./branch { Book, Branch }
 import ./history { History }
+import ./language { Language }
 import ./roster { Person, Shift }
 import ./saved_form { SavedBranch, read_backup }
 import ./tally { Period, Tally }
-import ./visits { Language, Visit }
+import ./visits { Visit }
 import ./week { Minute, Weekday, minute_of }
 
 pub fn day(text: Str) -> Date { Date.parse(text) else panic("that isn't a date") }

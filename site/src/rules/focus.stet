@@ -1,6 +1,7 @@
 // Which visits the week shows when it's narrowed.
+import ./language { Language }
 import ./roster { Person, is_covered }
-import ./visits { Language, Visit }
+import ./visits { Visit }
 import ./week { Weekday }
 
 // The visits that asked for one of the `languages` first. If it was a gap that was chosen, it has

@@ -1,9 +1,9 @@
 // A person as the roster's form holds them, which may be half filled.
 import time { TimeOfDay }
 import unicode
+import ./language { Language, with_language_edits }
 import ./roster { Person, Shift }
 import ./spelling { is_blank }
-import ./visits { Language, with_language_edits }
 import ./week { Weekday, minute_of, time_of }
 
 const usual_shift = Shift { from: 9 * 60, to: 17 * 60 }

@@ -1,9 +1,10 @@
 // Which needs, and which gaps in coverage, come back on the same weekday.
 import time { Date }
+import ./language { Language }
 import ./roster { Person, is_covered }
 import ./spelling { in_alphabetical_order }
 import ./tally { Tally }
-import ./visits { Language, Visit, languages_accepted }
+import ./visits { Visit, languages_accepted }
 import ./week { Minute, Weekday }
 
 part proofs/recurrence

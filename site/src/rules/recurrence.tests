@@ -1,6 +1,6 @@
 import ./fixtures { asked, at, day, tally_of, teller }
+import ./language { Language }
 import ./tally { recent_weeks }
-import ./visits { Language }
 import ./week { days_after }
 
 const today = day("2027-03-01")

@@ -2,11 +2,10 @@
 import unicode
 import ./branch { Branch }
 import ./history { History }
+import ./language { Language, longest_name }
 import ./roster { Person, is_covered }
 import ./spelling { is_blank, is_same_name }
-import ./visits { Language, Visit }
-
-const longest_name = 40
+import ./visits { Visit }
 
 // In a join, `to` is in use already.
 pub data Renaming { from: Language, to: Language, is_join: Bool } where from != to
@@ -104,9 +103,7 @@ pub fn Renaming.visit(self, given: Visit) -> Visit {
   claim result.language == if given.language == @from { @to } else { given.language }
   claim @carries_over(given.languages(), result.languages())
 
-  language = @language(given.language)
-  second = given.second.map(it => @language(it))
-  Visit { ..given, language, second: if second == language { none } else { second } }
+  given.map_languages(it => @language(it))
 }
 
 // Just the entries that have to be saved again, as they'll then be.

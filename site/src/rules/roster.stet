@@ -1,6 +1,7 @@
 // The weekly roster, and which visits it covers.
 import json { Json }
-import ./visits { Language, Visit }
+import ./language { Language }
+import ./visits { Visit }
 import ./week { Minute, Weekday }
 
 // A shift includes the minute `from` but not the minute `to`. A pinned one is never swapped.

@@ -4,8 +4,9 @@ import json { Json }
 import time { Date }
 import ./branch { Book, Branch }
 import ./history { Changes, History }
+import ./language { Language }
 import ./roster { Person }
-import ./visits { Language, Visit }
+import ./visits { Visit }
 
 pub data SavedBranch {
   languages: List<Language>,

@@ -1,8 +1,9 @@
 // When two names, of people or of languages, are one name.
 import text_search
 import unicode
+import ./language { Language }
 import ./roster { Person }
-import ./visits { Language, Visit }
+import ./visits { Visit }
 
 pub fn is_same_name(first: Str, second: Str) -> Bool { key_of(first) == key_of(second) }
 
@@ -109,7 +110,5 @@ pub fn Speller.visit(self, given: Visit) -> Visit {
     result.second is none
   }
 
-  language = @language(given.language)
-  second = given.second.map(it => @language(it))
-  Visit { ..given, language, second: if second == language { none } else { second } }
+  given.map_languages(it => @language(it))
 }

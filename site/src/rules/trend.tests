@@ -1,5 +1,6 @@
 import ./fixtures { asked, day, tally_of }
-import ./visits { Language, Visit }
+import ./language { Language }
+import ./visits { Visit }
 import ./week { days_after }
 
 type PerDay = Int where 0 <= it <= 6

@@ -1,32 +1,8 @@
 // What staff write down about a customer who asks for help in another language.
 import json { Json }
 import time { Date }
+import ./language { Language }
 import ./week { Minute, Weekday, weekday_of }
-
-pub type Language = Text where 1 <= it.size <= 160
-
-// What to save for a list that was edited from `shown` to `chosen`, and is `saved` by now.
-pub fn with_language_edits(
-  saved: [Language],
-  shown: [Language],
-  chosen: [Language],
-) -> List<Language> {
-  claim every language: Language {
-    result.has(language)
-      == if shown.has(language) == chosen.has(language) {
-        saved.has(language)
-      } else {
-        chosen.has(language)
-      }
-  }
-
-  var languages = saved.filter(language => chosen.has(language) or not shown.has(language))
-  for language in chosen {
-    if not shown.has(language) and not languages.has(language) { languages.push(language) }
-  }
-
-  languages
-}
 
 // One customer's request, however many languages they accept. It has no room for a name or a note.
 pub data Visit {
@@ -45,6 +21,13 @@ pub fn Visit.accepts(self, language: Str) -> Bool { @language == language or @se
 
 pub fn Visit.languages(self) -> List<Language> {
   if @second is some(second) { [@language, second] } else { [@language] }
+}
+
+// A visit whose two languages become one has no second.
+pub fn Visit.map_languages(self, revise: pure fn(Language) -> Language) -> Visit {
+  language = revise(@language)
+  second = @second.map(it => revise(it))
+  Visit { ..self, language, second: if second == language { none } else { second } }
 }
 
 // Each language that any of the visits accepts, once.

@@ -4,7 +4,8 @@ import locale
 import widgets/dialog
 import ../parts/entry_form { EntryForm }
 import ../parts/tally_marks { TallyMarks }
-import ../rules/visits { Language, count_by_language }
+import ../rules/language { Language }
+import ../rules/visits { count_by_language }
 import ../rules/wording { clock_text }
 import ../state/book
 import ../state/wall_clock

@@ -5,8 +5,9 @@ import ../parts/headlines { Headlines }
 import ../rules/as_worked { count_as_worked, surprises_in }
 import ../rules/chart { Scale }
 import ../rules/focus { Focus, is_shown }
+import ../rules/language { Language }
 import ../rules/roster { count_covered }
-import ../rules/visits { Language, busiest_languages }
+import ../rules/visits { busiest_languages }
 import ../rules/week { Weekday }
 import ../rules/wording { average_text, span_text }
 import ../state/book

@@ -12,12 +12,13 @@ import ../rules/backup { Receipt, new_entries, respelled, take_in, without_blank
 import ../rules/branch { Book, Branch, Saving, languages_in_use }
 import ../rules/example { example_book }
 import ../rules/history { History }
+import ../rules/language { Language }
 import ../rules/person_draft { with_edits }
 import ../rules/renaming { Renaming }
 import ../rules/roster { Person }
 import ../rules/saved_form { SavedBranch }
 import ../rules/spelling { Speller, is_blank, read_language }
-import ../rules/visits { Language, Visit }
+import ../rules/visits { Visit }
 import ./wall_clock
 
 live saved_branch = storage.slot("branch", SavedBranch(Branch()), area: :unsent)
@@ -190,7 +191,7 @@ fn speller_for(incoming: [Language]) -> Speller { Speller { known: @known_langua
 
 // Returns false if the user canceled.
 pub fn add_language(language: Language) -> Bool {
-  (await change_branch(it => it.add_language(language))) is not none
+  (await change_branch(it => it.add_buttons([language]))) is not none
 }
 
 pub fn choose_languages(chosen: [Language]) {
