@@ -1,6 +1,7 @@
 import text_search
 import widgets/combobox { MultiSelect, Option }
 import ../rules/language { Language }
+import ../rules/spelling { FieldItem, read_languages }
 import ../state/book
 
 // Several languages, picked from those at the counter or typed in.
@@ -33,14 +34,7 @@ pub view LanguageField(id: HtmlName, label: Str, chosen: [Language], on.change: 
 
 fn option_for(language: Language) -> Option { Option { value: language, label: language } }
 
-// Those that were `chosen` already aren't read again, since an older tally may have odd spellings.
 fn languages_in(options: [Option], chosen: [Language]) -> List<Language> {
-  var languages = List<Language>()
-  for option in options {
-    kept = chosen.first_where(it => it == option.value)
-    language = kept else (book.language_named(option.label, listed: chosen) else continue)
-    if not languages.has(language) { languages.push(language) }
-  }
-
-  languages
+  items = options.map(option => FieldItem { value: option.value, typed: option.label })
+  read_languages(items, book.known_languages, chosen)
 }

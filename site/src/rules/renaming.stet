@@ -4,7 +4,7 @@ import ./branch { Branch }
 import ./history { History }
 import ./language { Language, longest_name }
 import ./roster { Person, is_covered }
-import ./spelling { is_blank, is_same_name }
+import ./spelling { is_blank, is_same_name, known_spelling }
 import ./visits { Visit }
 
 // In a join, `to` is in use already.
@@ -29,11 +29,8 @@ pub fn Renaming.new(from: Language, typed: Str, in_use: [Language]) -> Renaming 
   name = unicode.trim(typed)
   if is_blank(name) { fail BadName.blank }
   if name.char_count() > longest_name { fail BadName.too_long }
-
-  // An older tally may have several spellings of the name.
-  alike = in_use.filter(other => other != from and is_same_name(other, name))
-  if alike.first() is some(first) {
-    return Renaming { from, to: alike.first_where(it => it == name) else first, is_join: true }
+  if known_spelling(name, in_use.filter(other => other != from)) is some(to) {
+    return Renaming { from, to, is_join: true }
   }
 
   if name == from { fail BadName.unchanged }

@@ -1,4 +1,4 @@
-// When two names, of people or of languages, are one name.
+// When two names, of people or of languages, are one name, and which spelling a language takes.
 import text_search
 import unicode
 import ./language { Language }
@@ -34,23 +34,59 @@ pub fn in_alphabetical_order(languages: [Language]) -> List<Language> {
 expect in_alphabetical_order(["Urdu", "somali", "Farsi", "Éwé"])
   == ["Éwé", "Farsi", "somali", "Urdu"]
 
-// A known spelling wins, so that "tamil" doesn't become a second language beside "Tamil".
-pub fn read_language(typed: Str, known: [Language]) -> Language? {
-  claim if known.any(it => is_same_name(it, typed)) {
-    result is some(found) and known.has(found) and is_same_name(found, typed)
+// The spelling that a name has here already, so that "tamil" doesn't become a second language
+// beside "Tamil". An older tally may have several. Then the very one that was given wins, and after
+// that one that's `listed` in the field where it was typed.
+pub fn known_spelling(name: Str, known: [Language], listed: [Language] = []) -> Language? {
+  claim (result is not none)
+    == (known.any(it => is_same_name(it, name)) or listed.any(it => is_same_name(it, name)))
+  claim if result is some(found) {
+    (known.has(found) or listed.has(found)) and is_same_name(found, name)
   }
 
-  claim if not known.any(it => is_same_name(it, typed)) {
-    result == Language.of(unicode.trim(typed))
-  }
+  claim if known.any(it => it == name) { result == name }
 
-  if known.first_where(it => is_same_name(it, typed)) is some(found) { return found }
-  Language.of(unicode.trim(typed))
+  if known.first_where(it => it == name) is some(found) { return found }
+  if listed.first_where(it => is_same_name(it, name)) is some(found) { return found }
+  known.first_where(it => is_same_name(it, name))
+}
+
+// An empty field never names a language, even in a tally that already has a blank one.
+pub fn read_language(typed: Str, known: [Language], listed: [Language] = []) -> Language? {
+  spec wanted = unicode.trim(typed)
+  claim result
+    == if is_blank(typed) {
+      none
+    } else if known_spelling(wanted, known, listed: listed) is some(found) {
+      some(found)
+    } else {
+      Language.of(wanted)
+    }
+
+  if is_blank(typed) { return none }
+  name = unicode.trim(typed)
+  if known_spelling(name, known, listed: listed) is some(found) { return found }
+  Language.of(name)
 }
 
 expect read_language(" tAMIL ", ["Urdu", "Tamil"]) == "Tamil"
 expect read_language(" Somali ", ["Urdu", "Tamil"]) == "Somali"
 expect read_language("  ", ["Urdu", "Tamil"]) is none
+
+// One of a field's several languages. Its `value` tells whether it was there before the edit.
+pub data FieldItem { value: Text, typed: Text }
+
+// Those that were `listed` already aren't read again, since an older tally may have odd spellings.
+pub fn read_languages(items: [FieldItem], known: [Language], listed: [Language]) -> List<Language> {
+  var languages = List<Language>()
+  for item in items {
+    kept = listed.first_where(it => it == item.value)
+    language = kept else (read_language(item.typed, known, listed: listed) else continue)
+    if not languages.has(language) { languages.push(language) }
+  }
+
+  languages
+}
 
 // Gives each of the `incoming` languages one spelling: a known one, or else the first that came in.
 pub data Speller { known: List<Language>, incoming: List<Language> }
@@ -62,9 +98,9 @@ pub fn Speller.language(self, given: Language) -> Language {
     or is_same_name(result, given)
     or @incoming.any(it => is_same_name(it, given) and result == unicode.trim(it))
 
-  if @known.has(given) { return given }
+  if known_spelling(given, @known) is some(found) { return found }
   first = @incoming.first_where(it => is_same_name(it, given)) else given
-  read_language(first, @known) else first
+  Language.of(unicode.trim(first)) else first
 }
 
 pub proof fn known_spellings_win(speller: Speller, given: Language) {

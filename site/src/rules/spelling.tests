@@ -12,6 +12,22 @@ test "names that are drawn alike are one name, and a space still counts" {
   expect is_same_name(typed, words.join(" ")) and not is_same_name(typed, words.join(""))
 }
 
+test "of several spellings, the one that's typed wins, then one in the field, and then the first" {
+  known: List<Language> = ["somali", "Somali", "SOMALI"]
+  expect read_language(" Somali ", known, listed: ["SOMALI"]) == "Somali"
+  expect read_language("soMali", known, listed: ["Urdu", "SOMALI"]) == "SOMALI"
+  expect read_language("soMali", known) == "somali"
+  expect read_language(" ", [" "], listed: [" "]) is none
+}
+
+test "trimming a name never makes it another name" {
+  set_time_limit(120s)
+  for code in 0..=0x10ffff {
+    c = Char.of(code) else continue
+    if unicode.trim("{c}").is_empty() { expect is_same_name("{c}Mei{c}", "Mei") }
+  }
+}
+
 fn ignorable_characters() -> List<Char> {
   var found = List<Char>()
   for code in 0..0xe1000 {

@@ -5,6 +5,7 @@ import widgets/dialog
 import ../parts/entry_form { EntryForm }
 import ../parts/tally_marks { TallyMarks }
 import ../rules/language { Language }
+import ../rules/spelling { read_language }
 import ../rules/visits { count_by_language }
 import ../rules/wording { clock_text }
 import ../state/book
@@ -67,7 +68,7 @@ view Tiles(edit picked: Language?, on.add) {
 
 view NewLanguage(on.add: Language, on.close) {
   var typed = ""
-  live language = book.language_named(@typed)
+  live language = read_language(@typed, book.known_languages)
 
   fn add() {
     added = copy (@language else return)

@@ -5,19 +5,18 @@ import locale
 import page
 import storage
 import time { Date }
-import unicode
 import widgets/dialog
 import widgets/toasts
 import ../rules/backup { Receipt, new_entries, respelled, take_in, without_blanks }
 import ../rules/branch { Book, Branch, Saving, languages_in_use }
 import ../rules/example { example_book }
+import ../rules/forms { save_buttons, save_person_form }
 import ../rules/history { History }
 import ../rules/language { Language }
-import ../rules/person_draft { with_edits }
 import ../rules/renaming { Renaming }
 import ../rules/roster { Person }
 import ../rules/saved_form { SavedBranch }
-import ../rules/spelling { Speller, is_blank, read_language }
+import ../rules/spelling { Speller }
 import ../rules/visits { Visit }
 import ./wall_clock
 
@@ -178,14 +177,6 @@ pub fn set_quiet(date: Date, is_quiet: Bool) {
 // A language that has left the counter keeps its spelling, in case it comes back.
 pub live known_languages = languages_in_use(@setup, @entries.values())
 
-// An empty field never names a language, even in a tally that already has a blank one. Of several
-// spellings, the one that's typed wins, and then one that's `listed` in the field already.
-pub fn language_named(typed: Str, listed: [Language] = []) -> Language? {
-  if is_blank(typed) { return none }
-  as_typed = @known_languages.filter(it => it == unicode.trim(typed))
-  read_language(typed, as_typed + listed + @known_languages)
-}
-
 // Another tab may have brought in a language since a form was opened, or something was removed.
 fn speller_for(incoming: [Language]) -> Speller { Speller { known: @known_languages, incoming } }
 
@@ -196,10 +187,7 @@ pub fn add_language(language: Language) -> Bool {
 
 pub fn choose_languages(chosen: [Language]) {
   (shown, visits) = (copy @setup.languages, @entries.values())
-  _ = await change_branch(it => {
-    speller = Speller { known: languages_in_use(it, visits), incoming: chosen }
-    it.choose_languages(speller.languages(shown), speller.languages(chosen))
-  })
+  _ = await change_branch(it => save_buttons(edit it, shown, chosen, visits))
 }
 
 pub table NotRenamed | reason: Str {
@@ -236,13 +224,7 @@ pub fn rename_language(renaming: Renaming) -> Bool {
 // Saves a form that was `opened` on a person. Returns none if the user canceled.
 pub fn save_person(opened: Person, typed: Person, start: Date?) -> Saving? {
   visits = @entries.values()
-  await change_branch(it => {
-    // The form's start is respelled too, or another tab's respelling would pass for an edit.
-    speller = Speller { known: languages_in_use(it, visits), incoming: typed.languages }
-    (shown, edited) = (speller.person(opened), speller.person(typed))
-    saved = it.rosters.everyone().last_where(person => person.id == opened.id) else shown
-    it.save_person(with_edits(saved, shown, edited), saved.languages, start)
-  })
+  await change_branch(it => save_person_form(edit it, opened, typed, start, visits))
 }
 
 pub fn remove_person(person: Person, start: Date?) {
