@@ -3,9 +3,9 @@ import browser
 import uploads
 import widgets/dialog
 import widgets/toasts
-import ../rules/backup { spreadsheet_of }
 import ../rules/branch { Book }
 import ../rules/saved_form { read_backup, write_backup }
+import ../rules/spreadsheet { spreadsheet_of }
 import ../state/book
 import ../state/wall_clock
 

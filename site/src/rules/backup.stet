@@ -1,99 +1,9 @@
-// Taking a tally out of the browser, and bringing one back in.
-import csv
+// What a backup adds to a tally, and the receipt for it.
 import time { Date }
-import ./branch { Book, Branch, are_distinct, languages_in_use }
-import ./history { Change, History, altered_days }
-import ./language { Language }
-import ./roster { Person }
-import ./spelling { Speller, is_blank, is_same_name }
+import ./branch { Branch, are_distinct }
+import ./mending { is_sound, mended }
 import ./visits { Visit }
-import ./week { Minute, has_come, time_of }
-
-// A backup that was edited by hand may have a language that's blank. An entry that has one
-// first is left out.
-pub fn without_blanks(found: Book) -> Book {
-  claim every id: Text {
-    result.visits.get(id)
-      == if found.visits.get(id) is some(visit) and not is_blank(visit.language) {
-        if visit.second is some(second) and is_blank(second) {
-          some(Visit { ..visit, second: none })
-        } else {
-          some(visit)
-        }
-      } else {
-        none
-      }
-  }
-
-  claim result.branch.languages == found.branch.languages.filter(it => not is_blank(it))
-  claim result.branch.quiet_days == found.branch.quiet_days
-  claim result.branch.rosters.staff.size == found.branch.rosters.staff.size
-  claim every i, person in found.branch.rosters.staff {
-    result.branch.rosters.staff[i]
-      == Person { ..person, languages: person.languages.filter(it => not is_blank(it)) }
-  }
-
-  claim result.branch.rosters.changes.size == found.branch.rosters.changes.size
-  claim every i, change in found.branch.rosters.changes {
-    result.branch.rosters.changes[i] == Change {
-      ..change,
-      before: change.before.map(person => Person {
-        ..person,
-        languages: person.languages.filter(it => not is_blank(it)),
-      }),
-    }
-  }
-
-  languages = found.branch.languages.filter(it => not is_blank(it))
-  rosters = found.branch.rosters.map_people(person => Person {
-    ..person,
-    languages: person.languages.filter(it => not is_blank(it)),
-  })
-
-  var visits = Map<Text, Visit>()
-  for id, visit in found.visits {
-    if is_blank(visit.language) { continue }
-    has_blank = visit.second is some(second) and is_blank(second)
-    visits[id] = if has_blank { Visit { ..visit, second: none } } else { visit }
-  }
-
-  Book { branch: Branch { ..found.branch, languages, rosters }, visits }
-}
-
-// Another counter may have typed "somali" where this one has "Somali", or may have both.
-pub fn respelled(found: Book, known: [Language]) -> Book {
-  claim every id: Text { result.visits.has(id) == found.visits.has(id) }
-  claim result.branch.quiet_days == found.branch.quiet_days
-
-  // Nothing but a spelling changes, so no visit moves, and nobody loses a shift.
-  claim every id, visit in found.visits {
-    result.visits.get(id) is some(kept)
-      and (kept.date, kept.minute, kept.was_helped) == (visit.date, visit.minute, visit.was_helped)
-  }
-
-  claim result.branch.rosters.staff.size == found.branch.rosters.staff.size
-  claim every i, person in result.branch.rosters.staff {
-    person == Person { ..found.branch.rosters.staff[i], languages: person.languages }
-  }
-
-  claim result.branch.rosters.changes.size == found.branch.rosters.changes.size
-  claim every i, change in result.branch.rosters.changes {
-    change.start == found.branch.rosters.changes[i].start
-      and change.before.size == found.branch.rosters.changes[i].before.size
-      and every j, person in change.before {
-        person
-          == Person { ..found.branch.rosters.changes[i].before[j], languages: person.languages }
-      }
-  }
-
-  speller = Speller { known, incoming: languages_in_use(found.branch, found.visits.values()) }
-  languages = speller.languages(found.branch.languages)
-  rosters = found.branch.rosters.map_people(it => speller.person(it))
-  var visits = Map<Text, Visit>()
-  for id, visit in found.visits { visits[id] = speller.visit(visit) }
-
-  Book { branch: Branch { ..found.branch, languages, rosters }, visits }
-}
+import ./week { Minute, has_come }
 
 // The entries in a backup that aren't here yet, apart from any that were removed here, or whose
 // time hasn't come.
@@ -179,78 +89,6 @@ pub fn take_in(edit own: Branch, other: Branch, today: Date, has_entries: Bool) 
   left_off
 }
 
-// A backup that was edited by hand may describe one person in two ways, and then the newest wins.
-// It may also have a change that alters nothing.
-fn mended(found: History, edit left_off: List<Text>) -> History {
-  claim if is_sound(found) { left_off == old left_off }
-
-  prove found.roster(found.changes.size) == found.staff
-  staff = sound_part(found.staff, edit left_off)
-  var newest = Map.of(staff, person => (person.id, person)), changes = List<Change>()
-  for at, change in reverse found.changes {
-    invariant if is_sound(found) { left_off == old left_off }
-    invariant every id, person in newest {
-      person.id == id and (not is_sound(found) or is_named_alike(person, found))
-    }
-
-    prove found.roster(at) == change.before
-    described = change.before.map(it => it.described_as(newest.get(it.id) else it))
-    for person in change.before {
-      if not newest.has(person.id) { newest[person.id] = person }
-    }
-
-    prove if is_sound(found) {
-      every i, person in described {
-        person.name == change.before[i].name and person.id == change.before[i].id
-      }
-    }
-
-    var names = List<Text>()
-    before = sound_part(described, edit names)
-    left_off += names.filter(name => not left_off.has(name))
-    if not altered_days(before, changes.first()?.before else staff).is_empty() {
-      changes.insert(0, Change { ..change, before })
-    }
-  }
-
-  History { staff, changes }
-}
-
-// Leaves off anyone who has no name, or repeats an earlier person's name or id.
-fn sound_part(staff: [Person], edit left_off: List<Text>) -> List<Person> {
-  claim are_distinct(result)
-  claim every person in result { staff.has(person) }
-  claim every person in staff { result.has(person) or left_off.has(person.name) }
-  claim if are_distinct(staff) and staff.all(it => not is_blank(it.name)) {
-    left_off == old left_off
-  }
-
-  var kept = List<Person>()
-  for done, person in staff {
-    invariant every saved in kept { staff[..done].has(saved) }
-
-    is_repeat = kept.any(it => it.id == person.id or is_same_name(it.name, person.name))
-    if is_repeat or is_blank(person.name) { left_off.push(person.name) } else { kept.push(person) }
-  }
-
-  kept
-}
-
-// Each roster keeps the rules, and a person has the same name on all of them.
-spec fn is_sound(found: History) -> Bool {
-  every i in 0..=found.changes.size {
-    are_distinct(found.roster(i)) and every person in found.roster(i) {
-      not is_blank(person.name) and is_named_alike(person, found)
-    }
-  }
-}
-
-spec fn is_named_alike(person: Person, found: History) -> Bool {
-  every i in 0..=found.changes.size {
-    every other in found.roster(i) { other.id != person.id or other.name == person.name }
-  }
-}
-
 // What came of adding a backup that had `total` entries.
 pub data Receipt {
   total: Size,
@@ -275,19 +113,4 @@ pub fn Receipt.text(self) -> Text {
   }
 
   text
-}
-
-pub fn spreadsheet_of(visits: [Visit], rosters: History) -> Text {
-  var writer = csv.Writer.for_people(',')
-  writer.write_row(["Date", "Time", "Language", "Second language", "Helped", "Covered"])
-  for visit in visits.sorted_by(it => (it.date.day_number(), it.minute)) {
-    second: Text = if visit.second is some(language) { language } else { "" }
-    helped: Text = if visit.was_helped { "yes" } else { "no" }
-    covered: Text = if rosters.covered(visit) { "yes" } else { "no" }
-    clock = "{time_of(visit.minute)}"
-    writer.write_row(["{visit.date}", clock, visit.language, second, helped, covered])
-  }
-
-  // Excel needs this mark to read the file as UTF-8.
-  "\u{feff}{writer.take_text()}"
 }

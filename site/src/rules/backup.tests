@@ -1,4 +1,9 @@
+import ./branch { Book, languages_in_use }
 import ./fixtures { asked, book_in, branch_with, day, history_of, staffed_by, teller }
+import ./history { Change, History }
+import ./language { Language }
+import ./mending { respelled, without_blanks }
+import ./roster { Person }
 import ./saved_form { write_backup }
 
 const today = day("2027-03-01")
@@ -35,11 +40,6 @@ test "a backup can't mark a day as kept before it has come" {
   var own = Branch()
   _ = take_in(edit own, Branch { ..Branch(), quiet_days: [day("2027-03-02"), today] }, today, false)
   expect own.quiet_days == [today]
-}
-
-test "a spreadsheet is marked as UTF-8, and a language in it is never a formula" {
-  expect spreadsheet_of([asked("2027-02-22 10:00", "=1+1")], History { staff: [] }).replace(`"`, "")
-    == "\u{feff}Date,Time,Language,Second language,Helped,Covered\r\n2027-02-22,10:00:00,'=1+1,,no,no\r\n"
 }
 
 test "a backup as the page has always written it comes in whole" {

@@ -1,6 +1,7 @@
-import ./backup { respelled, take_in, without_blanks }
+import ./backup { take_in }
 import ./branch { Book, Branch, languages_in_use }
 import ./fixtures { asked, day, staffed_by, teller }
+import ./mending { respelled, without_blanks }
 import ./person_draft { Mistake, PersonDraft }
 import ./renaming { BadName, Renaming }
 

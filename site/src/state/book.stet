@@ -7,12 +7,13 @@ import storage
 import time { Date }
 import widgets/dialog
 import widgets/toasts
-import ../rules/backup { Receipt, new_entries, respelled, take_in, without_blanks }
+import ../rules/backup { Receipt, new_entries, take_in }
 import ../rules/branch { Book, Branch, Saving, languages_in_use }
 import ../rules/example { example_book }
 import ../rules/forms { save_buttons, save_person_form }
 import ../rules/history { History }
 import ../rules/language { Language }
+import ../rules/mending { respelled, without_blanks }
 import ../rules/renaming { Renaming }
 import ../rules/roster { Person }
 import ../rules/saved_form { SavedBranch }
