@@ -1,22 +1,26 @@
 // What a backup adds to a tally, and the receipt for it.
 import time { Date }
 import ./branch { Branch, are_distinct }
+import ./history { History }
+import ./language { Language }
 import ./mending { is_sound, mended }
+import ./roster { Person }
 import ./visits { Visit }
 import ./week { Minute, has_come }
 
-// The entries in a backup that aren't here yet, apart from any that were removed here, or whose
-// time hasn't come.
-pub fn new_entries(
+// What becomes of a backup's entries. Any that aren't counted are here already.
+pub data SortedEntries { added: Map<Text, Visit> = Map(), removed: Size = 0, too_early: Size = 0 }
+
+pub fn sort_entries(
   own: Map<Text, Visit>,
   removed: Set<Text>,
   incoming: Map<Text, Visit>,
   today: Date,
   now: Minute,
-) -> Map<Text, Visit> {
+) -> SortedEntries {
   // Opening a backup twice never counts a visit twice, or replaces one.
   claim every id: Text {
-    result.get(id)
+    result.added.get(id)
       == if not own.has(id)
           and not removed.has(id)
           and incoming.get(id) is some(visit)
@@ -28,20 +32,30 @@ pub fn new_entries(
   }
 
   // A visit that was corrected never counts twice.
-  claim every id in removed { not result.has(id) }
+  claim every id in removed { not result.added.has(id) }
 
-  var found = Map<Text, Visit>()
+  var sorted = SortedEntries {}
   for id, visit in incoming {
-    if own.has(id) or removed.has(id) { continue }
-    if has_come(visit.date, visit.minute, today, now) { found[id] = visit }
+    if removed.has(id) {
+      sorted.removed += 1
+    } else if own.has(id) {
+      continue
+    } else if has_come(visit.date, visit.minute, today, now) {
+      sorted.added[id] = visit
+    } else {
+      sorted.too_early += 1
+    }
   }
 
-  found
+  sorted
 }
 
-// Two histories can't be combined, so the other's is taken only if nobody is on any roster here.
-// Returns the names of any who were then left off one of its rosters.
-pub fn take_in(edit own: Branch, other: Branch, today: Date, has_entries: Bool) -> List<Text> {
+// What becomes of a backup's rosters. If somebody is on one here, they're `passed_over`, or else
+// have `nobody` on them to miss.
+pub type RosterUse = taken(left_off: List<Text>) | passed_over | nobody
+
+// Adds all of the `other` branch that belongs here.
+pub fn take_in(edit own: Branch, other: Branch, today: Date, has_entries: Bool) -> RosterUse {
   // A day that was marked ahead of time would later count as a zero, though nobody had kept it.
   claim every date: Date {
     own.quiet_days.has(date)
@@ -58,9 +72,12 @@ pub fn take_in(edit own: Branch, other: Branch, today: Date, has_entries: Bool) 
   claim every language in other.languages { own.languages.has(language) }
   claim if are_distinct(old own.rosters.staff) { are_distinct(own.rosters.staff) }
   claim if (old own.rosters).everyone().is_empty() {
-    every person in other.rosters.staff { own.rosters.staff.has(person) or result.has(person.name) }
+    result is :taken(left_off) and every person in other.rosters.staff {
+      own.rosters.staff.has(person) or left_off.has(person.name)
+    }
   } else {
     own.rosters == old own.rosters
+      and result == if other.rosters.everyone().is_empty() { :nobody } else { :passed_over }
   }
 
   // Nobody is made up.
@@ -69,46 +86,60 @@ pub fn take_in(edit own: Branch, other: Branch, today: Date, has_entries: Bool) 
   }
 
   // Nobody is left off a roster that the form would have allowed.
-  claim if is_sound(other.rosters) { result.is_empty() }
+  claim if is_sound(other.rosters) and result is :taken(left_off) { left_off.is_empty() }
 
-  takes_buttons = own.is_as_new(has_entries) and not other.languages.is_empty()
-  if takes_buttons { own.languages = [] }
-  own.add_buttons(other.languages)
-  for date in other.quiet_days {
-    if date <= today { own.set_quiet(date, true) }
+  was_as_new = own.is_as_new(has_entries)
+  roster_use = take_rosters(edit own.rosters, other.rosters)
+  newcomers: List<Person> = if roster_use is :taken(_) { own.rosters.staff } else { [] }
+  take_buttons(edit own, other.languages, newcomers, was_as_new)
+  take_quiet_days(edit own, other.quiet_days, today)
+  roster_use
+}
+
+// Two histories can't be combined, so the other's is taken only if nobody is on any roster here.
+fn take_rosters(edit own: History, other: History) -> RosterUse {
+  if not own.everyone().is_empty() {
+    return if other.everyone().is_empty() { :nobody } else { :passed_over }
   }
-
-  if not own.rosters.everyone().is_empty() { return [] }
 
   var left_off = List<Text>()
-  own.rosters = mended(other.rosters, edit left_off)
-  if not takes_buttons {
-    own.add_buttons(own.rosters.staff.flat_map(person => person.languages))
+  own = mended(other, edit left_off)
+  :taken(left_off)
+}
+
+// Nobody chose the buttons of a tally that's as new, so the backup's replace them.
+fn take_buttons(edit own: Branch, buttons: [Language], newcomers: [Person], was_as_new: Bool) {
+  if was_as_new and not buttons.is_empty() {
+    own.languages = []
+    own.add_buttons(buttons)
+  } else {
+    own.add_buttons(buttons + newcomers.flat_map(person => person.languages))
   }
-
-  left_off
 }
 
-// What came of adding a backup that had `total` entries.
-pub data Receipt {
-  total: Size,
-  added: Size,
-  removed: Size,
-  blank: Size,
-  too_early: Size,
-  left_off: List<Text>,
-  is_roster_unused: Bool,
+fn take_quiet_days(edit own: Branch, days: [Date], today: Date) {
+  for date in days {
+    if date <= today { own.set_quiet(date, true) }
+  }
 }
+
+// What came of adding a backup that had `total` entries, `with_language` of which could be sorted.
+pub data Receipt { total: Size, with_language: Size, entries: SortedEntries, roster_use: RosterUse }
 
 pub fn Receipt.text(self) -> Text {
-  var text = "Added {@added} of its {@total.with_noun("entry", "entries")}."
-  if @removed > 0 { text += " Left out {@removed} as removed here." }
-  if @blank > 0 { text += " Left out {@blank} for having no language." }
-  if @too_early > 0 { text += " Left out {@too_early} whose time hasn't come yet." }
+  var text = "Added {@entries.added.size} of its {@total.with_noun("entry", "entries")}."
+  for (count, reason) in [
+    (@entries.removed, "as removed here"),
+    (@total - @with_language, "for having no language"),
+    (@entries.too_early, "whose time hasn't come yet"),
+  ] {
+    if count > 0 { text += " Left out {count} {reason}." }
+  }
+
   text += " Any others were already here."
-  if @is_roster_unused { text += " Its roster wasn't used, since there's one here." }
-  if not @left_off.is_empty() {
-    names = @left_off.map(name => "“{name}”").join(", ")
+  if @roster_use == :passed_over { text += " Its roster wasn't used, since there's one here." }
+  if @roster_use is :taken(left_off) and not left_off.is_empty() {
+    names = left_off.map(name => "“{name}”").join(", ")
     text += " Left off the roster, as repeated or unnamed: {names}."
   }
 

@@ -1,9 +1,7 @@
 import ./branch { Book, languages_in_use }
 import ./fixtures { asked, book_in, branch_with, day, history_of, staffed_by, teller }
-import ./history { Change, History }
-import ./language { Language }
+import ./history { Change }
 import ./mending { respelled, without_blanks }
-import ./roster { Person }
 import ./saved_form { write_backup }
 
 const today = day("2027-03-01")
@@ -13,8 +11,8 @@ const ravi = teller("Ravi", ["Tamil"], [(:monday, 13, 17)])
 test "a backup's roster comes in without anyone who repeats a name or an id, or has no name" {
   odd = each(teller(" MEI", [], []), Person { ..mei, name: "Sam" }, teller(" ", [], []))
   var own = Branch()
-  left_off = take_in(edit own, staffed_by([mei, odd, ravi]), today, false)
-  expect own.rosters.staff == [mei, ravi] and left_off == [odd.name]
+  roster_use = take_in(edit own, staffed_by([mei, odd, ravi]), today, false)
+  expect own.rosters.staff == [mei, ravi] and roster_use == :taken([odd.name])
 }
 
 test "wherever a backup spells a language differently, it has one spelling once it's in" {
@@ -49,10 +47,10 @@ test "a backup as the page has always written it comes in whole" {
     + `{"date":"2027-02-22","minute":600,"language":"Tamil","second":"Yorùbá","was_helped":true}}}`
   found = respelled(book_in(text), [])
   var own = staffed_by([], buttons: [])
-  left_off = take_in(edit own, found.branch, today, false)
-  added = new_entries(Map(), Set(), found.visits, today, 0)
+  roster_use = take_in(edit own, found.branch, today, false)
+  added = sort_entries(Map(), Set(), found.visits, today, 0).added
 
-  expect left_off.is_empty() and write_backup(Book { branch: own, visits: added }) == text
+  expect roster_use == :taken([]) and write_backup(Book { branch: own, visits: added }) == text
   expect added["a"] == asked("2027-02-22 10:00", "Tamil", second: "Yorùbá", was_helped: true)
 }
 
@@ -60,12 +58,12 @@ const ravi_leaves = history_of([mei, ravi], [("2027-02-01", [mei])])
 
 test "a backup's history comes in whole, unless somebody is on a past roster here" {
   var own = Branch()
-  expect take_in(edit own, branch_with(ravi_leaves), today, false).is_empty()
+  expect take_in(edit own, branch_with(ravi_leaves), today, false) == :taken([])
   expect own.rosters == ravi_leaves
 
   all_gone = history_of([mei], [("2027-01-04", [])])
   own = branch_with(all_gone)
-  _ = take_in(edit own, branch_with(ravi_leaves), today, false)
+  expect take_in(edit own, branch_with(ravi_leaves), today, false) == :passed_over
   expect own.rosters == all_gone
 }
 
@@ -80,7 +78,7 @@ test "a history that was edited by hand comes in as one that the forms could hav
   old_mei = Person { ..mei, name: "May", languages: [] }
   twin = teller("RAVI", [], [(:friday, 9, 13)])
   var own = Branch()
-  left_off = take_in(
+  roster_use = take_in(
     edit own,
     branch_with(History {
       staff: [mei],
@@ -92,5 +90,27 @@ test "a history that was edited by hand comes in as one that the forms could hav
     today,
     false,
   )
-  expect own.rosters == ravi_leaves and left_off == ["RAVI"]
+  expect own.rosters == ravi_leaves and roster_use == :taken(["RAVI"])
+}
+
+test "an entry is counted under one reason, even if it's also too early" {
+  early = asked("2027-03-02 10:00", "Tamil")
+  incoming = Map.of(["here", "removed", "new"], id => (Text(id), early))
+  own = incoming.filter((id, _) => id == "here")
+  removed: List<Text> = ["removed"]
+  expect sort_entries(own, Set.of(removed), incoming, today, 0)
+    == SortedEntries { removed: 1, too_early: 1 }
+}
+
+test "a roster that comes in gives its languages buttons, unless the backup's buttons replace all" {
+  (has_entries, buttons, expected): (Bool, List<Language>, List<Language>) = each(
+    (false, ["Dari"], ["Dari"]),
+    (false, [], Branch().languages + ["Twi"]),
+    (true, ["Dari"], Branch().languages + ["Dari", "Twi"]),
+  )
+  other = staffed_by([teller("Ama", ["Twi"], [])], buttons: buttons)
+  var own = Branch(), staffed = staffed_by([mei])
+  _ = take_in(edit own, other, today, has_entries)
+  _ = take_in(edit staffed, other, today, has_entries)
+  expect own.languages == expected and staffed.languages == Branch().languages + buttons
 }

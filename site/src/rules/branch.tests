@@ -49,7 +49,7 @@ test "whatever is done to the rosters, they agree on people, and come back whole
     }
 
     var restored = Branch()
-    expect take_in(edit restored, branch_in(branch_text(own)), today, false).is_empty()
+    expect take_in(edit restored, branch_in(branch_text(own)), today, false) == :taken([])
     expect restored.rosters == rosters
   }
 }

@@ -82,6 +82,6 @@ test "a backup's names are dropped or matched by what can be seen of them, and a
   expect languages_in_use(found.branch, found.visits.values()) == [dari, "Farsi"]
   expect found.visits.values() == [asked("2027-01-04 10:00", dari)]
   var own = Branch()
-  expect take_in(edit own, found.branch, day("2027-03-01"), false) == ["Mei", blank]
+  expect take_in(edit own, found.branch, day("2027-03-01"), false) == :taken(["Mei", blank])
   expect own.rosters.staff == [teller("M{c}ei", ["Farsi"], [])]
 }

@@ -7,7 +7,7 @@ import storage
 import time { Date }
 import widgets/dialog
 import widgets/toasts
-import ../rules/backup { Receipt, new_entries, take_in }
+import ../rules/backup { Receipt, sort_entries, take_in }
 import ../rules/branch { Book, Branch, Saving, languages_in_use }
 import ../rules/example { example_book }
 import ../rules/forms { save_buttons, save_person_form }
@@ -279,22 +279,15 @@ pub fn add_backup(opened: Book) -> Receipt? {
   wall_clock.refresh()
   (today, now) = (wall_clock.today, wall_clock.minute)
   found = respelled(without_blanks(opened), languages_in_use(@own_branch, @own_entries.values()))
-  missing = found.visits.count((id, _) => not @own_entries.has(id))
-  removed = found.visits.count((id, _) => @removed_ids.has(id))
-  added = new_entries(@own_entries, @removed_ids, found.visits, today, now)
+  sorted = sort_entries(@own_entries, @removed_ids, found.visits, today, now)
   has_entries = has_stored_entries or not @own_entries.is_empty()
-  for id, visit in added { @saved_visits.set(id, visit) }
-  is_roster_unused =
-    not found.branch.rosters.everyone().is_empty() and not @own_branch.rosters.everyone().is_empty()
-  left_off = save_branch(it => take_in(edit it, found.branch, today, has_entries))
+  for id, visit in sorted.added { @saved_visits.set(id, visit) }
+  roster_use = save_branch(it => take_in(edit it, found.branch, today, has_entries))
   Receipt {
     total: opened.visits.size,
-    added: added.size,
-    removed,
-    blank: opened.visits.size - found.visits.size,
-    too_early: missing - removed - added.size,
-    left_off,
-    is_roster_unused,
+    with_language: found.visits.size,
+    entries: sorted,
+    roster_use,
   }
 }
 
