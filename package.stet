@@ -9,7 +9,9 @@ limits site
   only site/src/app may use Dom.load
   only site/src/state/navigation may use Nav
 
-  // One module saves, and it knows whether the example is showing.
-  only site/src/state/book may use Storage
+  // One module saves. It's reached through the book, which knows whether the example is showing.
+  only site/src/state/own_tally may use Storage
+  only site/src/state/book may use site/src/state/own_tally.stet except site/src/state/own_tally.can_read_branch
+  only site/src/state/consent may use site/src/state/own_tally.can_read_branch
 
 ui site/

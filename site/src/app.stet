@@ -12,15 +12,17 @@ import ./screens/roster { Roster }
 import ./screens/swaps { Swaps }
 import ./screens/week { Week }
 import ./state/book
+import ./state/consent
 import ./state/navigation { Screen }
+import ./state/own_tally
 
 const config = site.Config { base: "./" }
 
 claim before book.erase_own() { dialog.confirm returned true }
-claim before book.erase_branch() { book.erase_entries returned true }
+claim before own_tally.erase_branch() { own_tally.erase_entries returned true }
 claim before book.delete_change(_) { dialog.confirm returned true }
 claim before book.rename_language(renaming) { not renaming.is_join or dialog.confirm returned true }
-claim before book.save_branch(_) { book.may_save_branch returned true }
+claim before own_tally.save_branch(_) { consent.may_save_branch returned true }
 claim before Files.download(_) { safekeeping.may_download returned true }
 
 view Page() {

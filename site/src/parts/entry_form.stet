@@ -73,7 +73,7 @@ pub view EntryForm(language: Language?, on.recorded) {
       "Second language"
       <select value={edit @second}>
         <option value="">"None"</option>
-        for other in book.setup.languages.sorted() if language != other {
+        for other in book.branch.languages.sorted() if language != other {
           <option value={other}>{other}</option>
         }
       </select>

@@ -27,7 +27,7 @@ pub view KeptDays() {
 
 view Day(date: Date) {
   live count = findings.recent.visits.count(visit => visit.date == date)
-  live is_quiet = book.setup.quiet_days.has(date)
+  live is_quiet = book.branch.quiet_days.has(date)
 
   name = locale.date(date, :month_and_day)
 

@@ -7,7 +7,7 @@ import ../state/book
 // Several languages, picked from those at the counter or typed in.
 pub view LanguageField(id: HtmlName, label: Str, chosen: [Language], on.change: List<Language>) {
   var typed = ""
-  live suggestions = book.setup.languages.sorted()
+  live suggestions = book.branch.languages.sorted()
     .filter(it => not chosen.has(it) and text_search.contains(it, @typed))
     .map(option_for)
 

@@ -82,7 +82,7 @@ fn download_spreadsheet() {
 
 fn download_backup() {
   if not await may_download() { return }
-  give_file(write_backup(Book { branch: book.setup, visits: book.entries }), "json")
+  give_file(write_backup(Book { branch: book.branch, visits: book.entries }), "json")
 }
 
 pub fn may_download() -> Bool {

@@ -45,7 +45,7 @@ view Tiles(edit picked: Language?, on.add) {
   live counts = count_by_language(@todays.map(((_, visit)) => visit))
 
   <div id="tiles" role="group" aria-label="Language asked for" tabindex="-1">
-    for language in book.setup.languages.sorted() {
+    for language in book.branch.languages.sorted() {
       count = @counts.get(language) else 0
       <button
         class="plain"
@@ -90,7 +90,7 @@ view NewLanguage(on.add: Language, on.close) {
 }
 
 view Today() {
-  live is_quiet = book.setup.quiet_days.has(wall_clock.today)
+  live is_quiet = book.branch.quiet_days.has(wall_clock.today)
 
   <section class="panel stack today" tabindex="-1">
     <h2>"Today: {@todays.size.with_noun("visit", "visits")}"</h2>

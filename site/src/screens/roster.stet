@@ -66,7 +66,7 @@ pub view Roster() {
     <LanguageField
       id="offered"
       label="Languages that customers ask for"
-      chosen={book.setup.languages}
+      chosen={book.branch.languages}
       on.change={await book.choose_languages(value)}
     />
     <p class="footnote">"Taking a language off the counter keeps its past entries."</p>

@@ -17,13 +17,13 @@ pub var weeks = 8
 pub var focus: Focus? = none
 
 pub live period = recent_weeks(@weeks, wall_clock.today)
-pub live recent = Tally(@period, book.entries.values(), book.setup.quiet_days)
+pub live recent = Tally(@period, book.entries.values(), book.branch.quiet_days)
 pub live all_needs = needs_of(@recent, @period, book.staff)
 pub live gaps = recurring_gaps(@recent, book.staff, wall_clock.today)
 pub live replays = helpful_swaps(book.staff, @recent.visits)
 
 pub live change_results =
-  results_of(book.rosters, book.entries.values(), book.setup.quiet_days, wall_clock.today)
+  results_of(book.rosters, book.entries.values(), book.branch.quiet_days, wall_clock.today)
 
 pub fn look_back(count: Int) { @weeks = count }
 
