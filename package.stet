@@ -9,9 +9,10 @@ limits site
   only site/src/app may use Dom.load
   only site/src/state/navigation may use Nav
 
-  // One module saves. It's reached through the book, which knows whether the example is showing.
+  // One module saves. The book reaches it, and knows whether the example is showing. A backup and
+  // an erase are always for the user's own tally.
   only site/src/state/own_tally may use Storage
-  only site/src/state/book may use site/src/state/own_tally.stet except site/src/state/own_tally.can_read_branch
-  only site/src/state/consent may use site/src/state/own_tally.can_read_branch
+  only site/src/state/book, site/src/state/consent, site/src/state/erasing, site/src/state/restoring may use site/src/state/own_tally.stet
+  only site/src/state/erasing may use site/src/state/own_tally.erase_entries, site/src/state/own_tally.forget_removals, site/src/state/own_tally.erase_branch
 
 ui site/

@@ -13,12 +13,13 @@ import ./screens/swaps { Swaps }
 import ./screens/week { Week }
 import ./state/book
 import ./state/consent
+import ./state/erasing
 import ./state/navigation { Screen }
 import ./state/own_tally
 
 const config = site.Config { base: "./" }
 
-claim before book.erase_own() { dialog.confirm returned true }
+claim before erasing.erase_own() { dialog.confirm returned true }
 claim before own_tally.erase_branch() { own_tally.erase_entries returned true }
 claim before book.delete_change(_) { dialog.confirm returned true }
 claim before book.rename_language(renaming) { not renaming.is_join or dialog.confirm returned true }

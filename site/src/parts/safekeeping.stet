@@ -4,9 +4,11 @@ import uploads
 import widgets/dialog
 import widgets/toasts
 import ../rules/branch { Book }
-import ../rules/saved_form { read_backup, write_backup }
+import ../rules/saved_form { write_backup }
 import ../rules/spreadsheet { spreadsheet_of }
 import ../state/book
+import ../state/erasing
+import ../state/restoring
 import ../state/wall_clock
 
 pub view Safekeeping() {
@@ -33,21 +35,8 @@ task open_backups {
   loop {
     await until not @chosen_files.is_empty() and not erase_now.running
     file = @chosen_files.remove(0)
-    @notice = await open_backup(file)
+    @notice = (await restoring.add_backup(file)).text() catch refusal { refusal.reason }
   }
-}
-
-// Returns what to tell the user.
-fn open_backup(file: File) -> Text {
-  if not book.can_add_backup {
-    return "This browser wouldn't say which entries were removed, so nothing was added. Reload the page, and try again."
-  }
-
-  text = await Files.read_text(file)
-  found = read_backup(text else "")
-    else return "That file isn't a backup from this page, so nothing was changed."
-  receipt = await book.add_backup(found)
-  receipt?.text() else "The backup wasn't added, so nothing was changed."
 }
 
 view Backups() {
@@ -108,7 +97,7 @@ fn erase() {
 action erase_now() {
   skip if running
 
-  await book.erase_own() catch refusal {
+  await erasing.erase_own() catch refusal {
     // This stays until it's dismissed, whichever screen is showing by then.
     toasts.show(refusal.reason, kind: :error, duration: 0s)
   }

@@ -4,13 +4,11 @@ import locale
 import page
 import time { Date }
 import widgets/toasts
-import ../rules/backup { Receipt, sort_entries, take_in }
 import ../rules/branch { Book, Branch, Saving, languages_in_use }
 import ../rules/example { example_book }
 import ../rules/forms { save_buttons, save_person_form }
 import ../rules/history { History }
 import ../rules/language { Language }
-import ../rules/mending { respelled, without_blanks }
 import ../rules/renaming { Renaming }
 import ../rules/roster { Person }
 import ../rules/spelling { Speller }
@@ -43,6 +41,8 @@ pub live are_entries_unread = not @is_example and own_tally.are_entries_unread
 pub live is_branch_unsaved = not @is_example and own_tally.is_branch_unsaved
 
 fn made_up_book() -> Book { example_book(wall_clock.today, wall_clock.minute) }
+
+pub fn withdraw_undo() { offer_undo.stop() }
 
 // An Undo is withdrawn on the way in and out, or it would be applied to the wrong branch.
 pub fn open_example() {
@@ -201,49 +201,4 @@ fn replace_rosters(before: History, after: History) -> Bool {
   }
 
   was_replaced
-}
-
-// A backup could bring back a removed entry, if the browser won't say which those are.
-pub live can_add_backup = not own_tally.are_removals_unread
-
-// A backup goes into the user's own tally, even if they opened the example while it was being read.
-// Returns none if they canceled.
-pub fn add_backup(opened: Book) -> Receipt? {
-  // These two change whichever is showing.
-  claim never uses set_entry
-  claim never uses change_branch
-
-  has_stored_entries = await own_tally.may_have_entries()
-  if not await consent.may_save_branch() { return none }
-  wall_clock.refresh()
-  (today, now) = (wall_clock.today, wall_clock.minute)
-  found = respelled(
-    without_blanks(opened),
-    languages_in_use(own_tally.branch, own_tally.entries.values()),
-  )
-  sorted = sort_entries(own_tally.entries, own_tally.removed_ids, found.visits, today, now)
-  has_entries = has_stored_entries or not own_tally.entries.is_empty()
-  for id, visit in sorted.added { own_tally.put_entry(id, visit) }
-  roster_use = own_tally.save_branch(it => take_in(edit it, found.branch, today, has_entries))
-  Receipt {
-    total: opened.visits.size,
-    with_language: found.visits.size,
-    entries: sorted,
-    roster_use,
-  }
-}
-
-pub table NotErased | reason: Str {
-  unread            | "This browser wouldn't read the entries, so nothing was erased. Reload, and try again."
-  entries_kept      | "The erase failed, since this browser wouldn't erase the entries. Reload, and try again."
-  roster_kept       | "The entries were erased, but this browser wouldn't erase the roster. Reload, and try again."
-}
-
-pub fn erase_own() {
-  if not await own_tally.can_reach_entries() { fail NotErased.unread }
-
-  offer_undo.stop()
-  if not await own_tally.erase_entries() { fail NotErased.entries_kept }
-  own_tally.forget_removals()
-  if not own_tally.erase_branch() { fail NotErased.roster_kept }
 }

@@ -2,8 +2,8 @@ import test_tabs { BrowserTab, css, open_tab }
 import ../rules/fixtures { asked, branch_text }
 import ../rules/saved_form { write_backup }
 import ../visitor {
-  click_all, download, erase_everything, names, open_branch, open_small_branch, rename,
-  saved_branch, saved_text, store_branch, store_text, totals,
+  add_backup, click_all, download, names, open_branch, open_small_branch, rename, saved_branch,
+  saved_text, store_branch, store_text, totals,
 }
 
 with test_tabs
@@ -29,7 +29,7 @@ test "a roster that can't be read is replaced only after a yes, and entries need
   expect tab.is_visible(warning) and tab.count(css(".day[aria-pressed=true]")) == 0
   expect saved_text(tab) == damaged
 
-  visitor.add_backup(tab, backup)
+  add_backup(tab, backup)
   tab.click("Replace it")
   expect names(tab) == ["Mei", "Ravi"] and not tab.is_visible(warning)
 }
@@ -114,11 +114,7 @@ test "every change to a damaged roster asks, even if it's unheard of, and Cancel
   theirs.visits["theirs"] = asked("2027-02-22 10:00", "Tamil")
   last_step = prepare(tab, change)
   store_text(tab, "nonsense", is_heard: is_heard)
-  if change == :backup {
-    visitor.add_backup(tab, write_backup(theirs))
-  } else {
-    tab.click(last_step)
-  }
+  if change == :backup { add_backup(tab, write_backup(theirs)) } else { tab.click(last_step) }
 
   expect saved_text(tab) == "nonsense" and tab.is_visible(question)
 
@@ -154,14 +150,6 @@ test "a yes doesn't wipe a roster that another tab mended while the question was
   tab.click("Replace it")
   expect saved_branch(tab).rosters.staff == mended.rosters.staff
     and saved_branch(tab).quiet_days.size == 2
-}
-
-test "an erase clears a roster that was already damaged when the page opened" {
-  tab = open_small_branch("records")
-  store_text(tab, "nonsense")
-  tab.reload()
-  erase_everything(tab)
-  expect saved_text(tab) == branch_text(Branch()) and not tab.is_visible(warning)
 }
 
 test "the made-up branch takes an entry, its removal and an Undo, and saves none of them" {
