@@ -12,7 +12,12 @@ limits site
   // One module saves. The book reaches it, and knows whether the example is showing. A backup and
   // an erase are always for the user's own tally.
   only site/src/state/own_tally may use Storage
-  only site/src/state/book, site/src/state/consent, site/src/state/erasing, site/src/state/restoring may use site/src/state/own_tally.stet
+  only site/src/state/book, site/src/state/consent, site/src/state/erasing, site/src/state/restoring may use site/src/state/own_tally.stet except site/src/state/own_tally.put_back_branch
   only site/src/state/erasing may use site/src/state/own_tally.erase_entries, site/src/state/own_tally.forget_removals, site/src/state/own_tally.erase_branch
+  only site/src/state/naming may use site/src/state/own_tally.put_back_branch
+
+  // A view can't go round the checks and the questions by changing the book itself.
+  only site/src/state/ may use site/src/state/book.change_branch, site/src/state/book.set_entry
+  only site/src/state/ may use site/src/state/tallying.put_entry, site/src/state/staffing.replace_rosters, site/src/state/undo.stet
 
 ui site/

@@ -14,15 +14,21 @@ import ./screens/week { Week }
 import ./state/book
 import ./state/consent
 import ./state/erasing
+import ./state/naming
 import ./state/navigation { Screen }
 import ./state/own_tally
+import ./state/staffing
 
 const config = site.Config { base: "./" }
 
 claim before erasing.erase_own() { dialog.confirm returned true }
 claim before own_tally.erase_branch() { own_tally.erase_entries returned true }
-claim before book.delete_change(_) { dialog.confirm returned true }
-claim before book.rename_language(renaming) { not renaming.is_join or dialog.confirm returned true }
+claim before staffing.delete_change(_) { dialog.confirm returned true }
+
+claim before naming.rename_language(renaming) {
+  not renaming.is_join or dialog.confirm returned true
+}
+
 claim before own_tally.save_branch(_) { consent.may_save_branch returned true }
 claim before Files.download(_) { safekeeping.may_download returned true }
 

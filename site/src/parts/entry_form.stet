@@ -8,6 +8,7 @@ import ../rules/visits { Visit }
 import ../rules/week { Minute, has_come, minute_of, weekday_of }
 import ../rules/wording { clock_text }
 import ../state/book
+import ../state/tallying
 import ../state/wall_clock
 
 table BadTime | message: Str {
@@ -44,7 +45,7 @@ pub view EntryForm(language: Language?, on.recorded) {
       return
     }
 
-    book.record(Visit {
+    tallying.record(Visit {
       date: day,
       minute,
       language: first,

@@ -4,6 +4,7 @@ import time { Date }
 import ../rules/week { Weekday }
 import ../state/book
 import ../state/findings
+import ../state/tallying
 
 pub view KeptDays() {
   <section class="panel stack">
@@ -40,7 +41,7 @@ view Day(date: Date) {
       aria-label="Count {name} as a zero"
       aria-pressed={@is_quiet}
       data-tip="{name}: {if @is_quiet { "nobody asked" } else { "no tally kept" }}"
-      on.click={await book.set_quiet(date, not @is_quiet)}
+      on.click={await tallying.set_quiet(date, not @is_quiet)}
     >
       if @is_quiet { "0" }
     </button>

@@ -5,6 +5,7 @@ import ../rules/person_draft { DayDraft, Mistake, PersonDraft }
 import ../rules/roster { Person }
 import ../rules/week { Weekday }
 import ../state/book
+import ../state/staffing
 import ../state/wall_clock
 import ./language_field { LanguageField }
 import ./start_field { StartField, no_start, too_early_text }
@@ -30,7 +31,7 @@ pub view PersonDialog(person: Person, on.close) {
       return
     }
 
-    outcome = (await book.save_person(person, edited, from)) else return
+    outcome = (await staffing.save_person(person, edited, from)) else return
     match outcome {
       :saved => await on.close()
       :name_taken => @problem = "Someone else has that name. Add an initial to tell them apart."
@@ -49,7 +50,7 @@ pub view PersonDialog(person: Person, on.close) {
       return
     }
 
-    await book.remove_person(person, from)
+    await staffing.remove_person(person, from)
     await on.close()
   }
 

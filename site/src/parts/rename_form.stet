@@ -5,6 +5,7 @@ import ../rules/renaming { Renaming }
 import ../rules/spelling { in_alphabetical_order }
 import ../state/book
 import ../state/findings
+import ../state/naming
 
 pub view RenameForm() {
   var wanted = ""
@@ -24,7 +25,7 @@ pub view RenameForm() {
     }
 
     if renaming.is_join and not await confirm_join(renaming) { return }
-    was_renamed = (await book.rename_language(renaming)) catch refusal {
+    was_renamed = (await naming.rename_language(renaming)) catch refusal {
       @problem = refusal.reason
       return
     }

@@ -6,6 +6,7 @@ import widgets/dialog
 import ../rules/history { History }
 import ../rules/swaps { Swap, swapped }
 import ../state/book
+import ../state/staffing
 import ../state/wall_clock
 import ./start_field { StartField, no_start, too_early_text }
 
@@ -29,7 +30,12 @@ pub view SwapDialog(proposal: Proposal, on.close) {
     }
 
     after = swapped(proposal.rosters.staff, proposal.swap)
-    await book.change_staff(proposal.rosters, day, after, "{@names} swap from {locale.date(day)}.")
+    await staffing.change_staff(
+      proposal.rosters,
+      day,
+      after,
+      "{@names} swap from {locale.date(day)}.",
+    )
     await on.close()
   }
 

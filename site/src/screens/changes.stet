@@ -7,6 +7,7 @@ import ../rules/results { Ending, Result, days_for_verdict, days_looked_back, we
 import ../rules/wording { signed_text }
 import ../state/book
 import ../state/findings
+import ../state/staffing
 import ../state/wall_clock
 
 pub view Changes() {
@@ -75,7 +76,7 @@ action delete_latest() {
     accept: "Delete it",
     is_destructive: true,
   ) {
-    await book.delete_change(before)
+    await staffing.delete_change(before)
   }
 }
 

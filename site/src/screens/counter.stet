@@ -9,6 +9,8 @@ import ../rules/spelling { read_language }
 import ../rules/visits { count_by_language }
 import ../rules/wording { clock_text }
 import ../state/book
+import ../state/naming
+import ../state/tallying
 import ../state/wall_clock
 
 live todays = book.entries
@@ -72,7 +74,7 @@ view NewLanguage(on.add: Language, on.close) {
 
   fn add() {
     added = copy (@language else return)
-    if not await book.add_language(added) { return }
+    if not await naming.add_language(added) { return }
     await on.add(added)
     await on.close()
   }
@@ -106,7 +108,7 @@ view Today() {
         <input
           type="checkbox"
           checked={@is_quiet}
-          on.change={await book.set_quiet(wall_clock.today, checked)}
+          on.change={await tallying.set_quiet(wall_clock.today, checked)}
         />
         "We kept the tally today, and nobody asked"
       </label>
@@ -126,7 +128,7 @@ view Today() {
             <button
               class="icon ghost small"
               aria-label="Remove {visit.language} at {clock_text(visit.minute)}"
-              on.click={book.remove_entry(id)}
+              on.click={tallying.remove_entry(id)}
             >
               <Icon name={icons.x}/>
             </button>

@@ -9,6 +9,7 @@ import ../parts/kept_days { KeptDays }
 import ../parts/safekeeping { Safekeeping }
 import ../rules/wording { clock_text }
 import ../state/book
+import ../state/tallying
 
 data Row { id: Text, date: Date, minute: Int, language: Text, second: Text, outcome: Text }
 
@@ -63,7 +64,7 @@ view RemoveButton(row: Row) {
   <button
     class="icon ghost small"
     aria-label="Remove {row.language} on {locale.date(row.date, :month_and_day)} at {clock_text(row.minute)}"
-    on.click={book.remove_entry(row.id)}
+    on.click={tallying.remove_entry(row.id)}
   >
     <Icon name={icons.x}/>
   </button>

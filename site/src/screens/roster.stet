@@ -11,6 +11,7 @@ import ../rules/roster { Person, Shift }
 import ../rules/week { Weekday }
 import ../rules/wording { hours_text, span_text }
 import ../state/book
+import ../state/naming
 
 data Row { id: Text, name: Text, minutes: Int }
 
@@ -67,7 +68,7 @@ pub view Roster() {
       id="offered"
       label="Languages that customers ask for"
       chosen={book.branch.languages}
-      on.change={await book.choose_languages(value)}
+      on.change={await naming.choose_languages(value)}
     />
     <p class="footnote">"Taking a language off the counter keeps its past entries."</p>
   </section>

@@ -1,6 +1,6 @@
 // "Erase everything". The entries go first, so that the roster stays if they won't.
-import ./book
 import ./own_tally
+import ./undo
 
 pub table NotErased | reason: Str {
   unread            | "This browser wouldn't read the entries, so nothing was erased. Reload, and try again."
@@ -11,7 +11,7 @@ pub table NotErased | reason: Str {
 pub fn erase_own() {
   if not await own_tally.can_reach_entries() { fail NotErased.unread }
 
-  book.withdraw_undo()
+  undo.withdraw()
   if not await own_tally.erase_entries() { fail NotErased.entries_kept }
   own_tally.forget_removals()
   if not own_tally.erase_branch() { fail NotErased.roster_kept }
