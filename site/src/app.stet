@@ -30,6 +30,7 @@ claim before naming.rename_language(renaming) {
 }
 
 claim before own_tally.save_branch(_) { consent.may_save_branch returned true }
+claim before own_tally.put_back_branch(_) { consent.may_save_branch returned true }
 claim before Files.download(_) { safekeeping.may_download returned true }
 
 view Page() {

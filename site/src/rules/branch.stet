@@ -33,6 +33,12 @@ pub fn Branch.is_as_new(self, has_entries: Bool) -> Bool {
 }
 
 pub fn Branch.add_buttons(edit self, languages: [Language]) {
+  claim every language: Language {
+    @languages.has(language) == ((old @languages).has(language) or languages.has(language))
+  }
+
+  claim identical(self, Branch { ..old self, languages: @languages })
+
   for language in languages {
     if not @languages.has(language) { @languages.push(language) }
   }
