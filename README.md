@@ -39,7 +39,7 @@ These hold for any input on which the calculations in site/src/rules give an ans
 - A rename or a join leaves the old name on no button, entry or roster. It drops no entry, and uncovers no visit.
 - A person's form alters only what was touched in it, and never puts a repeated name on the latest roster. An edit to the buttons alters only the languages that were touched.
 - A backup adds just the entries that have a language, aren't here, weren't removed here and aren't in the future. It replaces no roster that anybody is on, and takes no button off a tally that isn't as new.
-- A language that's given a spelling takes the one that it has here, if it has any.
+- Respelling a language gives it the spelling that it has here, if there is one.
 
 It's also proved that an erase, deleting a change and a join each come after a yes in a dialog, and that an erase wipes the roster only after its step for the entries has succeeded. Those proofs cover the whole page, and rest on Stet's experimental model of one.
 
@@ -48,10 +48,10 @@ The compiler checks that the code makes no request, has no links, and uses the b
 ### Only tested
 
 - Everything on the screen is only tested. That includes reading the forms, rounding, the counter's advice, and that a rename alters no figure.
-- So is everything that's saved: entries, removals, Undo, two tabs at once, backup files and their receipts, the spreadsheet, and that the made-up branch never reaches a real tally.
+- So is everything that's saved: entries, removals, renames, Undo, two tabs at once, backup files and their receipts, the spreadsheet, and that the made-up branch never reaches a real tally.
 - The proofs rely on some helpers that are only tested. They tell whether a name is blank or the same as another, whether the browser has any entries, which weekdays a change alters, and a pin from new hours. They also gather the past rosters' people and the languages in use, and respell the languages in a form, a backup or an Undo.
 - Some details of the answers are only tested: that nothing is listed twice, a change's weekly figures, which later change cut it short, the pins and newcomers that a deletion keeps, that names don't repeat on past rosters, and that a backup's past rosters come in whole.
-- What the page does when its storage is damaged or refused is only tested, including when it asks a question. So is that another tab can't turn a rename into a join.
+- What the page does when its storage is damaged or refused is only tested, including when it asks a question. It's also only tested that nothing else wipes the roster, and that another tab can't turn a rename into a join.
 
 To check a change, run these. The tests also need Chromium.
 
@@ -121,7 +121,7 @@ Limits:
 - A person's form saves just what was changed in it: the name, a language, a day or just its pin. If two tabs change the same one, the later save wins.
 - Undo takes its change out of the history, and leaves an earlier one on the same day that it had joined.
 - The latest change can be deleted, after a question, which puts back the shifts that it altered. Names, languages and the pins of other shifts stay. So does a newcomer with no shifts, unless someone who comes back has their name.
-- A swap, a removal, a deletion or an Undo of the roster is refused if any roster has changed in the meantime.
+- A swap, removing a person, deleting a change or an Undo of the roster is refused if any roster has changed in the meantime.
 
 Limits:
 
@@ -185,14 +185,14 @@ Limits:
 
 ### Erasing
 
-- "Erase everything" asks first, and takes the entries, the roster and its history. It also forgets the removals, so a backup then restores all that it holds.
+- "Erase everything" asks first, and leaves the tally as new, with no history. It also forgets the removals, so a backup then restores all that it holds.
 - The entries go first, including any that another tab has just made, and the page waits for that. If they won't go, the roster stays. If only the roster won't, the page says that.
 
 ### When the browser's storage goes wrong
 
 - Saved data has to have real dates and times, shifts that end after they start, changes in order with no two on one day, and no language that's empty or its own second. Otherwise that entry, that saved roster or that whole backup is left out, and the page says so.
 - If the saved roster can't be read, a change that would replace it, including adding a backup, first says what will be lost and asks. Cancel changes nothing. Making or removing an entry brings no question.
-- While the browser refuses to read the entries, an erase erases nothing, and says so. A backup or a spreadsheet first says that it will lack them, and Cancel gives no file. A damaged entry or roster alone does neither.
+- While the browser refuses to read the entries, an erase erases nothing, and says so. A backup or a spreadsheet first says that it will lack them, and asks. Cancel gives no file. A damaged entry or roster alone stops no erase, and brings no such question.
 - If the browser refuses to read the removals, no backup is added.
 
 Limits:
