@@ -50,9 +50,9 @@ pub fn sort_entries(
   sorted
 }
 
-// What becomes of a backup's rosters. If somebody is on one here, they're `passed_over`, or else
-// have `nobody` on them to miss.
-pub type RosterUse = taken(left_off: List<Text>) | passed_over | nobody
+// What becomes of a backup's rosters. Those that aren't taken are `passed_over` if anybody is on
+// them, which the receipt mentions, and otherwise `unstaffed`.
+pub type RosterUse = taken(left_off: List<Text>) | passed_over | unstaffed
 
 // Adds all of the `other` branch that belongs here.
 pub fn take_in(edit own: Branch, other: Branch, today: Date, has_entries: Bool) -> RosterUse {
@@ -77,7 +77,7 @@ pub fn take_in(edit own: Branch, other: Branch, today: Date, has_entries: Bool) 
     }
   } else {
     own.rosters == old own.rosters
-      and result == if other.rosters.everyone().is_empty() { :nobody } else { :passed_over }
+      and result == if other.rosters.everyone().is_empty() { :unstaffed } else { :passed_over }
   }
 
   // Nobody is made up.
@@ -99,7 +99,7 @@ pub fn take_in(edit own: Branch, other: Branch, today: Date, has_entries: Bool) 
 // Two histories can't be combined, so the other's is taken only if nobody is on any roster here.
 fn take_rosters(edit own: History, other: History) -> RosterUse {
   if not own.everyone().is_empty() {
-    return if other.everyone().is_empty() { :nobody } else { :passed_over }
+    return if other.everyone().is_empty() { :unstaffed } else { :passed_over }
   }
 
   var left_off = List<Text>()
